@@ -1,0 +1,59 @@
+// The edits that writers exchange. An edit names letters and passages by their ids, and never by
+// their positions, so it means the same on every copy.
+
+// A writer's position in the circle's list of writers.
+pub type Writer = Size
+
+// `time` is a Lamport clock: an edit's time is above that of every edit that its writer had seen.
+pub data EditId { time: Int, writer: Writer }
+
+// Every copy applies its edits in this order.
+pub fn EditId.is_before(self, other: EditId) -> Bool {
+  @time < other.time or (@time == other.time and @writer < other.writer)
+}
+
+// A set of edits, held as the time of each writer's latest one, or 0 if there's none. That's enough
+// because a copy only takes an edit once it has all those that came before it.
+pub data Version { times: List<Int> }
+
+pub fn Version.empty(writers: Size) -> Version { Version { times: List.filled(writers, 0) } }
+
+pub fn Version.has(self, id: EditId) -> Bool { id.time <= @times[id.writer] }
+
+pub fn Version.includes(self, other: Version) -> Bool {
+  for writer, time in other.times {
+    if time > @times[writer] { return false }
+  }
+
+  true
+}
+
+// A letter is named by the edit that typed it, and its position in that edit's text.
+pub data LetterId { typed_by: EditId, index: Int }
+
+// Some consecutive letters of one edit's text. `to` is excluded.
+pub data Run { typed_by: EditId, from: Int, to: Int }
+
+pub fn Run.has(self, letter: LetterId) -> Bool {
+  letter.typed_by == @typed_by and @from <= letter.index < @to
+}
+
+// A passage is named by the edit that began it.
+pub type PassageId = EditId
+
+pub type Side = before | after
+
+// Typed text clings to one side of a letter, and goes wherever that letter goes.
+pub data Place { side: Side, letter: LetterId }
+
+// The space between two paragraphs, named by the passages on either side of it. There's none above
+// the top of the chapter, and none below its end.
+pub data Gap { above: PassageId?, below: PassageId? }
+
+pub type Action =
+  | write(Gap, List<Char>)  // a new paragraph
+  | insert(Place, List<Char>)
+  | erase(List<Run>)
+
+// `seen` is the edits that the writer's copy had when this one was made.
+pub data Edit { id: EditId, seen: Version, action: Action }
