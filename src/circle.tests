@@ -1,0 +1,74 @@
+// Helpers for tests in which writers edit their own replicas, with no network between them.
+import ./intents { Intent, Spot, Words }
+import ./replica { Replica }
+import ./view { View }
+
+pub const ann = 0
+pub const bo = 1
+pub const cy = 2
+
+pub fn before(phrase: Words) -> Spot { Spot { side: :before, phrase } }
+pub fn after(phrase: Words) -> Spot { Spot { side: :after, phrase } }
+
+pub data Circle { copies: List<Replica> }
+
+// Returns three writers who share this text, in which "|" is a paragraph break.
+pub fn Circle.new(text: Str) -> Circle {
+  var circle = Circle { copies: List.filled(3, Replica(3)) }
+  for paragraph in text.split('|') { circle.act(ann, :write(paragraph, none)) }
+  circle.sync()
+  circle
+}
+
+pub fn Circle.view(edit self, writer: Size) -> View { View.of(@copies[writer].chapter()) }
+
+pub fn Circle.text(edit self, writer: Size) -> Text { @view(writer).texts().join("|") }
+
+pub fn Circle.act(edit self, writer: Size, intent: Intent) {
+  for action in intent.actions(@view(writer)) {
+    expect @copies[writer].add(@copies[writer].next_edit(writer, action)) == :added
+  }
+}
+
+pub fn Circle.send(edit self, from: Size, to: Size) {
+  for change in @copies[from].edits_missing_from(@copies[to].version) {
+    expect @copies[to].add(change) == :added
+  }
+}
+
+pub fn Circle.sync(edit self) {
+  for from in 0..3 {
+    for to in 0..3 { @send(from, to) }
+  }
+}
+
+// Brings every copy up to date, and returns the text that they all have.
+pub fn Circle.merged(edit self) -> Text {
+  @sync()
+  text = @text(ann)
+  expect @text(bo) == text
+  expect @text(cy) == text
+  text
+}
+
+// Two writers edit a text at once. This tries both orders of their edits, and returns the text that
+// both make.
+pub fn either_way(text: Str, one: [Intent], other: [Intent]) -> Text {
+  merged = one_first(text, one, other).merged()
+  expect one_first(text, other, one).merged() == merged
+  merged
+}
+
+// Ann and Bo edit a text at once, and all of Ann's edits come before Bo's in the order of edits.
+pub fn one_first(text: Str, by_ann: [Intent], by_bo: [Intent]) -> Circle {
+  var circle = Circle(text)
+  for intent in by_ann { circle.act(ann, intent) }
+
+  // These change nothing but Bo's clock.
+  while circle.copies[bo].log.size < circle.copies[ann].log.size {
+    _ = circle.copies[bo].add(circle.copies[bo].next_edit(bo, :erase([])))
+  }
+
+  for intent in by_bo { circle.act(bo, intent) }
+  circle
+}

@@ -1,0 +1,61 @@
+// What a writer means to do, with each position given by quoting a phrase from their own copy.
+import ./edits { Action, Side }
+import ./view { Cursor, View }
+
+pub type Words = Text where not it.is_empty()
+
+pub data Spot { side: Side, phrase: Words }
+
+pub type Intent =
+  | write(Words, Spot?)  // a new paragraph, beside the phrase's paragraph or else at the end
+  | insert(Words, Spot)
+  | erase(Words)
+  | replace(Words, Words)
+
+pub type Refusal = not_found(Text) | ambiguous(Text)
+
+// A phrase's first letter and its number of letters.
+data Match { first: Cursor, count: Size }
+
+fn Match.edge(self, side: Side) -> Cursor {
+  if side is :before { @first } else { Cursor { ..@first, letter: @first.letter + @count - 1 } }
+}
+
+// A phrase has to be in the chapter exactly once, inside one paragraph.
+fn find(view: View, phrase: Words) -> Match {
+  wanted = phrase.char_list()
+  var found: Cursor? = none
+  for paragraph, shown in view.paragraphs {
+    chars = shown.letters.map(letter => letter.char)
+    for letter in 0..chars.size {
+      if not chars[letter..].starts_with(wanted) { continue }
+      if found is not none { fail Refusal.ambiguous(phrase) }
+      found = Cursor { paragraph, letter }
+    }
+  }
+
+  first = found else fail Refusal.not_found(phrase)
+  Match { first, count: wanted.size }
+}
+
+// Returns the position of the paragraph just below the gap that a spot names.
+fn find_gap(view: View, spot: Spot) -> Int {
+  paragraph = find(view, spot.phrase).first.paragraph
+  if spot.side is :before { paragraph } else { paragraph + 1 }
+}
+
+pub fn Intent.actions(self, view: View) -> List<Action> {
+  match self {
+    :write(text, some(spot)) => [view.write(find_gap(view, spot), text)]
+    :write(text, none) => [view.write(view.paragraphs.size, text)]
+    :insert(text, spot) => [view.insert(spot.side, find(view, spot.phrase).edge(spot.side), text)]
+    :erase(phrase) => {
+      found = find(view, phrase)
+      [view.erase(found.first, found.count)]
+    }
+    :replace(phrase, text) => {
+      found = find(view, phrase)
+      [view.insert(:after, found.edge(:after), text), view.erase(found.first, found.count)]
+    }
+  }
+}

@@ -1,0 +1,19 @@
+import ./circle { Circle, after, ann, before }
+
+test "a phrase has to be in the chapter exactly once" {
+  var circle = Circle("Ha ha ha.|The end.")
+  expect circle.act(ann, :erase("Ho")) fails :not_found("Ho")
+  expect circle.act(ann, :erase(".The")) fails :not_found(".The")
+  expect circle.act(ann, :erase(".")) fails :ambiguous(".")
+  expect circle.act(ann, :erase("a ha")) fails :ambiguous("a ha")  // The two overlap.
+}
+
+test "each intent lands beside its phrase" {
+  var circle = Circle("Zoë ran.")
+  circle.act(ann, :write("Dusk.", before("ran")))
+  circle.act(ann, :write("Rain.", after("Dusk")))
+  circle.act(ann, :replace("ran", "fled"))
+  circle.act(ann, :insert(" Li", after("Zoë")))
+  circle.act(ann, :insert("Then ", before("Zoë")))
+  expect circle.text(ann) == "Dusk.|Rain.|Then Zoë Li fled."
+}
