@@ -1,31 +1,60 @@
 // What each edit does to a chapter. Every copy applies the same edits in the same order, but an
 // edit may meet a chapter that its writer never saw, so each rule says what happens then.
-import ./edits { Edit, EditId, Gap, LetterId, PassageId, Place, Run }
+import ./edits { Edit, EditId, Gap, LetterId, PassageId, Place, Run, Version }
 
-// An erased letter stays where it was, since a cowriter may be typing beside it.
-pub data Letter { id: LetterId, char: Char, is_erased: Bool = false }
+pub data Letter {
+  id: LetterId,
+  char: Char,
+  is_erased: Bool = false,  // An erased letter stays, since a cowriter may be typing beside it.
+  typed_before: LetterId? = none,  // the letter that it clings to, if that one comes after it
+}
 
-pub data Passage { id: PassageId, letters: List<Letter> }
+// A paragraph is one passage, or several that were joined. A join only hides the break between two
+// passages, so each is still there for the edits that name it.
+pub data Passage {
+  names: List<PassageId>,  // It gains a name whenever someone splits exactly where it begins.
+  letters: List<Letter>,
+  rest: PassageId? = none,    // the passage that has the text that was split off this one's end
+  joined_by: EditId? = none,  // the edit that joined it to the passage above
+}
 
-pub type Chapter { pub readonly passages: List<Passage> = [] }
+pub fn Passage.id(self) -> PassageId { @names[0] }
+
+fn Passage.is_known_to(self, seen: Version) -> Bool { @names.any(name => seen.has(name)) }
+
+// Why an edit was overruled.
+pub type Reason =
+  | apart  // The passages of a join were no longer next to each other.
+
+pub data Overruled { id: EditId, reason: Reason }
+
+pub type Chapter {
+  pub readonly passages: List<Passage> = [],
+  pub readonly overruled: List<Overruled> = [],
+}
 
 pub fn Chapter.new() -> Chapter { Chapter {} }
 
 // The chapter must already have every edit that this one's writer had seen.
 pub fn Chapter.apply(edit self, change: Edit) {
-  match change.action {
-    :write(gap, text) => @write(change.id, gap, text)
-    :insert(place, text) => @insert(change.id, place, text)
+  Edit { id, seen, action } = change
+  match action {
+    :write(gap, text) => @write(id, seen, gap, text)
+    :insert(place, text) => @insert(id, place, text)
     :erase(runs) => @erase(runs)
+    :split(letter) => @split(id, seen, letter)
+    :join(passages) => @join(id, seen, passages)
   }
 }
 
-fn new_letters(typed_by: EditId, text: [Char]) -> List<Letter> {
-  List.filled_by(text.size, index => Letter { id: LetterId { typed_by, index }, char: text[index] })
+fn new_letters(typed_by: EditId, text: [Char], typed_before: LetterId? = none) -> List<Letter> {
+  List.filled_by(text.size, index => {
+    Letter { id: LetterId { typed_by, index }, char: text[index], typed_before }
+  })
 }
 
 fn Chapter.find_passage(self, id: PassageId) -> Int {
-  @passages.find_where(passage => passage.id == id)
+  @passages.find_where(passage => passage.names.has(id))
     else panic("an edit names a passage that the chapter doesn't have")
 }
 
@@ -38,20 +67,47 @@ fn Chapter.find_letter(self, id: LetterId) -> (Int, Int) {
   panic("an edit names a letter that the chapter doesn't have")
 }
 
-// Returns the position of the passage that's just below the gap.
-fn Chapter.find_gap(self, gap: Gap) -> Int {
-  above = gap.above else return 0
-  @find_passage(above) + 1
+// Returns the positions of what a writer saw as one passage, in the order of its text. There are
+// several if cowriters have split it meanwhile.
+fn Chapter.find_pieces(self, id: PassageId, seen: Version) -> List<Int> {
+  var at = @find_passage(id), pieces: List<Int> = [at]
+  while @passages[at].rest is some(rest) {
+    at = @find_passage(rest)
+    if @passages[at].is_known_to(seen) { break }
+    pieces.push(at)
+  }
+
+  pieces
 }
 
-fn Chapter.write(edit self, id: EditId, gap: Gap, text: [Char]) {
-  @passages.insert(@find_gap(gap), Passage { id, letters: new_letters(id, text) })
+// Returns the position of the passage that's just below the gap.
+fn Chapter.find_gap(self, gap: Gap, seen: Version) -> Int {
+  above = gap.above else return 0
+  pieces = @find_pieces(above, seen)
+  pieces[pieces.size - 1] + 1
+}
+
+// Parts a passage from the one above it, which overrules any join between them.
+fn Chapter.pull_apart(edit self, at: Int) {
+  if @passages[at].joined_by.take() is some(id) {
+    @overruled.push_unique(Overruled { id, reason: :apart })
+  }
+}
+
+fn Chapter.write(edit self, id: EditId, seen: Version, gap: Gap, text: [Char]) {
+  at = @find_gap(gap, seen)
+  if at < @passages.size { @pull_apart(at) }
+  @passages.insert(at, Passage { names: [id], letters: new_letters(id, text) })
 }
 
 fn Chapter.insert(edit self, id: EditId, place: Place, text: [Char]) {
   (at, index) = @find_letter(place.letter)
-  start = if place.side is :after { index + 1 } else { index }
-  @passages[at].letters.replace_range(start, start, new_letters(id, text))
+  (start, letters) = match place.side {
+    :before => (index, new_letters(id, text, place.letter))
+    :after => (index + 1, new_letters(id, text))
+  }
+
+  @passages[at].letters.replace_range(start, start, letters)
 }
 
 fn Chapter.erase(edit self, runs: [Run]) {
@@ -60,4 +116,51 @@ fn Chapter.erase(edit self, runs: [Run]) {
       if runs.any(run => run.has(letter.id)) { letter.is_erased = true }
     }
   }
+}
+
+// Returns where to cut for a split before `letters[index]`. Words that a cowriter has meanwhile
+// typed before that letter belong with it, as do any that were typed before those.
+fn find_cut(letters: [Letter], index: Int, seen: Version) -> Int {
+  last_seen = letters[..index].find_last_where(letter => seen.has(letter.id.typed_by))
+  start = if last_seen is some(at) { at + 1 } else { 0 }
+
+  var cut = index
+  while letters[start..cut].find_where(letter => letter.typed_before == letters[cut].id)
+      is some(at) {
+    cut = start + at
+  }
+
+  cut
+}
+
+fn Chapter.split(edit self, id: EditId, seen: Version, letter: LetterId) {
+  (at, index) = @find_letter(letter)
+  edit head = @passages[at]
+  cut = find_cut(head.letters, index, seen)
+
+  // This undoes a join, or else a cowriter has made the same split.
+  if cut == 0 {
+    head.names.push(id)
+    head.joined_by = none
+    return
+  }
+
+  tail = Passage { names: [id], letters: head.letters.split_off(cut), rest: head.rest }
+  head.rest = id
+  @passages.insert(at + 1, tail)
+}
+
+fn Chapter.join(edit self, id: EditId, seen: Version, passages: [PassageId]) {
+  var seams = List<Int>()
+  for index in 1..passages.size {
+    below = @find_passage(passages[index])
+    if not @find_pieces(passages[index - 1], seen).has(below - 1) {
+      @overruled.push(Overruled { id, reason: :apart })
+      return
+    }
+
+    seams.push(below)
+  }
+
+  for at in seams { @passages[at].joined_by = id }
 }

@@ -38,7 +38,7 @@ pub fn Run.has(self, letter: LetterId) -> Bool {
   letter.typed_by == @typed_by and @from <= letter.index < @to
 }
 
-// A passage is named by the edit that began it.
+// A passage is named by the edit that began it, which wrote a paragraph or split one.
 pub type PassageId = EditId
 
 pub type Side = before | after
@@ -54,6 +54,8 @@ pub type Action =
   | write(Gap, List<Char>)  // a new paragraph
   | insert(Place, List<Char>)
   | erase(List<Run>)
+  | split(LetterId)        // a paragraph break before this letter
+  | join(List<PassageId>)  // consecutive passages, which become one paragraph
 
 // `seen` is the edits that the writer's copy had when this one was made.
 pub data Edit { id: EditId, seen: Version, action: Action }

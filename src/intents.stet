@@ -11,8 +11,10 @@ pub type Intent =
   | insert(Words, Spot)
   | erase(Words)
   | replace(Words, Words)
+  | split(Spot)
+  | join(Words)  // the phrase's paragraph and the next one
 
-pub type Refusal = not_found(Text) | ambiguous(Text)
+pub type Refusal = not_found(Text) | ambiguous(Text) | nothing_to_split | nothing_to_join
 
 // A phrase's first letter and its number of letters.
 data Match { first: Cursor, count: Size }
@@ -44,6 +46,22 @@ fn find_gap(view: View, spot: Spot) -> Int {
   if spot.side is :before { paragraph } else { paragraph + 1 }
 }
 
+fn split(view: View, spot: Spot) -> Action {
+  Match { first, count } = find(view, spot.phrase)
+  letter = if spot.side is :before { first.letter } else { first.letter + count }
+  if not (0 < letter < view.paragraphs[first.paragraph].letters.size) {
+    fail Refusal.nothing_to_split
+  }
+
+  view.split(Cursor { ..first, letter })
+}
+
+fn join(view: View, phrase: Words) -> Action {
+  paragraph = find(view, phrase).first.paragraph
+  if paragraph == view.paragraphs.size - 1 { fail Refusal.nothing_to_join }
+  view.join(paragraph)
+}
+
 pub fn Intent.actions(self, view: View) -> List<Action> {
   match self {
     :write(text, some(spot)) => [view.write(find_gap(view, spot), text)]
@@ -57,5 +75,7 @@ pub fn Intent.actions(self, view: View) -> List<Action> {
       found = find(view, phrase)
       [view.insert(:after, found.edge(:after), text), view.erase(found.first, found.count)]
     }
+    :split(spot) => [split(view, spot)]
+    :join(phrase) => [join(view, phrase)]
   }
 }

@@ -17,3 +17,10 @@ test "each intent lands beside its phrase" {
   circle.act(ann, :insert("Then ", before("Zoë")))
   expect circle.text(ann) == "Dusk.|Rain.|Then Zoë Li fled."
 }
+
+test "a split needs text on both sides, and a join needs a next paragraph" {
+  var circle = Circle("One.|Two.")
+  expect circle.act(ann, :split(before("Two"))) fails :nothing_to_split
+  expect circle.act(ann, :split(after("One."))) fails :nothing_to_split
+  expect circle.act(ann, :join("Two")) fails :nothing_to_join
+}

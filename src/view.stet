@@ -5,7 +5,8 @@ import ./edits { Action, Gap, LetterId, PassageId, Place, Run, Side }
 
 pub data VisibleLetter { id: LetterId, char: Char }
 
-pub data Paragraph { passage: PassageId, letters: List<VisibleLetter> }
+// `first` and `last` are the positions of the paragraph's passages in the chapter.
+pub data Paragraph { first: Int, last: Int, letters: List<VisibleLetter> }
 
 pub fn Paragraph.text(self) -> Text {
   var text = ""
@@ -13,19 +14,26 @@ pub fn Paragraph.text(self) -> Text {
   text
 }
 
-// A paragraph whose letters have all been erased isn't shown.
-pub data View { paragraphs: List<Paragraph> }
+pub data View { paragraphs: List<Paragraph>, passages: List<PassageId> }
 
 pub fn View.of(chapter: Chapter) -> View {
   var paragraphs = List<Paragraph>()
-  for passage in chapter.passages {
+  for at, passage in chapter.passages {
     letters = passage.letters
       .filter(letter => not letter.is_erased)
       .map(letter => VisibleLetter { id: letter.id, char: letter.char })
-    if not letters.is_empty() { paragraphs.push(Paragraph { passage: passage.id, letters }) }
+    if passage.joined_by is not none and edit paragraphs.last() is some(paragraph) {
+      paragraph.last = at
+      paragraph.letters.append(letters)
+    } else {
+      paragraphs.push(Paragraph { first: at, last: at, letters })
+    }
   }
 
-  View { paragraphs }
+  // A paragraph whose letters have all been erased isn't shown.
+  paragraphs.retain(paragraph => not paragraph.letters.is_empty())
+
+  View { paragraphs, passages: chapter.passages.map(passage => passage.id()) }
 }
 
 pub fn View.texts(self) -> List<Text> { @paragraphs.map(paragraph => paragraph.text()) }
@@ -37,7 +45,10 @@ pub data Cursor { paragraph: Int, letter: Int }
 fn View.gap_above(self, paragraph: Int) -> Gap {
   require 0 <= paragraph <= @paragraphs.size
 
-  Gap { above: @paragraphs.get(paragraph - 1)?.passage, below: @paragraphs.get(paragraph)?.passage }
+  Gap {
+    above: @paragraphs.get(paragraph - 1).map(above => @passages[above.last]),
+    below: @paragraphs.get(paragraph).map(below => @passages[below.first]),
+  }
 }
 
 // Adds a new paragraph, which will be at this position.
@@ -64,4 +75,16 @@ pub fn View.erase(self, first: Cursor, count: Size) -> Action {
   }
 
   :erase(runs)
+}
+
+// Starts a new paragraph at this letter, which mustn't be the first of its own.
+pub fn View.split(self, cursor: Cursor) -> Action {
+  require cursor.letter > 0
+
+  :split(@paragraphs[cursor.paragraph].letters[cursor.letter].id)
+}
+
+// Joins a paragraph to the next one, along with any erased passages between them.
+pub fn View.join(self, paragraph: Int) -> Action {
+  :join(copy @passages[@paragraphs[paragraph].last..@paragraphs[paragraph + 1].first + 1])
 }
