@@ -1,5 +1,7 @@
 // What each edit does to a chapter. Every copy applies the same edits in the same order, but an
 // edit may meet a chapter that its writer never saw, so each rule says what happens then.
+part moves
+
 import ./edits { Edit, EditId, Gap, LetterId, PassageId, Place, Run, Version }
 
 pub data Letter {
@@ -16,15 +18,24 @@ pub data Passage {
   letters: List<Letter>,
   rest: PassageId? = none,    // the passage that has the text that was split off this one's end
   joined_by: EditId? = none,  // the edit that joined it to the passage above
+  moved_by: EditId? = none,   // the latest move that named it
 }
 
 pub fn Passage.id(self) -> PassageId { @names[0] }
 
 fn Passage.is_known_to(self, seen: Version) -> Bool { @names.any(name => seen.has(name)) }
 
+// Returns the move that took this passage elsewhere without a writer's knowledge, if there's one.
+fn Passage.unseen_move(self, seen: Version) -> EditId? {
+  id = try @moved_by
+  if seen.has(id) { none } else { id }
+}
+
 // Why an edit was overruled.
 pub type Reason =
-  | apart  // The passages of a join were no longer next to each other.
+  | overlaps(EditId)  // This other move had already taken some of the same text.
+  | inside_itself     // Other moves had put the destination inside the text that was to move.
+  | apart             // The passages of a join were no longer next to each other.
 
 pub data Overruled { id: EditId, reason: Reason }
 
@@ -44,6 +55,7 @@ pub fn Chapter.apply(edit self, change: Edit) {
     :erase(runs) => @erase(runs)
     :split(letter) => @split(id, seen, letter)
     :join(passages) => @join(id, seen, passages)
+    :move(passages, gap) => @move(id, seen, passages, gap)
   }
 }
 
@@ -80,11 +92,15 @@ fn Chapter.find_pieces(self, id: PassageId, seen: Version) -> List<Int> {
   pieces
 }
 
-// Returns the position of the passage that's just below the gap.
+// Returns the position of the passage that's just below the gap. If a cowriter has moved one side
+// of the gap away, the gap stays with the other. If both sides have moved, it goes with the upper
+// one.
 fn Chapter.find_gap(self, gap: Gap, seen: Version) -> Int {
-  above = gap.above else return 0
-  pieces = @find_pieces(above, seen)
-  pieces[pieces.size - 1] + 1
+  pieces = @find_pieces(gap.above else return 0, seen)
+  if pieces.last_where(at => @passages[at].unseen_move(seen) is none) is some(at) { return at + 1 }
+
+  below = @find_passage(gap.below else return @passages.size)
+  if @passages[below].unseen_move(seen) is none { below } else { pieces[pieces.size - 1] + 1 }
 }
 
 // Parts a passage from the one above it, which overrules any join between them.
@@ -145,7 +161,8 @@ fn Chapter.split(edit self, id: EditId, seen: Version, letter: LetterId) {
     return
   }
 
-  tail = Passage { names: [id], letters: head.letters.split_off(cut), rest: head.rest }
+  letters = head.letters.split_off(cut)
+  tail = Passage { names: [id], letters, rest: head.rest, moved_by: head.moved_by }
   head.rest = id
   @passages.insert(at + 1, tail)
 }

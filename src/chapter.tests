@@ -1,4 +1,4 @@
-import ./circle { Circle, after, ann, before, either_way, one_first }
+import ./circle { Circle, after, ann, before, bo, cy, either_way, one_first }
 import ./intents { Intent }
 
 test "two writers' words at one spot aren't interleaved" {
@@ -70,5 +70,124 @@ test "a new paragraph between two that a cowriter joins overrules the join" {
   }
 
   expect circle.merged() == "A|X|B"
-  expect circle.copies[ann].chapter().overruled.map(ruling => ruling.reason) == [:apart]
+  expect circle.rulings() is [(_, :apart)]
+}
+
+test "a writer moves one paragraph or several, up or down" {
+  var circle = Circle("A|B|C|D")
+  circle.act(ann, :move("A", "A", after("D")))
+  expect circle.text(ann) == "B|C|D|A"
+  circle.act(ann, :move("D", "A", before("B")))
+  circle.act(ann, :move("D", "A", after("B")))
+  expect circle.merged() == "B|D|A|C"
+  expect circle.rulings().is_empty()
+}
+
+test "typing anywhere in a paragraph follows it when it's moved" {
+  typing: List<Intent> = [
+    :insert("<", before("Run")),
+    :replace("far", "home"),
+    :insert(">", after("!")),
+  ]
+  expect either_way("A|Run far!|C", [:move("Run", "Run", after("C"))], typing) == "A|C|<Run home!>"
+}
+
+test "typing at the edge of a neighbor stays behind" {
+  typing: List<Intent> = [:insert(">", after("A")), :insert("<", before("C"))]
+  expect either_way("A|B|C", [:move("B", "B", after("C"))], typing) == "A>|<C|B"
+}
+
+test "typing follows a sentence that's split off, moved and joined to another paragraph" {
+  rearranging: List<Intent> = [
+    :split(before("Run")),
+    :move("Run", "Run", before("A")),
+    :join("Run"),
+  ]
+  typing: List<Intent> = [:insert("So ", before("Run")), :insert(" far", after("Run"))]
+  expect either_way("A|Go.Run.", rearranging, typing) == "So Run far.A|Go."
+}
+
+test "a move takes every piece of a paragraph that a cowriter splits" {
+  splits: List<Intent> = [:split(before("D")), :split(before("C"))]
+  expect either_way("A|BCD|E", [:move("B", "B", after("E"))], splits) == "A|E|B|C|D"
+}
+
+test "a moved tail takes the pieces that a cowriter splits from it" {
+  moving: List<Intent> = [:split(before("B")), :move("B", "B", after("E"))]
+  expect either_way("ABC|E", moving, [:split(before("C"))]) == "A|E|B|C"
+  expect either_way("ABC|E", moving, [:split(before("B"))]) == "A|E|BC"
+}
+
+test "a paragraph that's written or moved into a scene goes with it, and one at its edge stays" {
+  moving: List<Intent> = [:move("B", "C", before("A"))]
+  expect either_way("A|B|C|D|E", moving, [:write("X", after("B"))]) == "B|X|C|A|D|E"
+  expect either_way("A|B|C|D|E", moving, [:move("E", "E", after("B"))]) == "B|E|C|A|D"
+  expect either_way("A|B|C|D|E", moving, [:write("X", after("C"))]) == "B|C|A|X|D|E"
+  expect either_way("A|B|C|D|E", moving, [:move("E", "E", after("C"))]) == "B|C|A|E|D"
+}
+
+test "a move to the end stays at the end when the last paragraph is moved" {
+  expect either_way("A|B|C|D", [:move("B", "B", after("D"))], [:move("D", "D", before("A"))])
+    == "D|A|C|B"
+}
+
+test "of two overlapping moves the earlier stands, and the later is overruled whole" {
+  down: List<Intent> = [:move("B", "C", after("E"))]
+  up: List<Intent> = [:move("C", "D", before("A"))]
+  for (by_ann, by_bo, text) in [(down, up, "A|D|E|B|C"), (up, down, "C|D|A|B|E")] {
+    var circle = one_first("A|B|C|D|E", by_ann, by_bo)
+    expect circle.merged() == text
+    expect circle.rulings() is [(loser, :overlaps(winner))] and loser == bo and winner.writer == ann
+  }
+}
+
+test "moving a paragraph overlaps with moving a piece of it" {
+  whole: List<Intent> = [:move("B", "B", before("A"))]
+  piece: List<Intent> = [:split(before("C")), :move("C", "C", after("D"))]
+  for (by_ann, by_bo, text) in [(whole, piece, "B|C|A|D"), (piece, whole, "A|B|D|C")] {
+    var circle = one_first("A|BC|D", by_ann, by_bo)
+    expect circle.merged() == text
+    expect circle.rulings() is [(loser, :overlaps(_))] and loser == bo
+  }
+}
+
+test "a writer who has seen a move can move the same passage again" {
+  var circle = Circle("A|B|C")
+  circle.act(ann, :move("A", "A", after("C")))
+  circle.sync()
+  circle.act(bo, :move("A", "A", after("B")))
+  expect circle.merged() == "B|A|C"
+  expect circle.rulings().is_empty()
+}
+
+test "a move that was overruled stands again if the move that beat it is overruled" {
+  var circle = Circle("A|B|C|D")
+  circle.act(ann, :move("A", "A", after("D")))
+  circle.act(bo, :move("A", "B", after("C")))
+  circle.act(cy, :move("B", "B", after("C")))
+  circle.send(bo, cy)
+  expect circle.text(cy) == "C|A|B|D"
+  expect circle.merged() == "C|B|D|A"
+  expect circle.rulings() is [(loser, :overlaps(_))] and loser == bo
+}
+
+test "two scenes that are each moved into the other don't swallow each other" {
+  var circle = one_first("A|B|C|D", [:move("A", "B", after("C"))], [:move("C", "D", after("A"))])
+  expect circle.merged() == "C|A|B|D"
+  expect circle.rulings() == [(bo, :inside_itself)]
+}
+
+test "a move that builds on an overruled one takes only the passages that it names" {
+  by_bo: List<Intent> = [:move("D", "E", after("A")), :move("A", "D", after("F"))]
+  var circle = one_first("A|B|C|D|E|F", [:move("E", "E", before("A"))], by_bo)
+  expect circle.merged() == "E|B|C|F|A|D"
+}
+
+test "a join holds if both paragraphs move, and is overruled if only one does" {
+  join: List<Intent> = [:join("B")]
+  expect either_way("A|B|C|D", join, [:move("B", "C", after("D"))]) == "A|D|BC"
+  expect either_way("A|B|C|D", join, [:move("C", "C", after("D"))]) == "A|B|D|C"
+  expect either_way("A|B|C|D", join, [:move("B", "B", after("D"))]) == "A|C|D|B"
+  expect either_way("A|B|C|D", join, [:move("D", "D", after("B"))]) == "A|B|D|C"
+  expect one_first("A|B|C|D", join, [:move("C", "C", after("D"))]).rulings() == [(ann, :apart)]
 }

@@ -1,4 +1,5 @@
 // Helpers for tests in which writers edit their own replicas, with no network between them.
+import ./chapter { Reason }
 import ./intents { Intent, Spot, Words }
 import ./replica { Replica }
 import ./view { View }
@@ -71,4 +72,12 @@ pub fn one_first(text: Str, by_ann: [Intent], by_bo: [Intent]) -> Circle {
 
   for intent in by_bo { circle.act(bo, intent) }
   circle
+}
+
+// Returns the writer of each edit that's overruled once the copies are merged, and why.
+pub fn Circle.rulings(edit self) -> List<(Size, Reason)> {
+  @sync()
+  overruled = @copies[ann].chapter().overruled
+  expect @copies[bo].chapter().overruled == overruled
+  overruled.map(ruling => (ruling.id.writer, ruling.reason))
 }

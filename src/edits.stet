@@ -56,6 +56,7 @@ pub type Action =
   | erase(List<Run>)
   | split(LetterId)        // a paragraph break before this letter
   | join(List<PassageId>)  // consecutive passages, which become one paragraph
+  | move(List<PassageId>, Gap)
 
 // `seen` is the edits that the writer's copy had when this one was made.
 pub data Edit { id: EditId, seen: Version, action: Action }

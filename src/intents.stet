@@ -12,9 +12,16 @@ pub type Intent =
   | erase(Words)
   | replace(Words, Words)
   | split(Spot)
-  | join(Words)  // the phrase's paragraph and the next one
+  | join(Words)               // the phrase's paragraph and the next one
+  | move(Words, Words, Spot)  // the paragraphs from the first phrase's to the second's
 
-pub type Refusal = not_found(Text) | ambiguous(Text) | nothing_to_split | nothing_to_join
+pub type Refusal =
+  | not_found(Text)
+  | ambiguous(Text)
+  | nothing_to_split
+  | nothing_to_join
+  | backwards
+  | goes_nowhere
 
 // A phrase's first letter and its number of letters.
 data Match { first: Cursor, count: Size }
@@ -62,6 +69,16 @@ fn join(view: View, phrase: Words) -> Action {
   view.join(paragraph)
 }
 
+fn move(view: View, opening: Words, closing: Words, spot: Spot) -> Action {
+  first = find(view, opening).first.paragraph
+  last = find(view, closing).first.paragraph
+  if last < first { fail Refusal.backwards }
+
+  to = find_gap(view, spot)
+  if first <= to <= last + 1 { fail Refusal.goes_nowhere }
+  view.move(first, last, to)
+}
+
 pub fn Intent.actions(self, view: View) -> List<Action> {
   match self {
     :write(text, some(spot)) => [view.write(find_gap(view, spot), text)]
@@ -77,5 +94,6 @@ pub fn Intent.actions(self, view: View) -> List<Action> {
     }
     :split(spot) => [split(view, spot)]
     :join(phrase) => [join(view, phrase)]
+    :move(opening, closing, spot) => [move(view, opening, closing, spot)]
   }
 }

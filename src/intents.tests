@@ -24,3 +24,10 @@ test "a split needs text on both sides, and a join needs a next paragraph" {
   expect circle.act(ann, :split(after("One."))) fails :nothing_to_split
   expect circle.act(ann, :join("Two")) fails :nothing_to_join
 }
+
+test "a move names its paragraphs in order, and a destination outside them" {
+  var circle = Circle("A|B|C|D")
+  expect circle.act(ann, :move("C", "B", after("D"))) fails :backwards
+  spot = each(after("A"), before("B"), after("B"), after("C"), before("D"))
+  expect circle.act(ann, :move("B", "C", spot)) fails :goes_nowhere
+}

@@ -88,3 +88,10 @@ pub fn View.split(self, cursor: Cursor) -> Action {
 pub fn View.join(self, paragraph: Int) -> Action {
   :join(copy @passages[@paragraphs[paragraph].last..@paragraphs[paragraph + 1].first + 1])
 }
+
+// Moves the paragraphs from `first` to `last` into the gap above paragraph `to`.
+pub fn View.move(self, first: Int, last: Int, to: Int) -> Action {
+  require first <= last, to < first or last + 1 < to
+
+  :move(copy @passages[@paragraphs[first].first..@paragraphs[last].last + 1], @gap_above(to))
+}
