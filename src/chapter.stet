@@ -7,8 +7,8 @@ import ./edits { Edit, EditId, Gap, LetterId, PassageId, Place, Run, Version }
 pub data Letter {
   id: LetterId,
   char: Char,
-  is_erased: Bool = false,  // An erased letter stays, since a cowriter may be typing beside it.
-  typed_before: LetterId? = none,  // the letter that it clings to, if that one comes after it
+  is_erased: Bool = false,     // An erased letter stays, since a cowriter may be typing beside it.
+  typed_at: LetterId? = none,  // the letter that it clings to, unless it came with a new paragraph
 }
 
 // A paragraph is one passage, or several that were joined. A join only hides the break between two
@@ -59,9 +59,9 @@ pub fn Chapter.apply(edit self, change: Edit) {
   }
 }
 
-fn new_letters(typed_by: EditId, text: [Char], typed_before: LetterId? = none) -> List<Letter> {
+fn new_letters(typed_by: EditId, text: [Char], typed_at: LetterId? = none) -> List<Letter> {
   List.filled_by(text.size, index => {
-    Letter { id: LetterId { typed_by, index }, char: text[index], typed_before }
+    Letter { id: LetterId { typed_by, index }, char: text[index], typed_at }
   })
 }
 
@@ -118,12 +118,8 @@ fn Chapter.write(edit self, id: EditId, seen: Version, gap: Gap, text: [Char]) {
 
 fn Chapter.insert(edit self, id: EditId, place: Place, text: [Char]) {
   (at, index) = @find_letter(place.letter)
-  (start, letters) = match place.side {
-    :before => (index, new_letters(id, text, place.letter))
-    :after => (index + 1, new_letters(id, text))
-  }
-
-  @passages[at].letters.replace_range(start, start, letters)
+  start = if place.side is :after { index + 1 } else { index }
+  @passages[at].letters.replace_range(start, start, new_letters(id, text, place.letter))
 }
 
 fn Chapter.erase(edit self, runs: [Run]) {
@@ -134,35 +130,38 @@ fn Chapter.erase(edit self, runs: [Run]) {
   }
 }
 
-// Returns where to cut for a split before `letters[index]`. Words that a cowriter has meanwhile
-// typed before that letter belong with it, as do any that were typed before those.
-fn find_cut(letters: [Letter], index: Int, seen: Version) -> Int {
-  last_seen = letters[..index].find_last_where(letter => seen.has(letter.id.typed_by))
-  start = if last_seen is some(at) { at + 1 } else { 0 }
+// Returns the letters that a split before `letters[index]` puts in the second paragraph. Words that
+// cowriters have typed meanwhile go with the letter that they cling to, on whichever side they are.
+fn find_tail(letters: [Letter], index: Int, seen: Version) -> Set<LetterId> {
+  var is_in_tail = Map<LetterId, Bool>()
+  for at, letter in letters { is_in_tail[letter.id] = at >= index }
 
-  var cut = index
-  while letters[start..cut].find_where(letter => letter.typed_before == letters[cut].id)
-      is some(at) {
-    cut = start + at
+  // A letter is newer than the one that it clings to, so that one's side is decided first.
+  unseen = letters.filter(letter => not seen.has(letter.id.typed_by))
+  for letter in unseen.sorted_by(letter => letter.id.typed_by.time) {
+    if letter.typed_at is some(anchor) and is_in_tail.get(anchor) is some(side) {
+      is_in_tail[letter.id] = side
+    }
   }
 
-  cut
+  Set.of(is_in_tail.filter_map((id, is_in) => if is_in { id } else { none }))
 }
 
 fn Chapter.split(edit self, id: EditId, seen: Version, letter: LetterId) {
   (at, index) = @find_letter(letter)
   edit head = @passages[at]
-  cut = find_cut(head.letters, index, seen)
+  in_tail = find_tail(head.letters, index, seen)
 
   // This undoes a join, or else a cowriter has made the same split.
-  if cut == 0 {
+  if in_tail.size == head.letters.size {
     head.names.push(id)
     head.joined_by = none
     return
   }
 
-  letters = head.letters.split_off(cut)
+  letters = head.letters.filter(each => in_tail.has(each.id))
   tail = Passage { names: [id], letters, rest: head.rest, moved_by: head.moved_by }
+  head.letters.retain(each => not in_tail.has(each.id))
   head.rest = id
   @passages.insert(at + 1, tail)
 }

@@ -191,3 +191,11 @@ test "a join holds if both paragraphs move, and is overruled if only one does" {
   expect either_way("A|B|C|D", join, [:move("D", "D", after("B"))]) == "A|B|D|C"
   expect one_first("A|B|C|D", join, [:move("C", "C", after("D"))]).rulings() == [(ann, :apart)]
 }
+
+test "words stay with their letter when a cowriter types at the same spot and splits there" {
+  at_end: List<Intent> = [:insert("Run.", after("Go")), :split(before("Run"))]
+  expect either_way("Go", at_end, [:insert("!", after("Go"))]) == "Go!|Run."
+
+  at_start: List<Intent> = [:insert("Run.", before("Go")), :split(before("Go"))]
+  expect either_way("Go", at_start, [:insert("So ", before("Go"))]) == "Run.|So Go"
+}
