@@ -199,3 +199,16 @@ test "words stay with their letter when a cowriter types at the same spot and sp
   at_start: List<Intent> = [:insert("Run.", before("Go")), :split(before("Go"))]
   expect either_way("Go", at_start, [:insert("So ", before("Go"))]) == "Run.|So Go"
 }
+
+test "two splits that disagree about words typed at one spot lose none of them" {
+  var circle = Circle("ab|c")
+  circle.act(ann, :insert("X", after("a")))
+  circle.act(bo, :insert("YZ", after("a")))
+  circle.send(ann, cy)
+  circle.send(bo, cy)
+  circle.act(bo, :split(before("Z")))
+  circle.act(cy, :split(before("X")))
+  expect circle.text(bo) == "aY|Zb|c"
+  expect circle.text(cy) == "aYZ|Xb|c"
+  expect circle.merged() == "aY|X|Zb|c"
+}
