@@ -38,6 +38,12 @@ pub fn View.of(chapter: Chapter) -> View {
 
 pub fn View.texts(self) -> List<Text> { @paragraphs.map(paragraph => paragraph.text()) }
 
+// Returns the position of the paragraph that a passage is part of.
+pub fn View.paragraph_of(self, passage: PassageId) -> Int {
+  @paragraphs.find_where(paragraph => @passages[paragraph.first..paragraph.last + 1].has(passage))
+    else panic("that passage isn't on the page")
+}
+
 // The position of one letter on the page.
 pub data Cursor { paragraph: Int, letter: Int }
 

@@ -1,0 +1,144 @@
+// Plays a script on the simulated network, and reports what each writer ends up with.
+import unicode
+import ./chapter { Chapter, Overruled }
+import ./edits { Action, Edit, EditId, Gap, PassageId, Writer }
+import ./intents { Intent, Refusal, Words }
+import ./network { Faults, Network }
+import ./replica { Replica }
+import ./script { Mistake, Script, Step }
+import ./view { View }
+
+// How much of a paragraph is quoted to name it in a report.
+const excerpt_columns = 28
+
+type Session {
+  names: List<Text>,
+  network: Network,
+  labels: Map<EditId, Text> = Map(),  // what a report calls each edit that could be overruled
+}
+
+// Adds to `output` as it goes, so that what was shown before a mistake can still be printed.
+pub fn play(script: Script, faults: Faults, seed: Int, edit output: Text) {
+  network =
+    Network(script.names.size, opening_edits(script.names.size, script.opening), faults, seed)
+  var session = Session { names: script.names, network }
+  for step in script.steps { session.take_step(step, edit output) }
+  session.finish(edit output)
+}
+
+// The opening text counts as the first writer's, and everyone has it from the start.
+fn opening_edits(writers: Size, paragraphs: [Words]) -> List<Edit> {
+  var first = Replica(writers)
+  for paragraph in paragraphs {
+    at_end = Gap { above: first.log.last()?.id, below: none }
+    _ = first.add(first.next_edit(0, :write(at_end, paragraph.char_list())))
+  }
+
+  first.log
+}
+
+fn Session.take_step(edit self, step: Step, edit output: Text) {
+  match step.event {
+    :edits(writer, intent) => @carry_out(writer, intent, step.line)
+    :goes_offline(writer) => @network.set_online(writer, false)
+    :goes_online(writer) => @network.set_online(writer, true)
+    :crashes(writer) => @network.crash(writer)
+    :wait(ticks) => for _ in 0..ticks { @network.tick() }
+    :sync => @network.settle()
+    :show => {
+      for writer, name in @names {
+        state = if @network.is_online(writer) { "" } else { ", offline" }
+        chapter = @network.chapter(writer)
+        output.add(@copy_text("{name}'s copy at line {step.line}{state}", chapter))
+      }
+    }
+  }
+}
+
+fn Session.carry_out(edit self, writer: Writer, intent: Intent, line: Int) {
+  view = View.of(@network.chapter(writer))
+  actions = intent.actions(view) catch refusal {
+    fail Mistake { line, message: explain(refusal, @names[writer]) }
+  }
+
+  for action in actions { @act(writer, view, action, line) }
+}
+
+fn explain(refusal: Refusal, name: Str) -> Text {
+  match refusal {
+    :not_found(phrase) => "no paragraph of {name}'s copy has \"{phrase}\""
+    :ambiguous(phrase) => "{name}'s copy has \"{phrase}\" more than once, so quote more of it"
+    :nothing_to_split => "{name}'s copy already has a paragraph's edge there"
+    :nothing_to_join => "that's the last paragraph of {name}'s copy, so there's none to join it to"
+    :backwards => "the second phrase is above the first in {name}'s copy"
+    :goes_nowhere => "that destination is inside or right beside the text to move in {name}'s copy"
+  }
+}
+
+fn Session.act(edit self, writer: Writer, view: View, action: Action, line: Int) {
+  id = @network.act(writer, action)
+  if describe(view, action) is some(deed) {
+    @labels[id] = "{@names[writer]}'s {deed} (line {line})"
+  }
+}
+
+// Describes a move or a join as its writer saw it. No other edit is ever overruled.
+fn describe(view: View, action: Action) -> Text? {
+  match action {
+    :move(passages, _) => {
+      first = excerpt(view, passages[0])
+      if view.paragraph_of(passages[0]) == view.paragraph_of(passages[passages.size - 1]) {
+        "move of {first}"
+      } else {
+        "move of {first} through {excerpt(view, passages[passages.size - 1])}"
+      }
+    }
+    :join(passages) => {
+      "join of {excerpt(view, passages[0])} and {excerpt(view, passages[passages.size - 1])}"
+    }
+    :write(_, _) | :insert(_, _) | :erase(_) | :split(_) => none
+  }
+}
+
+fn excerpt(view: View, passage: PassageId) -> Text {
+  text = view.paragraphs[view.paragraph_of(passage)].text()
+  "\"{unicode.truncate(text, excerpt_columns)}\""
+}
+
+fn Session.ruling_text(self, ruling: Overruled) -> Text {
+  why = match ruling.reason {
+    :overlaps(winner) => "it overlaps {@labels[winner]}"
+    :inside_itself => "another move put its destination inside it"
+    :apart => "another edit keeps the two apart"
+  }
+
+  "Overruled: {@labels[ruling.id]}, because {why}."
+}
+
+fn Session.copy_text(self, title: Str, chapter: Chapter) -> Text {
+  var text = "== {title} ==\n"
+  for paragraph in View.of(chapter).texts() { text.add("  {paragraph}\n\n") }
+  for ruling in chapter.overruled { text.add("{@ruling_text(ruling)}\n") }
+  if not text.ends_with("\n\n") { text.push('\n') }
+  text
+}
+
+// Brings everyone online, waits until they've caught up, and prints each copy.
+fn Session.finish(edit self, edit output: Text) {
+  for writer in 0..@names.size { @network.set_online(writer, true) }
+  @network.settle()
+
+  first = @network.chapter(0)
+  for writer, name in @names {
+    chapter = @network.chapter(writer)
+    if chapter != first { panic("copies with the same edits differ") }
+    output.add(@copy_text("{name}'s copy", chapter))
+  }
+
+  traffic = @network.traffic
+  output.add("The copies agree. Overruled edits: {first.overruled.size}.\n")
+  output.add(
+    "Messages: {traffic.sent} sent, {traffic.dropped} dropped, {traffic.repeated} repeated."
+  )
+  output.add(" Crashes: {traffic.crashes}. Ticks: {@network.now}.\n")
+}

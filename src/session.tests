@@ -1,0 +1,62 @@
+import ./script
+
+const stormy = Faults { drop: 40, repeat: 40, crash: 30 }
+
+// Returns the output without its last line, which counts the faults.
+fn played(text: Str, faults: Faults = stormy, seed: Int = 1) -> Text {
+  var output = ""
+  play(script.parse(text), faults, seed, edit output)
+  output.cut_text("Messages: ").0
+}
+
+test "a script without waits has one outcome, whatever the faults" (faults: Faults, seed: Int) {
+  text = """
+    writers Ann Bo
+    > Dusk.
+    > Run, she said.
+    > Dawn.
+    Bo goes offline
+    Ann moves "Run" through "Dawn" before "Dusk"
+    Bo replaces "said" with "whispered"
+    Bo moves "Run" after "Dawn"
+    Bo crashes
+    sync
+    show
+    """
+  ruling = `Overruled: Bo's move of "Run, she whispered." (line 8), because it overlaps `
+    + `Ann's move of "Run, she said." through "Dawn." (line 6).`
+  merged = "  Run, she whispered.\n\n  Dawn.\n\n  Dusk.\n\n{ruling}\n\n"
+  expect played(text, faults, seed)
+    == "== Ann's copy at line 11 ==\n  Run, she said.\n\n  Dawn.\n\n  Dusk.\n\n"
+      + "== Bo's copy at line 11, offline ==\n  Dusk.\n\n  Dawn.\n\n  Run, she whispered.\n\n"
+      + "== Ann's copy ==\n{merged}== Bo's copy ==\n{merged}"
+      + "The copies agree. Overruled edits: 1.\n"
+}
+
+test "each reason for overruling is explained" {
+  opening = "writers Ann Bo\n> A\n> B\n> C\n> D\n"
+  expect played("{opening}Ann joins \"A\"\nBo moves \"B\" after \"D\"").contains(
+    `Overruled: Ann's join of "A" and "B" (line 6), because another edit keeps the two apart.`
+  )
+
+  cycle = "Ann moves \"A\" through \"B\" after \"C\"\nBo moves \"C\" through \"D\" after \"A\""
+  expect played(opening + cycle).contains(
+    `Bo's move of "C" through "D" (line 7), because another move put its destination inside it.`
+  )
+}
+
+test "a chapter can start empty" {
+  expect played("writers Ann") == "== Ann's copy ==\n\nThe copies agree. Overruled edits: 0.\n"
+  expect played("writers Ann\nAnn writes \"Hi.\"").starts_with("== Ann's copy ==\n  Hi.\n\n")
+}
+
+test "a writer can only quote what has reached their copy" {
+  typing = "writers Ann Bo\nAnn writes \"Hi.\"\n"
+  expect played("{typing}Bo erases \"Hi\"") fails Mistake {
+    line: 3,
+    message: "no paragraph of Bo's copy has \"Hi\"",
+  }
+
+  expect played("{typing}sync\nBo erases \"Hi\"").starts_with("== Ann's copy ==\n  .\n\n")
+  expect played("{typing}wait 500\nBo erases \"Hi\"").starts_with("== Ann's copy ==\n  .\n\n")
+}
