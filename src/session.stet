@@ -100,9 +100,10 @@ fn describe(view: View, action: Action) -> Text? {
   }
 }
 
+// Dialogue has quotation marks of its own, so this uses brackets.
 fn excerpt(view: View, passage: PassageId) -> Text {
   text = view.paragraphs[view.paragraph_of(passage)].text()
-  "\"{unicode.truncate(text, excerpt_columns)}\""
+  "[{unicode.truncate(text, excerpt_columns)}]"
 }
 
 fn Session.ruling_text(self, ruling: Overruled) -> Text {

@@ -23,8 +23,8 @@ test "a script without waits has one outcome, whatever the faults" (faults: Faul
     sync
     show
     """
-  ruling = `Overruled: Bo's move of "Run, she whispered." (line 8), because it overlaps `
-    + `Ann's move of "Run, she said." through "Dawn." (line 6).`
+  ruling = `Overruled: Bo's move of [Run, she whispered.] (line 8), because it overlaps `
+    + `Ann's move of [Run, she said.] through [Dawn.] (line 6).`
   merged = "  Run, she whispered.\n\n  Dawn.\n\n  Dusk.\n\n{ruling}\n\n"
   expect played(text, faults, seed)
     == "== Ann's copy at line 11 ==\n  Run, she said.\n\n  Dawn.\n\n  Dusk.\n\n"
@@ -36,12 +36,12 @@ test "a script without waits has one outcome, whatever the faults" (faults: Faul
 test "each reason for overruling is explained" {
   opening = "writers Ann Bo\n> A\n> B\n> C\n> D\n"
   expect played("{opening}Ann joins \"A\"\nBo moves \"B\" after \"D\"").contains(
-    `Overruled: Ann's join of "A" and "B" (line 6), because another edit keeps the two apart.`
+    `Overruled: Ann's join of [A] and [B] (line 6), because another edit keeps the two apart.`
   )
 
   cycle = "Ann moves \"A\" through \"B\" after \"C\"\nBo moves \"C\" through \"D\" after \"A\""
   expect played(opening + cycle).contains(
-    `Bo's move of "C" through "D" (line 7), because another move put its destination inside it.`
+    `Bo's move of [C] through [D] (line 7), because another move put its destination inside it.`
   )
 }
 
