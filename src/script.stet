@@ -9,6 +9,7 @@ pub type Event =
   | goes_online(Writer)
   | crashes(Writer)
   | wait(ticks: Size)
+  | improvise(turns: Size)
   | sync
   | show
 
@@ -21,7 +22,7 @@ pub data Mistake { line: Int, message: Text }
 // What's wrong with a line, before its number is added.
 type BadLine { message: Text }
 
-const commands: List<Text> = ["writers", "wait", "sync", "show"]
+const commands: List<Text> = ["writers", "wait", "improvise", "sync", "show"]
 const blanks = ascii_set(" \t")
 
 pub fn parse(text: Str) -> Script {
@@ -99,6 +100,7 @@ fn read_names(edit scanner: Scanner) -> List<Text> {
 fn read_event(edit scanner: Scanner, names: [Text]) -> Event {
   match read_word(edit scanner) {
     "wait" => :wait(read_count(edit scanner))
+    "improvise" => :improvise(read_count(edit scanner))
     "sync" => :sync
     "show" => :show
     "writers" => fail BadLine { message: "the writers have already been named" }

@@ -29,6 +29,7 @@ test "each kind of step is read" {
   expect event_of("Zoë goes online") == :goes_online(1)
   expect event_of("Ann crashes") == :crashes(0)
   expect event_of("wait 12") == :wait(12)
+  expect event_of("improvise 3") == :improvise(3)
   expect event_of("show") == :show
 }
 

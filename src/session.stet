@@ -1,7 +1,9 @@
 // Plays a script on the simulated network, and reports what each writer ends up with.
+import random
 import unicode
 import ./chapter { Chapter, Overruled }
 import ./edits { Action, Edit, EditId, Gap, PassageId, Writer }
+import ./improvise
 import ./intents { Intent, Refusal, Words }
 import ./network { Faults, Network }
 import ./replica { Replica }
@@ -14,6 +16,7 @@ const excerpt_columns = 28
 type Session {
   names: List<Text>,
   network: Network,
+  rng: random.Rng,                    // for improvised edits
   labels: Map<EditId, Text> = Map(),  // what a report calls each edit that could be overruled
 }
 
@@ -21,7 +24,7 @@ type Session {
 pub fn play(script: Script, faults: Faults, seed: Int, edit output: Text) {
   network =
     Network(script.names.size, opening_edits(script.names.size, script.opening), faults, seed)
-  var session = Session { names: script.names, network }
+  var session = Session { names: script.names, network, rng: random.stream(seed, 1) }
   for step in script.steps { session.take_step(step, edit output) }
   session.finish(edit output)
 }
@@ -44,6 +47,7 @@ fn Session.take_step(edit self, step: Step, edit output: Text) {
     :goes_online(writer) => @network.set_online(writer, true)
     :crashes(writer) => @network.crash(writer)
     :wait(ticks) => for _ in 0..ticks { @network.tick() }
+    :improvise(turns) => for _ in 0..turns { @improvise(step.line) }
     :sync => @network.settle()
     :show => {
       for writer, name in @names {
@@ -62,6 +66,14 @@ fn Session.carry_out(edit self, writer: Writer, intent: Intent, line: Int) {
   }
 
   for action in actions { @act(writer, view, action, line) }
+}
+
+// Some writer makes a random edit, and a tick passes.
+fn Session.improvise(edit self, line: Int) {
+  writer = @rng.below(@names.size)
+  view = View.of(@network.chapter(writer))
+  @act(writer, view, improvise.random_action(view, edit @rng), line)
+  @network.tick()
 }
 
 fn explain(refusal: Refusal, name: Str) -> Text {

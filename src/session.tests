@@ -60,3 +60,24 @@ test "a writer can only quote what has reached their copy" {
   expect played("{typing}sync\nBo erases \"Hi\"").starts_with("== Ann's copy ==\n  .\n\n")
   expect played("{typing}wait 500\nBo erases \"Hi\"").starts_with("== Ann's copy ==\n  .\n\n")
 }
+
+test "writers who all edit at once, through faults and time offline, end with one text" (
+  faults: Faults,
+  seed: Int,
+) {
+  text = """
+    writers Ann Bo Cy
+    > It was late.
+    > The rain fell.
+    improvise 10
+    Bo goes offline
+    improvise 15
+    Bo goes online
+    Cy goes offline
+    improvise 15
+    """
+  output = played(text, faults, seed).cut_text("The copies agree.").0
+  copies = output.split_text("== ")[1..].map(section => section.cut('\n').1)
+  expect copies.size == 3
+  expect copies[1] == copies[0] and copies[2] == copies[0]
+}
