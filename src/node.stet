@@ -32,7 +32,7 @@ pub fn Node.start(writer: Writer, writers: Size, saved: [Edit]) -> Node {
 
 pub fn Node.version(self) -> read Version { @replica.version }
 
-pub fn Node.chapter(self) -> Chapter { @replica.chapter() }
+pub fn Node.chapter(edit self) -> Chapter { @replica.chapter() }
 
 fn Node.to_everyone(self, body: Body) -> List<Message> {
   var messages = List<Message>()

@@ -3,7 +3,17 @@
 import ./chapter { Chapter }
 import ./edits { Action, Edit, EditId, Version, Writer }
 
-pub type Replica { pub readonly log: List<Edit> = [], pub readonly version: Version }
+// A late edit usually belongs among the last few, so the checkpoint stays this many edits behind.
+const checkpoint_lag = 32
+
+// The chapter as the first `edits` of the log leave it, which saves applying those again.
+type Checkpoint { edits: Size = 0, chapter: Chapter = Chapter() }
+
+pub type Replica {
+  pub readonly log: List<Edit> = [],
+  pub readonly version: Version,
+  checkpoint: Checkpoint = Checkpoint {},
+}
 
 pub fn Replica.new(writers: Size) -> Replica { Replica { version: Version.empty(writers) } }
 
@@ -21,7 +31,9 @@ pub fn Replica.add(edit self, take change: Edit) -> Arrival {
   if @version.has(id) { return :repeated }
   if not @version.includes(change.seen) { return :early }
 
-  @log.insert(@log.partition_point(other => other.id.is_before(id)), change)
+  at = @log.partition_point(other => other.id.is_before(id))
+  if at < @checkpoint.edits { @checkpoint = Checkpoint {} }
+  @log.insert(at, change)
   @version.times[id.writer] = id.time
   :added
 }
@@ -31,8 +43,13 @@ pub fn Replica.edits_missing_from(self, other: Version) -> List<Edit> {
   @log.filter(change => not other.has(change.id))
 }
 
-pub fn Replica.chapter(self) -> Chapter {
-  var chapter = Chapter()
-  for change in @log { chapter.apply(change) }
+pub fn Replica.chapter(edit self) -> Chapter {
+  while @checkpoint.edits < @log.size - checkpoint_lag {
+    @checkpoint.chapter.apply(@log[@checkpoint.edits])
+    @checkpoint.edits += 1
+  }
+
+  var chapter = @checkpoint.chapter
+  for change in @log[@checkpoint.edits..] { chapter.apply(change) }
   chapter
 }

@@ -26,3 +26,13 @@ test "an edit waits for another writer's edit that it builds on" {
   expect circle.copies[cy].add(latest) == :early
   expect circle.merged() == "Cold Rain fell."
 }
+
+test "an edit from long ago takes its place, wherever the checkpoint is" {
+  var circle = Circle("A")
+  for _ in 0..checkpoint_lag + each(0..4) { circle.act(ann, :insert("a", after("A"))) }
+  circle.act(bo, :insert("b", after("A")))
+
+  // Bo's edit is second in the order, and each later one is typed nearer to the A.
+  typed = circle.text(ann)
+  expect circle.merged() == "{typed[..typed.size - 1]}ba"
+}
