@@ -14,6 +14,38 @@ pub type Replica {
   pub readonly version: Version,
   checkpoint: Checkpoint = Checkpoint {},
 }
+  claim is_in_order(@log)
+  claim every change in @log {
+    change.id.writer < @version.times.size and change.id.time <= @version.times[change.id.writer]
+  }
+  claim @checkpoint.edits <= @log.size
+    and replayed(@log[..@checkpoint.edits]) == @checkpoint.chapter
+
+pub spec fn is_in_order(log: [Edit]) -> Bool {
+  log.strictly_sorted((one, other) => one.id.is_before(other.id))
+}
+
+// The chapter that these edits make from nothing. It's none if one of them can't be applied.
+pub spec fn replayed(log: [Edit]) -> Chapter? {
+  last = log.last() else return Chapter()
+  applied(try replayed(log[..log.size - 1]), last)
+}
+
+fn applied(chapter: Chapter, change: Edit) -> Chapter? {
+  var next = copy chapter
+  next.apply(change)
+  next
+}
+
+// Copies with the same edits have the same chapter, whatever order the edits arrived in.
+pub fn copies_agree(edit one: Replica, edit other: Replica) -> Bool {
+  require one.log.all(change => other.log.has(change))
+  require other.log.all(change => one.log.has(change))
+  claim result
+
+  proof same_members_sorted(one.log, other.log, (a, b) => a.id.is_before(b.id))
+  one.chapter() == other.chapter()
+}
 
 pub fn Replica.new(writers: Size) -> Replica { Replica { version: Version.empty(writers) } }
 
@@ -27,6 +59,14 @@ pub fn Replica.next_edit(self, writer: Writer, take action: Action) -> Edit {
 pub type Arrival = added | repeated | early
 
 pub fn Replica.add(edit self, take change: Edit) -> Arrival {
+  claim (result == :added)
+    == (not (old @version).has(old change.id) and (old @version).includes(old change.seen))
+  claim if result == :added {
+    is_permutation(@log, old @log + [old change])
+  } else {
+    @log == old @log
+  }
+
   id = change.id
   if @version.has(id) { return :repeated }
   if not @version.includes(change.seen) { return :early }
@@ -44,12 +84,23 @@ pub fn Replica.edits_missing_from(self, other: Version) -> List<Edit> {
 }
 
 pub fn Replica.chapter(edit self) -> Chapter {
+  claim replayed(@log) == result
+  claim @log == old @log and @version == old @version
+
   while @checkpoint.edits < @log.size - checkpoint_lag {
+    invariant @checkpoint.edits <= @log.size
+      and replayed(@log[..@checkpoint.edits]) == @checkpoint.chapter
+
     @checkpoint.chapter.apply(@log[@checkpoint.edits])
     @checkpoint.edits += 1
   }
 
   var chapter = @checkpoint.chapter
-  for change in @log[@checkpoint.edits..] { chapter.apply(change) }
+  for at in @checkpoint.edits..@log.size {
+    invariant replayed(@log[..at]) == chapter
+
+    chapter.apply(@log[at])
+  }
+
   chapter
 }
