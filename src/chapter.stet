@@ -46,8 +46,42 @@ pub type Chapter {
 
 pub fn Chapter.new() -> Chapter { Chapter {} }
 
+pub spec fn shows(letter: Letter, id: LetterId, char: Char) -> Bool {
+  letter.id == id and letter.char == char and not letter.is_erased
+}
+
+// How many times the passages have this character, with this id, and not erased.
+pub spec fn times_shown(passages: [Passage], id: LetterId, char: Char) -> Int {
+  passages.sum(passage => passage.letters.count(letter => shows(letter, id, char)))
+}
+
+pub spec fn times_typed(typed_by: EditId, text: [Char], id: LetterId, char: Char) -> Int {
+  Int(id.typed_by == typed_by and 0 <= id.index < text.size and text[id.index] == char)
+}
+
+pub spec fn is_in_runs(runs: [Run], id: LetterId) -> Bool {
+  any run in runs {
+    run.typed_by == id.typed_by and run.from <= id.index < run.to
+  }
+}
+
+// What `times_shown` has to be after an edit, given what it was before.
+pub spec fn times_after(change: Edit, before: Int, id: LetterId, char: Char) -> Int {
+  match change.action {
+    :write(_, text) | :insert(_, text) => before + times_typed(change.id, text, id, char)
+    :erase(runs) => if is_in_runs(runs, id) { 0 } else { before }
+    :split(_) | :join(_) | :move(_, _) => before
+  }
+}
+
 // The chapter must already have every edit that this one's writer had seen.
 pub fn Chapter.apply(edit self, change: Edit) {
+  // No character is duplicated or lost: each is added once by typing, and only erasing removes it.
+  claim every letter: LetterId, char: Char {
+    times_shown(@passages, letter, char)
+      == times_after(change, times_shown(old @passages, letter, char), letter, char)
+  }
+
   Edit { id, seen, action } = change
   match action {
     :write(gap, text) => @write(id, seen, gap, text)
@@ -60,6 +94,10 @@ pub fn Chapter.apply(edit self, change: Edit) {
 }
 
 fn new_letters(typed_by: EditId, text: [Char], typed_at: LetterId? = none) -> List<Letter> {
+  claim every id: LetterId, char: Char {
+    result.count(letter => shows(letter, id, char)) == times_typed(typed_by, text, id, char)
+  }
+
   List.filled_by(text.size, index => {
     Letter { id: LetterId { typed_by, index }, char: text[index], typed_at }
   })
@@ -105,28 +143,70 @@ fn Chapter.find_gap(self, gap: Gap, seen: Version) -> Int {
 
 // Parts a passage from the one above it, which overrules any join between them.
 fn Chapter.pull_apart(edit self, at: Int) {
+  claim every letter: LetterId, char: Char {
+    times_shown(@passages, letter, char) == times_shown(old @passages, letter, char)
+  }
+
   if @passages[at].joined_by.take() is some(id) {
     @overruled.push_unique(Overruled { id, reason: :apart })
   }
 }
 
 fn Chapter.write(edit self, id: EditId, seen: Version, gap: Gap, text: [Char]) {
+  claim every letter: LetterId, char: Char {
+    times_shown(@passages, letter, char)
+      == times_shown(old @passages, letter, char) + times_typed(id, text, letter, char)
+  }
+
   at = @find_gap(gap, seen)
   if at < @passages.size { @pull_apart(at) }
   @passages.insert(at, Passage { names: [id], letters: new_letters(id, text) })
 }
 
 fn Chapter.insert(edit self, id: EditId, place: Place, text: [Char]) {
+  claim every letter: LetterId, char: Char {
+    times_shown(@passages, letter, char)
+      == times_shown(old @passages, letter, char) + times_typed(id, text, letter, char)
+  }
+
   (at, index) = @find_letter(place.letter)
   start = if place.side is :after { index + 1 } else { index }
   @passages[at].letters.replace_range(start, start, new_letters(id, text, place.letter))
 }
 
 fn Chapter.erase(edit self, runs: [Run]) {
-  for edit passage in @passages {
-    for edit letter in passage.letters {
-      if runs.any(run => run.has(letter.id)) { letter.is_erased = true }
+  claim every letter: LetterId, char: Char {
+    times_shown(@passages, letter, char)
+      == if is_in_runs(runs, letter) { 0 } else { times_shown(old @passages, letter, char) }
+  }
+
+  for at in 0..@passages.size {
+    invariant @passages.size == (old @passages).size and @passages[at..] == (old @passages)[at..]
+    invariant every letter: LetterId, char: Char {
+      times_shown(@passages[..at], letter, char)
+        == if is_in_runs(runs, letter) {
+          0
+        } else {
+          times_shown((old @passages)[..at], letter, char)
+        }
     }
+
+    erase_letters(edit @passages[at].letters, runs)
+  }
+}
+
+fn erase_letters(edit letters: [Letter], runs: [Run]) {
+  claim every id: LetterId, char: Char {
+    letters.count(letter => shows(letter, id, char))
+      == if is_in_runs(runs, id) {
+        0
+      } else {
+        (old letters).count(letter => shows(letter, id, char))
+      }
+  }
+
+  for edit letter in letters {
+    if runs.any(run => run.has(letter.id)) { letter.is_erased = true }
   }
 }
 
@@ -147,8 +227,12 @@ fn find_tail(letters: [Letter], index: Int, seen: Version) -> Set<LetterId> {
   Set.of(is_in_tail.filter_map((id, is_in) => if is_in { id } else { none }))
 }
 
-fn Chapter.split(edit self, id: EditId, seen: Version, letter: LetterId) {
-  (at, index) = @find_letter(letter)
+fn Chapter.split(edit self, id: EditId, seen: Version, before: LetterId) {
+  claim every letter: LetterId, char: Char {
+    times_shown(@passages, letter, char) == times_shown(old @passages, letter, char)
+  }
+
+  (at, index) = @find_letter(before)
   edit head = @passages[at]
   in_tail = find_tail(head.letters, index, seen)
 
@@ -167,6 +251,10 @@ fn Chapter.split(edit self, id: EditId, seen: Version, letter: LetterId) {
 }
 
 fn Chapter.join(edit self, id: EditId, seen: Version, passages: [PassageId]) {
+  claim every letter: LetterId, char: Char {
+    times_shown(@passages, letter, char) == times_shown(old @passages, letter, char)
+  }
+
   var seams = List<Int>()
   for index in 1..passages.size {
     below = @find_passage(passages[index])

@@ -18,6 +18,10 @@ fn Chapter.with_newcomers(self, named: [Bool], seen: Version) -> List<Bool> {
 }
 
 fn Chapter.move(edit self, id: EditId, seen: Version, passages: [PassageId], gap: Gap) {
+  claim every letter: LetterId, char: Char {
+    times_shown(@passages, letter, char) == times_shown(old @passages, letter, char)
+  }
+
   var named = List.filled(@passages.size, false)
   for at in passages.flat_map(passage => @find_pieces(passage, seen)) {
     if @passages[at].unseen_move(seen) is some(winner) {
@@ -45,6 +49,8 @@ fn Chapter.move(edit self, id: EditId, seen: Version, passages: [PassageId], gap
 
 // Brings the carried passages together, just above the one that's at position `to`.
 fn gathered(take passages: List<Passage>, carried: [Bool], to: Int) -> List<Passage> {
+  claim is_permutation(result, old passages)
+
   var above = List<Passage>(), moved = List<Passage>(), below = List<Passage>()
   for at, passage in take passages {
     if carried[at] {

@@ -1,7 +1,7 @@
 // One writer's copy of the chapter. It's a set of edits, and its text is whatever they make when
 // they're applied in order, so the order in which they arrived leaves no trace.
-import ./chapter { Chapter }
-import ./edits { Action, Edit, EditId, Version, Writer }
+import ./chapter { Chapter, times_after, times_shown }
+import ./edits { Action, Edit, EditId, LetterId, Version, Writer }
 
 // A late edit usually belongs among the last few, so the checkpoint stays this many edits behind.
 const checkpoint_lag = 32
@@ -103,4 +103,28 @@ pub fn Replica.chapter(edit self) -> Chapter {
   }
 
   chapter
+}
+
+// How many times a log leaves a character showing, going by its edits alone.
+pub spec fn times_left(log: [Edit], id: LetterId, char: Char) -> Int {
+  last = log.last() else return 0
+  times_after(last, times_left(log[..log.size - 1], id, char), id, char)
+}
+
+// Whatever moves, splits and joins a log has, they neither duplicate nor lose a character.
+pub proof fn only_typing_and_erasing_count(log: [Edit], id: LetterId, char: Char) {
+  claim if replayed(log) is some(chapter) {
+    times_shown(chapter.passages, id, char) == times_left(log, id, char)
+  }
+
+  if log.size > 0 { only_typing_and_erasing_count(log[..log.size - 1], id, char) }
+}
+
+// A log never has an edit twice, so no character shows twice.
+pub proof fn nothing_shows_twice(log: [Edit], id: LetterId, char: Char) {
+  require is_in_order(log)
+  claim 0 <= times_left(log, id, char) <= 1
+  claim times_left(log, id, char) == 0 or any change in log { change.id == id.typed_by }
+
+  if log.size > 0 { nothing_shows_twice(log[..log.size - 1], id, char) }
 }

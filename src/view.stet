@@ -1,6 +1,6 @@
 // A chapter as its writer sees it: paragraphs of text. This turns what a writer does at some
 // position on the page into an action that names ids.
-import ./chapter { Chapter }
+import ./chapter { Chapter, times_shown }
 import ./edits { Action, Gap, LetterId, PassageId, Place, Run, Side }
 
 pub data VisibleLetter { id: LetterId, char: Char }
@@ -16,9 +16,24 @@ pub fn Paragraph.text(self) -> Text {
 
 pub data View { paragraphs: List<Paragraph>, passages: List<PassageId> }
 
+pub spec fn times_on_page(paragraphs: [Paragraph], id: LetterId, char: Char) -> Int {
+  paragraphs.sum(
+    paragraph => paragraph.letters.count(letter => letter.id == id and letter.char == char)
+  )
+}
+
 pub fn View.of(chapter: Chapter) -> View {
+  // The page has exactly the letters of the chapter that aren't erased.
+  claim every id: LetterId, char: Char {
+    times_on_page(result.paragraphs, id, char) == times_shown(chapter.passages, id, char)
+  }
+
   var paragraphs = List<Paragraph>()
   for at, passage in chapter.passages {
+    invariant every id: LetterId, char: Char {
+      times_on_page(paragraphs, id, char) == times_shown(chapter.passages[..at], id, char)
+    }
+
     letters = passage.letters
       .filter(letter => not letter.is_erased)
       .map(letter => VisibleLetter { id: letter.id, char: letter.char })
