@@ -74,6 +74,28 @@ pub spec fn times_after(change: Edit, before: Int, id: LetterId, char: Char) -> 
   }
 }
 
+// The text has been put right beside the letter that it was typed at, in that letter's passage,
+// and all the other letters are where they were.
+pub spec fn is_typed_at(before: [Passage], after: [Passage], place: Place, text: [Char]) -> Bool {
+  after.size == before.size and any at, passage in before {
+    (every other in 0..before.size { other == at or after[other] == before[other] })
+      and any index, letter in passage.letters {
+        start = if place.side is :after { index + 1 } else { index }
+        letters = after[at].letters
+        letter.id == place.letter
+          and letters.size == passage.letters.size + text.size
+          and letters[..start] == passage.letters[..start]
+          and letters[start + text.size..] == passage.letters[start..]
+          and every offset, char in text { letters[start + offset].char == char }
+      }
+  }
+}
+
+// Every passage still has the same letters in the same order, wherever it now is.
+pub spec fn keeps_passages_whole(before: [Passage], after: [Passage]) -> Bool {
+  is_permutation(after.map(passage => passage.letters), before.map(passage => passage.letters))
+}
+
 // The chapter must already have every edit that this one's writer had seen.
 pub fn Chapter.apply(edit self, change: Edit) {
   // No character is duplicated or lost: each is added once by typing, and only erasing removes it.
@@ -81,6 +103,13 @@ pub fn Chapter.apply(edit self, change: Edit) {
     times_shown(@passages, letter, char)
       == times_after(change, times_shown(old @passages, letter, char), letter, char)
   }
+
+  // Between them, these make typed words follow their passage, whichever edit comes first.
+  claim if change.action is :insert(place, text) {
+    is_typed_at(old @passages, @passages, place, text)
+  }
+
+  claim if change.action is :move(_, _) { keeps_passages_whole(old @passages, @passages) }
 
   Edit { id, seen, action } = change
   match action {
@@ -94,6 +123,7 @@ pub fn Chapter.apply(edit self, change: Edit) {
 }
 
 fn new_letters(typed_by: EditId, text: [Char], typed_at: LetterId? = none) -> List<Letter> {
+  claim result.size == text.size and every index, char in text { result[index].char == char }
   claim every id: LetterId, char: Char {
     result.count(letter => shows(letter, id, char)) == times_typed(typed_by, text, id, char)
   }
@@ -110,6 +140,9 @@ fn Chapter.find_passage(self, id: PassageId) -> Int {
 
 // Returns the position of the letter's passage, and the letter's position in it.
 fn Chapter.find_letter(self, id: LetterId) -> (Int, Int) {
+  claim 0 <= result.0 < @passages.size and 0 <= result.1 < @passages[result.0].letters.size
+  claim @passages[result.0].letters[result.1].id == id
+
   for at, passage in @passages {
     if passage.letters.find_where(letter => letter.id == id) is some(index) { return (at, index) }
   }
@@ -120,6 +153,8 @@ fn Chapter.find_letter(self, id: LetterId) -> (Int, Int) {
 // Returns the positions of what a writer saw as one passage, in the order of its text. There are
 // several if cowriters have split it meanwhile.
 fn Chapter.find_pieces(self, id: PassageId, seen: Version) -> List<Int> {
+  claim result.size > 0 and result[0] == @find_passage(id)
+
   var at = @find_passage(id), pieces: List<Int> = [at]
   while @passages[at].rest is some(rest) {
     at = @find_passage(rest)
@@ -164,6 +199,7 @@ fn Chapter.write(edit self, id: EditId, seen: Version, gap: Gap, text: [Char]) {
 }
 
 fn Chapter.insert(edit self, id: EditId, place: Place, text: [Char]) {
+  claim is_typed_at(old @passages, @passages, place, text)
   claim every letter: LetterId, char: Char {
     times_shown(@passages, letter, char)
       == times_shown(old @passages, letter, char) + times_typed(id, text, letter, char)

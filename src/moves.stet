@@ -18,6 +18,19 @@ fn Chapter.with_newcomers(self, named: [Bool], seen: Version) -> List<Bool> {
 }
 
 fn Chapter.move(edit self, id: EditId, seen: Version, passages: [PassageId], gap: Gap) {
+  claim keeps_passages_whole(old @passages, @passages)
+
+  // A move that names a passage which an unseen move has taken changes nothing, and is reported.
+  claim if any name in passages {
+    (old @passages)[(old self).find_passage(name)].unseen_move(seen) is not none
+  } {
+    @passages == old @passages
+      and @overruled.size == (old @overruled).size + 1
+      and @overruled.last() is some(ruling)
+      and ruling.id == id
+      and ruling.reason is :overlaps(_)
+  }
+
   claim every letter: LetterId, char: Char {
     times_shown(@passages, letter, char) == times_shown(old @passages, letter, char)
   }
