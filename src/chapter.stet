@@ -216,19 +216,7 @@ fn Chapter.erase(edit self, runs: [Run]) {
       == if is_in_runs(runs, letter) { 0 } else { times_shown(old @passages, letter, char) }
   }
 
-  for at in 0..@passages.size {
-    invariant @passages.size == (old @passages).size and @passages[at..] == (old @passages)[at..]
-    invariant every letter: LetterId, char: Char {
-      times_shown(@passages[..at], letter, char)
-        == if is_in_runs(runs, letter) {
-          0
-        } else {
-          times_shown((old @passages)[..at], letter, char)
-        }
-    }
-
-    erase_letters(edit @passages[at].letters, runs)
-  }
+  for at in 0..@passages.size { erase_letters(edit @passages[at].letters, runs) }
 }
 
 fn erase_letters(edit letters: [Letter], runs: [Run]) {

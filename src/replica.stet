@@ -88,9 +88,6 @@ pub fn Replica.chapter(edit self) -> Chapter {
   claim @log == old @log and @version == old @version
 
   while @checkpoint.edits < @log.size - checkpoint_lag {
-    invariant @checkpoint.edits <= @log.size
-      and replayed(@log[..@checkpoint.edits]) == @checkpoint.chapter
-
     @checkpoint.chapter.apply(@log[@checkpoint.edits])
     @checkpoint.edits += 1
   }
