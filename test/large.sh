@@ -1,0 +1,46 @@
+#!/bin/sh
+# Runs a chapter of 10,000 words through the built program, $PROGRAM, on a bad network.
+set -eu
+
+opening() {
+  echo 'writers Ann Bo Cy'
+  awk 'BEGIN {
+    for (word = 0; word < 49; word++) filler = filler " rain"
+    for (p = 1; p <= 200; p++) print "> (" p ")" filler
+  }'
+}
+
+# Prints the paragraphs of one writer's final copy.
+copy_of() {
+  awk -v title="== $1's copy ==" '/^==/ { is_wanted = ($0 == title) } is_wanted && /^  /' out
+}
+
+# Ann reverses the paragraphs, while Bo types in each of them offline.
+{
+  opening
+  echo 'Bo goes offline'
+  awk 'BEGIN {
+    for (p = 1; p <= 200; p++) {
+      if (p > 1) print "Ann moves \"(" p ")\" before \"(" p - 1 ")\""
+      print "Bo types \" note" p "\" after \"(" p ")\""
+      print "wait 1"
+    }
+  }'
+} > story
+
+"$PROGRAM" story --drop 50 --repeat 50 --crash 20 > out
+opening | sed -n 's/^> (\([0-9]*\))/  (\1) note\1/p' | sort -t '(' -k 2 -n -r > expected
+for writer in Ann Bo Cy; do copy_of "$writer" | diff expected -; done
+grep -q 'Overruled edits: 0\.' out
+
+# Everyone makes random edits, and Cy is offline for half of them.
+{
+  opening
+  printf '%s\n' 'improvise 250' 'Cy goes offline' 'improvise 500' 'Cy goes online' 'improvise 250'
+} > story
+
+"$PROGRAM" story > out
+copy_of Ann > expected
+[ "$(wc -w < expected)" -gt 10000 ]
+for writer in Bo Cy; do copy_of "$writer" | diff expected -; done
+grep -q "^Overruled: .*'s move of .* it overlaps " out
