@@ -20,3 +20,27 @@
    other as overruled.
 5. An edit that my device has accepted survives lost messages, repeated messages and crashes. It
    reaches everyone once we're connected, and counts only once.
+
+## Other rules that a user would notice
+- Edits are ordered by a Lamport clock, and then by the order of the `writers` line. So a move that
+  was made offline, after few other edits, can overrule one that was made online after many.
+- Two moves overlap if both name the same passage, or pieces of it, and neither writer had seen the
+  other's move. If the winner is itself overruled by an edit that arrives later, the loser stands again.
+- A move is also overruled if other moves have put its destination inside the scene that it moves.
+- A move that builds on an overruled one takes only the paragraphs that it named, in the order that
+  they're now in.
+- A move takes along every piece that a cowriter splits from its paragraphs, and any paragraph that's
+  written or moved between them. One that's put at the scene's edge stays behind.
+- A destination is the gap between two paragraphs. If one of them is moved away, the gap stays with
+  the other, and if both are, it goes with the upper one. The top and the end of a chapter stay put.
+- A join is overruled, and reported, if a simultaneous move or new paragraph parts its two sides.
+- Words typed `after` a phrase go with its last letter, and words typed `before` it go with its first.
+  If two writers type at the same spot, the later edit's words are nearer to that letter.
+- Words that are typed in text that a cowriter erases are kept.
+- The same split or join by two writers is made once.
+- Splits and joins add and remove no spaces. A paragraph whose letters are all erased isn't shown.
+- A move to where the text already is, a split at a paragraph's edge, and a join of the last
+  paragraph are mistakes in a script. So is any control character but a tab.
+- An edit is accepted once it's on its writer's disk. A crashed device restarts after six ticks, or
+  at once if its writer edits or its copy is shown.
+- Going offline loses the messages that are on their way to or from that device.
