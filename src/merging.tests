@@ -1,52 +1,15 @@
 // Random sessions, checked against the rules in NOTES.md. The checks work from the edits and from
 // what each writer saw, and know nothing of passages.
 import random
-import ./chapter { Overruled }
 import ./circle { Circle }
-import ./edits { Action, Edit, EditId, LetterId }
-import ./improvise
+import ./edits { Action, LetterId }
+import ./history { History, Length, Page, Turn }
 import ./view { Cursor, View }
 
-// An edit, and the letters that its writer saw it move.
-data Made { change: Edit, moved: List<LetterId> }
-
-data Outcome { made: List<Made>, view: View, overruled: List<Overruled> }
-
-fn letter_ids(view: View) -> List<LetterId> {
-  view.paragraphs.flat_map(paragraph => paragraph.letters.map(letter => letter.id))
-}
-
-fn moved_letters(view: View, change: Edit) -> List<LetterId> {
-  :move(passages, _) = change.action else return []
-  moved = view.paragraphs.filter(paragraph => passages.has(view.passages[paragraph.first]))
-  letter_ids(View { ..view, paragraphs: moved })
-}
-
-// Three writers edit a very short chapter, so that their edits collide, and now and then one passes
-// its edits to another. At the end their copies are merged, and have to agree.
-fn random_session(seed: Int, edits: Int) -> Outcome {
-  var rng = random.new(seed), circle = Circle("a b|c d e|f|g h")
-  var made = circle.copies[0].log.map(change => Made { change, moved: [] })
-  for _ in 0..edits {
-    writer = rng.below(3)
-    view = circle.view(writer)
-    change = circle.copies[writer].next_edit(writer, improvise.random_action(view, edit rng))
-    expect circle.copies[writer].add(change) == :added
-    made.push(Made { change, moved: moved_letters(view, change) })
-    if rng.below(3) == 0 { circle.send(rng.below(3), rng.below(3)) }
-  }
-
-  _ = circle.merged()
-  _ = circle.rulings()
-  Outcome { made, view: circle.view(0), overruled: circle.copies[0].chapter().overruled }
-}
-
-type Length = Int where 2 <= it <= 60
-
 test "every letter that's typed and not erased is there exactly once" (seed: Int, edits: Length) {
-  Outcome { made, view, .. } = random_session(seed, edits)
+  history = History.random(seed, edits)
   var expected = Map<LetterId, Char>()
-  for Made { change, .. } in made {
+  for Turn { change, .. } in history.turns {
     match change.action {
       :write(_, text) | :insert(_, text) => for index, char in text {
         expected[LetterId { typed_by: change.id, index }] = char
@@ -60,86 +23,64 @@ test "every letter that's typed and not erased is there exactly once" (seed: Int
     }
   }
 
-  shown = view.paragraphs.flat_map(paragraph => paragraph.letters)
+  shown = View.of(history.chapter).paragraphs.flat_map(paragraph => paragraph.letters)
   expect shown.size == expected.size
   expect Map.of(shown, letter => (letter.id, letter.char)) == expected
 }
 
-fn locate(view: View, id: LetterId) -> Cursor? {
-  for paragraph, shown in view.paragraphs {
-    if shown.letters.find_where(letter => letter.id == id) is some(letter) {
-      return Cursor { paragraph, letter }
-    }
-  }
-
-  none
+// Whether the writer saw both letters, and put a paragraph break between them on purpose.
+fn splits_between(turn: Turn, left: LetterId, right: LetterId) -> Bool {
+  :split(first) = turn.change.action else return false
+  saw = Page.of(turn.saw)
+  turn.has_seen(left)
+    and turn.has_seen(right)
+    and saw.position(left) < saw.position(first) <= saw.position(right)
 }
 
 test "typed words stay beside the letter that they were typed at" (seed: Int, edits: Length) {
-  Outcome { made, view, .. } = random_session(seed, edits)
-  for Made { change, .. } in made {
-    :insert(place, text) = change.action else continue
-
-    // Someone who saw the words may have parted them from that letter on purpose.
-    if made.any(other => other.change.action is :split(_) and other.change.seen.has(change.id)) {
-      continue
+  history = History.random(seed, edits)
+  page = Page.of(history.chapter)
+  for turn in history.turns {
+    :insert(place, text) = turn.change.action else continue
+    (left, right) = if place.side is :after {
+      (place.letter, LetterId { typed_by: turn.change.id, index: 0 })
+    } else {
+      (LetterId { typed_by: turn.change.id, index: text.size - 1 }, place.letter)
     }
 
-    index = if place.side is :after { 0 } else { text.size - 1 }
-    typed = locate(view, LetterId { typed_by: change.id, index }) else continue
-    anchor = locate(view, place.letter) else continue
-    expect typed.paragraph == anchor.paragraph
-
-    (left, right) = if place.side is :after { (anchor, typed) } else { (typed, anchor) }
-    expect left.letter < right.letter
-    between = view.paragraphs[left.paragraph].letters[left.letter + 1..right.letter]
-    expect not between.any(letter => change.seen.has(letter.id.typed_by))
+    if history.turns.any(other => splits_between(other, left, right)) { continue }
+    expect page.paragraph_of(left) == page.paragraph_of(right)
+    expect page.position(left) < page.position(right)
+    between = page.letters()[page.position(left) + 1..page.position(right)]
+    expect not between.any(letter => turn.has_seen(letter))
   }
 }
 
-fn are_concurrent(one: Edit, other: Edit) -> Bool {
-  one.id != other.id and not one.seen.has(other.id) and not other.seen.has(one.id)
-}
-
-// Returns the edits that typed at the very same spot as another at the same time, and those that
-// typed onto them. Two splits can disagree about which passage has their letters (see NOTES.md).
-fn contested(made: [Made]) -> Set<EditId> {
-  var ids = Set<EditId>()
-  for Made { change, .. } in made {
-    :insert(place, _) = change.action else continue
-    has_rival = made.any(other => {
-      other.change.action is :insert(spot, _)
-        and spot == place
-        and are_concurrent(change, other.change)
-    })
-
-    if has_rival or ids.has(place.letter.typed_by) { _ = ids.add(change.id) }
-  }
-
-  ids
+fn moved_letters(turn: Turn) -> List<LetterId> {
+  if turn.change.action is :move(passages, _) { turn.letters_in(passages) } else { [] }
 }
 
 test "overlapping moves never both stand, and a move only loses to one that does" (
   seed: Int,
   edits: Length,
 ) {
-  Outcome { made, overruled, .. } = random_session(seed, edits)
-  moves = made.filter(one => one.change.action is :move(_, _))
-  standing = moves.filter(one => not overruled.any(ruling => ruling.id == one.change.id))
-  unsure = contested(made)
+  history = History.random(seed, edits)
+  moves = history.turns.filter(turn => turn.change.action is :move(_, _))
+  standing = moves.filter(turn => history.ruling_on(turn) is none)
+  unsure = history.contested()
   for one in standing {
     for other in standing {
-      if are_concurrent(one.change, other.change) {
-        expect not one.moved.any(
-          letter => other.moved.has(letter) and not unsure.has(letter.typed_by)
-        )
+      if one.is_concurrent_with(other) {
+        taken = moved_letters(other)
+        expect not moved_letters(one)
+          .any(letter => taken.has(letter) and not unsure.has(letter.typed_by))
       }
     }
   }
 
-  for ruling in overruled {
-    loser = moves.first_where(one => one.change.id == ruling.id) else continue
-    rivals = standing.filter(one => are_concurrent(one.change, loser.change))
+  for loser in moves {
+    ruling = history.ruling_on(loser) else continue
+    rivals = standing.filter(one => one.is_concurrent_with(loser))
     expect not rivals.is_empty()
     if ruling.reason is :overlaps(winner) { expect rivals.any(one => one.change.id == winner) }
   }

@@ -1,0 +1,134 @@
+// Helpers for tests that check a random session edit by edit. They describe a chapter by its
+// letters and paragraph breaks, so that the checks needn't know of passages.
+import random
+import ./chapter { Chapter, Overruled }
+import ./circle { Circle }
+import ./edits { Action, Edit, EditId, LetterId, PassageId, Version }
+import ./improvise
+import ./view { Cursor, View }
+
+// A chapter's paragraphs. They include the erased letters, so that a check can always find a
+// letter.
+pub data Page { paragraphs: List<List<LetterId>> }
+
+pub fn Page.of(chapter: Chapter) -> Page {
+  var paragraphs = List<List<LetterId>>()
+  for passage in chapter.passages {
+    if passage.joined_by is none { paragraphs.push([]) }
+    paragraphs[paragraphs.size - 1].append(passage.letters.map(letter => letter.id))
+  }
+
+  Page { paragraphs }
+}
+
+pub fn Page.letters(self) -> List<LetterId> { @paragraphs.flat_map(paragraph => copy paragraph) }
+
+pub fn Page.position(self, letter: LetterId) -> Int {
+  @letters().find(letter) else panic("a letter has been lost")
+}
+
+pub fn Page.paragraph_of(self, letter: LetterId) -> Int {
+  @paragraphs.find_where(paragraph => paragraph.has(letter)) else panic("a letter has been lost")
+}
+
+// An edit, with the chapter that its writer saw and the one that it met once all were merged.
+pub data Turn { change: Edit, saw: Chapter, before: Chapter, after: Chapter }
+
+pub fn Turn.has_seen(self, letter: LetterId) -> Bool { @change.seen.has(letter.typed_by) }
+
+// Returns the letters that the writer saw in these passages.
+pub fn Turn.letters_in(self, passages: [PassageId]) -> List<LetterId> {
+  @saw.passages
+    .filter(passage => passages.has(passage.id()))
+    .flat_map(passage => passage.letters.map(letter => letter.id))
+}
+
+pub fn Turn.is_concurrent_with(self, other: Turn) -> Bool {
+  @change.id != other.change.id
+    and not @change.seen.has(other.change.id)
+    and not other.change.seen.has(@change.id)
+}
+
+// `turns` is in the order of edits, and `chapter` is what every copy ends with.
+pub data History { turns: List<Turn>, chapter: Chapter }
+
+pub type Length = Int where 2 <= it <= 60
+
+// Three writers edit a very short chapter, so that their edits collide, and now and then one passes
+// its edits to another. At the end their copies are merged, and have to agree.
+pub fn History.random(seed: Int, edits: Length) -> History {
+  var rng = random.new(seed), circle = Circle("a b|c d e|f|g h")
+  for _ in 0..edits {
+    writer = rng.below(3)
+    action = random_action(circle.view(writer), edit rng)
+    expect circle.copies[writer].add(circle.copies[writer].next_edit(writer, action)) == :added
+    if rng.below(3) == 0 { circle.send(rng.below(3), rng.below(3)) }
+  }
+
+  History.of(edit circle)
+}
+
+// An improvised edit respects words, so this adds some that type or split at any letter.
+fn random_action(view: View, edit rng: random.Rng) -> Action {
+  if not view.paragraphs.is_empty() and rng.below(3) == 0 {
+    paragraph = rng.below(view.paragraphs.size)
+    cursor = Cursor { paragraph, letter: rng.below(view.paragraphs[paragraph].letters.size) }
+    if cursor.letter > 0 and rng.below(2) == 0 { return view.split(cursor) }
+    return view.insert(if rng.below(2) == 0 { :before } else { :after }, cursor, "xy")
+  }
+
+  improvise.random_action(view, edit rng)
+}
+
+pub fn History.of(edit circle: Circle) -> History {
+  _ = circle.merged()
+  _ = circle.rulings()
+
+  log = copy circle.copies[0].log
+  var turns = List<Turn>(), chapter = Chapter()
+  for change in log {
+    var saw = Chapter()
+    for earlier in log {
+      if change.seen.has(earlier.id) { saw.apply(earlier) }
+    }
+
+    before = copy chapter
+    chapter.apply(change)
+    turns.push(Turn { change, saw, before, after: chapter })
+  }
+
+  expect circle.copies[0].chapter() == chapter
+  History { turns, chapter }
+}
+
+pub fn History.ruling_on(self, turn: Turn) -> Overruled? {
+  @chapter.overruled.first_where(ruling => ruling.id == turn.change.id)
+}
+
+// Returns the letter that this one was typed at, unless it came with a new paragraph.
+pub fn History.anchor(self, letter: LetterId) -> LetterId? {
+  turn = try @turns.first_where(each => each.change.id == letter.typed_by)
+  if turn.change.action is :insert(place, _) { place.letter } else { none }
+}
+
+// Returns the letter that this one clings to, among those in `seen`. That may be the letter itself.
+// It's none for a letter of a paragraph that's new.
+pub fn History.root(self, letter: LetterId, seen: Version) -> LetterId? {
+  if seen.has(letter.typed_by) { letter } else { @root(try @anchor(letter), seen) }
+}
+
+// Returns the edits that typed at the very same spot as another at the same time, and those that
+// typed onto them. Two splits can disagree about which passage has their letters (see NOTES.md).
+pub fn History.contested(self) -> Set<EditId> {
+  var ids = Set<EditId>()
+  for turn in @turns {
+    :insert(place, _) = turn.change.action else continue
+    has_rival = @turns.any(other => {
+      other.change.action is :insert(spot, _) and spot == place and turn.is_concurrent_with(other)
+    })
+
+    if has_rival or ids.has(place.letter.typed_by) { _ = ids.add(turn.change.id) }
+  }
+
+  ids
+}
