@@ -33,7 +33,10 @@
   written or moved between them. One that's put at the scene's edge stays behind.
 - A destination is the gap between two paragraphs. If one of them is moved away, the gap stays with
   the other, and if both are, it goes with the upper one. The top and the end of a chapter stay put.
-- A join is overruled, and reported, if a simultaneous move or new paragraph parts its two sides.
+- A join is overruled, and reported, if a simultaneous move or new paragraph parts its two sides. If
+  several writers made that join, it's reported for each.
+- If one writer splits just where another joins, the later edit wins. A join that loses is reported,
+  and a split that loses isn't.
 - Words typed `after` a phrase go with its last letter, and words typed `before` it go with its first.
   If two writers type at the same spot, the later edit's words are nearer to that letter.
 - Words that are typed in text that a cowriter erases are kept.

@@ -16,9 +16,9 @@ pub data Letter {
 pub data Passage {
   names: List<PassageId>,  // It gains a name whenever someone splits exactly where it begins.
   letters: List<Letter>,
-  rest: PassageId? = none,    // the passage that has the text that was split off this one's end
-  joined_by: EditId? = none,  // the edit that joined it to the passage above
-  moved_by: EditId? = none,   // the latest move that named it
+  rest: PassageId? = none,       // the passage that has the text that was split off this one's end
+  joined_by: List<EditId> = [],  // the edits that join it to the passage above
+  moved_by: EditId? = none,      // the latest move that named it
 }
 
 pub fn Passage.id(self) -> PassageId { @names[0] }
@@ -176,13 +176,13 @@ fn Chapter.find_gap(self, gap: Gap, seen: Version) -> Int {
   if @passages[below].unseen_move(seen) is none { below } else { pieces[pieces.size - 1] + 1 }
 }
 
-// Parts a passage from the one above it, which overrules any join between them.
+// Parts a passage from the one above it, which overrules the joins between them.
 fn Chapter.pull_apart(edit self, at: Int) {
   claim every letter: LetterId, char: Char {
     times_shown(@passages, letter, char) == times_shown(old @passages, letter, char)
   }
 
-  if @passages[at].joined_by.take() is some(id) {
+  for id in @passages[at].joined_by.take() {
     @overruled.push_unique(Overruled { id, reason: :apart })
   }
 }
@@ -260,10 +260,12 @@ fn Chapter.split(edit self, id: EditId, seen: Version, before: LetterId) {
   edit head = @passages[at]
   in_tail = find_tail(head.letters, index, seen)
 
-  // This undoes a join, or else a cowriter has made the same split.
+  // This undoes a join, or else a cowriter has made the same split. Only a join that its writer
+  // hadn't seen counts as overruled.
   if in_tail.size == head.letters.size {
     head.names.push(id)
-    head.joined_by = none
+    head.joined_by.retain(join => not seen.has(join))
+    @pull_apart(at)
     return
   }
 
@@ -282,7 +284,7 @@ fn Chapter.join(edit self, id: EditId, seen: Version, passages: [PassageId]) {
   var seams = List<Int>()
   for index in 1..passages.size {
     below = @find_passage(passages[index])
-    if not @find_pieces(passages[index - 1], seen).has(below - 1) {
+    if @find_pieces(passages[index - 1], seen).last() != below - 1 {
       @overruled.push(Overruled { id, reason: :apart })
       return
     }
@@ -290,5 +292,5 @@ fn Chapter.join(edit self, id: EditId, seen: Version, passages: [PassageId]) {
     seams.push(below)
   }
 
-  for at in seams { @passages[at].joined_by = id }
+  for at in seams { @passages[at].joined_by.push(id) }
 }

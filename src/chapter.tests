@@ -192,6 +192,36 @@ test "a join holds if both paragraphs move, and is overruled if only one does" {
   expect one_first("A|B|C|D", join, [:move("C", "C", after("D"))]).rulings() == [(ann, :apart)]
 }
 
+test "a join is overruled if the end of its upper paragraph is split off and moved away" {
+  join: List<Intent> = [:join("A")]
+  moving: List<Intent> = [:split(before("B")), :move("B", "B", after("C"))]
+  for (by_ann, by_bo, joiner) in [(join, moving, ann), (moving, join, bo)] {
+    var circle = one_first("AB|C", by_ann, by_bo)
+    expect circle.merged() == "A|C|B"
+    expect circle.rulings() == [(joiner, :apart)]
+  }
+}
+
+test "when two writers made the same join, both hear that it's overruled" {
+  var circle = one_first("A|B|C", [:join("A")], [:join("A")])
+  circle.act(cy, :insert("!", after("C")))
+  circle.act(cy, :move("B", "B", after("C")))
+  expect circle.merged() == "A|C!|B"
+  expect circle.rulings() == [(ann, :apart), (bo, :apart)]
+}
+
+test "of a join and a split at one spot the later wins, and a join that loses is reported" {
+  join: List<Intent> = [:split(before("B")), :join("A")]
+  split: List<Intent> = [:split(before("B"))]
+  var circle = one_first("AB", join, split)
+  expect circle.merged() == "A|B"
+  expect circle.rulings() == [(ann, :apart)]
+
+  circle = one_first("AB", split, join)
+  expect circle.merged() == "AB"
+  expect circle.rulings().is_empty()
+}
+
 test "words stay with their letter when a cowriter types at the same spot and splits there" {
   at_end: List<Intent> = [:insert("Run.", after("Go")), :split(before("Run"))]
   expect either_way("Go", at_end, [:insert("!", after("Go"))]) == "Go!|Run."

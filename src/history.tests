@@ -14,7 +14,7 @@ pub data Page { paragraphs: List<List<LetterId>> }
 pub fn Page.of(chapter: Chapter) -> Page {
   var paragraphs = List<List<LetterId>>()
   for passage in chapter.passages {
-    if passage.joined_by is none { paragraphs.push([]) }
+    if passage.joined_by.is_empty() { paragraphs.push([]) }
     paragraphs[paragraphs.size - 1].append(passage.letters.map(letter => letter.id))
   }
 
@@ -22,6 +22,15 @@ pub fn Page.of(chapter: Chapter) -> Page {
 }
 
 pub fn Page.letters(self) -> List<LetterId> { @paragraphs.flat_map(paragraph => copy paragraph) }
+
+// Leaves out the letters that these edits typed.
+pub fn Page.without(self, edits: Set<EditId>) -> Page {
+  paragraphs = @paragraphs.map(letters => letters.filter(letter => not edits.has(letter.typed_by)))
+  Page { paragraphs: paragraphs.filter(letters => not letters.is_empty()) }
+}
+
+// Returns each paragraph's first letter.
+pub fn Page.openings(self) -> List<LetterId> { @paragraphs.map(paragraph => paragraph[0]) }
 
 pub fn Page.position(self, letter: LetterId) -> Int {
   @letters().find(letter) else panic("a letter has been lost")

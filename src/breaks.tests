@@ -1,0 +1,151 @@
+// Random sessions, checked for what splits and joins do among other people's edits.
+import ./edits { EditId, LetterId }
+import ./history { History, Length, Page, Turn }
+
+// The two letters that a split's writer saw it part.
+fn cut_of(split: Turn) -> (LetterId, LetterId)? {
+  :split(first) = split.change.action else return none
+  saw = Page.of(split.saw)
+  (saw.letters()[saw.position(first) - 1], first)
+}
+
+test "a split cuts one paragraph, and unseen words go with the letter that they were typed at" (
+  seed: Int,
+  edits: Length,
+) {
+  history = History.random(seed, edits)
+  unsure = history.contested()
+  var is_disputed = false
+  for turn in history.turns {
+    (previous, first) = cut_of(turn) else continue
+    before = Page.of(turn.before)
+    at = before.paragraph_of(first)
+    whole = before.paragraphs[at]
+    tail = whole.filter(letter => is_in_tail(history, turn, whole, first, letter))
+    head = whole.filter(letter => not tail.has(letter))
+
+    var expected = copy before.paragraphs
+    if not head.is_empty() { expected.replace_range(at, at + 1, [head, tail]) }
+
+    // Contested words are only left out once an earlier split has cut some of them.
+    left_out = if is_disputed { copy unsure } else { Set<EditId>() }
+    expect Page.of(turn.after).without(left_out) == Page { paragraphs: expected }.without(left_out)
+    if unsure.has(previous.typed_by) or unsure.has(first.typed_by) { is_disputed = true }
+  }
+}
+
+// Whether a split before `first` should put this letter in the second paragraph.
+fn is_in_tail(
+  history: History,
+  split: Turn,
+  paragraph: [LetterId],
+  first: LetterId,
+  letter: LetterId,
+) -> Bool {
+  if not split.has_seen(letter)
+      and history.anchor(letter) is some(anchor)
+      and paragraph.has(anchor) {
+    return is_in_tail(history, split, paragraph, first, anchor)
+  }
+
+  paragraph.find_where(each => each == letter or each == first) == paragraph.find(first)
+}
+
+test "a split stands, and only a join can close its break" (seed: Int, edits: Length) {
+  history = History.random(seed, edits)
+  unsure = history.contested()
+  for at, split in history.turns {
+    :split(first) = split.change.action else continue
+    for turn in history.turns[at..] {
+      page = Page.of(turn.after)
+      opening = page.paragraphs[page.paragraph_of(first)].first_where(letter => {
+        letter == first or (split.has_seen(letter) and not unsure.has(letter.typed_by))
+      })
+
+      if opening != first {
+        expect turn.change.action is :join(_)
+        break
+      }
+    }
+  }
+}
+
+// The letters that a join's writer saw meet: the last of the upper paragraph, any erased ones
+// between the two, and the first of the lower.
+fn seam_of(join: Turn) -> List<LetterId>? {
+  :join(passages) = join.change.action else return none
+  letters = join.letters_in(passages)
+  start = join.letters_in(passages.first_items(1)).size - 1
+  end = letters.size - join.letters_in(passages.last_items(1)).size + 1
+  copy letters[start..end]
+}
+
+// Whether a letter is in a join's seam, or was meanwhile typed onto one that is.
+fn is_at_seam(history: History, join: Turn, letter: LetterId) -> Bool {
+  history.root(letter, join.change.seen) is some(root)
+    and seam_of(join) is some(seam)
+    and seam.has(root)
+}
+
+test "a join moves no letter, and only closes breaks that its writer chose" (
+  seed: Int,
+  edits: Length,
+) {
+  history = History.random(seed, edits)
+  unsure = history.contested()
+  for join in history.turns {
+    if join.change.action is not :join(_) { continue }
+    before = Page.of(join.before)
+    after = Page.of(join.after)
+    expect after.letters() == before.letters()
+    expect after.openings().all(letter => before.openings().has(letter))
+
+    for lower in before.openings().filter(letter => not after.openings().has(letter)) {
+      upper = before.letters()[before.position(lower) - 1]
+      expect [upper, lower].all(
+        letter => is_at_seam(history, join, letter) or unsure.has(letter.typed_by)
+      )
+    }
+  }
+}
+
+// Whether a split parts a join's two sides without overruling it. Either its writer had seen the
+// join, or it cuts words that the joiner never saw, or the erased text between the two sides.
+fn reopens(history: History, split: Turn, join: Turn, seam: [LetterId]) -> Bool {
+  (previous, first) = cut_of(split) else return false
+  if join.change.seen.has(split.change.id) { return false }
+  if split.change.seen.has(join.change.id) and seam[1..].has(first) { return true }
+  seam[1..seam.size - 1].has(first) or [previous, first].any(letter => {
+    not join.has_seen(letter) and is_at_seam(history, join, letter)
+  })
+}
+
+test "a join stands or is reported, unless a split cuts there again" (seed: Int, edits: Length) {
+  history = History.random(seed, edits)
+  page = Page.of(history.chapter)
+  unsure = history.contested()
+  for join in history.turns {
+    seam = seam_of(join) else continue
+    if history.ruling_on(join) is not none { continue }
+    if seam.any(letter => unsure.has(letter.typed_by)) { continue }
+    if history.turns.any(turn => reopens(history, turn, join, seam)) { continue }
+
+    paragraph = page.paragraphs[page.paragraph_of(seam[0])].filter(letter => join.has_seen(letter))
+    start = paragraph.find(seam[0]) else panic("its writer saw the seam")
+    expect paragraph[start..].starts_with(seam)
+  }
+}
+
+test "a join is only overruled if its writer had missed a move, a paragraph or a split" (
+  seed: Int,
+  edits: Length,
+) {
+  history = History.random(seed, edits)
+  for join in history.turns {
+    if join.change.action is not :join(_) or history.ruling_on(join) is none { continue }
+    expect history.chapter.overruled.count(ruling => ruling.id == join.change.id) == 1
+    expect history.turns.any(turn => {
+      turn.is_concurrent_with(join) and turn.change.action is :move(_, _) | :write(_, _) | :split(_)
+    })
+  }
+}
