@@ -2,13 +2,6 @@
 import ./edits { EditId, LetterId }
 import ./history { History, Length, Page, Turn }
 
-// The two letters that a split's writer saw it part.
-fn cut_of(split: Turn) -> (LetterId, LetterId)? {
-  :split(first) = split.change.action else return none
-  saw = Page.of(split.saw)
-  (saw.letters()[saw.position(first) - 1], first)
-}
-
 test "a split cuts one paragraph, and unseen words go with the letter that they were typed at" (
   seed: Int,
   edits: Length,
@@ -17,7 +10,7 @@ test "a split cuts one paragraph, and unseen words go with the letter that they 
   unsure = history.contested()
   var is_disputed = false
   for turn in history.turns {
-    (previous, first) = cut_of(turn) else continue
+    (previous, first) = turn.cut() else continue
     before = Page.of(turn.before)
     at = before.paragraph_of(first)
     whole = before.paragraphs[at]
@@ -112,7 +105,7 @@ test "a join moves no letter, and only closes breaks that its writer chose" (
 // Whether a split parts a join's two sides without overruling it. Either its writer had seen the
 // join, or it cuts words that the joiner never saw, or the erased text between the two sides.
 fn reopens(history: History, split: Turn, join: Turn, seam: [LetterId]) -> Bool {
-  (previous, first) = cut_of(split) else return false
+  (previous, first) = split.cut() else return false
   if join.change.seen.has(split.change.id) { return false }
   if split.change.seen.has(join.change.id) and seam[1..].has(first) { return true }
   seam[1..seam.size - 1].has(first) or [previous, first].any(letter => {

@@ -16,6 +16,7 @@ pub data Letter {
 pub data Passage {
   names: List<PassageId>,  // It gains a name whenever someone splits exactly where it begins.
   letters: List<Letter>,
+  written_by: EditId,            // the edit that wrote the paragraph that it is, or was split from
   rest: PassageId? = none,       // the passage that has the text that was split off this one's end
   joined_by: List<EditId> = [],  // the edits that join it to the passage above
   moved_by: EditId? = none,      // the latest move that named it
@@ -195,7 +196,7 @@ fn Chapter.write(edit self, id: EditId, seen: Version, gap: Gap, text: [Char]) {
 
   at = @find_gap(gap, seen)
   if at < @passages.size { @pull_apart(at) }
-  @passages.insert(at, Passage { names: [id], letters: new_letters(id, text) })
+  @passages.insert(at, Passage { names: [id], letters: new_letters(id, text), written_by: id })
 }
 
 fn Chapter.insert(edit self, id: EditId, place: Place, text: [Char]) {
@@ -270,7 +271,14 @@ fn Chapter.split(edit self, id: EditId, seen: Version, before: LetterId) {
   }
 
   letters = head.letters.filter(each => in_tail.has(each.id))
-  tail = Passage { names: [id], letters, rest: head.rest, moved_by: head.moved_by }
+  tail = Passage {
+    names: [id],
+    letters,
+    written_by: head.written_by,
+    rest: head.rest,
+    moved_by: head.moved_by,
+  }
+
   head.letters.retain(each => not in_tail.has(each.id))
   head.rest = id
   @passages.insert(at + 1, tail)

@@ -183,6 +183,12 @@ test "a move that builds on an overruled one takes only the passages that it nam
   expect circle.merged() == "E|B|C|F|A|D"
 }
 
+test "a move that builds on an overruled one leaves a piece of another paragraph behind" {
+  by_ann: List<Intent> = [:split(before("C")), :move("B", "B", after("E"))]
+  by_bo: List<Intent> = [:move("B", "B", before("A")), :move("A", "D", after("E"))]
+  expect one_first("A|BC|D|E", by_ann, by_bo).merged() == "C|E|A|D|B"
+}
+
 test "a join holds if both paragraphs move, and is overruled if only one does" {
   join: List<Intent> = [:join("B")]
   expect either_way("A|B|C|D", join, [:move("B", "C", after("D"))]) == "A|D|BC"
@@ -241,4 +247,14 @@ test "two splits that disagree about words typed at one spot lose none of them" 
   expect circle.text(bo) == "aY|Zb|c"
   expect circle.text(cy) == "aYZ|Xb|c"
   expect circle.merged() == "aY|X|Zb|c"
+}
+
+test "a split counts as made if a cowriter has split the words that they typed at that spot" {
+  typing: List<Intent> = [:insert("XY", before("b")), :split(before("Y"))]
+  expect one_first("ab", typing, [:split(before("b"))]).merged() == "aX|Yb"
+}
+
+test "if both sides of a gap are moved, it goes with the upper one" {
+  apart: List<Intent> = [:move("B", "B", after("D")), :move("C", "C", before("A"))]
+  expect one_first("A|B|C|D|E|F", apart, [:move("F", "F", after("B"))]).merged() == "C|A|D|B|F|E"
 }

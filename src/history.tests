@@ -52,6 +52,13 @@ pub fn Turn.letters_in(self, passages: [PassageId]) -> List<LetterId> {
     .flat_map(passage => passage.letters.map(letter => letter.id))
 }
 
+// Returns the two letters that the writer saw this edit part, if it's a split.
+pub fn Turn.cut(self) -> (LetterId, LetterId)? {
+  :split(first) = @change.action else return none
+  saw = Page.of(@saw)
+  (saw.letters()[saw.position(first) - 1], first)
+}
+
 pub fn Turn.is_concurrent_with(self, other: Turn) -> Bool {
   @change.id != other.change.id
     and not @change.seen.has(other.change.id)
@@ -140,4 +147,27 @@ pub fn History.contested(self) -> Set<EditId> {
   }
 
   ids
+}
+
+// Returns the turns up to where two splits disagree about some new words, after which their letters
+// needn't be in the passage of the one that they cling to. Either both cut contested words, or one
+// cuts words that were typed just where the other, who hadn't seen them, splits.
+pub fn History.undisputed_turns(self) -> List<Turn> {
+  unsure = @contested()
+  var cut_so_far = List<LetterId>()
+  for at, turn in @turns {
+    (previous, first) = turn.cut() else continue
+    is_contested = unsure.has(previous.typed_by) or unsure.has(first.typed_by)
+    is_disputed = cut_so_far.any(letter => {
+      (is_contested and unsure.has(letter.typed_by))
+        or (not turn.has_seen(letter)
+          and @root(letter, turn.change.seen) is some(root)
+          and (root == previous or root == first))
+    })
+
+    if is_disputed { return copy @turns[..at] }
+    cut_so_far.extend([previous, first])
+  }
+
+  @turns
 }

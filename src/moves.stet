@@ -9,7 +9,7 @@ fn Chapter.with_newcomers(self, named: [Bool], seen: Version) -> List<Bool> {
     if named[at] {
       if last_named is some(last) { carried[last..at].fill(true) }
       last_named = at
-    } else if passage.is_known_to(seen) and passage.unseen_move(seen) is none {
+    } else if seen.has(passage.written_by) and passage.unseen_move(seen) is none {
       last_named = none
     }
   }

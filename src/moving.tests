@@ -1,0 +1,150 @@
+// Random sessions, checked for what a move takes and where it lands among other people's edits.
+import ./edits { EditId, LetterId, PassageId }
+import ./history { History, Length, Page, Turn }
+
+// Returns what the writer saw in these passages and all that has been typed there since, in the
+// order that the edit meets them.
+fn with_typing(history: History, turn: Turn, passages: [PassageId]) -> List<LetterId> {
+  seen = turn.letters_in(passages)
+  Page.of(turn.before).letters().filter(letter => {
+    history.root(letter, turn.change.seen) is some(root) and seen.has(root)
+  })
+}
+
+// Whether a move names a letter, or one that the letter was typed onto.
+fn names(history: History, move: Turn, letter: LetterId) -> Bool {
+  move.change.action is :move(passages, _)
+    and history.root(letter, move.change.seen) is some(root)
+    and move.letters_in(passages).has(root)
+}
+
+// Returns the letters that earlier moves have taken elsewhere without this writer's knowledge.
+fn taken_unseen(history: History, turn: Turn) -> List<LetterId> {
+  rivals = history.turns.filter(other => {
+    other.change.id.is_before(turn.change.id)
+      and other.is_concurrent_with(turn)
+      and history.ruling_on(other) is none
+  })
+
+  Page.of(turn.before)
+    .letters()
+    .filter(letter => rivals.any(rival => names(history, rival, letter)))
+}
+
+// Returns where the first of these letters is on the page, and one past the last.
+fn span(page: Page, letters: [LetterId]) -> (Int, Int) {
+  positions = letters.map(letter => page.position(letter)).sorted()
+  (positions[0], positions[positions.size - 1] + 1)
+}
+
+test "a move gathers its scene and the newcomers in it, and all the rest keeps its order" (
+  seed: Int,
+  edits: Length,
+) {
+  history = History.random(seed, edits)
+  for turn in history.undisputed_turns() {
+    :move(passages, _) = turn.change.action else continue
+    if history.ruling_on(turn) is not none { continue }
+    before = Page.of(turn.before).letters()
+    after = Page.of(turn.after).letters()
+    scene = with_typing(history, turn, passages)
+    taken = taken_unseen(history, turn)
+
+    // Only a letter that the writer knew of, and that nobody has moved, parts a scene in two.
+    stretches = before.split_where(letter => {
+      not scene.has(letter)
+        and not taken.has(letter)
+        and history.root(letter, turn.change.seen) is not none
+    })
+
+    var carried = List<LetterId>()
+    for stretch in stretches {
+      first = stretch.find_where(letter => scene.has(letter)) else continue
+      last = stretch.find_last_where(letter => scene.has(letter)) else continue
+      carried.extend(stretch[first..last + 1])
+    }
+
+    (start, end) = span(Page.of(turn.after), scene)
+    expect after[start..end] == carried
+    expect after[..start] + after[end..] == before.filter(letter => not carried.has(letter))
+  }
+}
+
+test "a move lands in its gap, which stays with the side that nobody has moved" (
+  seed: Int,
+  edits: Length,
+) {
+  history = History.random(seed, edits)
+  for turn in history.undisputed_turns() {
+    :move(passages, gap) = turn.change.action else continue
+    if history.ruling_on(turn) is not none { continue }
+    after = Page.of(turn.after).letters()
+    (start, end) = span(Page.of(turn.after), with_typing(history, turn, passages))
+    some(above) = gap.above else {
+      expect start == 0
+      continue
+    }
+
+    taken = taken_unseen(history, turn)
+    upper = with_typing(history, turn, [above])
+    if upper.last_where(letter => not taken.has(letter)) is some(last) {
+      expect after.get(start - 1) == last
+    } else if gap.below is some(below) {
+      lower = with_typing(history, turn, [below])
+      if not lower.any(letter => taken.has(letter)) {
+        expect after.get(end) == lower[0]
+      } else if lower.all(letter => taken.has(letter)) {
+        expect start > 0 and upper.has(after[start - 1])
+      }
+    } else {
+      expect end == after.size
+    }
+  }
+}
+
+test "a move glues no paragraphs together, and only breaks one where it parts its letters" (
+  seed: Int,
+  edits: Length,
+) {
+  history = History.random(seed, edits)
+  for turn in history.undisputed_turns() {
+    :move(passages, _) = turn.change.action else continue
+    before = Page.of(turn.before)
+    after = Page.of(turn.after)
+    if history.ruling_on(turn) is not none {
+      expect after == before
+      continue
+    }
+
+    (start, end) = span(after, with_typing(history, turn, passages))
+    for at, letter in after.letters() {
+      was_after = before.letters().get(before.position(letter) - 1)
+      is_parted = at == start or at == end or after.letters().get(at - 1) != was_after
+      expect after.openings().has(letter) == (before.openings().has(letter) or is_parted)
+    }
+  }
+}
+
+test "a move is only overruled if it overlaps the winner, or its gap is inside its scene" (
+  seed: Int,
+  edits: Length,
+) {
+  history = History.random(seed, edits)
+  for turn in history.undisputed_turns() {
+    :move(passages, gap) = turn.change.action else continue
+    ruling = history.ruling_on(turn) else continue
+    scene = with_typing(history, turn, passages)
+    taken = taken_unseen(history, turn)
+    if ruling.reason is :overlaps(id) {
+      winner = history.turns.first_where(other => other.change.id == id) else panic("no such edit")
+      expect scene.any(letter => taken.has(letter) and names(history, winner, letter))
+    } else {
+      expect ruling.reason is :inside_itself
+      before = Page.of(turn.before)
+      (start, end) = span(before, scene)
+      upper = with_typing(history, turn, [gap.above else panic("the top is inside no scene")])
+      expect upper.all(letter => taken.has(letter))
+      expect upper.any(letter => start < before.position(letter) < end)
+    }
+  }
+}
