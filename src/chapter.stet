@@ -1,8 +1,8 @@
 // What each edit does to a chapter. Every copy applies the same edits in the same order, but an
 // edit may meet a chapter that its writer never saw, so each rule says what happens then.
-part moves
+part moves, rules
 
-import ./edits { Edit, EditId, Gap, LetterId, PassageId, Place, Run, Version }
+import ./edits { Edit, EditId, Gap, LetterId, PassageId, Place, Run, Version, is_seen }
 
 pub data Letter {
   id: LetterId,
@@ -112,6 +112,14 @@ pub fn Chapter.apply(edit self, change: Edit) {
 
   claim if change.action is :move(_, _) { keeps_passages_whole(old @passages, @passages) }
 
+  // Each kind of edit does just what rules.stet says.
+  claim match change.action {
+    :write(gap, text) => is_written(old self, self, change.id, change.seen, gap, text)
+    :insert(_, _) => keeps_layout(old @passages, @passages) and @overruled == old @overruled
+    :erase(runs) => is_erasure(old @passages, @passages, runs) and @overruled == old @overruled
+    :split(_) | :join(_) | :move(_, _) => true
+  }
+
   Edit { id, seen, action } = change
   match action {
     :write(gap, text) => @write(id, seen, gap, text)
@@ -124,7 +132,7 @@ pub fn Chapter.apply(edit self, change: Edit) {
 }
 
 fn new_letters(typed_by: EditId, text: [Char], typed_at: LetterId? = none) -> List<Letter> {
-  claim result.size == text.size and every index, char in text { result[index].char == char }
+  claim spells(result, typed_by, text, typed_at)
   claim every id: LetterId, char: Char {
     result.count(letter => shows(letter, id, char)) == times_typed(typed_by, text, id, char)
   }
@@ -135,6 +143,8 @@ fn new_letters(typed_by: EditId, text: [Char], typed_at: LetterId? = none) -> Li
 }
 
 fn Chapter.find_passage(self, id: PassageId) -> Int {
+  claim result == position_of(@passages, id) and 0 <= result < @passages.size
+
   @passages.find_where(passage => passage.names.has(id))
     else panic("an edit names a passage that the chapter doesn't have")
 }
@@ -154,12 +164,19 @@ fn Chapter.find_letter(self, id: LetterId) -> (Int, Int) {
 // Returns the positions of what a writer saw as one passage, in the order of its text. There are
 // several if cowriters have split it meanwhile.
 fn Chapter.find_pieces(self, id: PassageId, seen: Version) -> List<Int> {
-  claim result.size > 0 and result[0] == @find_passage(id)
+  claim result == pieces_of(@passages, id, seen)
+  claim every at in result { 0 <= at < @passages.size }
 
   var at = @find_passage(id), pieces: List<Int> = [at]
   while @passages[at].rest is some(rest) {
+    invariant 0 < pieces.size <= @passages.size and pieces[pieces.size - 1] == at
+    invariant pieces_of(@passages, id, seen)
+      == pieces[..pieces.size - 1]
+        + pieces_from(@passages, at, seen, @passages.size - pieces.size + 1)
+
     at = @find_passage(rest)
     if @passages[at].is_known_to(seen) { break }
+    if pieces.size == @passages.size { panic("a passage's pieces don't go round in a circle") }
     pieces.push(at)
   }
 
@@ -170,6 +187,8 @@ fn Chapter.find_pieces(self, id: PassageId, seen: Version) -> List<Int> {
 // of the gap away, the gap stays with the other. If both sides have moved, it goes with the upper
 // one.
 fn Chapter.find_gap(self, gap: Gap, seen: Version) -> Int {
+  claim result == position_below(@passages, gap, seen) and 0 <= result <= @passages.size
+
   pieces = @find_pieces(gap.above else return 0, seen)
   if pieces.last_where(at => @passages[at].unseen_move(seen) is none) is some(at) { return at + 1 }
 
@@ -179,6 +198,10 @@ fn Chapter.find_gap(self, gap: Gap, seen: Version) -> Int {
 
 // Parts a passage from the one above it, which overrules the joins between them.
 fn Chapter.pull_apart(edit self, at: Int) {
+  claim 0 <= at < @passages.size
+  claim @passages
+    == (old @passages).with_item_at(at, Passage { ..(old @passages)[at], joined_by: [] })
+  claim reports(old @overruled, @overruled, (old @passages)[at].joined_by)
   claim every letter: LetterId, char: Char {
     times_shown(@passages, letter, char) == times_shown(old @passages, letter, char)
   }
@@ -189,6 +212,7 @@ fn Chapter.pull_apart(edit self, at: Int) {
 }
 
 fn Chapter.write(edit self, id: EditId, seen: Version, gap: Gap, text: [Char]) {
+  claim is_written(old self, self, id, seen, gap, text)
   claim every letter: LetterId, char: Char {
     times_shown(@passages, letter, char)
       == times_shown(old @passages, letter, char) + times_typed(id, text, letter, char)
@@ -201,6 +225,7 @@ fn Chapter.write(edit self, id: EditId, seen: Version, gap: Gap, text: [Char]) {
 
 fn Chapter.insert(edit self, id: EditId, place: Place, text: [Char]) {
   claim is_typed_at(old @passages, @passages, place, text)
+  claim keeps_layout(old @passages, @passages)
   claim every letter: LetterId, char: Char {
     times_shown(@passages, letter, char)
       == times_shown(old @passages, letter, char) + times_typed(id, text, letter, char)
@@ -212,6 +237,7 @@ fn Chapter.insert(edit self, id: EditId, place: Place, text: [Char]) {
 }
 
 fn Chapter.erase(edit self, runs: [Run]) {
+  claim is_erasure(old @passages, @passages, runs)
   claim every letter: LetterId, char: Char {
     times_shown(@passages, letter, char)
       == if is_in_runs(runs, letter) { 0 } else { times_shown(old @passages, letter, char) }
@@ -221,6 +247,7 @@ fn Chapter.erase(edit self, runs: [Run]) {
 }
 
 fn erase_letters(edit letters: [Letter], runs: [Run]) {
+  claim is_erased_in(old letters, letters, runs)
   claim every id: LetterId, char: Char {
     letters.count(letter => shows(letter, id, char))
       == if is_in_runs(runs, id) {

@@ -18,7 +18,15 @@ pub data Version { times: List<Int> }
 
 pub fn Version.empty(writers: Size) -> Version { Version { times: List.filled(writers, 0) } }
 
-pub fn Version.has(self, id: EditId) -> Bool { id.time <= @times[id.writer] }
+pub spec fn is_seen(id: EditId, version: Version) -> Bool {
+  version.times.get(id.writer) is some(time) and id.time <= time
+}
+
+pub fn Version.has(self, id: EditId) -> Bool {
+  claim result == is_seen(id, self)
+
+  id.time <= @times[id.writer]
+}
 
 pub fn Version.includes(self, other: Version) -> Bool {
   for writer, time in other.times {

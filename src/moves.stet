@@ -53,6 +53,9 @@ fn Chapter.move(edit self, id: EditId, seen: Version, passages: [PassageId], gap
   }
 
   for at in 0..@passages.size {
+    invariant @passages.map(passage => passage.letters)
+      == (old @passages).map(passage => passage.letters)
+
     if named[at] { @passages[at].moved_by = id }
     if at == to or (at > 0 and carried[at - 1] != carried[at]) { @pull_apart(at) }
   }

@@ -1,0 +1,127 @@
+// What each edit has to do to a chapter, exactly. These are only for claims, and share no function
+// with the code that they judge.
+part of chapter
+
+// Only the letters differ, so no paragraph break does.
+pub spec fn differs_only_in_letters(before: Passage, after: Passage) -> Bool {
+  after == Passage { ..before, letters: after.letters }
+}
+
+// Every passage is where it was, with the same names, breaks and marks.
+pub spec fn keeps_layout(before: [Passage], after: [Passage]) -> Bool {
+  after.size == before.size
+    and every at, passage in before { differs_only_in_letters(passage, after[at]) }
+}
+
+// The letters in the runs are marked as erased, and every letter stays in its place.
+pub spec fn is_erased_in(before: [Letter], after: [Letter], runs: [Run]) -> Bool {
+  after.size == before.size and every index, letter in before {
+    after[index] == Letter { ..letter, is_erased: letter.is_erased or is_in_runs(runs, letter.id) }
+  }
+}
+
+pub spec fn is_erasure(before: [Passage], after: [Passage], runs: [Run]) -> Bool {
+  keeps_layout(before, after)
+    and every at, passage in before { is_erased_in(passage.letters, after[at].letters, runs) }
+}
+
+// These are the letters of one edit's text, in order.
+pub spec fn spells(letters: [Letter], id: EditId, text: [Char], anchor: LetterId?) -> Bool {
+  letters.size == text.size and every index, letter in letters {
+    letter.id.typed_by == id
+      and letter.id.index == index
+      and letter.char == text[index]
+      and letter.typed_at == anchor
+      and not letter.is_erased
+  }
+}
+
+// A move that this writer hadn't seen has taken the passage.
+pub spec fn is_taken(passage: Passage, seen: Version) -> Bool {
+  passage.moved_by is some(move) and not is_seen(move, seen)
+}
+
+pub spec fn is_taken_at(passages: [Passage], at: Int, seen: Version) -> Bool {
+  passages.get(at) is some(passage) and is_taken(passage, seen)
+}
+
+// The position of the passage that has this name, or -1 if there's none.
+pub spec fn position_of(passages: [Passage], name: PassageId) -> Int {
+  passages.find_where(passage => passage.names.has(name)) else -1
+}
+
+// The position of the text that was split off a passage's end, if this writer hadn't seen the
+// split.
+pub spec fn next_piece(passages: [Passage], at: Int, seen: Version) -> Int? {
+  passage = try passages.get(at)
+  rest = try passage.rest
+  next = position_of(passages, rest)
+  piece = try passages.get(next)
+  if piece.names.any(name => is_seen(name, seen)) { none } else { next }
+}
+
+pub spec fn pieces_from(passages: [Passage], at: Int, seen: Version, limit: Int) -> [Int] {
+  decreases limit
+  claim result.size > 0 and result[0] == at
+
+  if limit <= 0 { return [at] }
+  next = next_piece(passages, at, seen) else return [at]
+  [at] + pieces_from(passages, next, seen, limit - 1)
+}
+
+// The positions of what a writer saw as one passage, in the order of its text.
+pub spec fn pieces_of(passages: [Passage], name: PassageId, seen: Version) -> [Int] {
+  pieces_from(passages, position_of(passages, name), seen, passages.size)
+}
+
+pub spec fn last_piece(passages: [Passage], name: PassageId, seen: Version) -> Int {
+  pieces = pieces_of(passages, name, seen)
+  pieces[pieces.size - 1]
+}
+
+// The position of the passage that's now just below a gap. The gap stays under the last piece of
+// its upper side that no unseen move has taken. Failing that, it stays over its lower side or at
+// the end, and if the lower side has been taken too, it goes with the upper one.
+pub spec fn position_below(passages: [Passage], gap: Gap, seen: Version) -> Int {
+  above = gap.above else return 0
+  pieces = pieces_of(passages, above, seen)
+  if pieces.find_last_where(at => not is_taken_at(passages, at, seen)) is some(index) {
+    return pieces[index] + 1
+  }
+
+  lower = gap.below else return passages.size
+  below = position_of(passages, lower)
+  if is_taken_at(passages, below, seen) { last_piece(passages, above, seen) + 1 } else { below }
+}
+
+// The list of overruled edits has gained these joins, and has changed in no other way.
+pub spec fn reports(before: [Overruled], after: [Overruled], joins: [EditId]) -> Bool {
+  before.is_prefix_of(after)
+    and (every join in joins { after.has(Overruled { id: join, reason: :apart }) })
+    and every at in before.size..after.size {
+      after[at].reason is :apart and joins.has(after[at].id)
+    }
+}
+
+// The text is a paragraph of its own in the gap, and all else is as it was, except that it parts
+// any join that it lands in.
+pub spec fn is_written(
+  before: Chapter,
+  after: Chapter,
+  id: EditId,
+  seen: Version,
+  gap: Gap,
+  text: [Char],
+) -> Bool {
+  to = position_below(before.passages, gap, seen)
+  if not (0 <= to <= before.passages.size == after.passages.size - 1) { return false }
+
+  new = after.passages[to]
+  spells(new.letters, id, text, none)
+    and new == Passage { names: [id], letters: new.letters, written_by: id }
+    and (every at, passage in before.passages {
+      after.passages[if at < to { at } else { at + 1 }]
+        == if at == to { Passage { ..passage, joined_by: [] } } else { passage }
+    })
+    and reports(before.overruled, after.overruled, before.passages.get(to)?.joined_by else [])
+}
