@@ -117,7 +117,8 @@ pub fn Chapter.apply(edit self, change: Edit) {
     :write(gap, text) => is_written(old self, self, change.id, change.seen, gap, text)
     :insert(_, _) => keeps_layout(old @passages, @passages) and @overruled == old @overruled
     :erase(runs) => is_erasure(old @passages, @passages, runs) and @overruled == old @overruled
-    :split(_) | :join(_) | :move(_, _) => true
+    :join(names) => is_joined(old self, self, change.id, change.seen, names)
+    :split(_) | :move(_, _) => true
   }
 
   Edit { id, seen, action } = change
@@ -312,12 +313,19 @@ fn Chapter.split(edit self, id: EditId, seen: Version, before: LetterId) {
 }
 
 fn Chapter.join(edit self, id: EditId, seen: Version, passages: [PassageId]) {
+  claim is_joined(old self, self, id, seen, passages)
   claim every letter: LetterId, char: Char {
     times_shown(@passages, letter, char) == times_shown(old @passages, letter, char)
   }
 
   var seams = List<Int>()
   for index in 1..passages.size {
+    invariant self == old self and seams.size == index - 1
+    invariant every done in 1..index {
+      meets(@passages, passages[done - 1], passages[done], seen)
+        and seams[done - 1] == position_of(@passages, passages[done])
+    }
+
     below = @find_passage(passages[index])
     if @find_pieces(passages[index - 1], seen).last() != below - 1 {
       @overruled.push(Overruled { id, reason: :apart })
@@ -327,5 +335,15 @@ fn Chapter.join(edit self, id: EditId, seen: Version, passages: [PassageId]) {
     seams.push(below)
   }
 
-  for at in seams { @passages[at].joined_by.push(id) }
+  for done, seam in seams {
+    invariant @passages.size == (old @passages).size and every at, passage in old @passages {
+      @passages[at] == Passage { ..passage, joined_by: @passages[at].joined_by }
+        and every join: EditId {
+          @passages[at].joined_by.has(join)
+            == (passage.joined_by.has(join) or (seams[..done].has(at) and join == id))
+        }
+    }
+
+    @passages[seam].joined_by.push(id)
+  }
 }

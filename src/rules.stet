@@ -125,3 +125,48 @@ pub spec fn is_written(
     })
     and reports(before.overruled, after.overruled, before.passages.get(to)?.joined_by else [])
 }
+
+// The lower passage is right below the last piece of the upper one.
+pub spec fn meets(passages: [Passage], upper: PassageId, lower: PassageId, seen: Version) -> Bool {
+  position_of(passages, lower) == last_piece(passages, upper, seen) + 1
+}
+
+pub spec fn can_join(passages: [Passage], names: [PassageId], seen: Version) -> Bool {
+  every index in 1..names.size { meets(passages, names[index - 1], names[index], seen) }
+}
+
+// Nothing has changed, except that this edit is listed as overruled.
+pub spec fn is_overruled(before: Chapter, after: Chapter, id: EditId, reason: Reason) -> Bool {
+  after.passages == before.passages
+    and after.overruled == before.overruled + [Overruled { id, reason }]
+}
+
+// The join hides the break above each passage that it names but the first. It changes nothing else.
+pub spec fn hides_breaks(
+  before: [Passage],
+  after: [Passage],
+  id: EditId,
+  names: [PassageId],
+) -> Bool {
+  after.size == before.size and every at, passage in before {
+    is_seam = any index in 1..names.size { position_of(before, names[index]) == at }
+    after[at] == Passage { ..passage, joined_by: after[at].joined_by } and every join: EditId {
+      after[at].joined_by.has(join) == (passage.joined_by.has(join) or (is_seam and join == id))
+    }
+  }
+}
+
+// A join stands if all its passages still meet, and otherwise it's overruled as a whole.
+pub spec fn is_joined(
+  before: Chapter,
+  after: Chapter,
+  id: EditId,
+  seen: Version,
+  names: [PassageId],
+) -> Bool {
+  if can_join(before.passages, names, seen) {
+    hides_breaks(before.passages, after.passages, id, names) and after.overruled == before.overruled
+  } else {
+    is_overruled(before, after, id, :apart)
+  }
+}
