@@ -1,6 +1,6 @@
 // What each edit does to a chapter. Every copy applies the same edits in the same order, but an
 // edit may meet a chapter that its writer never saw, so each rule says what happens then.
-part moves, rules
+part moves, rules, move_rules
 
 import ./edits { Edit, EditId, Gap, LetterId, PassageId, Place, Run, Version, is_seen }
 
@@ -112,13 +112,14 @@ pub fn Chapter.apply(edit self, change: Edit) {
 
   claim if change.action is :move(_, _) { keeps_passages_whole(old @passages, @passages) }
 
-  // Each kind of edit does just what rules.stet says.
+  // Each kind of edit does just what rules.stet or move_rules.stet says.
   claim match change.action {
     :write(gap, text) => is_written(old self, self, change.id, change.seen, gap, text)
     :insert(_, _) => keeps_layout(old @passages, @passages) and @overruled == old @overruled
     :erase(runs) => is_erasure(old @passages, @passages, runs) and @overruled == old @overruled
     :join(names) => is_joined(old self, self, change.id, change.seen, names)
-    :split(_) | :move(_, _) => true
+    :move(names, gap) => is_moved(old self, self, change.id, change.seen, names, gap)
+    :split(_) => true
   }
 
   Edit { id, seen, action } = change

@@ -4,8 +4,46 @@ part of chapter
 // Adds the passages that cowriters have meanwhile written or moved into the middle of a scene. Any
 // others that lie between its passages are there because an earlier move was overruled, and stay.
 fn Chapter.with_newcomers(self, named: [Bool], seen: Version) -> List<Bool> {
+  proved require named.size == @passages.size
+  claim result.size == named.size
+  claim every at in 0..named.size { result[at] == is_carried(@passages, named, seen, at) }
+
+  prove every i in 0..named.size {
+    if named[i] { is_stretch(@passages, named, seen, i, i) }
+  }
+
   var carried = copy named, last_named: Int? = none
   for at, passage in @passages {
+    invariant carried.size == named.size
+    invariant every i in 0..named.size {
+      if carried[i] { is_carried(@passages, named, seen, i) }
+    }
+
+    invariant every i in 0..named.size {
+      if named[i] { carried[i] }
+    }
+
+    invariant every last in 0..at {
+      every first in 0..last + 1 {
+        every i in first..last {
+          if is_stretch(@passages, named, seen, first, last) { carried[i] }
+        }
+      }
+    }
+
+    invariant if last_named is some(last) {
+      0 <= last < at
+        and named[last]
+        and every i in last + 1..at { not named[i] and is_newcomer(@passages[i], seen) }
+    } else {
+      every first in 0..at {
+        if named[first] {
+          any i in first..at { not named[i] and not is_newcomer(@passages[i], seen) }
+        }
+      }
+    }
+
+    prove if named[at] and last_named is some(last) { is_stretch(@passages, named, seen, last, at) }
     if named[at] {
       if last_named is some(last) { carried[last..at].fill(true) }
       last_named = at
@@ -18,11 +56,12 @@ fn Chapter.with_newcomers(self, named: [Bool], seen: Version) -> List<Bool> {
 }
 
 fn Chapter.move(edit self, id: EditId, seen: Version, passages: [PassageId], gap: Gap) {
+  claim is_moved(old self, self, id, seen, passages, gap)
   claim keeps_passages_whole(old @passages, @passages)
 
   // A move that names a passage which an unseen move has taken changes nothing, and is reported.
   claim if any name in passages {
-    (old @passages)[(old self).find_passage(name)].unseen_move(seen) is not none
+    is_taken_at(old @passages, position_of(old @passages, name), seen)
   } {
     @passages == old @passages
       and @overruled.size == (old @overruled).size + 1
@@ -36,8 +75,14 @@ fn Chapter.move(edit self, id: EditId, seen: Version, passages: [PassageId], gap
   }
 
   var named = List.filled(@passages.size, false)
-  for at in passages.flat_map(passage => @find_pieces(passage, seen)) {
+  pieces = @find_all_pieces(passages, seen)
+  for done, at in pieces {
+    invariant self == old self and named.size == @passages.size
+    invariant every i in 0..named.size { named[i] == pieces[..done].has(i) }
+    invariant every i in 0..named.size { not (named[i] and is_taken(@passages[i], seen)) }
+
     if @passages[at].unseen_move(seen) is some(winner) {
+      prove named_by(@passages, passages, seen)[at]
       @overruled.push(Overruled { id, reason: :overlaps(winner) })
       return
     }
@@ -45,30 +90,78 @@ fn Chapter.move(edit self, id: EditId, seen: Version, passages: [PassageId], gap
     named[at] = true
   }
 
+  prove named == named_by(@passages, passages, seen)
+  prove not overlaps(@passages, named, seen)
   carried = @with_newcomers(named, seen)
+  prove carried == carried_by(@passages, named, seen)
   to = @find_gap(gap, seen)
   if 0 < to < carried.size and carried[to - 1] and carried[to] {
     @overruled.push(Overruled { id, reason: :inside_itself })
     return
   }
 
+  @mark(id, named, carried, to)
+  @passages = gathered(@passages.take(), carried, to)
+}
+
+fn Chapter.find_all_pieces(self, passages: [PassageId], seen: Version) -> List<Int> {
+  claim every at in result { 0 <= at < @passages.size }
+  claim every at in 0..@passages.size { result.has(at) == named_by(@passages, passages, seen)[at] }
+
+  var pieces = List<Int>()
+  for passage in passages { pieces.append(@find_pieces(passage, seen)) }
+  pieces
+}
+
+// Marks the passages that a move names, and overrules the joins that it's about to part.
+fn Chapter.mark(edit self, id: EditId, named: [Bool], carried: [Bool], to: Int) {
+  proved require named.size == @passages.size and carried.size == @passages.size
+  claim @passages == marked(old @passages, id, named, carried, to)
+  claim reports(old @overruled, @overruled, parted_joins(old @passages, carried, to))
+  claim @passages.map(passage => passage.letters) == (old @passages).map(passage => passage.letters)
+  claim every letter: LetterId, char: Char {
+    times_shown(@passages, letter, char) == times_shown(old @passages, letter, char)
+  }
+
   for at in 0..@passages.size {
-    invariant @passages.map(passage => passage.letters)
-      == (old @passages).map(passage => passage.letters)
+    invariant @passages.size == named.size
+    invariant every i in 0..at {
+      @passages[i] == marked(old @passages, id, named, carried, to)[i]
+    }
+
+    invariant every i in at..named.size { @passages[i] == (old @passages)[i] }
+    invariant reports(
+      old @overruled,
+      @overruled,
+      range_list(0, at)
+        .flat_map(i => if is_parted(carried, to, i) { (old @passages)[i].joined_by } else { [] }),
+    )
 
     if named[at] { @passages[at].moved_by = id }
     if at == to or (at > 0 and carried[at - 1] != carried[at]) { @pull_apart(at) }
   }
-
-  @passages = gathered(@passages.take(), carried, to)
 }
 
 // Brings the carried passages together, just above the one that's at position `to`.
 fn gathered(take passages: List<Passage>, carried: [Bool], to: Int) -> List<Passage> {
+  claim result == rearranged(old passages, carried, to)
   claim is_permutation(result, old passages)
 
   var above = List<Passage>(), moved = List<Passage>(), below = List<Passage>()
   for at, passage in take passages {
+    invariant is_permutation(above + moved + below, (old passages)[..at])
+    invariant above == range_list(0, at)
+      .filter(i => 0 <= i < to and carried.get(i) == false)
+      .map(i => (old passages)[i])
+    invariant moved
+      == range_list(0, at)
+        .filter(i => 0 <= i < (old passages).size and carried.get(i) == true)
+        .map(i => (old passages)[i])
+    invariant below
+      == range_list(0, at)
+        .filter(i => to <= i < (old passages).size and carried.get(i) == false)
+        .map(i => (old passages)[i])
+
     if carried[at] {
       moved.push(passage)
     } else if at < to {
