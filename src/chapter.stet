@@ -119,7 +119,9 @@ pub fn Chapter.apply(edit self, change: Edit) {
     :erase(runs) => is_erasure(old @passages, @passages, runs) and @overruled == old @overruled
     :join(names) => is_joined(old self, self, change.id, change.seen, names)
     :move(names, gap) => is_moved(old self, self, change.id, change.seen, names, gap)
-    :split(_) => true
+    :split(first) => if are_orderly(old @passages) {
+      is_split(old self, self, change.id, change.seen, first)
+    }
   }
 
   Edit { id, seen, action } = change
@@ -267,14 +269,63 @@ fn erase_letters(edit letters: [Letter], runs: [Run]) {
 // Returns the letters that a split before `letters[index]` puts in the second paragraph. Words that
 // cowriters have typed meanwhile go with the letter that they cling to, on whichever side they are.
 fn find_tail(letters: [Letter], index: Int, seen: Version) -> Set<LetterId> {
+  claim if is_orderly(letters) {
+    every letter in letters {
+      result.has(letter.id) == goes_below(letters, index, seen, letter.id)
+    }
+  }
+
   var is_in_tail = Map<LetterId, Bool>()
-  for at, letter in letters { is_in_tail[letter.id] = at >= index }
+  for at, letter in letters {
+    invariant every id: LetterId {
+      is_in_tail.has(id) == letters[..at].any(each => each.id == id)
+    }
+
+    invariant if is_orderly(letters) {
+      every i in 0..at { is_in_tail.get(letters[i].id) == (i >= index) }
+    }
+
+    is_in_tail[letter.id] = at >= index
+  }
 
   // A letter is newer than the one that it clings to, so that one's side is decided first.
-  unseen = letters.filter(letter => not seen.has(letter.id.typed_by))
-  for letter in unseen.sorted_by(letter => letter.id.typed_by.time) {
+  unseen = letters
+    .filter(letter => not seen.has(letter.id.typed_by))
+    .sorted_by(letter => letter.id.typed_by.time)
+  prove every letter in unseen {
+    letters.has(letter) and not is_seen(letter.id.typed_by, seen)
+  }
+
+  prove every letter in letters { is_seen(letter.id.typed_by, seen) or unseen.has(letter) }
+  for done, letter in unseen {
+    invariant every id: LetterId { is_in_tail.has(id) == letters.any(each => each.id == id) }
+    invariant if is_orderly(letters) {
+      every i, each in letters {
+        is_in_tail.get(each.id)
+          == if unseen[..done].has(each) {
+            goes_below(letters, index, seen, each.id)
+          } else {
+            i >= index
+          }
+      }
+    }
+
     if letter.typed_at is some(anchor) and is_in_tail.get(anchor) is some(side) {
+      prove if is_orderly(letters) {
+        every each in letters {
+          if each.id == anchor { is_seen(anchor.typed_by, seen) or unseen[..done].has(each) }
+        }
+      }
+
+      prove if is_orderly(letters) { side == goes_below(letters, index, seen, anchor) }
+      prove if is_orderly(letters) { side == goes_below(letters, index, seen, letter.id) }
       is_in_tail[letter.id] = side
+    }
+  }
+
+  prove if is_orderly(letters) {
+    every letter in letters {
+      is_in_tail.get(letter.id) == goes_below(letters, index, seen, letter.id)
     }
   }
 
@@ -282,6 +333,7 @@ fn find_tail(letters: [Letter], index: Int, seen: Version) -> Set<LetterId> {
 }
 
 fn Chapter.split(edit self, id: EditId, seen: Version, before: LetterId) {
+  claim if are_orderly(old @passages) { is_split(old self, self, id, seen, before) }
   claim every letter: LetterId, char: Char {
     times_shown(@passages, letter, char) == times_shown(old @passages, letter, char)
   }
@@ -292,10 +344,11 @@ fn Chapter.split(edit self, id: EditId, seen: Version, before: LetterId) {
 
   // This undoes a join, or else a cowriter has made the same split. Only a join that its writer
   // hadn't seen counts as overruled.
-  if in_tail.size == head.letters.size {
+  if head.letters.all(each => in_tail.has(each.id)) {
     head.names.push(id)
     head.joined_by.retain(join => not seen.has(join))
     @pull_apart(at)
+    prove if are_orderly(old @passages) { is_split_at(old self, self, id, seen, at, index) }
     return
   }
 
@@ -311,6 +364,7 @@ fn Chapter.split(edit self, id: EditId, seen: Version, before: LetterId) {
   head.letters.retain(each => not in_tail.has(each.id))
   head.rest = id
   @passages.insert(at + 1, tail)
+  prove if are_orderly(old @passages) { is_split_at(old self, self, id, seen, at, index) }
 }
 
 fn Chapter.join(edit self, id: EditId, seen: Version, passages: [PassageId]) {

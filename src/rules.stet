@@ -170,3 +170,107 @@ pub spec fn is_joined(
     is_overruled(before, after, id, :apart)
   }
 }
+
+// No letter is there twice, and each is newer than the one that it clings to.
+pub spec fn is_orderly(letters: [Letter]) -> Bool {
+  (every index, letter in letters {
+    every earlier in 0..index { letters[earlier].id != letter.id }
+  })
+    and every letter in letters {
+      if letter.typed_at is some(anchor) { anchor.typed_by.time < letter.id.typed_by.time }
+    }
+}
+
+// Whether a split before `letters[index]` puts a letter in the second paragraph. One that the
+// writer hadn't seen goes with the letter that it clings to, if that's in the same passage. Any
+// other stays on the side that it's on.
+pub spec fn goes_below(letters: [Letter], index: Int, seen: Version, id: LetterId) -> Bool {
+  decreases id.typed_by.time + (1 << 63)
+
+  at = letters.find_where(letter => letter.id == id) else return false
+  anchor = letters[at].typed_at else return at >= index
+  clings = not is_seen(id.typed_by, seen)
+    and anchor.typed_by.time < id.typed_by.time
+    and letters.any(letter => letter.id == anchor)
+  if clings { goes_below(letters, index, seen, anchor) } else { at >= index }
+}
+
+// One passage has become two paragraphs, each with its letters in their old order. The second is
+// handed the mark of any move that took the whole.
+pub spec fn is_cut(
+  before: [Passage],
+  after: [Passage],
+  id: EditId,
+  seen: Version,
+  at: Int,
+  index: Int,
+) -> Bool {
+  whole = before.get(at) else return false
+  head = whole.letters.filter(letter => not goes_below(whole.letters, index, seen, letter.id))
+  tail = whole.letters.filter(letter => goes_below(whole.letters, index, seen, letter.id))
+  after.size == before.size + 1
+    and (every other, passage in before {
+      other == at or after[if other < at { other } else { other + 1 }] == passage
+    })
+    and after[at] == Passage { ..whole, letters: after[at].letters, rest: id }
+    and after[at].letters == head
+    and after[at + 1]
+      == Passage { ..whole, names: [id], letters: after[at + 1].letters, joined_by: [] }
+    and after[at + 1].letters == tail
+}
+
+// The split is just where a passage begins. It shows the break there, which overrules the joins
+// that its writer hadn't seen.
+pub spec fn is_reopened(
+  before: Chapter,
+  after: Chapter,
+  id: EditId,
+  seen: Version,
+  at: Int,
+) -> Bool {
+  whole = before.passages.get(at) else return false
+  reopened = after.passages.get(at) else return false
+  after.passages == before.passages.with_item_at(at, reopened)
+    and reopened == Passage { ..whole, names: reopened.names, joined_by: [] }
+    and reopened.names == whole.names + [id]
+    and reports(
+      before.overruled,
+      after.overruled,
+      whole.joined_by.filter(join => not is_seen(join, seen)),
+    )
+}
+
+pub spec fn is_split_at(
+  before: Chapter,
+  after: Chapter,
+  id: EditId,
+  seen: Version,
+  at: Int,
+  index: Int,
+) -> Bool {
+  whole = before.passages.get(at) else return false
+  if whole.letters.all(letter => goes_below(whole.letters, index, seen, letter.id)) {
+    is_reopened(before, after, id, seen, at)
+  } else {
+    is_cut(before.passages, after.passages, id, seen, at, index)
+      and after.overruled == before.overruled
+  }
+}
+
+pub spec fn is_split(
+  before: Chapter,
+  after: Chapter,
+  id: EditId,
+  seen: Version,
+  first: LetterId,
+) -> Bool {
+  any at, passage in before.passages {
+    any index, letter in passage.letters {
+      letter.id == first and is_split_at(before, after, id, seen, at, index)
+    }
+  }
+}
+
+pub spec fn are_orderly(passages: [Passage]) -> Bool {
+  every passage in passages { is_orderly(passage.letters) }
+}
