@@ -1,6 +1,6 @@
 // A chapter as its writer sees it: paragraphs of text. This turns what a writer does at some
 // position on the page into an action that names ids.
-import ./chapter { Chapter, times_shown }
+import ./chapter { Chapter, Passage, times_shown }
 import ./edits { Action, Gap, LetterId, PassageId, Place, Run, Side }
 
 pub data VisibleLetter { id: LetterId, char: Char }
@@ -9,6 +9,8 @@ pub data VisibleLetter { id: LetterId, char: Char }
 pub data Paragraph { first: Int, last: Int, letters: List<VisibleLetter> }
 
 pub fn Paragraph.text(self) -> Text {
+  claim utf8_chars(result) == @letters.map(letter => Int(letter.char))
+
   var text = ""
   for letter in @letters { text.push_char(letter.char) }
   text
@@ -22,14 +24,52 @@ pub spec fn times_on_page(paragraphs: [Paragraph], id: LetterId, char: Char) -> 
   )
 }
 
+// The passages' letters that aren't erased, in order.
+pub spec fn visible_in(passages: [Passage]) -> [VisibleLetter] {
+  passages.flat_map(passage => {
+    passage.letters
+      .filter(letter => not letter.is_erased)
+      .map(letter => VisibleLetter { id: letter.id, char: letter.char })
+  })
+}
+
+// There's a paragraph break above this position, or it's the top or the end.
+pub spec fn is_break(passages: [Passage], at: Int) -> Bool {
+  at == 0 or not (passages.get(at) is some(passage) and passage.joined_by.size > 0)
+}
+
+// The paragraph begins at a break and has no other, and it shows just its passages' letters.
+pub spec fn is_unbroken(paragraph: Paragraph, passages: [Passage]) -> Bool {
+  0 <= paragraph.first <= paragraph.last < passages.size
+    and is_break(passages, paragraph.first)
+    and (every at in paragraph.first + 1..paragraph.last + 1 { not is_break(passages, at) })
+    and paragraph.letters == visible_in(passages[paragraph.first..paragraph.last + 1])
+}
+
 pub fn View.of(chapter: Chapter) -> View {
   // The page has exactly the letters of the chapter that aren't erased.
   claim every id: LetterId, char: Char {
     times_on_page(result.paragraphs, id, char) == times_shown(chapter.passages, id, char)
   }
 
+  // They're in the chapter's order, and each paragraph runs from one break to the next.
+  claim result.paragraphs.flat_map(paragraph => paragraph.letters) == visible_in(chapter.passages)
+  claim every paragraph in result.paragraphs {
+    is_unbroken(paragraph, chapter.passages)
+      and is_break(chapter.passages, paragraph.last + 1)
+      and paragraph.letters.size > 0
+  }
+
   var paragraphs = List<Paragraph>()
   for at, passage in chapter.passages {
+    invariant paragraphs.flat_map(paragraph => paragraph.letters)
+      == visible_in(chapter.passages[..at])
+    invariant (paragraphs.last()?.last else -1) == at - 1
+    invariant every index, paragraph in paragraphs {
+      is_unbroken(paragraph, chapter.passages)
+        and (index == paragraphs.size - 1 or is_break(chapter.passages, paragraph.last + 1))
+    }
+
     invariant every id: LetterId, char: Char {
       times_on_page(paragraphs, id, char) == times_shown(chapter.passages[..at], id, char)
     }
@@ -44,6 +84,12 @@ pub fn View.of(chapter: Chapter) -> View {
       paragraphs.push(Paragraph { first: at, last: at, letters })
     }
   }
+
+  proof filter_flat_map(
+    paragraphs,
+    paragraph => not paragraph.letters.is_empty(),
+    paragraph => paragraph.letters,
+  )
 
   // A paragraph whose letters have all been erased isn't shown.
   paragraphs.retain(paragraph => not paragraph.letters.is_empty())
