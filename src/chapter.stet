@@ -2,7 +2,8 @@
 // edit may meet a chapter that its writer never saw, so each rule says what happens then.
 part moves, rules, move_rules
 
-import ./edits { Edit, EditId, Gap, LetterId, PassageId, Place, Run, Version, is_seen }
+import ./causality { needs_letter, needs_passage }
+import ./edits { Action, Edit, EditId, Gap, LetterId, PassageId, Place, Run, Version, is_seen }
 
 pub data Letter {
   id: LetterId,
@@ -113,16 +114,7 @@ pub fn Chapter.apply(edit self, change: Edit) {
   claim if change.action is :move(_, _) { keeps_passages_whole(old @passages, @passages) }
 
   // Each kind of edit does just what rules.stet or move_rules.stet says.
-  claim match change.action {
-    :write(gap, text) => is_written(old self, self, change.id, change.seen, gap, text)
-    :insert(_, _) => keeps_layout(old @passages, @passages) and @overruled == old @overruled
-    :erase(runs) => is_erasure(old @passages, @passages, runs) and @overruled == old @overruled
-    :join(names) => is_joined(old self, self, change.id, change.seen, names)
-    :move(names, gap) => is_moved(old self, self, change.id, change.seen, names, gap)
-    :split(first) => if are_orderly(old @passages) {
-      is_split(old self, self, change.id, change.seen, first)
-    }
-  }
+  claim is_applied(old self, self, change)
 
   Edit { id, seen, action } = change
   match action {
@@ -229,7 +221,7 @@ fn Chapter.write(edit self, id: EditId, seen: Version, gap: Gap, text: [Char]) {
 
 fn Chapter.insert(edit self, id: EditId, place: Place, text: [Char]) {
   claim is_typed_at(old @passages, @passages, place, text)
-  claim keeps_layout(old @passages, @passages)
+  claim is_inserted(old @passages, @passages, id, place, text)
   claim every letter: LetterId, char: Char {
     times_shown(@passages, letter, char)
       == times_shown(old @passages, letter, char) + times_typed(id, text, letter, char)

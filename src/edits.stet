@@ -28,7 +28,13 @@ pub fn Version.has(self, id: EditId) -> Bool {
   id.time <= @times[id.writer]
 }
 
+pub spec fn is_within(version: Version, other: Version) -> Bool {
+  every writer, time in version.times { other.times.get(writer) is some(latest) and time <= latest }
+}
+
 pub fn Version.includes(self, other: Version) -> Bool {
+  claim result == is_within(other, self)
+
   for writer, time in other.times {
     if time > @times[writer] { return false }
   }

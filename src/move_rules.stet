@@ -115,7 +115,9 @@ pub spec fn is_moved(
   } else if is_inside(carried, to) {
     is_overruled(before, after, id, :inside_itself)
   } else {
-    after.passages == rearranged(marked(passages, id, named, carried, to), carried, to)
+    settled = marked(passages, id, named, carried, to)
+    after.passages == rearranged(settled, carried, to)
+      and is_permutation(after.passages, settled)
       and reports(before.overruled, after.overruled, parted_joins(passages, carried, to))
   }
 }

@@ -36,6 +36,32 @@ pub spec fn spells(letters: [Letter], id: EditId, text: [Char], anchor: LetterId
   }
 }
 
+// As `is_typed_at`, and the new letters have this edit's ids, and no paragraph break changes.
+pub spec fn is_inserted(
+  before: [Passage],
+  after: [Passage],
+  id: EditId,
+  place: Place,
+  text: [Char],
+) -> Bool {
+  keeps_layout(before, after) and any at, passage in before {
+    (every other in 0..before.size { other == at or after[other] == before[other] })
+      and any index, letter in passage.letters {
+        start = if place.side is :after { index + 1 } else { index }
+        letter.id == place.letter
+          and is_added(passage.letters, after[at].letters, start, text.size)
+          and spells(after[at].letters[start..start + text.size], id, text, place.letter)
+      }
+  }
+}
+
+// There are `count` more letters at `start`.
+pub spec fn is_added(before: [Letter], after: [Letter], start: Int, count: Int) -> Bool {
+  0 <= start <= before.size <= after.size == before.size + count
+    and after[..start] == before[..start]
+    and after[start + count..] == before[start..]
+}
+
 // A move that this writer hadn't seen has taken the passage.
 pub spec fn is_taken(passage: Passage, seen: Version) -> Bool {
   passage.moved_by is some(move) and not is_seen(move, seen)
@@ -273,4 +299,49 @@ pub spec fn is_split(
 
 pub spec fn are_orderly(passages: [Passage]) -> Bool {
   every passage in passages { is_orderly(passage.letters) }
+}
+
+pub spec fn is_applied(before: Chapter, after: Chapter, change: Edit) -> Bool {
+  Edit { id, seen, action } = change
+  match action {
+    :write(gap, text) => is_written(before, after, id, seen, gap, text)
+    :insert(place, text) => is_inserted(before.passages, after.passages, id, place, text)
+      and after.overruled == before.overruled
+    :erase(runs) =>
+      is_erasure(before.passages, after.passages, runs) and after.overruled == before.overruled
+    :split(first) => not are_orderly(before.passages) or is_split(before, after, id, seen, first)
+    :join(names) => is_joined(before, after, id, seen, names)
+    :move(names, gap) => is_moved(before, after, id, seen, names, gap)
+  }
+}
+
+pub spec fn holds(passage: Passage, id: LetterId) -> Bool {
+  any letter in passage.letters { letter.id == id }
+}
+
+pub spec fn has_letter(passages: [Passage], id: LetterId) -> Bool {
+  any passage in passages { holds(passage, id) }
+}
+
+pub spec fn has_passage(passages: [Passage], name: PassageId) -> Bool {
+  any passage in passages { passage.names.has(name) }
+}
+
+// Whatever was split off a passage's end is in the chapter.
+pub spec fn is_linked(passages: [Passage]) -> Bool {
+  every passage in passages {
+    if passage.rest is some(rest) { has_passage(passages, rest) }
+  }
+}
+
+// The chapter is in good order, and has every letter and passage that the action needs.
+pub spec fn can_apply(passages: [Passage], action: Action) -> Bool {
+  are_orderly(passages)
+    and is_linked(passages)
+    and (every letter: LetterId {
+      if needs_letter(action, letter) { has_letter(passages, letter) }
+    })
+    and every name: PassageId {
+      if needs_passage(action, name) { has_passage(passages, name) }
+    }
 }

@@ -1,0 +1,59 @@
+// What it means for edits to build on one another. This is only for claims.
+import ./edits { Action, Edit, Gap, LetterId, PassageId, is_seen, is_within }
+
+pub spec fn types(change: Edit, letter: LetterId) -> Bool {
+  match change.action {
+    :write(_, text) | :insert(_, text) =>
+      letter.typed_by == change.id and 0 <= letter.index < text.size
+    :erase(_) | :split(_) | :join(_) | :move(_, _) => false
+  }
+}
+
+pub spec fn begins(change: Edit, passage: PassageId) -> Bool {
+  passage == change.id and change.action is :write(_, _) | :split(_)
+}
+
+// Whether an action has to find this letter. An erasure skips any that it doesn't find.
+pub spec fn needs_letter(action: Action, letter: LetterId) -> Bool {
+  match action {
+    :insert(place, _) => place.letter == letter
+    :split(first) => first == letter
+    :write(_, _) | :erase(_) | :join(_) | :move(_, _) => false
+  }
+}
+
+pub spec fn borders(gap: Gap, passage: PassageId) -> Bool {
+  gap.above == passage or gap.below == passage
+}
+
+pub spec fn needs_passage(action: Action, passage: PassageId) -> Bool {
+  match action {
+    :write(gap, _) => borders(gap, passage)
+    :join(passages) => passages.has(passage)
+    :move(passages, gap) => passages.has(passage) or borders(gap, passage)
+    :insert(_, _) | :erase(_) | :split(_) => false
+  }
+}
+
+// Every letter and passage that an edit needs was made by one of these edits that its writer had
+// seen. Its writer had also seen all that those had, and its time is later than theirs.
+pub spec fn builds_on(log: [Edit], change: Edit) -> Bool {
+  (every time in change.seen.times { time < change.id.time })
+    and (every letter: LetterId {
+      if needs_letter(change.action, letter) {
+        any maker in log { types(maker, letter) and is_seen(maker.id, change.seen) }
+      }
+    })
+    and (every passage: PassageId {
+      if needs_passage(change.action, passage) {
+        any maker in log { begins(maker, passage) and is_seen(maker.id, change.seen) }
+      }
+    })
+    and every other in log {
+      if is_seen(other.id, change.seen) { is_within(other.seen, change.seen) }
+    }
+}
+
+pub spec fn is_causal(log: [Edit]) -> Bool {
+  every change in log { builds_on(log, change) }
+}

@@ -1,0 +1,323 @@
+// Proves that a chapter has just the letters and passages that its edits made, so that an edit
+// which builds on those edits finds all that it names.
+import ./causality { begins, builds_on, is_causal, needs_letter, needs_passage, types }
+import ./chapter {
+  Chapter, Letter, Passage, are_orderly, can_apply, carried_by, goes_below, has_letter, has_passage,
+  holds, is_added, is_applied, is_cut, is_inserted, is_linked, is_orderly, is_split_at, is_written,
+  marked, named_by, position_below, spells,
+}
+import ./edits { Edit, EditId, Gap, LetterId, PassageId, Place, is_seen }
+import ./replica { is_in_order, replayed }
+
+// How many passages have this letter, even if it's erased.
+pub spec fn holders(passages: [Passage], letter: LetterId) -> Int {
+  passages.count(passage => holds(passage, letter))
+}
+
+pub spec fn is_made_by(passages: [Passage], log: [Edit]) -> Bool {
+  are_orderly(passages)
+    and is_linked(passages)
+    and (every letter: LetterId {
+      holders(passages, letter) == Int(log.any(change => types(change, letter)))
+    })
+    and every name: PassageId {
+      has_passage(passages, name) == log.any(change => begins(change, name))
+    }
+}
+
+// The chapter has gained just the letters and the passage that this edit makes.
+spec fn grows_by(before: [Passage], after: [Passage], change: Edit) -> Bool {
+  are_orderly(after)
+    and is_linked(after)
+    and (every letter: LetterId {
+      holders(after, letter) == holders(before, letter) + Int(types(change, letter))
+    })
+    and every name: PassageId {
+      has_passage(after, name) == (has_passage(before, name) or begins(change, name))
+    }
+}
+
+// The edit is newer than all the chapter's letters that it could meet.
+pub spec fn is_next(before: Chapter, change: Edit) -> Bool {
+  can_apply(before.passages, change.action)
+    and (every passage in before.passages {
+      every letter in passage.letters { letter.id.typed_by != change.id }
+    })
+    and if change.action is :insert(place, _) {
+      place.letter.typed_by.time < change.id.time
+    } else {
+      true
+    }
+}
+
+proof fn same_holders(before: [Passage], after: [Passage], letter: LetterId) {
+  require after.size == before.size
+  require every at, passage in before { holds(after[at], letter) == holds(passage, letter) }
+  claim holders(after, letter) == holders(before, letter)
+}
+
+// Leaving out the passage at `at`, the others hold the letter just as those before did.
+proof fn holders_around(before: [Passage], after: [Passage], at: Int, letter: LetterId) {
+  require 0 <= at < after.size == before.size + 1
+  require every other, passage in before {
+    holds(after[if other < at { other } else { other + 1 }], letter) == holds(passage, letter)
+  }
+
+  claim holders(after, letter) == holders(before, letter) + Int(holds(after[at], letter))
+
+  same_holders(before, after.without(at), letter)
+}
+
+proof fn spelled_ids(
+  letters: [Letter],
+  id: EditId,
+  text: [Char],
+  anchor: LetterId?,
+  wanted: LetterId,
+) {
+  require spells(letters, id, text, anchor)
+  claim letters.any(letter => letter.id == wanted)
+    == (wanted.typed_by == id and 0 <= wanted.index < text.size)
+
+  if 0 <= wanted.index < text.size { prove letters[wanted.index].id.index == wanted.index }
+}
+
+proof fn write_grows(before: Chapter, after: Chapter, change: Edit, gap: Gap, text: [Char]) {
+  require is_next(before, change), is_written(before, after, change.id, change.seen, gap, text)
+  require change.action is :write(_, written) and written == text
+  claim grows_by(before.passages, after.passages, change)
+
+  to = position_below(before.passages, gap, change.seen)
+  prove every at, passage in after.passages {
+    at == to
+      or (before.passages.get(if at < to { at } else { at - 1 }) is some(was)
+        and passage == Passage { ..was, joined_by: passage.joined_by })
+  }
+
+  prove every name: PassageId {
+    has_passage(after.passages, name) == (has_passage(before.passages, name) or name == change.id)
+  }
+
+  prove is_orderly(after.passages[to].letters)
+  prove every letter: LetterId {
+    holders(after.passages, letter) == holders(before.passages, letter) + Int(types(change, letter))
+  } by {
+    spelled_ids(after.passages[to].letters, change.id, text, none, letter)
+    holders_around(before.passages, after.passages, to, letter)
+  }
+}
+
+proof fn typing_adds(
+  before: Passage,
+  after: Passage,
+  change: Edit,
+  place: Place,
+  text: [Char],
+  start: Int,
+) {
+  require is_added(before.letters, after.letters, start, text.size)
+  require spells(after.letters[start..start + text.size], change.id, text, place.letter)
+  require change.action is :insert(_, typed) and typed == text
+  claim every letter: LetterId {
+    holds(after, letter) == (holds(before, letter) or types(change, letter))
+  }
+
+  prove after.letters
+    == before.letters[..start] + after.letters[start..start + text.size] + before.letters[start..]
+  prove every letter: LetterId {
+    after.letters[start..start + text.size].any(each => each.id == letter) == types(change, letter)
+  } by {
+    spelled_ids(after.letters[start..start + text.size], change.id, text, place.letter, letter)
+  }
+}
+
+proof fn insert_grows(before: Chapter, after: Chapter, change: Edit, place: Place, text: [Char]) {
+  require is_next(before, change),
+    is_inserted(before.passages, after.passages, change.id, place, text)
+  require change.action is :insert(spot, typed) and spot == place and typed == text
+  claim grows_by(before.passages, after.passages, change)
+
+  prove every at, passage in before.passages {
+    every start in 0..passage.letters.size + 1 {
+      if is_added(passage.letters, after.passages[at].letters, start, text.size)
+          and spells(
+            after.passages[at].letters[start..start + text.size],
+            change.id,
+            text,
+            place.letter,
+          )
+          and (every other in 0..before.passages.size {
+            other == at or after.passages[other] == before.passages[other]
+          }) {
+        every letter: LetterId {
+          holders(after.passages, letter)
+            == holders(before.passages, letter) + Int(types(change, letter))
+        }
+      }
+    }
+  } by {
+    typing_adds(passage, after.passages[at], change, place, text, start)
+    prove after.passages == before.passages.with_item_at(at, after.passages[at])
+  }
+}
+
+proof fn erase_grows(before: Chapter, after: Chapter, change: Edit) {
+  require is_next(before, change), is_applied(before, after, change), change.action is :erase(_)
+  claim grows_by(before.passages, after.passages, change)
+}
+
+proof fn filter_keeps_order(letters: [Letter], keep: fn(Letter) -> Bool) {
+  require is_orderly(letters)
+  claim is_orderly(letters.filter(keep))
+
+  if letters.size > 0 { filter_keeps_order(letters[..letters.size - 1], keep) }
+}
+
+proof fn cut_grows(before: [Passage], after: [Passage], change: Edit, at: Int, index: Int) {
+  require are_orderly(before), is_linked(before), change.action is :split(_)
+  require is_cut(before, after, change.id, change.seen, at, index)
+  claim grows_by(before, after, change)
+
+  letters = before[at].letters
+  filter_keeps_order(letters, letter => not goes_below(letters, index, change.seen, letter.id))
+  filter_keeps_order(letters, letter => goes_below(letters, index, change.seen, letter.id))
+  prove every other, passage in after {
+    other == at
+      or other == at + 1
+      or before.get(if other < at { other } else { other - 1 }) == passage
+  }
+
+  prove after == before[..at] + [after[at], after[at + 1]] + before[at + 1..]
+  prove before == before[..at] + [before[at]] + before[at + 1..]
+  prove every name: PassageId {
+    has_passage(after, name) == (has_passage(before, name) or name == change.id)
+  }
+
+  prove every letter: LetterId {
+    Int(holds(after[at], letter)) + Int(holds(after[at + 1], letter))
+      == Int(holds(before[at], letter))
+  }
+
+  prove every letter: LetterId { holders(after, letter) == holders(before, letter) }
+}
+
+proof fn split_grows(before: Chapter, after: Chapter, change: Edit, at: Int, index: Int) {
+  require is_next(before, change), change.action is :split(_)
+  require is_split_at(before, after, change.id, change.seen, at, index)
+  claim grows_by(before.passages, after.passages, change)
+
+  if is_cut(before.passages, after.passages, change.id, change.seen, at, index) {
+    cut_grows(before.passages, after.passages, change, at, index)
+  } else {
+    prove every name: PassageId {
+      has_passage(after.passages, name) == (has_passage(before.passages, name) or name == change.id)
+    }
+  }
+}
+
+proof fn join_grows(before: Chapter, after: Chapter, change: Edit) {
+  require is_next(before, change), is_applied(before, after, change), change.action is :join(_)
+  claim grows_by(before.passages, after.passages, change)
+}
+
+proof fn reordering_grows(before: [Passage], settled: [Passage], after: [Passage], change: Edit) {
+  require are_orderly(before), is_linked(before), change.action is :move(_, _)
+  require is_permutation(after, settled), settled.size == before.size
+  require every at, passage in before {
+    settled[at].letters == passage.letters
+      and settled[at].names == passage.names
+      and settled[at].rest == passage.rest
+  }
+
+  claim grows_by(before, after, change)
+
+  prove every passage in after { settled.has(passage) }
+  prove every passage in settled { after.has(passage) }
+  prove every name: PassageId { has_passage(settled, name) == has_passage(before, name) }
+  prove every name: PassageId { has_passage(after, name) == has_passage(before, name) }
+  prove every letter: LetterId { holders(after, letter) == holders(before, letter) } by {
+    same_holders(before, settled, letter)
+  }
+}
+
+proof fn edit_grows(before: Chapter, after: Chapter, change: Edit) {
+  require is_next(before, change), is_applied(before, after, change)
+  claim grows_by(before.passages, after.passages, change)
+
+  match change.action {
+    :write(gap, text) => write_grows(before, after, change, gap, text)
+    :insert(place, text) => insert_grows(before, after, change, place, text)
+    :erase(_) => erase_grows(before, after, change)
+    :split(_) => {
+      prove every at, passage in before.passages {
+        every index in 0..passage.letters.size {
+          if is_split_at(before, after, change.id, change.seen, at, index) {
+            grows_by(before.passages, after.passages, change)
+          }
+        }
+      } by {
+        split_grows(before, after, change, at, index)
+      }
+    }
+    :join(_) => join_grows(before, after, change)
+    :move(names, gap) => if after.passages != before.passages {
+      named = named_by(before.passages, names, change.seen)
+      carried = carried_by(before.passages, named, change.seen)
+      to = position_below(before.passages, gap, change.seen)
+      reordering_grows(
+        before.passages,
+        marked(before.passages, change.id, named, carried, to),
+        after.passages,
+        change,
+      )
+    }
+  }
+}
+
+// An edit comes after all that it builds on.
+pub proof fn prefix_is_causal(log: [Edit], size: Int) {
+  require is_in_order(log), is_causal(log), 0 <= size <= log.size
+  claim is_in_order(log[..size]) and is_causal(log[..size])
+  claim size == log.size or builds_on(log[..size], log[size])
+
+  prove every at, change in log {
+    every maker in log {
+      if is_seen(maker.id, change.seen) { log[..at].has(maker) }
+    }
+  }
+}
+
+// An edit that builds on a log, and is newer than all of it, can be applied to the log's chapter.
+proof fn next_applies(chapter: Chapter, log: [Edit], change: Edit) {
+  require is_made_by(chapter.passages, log), builds_on(log, change)
+  require every other in log { other.id != change.id }
+  claim is_next(chapter, change)
+
+  prove every letter: LetterId {
+    has_letter(chapter.passages, letter) == log.any(maker => types(maker, letter))
+  }
+
+  prove every passage in chapter.passages {
+    every letter in passage.letters { has_letter(chapter.passages, letter.id) }
+  }
+}
+
+// Each edit of a log finds every letter and passage that it needs.
+pub proof fn replay_is_sound(log: [Edit], size: Int) {
+  require is_in_order(log), is_causal(log), 0 <= size <= log.size
+  decreases size
+  claim if replayed(log[..size]) is some(chapter) {
+    is_made_by(chapter.passages, log[..size]) and (size == log.size or is_next(chapter, log[size]))
+  }
+
+  if replayed(log[..size]) is some(chapter) {
+    if size > 0 and replayed(log[..size - 1]) is some(before) {
+      replay_is_sound(log, size - 1)
+      edit_grows(before, chapter, log[size - 1])
+    }
+
+    prove is_made_by(chapter.passages, log[..size])
+    prefix_is_causal(log, size)
+    if size < log.size { next_applies(chapter, log[..size], log[size]) }
+  }
+}
