@@ -1,0 +1,134 @@
+// Rule 1 of NOTES.md, proved for a whole log of edits: typed words follow their passage.
+import ./causality { is_causal, types }
+import ./chapter {
+  Chapter, Passage, carried_by, goes_below, holds, is_added, is_applied, is_inside, is_split_at,
+  marked, named_by, overlaps, position_below, spells,
+}
+import ./edits { Edit, LetterId, is_seen }
+import ./replica { is_in_order, replayed }
+import ./soundness { is_next, replay_is_sound }
+
+// The passage has both the typed letter and the one that it was typed at.
+pub spec fn has_both(passage: Passage, typed: LetterId, anchor: LetterId) -> Bool {
+  holds(passage, anchor)
+    and any letter in passage.letters { letter.id == typed and letter.typed_at == anchor }
+}
+
+pub spec fn are_together(passages: [Passage], typed: LetterId, anchor: LetterId) -> Bool {
+  any passage in passages { has_both(passage, typed, anchor) }
+}
+
+// Each letter that an edit types ends up in the same passage as the letter that it was typed at,
+// whatever is moved or joined, and whatever is split by writers who hadn't seen it.
+pub proof fn typing_follows_its_passage(log: [Edit], at: Int, typed: LetterId, anchor: LetterId) {
+  require is_in_order(log), is_causal(log), 0 <= at < log.size
+  require log[at].action is :insert(place, _) and place.letter == anchor, types(log[at], typed)
+  require every change in log {
+    not (change.action is :split(_) and is_seen(log[at].id, change.seen))
+  }
+
+  claim if replayed(log) is some(chapter) { are_together(chapter.passages, typed, anchor) }
+
+  stay_together(log, at, typed, anchor, log.size)
+}
+
+proof fn stay_together(log: [Edit], at: Int, typed: LetterId, anchor: LetterId, size: Int) {
+  require is_in_order(log), is_causal(log), 0 <= at < size <= log.size
+  require log[at].action is :insert(place, _) and place.letter == anchor, types(log[at], typed)
+  require every change in log {
+    not (change.action is :split(_) and is_seen(log[at].id, change.seen))
+  }
+
+  decreases size
+  claim if replayed(log[..size]) is some(chapter) { are_together(chapter.passages, typed, anchor) }
+
+  if replayed(log[..size]) is some(after) and replayed(log[..size - 1]) is some(before) {
+    if size == at + 1 {
+      typing_lands(before, after, log[at], typed, anchor)
+    } else {
+      stay_together(log, at, typed, anchor, size - 1)
+      replay_is_sound(log, size - 1)
+      prove every index, passage in before.passages {
+        if has_both(passage, typed, anchor) { are_together(after.passages, typed, anchor) }
+      } by {
+        edit_keeps_together(before, after, log[size - 1], index, typed, anchor)
+      }
+    }
+  }
+}
+
+proof fn typing_lands(
+  before: Chapter,
+  after: Chapter,
+  change: Edit,
+  typed: LetterId,
+  anchor: LetterId,
+) {
+  require is_applied(before, after, change), types(change, typed)
+  require change.action is :insert(place, _) and place.letter == anchor
+  claim are_together(after.passages, typed, anchor)
+
+  if change.action is :insert(_, text) {
+    prove every at, passage in before.passages {
+      every start in 0..passage.letters.size + 1 {
+        if is_added(passage.letters, after.passages[at].letters, start, text.size)
+            and spells(
+              after.passages[at].letters[start..start + text.size],
+              change.id,
+              text,
+              anchor,
+            )
+            and holds(passage, anchor) {
+          has_both(after.passages[at], typed, anchor)
+        }
+      }
+    } by {
+      prove after.passages[at].letters[start..start + text.size][typed.index].id == typed
+    }
+  }
+}
+
+proof fn edit_keeps_together(
+  before: Chapter,
+  after: Chapter,
+  change: Edit,
+  at: Int,
+  typed: LetterId,
+  anchor: LetterId,
+) {
+  require is_next(before, change), is_applied(before, after, change)
+  require 0 <= at < before.passages.size, has_both(before.passages[at], typed, anchor)
+  require not (change.action is :split(_) and is_seen(typed.typed_by, change.seen))
+  claim are_together(after.passages, typed, anchor)
+
+  match change.action {
+    :move(names, gap) => {
+      named = named_by(before.passages, names, change.seen)
+      carried = carried_by(before.passages, named, change.seen)
+      to = position_below(before.passages, gap, change.seen)
+      if not overlaps(before.passages, named, change.seen) and not is_inside(carried, to) {
+        prove after.passages.has(marked(before.passages, change.id, named, carried, to)[at])
+      }
+    }
+    :write(gap, _) => {
+      to = position_below(before.passages, gap, change.seen)
+      prove has_both(after.passages[if at < to { at } else { at + 1 }], typed, anchor)
+    }
+    :split(_) => {
+      prove every cut, passage in before.passages {
+        every index in 0..passage.letters.size {
+          if is_split_at(before, after, change.id, change.seen, cut, index) {
+            are_together(after.passages, typed, anchor)
+          }
+        }
+      } by {
+        letters = before.passages[at].letters
+        prove goes_below(letters, index, change.seen, typed)
+          == goes_below(letters, index, change.seen, anchor)
+        prove has_both(after.passages[at], typed, anchor)
+          or has_both(after.passages[at + 1], typed, anchor)
+      }
+    }
+    :insert(_, _) | :erase(_) | :join(_) => { prove has_both(after.passages[at], typed, anchor) }
+  }
+}
