@@ -1,5 +1,5 @@
 // What it means for edits to build on one another. This is only for claims.
-import ./edits { Action, Edit, Gap, LetterId, PassageId, is_seen, is_within }
+import ./edits { Action, Edit, Gap, LetterId, PassageId, Version, is_seen, is_within }
 
 pub spec fn types(change: Edit, letter: LetterId) -> Bool {
   match change.action {
@@ -56,4 +56,40 @@ pub spec fn builds_on(log: [Edit], change: Edit) -> Bool {
 
 pub spec fn is_causal(log: [Edit]) -> Bool {
   every change in log { builds_on(log, change) }
+}
+
+// The log has an edit by this writer that's at least as late as this time.
+pub spec fn reaches(log: [Edit], writer: Int, time: Int) -> Bool {
+  any change in log { change.id.writer == writer and time <= change.id.time }
+}
+
+pub spec fn reaches_all(log: [Edit], version: Version) -> Bool {
+  every writer, time in version.times { time <= 0 or reaches(log, writer, time) }
+}
+
+pub spec fn is_for_circle(change: Edit, writers: Int) -> Bool {
+  change.id.writer < writers and change.id.time > 0 and change.seen.times.size == writers
+}
+
+// The edit is new to the log, which has all that its writer had seen.
+pub spec fn can_follow(log: [Edit], change: Edit) -> Bool {
+  not reaches(log, change.id.writer, change.id.time) and reaches_all(log, change.seen)
+}
+
+// These edits can be added to the log one after another.
+pub spec fn all_follow(log: [Edit], changes: [Edit]) -> Bool {
+  every at, change in changes { can_follow(log + changes[..at], change) }
+}
+
+// All that each edit's writer had seen is in the log, or comes earlier among these edits.
+pub spec fn are_ready(log: [Edit], changes: [Edit]) -> Bool {
+  every at, change in changes { reaches_all(log + changes[..at], change.seen) }
+}
+
+pub spec fn is_subset(some_edits: [Edit], all_edits: [Edit]) -> Bool {
+  every change in some_edits { all_edits.has(change) }
+}
+
+pub spec fn are_same_edits(one: [Edit], other: [Edit]) -> Bool {
+  is_subset(one, other) and is_subset(other, one)
 }

@@ -1,7 +1,8 @@
 // One writer's copy of the chapter. It's a set of edits, and its text is whatever they make when
 // they're applied in order, so the order in which they arrived leaves no trace.
+import ./causality { can_follow, is_for_circle, reaches_all }
 import ./chapter { Chapter, times_after, times_shown }
-import ./edits { Action, Edit, EditId, LetterId, Version, Writer }
+import ./edits { Action, Edit, EditId, LetterId, Version, Writer, is_seen }
 
 // A late edit usually belongs among the last few, so the checkpoint stays this many edits behind.
 const checkpoint_lag = 32
@@ -18,6 +19,7 @@ pub type Replica {
   claim every change in @log {
     change.id.writer < @version.times.size and change.id.time <= @version.times[change.id.writer]
   }
+  claim reaches_all(@log, @version) and every time in @version.times { time >= 0 }
   claim @checkpoint.edits <= @log.size
     and replayed(@log[..@checkpoint.edits]) == @checkpoint.chapter
 
@@ -47,10 +49,17 @@ pub fn copies_agree(edit one: Replica, edit other: Replica) -> Bool {
   one.chapter() == other.chapter()
 }
 
-pub fn Replica.new(writers: Size) -> Replica { Replica { version: Version.empty(writers) } }
+pub fn Replica.new(writers: Size) -> Replica {
+  claim result.log.size == 0 and result.version.times.size == writers
+
+  Replica { version: Version.empty(writers) }
+}
 
 // Returns the edit that does this action next. It takes effect when it's added.
 pub fn Replica.next_edit(self, writer: Writer, take action: Action) -> Edit {
+  claim result.id.writer == writer and result.seen == @version and result.action == old action
+  claim result.id.time > 0 and every time in @version.times { time < result.id.time }
+
   latest = @version.times.max() else panic("a circle has at least one writer")
   Edit { id: EditId { time: latest + 1, writer }, seen: @version, action }
 }
@@ -61,6 +70,11 @@ pub type Arrival = added | repeated | early
 pub fn Replica.add(edit self, take change: Edit) -> Arrival {
   claim (result == :added)
     == (not (old @version).has(old change.id) and (old @version).includes(old change.seen))
+  claim if is_for_circle(old change, (old @version).times.size) {
+    (result == :added) == can_follow(old @log, old change)
+  }
+
+  claim @version.times.size == (old @version).times.size
   claim if result == :added {
     is_permutation(@log, old @log + [old change])
   } else {
@@ -80,6 +94,8 @@ pub fn Replica.add(edit self, take change: Edit) -> Arrival {
 
 // Returns the edits that another copy lacks, in an order in which it can add them all.
 pub fn Replica.edits_missing_from(self, other: Version) -> List<Edit> {
+  claim result == @log.filter(change => not is_seen(change.id, other))
+
   @log.filter(change => not other.has(change.id))
 }
 
