@@ -93,3 +93,35 @@ pub spec fn is_subset(some_edits: [Edit], all_edits: [Edit]) -> Bool {
 pub spec fn are_same_edits(one: [Edit], other: [Edit]) -> Bool {
   is_subset(one, other) and is_subset(other, one)
 }
+
+// These are the edits on a disk: each was saved after all that its writer had seen, and only once.
+pub spec fn is_saved_in_turn(disk: [Edit], writers: Int) -> Bool {
+  all_follow([], disk) and every change in disk { is_for_circle(change, writers) }
+}
+
+// Each of the version's times is that of one of these edits.
+pub spec fn is_real(edits: [Edit], version: Version) -> Bool {
+  every writer, time in version.times {
+    time <= 0 or any change in edits { change.id.writer == writer and change.id.time == time }
+  }
+}
+
+pub spec fn comes_after(later: Edit, earlier: Edit) -> Bool {
+  earlier.id.time < later.id.time and is_seen(earlier.id, later.seen)
+}
+
+// These are all the edits that a circle has made. Each writer had seen all their own earlier ones,
+// so no two share an id.
+pub spec fn is_history(edits: [Edit], writers: Int) -> Bool {
+  every one in edits {
+    is_for_circle(one, writers)
+      and is_real(edits, one.seen)
+      and (every time in one.seen.times { time < one.id.time })
+      and every other in edits {
+        one.id.writer != other.id.writer
+          or one == other
+          or comes_after(one, other)
+          or comes_after(other, one)
+      }
+  }
+}

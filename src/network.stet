@@ -1,9 +1,12 @@
 // A simulated network of devices that each run a node. It drops, repeats, delays and reorders
 // messages, and crashes devices while they save. The same seed always gives the same run.
 import random
+import ./causality { are_same_edits, is_history, is_saved_in_turn, is_subset, reaches }
 import ./chapter { Chapter }
+import ./delivery { act_extends_history, has_no_gaps, prefix_is_saved_in_turn }
 import ./edits { Action, Edit, EditId, Version, Writer }
-import ./node { Effects, Message, Node }
+import ./node { Message, Node, circle_size }
+import ./replica { replayed }
 
 // These are in ticks of the simulated clock.
 const longest_delay = 4
@@ -19,37 +22,71 @@ pub data Faults { drop: Percent, repeat: Percent, crash: Percent }
 pub data Traffic { sent: Int = 0, dropped: Int = 0, repeated: Int = 0, crashes: Int = 0 }
 
 // A crash loses the node, and keeps only the disk.
-type Power = running(Node) | down_until(Int)
-type Device { disk: List<Edit>, power: Power, is_online: Bool = true }
+pub type Power = running(Node) | down_until(Int)
+pub type Device { pub readonly disk: List<Edit>, power: Power, is_online: Bool = true }
+
+fn Device.crash(edit self, now: Int) { @power = :down_until(now + reboot_time) }
 
 type Packet { arrives: Int, message: Message }
 
 pub type Network {
-  devices: List<Device>,
+  pub readonly devices: List<Device>,
   packets: List<Packet> = [],
   faults: Faults,
   rng: random.Rng,
   pub readonly now: Int = 0,
   pub readonly traffic: Traffic = Traffic {},
+  pub readonly accepted: ProofOnly<List<Edit>>,  // every edit that any device has accepted
+}
+  claim is_history(@accepted, @devices.size)
+
+  // An accepted edit is always on its writer's disk.
+  claim every change in @accepted {
+    @devices.get(change.id.writer) is some(device) and device.disk.has(change)
+  }
+
+  // A disk has only accepted edits, each once, and a running node has just those on its disk.
+  claim every writer, device in @devices { is_sound(device, writer, @devices.size, @accepted) }
+  claim every packet in @packets { carries_only(packet.message, @accepted) }
+
+  // No crash or other fault takes anything off a disk.
+  claim every method {
+    keeps_disks(old @devices, @devices) and (old @accepted).is_prefix_of(@accepted)
+  }
+
+spec fn is_sound(device: Device, writer: Int, writers: Int, accepted: [Edit]) -> Bool {
+  is_saved_in_turn(device.disk, writers)
+    and is_subset(device.disk, accepted)
+    and if device.power is :running(node) {
+      node.writer == writer
+        and circle_size(node) == writers
+        and are_same_edits(node.replica.log, device.disk)
+    } else {
+      true
+    }
+}
+
+spec fn carries_only(message: Message, accepted: [Edit]) -> Bool {
+  if message.body is :edits(changes) { is_subset(changes, accepted) } else { true }
+}
+
+pub spec fn keeps_disks(before: [Device], after: [Device]) -> Bool {
+  after.size == before.size
+    and every writer, device in before { device.disk.is_prefix_of(after[writer].disk) }
 }
 
 // Every device starts with the `opening` edits on its disk.
 pub fn Network.new(writers: Size, opening: [Edit], faults: Faults, seed: Int) -> Network {
+  proved require is_history(opening, writers) and is_saved_in_turn(opening, writers)
+
   devices = List.filled_by(writers, writer => {
     Device { disk: copy opening, power: :running(Node.start(writer, writers, opening)) }
   })
 
-  Network { devices, faults, rng: random.new(seed) }
+  Network { devices, faults, rng: random.new(seed), accepted: proof_only(opening) }
 }
 
-fn Network.happens(edit self, chance: Percent) -> Bool { @rng.below(100) < chance }
-
-// A writer who needs a crashed device restarts it at once.
-fn Network.with_node<R>(edit self, writer: Writer, use: fn(edit Node) -> R) -> R {
-  @restart(writer)
-  :running(node) = edit @devices[writer].power else panic("the device has just been restarted")
-  use(edit node)
-}
+fn happens(edit rng: random.Rng, chance: Percent) -> Bool { rng.below(100) < chance }
 
 fn Network.restart(edit self, writer: Writer) {
   if @devices[writer].power is :down_until(_) {
@@ -58,7 +95,7 @@ fn Network.restart(edit self, writer: Writer) {
 }
 
 pub fn Network.crash(edit self, writer: Writer) {
-  @devices[writer].power = :down_until(@now + reboot_time)
+  @devices[writer].crash(@now)
   @traffic.crashes += 1
 }
 
@@ -72,29 +109,47 @@ pub fn Network.set_online(edit self, writer: Writer, is_online: Bool) {
   }
 }
 
+// A writer who needs a crashed device restarts it at once, here and in `act`.
 pub fn Network.chapter(edit self, writer: Writer) -> Chapter {
-  @with_node(writer, (edit node) => node.chapter())
+  @restart(writer)
+  :running(node) = edit @devices[writer].power else panic("the device has just been restarted")
+  node.chapter()
 }
 
 // An edit counts as accepted once it's saved, so a crash here comes between saving and sending.
 pub fn Network.act(edit self, writer: Writer, action: Action) -> EditId {
-  (id, effects) = @with_node(writer, (edit node) => node.act(action))
-  @devices[writer].disk.extend(effects.save)
-  if @happens(@faults.crash) { @crash(writer) } else { @send(effects.send) }
+  claim @accepted.size == (old @accepted).size + 1
+  claim @accepted.last() is some(made)
+    and made.id == result
+    and made.id.writer == writer
+    and made.action == action
+
+  @restart(writer)
+  edit device = @devices[writer]
+  :running(node) = edit device.power else panic("the device has just been restarted")
+  spec log = node.replica.log
+  (id, effects) = node.act(action)
+  proof act_extends_history(@accepted, device.disk, log, effects.save[0], circle_size(node))
+  device.disk.extend(effects.save)
+  @accepted = proof_only(@accepted + effects.save)
+
+  if happens(edit @rng, @faults.crash) { @crash(writer) } else { @send(effects.send) }
   id
 }
 
 fn Network.send(edit self, messages: [Message]) {
+  proved require every message in messages { carries_only(message, @accepted) }
+
   for message in messages {
     if not @is_online(message.from) or not @is_online(message.to) { continue }
     @traffic.sent += 1
-    if @happens(@faults.drop) {
+    if happens(edit @rng, @faults.drop) {
       @traffic.dropped += 1
       continue
     }
 
     @post(message)
-    if @happens(@faults.repeat) {
+    if happens(edit @rng, @faults.repeat) {
       @traffic.repeated += 1
       @post(message)
     }
@@ -102,25 +157,37 @@ fn Network.send(edit self, messages: [Message]) {
 }
 
 fn Network.post(edit self, take message: Message) {
+  proved require carries_only(message, @accepted)
+
   @packets.push(Packet { arrives: @now + 1 + @rng.below(longest_delay), message })
 }
 
 // A crash here keeps some, all or none of the edits that were being saved.
-fn Network.carry_out(edit self, writer: Writer, effects: Effects) {
-  if not effects.save.is_empty() and @happens(@faults.crash) {
+fn Network.deliver(edit self, message: Message) {
+  proved require carries_only(message, @accepted)
+
+  edit device = @devices[message.to]
+  :running(node) = edit device.power else return
+  spec log = node.replica.log
+  effects = node.receive(message)
+  if not effects.save.is_empty() and happens(edit @rng, @faults.crash) {
     kept = @rng.below(effects.save.size + 1)
-    @devices[writer].disk.extend(effects.save[..kept])
-    @crash(writer)
+    proof prefix_is_saved_in_turn(device.disk, log, effects.save, kept, circle_size(node))
+    device.disk.extend(effects.save[..kept])
+    device.crash(@now)
+    @traffic.crashes += 1
     return
   }
 
-  @devices[writer].disk.extend(effects.save)
+  proof prefix_is_saved_in_turn(
+    device.disk,
+    log,
+    effects.save,
+    effects.save.size,
+    circle_size(node),
+  )
+  device.disk.extend(effects.save)
   @send(effects.send)
-}
-
-fn Network.deliver(edit self, message: Message) {
-  :running(node) = edit @devices[message.to].power else return
-  @carry_out(message.to, node.receive(message))
 }
 
 pub fn Network.tick(edit self) {
@@ -132,25 +199,49 @@ pub fn Network.tick(edit self) {
   for writer in 0..@devices.size {
     match @devices[writer].power {
       :down_until(time) => if time <= @now { @restart(writer) }
-      :running(node) => if (@now + writer) % announce_every == 0 {
-        @carry_out(writer, node.announce())
-      }
+      :running(node) => if (@now + writer) % announce_every == 0 { @send(node.announce().send) }
     }
   }
 }
 
 // Whether all the devices that are online are running, and have the same edits.
 fn Network.is_settled(self) -> Bool {
+  claim if result { have_caught_up(@devices) }
+
   var versions = List<Version>()
-  for device in @devices {
+  for at, device in @devices {
+    invariant every done in @devices[..at] {
+      not done.is_online
+        or (done.power is :running(running) and versions.has(running.replica.version))
+    }
+
     if not device.is_online { continue }
     :running(node) = device.power else return false
     versions.push(node.version())
   }
 
+  prove every device in @devices {
+    every change in @accepted {
+      if reaches(device.disk, change.id.writer, change.id.time) { device.disk.has(change) }
+    }
+  } by {
+    has_no_gaps(@accepted, device.disk, @devices.size)
+  }
+
   versions.all(version => version == versions[0])
 }
 
+// The devices that are online have the same edits on their disks.
+pub spec fn have_caught_up(devices: [Device]) -> Bool {
+  every one in devices {
+    every other in devices {
+      if one.is_online and other.is_online { is_subset(one.disk, other.disk) }
+    }
+  }
+}
+
 pub fn Network.settle(edit self) {
+  claim have_caught_up(@devices)
+
   while not @is_settled() { @tick() }
 }

@@ -4,7 +4,9 @@
 // A node sends each new edit to everyone once. It also keeps announcing which edits it has, and
 // whoever has more replies with them. That repairs any loss, so nothing is acknowledged, and a node
 // keeps nothing about its peers that a crash could put out of date.
-import ./causality { all_follow, are_ready, can_follow, is_for_circle, is_subset, reaches }
+import ./causality {
+  all_follow, are_ready, can_follow, is_for_circle, is_saved_in_turn, is_subset, reaches,
+}
 import ./chapter { Chapter }
 import ./edits { Action, Edit, EditId, Version, Writer, is_seen }
 import ./replica { Replica, replayed }
@@ -40,7 +42,10 @@ pub spec fn is_broadcast(messages: [Message], node: Node, body: Body) -> Bool {
 pub fn Node.start(writer: Writer, writers: Size, saved: [Edit]) -> Node {
   require writer < writers
 
-  // A restart loses nothing that was saved.
+  proved require is_saved_in_turn(saved, writers)
+
+  // A restart always succeeds, and loses nothing that was saved.
+  claim never panics
   claim is_permutation(result.replica.log, saved)
   claim result.writer == writer and circle_size(result) == writers
 

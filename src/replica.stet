@@ -1,6 +1,6 @@
 // One writer's copy of the chapter. It's a set of edits, and its text is whatever they make when
 // they're applied in order, so the order in which they arrived leaves no trace.
-import ./causality { can_follow, is_for_circle, reaches_all }
+import ./causality { can_follow, is_for_circle, is_real }
 import ./chapter { Chapter, times_after, times_shown }
 import ./edits { Action, Edit, EditId, LetterId, Version, Writer, is_seen }
 
@@ -19,7 +19,7 @@ pub type Replica {
   claim every change in @log {
     change.id.writer < @version.times.size and change.id.time <= @version.times[change.id.writer]
   }
-  claim reaches_all(@log, @version) and every time in @version.times { time >= 0 }
+  claim is_real(@log, @version) and every time in @version.times { time >= 0 }
   claim @checkpoint.edits <= @log.size
     and replayed(@log[..@checkpoint.edits]) == @checkpoint.chapter
 

@@ -1,12 +1,14 @@
 // Plays a script on the simulated network, and reports what each writer ends up with.
 import random
 import unicode
+import ./causality { are_same_edits, is_history, is_saved_in_turn }
 import ./chapter { Chapter, Overruled }
+import ./delivery { act_extends_history }
 import ./edits { Action, Edit, EditId, Gap, PassageId, Writer }
 import ./improvise
 import ./intents { Intent, Refusal, Words }
 import ./network { Faults, Network }
-import ./replica { Replica }
+import ./node { Node, circle_size }
 import ./script { Mistake, Script, Step }
 import ./view { View }
 
@@ -31,13 +33,21 @@ pub fn play(script: Script, faults: Faults, seed: Int, edit output: Text) {
 
 // The opening text counts as the first writer's, and everyone has it from the start.
 fn opening_edits(writers: Size, paragraphs: [Words]) -> List<Edit> {
-  var first = Replica(writers)
+  claim is_history(result, writers) and is_saved_in_turn(result, writers)
+
+  var first = Node.start(0, writers, []), opening = List<Edit>()
   for paragraph in paragraphs {
-    at_end = Gap { above: first.log.last()?.id, below: none }
-    _ = first.add(first.next_edit(0, :write(at_end, paragraph.char_list())))
+    invariant is_history(opening, writers) and is_saved_in_turn(opening, writers)
+    invariant are_same_edits(first.replica.log, opening) and circle_size(first) == writers
+
+    at_end = Gap { above: opening.last()?.id, below: none }
+    spec log = first.replica.log
+    (_, effects) = first.act(:write(at_end, paragraph.char_list()))
+    proof act_extends_history(opening, opening, log, effects.save[0], writers)
+    opening.extend(effects.save)
   }
 
-  first.log
+  opening
 }
 
 fn Session.take_step(edit self, step: Step, edit output: Text) {
