@@ -35,6 +35,16 @@ pub spec fn needs_passage(action: Action, passage: PassageId) -> Bool {
   }
 }
 
+// Every letter and passage that an action needs was made by one of these edits.
+pub spec fn is_backed(log: [Edit], action: Action) -> Bool {
+  (every letter: LetterId {
+    if needs_letter(action, letter) { log.any(maker => types(maker, letter)) }
+  })
+    and every passage: PassageId {
+      if needs_passage(action, passage) { log.any(maker => begins(maker, passage)) }
+    }
+}
+
 // Every letter and passage that an edit needs was made by one of these edits that its writer had
 // seen. Its writer had also seen all that those had, and its time is later than theirs.
 pub spec fn builds_on(log: [Edit], change: Edit) -> Bool {

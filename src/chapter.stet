@@ -98,8 +98,9 @@ pub spec fn keeps_passages_whole(before: [Passage], after: [Passage]) -> Bool {
   is_permutation(after.map(passage => passage.letters), before.map(passage => passage.letters))
 }
 
-// The chapter must already have every edit that this one's writer had seen.
 pub fn Chapter.apply(edit self, change: Edit) {
+  proved require can_apply(@passages, change.action)
+
   // No character is duplicated or lost: each is added once by typing, and only erasing removes it.
   claim every letter: LetterId, char: Char {
     times_shown(@passages, letter, char)
@@ -139,6 +140,8 @@ fn new_letters(typed_by: EditId, text: [Char], typed_at: LetterId? = none) -> Li
 }
 
 fn Chapter.find_passage(self, id: PassageId) -> Int {
+  proved require has_passage(@passages, id)
+  claim never panics
   claim result == position_of(@passages, id) and 0 <= result < @passages.size
 
   @passages.find_where(passage => passage.names.has(id))
@@ -147,6 +150,8 @@ fn Chapter.find_passage(self, id: PassageId) -> Int {
 
 // Returns the position of the letter's passage, and the letter's position in it.
 fn Chapter.find_letter(self, id: LetterId) -> (Int, Int) {
+  proved require has_letter(@passages, id)
+  claim never panics
   claim 0 <= result.0 < @passages.size and 0 <= result.1 < @passages[result.0].letters.size
   claim @passages[result.0].letters[result.1].id == id
 
@@ -160,6 +165,7 @@ fn Chapter.find_letter(self, id: LetterId) -> (Int, Int) {
 // Returns the positions of what a writer saw as one passage, in the order of its text. There are
 // several if cowriters have split it meanwhile.
 fn Chapter.find_pieces(self, id: PassageId, seen: Version) -> List<Int> {
+  proved require is_linked(@passages) and has_passage(@passages, id)
   claim result == pieces_of(@passages, id, seen)
   claim every at in result { 0 <= at < @passages.size }
 
@@ -183,6 +189,7 @@ fn Chapter.find_pieces(self, id: PassageId, seen: Version) -> List<Int> {
 // of the gap away, the gap stays with the other. If both sides have moved, it goes with the upper
 // one.
 fn Chapter.find_gap(self, gap: Gap, seen: Version) -> Int {
+  proved require is_linked(@passages) and has_sides(@passages, gap)
   claim result == position_below(@passages, gap, seen) and 0 <= result <= @passages.size
 
   pieces = @find_pieces(gap.above else return 0, seen)
@@ -208,6 +215,7 @@ fn Chapter.pull_apart(edit self, at: Int) {
 }
 
 fn Chapter.write(edit self, id: EditId, seen: Version, gap: Gap, text: [Char]) {
+  proved require is_linked(@passages) and has_sides(@passages, gap)
   claim is_written(old self, self, id, seen, gap, text)
   claim every letter: LetterId, char: Char {
     times_shown(@passages, letter, char)
@@ -220,6 +228,7 @@ fn Chapter.write(edit self, id: EditId, seen: Version, gap: Gap, text: [Char]) {
 }
 
 fn Chapter.insert(edit self, id: EditId, place: Place, text: [Char]) {
+  proved require has_letter(@passages, place.letter)
   claim is_typed_at(old @passages, @passages, place, text)
   claim is_inserted(old @passages, @passages, id, place, text)
   claim every letter: LetterId, char: Char {
@@ -261,10 +270,9 @@ fn erase_letters(edit letters: [Letter], runs: [Run]) {
 // Returns the letters that a split before `letters[index]` puts in the second paragraph. Words that
 // cowriters have typed meanwhile go with the letter that they cling to, on whichever side they are.
 fn find_tail(letters: [Letter], index: Int, seen: Version) -> Set<LetterId> {
-  claim if is_orderly(letters) {
-    every letter in letters {
-      result.has(letter.id) == goes_below(letters, index, seen, letter.id)
-    }
+  proved require is_orderly(letters)
+  claim every letter in letters {
+    result.has(letter.id) == goes_below(letters, index, seen, letter.id)
   }
 
   var is_in_tail = Map<LetterId, Bool>()
@@ -273,9 +281,7 @@ fn find_tail(letters: [Letter], index: Int, seen: Version) -> Set<LetterId> {
       is_in_tail.has(id) == letters[..at].any(each => each.id == id)
     }
 
-    invariant if is_orderly(letters) {
-      every i in 0..at { is_in_tail.get(letters[i].id) == (i >= index) }
-    }
+    invariant every i in 0..at { is_in_tail.get(letters[i].id) == (i >= index) }
 
     is_in_tail[letter.id] = at >= index
   }
@@ -291,41 +297,36 @@ fn find_tail(letters: [Letter], index: Int, seen: Version) -> Set<LetterId> {
   prove every letter in letters { is_seen(letter.id.typed_by, seen) or unseen.has(letter) }
   for done, letter in unseen {
     invariant every id: LetterId { is_in_tail.has(id) == letters.any(each => each.id == id) }
-    invariant if is_orderly(letters) {
-      every i, each in letters {
-        is_in_tail.get(each.id)
-          == if unseen[..done].has(each) {
-            goes_below(letters, index, seen, each.id)
-          } else {
-            i >= index
-          }
-      }
+    invariant every i, each in letters {
+      is_in_tail.get(each.id)
+        == if unseen[..done].has(each) {
+          goes_below(letters, index, seen, each.id)
+        } else {
+          i >= index
+        }
     }
 
     if letter.typed_at is some(anchor) and is_in_tail.get(anchor) is some(side) {
-      prove if is_orderly(letters) {
-        every each in letters {
-          if each.id == anchor { is_seen(anchor.typed_by, seen) or unseen[..done].has(each) }
-        }
+      prove every each in letters {
+        if each.id == anchor { is_seen(anchor.typed_by, seen) or unseen[..done].has(each) }
       }
 
-      prove if is_orderly(letters) { side == goes_below(letters, index, seen, anchor) }
-      prove if is_orderly(letters) { side == goes_below(letters, index, seen, letter.id) }
+      prove side == goes_below(letters, index, seen, anchor)
+      prove side == goes_below(letters, index, seen, letter.id)
       is_in_tail[letter.id] = side
     }
   }
 
-  prove if is_orderly(letters) {
-    every letter in letters {
-      is_in_tail.get(letter.id) == goes_below(letters, index, seen, letter.id)
-    }
+  prove every letter in letters {
+    is_in_tail.get(letter.id) == goes_below(letters, index, seen, letter.id)
   }
 
   Set.of(is_in_tail.filter_map((id, is_in) => if is_in { id } else { none }))
 }
 
 fn Chapter.split(edit self, id: EditId, seen: Version, before: LetterId) {
-  claim if are_orderly(old @passages) { is_split(old self, self, id, seen, before) }
+  proved require are_orderly(@passages) and has_letter(@passages, before)
+  claim is_split(old self, self, id, seen, before)
   claim every letter: LetterId, char: Char {
     times_shown(@passages, letter, char) == times_shown(old @passages, letter, char)
   }
@@ -340,7 +341,7 @@ fn Chapter.split(edit self, id: EditId, seen: Version, before: LetterId) {
     head.names.push(id)
     head.joined_by.retain(join => not seen.has(join))
     @pull_apart(at)
-    prove if are_orderly(old @passages) { is_split_at(old self, self, id, seen, at, index) }
+    prove is_split_at(old self, self, id, seen, at, index)
     return
   }
 
@@ -356,10 +357,11 @@ fn Chapter.split(edit self, id: EditId, seen: Version, before: LetterId) {
   head.letters.retain(each => not in_tail.has(each.id))
   head.rest = id
   @passages.insert(at + 1, tail)
-  prove if are_orderly(old @passages) { is_split_at(old self, self, id, seen, at, index) }
+  prove is_split_at(old self, self, id, seen, at, index)
 }
 
 fn Chapter.join(edit self, id: EditId, seen: Version, passages: [PassageId]) {
+  proved require is_linked(@passages) and has_passages(@passages, passages)
   claim is_joined(old self, self, id, seen, passages)
   claim every letter: LetterId, char: Char {
     times_shown(@passages, letter, char) == times_shown(old @passages, letter, char)

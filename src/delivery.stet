@@ -1,9 +1,9 @@
 // Lemmas for rule 5 of NOTES.md, about the edits on a disk and all those that the circle has made.
 import ./causality {
-  all_follow, are_same_edits, can_follow, is_for_circle, is_history, is_real, is_saved_in_turn,
-  is_subset, reaches,
+  all_follow, are_same_edits, builds_on, can_follow, is_backed, is_causal, is_for_circle,
+  is_history, is_real, is_saved_in_turn, is_subset, reaches,
 }
-import ./edits { Edit, is_seen }
+import ./edits { Edit, is_seen, is_within }
 
 // A disk that has some edit of a writer's has all their earlier ones too.
 pub proof fn has_no_gaps(history: [Edit], disk: [Edit], writers: Int) {
@@ -48,4 +48,37 @@ pub proof fn act_extends_history(
   claim is_history(history + [made], writers) and is_saved_in_turn(disk + [made], writers)
 
   prefix_is_saved_in_turn(disk, log, [made], 1, writers)
+}
+
+// An edit that needs only what's on its writer's disk builds on the circle's edits.
+pub proof fn act_keeps_causal(history: [Edit], disk: [Edit], made: Edit, writers: Int) {
+  require is_history(history + [made], writers), is_history(history, writers), is_causal(history)
+  require is_saved_in_turn(disk, writers), is_subset(disk, history), is_backed(disk, made.action)
+  require every change in history {
+    change.id.writer != made.id.writer or change.id.time < made.id.time
+  }
+
+  require is_real(disk, made.seen), every time in made.seen.times { time >= 0 }
+  require every change in disk { is_seen(change.id, made.seen) }
+  claim is_causal(history + [made])
+
+  has_no_gaps(history, disk, writers)
+  prove every change in history { not is_seen(made.id, change.seen) }
+  prove every change in disk { is_within(change.seen, made.seen) }
+  prove builds_on(history + [made], made)
+  prove every change in history { builds_on(history + [made], change) }
+}
+
+// A node's log has all that its edits build on.
+pub proof fn log_is_causal(history: [Edit], disk: [Edit], log: [Edit], writers: Int) {
+  require is_history(history, writers), is_causal(history)
+  require is_saved_in_turn(disk, writers), is_subset(disk, history), are_same_edits(log, disk)
+  claim is_causal(log)
+
+  has_no_gaps(history, disk, writers)
+  prove every change in disk {
+    every maker in history {
+      if is_seen(maker.id, change.seen) { disk.has(maker) }
+    }
+  }
 }

@@ -1,7 +1,7 @@
 // Makes up edits, for sessions that are busier than anyone would script.
 import random { Rng }
 import ./edits { Action }
-import ./view { Cursor, View }
+import ./view { Cursor, View, offers }
 
 const words: List<Text> = [
   "softly", "again", "moonlit", "at last", "never", "dear", "perhaps", "silver", "almost", "still",
@@ -24,6 +24,8 @@ table Kind | weight: F64 {
 }
 
 pub fn random_action(view: View, edit rng: Rng) -> Action {
+  claim offers(view, result)
+
   // This ends, since a new paragraph can always be written.
   loop {
     index = rng.weighted(Kind.all.map(kind => kind.weight)) else panic("the weights are positive")
@@ -33,6 +35,8 @@ pub fn random_action(view: View, edit rng: Rng) -> Action {
 
 // Returns none if the chapter has no room for this kind of edit at the spot that's drawn.
 fn attempt(kind: Kind, view: View, edit rng: Rng) -> Action? {
+  claim if result is some(action) { offers(view, action) }
+
   count = view.paragraphs.size
   if count == 0 and kind is not :write { return none }
 

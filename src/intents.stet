@@ -1,6 +1,6 @@
 // What a writer means to do, with each position given by quoting a phrase from their own copy.
 import ./edits { Action, Side }
-import ./view { Cursor, View }
+import ./view { Cursor, View, offers }
 
 pub type Words = Text where not it.is_empty()
 
@@ -80,6 +80,10 @@ fn move(view: View, opening: Words, closing: Words, spot: Spot) -> Action {
 }
 
 pub fn Intent.actions(self, view: View) -> List<Action> {
+  claim if succeeds {
+    every action in result { offers(view, action) }
+  }
+
   match self {
     :write(text, some(spot)) => [view.write(find_gap(view, spot), text)]
     :write(text, none) => [view.write(view.paragraphs.size, text)]

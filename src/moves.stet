@@ -56,6 +56,7 @@ fn Chapter.with_newcomers(self, named: [Bool], seen: Version) -> List<Bool> {
 }
 
 fn Chapter.move(edit self, id: EditId, seen: Version, passages: [PassageId], gap: Gap) {
+  proved require is_linked(@passages), has_passages(@passages, passages), has_sides(@passages, gap)
   claim is_moved(old self, self, id, seen, passages, gap)
   claim keeps_passages_whole(old @passages, @passages)
 
@@ -105,6 +106,7 @@ fn Chapter.move(edit self, id: EditId, seen: Version, passages: [PassageId], gap
 }
 
 fn Chapter.find_all_pieces(self, passages: [PassageId], seen: Version) -> List<Int> {
+  proved require is_linked(@passages) and has_passages(@passages, passages)
   claim every at in result { 0 <= at < @passages.size }
   claim every at in 0..@passages.size { result.has(at) == named_by(@passages, passages, seen)[at] }
 

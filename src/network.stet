@@ -1,12 +1,17 @@
 // A simulated network of devices that each run a node. It drops, repeats, delays and reorders
 // messages, and crashes devices while they save. The same seed always gives the same run.
 import random
-import ./causality { are_same_edits, is_history, is_saved_in_turn, is_subset, reaches }
+import ./causality {
+  are_same_edits, is_backed, is_causal, is_history, is_saved_in_turn, is_subset, reaches,
+}
 import ./chapter { Chapter }
-import ./delivery { act_extends_history, has_no_gaps, prefix_is_saved_in_turn }
+import ./delivery {
+  act_extends_history, act_keeps_causal, has_no_gaps, log_is_causal, prefix_is_saved_in_turn,
+}
 import ./edits { Action, Edit, EditId, Version, Writer }
 import ./node { Message, Node, circle_size }
 import ./replica { replayed }
+import ./soundness { is_made_by }
 
 // These are in ticks of the simulated clock.
 const longest_delay = 4
@@ -38,7 +43,7 @@ pub type Network {
   pub readonly traffic: Traffic = Traffic {},
   pub readonly accepted: ProofOnly<List<Edit>>,  // every edit that any device has accepted
 }
-  claim is_history(@accepted, @devices.size)
+  claim is_history(@accepted, @devices.size) and is_causal(@accepted)
 
   // An accepted edit is always on its writer's disk.
   claim every change in @accepted {
@@ -77,7 +82,9 @@ pub spec fn keeps_disks(before: [Device], after: [Device]) -> Bool {
 
 // Every device starts with the `opening` edits on its disk.
 pub fn Network.new(writers: Size, opening: [Edit], faults: Faults, seed: Int) -> Network {
-  proved require is_history(opening, writers) and is_saved_in_turn(opening, writers)
+  proved require is_history(opening, writers),
+    is_causal(opening),
+    is_saved_in_turn(opening, writers)
 
   devices = List.filled_by(writers, writer => {
     Device { disk: copy opening, power: :running(Node.start(writer, writers, opening)) }
@@ -109,15 +116,31 @@ pub fn Network.set_online(edit self, writer: Writer, is_online: Bool) {
   }
 }
 
+// The chapter is what the edits on this writer's disk make. Those edits have all that they build
+// on, which is what the proofs of rules 1 and 4 start from.
+pub spec fn shows_disk(devices: [Device], writer: Int, chapter: Chapter) -> Bool {
+  devices.get(writer) is some(device)
+    and device.power is :running(node)
+    and are_same_edits(node.replica.log, device.disk)
+    and is_causal(node.replica.log)
+    and replayed(node.replica.log) == chapter
+    and is_made_by(chapter.passages, device.disk)
+}
+
 // A writer who needs a crashed device restarts it at once, here and in `act`.
 pub fn Network.chapter(edit self, writer: Writer) -> Chapter {
+  claim shows_disk(@devices, writer, result)
+
   @restart(writer)
+  spec disk = @devices[writer].disk
   :running(node) = edit @devices[writer].power else panic("the device has just been restarted")
+  proof log_is_causal(@accepted, disk, node.replica.log, circle_size(node))
   node.chapter()
 }
 
 // An edit counts as accepted once it's saved, so a crash here comes between saving and sending.
 pub fn Network.act(edit self, writer: Writer, action: Action) -> EditId {
+  proved require @devices.get(writer) is some(device) and is_backed(device.disk, action)
   claim @accepted.size == (old @accepted).size + 1
   claim @accepted.last() is some(made)
     and made.id == result
@@ -130,6 +153,7 @@ pub fn Network.act(edit self, writer: Writer, action: Action) -> EditId {
   spec log = node.replica.log
   (id, effects) = node.act(action)
   proof act_extends_history(@accepted, device.disk, log, effects.save[0], circle_size(node))
+  proof act_keeps_causal(@accepted, device.disk, effects.save[0], circle_size(node))
   device.disk.extend(effects.save)
   @accepted = proof_only(@accepted + effects.save)
 

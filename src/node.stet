@@ -5,11 +5,12 @@
 // whoever has more replies with them. That repairs any loss, so nothing is acknowledged, and a node
 // keeps nothing about its peers that a crash could put out of date.
 import ./causality {
-  all_follow, are_ready, can_follow, is_for_circle, is_saved_in_turn, is_subset, reaches,
+  all_follow, are_ready, can_follow, is_causal, is_for_circle, is_saved_in_turn, is_subset, reaches,
 }
 import ./chapter { Chapter }
 import ./edits { Action, Edit, EditId, Version, Writer, is_seen }
 import ./replica { Replica, replayed }
+import ./soundness { is_made_by }
 
 pub type Body = have(Version) | edits(List<Edit>)
 
@@ -62,7 +63,9 @@ pub fn Node.start(writer: Writer, writers: Size, saved: [Edit]) -> Node {
 pub fn Node.version(self) -> read Version { @replica.version }
 
 pub fn Node.chapter(edit self) -> Chapter {
-  claim replayed(@replica.log) == result and has_gained(old self, self, [])
+  proved require is_causal(@replica.log)
+  claim replayed(@replica.log) == result and is_made_by(result.passages, @replica.log)
+  claim has_gained(old self, self, [])
 
   @replica.chapter()
 }

@@ -1,8 +1,9 @@
 // One writer's copy of the chapter. It's a set of edits, and its text is whatever they make when
 // they're applied in order, so the order in which they arrived leaves no trace.
-import ./causality { can_follow, is_for_circle, is_real }
-import ./chapter { Chapter, times_after, times_shown }
+import ./causality { can_follow, is_causal, is_for_circle, is_real }
+import ./chapter { Chapter, can_apply, times_after, times_shown }
 import ./edits { Action, Edit, EditId, LetterId, Version, Writer, is_seen }
+import ./soundness { is_made_by, replay_is_sound }
 
 // A late edit usually belongs among the last few, so the checkpoint stays this many edits behind.
 const checkpoint_lag = 32
@@ -30,10 +31,13 @@ pub spec fn is_in_order(log: [Edit]) -> Bool {
 // The chapter that these edits make from nothing. It's none if one of them can't be applied.
 pub spec fn replayed(log: [Edit]) -> Chapter? {
   last = log.last() else return Chapter()
-  applied(try replayed(log[..log.size - 1]), last)
+  before = try replayed(log[..log.size - 1])
+  if can_apply(before.passages, last.action) { applied(before, last) } else { none }
 }
 
 fn applied(chapter: Chapter, change: Edit) -> Chapter? {
+  proved require can_apply(chapter.passages, change.action)
+
   var next = copy chapter
   next.apply(change)
   next
@@ -43,6 +47,7 @@ fn applied(chapter: Chapter, change: Edit) -> Chapter? {
 pub fn copies_agree(edit one: Replica, edit other: Replica) -> Bool {
   require one.log.all(change => other.log.has(change))
   require other.log.all(change => one.log.has(change))
+  proved require is_causal(one.log)
   claim result
 
   proof same_members_sorted(one.log, other.log, (a, b) => a.id.is_before(b.id))
@@ -100,10 +105,12 @@ pub fn Replica.edits_missing_from(self, other: Version) -> List<Edit> {
 }
 
 pub fn Replica.chapter(edit self) -> Chapter {
-  claim replayed(@log) == result
+  proved require is_causal(@log)
+  claim replayed(@log) == result and is_made_by(result.passages, @log)
   claim @log == old @log and @version == old @version
 
   while @checkpoint.edits < @log.size - checkpoint_lag {
+    proof replay_is_sound(@log, @checkpoint.edits)
     @checkpoint.chapter.apply(@log[@checkpoint.edits])
     @checkpoint.edits += 1
   }
@@ -112,9 +119,11 @@ pub fn Replica.chapter(edit self) -> Chapter {
   for at in @checkpoint.edits..@log.size {
     invariant replayed(@log[..at]) == chapter
 
+    proof replay_is_sound(@log, at)
     chapter.apply(@log[at])
   }
 
+  proof replay_is_sound(@log, @log.size)
   chapter
 }
 

@@ -309,7 +309,7 @@ pub spec fn is_applied(before: Chapter, after: Chapter, change: Edit) -> Bool {
       and after.overruled == before.overruled
     :erase(runs) =>
       is_erasure(before.passages, after.passages, runs) and after.overruled == before.overruled
-    :split(first) => not are_orderly(before.passages) or is_split(before, after, id, seen, first)
+    :split(first) => is_split(before, after, id, seen, first)
     :join(names) => is_joined(before, after, id, seen, names)
     :move(names, gap) => is_moved(before, after, id, seen, names, gap)
   }
@@ -325,6 +325,15 @@ pub spec fn has_letter(passages: [Passage], id: LetterId) -> Bool {
 
 pub spec fn has_passage(passages: [Passage], name: PassageId) -> Bool {
   any passage in passages { passage.names.has(name) }
+}
+
+pub spec fn has_passages(passages: [Passage], names: [PassageId]) -> Bool {
+  every name in names { has_passage(passages, name) }
+}
+
+pub spec fn has_sides(passages: [Passage], gap: Gap) -> Bool {
+  (if gap.above is some(above) { has_passage(passages, above) } else { true })
+    and if gap.below is some(below) { has_passage(passages, below) } else { true }
 }
 
 // Whatever was split off a passage's end is in the chapter.

@@ -1,16 +1,16 @@
 // Plays a script on the simulated network, and reports what each writer ends up with.
 import random
 import unicode
-import ./causality { are_same_edits, is_history, is_saved_in_turn }
+import ./causality { are_same_edits, begins, is_causal, is_history, is_saved_in_turn, types }
 import ./chapter { Chapter, Overruled }
-import ./delivery { act_extends_history }
-import ./edits { Action, Edit, EditId, Gap, PassageId, Writer }
+import ./delivery { act_extends_history, act_keeps_causal }
+import ./edits { Action, Edit, EditId, Gap, LetterId, PassageId, Writer }
 import ./improvise
 import ./intents { Intent, Refusal, Words }
 import ./network { Faults, Network }
 import ./node { Node, circle_size }
 import ./script { Mistake, Script, Step }
-import ./view { View }
+import ./view { View, is_on_page, offers }
 
 // How much of a paragraph is quoted to name it in a report.
 const excerpt_columns = 28
@@ -33,17 +33,21 @@ pub fn play(script: Script, faults: Faults, seed: Int, edit output: Text) {
 
 // The opening text counts as the first writer's, and everyone has it from the start.
 fn opening_edits(writers: Size, paragraphs: [Words]) -> List<Edit> {
-  claim is_history(result, writers) and is_saved_in_turn(result, writers)
+  claim is_history(result, writers) and is_causal(result) and is_saved_in_turn(result, writers)
 
   var first = Node.start(0, writers, []), opening = List<Edit>()
   for paragraph in paragraphs {
-    invariant is_history(opening, writers) and is_saved_in_turn(opening, writers)
+    invariant is_history(opening, writers)
+      and is_causal(opening)
+      and is_saved_in_turn(opening, writers)
+    invariant every change in opening { change.action is :write(_, _) }
     invariant are_same_edits(first.replica.log, opening) and circle_size(first) == writers
 
     at_end = Gap { above: opening.last()?.id, below: none }
     spec log = first.replica.log
     (_, effects) = first.act(:write(at_end, paragraph.char_list()))
     proof act_extends_history(opening, opening, log, effects.save[0], writers)
+    proof act_keeps_causal(opening, opening, effects.save[0], writers)
     opening.extend(effects.save)
   }
 
@@ -69,8 +73,23 @@ fn Session.take_step(edit self, step: Step, edit output: Text) {
   }
 }
 
+// The edits on this writer's disk made every letter and passage in the view.
+spec fn is_from_disk(view: View, network: Network, writer: Writer) -> Bool {
+  network.devices.get(writer) is some(device)
+    and (every id: LetterId {
+      if is_on_page(view, id) { device.disk.any(maker => types(maker, id)) }
+    })
+    and every id in view.passages { device.disk.any(maker => begins(maker, id)) }
+}
+
+fn Session.view_of(edit self, writer: Writer) -> View {
+  claim is_from_disk(result, @network, writer)
+
+  View.of(@network.chapter(writer))
+}
+
 fn Session.carry_out(edit self, writer: Writer, intent: Intent, line: Int) {
-  view = View.of(@network.chapter(writer))
+  view = @view_of(writer)
   actions = intent.actions(view) catch refusal {
     fail Mistake { line, message: explain(refusal, @names[writer]) }
   }
@@ -81,7 +100,7 @@ fn Session.carry_out(edit self, writer: Writer, intent: Intent, line: Int) {
 // Some writer makes a random edit, and a tick passes.
 fn Session.improvise(edit self, line: Int) {
   writer = @rng.below(@names.size)
-  view = View.of(@network.chapter(writer))
+  view = @view_of(writer)
   @act(writer, view, improvise.random_action(view, edit @rng), line)
   @network.tick()
 }
@@ -98,6 +117,9 @@ fn explain(refusal: Refusal, name: Str) -> Text {
 }
 
 fn Session.act(edit self, writer: Writer, view: View, action: Action, line: Int) {
+  proved require is_from_disk(view, @network, writer) and offers(view, action)
+  claim is_from_disk(view, @network, writer)
+
   id = @network.act(writer, action)
   if describe(view, action) is some(deed) {
     @labels[id] = "{@names[writer]}'s {deed} (line {line})"

@@ -1,6 +1,7 @@
 // A chapter as its writer sees it: paragraphs of text. This turns what a writer does at some
 // position on the page into an action that names ids.
-import ./chapter { Chapter, Passage, times_shown }
+import ./causality { needs_letter, needs_passage }
+import ./chapter { Chapter, Passage, has_letter, has_passage, times_shown }
 import ./edits { Action, Gap, LetterId, PassageId, Place, Run, Side }
 
 pub data VisibleLetter { id: LetterId, char: Char }
@@ -46,6 +47,22 @@ pub spec fn is_unbroken(paragraph: Paragraph, passages: [Passage]) -> Bool {
     and paragraph.letters == visible_in(passages[paragraph.first..paragraph.last + 1])
 }
 
+pub spec fn is_on_page(view: View, id: LetterId) -> Bool {
+  any paragraph in view.paragraphs {
+    any letter in paragraph.letters { letter.id == id }
+  }
+}
+
+// The view has every letter and passage that the action needs.
+pub spec fn offers(view: View, action: Action) -> Bool {
+  (every id: LetterId {
+    if needs_letter(action, id) { is_on_page(view, id) }
+  })
+    and every id: PassageId {
+      if needs_passage(action, id) { view.passages.has(id) }
+    }
+}
+
 pub fn View.of(chapter: Chapter) -> View {
   // The page has exactly the letters of the chapter that aren't erased.
   claim every id: LetterId, char: Char {
@@ -59,6 +76,12 @@ pub fn View.of(chapter: Chapter) -> View {
       and is_break(chapter.passages, paragraph.last + 1)
       and paragraph.letters.size > 0
   }
+
+  claim every id: LetterId {
+    if is_on_page(result, id) { has_letter(chapter.passages, id) }
+  }
+
+  claim every id in result.passages { has_passage(chapter.passages, id) }
 
   var paragraphs = List<Paragraph>()
   for at, passage in chapter.passages {
@@ -121,16 +144,21 @@ fn View.gap_above(self, paragraph: Int) -> Gap {
 // Adds a new paragraph, which will be at this position.
 pub fn View.write(self, paragraph: Int, text: Str) -> Action {
   require not text.is_empty()
+  claim offers(self, result)
 
   :write(@gap_above(paragraph), text.char_list())
 }
 
 pub fn View.insert(self, side: Side, cursor: Cursor, text: Str) -> Action {
+  claim offers(self, result)
+
   letter = @paragraphs[cursor.paragraph].letters[cursor.letter].id
   :insert(Place { side, letter }, text.char_list())
 }
 
 pub fn View.erase(self, first: Cursor, count: Size) -> Action {
+  claim offers(self, result)
+
   var runs = List<Run>()
   for letter in @paragraphs[first.paragraph].letters[first.letter..first.letter + count] {
     LetterId { typed_by, index } = letter.id
@@ -147,18 +175,22 @@ pub fn View.erase(self, first: Cursor, count: Size) -> Action {
 // Starts a new paragraph at this letter, which mustn't be the first of its own.
 pub fn View.split(self, cursor: Cursor) -> Action {
   require cursor.letter > 0
+  claim offers(self, result)
 
   :split(@paragraphs[cursor.paragraph].letters[cursor.letter].id)
 }
 
 // Joins a paragraph to the next one, along with any erased passages between them.
 pub fn View.join(self, paragraph: Int) -> Action {
+  claim offers(self, result)
+
   :join(copy @passages[@paragraphs[paragraph].last..@paragraphs[paragraph + 1].first + 1])
 }
 
 // Moves the paragraphs from `first` to `last` into the gap above paragraph `to`.
 pub fn View.move(self, first: Int, last: Int, to: Int) -> Action {
   require first <= last, to < first or last + 1 < to
+  claim offers(self, result)
 
   :move(copy @passages[@paragraphs[first].first..@paragraphs[last].last + 1], @gap_above(to))
 }
