@@ -1,9 +1,58 @@
 // Lemmas for rule 5 of NOTES.md, about the edits on a disk and all those that the circle has made.
 import ./causality {
-  all_follow, are_same_edits, builds_on, can_follow, is_backed, is_causal, is_for_circle,
-  is_history, is_real, is_saved_in_turn, is_subset, reaches,
+  all_follow, are_ready, are_same_edits, builds_on, can_follow, is_backed, is_causal, is_for_circle,
+  is_history, is_real, is_saved_in_turn, is_subset, reaches, reaches_all,
 }
-import ./edits { Edit, is_seen, is_within }
+import ./edits { Edit, Version, is_seen, is_within }
+import ./node { Message, Node, circle_size }
+import ./replica { is_in_order }
+
+// If one announcement and its reply get through, the node that announced has every edit of the
+// other's, or a later one by the same writer. By `has_no_gaps`, it then has the edit itself.
+pub fn one_exchange_catches_up(
+  edit behind: Node,
+  edit ahead: Node,
+  history: ProofOnly<List<Edit>>,
+  disk: ProofOnly<List<Edit>>,
+) {
+  proved require is_history(history, circle_size(ahead)), circle_size(behind) == circle_size(ahead)
+  proved require is_saved_in_turn(disk, circle_size(ahead)),
+    is_subset(disk, history),
+    are_same_edits(ahead.replica.log, disk)
+  claim every change in old ahead.replica.log {
+    reaches(behind.replica.log, change.id.writer, change.id.time)
+  }
+
+  proof reply_is_ready(history, disk, ahead.replica.log, behind.replica.log, behind.replica.version)
+  announcement = Message { from: behind.writer, to: ahead.writer, body: :have(behind.version()) }
+  if ahead.receive(announcement).send is [reply] { _ = behind.receive(reply) }
+}
+
+proof fn reply_is_ready(
+  history: [Edit],
+  disk: [Edit],
+  log: [Edit],
+  behind: [Edit],
+  version: Version,
+) {
+  require is_history(history, version.times.size),
+    is_saved_in_turn(disk, version.times.size),
+    is_subset(disk, history)
+  require are_same_edits(log, disk), is_in_order(log), is_real(behind, version)
+  claim are_ready(behind, log.filter(change => not is_seen(change.id, version)))
+
+  has_no_gaps(history, disk, version.times.size)
+  missing = log.filter(change => not is_seen(change.id, version))
+  prove is_in_order(missing)
+  prove every change in log { is_real(log, change.seen) }
+  prove every at, change in missing {
+    every earlier in missing {
+      if earlier.id.time < change.id.time { missing[..at].has(earlier) }
+    }
+  }
+
+  prove every at, change in missing { reaches_all(behind + missing[..at], change.seen) }
+}
 
 // A disk that has some edit of a writer's has all their earlier ones too.
 pub proof fn has_no_gaps(history: [Edit], disk: [Edit], writers: Int) {
