@@ -317,10 +317,6 @@ fn find_tail(letters: [Letter], index: Int, seen: Version) -> Set<LetterId> {
     }
   }
 
-  prove every letter in letters {
-    is_in_tail.get(letter.id) == goes_below(letters, index, seen, letter.id)
-  }
-
   Set.of(is_in_tail.filter_map((id, is_in) => if is_in { id } else { none }))
 }
 

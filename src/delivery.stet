@@ -76,8 +76,6 @@ pub proof fn prefix_is_saved_in_turn(
   require is_saved_in_turn(disk, writers), are_same_edits(log, disk), all_follow(log, gained)
   require 0 <= kept <= gained.size, every change in gained { is_for_circle(change, writers) }
   claim is_saved_in_turn(disk + gained[..kept], writers)
-
-  prove every at, change in gained { can_follow(disk + gained[..at], change) }
 }
 
 // A writer whose disk has all their own edits can't reuse an id.
@@ -95,8 +93,6 @@ pub proof fn act_extends_history(
   require every time in made.seen.times { time < made.id.time }
   require every change in log { is_seen(change.id, made.seen) }
   claim is_history(history + [made], writers) and is_saved_in_turn(disk + [made], writers)
-
-  prefix_is_saved_in_turn(disk, log, [made], 1, writers)
 }
 
 // An edit that needs only what's on its writer's disk builds on the circle's edits.

@@ -110,10 +110,6 @@ proof fn edit_keeps_together(
         prove after.passages.has(marked(before.passages, change.id, named, carried, to)[at])
       }
     }
-    :write(gap, _) => {
-      to = position_below(before.passages, gap, change.seen)
-      prove has_both(after.passages[if at < to { at } else { at + 1 }], typed, anchor)
-    }
     :split(_) => {
       prove every cut, passage in before.passages {
         every index in 0..passage.letters.size {
@@ -121,14 +117,8 @@ proof fn edit_keeps_together(
             are_together(after.passages, typed, anchor)
           }
         }
-      } by {
-        letters = before.passages[at].letters
-        prove goes_below(letters, index, change.seen, typed)
-          == goes_below(letters, index, change.seen, anchor)
-        prove has_both(after.passages[at], typed, anchor)
-          or has_both(after.passages[at + 1], typed, anchor)
       }
     }
-    :insert(_, _) | :erase(_) | :join(_) => { prove has_both(after.passages[at], typed, anchor) }
+    :write(_, _) | :insert(_, _) | :erase(_) | :join(_) => {}
   }
 }

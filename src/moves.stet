@@ -8,17 +8,8 @@ fn Chapter.with_newcomers(self, named: [Bool], seen: Version) -> List<Bool> {
   claim result.size == named.size
   claim every at in 0..named.size { result[at] == is_carried(@passages, named, seen, at) }
 
-  prove every i in 0..named.size {
-    if named[i] { is_stretch(@passages, named, seen, i, i) }
-  }
-
   var carried = copy named, last_named: Int? = none
   for at, passage in @passages {
-    invariant carried.size == named.size
-    invariant every i in 0..named.size {
-      if carried[i] { is_carried(@passages, named, seen, i) }
-    }
-
     invariant every i in 0..named.size {
       if named[i] { carried[i] }
     }
@@ -43,7 +34,6 @@ fn Chapter.with_newcomers(self, named: [Bool], seen: Version) -> List<Bool> {
       }
     }
 
-    prove if named[at] and last_named is some(last) { is_stretch(@passages, named, seen, last, at) }
     if named[at] {
       if last_named is some(last) { carried[last..at].fill(true) }
       last_named = at
@@ -102,7 +92,11 @@ fn Chapter.move(edit self, id: EditId, seen: Version, passages: [PassageId], gap
   }
 
   @mark(id, named, carried, to)
+  spec settled = @passages
   @passages = gathered(@passages.take(), carried, to)
+
+  // The passages are only reordered, and so are their lists of letters.
+  proof permutation_map(@passages, settled, passage => passage.letters)
 }
 
 fn Chapter.find_all_pieces(self, passages: [PassageId], seen: Version) -> List<Int> {
@@ -126,11 +120,6 @@ fn Chapter.mark(edit self, id: EditId, named: [Bool], carried: [Bool], to: Int) 
   }
 
   for at in 0..@passages.size {
-    invariant @passages.size == named.size
-    invariant every i in 0..at {
-      @passages[i] == marked(old @passages, id, named, carried, to)[i]
-    }
-
     invariant every i in at..named.size { @passages[i] == (old @passages)[i] }
     invariant reports(
       old @overruled,

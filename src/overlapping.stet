@@ -65,7 +65,6 @@ proof fn stays_listed(log: [Edit], early: Int, late: Int) {
       and replayed(log[..late - 1]) is some(before) {
     stays_listed(log, early, late - 1)
     prove is_applied(before, after, log[late - 1])
-    prove before.overruled.is_prefix_of(after.overruled)
   }
 }
 
@@ -131,9 +130,7 @@ proof fn move_keeps(before: Chapter, after: Chapter, change: Edit, at: Int) {
     named = named_by(before.passages, names, change.seen)
     carried = carried_by(before.passages, named, change.seen)
     to = position_below(before.passages, gap, change.seen)
-    if overlaps(before.passages, named, change.seen) or is_inside(carried, to) {
-      prove after.overruled[before.overruled.size].id == change.id
-    } else {
+    if not overlaps(before.passages, named, change.seen) and not is_inside(carried, to) {
       prove after.passages.has(marked(before.passages, change.id, named, carried, to)[at])
     }
   }
@@ -143,16 +140,6 @@ proof fn mark_overrules(before: Chapter, after: Chapter, change: Edit, letter: L
   require is_applied(before, after, change), takes(before.passages, change, letter)
   require is_marked(before.passages, letter, change.seen), holders(before.passages, letter) <= 1
   claim is_listed(after, change.id)
-
-  prove every at, passage in before.passages {
-    if holds(passage, letter) { is_taken(passage, change.seen) }
-  } by {
-    prove before.passages == before.passages[..at] + [passage] + before.passages[at + 1..]
-  }
-
-  prove change.action is :move(names, _)
-    and overlaps(before.passages, named_by(before.passages, names, change.seen), change.seen)
-  prove after.overruled[before.overruled.size].id == change.id
 }
 
 // Each letter of `passage` is in some passage afterwards that has the same mark, unless this edit
@@ -170,25 +157,7 @@ proof fn edit_hands_on(before: Chapter, after: Chapter, change: Edit, at: Int, l
   require 0 <= at < before.passages.size, holds(before.passages[at], letter)
   claim hands_on(before.passages[at], after.passages, change, letter)
 
-  match change.action {
-    :move(_, _) => move_keeps(before, after, change, at)
-    :write(gap, _) => {
-      to = position_below(before.passages, gap, change.seen)
-      prove holds(after.passages[if at < to { at } else { at + 1 }], letter)
-    }
-    :split(_) => {
-      prove every cut, passage in before.passages {
-        every index in 0..passage.letters.size {
-          if is_split_at(before, after, change.id, change.seen, cut, index) {
-            hands_on(before.passages[at], after.passages, change, letter)
-          }
-        }
-      } by {
-        prove holds(after.passages[at], letter) or holds(after.passages[at + 1], letter)
-      }
-    }
-    :insert(_, _) | :erase(_) | :join(_) => { prove holds(after.passages[at], letter) }
-  }
+  if change.action is :move(_, _) { move_keeps(before, after, change, at) }
 }
 
 proof fn edit_keeps_mark(
@@ -312,7 +281,6 @@ proof fn edit_leaves_own_marks(before: Chapter, after: Chapter, change: Edit) {
     }
     :write(gap, _) => {
       to = position_below(before.passages, gap, change.seen)
-      prove only_parts(before, after)
       prove every at, passage in after.passages {
         at == to
           or (before.passages.get(if at < to { at } else { at - 1 }) is some(was)
@@ -349,22 +317,6 @@ proof fn edit_is_accounted(before: Chapter, after: Chapter, log: [Edit], change:
   }
 
   claim is_accounted(after, log + [change])
-
-  prove every id: EditId {
-    if stands(before, log, id) { stands(after, log + [change], id) }
-  }
-
-  prove every id: EditId {
-    if was_moved_by(before.passages, id) { stands(before, log, id) }
-  }
-
-  prove every id: EditId {
-    if was_joined_by(before.passages, id) { is_join(log, id) }
-  }
-
-  prove if change.action is :move(_, _) and only_parts(before, after) {
-    stands(after, log + [change], change.id)
-  }
 }
 
 proof fn replay_is_accounted(log: [Edit], size: Int) {
@@ -379,6 +331,5 @@ proof fn replay_is_accounted(log: [Edit], size: Int) {
     replay_is_sound(log, size - 1)
     edit_leaves_own_marks(before, after, log[size - 1])
     edit_is_accounted(before, after, log[..size - 1], log[size - 1])
-    prove log[..size] == log[..size - 1] + [log[size - 1]]
   }
 }

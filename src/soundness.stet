@@ -37,7 +37,8 @@ spec fn grows_by(before: [Passage], after: [Passage], change: Edit) -> Bool {
     }
 }
 
-// The edit is newer than all the chapter's letters that it could meet.
+// The edit can be applied, has typed none of the chapter's letters, and is newer than any it types
+// at.
 pub spec fn is_next(before: Chapter, change: Edit) -> Bool {
   can_apply(before.passages, change.action)
     and (every passage in before.passages {
@@ -50,12 +51,6 @@ pub spec fn is_next(before: Chapter, change: Edit) -> Bool {
     }
 }
 
-proof fn same_holders(before: [Passage], after: [Passage], letter: LetterId) {
-  require after.size == before.size
-  require every at, passage in before { holds(after[at], letter) == holds(passage, letter) }
-  claim holders(after, letter) == holders(before, letter)
-}
-
 // Leaving out the passage at `at`, the others hold the letter just as those before did.
 proof fn holders_around(before: [Passage], after: [Passage], at: Int, letter: LetterId) {
   require 0 <= at < after.size == before.size + 1
@@ -64,8 +59,6 @@ proof fn holders_around(before: [Passage], after: [Passage], at: Int, letter: Le
   }
 
   claim holders(after, letter) == holders(before, letter) + Int(holds(after[at], letter))
-
-  same_holders(before, after.without(at), letter)
 }
 
 proof fn spelled_ids(
@@ -94,11 +87,6 @@ proof fn write_grows(before: Chapter, after: Chapter, change: Edit, gap: Gap, te
         and passage == Passage { ..was, joined_by: passage.joined_by })
   }
 
-  prove every name: PassageId {
-    has_passage(after.passages, name) == (has_passage(before.passages, name) or name == change.id)
-  }
-
-  prove is_orderly(after.passages[to].letters)
   prove every letter: LetterId {
     holders(after.passages, letter) == holders(before.passages, letter) + Int(types(change, letter))
   } by {
@@ -122,8 +110,6 @@ proof fn typing_adds(
     holds(after, letter) == (holds(before, letter) or types(change, letter))
   }
 
-  prove after.letters
-    == before.letters[..start] + after.letters[start..start + text.size] + before.letters[start..]
   prove every letter: LetterId {
     after.letters[start..start + text.size].any(each => each.id == letter) == types(change, letter)
   } by {
@@ -157,7 +143,6 @@ proof fn insert_grows(before: Chapter, after: Chapter, change: Edit, place: Plac
     }
   } by {
     typing_adds(passage, after.passages[at], change, place, text, start)
-    prove after.passages == before.passages.with_item_at(at, after.passages[at])
   }
 }
 
@@ -180,25 +165,12 @@ proof fn cut_grows(before: [Passage], after: [Passage], change: Edit, at: Int, i
 
   letters = before[at].letters
   filter_keeps_order(letters, letter => not goes_below(letters, index, change.seen, letter.id))
-  filter_keeps_order(letters, letter => goes_below(letters, index, change.seen, letter.id))
-  prove every other, passage in after {
-    other == at
-      or other == at + 1
-      or before.get(if other < at { other } else { other - 1 }) == passage
-  }
-
   prove after == before[..at] + [after[at], after[at + 1]] + before[at + 1..]
-  prove before == before[..at] + [before[at]] + before[at + 1..]
-  prove every name: PassageId {
-    has_passage(after, name) == (has_passage(before, name) or name == change.id)
-  }
 
   prove every letter: LetterId {
     Int(holds(after[at], letter)) + Int(holds(after[at + 1], letter))
       == Int(holds(before[at], letter))
   }
-
-  prove every letter: LetterId { holders(after, letter) == holders(before, letter) }
 }
 
 proof fn split_grows(before: Chapter, after: Chapter, change: Edit, at: Int, index: Int) {
@@ -208,10 +180,6 @@ proof fn split_grows(before: Chapter, after: Chapter, change: Edit, at: Int, ind
 
   if is_cut(before.passages, after.passages, change.id, change.seen, at, index) {
     cut_grows(before.passages, after.passages, change, at, index)
-  } else {
-    prove every name: PassageId {
-      has_passage(after.passages, name) == (has_passage(before.passages, name) or name == change.id)
-    }
   }
 }
 
@@ -230,14 +198,6 @@ proof fn reordering_grows(before: [Passage], settled: [Passage], after: [Passage
   }
 
   claim grows_by(before, after, change)
-
-  prove every passage in after { settled.has(passage) }
-  prove every passage in settled { after.has(passage) }
-  prove every name: PassageId { has_passage(settled, name) == has_passage(before, name) }
-  prove every name: PassageId { has_passage(after, name) == has_passage(before, name) }
-  prove every letter: LetterId { holders(after, letter) == holders(before, letter) } by {
-    same_holders(before, settled, letter)
-  }
 }
 
 proof fn edit_grows(before: Chapter, after: Chapter, change: Edit) {
@@ -274,32 +234,11 @@ proof fn edit_grows(before: Chapter, after: Chapter, change: Edit) {
   }
 }
 
-// An edit comes after all that it builds on.
-pub proof fn prefix_is_causal(log: [Edit], size: Int) {
-  require is_in_order(log), is_causal(log), 0 <= size <= log.size
-  claim is_in_order(log[..size]) and is_causal(log[..size])
-  claim size == log.size or builds_on(log[..size], log[size])
-
-  prove every at, change in log {
-    every maker in log {
-      if is_seen(maker.id, change.seen) { log[..at].has(maker) }
-    }
-  }
-}
-
 // An edit that builds on a log, and is newer than all of it, can be applied to the log's chapter.
 proof fn next_applies(chapter: Chapter, log: [Edit], change: Edit) {
   require is_made_by(chapter.passages, log), builds_on(log, change)
   require every other in log { other.id != change.id }
   claim is_next(chapter, change)
-
-  prove every letter: LetterId {
-    has_letter(chapter.passages, letter) == log.any(maker => types(maker, letter))
-  }
-
-  prove every passage in chapter.passages {
-    every letter in passage.letters { has_letter(chapter.passages, letter.id) }
-  }
 }
 
 // Each edit of a log finds every letter and passage that it needs.
@@ -317,7 +256,6 @@ pub proof fn replay_is_sound(log: [Edit], size: Int) {
     }
 
     prove is_made_by(chapter.passages, log[..size])
-    prefix_is_causal(log, size)
     if size < log.size { next_applies(chapter, log[..size], log[size]) }
   }
 }
