@@ -18,15 +18,38 @@ pub spec fn are_together(passages: [Passage], typed: LetterId, anchor: LetterId)
   any passage in passages { has_both(passage, typed, anchor) }
 }
 
+// The edit is a split whose writer had seen the typed letter, and it falls between the two letters.
+pub spec fn cuts_between(
+  passages: [Passage],
+  change: Edit,
+  typed: LetterId,
+  anchor: LetterId,
+) -> Bool {
+  change.action is :split(first)
+    and is_seen(typed.typed_by, change.seen)
+    and any passage in passages {
+      any index, letter in passage.letters {
+        above = passage.letters[..index]
+        letter.id == first
+          and has_both(passage, typed, anchor)
+          and above.any(each => each.id == typed) != above.any(each => each.id == anchor)
+      }
+    }
+}
+
+pub spec fn is_never_cut(log: [Edit], typed: LetterId, anchor: LetterId) -> Bool {
+  every at, change in log {
+    not (replayed(log[..at]) is some(chapter)
+      and cuts_between(chapter.passages, change, typed, anchor))
+  }
+}
+
 // Each letter that an edit types ends up in the same passage as the letter that it was typed at,
-// whatever is moved or joined, and whatever is split by writers who hadn't seen it.
+// whatever is moved, joined or split, unless a writer who had seen it splits between the two.
 pub proof fn typing_follows_its_passage(log: [Edit], at: Int, typed: LetterId, anchor: LetterId) {
   require is_in_order(log), is_causal(log), 0 <= at < log.size
   require log[at].action is :insert(place, _) and place.letter == anchor, types(log[at], typed)
-  require every change in log {
-    not (change.action is :split(_) and is_seen(log[at].id, change.seen))
-  }
-
+  require is_never_cut(log, typed, anchor)
   claim if replayed(log) is some(chapter) { are_together(chapter.passages, typed, anchor) }
 
   stay_together(log, at, typed, anchor, log.size)
@@ -35,10 +58,7 @@ pub proof fn typing_follows_its_passage(log: [Edit], at: Int, typed: LetterId, a
 proof fn stay_together(log: [Edit], at: Int, typed: LetterId, anchor: LetterId, size: Int) {
   require is_in_order(log), is_causal(log), 0 <= at < size <= log.size
   require log[at].action is :insert(place, _) and place.letter == anchor, types(log[at], typed)
-  require every change in log {
-    not (change.action is :split(_) and is_seen(log[at].id, change.seen))
-  }
-
+  require is_never_cut(log, typed, anchor)
   decreases size
   claim if replayed(log[..size]) is some(chapter) { are_together(chapter.passages, typed, anchor) }
 
@@ -48,6 +68,7 @@ proof fn stay_together(log: [Edit], at: Int, typed: LetterId, anchor: LetterId, 
     } else {
       stay_together(log, at, typed, anchor, size - 1)
       replay_is_sound(log, size - 1)
+      prove is_seen(anchor.typed_by, log[at].seen)
       prove every index, passage in before.passages {
         if has_both(passage, typed, anchor) { are_together(after.passages, typed, anchor) }
       } by {
@@ -98,7 +119,8 @@ proof fn edit_keeps_together(
 ) {
   require is_next(before, change), is_applied(before, after, change)
   require 0 <= at < before.passages.size, has_both(before.passages[at], typed, anchor)
-  require not (change.action is :split(_) and is_seen(typed.typed_by, change.seen))
+  require not cuts_between(before.passages, change, typed, anchor)
+  require not is_seen(typed.typed_by, change.seen) or is_seen(anchor.typed_by, change.seen)
   claim are_together(after.passages, typed, anchor)
 
   match change.action {
@@ -110,12 +132,17 @@ proof fn edit_keeps_together(
         prove after.passages.has(marked(before.passages, change.id, named, carried, to)[at])
       }
     }
-    :split(_) => {
+    :split(first) => {
       prove every cut, passage in before.passages {
-        every index in 0..passage.letters.size {
-          if is_split_at(before, after, change.id, change.seen, cut, index) {
+        every index, letter in passage.letters {
+          if letter.id == first and is_split_at(before, after, change.id, change.seen, cut, index) {
             are_together(after.passages, typed, anchor)
           }
+        }
+      } by {
+        if cut == at {
+          prove goes_below(passage.letters, index, change.seen, typed)
+            == goes_below(passage.letters, index, change.seen, anchor)
         }
       }
     }
