@@ -5,6 +5,8 @@
   that comes first in the order of edits stands, and the other is overruled as a whole.
 - **What if one writer joins two paragraphs while another moves just one of them?** Here the move
   stands and the join is overruled, so that no paragraph is glued to one that its writer never chose.
+- **What if one writer splits just where another joins?** Here the later edit wins. A join that loses
+  is reported, and a split that loses isn't.
 - **What if two writers type at the very same spot, and two splits then cut those words, one made
   before its writer saw both and one after?** No order suits everyone. The earlier split decides the
   order of the words, so some may end up in another paragraph than the later splitter saw them in,
@@ -35,8 +37,6 @@
   the other, and if both are, it goes with the upper one. The top and the end of a chapter stay put.
 - A join is overruled, and reported, if a simultaneous move or new paragraph parts its two sides. If
   several writers made that join, it's reported for each.
-- If one writer splits just where another joins, the later edit wins. A join that loses is reported,
-  and a split that loses isn't.
 - Words typed `after` a phrase go with its last letter, and words typed `before` it go with its first.
   If two writers type at the same spot, the later edit's words are nearer to that letter.
 - Words that are typed in text that a cowriter erases are kept.

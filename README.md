@@ -68,23 +68,50 @@ letters and old edits are kept for good, and a device applies them all again aft
 
 ## What's proved, and what's only tested
 
-These are proved for every edit that can be applied. An edit that names a letter or a passage that
-the copy lacks would stop the program. That this never happens is only tested.
+These are proved:
 
-- Copies with the same edits have the same chapter: its letters, its paragraph breaks and its list of
-  overruled edits. An edit that arrives twice counts once.
-- No move, split or join duplicates or loses a character. Each one that's typed is in the chapter's
-  paragraphs exactly once, until an edit erases it.
-- Typed text lands right beside the letter that it was typed at, in that letter's passage, wherever
-  that now is. A move leaves every passage's letters together and in order.
-- A move that names a passage which is marked as taken by a move that its writer hadn't seen changes
-  nothing, and is listed as overruled. That moves leave those marks is only tested.
+- **Copies agree.** Copies with the same edits have the same chapter: its letters, its paragraph
+  breaks and its list of overruled edits. An edit that arrives twice counts once.
+- **No character is duplicated or lost.** Each one that's typed is in the chapter's paragraphs exactly
+  once, until an edit erases it.
+- **Words follow their passage.** Typed text lands right beside the letter that it was typed at. It
+  stays in that letter's passage through any moves, joins and splits, unless a writer who had seen it
+  splits between the two (src/following.stet).
+- **Overlapping moves never both stand.** If two moves name the same letter's passage, or pieces of
+  it, and the later one's writer hadn't seen the earlier, one of them is listed as overruled. A move
+  that's said to overlap another has lost to one that stands (src/overlapping.stet).
+- **Each edit does just its own job** (src/rules.stet, src/move_rules.stet).
+  - Typing and erasing move no other letter and change no break.
+  - A new paragraph lands in its gap.
+  - A split cuts one passage and keeps the order on each side. Words that its writer hadn't seen go
+    with the letter that they cling to, if that's still in their passage.
+  - A join hides just its own breaks, or else changes nothing and is reported. A join that's parted
+    later is reported too, unless that's by a split whose writer had seen it.
+  - A move stands unless it overlaps an unseen move or would land inside itself. It brings its
+    passages and the newcomers between them to its gap, and all the others keep their order.
+- **The page is the chapter.** It has the letters that aren't erased, in the chapter's order, and its
+  paragraphs end at the chapter's breaks.
+- **No edit stops the program by naming a letter or a passage that a copy lacks,** whether it's
+  scripted, improvised or received.
+- **An accepted edit survives every fault of the simulated network.** It stays on its writer's disk,
+  no disk loses an edit or has one twice, and a restart always succeeds. A device shows just what the
+  edits on its disk make. If one announcement and its reply get through, the device that announced
+  has all the other's edits. When a sync ends, the devices that are online have the same edits.
+
+The proofs stop here:
+
+- They cover the calls that return. The program would stop if a passage's pieces went round in a
+  circle, if a copy couldn't add its own next edit, or if an index were out of range. Those are
+  checked as it runs, and that they never happen is only tested.
+- They take an edit as the ids that it names, and apply it to the chapter that it meets. That those
+  ids still stand for the text that its writer saw is only tested. So is that a gap is where the
+  writer meant. The random checks of this leave out new words that two splits disagree about, and for
+  moves the rest of that session (see [NOTES.md](NOTES.md)).
 
 These are only tested, by examples and by random sessions:
 
-- Where a move lands, what it carries along, and how splits and joins merge with other edits.
 - That on a writer's own copy, each edit does what it would in a plain editor.
-- That every accepted edit reaches every device, despite drops, repeats and crashes.
-- Reading scripts, finding phrases and printing.
+- That messages do get through in the end, so that a sync ends and every edit reaches every device.
+- Reading scripts, finding phrases, the wording of reports, and printing.
 
 Each run also checks that its final copies agree.
