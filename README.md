@@ -104,9 +104,9 @@ The proofs stop here:
   circle, if a copy couldn't add its own next edit, or if an index were out of range. Those are
   checked as it runs, and that they never happen is only tested.
 - They take an edit as the ids that it names, and apply it to the chapter that it meets. That those
-  ids still stand for the text that its writer saw is only tested. So is that a gap is where the
-  writer meant. The random checks of this leave out new words that two splits disagree about, and for
-  moves the rest of that session (see [NOTES.md](NOTES.md)).
+  ids still stand for the text and the gap that its writer saw is only tested. Some random checks
+  leave out words that two writers typed at the very same spot, and those of where a move lands stop
+  once two splits disagree about new words (see [NOTES.md](NOTES.md)).
 
 These are only tested, by examples and by random sessions:
 
