@@ -254,6 +254,23 @@ test "a split counts as made if a cowriter has split the words that they typed a
   expect one_first("ab", typing, [:split(before("b"))]).merged() == "aX|Yb"
 }
 
+test "a writer who undoes a join gets the paragraph that they saw, though a cowriter split it too" {
+  var circle = Circle("A|B|C")
+  circle.act(ann, :join("A"))
+  circle.sync()
+  circle.act(ann, :insert("X", before("B")))
+  circle.act(ann, :split(before("B")))
+  circle.act(bo, :insert("!", after("C")))
+  circle.act(bo, :split(before("B")))
+
+  var writing = copy circle
+  writing.act(bo, :write("N", after("B")))
+  circle.act(bo, :move("B", "B", after("C")))
+  expect circle.merged() == "A|C!|X|B"
+  expect circle.rulings().is_empty()
+  expect writing.merged() == "A|X|B|N|C!"
+}
+
 test "if both sides of a gap are moved, it goes with the upper one" {
   apart: List<Intent> = [:move("B", "B", after("D")), :move("C", "C", before("A"))]
   expect one_first("A|B|C|D|E|F", apart, [:move("F", "F", after("B"))]).merged() == "C|A|D|B|F|E"
