@@ -1,6 +1,9 @@
 // Random sessions, checked for what splits and joins do among other people's edits.
-import ./edits { EditId, LetterId }
+import random
+import ./circle { Circle, ann, before, bo }
+import ./edits { EditId, LetterId, Place, Side }
 import ./history { History, Length, Page, Turn }
+import ./view { Cursor }
 
 test "a split cuts one paragraph, and unseen words go with the letter that they were typed at" (
   seed: Int,
@@ -12,9 +15,10 @@ test "a split cuts one paragraph, and unseen words go with the letter that they 
   for turn in history.turns {
     (previous, first) = turn.cut() else continue
     before = Page.of(turn.before)
-    at = before.paragraph_of(first)
+    opening = opening_of(history, turn, first)
+    at = before.paragraph_of(opening)
     whole = before.paragraphs[at]
-    tail = whole.filter(letter => is_in_tail(history, turn, whole, first, letter))
+    tail = whole.filter(letter => is_in_tail(history, turn, whole, opening, letter))
     head = whole.filter(letter => not tail.has(letter))
 
     var expected = copy before.paragraphs
@@ -25,6 +29,22 @@ test "a split cuts one paragraph, and unseen words go with the letter that they 
     expect Page.of(turn.after).without(left_out) == Page { paragraphs: expected }.without(left_out)
     if unsure.has(previous.typed_by) or unsure.has(first.typed_by) { is_disputed = true }
   }
+}
+
+// Returns the first letter of the words that a split meets just before this one, and that were
+// typed onto it without its writer's knowledge. If there are none, it's the letter itself.
+fn opening_of(history: History, split: Turn, letter: LetterId) -> LetterId {
+  var opening = letter
+  for Turn { change, .. } in reverse history.turns {
+    if change.action is :insert(place, _)
+        and place == Place { side: :before, letter }
+        and change.id.is_before(split.change.id) {
+      if split.change.seen.has(change.id) { break }
+      opening = LetterId { typed_by: change.id, index: 0 }
+    }
+  }
+
+  if opening == letter { letter } else { opening_of(history, split, opening) }
 }
 
 // Whether a split before `first` should put this letter in the second paragraph.
@@ -42,6 +62,31 @@ fn is_in_tail(
   }
 
   paragraph.find_where(each => each == letter or each == first) == paragraph.find(first)
+}
+
+// Ann types and splits at random, while Bo splits once. His split comes after this many of her
+// edits.
+fn after_splits(seed: Int, bos_turn: Int) -> Text {
+  var rng = random.new(seed), circle = Circle("ab")
+  for turn in 0..6 {
+    view = circle.view(ann)
+    paragraph = rng.below(view.paragraphs.size)
+    cursor = Cursor { paragraph, letter: rng.below(view.paragraphs[paragraph].letters.size) }
+    if cursor.letter > 0 and rng.below(2) == 0 {
+      circle.make(ann, view.split(cursor))
+    } else {
+      circle.make(ann, view.insert(Side.all[rng.below(2)], cursor, "{turn}."))
+    }
+  }
+
+  // These change nothing but Bo's clock.
+  for _ in 1..bos_turn { circle.make(bo, :erase([])) }
+  circle.act(bo, :split(before("b")))
+  circle.merged()
+}
+
+test "a split falls in the same place, wherever it comes among a cowriter's edits" (seed: Int) {
+  expect after_splits(seed, each(2..=6)) == after_splits(seed, 1)
 }
 
 test "a split stands, and only a join can close its break" (seed: Int, edits: Length) {

@@ -1,4 +1,5 @@
 import ./circle { Circle, after, ann, before, bo, cy, either_way, one_first }
+import ./history { History, Length }
 import ./intents { Intent }
 
 test "two writers' words at one spot aren't interleaved" {
@@ -274,4 +275,15 @@ test "a writer who undoes a join gets the paragraph that they saw, though a cowr
 test "if both sides of a gap are moved, it goes with the upper one" {
   apart: List<Intent> = [:move("B", "B", after("D")), :move("C", "C", before("A"))]
   expect one_first("A|B|C|D|E|F", apart, [:move("F", "F", after("B"))]).merged() == "C|A|D|B|F|E"
+}
+
+test "a passage's name stands for the letters that a writer saw in it" (seed: Int, edits: Length) {
+  for turn in History.random(seed, edits).undisputed_turns() {
+    for passage in turn.saw.passages {
+      pieces = turn.before.find_pieces(passage.id(), turn.change.seen)
+      letters = pieces.flat_map(at => turn.before.passages[at].letters.map(letter => letter.id))
+      expect Set.of(letters.filter(letter => turn.has_seen(letter)))
+        == Set.of(turn.letters_in([passage.id()]))
+    }
+  }
 }

@@ -1,5 +1,6 @@
 // Helpers for tests in which writers edit their own replicas, with no network between them.
 import ./chapter { Reason }
+import ./edits { Action }
 import ./intents { Intent, Spot, Words }
 import ./replica { Replica }
 import ./view { View }
@@ -25,10 +26,12 @@ pub fn Circle.view(edit self, writer: Size) -> View { View.of(@copies[writer].ch
 
 pub fn Circle.text(edit self, writer: Size) -> Text { @view(writer).texts().join("|") }
 
+pub fn Circle.make(edit self, writer: Size, action: Action) {
+  expect @copies[writer].add(@copies[writer].next_edit(writer, action)) == :added
+}
+
 pub fn Circle.act(edit self, writer: Size, intent: Intent) {
-  for action in intent.actions(@view(writer)) {
-    expect @copies[writer].add(@copies[writer].next_edit(writer, action)) == :added
-  }
+  for action in intent.actions(@view(writer)) { @make(writer, action) }
 }
 
 pub fn Circle.send(edit self, from: Size, to: Size) {

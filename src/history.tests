@@ -149,24 +149,16 @@ pub fn History.contested(self) -> Set<EditId> {
   ids
 }
 
-// Returns the turns up to where two splits disagree about some new words, after which their letters
-// needn't be in the passage of the one that they cling to. Either both cut contested words, or one
-// cuts words that were typed just where the other, who hadn't seen them, splits.
+// Returns the turns up to where a second split cuts contested words, after which their letters
+// needn't be in the passage of the one that they cling to.
 pub fn History.undisputed_turns(self) -> List<Turn> {
   unsure = @contested()
-  var cut_so_far = List<LetterId>()
+  var is_cut = false
   for at, turn in @turns {
     (previous, first) = turn.cut() else continue
-    is_contested = unsure.has(previous.typed_by) or unsure.has(first.typed_by)
-    is_disputed = cut_so_far.any(letter => {
-      (is_contested and unsure.has(letter.typed_by))
-        or (not turn.has_seen(letter)
-          and @root(letter, turn.change.seen) is some(root)
-          and (root == previous or root == first))
-    })
-
-    if is_disputed { return copy @turns[..at] }
-    cut_so_far.extend([previous, first])
+    if not unsure.has(previous.typed_by) and not unsure.has(first.typed_by) { continue }
+    if is_cut { return copy @turns[..at] }
+    is_cut = true
   }
 
   @turns
