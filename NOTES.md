@@ -40,8 +40,8 @@
 - Words typed `after` a phrase go with its last letter, and words typed `before` it go with its first.
   If two writers type at the same spot, the later edit's words are nearer to that letter.
 - Words that are typed in text that a cowriter erases are kept.
-- The same split or join by two writers is made once. So is a split just before a letter, if a
-  cowriter has already typed words there and split them.
+- The same split or join by two writers is made once. A split falls above any words that a cowriter
+  has typed before its letter, so if they've split those off it too, the words are a paragraph.
 - Splits and joins add and remove no spaces. A paragraph whose letters are all erased isn't shown.
 - A move to where the text already is, a split at a paragraph's edge, and a join of the last
   paragraph are mistakes in a script. So is any control character but a tab.

@@ -267,6 +267,38 @@ fn erase_letters(edit letters: [Letter], runs: [Run]) {
   }
 }
 
+// Returns where a split before this letter falls, as `find_letter` does. That's above the words
+// that cowriters have meanwhile typed onto the letter, even if they've split those off it.
+// Otherwise copies could disagree about which text has the split's name.
+fn Chapter.find_cut(self, first: LetterId, seen: Version) -> (Int, Int) {
+  proved require are_orderly(@passages) and has_letter(@passages, first)
+  claim falls_at(@passages, first, seen, result.0, result.1)
+
+  var cut = @find_letter(first), at = cut.0, index = cut.1, hops = 0
+  var clinging = Set.of([first])
+  loop {
+    invariant falls_at(@passages, first, seen, cut.0, cut.1)
+    invariant 0 <= hops < @passages.size and leads_to(@passages, first, seen, at, index, hops)
+    invariant every id in clinging { clings_to(@passages, id, first, seen) }
+
+    if index == 0 {
+      at = @passages.find_where(passage => passage.rest == @passages[at].id()) else return cut
+      index = @passages[at].letters.size
+      hops += 1
+      if hops == @passages.size { panic("a passage's pieces don't go round in a circle") }
+      continue
+    }
+
+    index -= 1
+    letter = @passages[at].letters[index]
+    if seen.has(letter.id.typed_by) { return cut }
+    if letter.typed_at is some(anchor) and clinging.has(anchor) {
+      _ = clinging.add(letter.id)
+      cut = (at, index)
+    }
+  }
+}
+
 // Returns the letters that a split before `letters[index]` puts in the second paragraph. Words that
 // cowriters have typed meanwhile go with the letter that they cling to, on whichever side they are.
 fn find_tail(letters: [Letter], index: Int, seen: Version) -> Set<LetterId> {
@@ -327,7 +359,7 @@ fn Chapter.split(edit self, id: EditId, seen: Version, before: LetterId) {
     times_shown(@passages, letter, char) == times_shown(old @passages, letter, char)
   }
 
-  (at, index) = @find_letter(before)
+  (at, index) = @find_cut(before, seen)
   edit head = @passages[at]
   in_tail = find_tail(head.letters, index, seen)
 

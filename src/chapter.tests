@@ -250,9 +250,9 @@ test "two splits that disagree about words typed at one spot lose none of them" 
   expect circle.merged() == "aY|X|Zb|c"
 }
 
-test "a split counts as made if a cowriter has split the words that they typed at that spot" {
+test "a split falls above the words typed before its letter, even if they've been split off it" {
   typing: List<Intent> = [:insert("XY", before("b")), :split(before("Y"))]
-  expect one_first("ab", typing, [:split(before("b"))]).merged() == "aX|Yb"
+  expect either_way("ab", typing, [:split(before("b"))]) == "a|X|Yb"
 }
 
 test "a writer who undoes a join gets the paragraph that they saw, though a cowriter split it too" {

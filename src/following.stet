@@ -1,8 +1,8 @@
 // Rule 1 of NOTES.md, proved for a whole log of edits: typed words follow their passage.
 import ./causality { is_causal, types }
 import ./chapter {
-  Chapter, Passage, carried_by, goes_below, holds, is_added, is_applied, is_inside, is_split_at,
-  marked, named_by, overlaps, position_below, spells,
+  Chapter, Passage, carried_by, falls_at, goes_below, holds, is_added, is_applied, is_inside,
+  is_split_at, marked, named_by, overlaps, position_below, spells,
 }
 import ./edits { Edit, LetterId, is_seen }
 import ./replica { is_in_order, replayed }
@@ -134,8 +134,9 @@ proof fn edit_keeps_together(
     }
     :split(first) => {
       prove every cut, passage in before.passages {
-        every index, letter in passage.letters {
-          if letter.id == first and is_split_at(before, after, change.id, change.seen, cut, index) {
+        every index in 0..passage.letters.size {
+          if falls_at(before.passages, first, change.seen, cut, index)
+              and is_split_at(before, after, change.id, change.seen, cut, index) {
             are_together(after.passages, typed, anchor)
           }
         }

@@ -283,6 +283,69 @@ pub spec fn is_split_at(
   }
 }
 
+// The letter is `root`, or was typed onto it without this writer's knowledge, directly or through
+// other such words.
+pub spec fn clings_to(passages: [Passage], id: LetterId, root: LetterId, seen: Version) -> Bool {
+  decreases id.typed_by.time + (1 << 63)
+
+  id == root
+    or (not is_seen(id.typed_by, seen) and any passage in passages {
+      any letter in passage.letters {
+        letter.id == id
+          and letter.typed_at is some(anchor)
+          and anchor.typed_by.time < id.typed_by.time
+          and clings_to(passages, anchor, root, seen)
+      }
+    })
+}
+
+pub spec fn are_unseen(letters: [Letter], start: Int, end: Int, seen: Version) -> Bool {
+  every index, letter in letters {
+    if start <= index < end { not is_seen(letter.id.typed_by, seen) }
+  }
+}
+
+// The text from this position up to `first` is all new to this writer. It may run on through this
+// many pieces that were split off its end.
+pub spec fn leads_to(
+  passages: [Passage],
+  first: LetterId,
+  seen: Version,
+  at: Int,
+  index: Int,
+  hops: Int,
+) -> Bool {
+  decreases hops
+
+  passage = passages.get(at) else return false
+  if not (0 <= index <= passage.letters.size) { return false }
+  if hops <= 0 {
+    return any end, letter in passage.letters {
+      letter.id == first and index <= end and are_unseen(passage.letters, index, end, seen)
+    }
+  }
+
+  rest = passage.rest else return false
+  are_unseen(passage.letters, index, passage.letters.size, seen) and any next, piece in passages {
+    piece.names.has(rest) and leads_to(passages, first, seen, next, 0, hops - 1)
+  }
+}
+
+// A split before `first` may fall here: at that letter, or at new words that cling to it. None of
+// the text that its writer saw lies between the two.
+pub spec fn falls_at(
+  passages: [Passage],
+  first: LetterId,
+  seen: Version,
+  at: Int,
+  index: Int,
+) -> Bool {
+  passages.get(at) is some(passage)
+    and passage.letters.get(index) is some(letter)
+    and clings_to(passages, letter.id, first, seen)
+    and any hops in 0..passages.size { leads_to(passages, first, seen, at, index, hops) }
+}
+
 pub spec fn is_split(
   before: Chapter,
   after: Chapter,
@@ -291,8 +354,9 @@ pub spec fn is_split(
   first: LetterId,
 ) -> Bool {
   any at, passage in before.passages {
-    any index, letter in passage.letters {
-      letter.id == first and is_split_at(before, after, id, seen, at, index)
+    any index in 0..passage.letters.size {
+      falls_at(before.passages, first, seen, at, index)
+        and is_split_at(before, after, id, seen, at, index)
     }
   }
 }
