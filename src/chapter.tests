@@ -15,6 +15,12 @@ test "words typed in text that a cowriter erases are kept" {
     == "Go.|so "
 }
 
+test "words typed beside a phrase that a cowriter replaces stay on that side of the new text" {
+  typing: List<Intent> = [:insert(" softly", after("said")), :insert("then ", before("said"))]
+  expect either_way("She said.", [:replace("said", "whispered")], typing)
+    == "She then whispered softly."
+}
+
 test "two writers can erase the same letters" {
   expect either_way("abcdef", [:erase("bcd")], [:erase("cde")]) == "af"
 }
