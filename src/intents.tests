@@ -1,4 +1,4 @@
-import ./circle { Circle, after, ann, before }
+import ./circle { Circle, after, ann, before, either_way }
 
 test "a phrase has to be in the chapter exactly once" {
   var circle = Circle("Ha ha ha.|The end.")
@@ -16,6 +16,23 @@ test "each intent lands beside its phrase" {
   circle.act(ann, :insert(" Li", after("Zoë")))
   circle.act(ann, :insert("Then ", before("Zoë")))
   expect circle.text(ann) == "Dusk.|Rain.|Then Zoë Li fled."
+}
+
+// A single letter has no inside, so words typed before one are left out (see NOTES.md).
+test "a replacement takes its phrase's place among all that a cowriter types outside it" {
+  text = "abcd"
+  start = each(0..4)
+  end = each(start + 1..=4)
+  at = each(0..4)
+  side = each(Side.all)
+  spot = if side is :before { at } else { at + 1 }
+  if start < spot < end or (side is :before and at == start and end == start + 1) { return }
+
+  var head = copy text[..start], tail = copy text[end..]
+  if spot <= start { head.insert(spot, "+") } else { tail.insert(spot - end, "+") }
+
+  typing = Intent.insert("+", Spot { side, phrase: text[at..at + 1] })
+  expect either_way(text, [:replace(text[start..end], "XY")], [typing]) == "{head}XY{tail}"
 }
 
 test "a split needs text on both sides, and a join needs a next paragraph" {
