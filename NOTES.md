@@ -39,7 +39,10 @@
   several writers made that join, it's reported for each.
 - Words typed `after` a phrase go with its last letter, and words typed `before` it go with its first.
   If two writers type at the same spot, the later edit's words are nearer to that letter.
-- Words that are typed in text that a cowriter erases are kept.
+- Words that are typed in text that a cowriter erases are kept. If two writers replace one phrase,
+  both replacements are kept.
+- A replacement is typed just before its phrase's last letter, so words typed on either side of the
+  phrase stay there. If the phrase is one letter, words typed `before` it are at the same spot.
 - The same split or join by two writers is made once. A split falls above any words that a cowriter
   has typed before its letter, so if they've split those off it too, the words are a paragraph.
 - Splits and joins add and remove no spaces. A paragraph whose letters are all erased isn't shown.
