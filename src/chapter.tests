@@ -205,6 +205,13 @@ test "a join holds if both paragraphs move, and is overruled if only one does" {
   expect one_first("A|B|C|D", join, [:move("C", "C", after("D"))]).rulings() == [(ann, :apart)]
 }
 
+test "a join holds if a move leaves its two sides next to each other" {
+  swap_and_join: List<Intent> = [:move("B", "B", after("C")), :join("A")]
+  var circle = one_first("A|B|C", swap_and_join, [:move("C", "C", after("A"))])
+  expect circle.merged() == "AC|B"
+  expect circle.rulings().is_empty()
+}
+
 test "a join is overruled if the end of its upper paragraph is split off and moved away" {
   join: List<Intent> = [:join("A")]
   moving: List<Intent> = [:split(before("B")), :move("B", "B", after("C"))]
