@@ -36,9 +36,23 @@ pub spec fn carried_by(passages: [Passage], named: [Bool], seen: Version) -> [Bo
   range_list(0, passages.size).map(at => is_carried(passages, named, seen, at))
 }
 
-// A move parts a passage from the one above if it takes just one of them, or lands between them.
+// Whether a move leaves a passage above the scene (0), in it (1) or below it (2).
+pub spec fn section_of(carried: [Bool], to: Int, at: Int) -> Int {
+  if carried.get(at) == true { 1 } else if at < to { 0 } else { 2 }
+}
+
+pub spec fn ends_up_above(carried: [Bool], to: Int, one: Int, other: Int) -> Bool {
+  upper = section_of(carried, to, one)
+  lower = section_of(carried, to, other)
+  upper < lower or (upper == lower and one < other)
+}
+
+// A move parts a passage from the one above if it swaps them, or puts another between them.
 pub spec fn is_parted(carried: [Bool], to: Int, at: Int) -> Bool {
-  at == to or (at > 0 and carried.get(at - 1) != carried.get(at))
+  at > 0
+    and (ends_up_above(carried, to, at, at - 1) or any other in 0..carried.size {
+      ends_up_above(carried, to, at - 1, other) and ends_up_above(carried, to, other, at)
+    })
 }
 
 // What a move makes of each passage: it marks those that it names, and unjoins those that it parts.

@@ -108,7 +108,7 @@ test "a move glues no paragraphs together, and only breaks one where it parts it
 ) {
   history = History.random(seed, edits)
   for turn in history.undisputed_turns() {
-    :move(passages, _) = turn.change.action else continue
+    if turn.change.action is not :move(_, _) { continue }
     before = Page.of(turn.before)
     after = Page.of(turn.after)
     if history.ruling_on(turn) is not none {
@@ -116,10 +116,9 @@ test "a move glues no paragraphs together, and only breaks one where it parts it
       continue
     }
 
-    (start, end) = span(after, with_typing(history, turn, passages))
     for at, letter in after.letters() {
       was_after = before.letters().get(before.position(letter) - 1)
-      is_parted = at == start or at == end or after.letters().get(at - 1) != was_after
+      is_parted = after.letters().get(at - 1) != was_after
       expect after.openings().has(letter) == (before.openings().has(letter) or is_parted)
     }
   }
