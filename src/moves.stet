@@ -111,7 +111,7 @@ fn Chapter.find_all_pieces(self, passages: [PassageId], seen: Version) -> List<I
 
 // Marks the passages that a move names, and overrules the joins that it's about to part.
 fn Chapter.mark(edit self, id: EditId, named: [Bool], carried: [Bool], to: Int) {
-  proved require named.size == @passages.size and carried.size == @passages.size
+  proved require named.size == @passages.size, 0 <= to <= carried.size == @passages.size
   claim @passages == marked(old @passages, id, named, carried, to)
   claim reports(old @overruled, @overruled, parted_joins(old @passages, carried, to))
   claim @passages.map(passage => passage.letters) == (old @passages).map(passage => passage.letters)
@@ -129,7 +129,21 @@ fn Chapter.mark(edit self, id: EditId, named: [Bool], carried: [Bool], to: Int) 
     )
 
     if named[at] { @passages[at].moved_by = id }
-    if at == to or (at > 0 and carried[at - 1] != carried[at]) { @pull_apart(at) }
+    if at > 0 and parts(carried, to, at) { @pull_apart(at) }
+  }
+}
+
+// Whether a move parts a passage from the one above. A scene that lands where it already is keeps
+// its neighbors.
+fn parts(carried: [Bool], to: Int, at: Int) -> Bool {
+  proved require 0 <= to <= carried.size, 0 < at < carried.size
+  claim result == is_parted(carried, to, at)
+
+  match (carried[at - 1], carried[at]) {
+    (true, true) => false
+    (false, false) => at == to and carried.has(true)
+    (false, true) => to < at or carried[..at].has(true) or carried[at..to].has(false)
+    (true, false) => to > at or carried[at..].has(true) or carried[to..at].has(false)
   }
 }
 
