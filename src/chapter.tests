@@ -212,6 +212,13 @@ test "a join holds if a move leaves its two sides next to each other" {
   expect circle.rulings().is_empty()
 }
 
+test "a join across an erased paragraph is overruled as a whole" {
+  join: List<Intent> = [:erase("B"), :join("A")]
+  rewrite: List<Intent> = [:replace("B", "X"), :move("C", "C", after("D"))]
+  expect one_first("A|B|C|D", join, rewrite).rulings() == [(ann, :apart)]
+  expect either_way("A|B|C|D", join, rewrite) == "A|X|D|C"
+}
+
 test "a join is overruled if the end of its upper paragraph is split off and moved away" {
   join: List<Intent> = [:join("A")]
   moving: List<Intent> = [:split(before("B")), :move("B", "B", after("C"))]
