@@ -1,6 +1,7 @@
 // Random sessions, checked against the rules in NOTES.md. The checks work from the edits and from
 // what each writer saw, and know nothing of passages.
 import random
+import ./chapter { Chapter }
 import ./circle { Circle }
 import ./edits { Action, LetterId }
 import ./history { History, Length, Page, Turn }
@@ -84,6 +85,16 @@ test "overlapping moves never both stand, and a move only loses to one that does
     expect not rivals.is_empty()
     if ruling.reason is :overlaps(winner) { expect rivals.any(one => one.change.id == winner) }
   }
+}
+
+test "an edit that's overruled leaves no trace on the page" (seed: Int, edits: Length) {
+  history = History.random(seed, edits)
+  var without = Chapter()
+  for turn in history.turns {
+    if history.ruling_on(turn) is none { without.apply(turn.change) }
+  }
+
+  expect View.of(history.chapter) == View.of(without)
 }
 
 // Does a random edit on a plain list of paragraphs, and returns the same edit as an action.

@@ -1,8 +1,8 @@
 // Rule 4 of NOTES.md, proved for a whole log of edits: of two overlapping moves, one is overruled.
 import ./causality { is_causal }
 import ./chapter {
-  Chapter, Passage, carried_by, holds, is_applied, is_inside, is_split_at, is_taken, marked,
-  named_by, overlaps, parted_joins, position_below,
+  Chapter, Passage, carried_by, holds, is_applied, is_inside, is_listed, is_split_at, is_taken,
+  marked, named_by, overlaps, parted_joins, position_below,
 }
 import ./edits { Edit, EditId, LetterId, Version, is_seen, is_within }
 import ./replica { is_in_order, replayed }
@@ -13,10 +13,6 @@ pub spec fn takes(passages: [Passage], change: Edit, letter: LetterId) -> Bool {
   change.action is :move(names, _) and any at, passage in passages {
     named_by(passages, names, change.seen)[at] and holds(passage, letter)
   }
-}
-
-pub spec fn is_listed(chapter: Chapter, id: EditId) -> Bool {
-  any ruling in chapter.overruled { ruling.id == id }
 }
 
 // If two moves take the same letter, and the later one's writer hadn't seen the earlier, then one

@@ -120,6 +120,10 @@ pub spec fn position_below(passages: [Passage], gap: Gap, seen: Version) -> Int 
   if is_taken_at(passages, below, seen) { last_piece(passages, above, seen) + 1 } else { below }
 }
 
+pub spec fn is_listed(chapter: Chapter, id: EditId) -> Bool {
+  any ruling in chapter.overruled { ruling.id == id }
+}
+
 // The list of overruled edits has gained these joins, and has changed in no other way.
 pub spec fn reports(before: [Overruled], after: [Overruled], joins: [EditId]) -> Bool {
   before.is_prefix_of(after)

@@ -1,7 +1,7 @@
 // A chapter as its writer sees it: paragraphs of text. This turns what a writer does at some
 // position on the page into an action that names ids.
 import ./causality { needs_letter, needs_passage }
-import ./chapter { Chapter, Passage, has_letter, has_passage, times_shown }
+import ./chapter { Chapter, Passage, has_letter, has_passage, is_listed, times_shown }
 import ./edits { Action, Gap, LetterId, PassageId, Place, Run, Side }
 
 pub data VisibleLetter { id: LetterId, char: Char }
@@ -34,17 +34,19 @@ pub spec fn visible_in(passages: [Passage]) -> [VisibleLetter] {
   })
 }
 
-// There's a paragraph break above this position, or it's the top or the end.
-pub spec fn is_break(passages: [Passage], at: Int) -> Bool {
-  at == 0 or not (passages.get(at) is some(passage) and passage.joined_by.size > 0)
+// There's a paragraph break above this position, or it's the top or the end. Only a join that
+// stands can hide one.
+pub spec fn is_break(chapter: Chapter, at: Int) -> Bool {
+  passage = chapter.passages.get(at) else return true
+  at == 0 or every join in passage.joined_by { is_listed(chapter, join) }
 }
 
 // The paragraph begins at a break and has no other, and it shows just its passages' letters.
-pub spec fn is_unbroken(paragraph: Paragraph, passages: [Passage]) -> Bool {
-  0 <= paragraph.first <= paragraph.last < passages.size
-    and is_break(passages, paragraph.first)
-    and (every at in paragraph.first + 1..paragraph.last + 1 { not is_break(passages, at) })
-    and paragraph.letters == visible_in(passages[paragraph.first..paragraph.last + 1])
+pub spec fn is_unbroken(paragraph: Paragraph, chapter: Chapter) -> Bool {
+  0 <= paragraph.first <= paragraph.last < chapter.passages.size
+    and is_break(chapter, paragraph.first)
+    and (every at in paragraph.first + 1..paragraph.last + 1 { not is_break(chapter, at) })
+    and paragraph.letters == visible_in(chapter.passages[paragraph.first..paragraph.last + 1])
 }
 
 pub spec fn is_on_page(view: View, id: LetterId) -> Bool {
@@ -72,8 +74,8 @@ pub fn View.of(chapter: Chapter) -> View {
   // They're in the chapter's order, and each paragraph runs from one break to the next.
   claim result.paragraphs.flat_map(paragraph => paragraph.letters) == visible_in(chapter.passages)
   claim every paragraph in result.paragraphs {
-    is_unbroken(paragraph, chapter.passages)
-      and is_break(chapter.passages, paragraph.last + 1)
+    is_unbroken(paragraph, chapter)
+      and is_break(chapter, paragraph.last + 1)
       and paragraph.letters.size > 0
   }
 
@@ -89,8 +91,8 @@ pub fn View.of(chapter: Chapter) -> View {
       == visible_in(chapter.passages[..at])
     invariant (paragraphs.last()?.last else -1) == at - 1
     invariant every index, paragraph in paragraphs {
-      is_unbroken(paragraph, chapter.passages)
-        and (index == paragraphs.size - 1 or is_break(chapter.passages, paragraph.last + 1))
+      is_unbroken(paragraph, chapter)
+        and (index == paragraphs.size - 1 or is_break(chapter, paragraph.last + 1))
     }
 
     invariant every id: LetterId, char: Char {
