@@ -48,6 +48,11 @@ pub type Chapter {
 
 pub fn Chapter.new() -> Chapter { Chapter {} }
 
+// A join across erased text hides several breaks. If it's overruled at one, it hides none.
+pub fn Chapter.is_joined_above(self, passage: Passage) -> Bool {
+  passage.joined_by.any(join => not @overruled.any(ruling => ruling.id == join))
+}
+
 pub spec fn shows(letter: Letter, id: LetterId, char: Char) -> Bool {
   letter.id == id and letter.char == char and not letter.is_erased
 }

@@ -8,7 +8,8 @@ import ./improvise
 import ./view { Cursor, View }
 
 // A chapter's paragraphs. They include the erased letters, so that a check can always find a
-// letter.
+// letter. A join that's been parted at one of its breaks still hides its others here, so that each
+// edit changes only the breaks that it touches.
 pub data Page { paragraphs: List<List<LetterId>> }
 
 pub fn Page.of(chapter: Chapter) -> Page {

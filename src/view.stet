@@ -102,7 +102,7 @@ pub fn View.of(chapter: Chapter) -> View {
     letters = passage.letters
       .filter(letter => not letter.is_erased)
       .map(letter => VisibleLetter { id: letter.id, char: letter.char })
-    if not passage.joined_by.is_empty() and edit paragraphs.last() is some(paragraph) {
+    if chapter.is_joined_above(passage) and edit paragraphs.last() is some(paragraph) {
       paragraph.last = at
       paragraph.letters.append(letters)
     } else {
