@@ -133,6 +133,21 @@ test "a paragraph that's written or moved into a scene goes with it, and one at 
   expect either_way("A|B|C|D|E", moving, [:move("E", "E", after("C"))]) == "B|C|A|E|D"
 }
 
+test "a scene that's moved into mine goes with mine, even if I've added a paragraph to it" {
+  by_bo: List<Intent> = [:write("N", after("D")), :move("A", "B", after("C"))]
+  whole: List<Intent> = [:move("D", "E", after("A"))]
+  one_by_one: List<Intent> = [:move("D", "D", after("A")), :move("E", "E", after("D"))]
+  expect one_first("A|B|C|D|E", each(whole, one_by_one), by_bo).merged() == "C|A|D|N|E|B"
+  expect one_first("A|B|C|D|E", by_bo, whole).merged() == "C|A|D|N|E|B"
+
+  // Here the new paragraph comes first, and Ann's move carries it.
+  var circle = Circle("A|B|C|D|E")
+  circle.act(ann, :write("N", after("D")))
+  circle.act(bo, :move("D", "E", after("A")))
+  circle.act(ann, :move("A", "B", after("C")))
+  expect circle.merged() == "C|A|D|N|E|B"
+}
+
 test "a move to the end stays at the end when the last paragraph is moved" {
   expect either_way("A|B|C|D", [:move("B", "B", after("D"))], [:move("D", "D", before("A"))])
     == "D|A|C|B"
