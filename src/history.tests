@@ -85,6 +85,23 @@ pub fn History.random(seed: Int, edits: Length) -> History {
   History.of(edit circle)
 }
 
+// As `History.random`, but the writers only move scenes and write paragraphs, and have more room.
+pub fn History.rearranging(seed: Int, edits: Length) -> History {
+  var rng = random.new(seed), circle = Circle("a|b|c|d|e|f|g|h|i")
+  for _ in 0..edits {
+    writer = rng.below(3)
+    view = circle.view(writer)
+    first = rng.below(view.paragraphs.size - 1)
+    last = first + rng.below(2)
+    to = rng.below(view.paragraphs.size + 1)
+    is_move = rng.below(3) > 0 and not (first <= to <= last + 1)
+    circle.make(writer, if is_move { view.move(first, last, to) } else { view.write(to, "x") })
+    if rng.below(3) == 0 { circle.send(rng.below(3), rng.below(3)) }
+  }
+
+  History.of(edit circle)
+}
+
 // An improvised edit respects words, so this adds some that type or split at any letter.
 fn random_action(view: View, edit rng: random.Rng) -> Action {
   if not view.paragraphs.is_empty() and rng.below(3) == 0 {

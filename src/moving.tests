@@ -1,5 +1,7 @@
 // Random sessions, checked for what a move takes and where it lands among other people's edits.
-import ./edits { EditId, LetterId, PassageId }
+import random
+import ./circle { Circle, ann, bo }
+import ./edits { EditId, Gap, LetterId, PassageId }
 import ./history { History, Length, Page, Turn }
 
 // Returns what the writer saw in these passages and all that has been typed there since, in the
@@ -37,25 +39,66 @@ fn span(page: Page, letters: [LetterId]) -> (Int, Int) {
   (positions[0], positions[positions.size - 1] + 1)
 }
 
+// Returns the letters that are where they are because of a move that this writer hadn't seen. It
+// took them along, or else it took the side of a gap that they were put in afterwards.
+fn displaced(history: History, turn: Turn) -> Set<LetterId> {
+  var letters = Set<LetterId>()
+  for other in history.turns {
+    if other.change.id == turn.change.id { break }
+    if history.ruling_on(other) is not none { continue }
+    page = Page.of(other.after)
+    typed = page.letters().filter(letter => letter.typed_by == other.change.id)
+    (named, gap) = match other.change.action {
+      :move(passages, gap) => (with_typing(history, other, passages), gap)
+      :write(gap, _) => (typed, gap)
+      :insert(place, _) => {
+        if letters.has(place.letter) { letters.extend(typed) }
+        continue
+      }
+      :erase(_) | :split(_) | :join(_) => continue
+    }
+
+    (start, end) = span(page, named)
+    follows = side_kept(history, other, gap) is some(side) and letters.has(side)
+    letters.retain(letter => not named.has(letter))
+    if follows or not turn.change.seen.has(other.change.id) {
+      letters.extend(page.letters()[start..end])
+    }
+  }
+
+  letters
+}
+
+// Returns a letter on the side that a gap stays with, unless that's the top or the end.
+fn side_kept(history: History, turn: Turn, gap: Gap) -> LetterId? {
+  taken = taken_unseen(history, turn)
+  upper = with_typing(history, turn, [try gap.above])
+  if upper.last_where(letter => not taken.has(letter)) is some(last) { return last }
+
+  lower = turn.letters_in([try gap.below])[0]
+  if taken.has(lower) { turn.letters_in([try gap.above]).last() } else { lower }
+}
+
 test "a move gathers its scene and the newcomers in it, and all the rest keeps its order" (
   seed: Int,
   edits: Length,
 ) {
-  history = History.random(seed, edits)
+  history = if each(true, false) {
+    History.random(seed, edits)
+  } else {
+    History.rearranging(seed, edits)
+  }
+
   for turn in history.undisputed_turns() {
     :move(passages, _) = turn.change.action else continue
     if history.ruling_on(turn) is not none { continue }
     before = Page.of(turn.before).letters()
     after = Page.of(turn.after).letters()
     scene = with_typing(history, turn, passages)
-    taken = taken_unseen(history, turn)
+    newcomers = displaced(history, turn)
 
-    // Only a letter that the writer knew of, and that nobody has moved, parts a scene in two.
-    stretches = before.split_where(letter => {
-      not scene.has(letter)
-        and not taken.has(letter)
-        and history.root(letter, turn.change.seen) is not none
-    })
+    // Only a letter that the writer knew of, and that no unseen move has put there, parts a scene.
+    stretches = before.split_where(letter => not scene.has(letter) and not newcomers.has(letter))
 
     var carried = List<LetterId>()
     for stretch in stretches {
@@ -68,6 +111,44 @@ test "a move gathers its scene and the newcomers in it, and all the rest keeps i
     expect after[start..end] == carried
     expect after[..start] + after[end..] == before.filter(letter => not carried.has(letter))
   }
+}
+
+// A writer moves some paragraphs or writes one, but leaves "A" and "B" alone. Only Ann puts
+// anything between those two.
+fn rearrange(edit circle: Circle, writer: Size, edit rng: random.Rng) {
+  view = circle.view(writer)
+  texts = view.texts()
+  first = rng.below(texts.size - 1)
+  last = first + rng.below(2)
+  to = if writer == ann and rng.below(2) == 0 {
+    texts.find("B") else panic("nobody erases")
+  } else {
+    rng.below(texts.size + 1)
+  }
+
+  if writer != ann and texts.get(to) == "B" { return }
+  if first <= to <= last + 1 or texts[first..last + 1].any(text => text is "A" | "B") {
+    circle.make(writer, view.write(to, "x"))
+  } else {
+    circle.make(writer, view.move(first, last, to))
+  }
+}
+
+test "whatever has come between my scene's paragraphs goes with it" (seed: Int) {
+  var rng = random.new(seed), circle = Circle("c|A|B|d|e|f|g")
+  for _ in 0..10 { rearrange(edit circle, rng.below(2), edit rng) }
+
+  // These put Bo's move last, and change nothing but his clock.
+  for _ in 0..10 { circle.make(bo, :erase([])) }
+  var unmoved = copy circle
+  text = unmoved.merged()
+  scene = text[text.find('A') else panic("lost")..(text.find('B') else panic("lost")) + 1]
+
+  view = circle.view(bo)
+  first = view.texts().find("A") else panic("nobody erases")
+  if first == 0 { return }
+  circle.make(bo, view.move(first, first + 1, 0))
+  expect circle.merged().starts_with(scene)
 }
 
 test "a move lands in its gap, which stays with the side that nobody has moved" (
@@ -142,7 +223,8 @@ test "a move is only overruled if it overlaps the winner, or its gap is inside i
       before = Page.of(turn.before)
       (start, end) = span(before, scene)
       upper = with_typing(history, turn, [gap.above else panic("the top is inside no scene")])
-      expect upper.all(letter => taken.has(letter))
+      newcomers = displaced(history, turn)
+      expect upper.all(letter => newcomers.has(letter))
       expect upper.any(letter => start < before.position(letter) < end)
     }
   }
