@@ -32,7 +32,8 @@
 - A move that builds on an overruled one takes only the paragraphs that it named, in the order that
   they're now in.
 - A move takes along every piece that a cowriter splits from its paragraphs, and any paragraph that's
-  written or moved between them. One that's put at the scene's edge stays behind.
+  written or moved between them, along with any that was added to those. One that's put at the
+  scene's edge stays behind.
 - A destination is the gap between two paragraphs. If one of them is moved away, the gap stays with
   the other, and if both are, it goes with the upper one. The top and the end of a chapter stay put.
 - A join is overruled, and reported, if a simultaneous move or new paragraph parts its two sides. If

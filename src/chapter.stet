@@ -21,6 +21,8 @@ pub data Passage {
   rest: PassageId? = none,       // the passage that has the text that was split off this one's end
   joined_by: List<EditId> = [],  // the edits that join it to the passage above
   moved_by: EditId? = none,      // the latest move that named it
+  // other moves since, which carried it or the gap that it was put in
+  brought_by: List<EditId> = [],
 }
 
 pub fn Passage.id(self) -> PassageId { @names[0] }
@@ -31,6 +33,15 @@ fn Passage.is_known_to(self, seen: Version) -> Bool { @names.any(name => seen.ha
 fn Passage.unseen_move(self, seen: Version) -> EditId? {
   id = try @moved_by
   if seen.has(id) { none } else { id }
+}
+
+// Returns all the moves that have brought this passage here without a writer's knowledge.
+fn Passage.unseen_moves(self, seen: Version) -> List<EditId> {
+  claim result == moves_unseen(self, seen)
+
+  var moves = @brought_by.filter(id => not seen.has(id))
+  if @unseen_move(seen) is some(id) { moves.push(id) }
+  moves
 }
 
 // Why an edit was overruled.
@@ -190,18 +201,26 @@ fn Chapter.find_pieces(self, id: PassageId, seen: Version) -> List<Int> {
   pieces
 }
 
-// Returns the position of the passage that's just below the gap. If a cowriter has moved one side
-// of the gap away, the gap stays with the other. If both sides have moved, it goes with the upper
-// one.
-fn Chapter.find_gap(self, gap: Gap, seen: Version) -> Int {
+// Returns the position of the passage that's just below the gap, and the unseen moves that have
+// brought the gap there. If a cowriter has moved one side of the gap away, the gap stays with the
+// other. If both sides have moved, it goes with the upper one.
+fn Chapter.find_gap(self, gap: Gap, seen: Version) -> (Int, List<EditId>) {
   proved require is_linked(@passages) and has_sides(@passages, gap)
-  claim result == position_below(@passages, gap, seen) and 0 <= result <= @passages.size
+  claim result.0 == position_below(@passages, gap, seen) and 0 <= result.0 <= @passages.size
+  claim result.1 == moves_of_gap(@passages, gap, seen)
 
-  pieces = @find_pieces(gap.above else return 0, seen)
-  if pieces.last_where(at => @passages[at].unseen_move(seen) is none) is some(at) { return at + 1 }
+  pieces = @find_pieces(gap.above else return (0, []), seen)
+  if pieces.last_where(at => @passages[at].unseen_move(seen) is none) is some(at) {
+    return (at + 1, @passages[at].unseen_moves(seen))
+  }
 
-  below = @find_passage(gap.below else return @passages.size)
-  if @passages[below].unseen_move(seen) is none { below } else { pieces[pieces.size - 1] + 1 }
+  below = @find_passage(gap.below else return (@passages.size, []))
+  if @passages[below].unseen_move(seen) is none {
+    return (below, @passages[below].unseen_moves(seen))
+  }
+
+  above = pieces[pieces.size - 1]
+  (above + 1, @passages[above].unseen_moves(seen))
 }
 
 // Parts a passage from the one above it, which overrules the joins between them.
@@ -227,9 +246,14 @@ fn Chapter.write(edit self, id: EditId, seen: Version, gap: Gap, text: [Char]) {
       == times_shown(old @passages, letter, char) + times_typed(id, text, letter, char)
   }
 
-  at = @find_gap(gap, seen)
+  (at, brought_by) = @find_gap(gap, seen)
   if at < @passages.size { @pull_apart(at) }
-  @passages.insert(at, Passage { names: [id], letters: new_letters(id, text), written_by: id })
+  @passages.insert(at, Passage {
+    names: [id],
+    letters: new_letters(id, text),
+    written_by: id,
+    brought_by,
+  })
 }
 
 fn Chapter.insert(edit self, id: EditId, place: Place, text: [Char]) {
@@ -385,6 +409,7 @@ fn Chapter.split(edit self, id: EditId, seen: Version, before: LetterId) {
     written_by: head.written_by,
     rest: head.rest,
     moved_by: head.moved_by,
+    brought_by: head.brought_by,
   }
 
   head.letters.retain(each => not in_tail.has(each.id))

@@ -2,7 +2,7 @@
 import ./causality { is_causal, types }
 import ./chapter {
   Chapter, Passage, carried_by, falls_at, goes_below, holds, is_added, is_applied, is_inside,
-  is_split_at, marked, named_by, overlaps, position_below, spells,
+  is_split_at, marked, moves_of_gap, named_by, overlaps, position_below, spells,
 }
 import ./edits { Edit, LetterId, is_seen }
 import ./replica { is_in_order, replayed }
@@ -128,8 +128,9 @@ proof fn edit_keeps_together(
       named = named_by(before.passages, names, change.seen)
       carried = carried_by(before.passages, named, change.seen)
       to = position_below(before.passages, gap, change.seen)
+      moves = moves_of_gap(before.passages, gap, change.seen)
       if not overlaps(before.passages, named, change.seen) and not is_inside(carried, to) {
-        prove after.passages.has(marked(before.passages, change.id, named, carried, to)[at])
+        prove after.passages.has(marked(before.passages, change.id, named, carried, to, moves)[at])
       }
     }
     :split(first) => {

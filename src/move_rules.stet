@@ -6,9 +6,9 @@ pub spec fn named_by(passages: [Passage], names: [PassageId], seen: Version) -> 
   range_list(0, passages.size).map(at => names.any(name => pieces_of(passages, name, seen).has(at)))
 }
 
-// A cowriter has written this passage or moved it here, without this writer's knowledge.
+// A cowriter has written this passage or brought it here, without this writer's knowledge.
 pub spec fn is_newcomer(passage: Passage, seen: Version) -> Bool {
-  not is_seen(passage.written_by, seen) or is_taken(passage, seen)
+  not is_seen(passage.written_by, seen) or moves_unseen(passage, seen).size > 0
 }
 
 // The passages at `first` and `last` are both named, and any others between them are newcomers.
@@ -55,17 +55,29 @@ pub spec fn is_parted(carried: [Bool], to: Int, at: Int) -> Bool {
     })
 }
 
-// What a move makes of each passage: it marks those that it names, and unjoins those that it parts.
+// A proof's list has no limit on its size, and a passage's does. No run comes near it.
+pub spec fn as_stored(moves: [EditId]) -> [EditId] { moves.first_items(Size.max_items()) }
+
+// What a move makes of each passage: it marks those that it takes, and unjoins those that it parts.
 pub spec fn marked(
   passages: [Passage],
   id: EditId,
   named: [Bool],
   carried: [Bool],
   to: Int,
+  gap_moves: [EditId],
 ) -> [Passage] {
   range_list(0, passages.size).map(at => Passage {
     ..passages[at],
     moved_by: if named.get(at) == true { id } else { passages[at].moved_by },
+    brought_by: if named.get(at) == true {
+      gap_moves
+    } else if carried.get(at) == true {
+      earlier = passages[at].brought_by
+      as_stored(earlier.filter(move => not gap_moves.has(move)) + gap_moves + [id])
+    } else {
+      passages[at].brought_by
+    },
     joined_by: if is_parted(carried, to, at) { [] } else { passages[at].joined_by },
   })
 }
@@ -129,7 +141,7 @@ pub spec fn is_moved(
   } else if is_inside(carried, to) {
     is_overruled(before, after, id, :inside_itself)
   } else {
-    settled = marked(passages, id, named, carried, to)
+    settled = marked(passages, id, named, carried, to, moves_of_gap(passages, gap, seen))
     after.passages == rearranged(settled, carried, to)
       and is_permutation(after.passages, settled)
       and reports(before.overruled, after.overruled, parted_joins(passages, carried, to))

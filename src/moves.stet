@@ -2,7 +2,7 @@
 part of chapter
 
 // Adds the passages that cowriters have meanwhile written or moved into the middle of a scene. Any
-// others that lie between its passages are there because an earlier move was overruled, and stay.
+// others that lie between its passages are there because the scene has come apart, and stay.
 fn Chapter.with_newcomers(self, named: [Bool], seen: Version) -> List<Bool> {
   proved require named.size == @passages.size
   claim result.size == named.size
@@ -37,7 +37,7 @@ fn Chapter.with_newcomers(self, named: [Bool], seen: Version) -> List<Bool> {
     if named[at] {
       if last_named is some(last) { carried[last..at].fill(true) }
       last_named = at
-    } else if seen.has(passage.written_by) and passage.unseen_move(seen) is none {
+    } else if seen.has(passage.written_by) and passage.unseen_moves(seen).is_empty() {
       last_named = none
     }
   }
@@ -85,13 +85,13 @@ fn Chapter.move(edit self, id: EditId, seen: Version, passages: [PassageId], gap
   prove not overlaps(@passages, named, seen)
   carried = @with_newcomers(named, seen)
   prove carried == carried_by(@passages, named, seen)
-  to = @find_gap(gap, seen)
+  (to, gap_moves) = @find_gap(gap, seen)
   if 0 < to < carried.size and carried[to - 1] and carried[to] {
     @overruled.push(Overruled { id, reason: :inside_itself })
     return
   }
 
-  @mark(id, named, carried, to)
+  @mark(id, named, carried, to, gap_moves)
   spec settled = @passages
   @passages = gathered(@passages.take(), carried, to)
 
@@ -109,10 +109,17 @@ fn Chapter.find_all_pieces(self, passages: [PassageId], seen: Version) -> List<I
   pieces
 }
 
-// Marks the passages that a move names, and overrules the joins that it's about to part.
-fn Chapter.mark(edit self, id: EditId, named: [Bool], carried: [Bool], to: Int) {
+// Marks the passages that a move takes, and overrules the joins that it's about to part.
+fn Chapter.mark(
+  edit self,
+  id: EditId,
+  named: [Bool],
+  carried: [Bool],
+  to: Int,
+  gap_moves: [EditId],
+) {
   proved require named.size == @passages.size, 0 <= to <= carried.size == @passages.size
-  claim @passages == marked(old @passages, id, named, carried, to)
+  claim @passages == marked(old @passages, id, named, carried, to, gap_moves)
   claim reports(old @overruled, @overruled, parted_joins(old @passages, carried, to))
   claim @passages.map(passage => passage.letters) == (old @passages).map(passage => passage.letters)
   claim every letter: LetterId, char: Char {
@@ -128,7 +135,14 @@ fn Chapter.mark(edit self, id: EditId, named: [Bool], carried: [Bool], to: Int) 
         .flat_map(i => if is_parted(carried, to, i) { (old @passages)[i].joined_by } else { [] }),
     )
 
-    if named[at] { @passages[at].moved_by = id }
+    if named[at] {
+      @passages[at].moved_by = id
+      @passages[at].brought_by = copy gap_moves
+    } else if carried[at] {
+      earlier = @passages[at].brought_by.filter(move => not gap_moves.has(move))
+      @passages[at].brought_by = earlier + gap_moves + [id]
+    }
+
     if at > 0 and parts(carried, to, at) { @pull_apart(at) }
   }
 }

@@ -2,7 +2,7 @@
 import ./causality { is_causal }
 import ./chapter {
   Chapter, Passage, carried_by, holds, is_applied, is_inside, is_listed, is_split_at, is_taken,
-  marked, named_by, overlaps, parted_joins, position_below,
+  marked, moves_of_gap, named_by, overlaps, parted_joins, position_below,
 }
 import ./edits { Edit, EditId, LetterId, Version, is_seen, is_within }
 import ./replica { is_in_order, replayed }
@@ -126,8 +126,9 @@ proof fn move_keeps(before: Chapter, after: Chapter, change: Edit, at: Int) {
     named = named_by(before.passages, names, change.seen)
     carried = carried_by(before.passages, named, change.seen)
     to = position_below(before.passages, gap, change.seen)
+    moves = moves_of_gap(before.passages, gap, change.seen)
     if not overlaps(before.passages, named, change.seen) and not is_inside(carried, to) {
-      prove after.passages.has(marked(before.passages, change.id, named, carried, to)[at])
+      prove after.passages.has(marked(before.passages, change.id, named, carried, to, moves)[at])
     }
   }
 }
@@ -264,8 +265,9 @@ proof fn edit_leaves_own_marks(before: Chapter, after: Chapter, change: Edit) {
       named = named_by(before.passages, names, change.seen)
       carried = carried_by(before.passages, named, change.seen)
       to = position_below(before.passages, gap, change.seen)
+      moves = moves_of_gap(before.passages, gap, change.seen)
       if not overlaps(before.passages, named, change.seen) and not is_inside(carried, to) {
-        settled = marked(before.passages, change.id, named, carried, to)
+        settled = marked(before.passages, change.id, named, carried, to, moves)
         prove every join in parted_joins(before.passages, carried, to) {
           was_joined_by(before.passages, join)
         }

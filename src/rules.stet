@@ -120,6 +120,22 @@ pub spec fn position_below(passages: [Passage], gap: Gap, seen: Version) -> Int 
   if is_taken_at(passages, below, seen) { last_piece(passages, above, seen) + 1 } else { below }
 }
 
+// The moves that this writer hadn't seen, and that have brought the passage to where it is.
+pub spec fn moves_unseen(passage: Passage, seen: Version) -> [EditId] {
+  named = if passage.moved_by is some(move) and not is_seen(move, seen) { [move] } else { [] }
+  passage.brought_by.filter(move => not is_seen(move, seen)) + named
+}
+
+// Those moves, for the side that a gap stays with. The top and the end have none.
+pub spec fn moves_of_gap(passages: [Passage], gap: Gap, seen: Version) -> [EditId] {
+  above = gap.above else return []
+  to = position_below(passages, gap, seen)
+  stays_below = pieces_of(passages, above, seen).all(at => is_taken_at(passages, at, seen))
+    and not (gap.below is some(lower) and is_taken_at(passages, position_of(passages, lower), seen))
+  side = passages.get(if stays_below { to } else { to - 1 }) else return []
+  as_stored(moves_unseen(side, seen))
+}
+
 pub spec fn is_listed(chapter: Chapter, id: EditId) -> Bool {
   any ruling in chapter.overruled { ruling.id == id }
 }
@@ -148,7 +164,9 @@ pub spec fn is_written(
 
   new = after.passages[to]
   spells(new.letters, id, text, none)
-    and new == Passage { names: [id], letters: new.letters, written_by: id }
+    and new
+      == Passage { names: [id], letters: new.letters, written_by: id, brought_by: new.brought_by }
+    and new.brought_by == moves_of_gap(before.passages, gap, seen)
     and (every at, passage in before.passages {
       after.passages[if at < to { at } else { at + 1 }]
         == if at == to { Passage { ..passage, joined_by: [] } } else { passage }

@@ -4,7 +4,7 @@ import ./causality { begins, builds_on, is_causal, needs_letter, needs_passage, 
 import ./chapter {
   Chapter, Letter, Passage, are_orderly, can_apply, carried_by, goes_below, has_letter, has_passage,
   holds, is_added, is_applied, is_cut, is_inserted, is_linked, is_orderly, is_split_at, is_written,
-  marked, named_by, position_below, spells,
+  marked, moves_of_gap, named_by, position_below, spells,
 }
 import ./edits { Edit, EditId, Gap, LetterId, PassageId, Place, is_seen }
 import ./replica { is_in_order, replayed }
@@ -224,9 +224,10 @@ proof fn edit_grows(before: Chapter, after: Chapter, change: Edit) {
       named = named_by(before.passages, names, change.seen)
       carried = carried_by(before.passages, named, change.seen)
       to = position_below(before.passages, gap, change.seen)
+      moves = moves_of_gap(before.passages, gap, change.seen)
       reordering_grows(
         before.passages,
-        marked(before.passages, change.id, named, carried, to),
+        marked(before.passages, change.id, named, carried, to, moves),
         after.passages,
         change,
       )
