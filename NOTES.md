@@ -10,7 +10,15 @@
 - **What if two writers type at the very same spot, and two splits then cut those words, one made
   before its writer saw both and one after?** No order suits everyone. The earlier split decides the
   order of the words, so some may end up in another paragraph than the later splitter saw them in,
-  and then they move with that one.
+  and then they move with that one. So may all the rest of their paragraph, and nothing is reported.
+  If Bo makes `aY|Zb` while Cy makes `aY|Z|Xb`, Cy's move of `Xb` takes only the `X`. The alternative
+  is to overrule such a move.
+- **What if my scene has come apart by the time that I move it?** That happens if I built on a move
+  that's overruled, or if a cowriter's move carried off a paragraph that I had just put in my scene.
+  Here my move gathers the paragraphs in the order that they're now in, which may not be the one
+  that I saw, and nothing is reported. It could restore my order, or be overruled.
+- **Should a paragraph that's been erased still count?** Here it does. If I erase one and join its
+  neighbors while a cowriter moves it, my join is overruled, though no text lies between the two.
 
 ## Rules that must always hold
 1. Words that I type inside a passage follow it when a cowriter moves it, even if it's also split or
@@ -29,15 +37,15 @@
 - Two moves overlap if both name the same passage, or pieces of it, and neither writer had seen the
   other's move. If the winner is itself overruled by an edit that arrives later, the loser stands again.
 - A move is also overruled if other moves have put its destination inside the scene that it moves.
-- A move that builds on an overruled one takes only the paragraphs that it named, in the order that
-  they're now in.
+- A move whose scene has come apart leaves behind the older paragraphs that now lie between its own.
 - A move takes along every piece that a cowriter splits from its paragraphs, and any paragraph that's
   written or moved between them, along with any that was added to those. One that's put at the
   scene's edge stays behind.
 - A destination is the gap between two paragraphs. If one of them is moved away, the gap stays with
-  the other, and if both are, it goes with the upper one. The top and the end of a chapter stay put.
-- A join is overruled, and reported, if a simultaneous move or new paragraph parts its two sides. If
-  several writers made that join, it's reported for each.
+  the other, and if both are, it goes with the upper one. What an earlier edit has already put there
+  stays behind, unless one move takes both sides. The top and the end of a chapter stay put.
+- A join is overruled, and reported, if a simultaneous move or new paragraph parts its two sides. It
+  then joins nothing. If several writers made that join, it's reported for each.
 - Words typed `after` a phrase go with its last letter, and words typed `before` it go with its first.
   If two writers type at the same spot, the later edit's words are nearer to that letter.
 - Words that are typed in text that a cowriter erases are kept. If two writers replace one phrase,

@@ -83,14 +83,16 @@ These are proved:
 - **Each edit does just its own job** (src/rules.stet, src/move_rules.stet).
   - Typing and erasing move no other letter and change no break.
   - A new paragraph lands in its gap.
-  - A split cuts one passage and keeps the order on each side. Words that its writer hadn't seen go
-    with the letter that they cling to, if that's still in their passage.
+  - A split cuts one passage and keeps the order on each side. It falls at its letter, or above new
+    words that cling to that letter. Words that its writer hadn't seen go with the letter that they
+    cling to, if that's still in their passage.
   - A join hides just its own breaks, or else changes nothing and is reported. A join that's parted
     later is reported too, unless that's by a split whose writer had seen it.
   - A move stands unless it overlaps an unseen move or would land inside itself. It brings its
-    passages and the newcomers between them to its gap, and all the others keep their order.
+    passages and the newcomers between them to its gap, and all the others keep their order. It only
+    parts a join if the two sides are no longer neighbors.
 - **The page is the chapter.** It has the letters that aren't erased, in the chapter's order, and its
-  paragraphs end at the chapter's breaks.
+  paragraphs end at the chapter's breaks. A join that's overruled hides no break.
 - **No edit stops the program by naming a letter or a passage that a copy lacks,** whether it's
   scripted, improvised or received.
 - **An accepted edit survives every fault of the simulated network.** It stays on its writer's disk,
@@ -105,12 +107,14 @@ The proofs stop here:
   checked as it runs, and that they never happen is only tested.
 - They take an edit as the ids that it names, and apply it to the chapter that it meets. That those
   ids still stand for the text and the gap that its writer saw is only tested. Some random checks
-  leave out words that two writers typed at the very same spot, and those of where a move lands stop
-  once two splits disagree about new words (see [NOTES.md](NOTES.md)).
+  leave out words that two writers typed at the very same spot, and stop once two splits have cut
+  such words. A move can then take the wrong text (see [NOTES.md](NOTES.md)).
 
 These are only tested, by examples and by random sessions:
 
 - That on a writer's own copy, each edit does what it would in a plain editor.
+- That a split falls above all the new words that cling to its letter, that whatever cowriters put
+  in a scene counts as a newcomer, and that a replacement takes its phrase's place.
 - That messages do get through in the end, so that a sync ends and every edit reaches every device.
 - Reading scripts, finding phrases, the wording of reports, and printing.
 
