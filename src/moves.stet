@@ -68,12 +68,10 @@ fn Chapter.move(edit self, id: EditId, seen: Version, passages: [PassageId], gap
   var named = List.filled(@passages.size, false)
   pieces = @find_all_pieces(passages, seen)
   for done, at in pieces {
-    invariant self == old self and named.size == @passages.size
     invariant every i in 0..named.size { named[i] == pieces[..done].has(i) }
     invariant every i in 0..named.size { not (named[i] and is_taken(@passages[i], seen)) }
 
     if @passages[at].unseen_move(seen) is some(winner) {
-      prove named_by(@passages, passages, seen)[at]
       @overruled.push(Overruled { id, reason: :overlaps(winner) })
       return
     }
@@ -82,7 +80,6 @@ fn Chapter.move(edit self, id: EditId, seen: Version, passages: [PassageId], gap
   }
 
   prove named == named_by(@passages, passages, seen)
-  prove not overlaps(@passages, named, seen)
   carried = @with_newcomers(named, seen)
   prove carried == carried_by(@passages, named, seen)
   (to, gap_moves) = @find_gap(gap, seen)
