@@ -1,10 +1,6 @@
 # Notes
 
 ## Open questions about the spec
-- **Which of two overlapping moves wins?** The spec only asks that every copy agrees. Here the one
-  that comes first in the order of edits stands, and the other is overruled as a whole.
-- **What if one writer joins two paragraphs while another moves just one of them?** Here the move
-  stands and the join is overruled, so that no paragraph is glued to one that its writer never chose.
 - **What if one writer splits just where another joins?** Here the later edit wins. A join that loses
   is reported, and a split that loses isn't.
 - **What if two writers type at the very same spot, and two splits then cut those words, one made
@@ -17,8 +13,6 @@
   that's overruled, or if a cowriter's move carried off a paragraph that I had just put in my scene.
   Here my move gathers the paragraphs in the order that they're now in, which may not be the one
   that I saw, and nothing is reported. It could restore my order, or be overruled.
-- **Should a paragraph that's been erased still count?** Here it does. If I erase one and join its
-  neighbors while a cowriter moves it, my join is overruled, though no text lies between the two.
 
 ## Rules that must always hold
 1. Words that I type inside a passage follow it when a cowriter moves it, even if it's also split or
@@ -35,7 +29,8 @@
 - Edits are ordered by a Lamport clock, and then by the order of the `writers` line. So a move that
   was made offline, after few other edits, can overrule one that was made online after many.
 - Two moves overlap if both name the same passage, or pieces of it, and neither writer had seen the
-  other's move. If the winner is itself overruled by an edit that arrives later, the loser stands again.
+  other's move. The earlier one stands, and the other is overruled as a whole. If the winner is itself
+  overruled by an edit that arrives later, the loser stands again.
 - A move is also overruled if other moves have put its destination inside the scene that it moves.
 - A move whose scene has come apart leaves behind the older paragraphs that now lie between its own.
 - A move takes along every piece that a cowriter splits from its paragraphs, and any paragraph that's
@@ -44,8 +39,10 @@
 - A destination is the gap between two paragraphs. If one of them is moved away, the gap stays with
   the other, and if both are, it goes with the upper one. What an earlier edit has already put there
   stays behind, unless one move takes both sides. The top and the end of a chapter stay put.
-- A join is overruled, and reported, if a simultaneous move or new paragraph parts its two sides. It
-  then joins nothing. If several writers made that join, it's reported for each.
+- A join is overruled, and reported, if a simultaneous move or new paragraph parts its two sides,
+  whichever is earlier. It then joins nothing. If several writers made that join, it's reported for each.
+- An erased paragraph still counts. If I erase one and join its neighbors while a cowriter moves it,
+  my join is overruled, though no text lies between the two.
 - Words typed `after` a phrase go with its last letter, and words typed `before` it go with its first.
   If two writers type at the same spot, the later edit's words are nearer to that letter.
 - Words that are typed in text that a cowriter erases are kept. If two writers replace one phrase,
