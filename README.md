@@ -83,9 +83,10 @@ These are proved:
 - **Each edit does just its own job** (src/rules.stet, src/move_rules.stet).
   - Typing and erasing move no other letter and change no break.
   - A new paragraph lands in its gap.
-  - A split cuts one passage and keeps the order on each side. It falls at its letter, or above new
-    words that cling to that letter. Words that its writer hadn't seen go with the letter that they
-    cling to, if that's still in their passage.
+  - A split cuts one passage and keeps the order on each side. It falls in one place: above all
+    the words that cowriters have meanwhile typed before its letter, or before those words, or else
+    at the letter. Words that its writer hadn't seen go with the letter that they cling to, if
+    that's still in their passage.
   - A join hides just its own breaks, or else changes nothing and is reported. A join that's parted
     later is reported too, unless that's by a split whose writer had seen it.
   - A move stands unless it overlaps an unseen move or would land inside itself. It brings its
@@ -113,8 +114,8 @@ The proofs stop here:
 These are only tested, by examples and by random sessions:
 
 - That on a writer's own copy, each edit does what it would in a plain editor.
-- That a split falls above all the new words that cling to its letter, that whatever cowriters put
-  in a scene counts as a newcomer, and that a replacement takes its phrase's place.
+- That whatever cowriters put in a scene counts as a newcomer, and that a replacement takes its
+  phrase's place.
 - That messages do get through in the end, so that a sync ends and every edit reaches every device.
 - Reading scripts, finding phrases, the wording of reports, and printing.
 

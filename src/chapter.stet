@@ -170,6 +170,7 @@ fn Chapter.find_letter(self, id: LetterId) -> (Int, Int) {
   claim never panics
   claim 0 <= result.0 < @passages.size and 0 <= result.1 < @passages[result.0].letters.size
   claim @passages[result.0].letters[result.1].id == id
+  claim result == position_of_letter(@passages, id)
 
   for at, passage in @passages {
     if passage.letters.find_where(letter => letter.id == id) is some(index) { return (at, index) }
@@ -301,11 +302,23 @@ fn erase_letters(edit letters: [Letter], runs: [Run]) {
 // Otherwise copies could disagree about which text has the split's name.
 fn Chapter.find_cut(self, first: LetterId, seen: Version) -> (Int, Int) {
   proved require are_orderly(@passages) and has_letter(@passages, first)
+  claim result == place_of_cut(@passages, first, seen)
   claim falls_at(@passages, first, seen, result.0, result.1)
 
   var cut = @find_letter(first), at = cut.0, index = cut.1, hops = 0
   var clinging = Set.of([first])
+  spec start = cut
+  spec above = unseen_above(@passages, seen, at, index, @passages.size - 1)
+  spec var passed: [Found] = []
   loop {
+    invariant above == passed + unseen_above(@passages, seen, at, index, @passages.size - 1 - hops)
+    invariant cut
+      == if clinging_among(passed, first).last() is some(top) { (top.at, top.index) } else { start }
+    invariant every id: LetterId {
+      clinging.has(id)
+        == (id == first or clinging_among(passed, first).any(found => found.letter.id == id))
+    }
+
     invariant falls_at(@passages, first, seen, cut.0, cut.1)
     invariant 0 <= hops < @passages.size and leads_to(@passages, first, seen, at, index, hops)
     invariant every id in clinging { clings_to(@passages, id, first, seen) }
@@ -321,7 +334,11 @@ fn Chapter.find_cut(self, first: LetterId, seen: Version) -> (Int, Int) {
     index -= 1
     letter = @passages[at].letters[index]
     if seen.has(letter.id.typed_by) { return cut }
+    spec passed = passed + [Found { at, index, letter }]
     if letter.typed_at is some(anchor) and clinging.has(anchor) {
+      prove clings_to(@passages, letter.id, first, seen)
+      prove leads_to(@passages, first, seen, at, index, hops)
+      prove falls_at(@passages, first, seen, at, index)
       _ = clinging.add(letter.id)
       cut = (at, index)
     }

@@ -353,8 +353,8 @@ pub spec fn leads_to(
   }
 }
 
-// A split before `first` may fall here: at that letter, or at new words that cling to it. None of
-// the text that its writer saw lies between the two.
+// A split before `first` that falls here is at that letter, or at new words that cling to it. None
+// of the text that its writer saw lies between the two.
 pub spec fn falls_at(
   passages: [Passage],
   first: LetterId,
@@ -368,6 +368,59 @@ pub spec fn falls_at(
     and any hops in 0..passages.size { leads_to(passages, first, seen, at, index, hops) }
 }
 
+// A letter, with the position of its passage and its position in that.
+pub spec data Found { at: Int, index: Int, letter: Letter }
+
+// The letters just above this position that are new to this writer, nearest first. They run on
+// through the passages that this one was split from, of which there are at most `hops`.
+pub spec fn unseen_above(
+  passages: [Passage],
+  seen: Version,
+  at: Int,
+  index: Int,
+  hops: Int,
+) -> [Found] {
+  decreases (hops, index)
+
+  passage = passages.get(at) else return []
+  if index > 0 {
+    letter = passage.letters.get(index - 1) else return []
+    if is_seen(letter.id.typed_by, seen) { return [] }
+    return [Found { at, index: index - 1, letter }]
+      + unseen_above(passages, seen, at, index - 1, hops)
+  }
+
+  name = passage.names.first() else return []
+  head = passages.find_where(each => each.rest == name) else return []
+  if hops <= 0 {
+    []
+  } else {
+    unseen_above(passages, seen, head, passages[head].letters.size, hops - 1)
+  }
+}
+
+// Those of the letters above `first` that were typed at it, or at a nearer one of those.
+pub spec fn clinging_among(above: [Found], first: LetterId) -> [Found] {
+  farthest = above.last() else return []
+  nearer = clinging_among(above[..above.size - 1], first)
+  clings = farthest.letter.typed_at is some(anchor)
+    and (anchor == first or nearer.any(found => found.letter.id == anchor))
+  if clings { nearer + [farthest] } else { nearer }
+}
+
+pub spec fn position_of_letter(passages: [Passage], id: LetterId) -> (Int, Int) {
+  at = passages.find_where(passage => holds(passage, id)) else return (-1, -1)
+  (at, passages[at].letters.find_where(letter => letter.id == id) else -1)
+}
+
+// The one place where a split before `first` falls: above all the new words that cling to it.
+pub spec fn place_of_cut(passages: [Passage], first: LetterId, seen: Version) -> (Int, Int) {
+  (at, index) = position_of_letter(passages, first)
+  above = unseen_above(passages, seen, at, index, passages.size - 1)
+  top = clinging_among(above, first).last() else return (at, index)
+  (top.at, top.index)
+}
+
 pub spec fn is_split(
   before: Chapter,
   after: Chapter,
@@ -375,12 +428,9 @@ pub spec fn is_split(
   seen: Version,
   first: LetterId,
 ) -> Bool {
-  any at, passage in before.passages {
-    any index in 0..passage.letters.size {
-      falls_at(before.passages, first, seen, at, index)
-        and is_split_at(before, after, id, seen, at, index)
-    }
-  }
+  (at, index) = place_of_cut(before.passages, first, seen)
+  falls_at(before.passages, first, seen, at, index)
+    and is_split_at(before, after, id, seen, at, index)
 }
 
 pub spec fn are_orderly(passages: [Passage]) -> Bool {

@@ -45,6 +45,35 @@ test "each reason for overruling is explained" {
   )
 }
 
+// Plays a script with the command's default options, and expects this on every writer's copy.
+fn expect_copies(text: Str, page: [Str], rulings: [Str], traffic: Str) {
+  var body = page.map(paragraph => "  {paragraph}\n\n").join("")
+  if not rulings.is_empty() {
+    body.add(rulings.map(ruling => "Overruled: {ruling}\n").join("") + "\n")
+  }
+
+  story = script.parse(text)
+  var output = ""
+  play(story, Faults { drop: 20, repeat: 20, crash: 5 }, 1, edit output)
+  expect output
+    == story.names.map(name => "== {name}'s copy ==\n{body}").join("")
+      + "The copies agree. Overruled edits: {rulings.size}.\nMessages: {traffic}\n"
+}
+
+test "a split falls above all the words that a cowriter has typed before its letter" {
+  text = """
+    writers Ann Bo
+    > Tom waited. The door opened.
+    Ann types "Rain fell. Wind rose. " before "The door"
+    Ann splits before "Wind"
+    Bo types " all night" after "waited"
+    Bo types " slowly" after "opened"
+    Bo splits before "The door"
+    """
+  page = ["Tom waited all night. ", "Rain fell. ", "Wind rose. The door opened slowly."]
+  expect_copies(text, page, [], "10 sent, 1 dropped, 0 repeated. Crashes: 1. Ticks: 18.")
+}
+
 test "a chapter can start empty" {
   expect played("writers Ann") == "== Ann's copy ==\n\nThe copies agree. Overruled edits: 0.\n"
   expect played("writers Ann\nAnn writes \"Hi.\"").starts_with("== Ann's copy ==\n  Hi.\n\n")
