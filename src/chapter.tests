@@ -21,6 +21,15 @@ test "words typed beside a phrase that a cowriter replaces stay on that side of 
     == "She then whispered softly."
 }
 
+test "words typed before a letter stay above its replacement, even if that's split or replaced" {
+  typing: List<Intent> = [:insert(" home", before(".")), :insert(" So", after("."))]
+  split: List<Intent> = [:replace(".", "! Night fell;"), :split(before("Night"))]
+  expect either_way("She ran.", split, typing) == "She ran home! |Night fell; So"
+
+  twice: List<Intent> = [:replace(".", "!"), :replace("!", "?!"), :split(before("!"))]
+  expect either_way("She ran.", twice, typing) == "She ran home?|! So"
+}
+
 test "two writers can erase the same letters" {
   expect either_way("abcdef", [:erase("bcd")], [:erase("cde")]) == "af"
 }

@@ -74,6 +74,31 @@ test "a split falls above all the words that a cowriter has typed before its let
   expect_copies(text, page, [], "10 sent, 1 dropped, 0 repeated. Crashes: 1. Ticks: 18.")
 }
 
+test "words typed before a one-letter phrase come before its replacement" {
+  text = """
+    writers Ann Bo
+    > I ran for the door.
+    Ann replaces "I" with "We"
+    Bo types "Then " before "I ran"
+    """
+  page = ["Then We ran for the door."]
+  expect_copies(text, page, [], "11 sent, 3 dropped, 0 repeated. Crashes: 0. Ticks: 26.")
+}
+
+test "a replaced period stays between the words typed on either side, as its paragraph moves" {
+  text = """
+    writers Ann Bo Cy
+    > She ran.
+    > Night fell
+    Ann replaces "." with "!"
+    Bo types " home" before "."
+    Cy types " Nobody saw" after "."
+    Cy moves "She" after "Night"
+    """
+  page = ["Night fell", "She ran home! Nobody saw"]
+  expect_copies(text, page, [], "24 sent, 2 dropped, 3 repeated. Crashes: 1. Ticks: 20.")
+}
+
 test "a chapter can start empty" {
   expect played("writers Ann") == "== Ann's copy ==\n\nThe copies agree. Overruled edits: 0.\n"
   expect played("writers Ann\nAnn writes \"Hi.\"").starts_with("== Ann's copy ==\n  Hi.\n\n")
