@@ -1,4 +1,6 @@
+import random
 import ./circle { Circle, after, ann, before, either_way }
+import ./history { Length }
 
 test "a phrase has to be in the chapter exactly once" {
   var circle = Circle("Ha ha ha.|The end.")
@@ -18,7 +20,6 @@ test "each intent lands beside its phrase" {
   expect circle.text(ann) == "Dusk.|Rain.|Then Zoë Li fled."
 }
 
-// A single letter has no inside, so words typed before one are left out (see NOTES.md).
 test "a replacement takes its phrase's place among all that a cowriter types outside it" {
   text = "abcd"
   start = each(0..4)
@@ -26,13 +27,77 @@ test "a replacement takes its phrase's place among all that a cowriter types out
   at = each(0..4)
   side = each(Side.all)
   spot = if side is :before { at } else { at + 1 }
-  if start < spot < end or (side is :before and at == start and end == start + 1) { return }
+  if start < spot < end { return }
 
   var head = copy text[..start], tail = copy text[end..]
   if spot <= start { head.insert(spot, "+") } else { tail.insert(spot - end, "+") }
 
   typing = Intent.insert("+", Spot { side, phrase: text[at..at + 1] })
   expect either_way(text, [:replace(text[start..end], "XY")], [typing]) == "{head}XY{tail}"
+}
+
+// Each letter of the next test is a different character, which says where it belongs.
+type Zone = above | phrase | below
+
+type Alphabet { zones: Map<Char, Zone> = Map() }
+
+fn Alphabet.word(edit self, zone: Zone, size: Int) -> Text {
+  var word = ""
+  for _ in 0..size {
+    char = Char.of(u32(0x4e00 + @zones.size)) else panic("those are all characters")
+    @zones[char] = zone
+    word.push_char(char)
+  }
+
+  word
+}
+
+// Replaces some of the phrase, or types outside it, or splits or joins. Only Ann replaces, since
+// words typed beside one replacement have no right order with another.
+fn random_intent(
+  text: Str,
+  writer: Size,
+  edit alphabet: Alphabet,
+  edit rng: random.Rng,
+) -> Intent? {
+  chars = text.char_list()
+  zones = chars.map(char => alphabet.zones.get(char))
+  first = try zones.find(:phrase)
+  last = try zones.find_last_where(zone => zone == :phrase)
+  at = rng.between(max(first - 2, 0), min(last + 2, chars.size - 1))
+  zone = try zones[at]
+  letter = "{chars[at]}"
+  size = rng.between(1, 2)
+  match rng.below(6) {
+    0 => if at > 0 and chars[at - 1] != '|' { :split(before(letter)) } else { none }
+    1 => if chars[at..].has('|') { :join(letter) } else { none }
+    _ if zone is not :phrase => {
+      :insert(alphabet.word(zone, size), Spot { side: Side.all[rng.below(2)], phrase: letter })
+    }
+    _ if writer == ann => {
+      is_pair = zones.get(at + 1) == :phrase and rng.below(3) == 0
+      :replace(if is_pair { "{letter}{chars[at + 1]}" } else { letter }, alphabet.word(zone, size))
+    }
+    2 => :insert(alphabet.word(:below, size), after("{chars[last]}"))
+    else => :insert(alphabet.word(:above, size), before("{chars[first]}"))
+  }
+}
+
+test "a phrase's replacements stay between the words typed on either side, through any splits" (
+  seed: Int,
+  edits: Length,
+) {
+  var rng = random.new(seed), alphabet = Alphabet {}
+  var circle = Circle(Zone.all.map(zone => alphabet.word(zone, rng.between(1, 2))).join(""))
+  for _ in 0..edits {
+    writer = rng.below(3)
+    intent = random_intent(circle.text(writer), writer, edit alphabet, edit rng) else continue
+    circle.act(writer, intent)
+    if rng.below(3) == 0 { circle.send(rng.below(3), rng.below(3)) }
+  }
+
+  zones = circle.merged().char_list().filter_map(char => alphabet.zones.get(char))
+  expect zones.map(zone => Int(zone)).is_sorted()
 }
 
 test "a split needs text on both sides, and a join needs a next paragraph" {
