@@ -24,6 +24,8 @@
    other as overruled.
 5. An edit that my device has accepted survives lost messages, repeated messages and crashes. It
    reaches everyone once we're connected, and counts only once.
+6. My replacement takes its phrase's place, between whatever cowriters type before and after that
+   phrase.
 
 ## Other rules that a user would notice
 - Edits are ordered by a Lamport clock, and then by the order of the `writers` line. So a move that
@@ -46,9 +48,9 @@
 - Words typed `after` a phrase go with its last letter, and words typed `before` it go with its first.
   If two writers type at the same spot, the later edit's words are nearer to that letter.
 - Words that are typed in text that a cowriter erases are kept. If two writers replace one phrase,
-  both replacements are kept.
-- A replacement is typed just before its phrase's last letter, so words typed on either side of the
-  phrase stay there. If the phrase is one letter, words typed `before` it are at the same spot.
+  both replacements are kept, the earlier edit's first.
+- A replacement is typed just before its phrase's last letter. If that's its only letter, words typed
+  `before` it go above the replacement, and stay with its start if it's split.
 - The same split or join by two writers is made once. A split falls above any words that a cowriter
   has typed before its letter, so if they've split those off it too, the words are a paragraph.
 - Splits and joins add and remove no spaces. A paragraph whose letters are all erased isn't shown.

@@ -74,9 +74,10 @@ These are proved:
   breaks and its list of overruled edits. An edit that arrives twice counts once.
 - **No character is duplicated or lost.** Each one that's typed is in the chapter's paragraphs exactly
   once, until an edit erases it.
-- **Words follow their passage.** Typed text lands right beside the letter that it was typed at. It
-  stays in that letter's passage through any moves, joins and splits, unless a writer who had seen it
-  splits between the two (src/following.stet).
+- **Words follow their passage.** Typed text lands right beside the letter that it was typed at, or
+  above what a cowriter has meanwhile typed to replace just that letter. It stays in that letter's
+  passage through any moves, joins and splits, unless a writer who had seen it splits between the
+  two, or a split parts the letter from its replacement (src/following.stet).
 - **Overlapping moves never both stand.** If two moves name the same letter's passage, or pieces of
   it, and the later one's writer hadn't seen the earlier, one of them is listed as overruled. A move
   that's said to overlap another has lost to one that stands (src/overlapping.stet).
@@ -86,7 +87,7 @@ These are proved:
   - A split cuts one passage and keeps the order on each side. It falls in one place: above all
     the words that cowriters have meanwhile typed before its letter, or before those words, or else
     at the letter. Words that its writer hadn't seen go with the letter that they cling to, if
-    that's still in their passage.
+    that's still in their passage, but stay above its replacement.
   - A join hides just its own breaks, or else changes nothing and is reported. A join that's parted
     later is reported too, unless that's by a split whose writer had seen it.
   - A move stands unless it overlaps an unseen move or would land inside itself. It brings its

@@ -3,13 +3,16 @@
 part moves, rules, move_rules
 
 import ./causality { needs_letter, needs_passage }
-import ./edits { Action, Edit, EditId, Gap, LetterId, PassageId, Place, Run, Version, is_seen }
+import ./edits {
+  Action, Edit, EditId, Gap, LetterId, PassageId, Place, Purpose, Run, Version, is_seen,
+}
 
 pub data Letter {
   id: LetterId,
   char: Char,
   is_erased: Bool = false,     // An erased letter stays, since a cowriter may be typing beside it.
   typed_at: LetterId? = none,  // the letter that it clings to, unless it came with a new paragraph
+  purpose: Purpose = :adds,
 }
 
 // A paragraph is one passage, or several that were joined. A join only hides the break between two
@@ -92,15 +95,32 @@ pub spec fn times_after(change: Edit, before: Int, id: LetterId, char: Char) -> 
   }
 }
 
-// The text has been put right beside the letter that it was typed at, in that letter's passage,
-// and all the other letters are where they were.
-pub spec fn is_typed_at(before: [Passage], after: [Passage], place: Place, text: [Char]) -> Bool {
+// The letter is part of what a cowriter has meanwhile typed to replace `anchor`.
+pub spec fn stands_in(
+  passages: [Passage],
+  letter: Letter,
+  anchor: LetterId,
+  seen: Version,
+) -> Bool {
+  letter.purpose is :replaces_letter and clings_to(passages, letter.id, anchor, seen)
+}
+
+// The text has been put right beside the letter that it was typed at, or else before a replacement
+// of that letter. All the other letters are where they were.
+pub spec fn is_typed_at(
+  before: [Passage],
+  after: [Passage],
+  seen: Version,
+  place: Place,
+  text: [Char],
+) -> Bool {
   after.size == before.size and any at, passage in before {
     (every other in 0..before.size { other == at or after[other] == before[other] })
       and any index, letter in passage.letters {
         start = if place.side is :after { index + 1 } else { index }
         letters = after[at].letters
-        letter.id == place.letter
+        (letter.id == place.letter
+            or (place.side is :before and stands_in(before, letter, place.letter, seen)))
           and letters.size == passage.letters.size + text.size
           and letters[..start] == passage.letters[..start]
           and letters[start + text.size..] == passage.letters[start..]
@@ -125,7 +145,7 @@ pub fn Chapter.apply(edit self, change: Edit) {
 
   // Between them, these make typed words follow their passage, whichever edit comes first.
   claim if change.action is :insert(place, text) {
-    is_typed_at(old @passages, @passages, place, text)
+    is_typed_at(old @passages, @passages, change.seen, place, text)
   }
 
   claim if change.action is :move(_, _) { keeps_passages_whole(old @passages, @passages) }
@@ -136,7 +156,7 @@ pub fn Chapter.apply(edit self, change: Edit) {
   Edit { id, seen, action } = change
   match action {
     :write(gap, text) => @write(id, seen, gap, text)
-    :insert(place, text) => @insert(id, place, text)
+    :insert(place, text) => @insert(id, seen, place, text)
     :erase(runs) => @erase(runs)
     :split(letter) => @split(id, seen, letter)
     :join(passages) => @join(id, seen, passages)
@@ -144,14 +164,16 @@ pub fn Chapter.apply(edit self, change: Edit) {
   }
 }
 
-fn new_letters(typed_by: EditId, text: [Char], typed_at: LetterId? = none) -> List<Letter> {
-  claim spells(result, typed_by, text, typed_at)
+fn new_letters(typed_by: EditId, text: [Char], place: Place? = none) -> List<Letter> {
+  claim spells(result, typed_by, text, place)
   claim every id: LetterId, char: Char {
     result.count(letter => shows(letter, id, char)) == times_typed(typed_by, text, id, char)
   }
 
+  typed_at = place?.letter
+  purpose = place?.purpose else Purpose.adds
   List.filled_by(text.size, index => {
-    Letter { id: LetterId { typed_by, index }, char: text[index], typed_at }
+    Letter { id: LetterId { typed_by, index }, char: text[index], typed_at, purpose }
   })
 }
 
@@ -257,18 +279,31 @@ fn Chapter.write(edit self, id: EditId, seen: Version, gap: Gap, text: [Char]) {
   })
 }
 
-fn Chapter.insert(edit self, id: EditId, place: Place, text: [Char]) {
-  proved require has_letter(@passages, place.letter)
-  claim is_typed_at(old @passages, @passages, place, text)
-  claim is_inserted(old @passages, @passages, id, place, text)
+// Returns where typed text goes, as `find_letter` does. A replacement of one letter has taken that
+// letter's place, so words that are typed before the letter go above it.
+fn Chapter.find_spot(self, place: Place, seen: Version) -> (Int, Int) {
+  proved require are_orderly(@passages) and has_letter(@passages, place.letter)
+  claim result == place_of_typing(@passages, place, seen)
+
+  if place.side is :before and place.purpose is :adds {
+    return @find_cut(place.letter, seen, :replacements)
+  }
+
+  (at, index) = @find_letter(place.letter)
+  (at, if place.side is :after { index + 1 } else { index })
+}
+
+fn Chapter.insert(edit self, id: EditId, seen: Version, place: Place, text: [Char]) {
+  proved require are_orderly(@passages) and has_letter(@passages, place.letter)
+  claim is_typed_at(old @passages, @passages, seen, place, text)
+  claim is_inserted(old @passages, @passages, id, seen, place, text)
   claim every letter: LetterId, char: Char {
     times_shown(@passages, letter, char)
       == times_shown(old @passages, letter, char) + times_typed(id, text, letter, char)
   }
 
-  (at, index) = @find_letter(place.letter)
-  start = if place.side is :after { index + 1 } else { index }
-  @passages[at].letters.replace_range(start, start, new_letters(id, text, place.letter))
+  (at, start) = @find_spot(place, seen)
+  @passages[at].letters.replace_range(start, start, new_letters(id, text, place))
 }
 
 fn Chapter.erase(edit self, runs: [Run]) {
@@ -297,13 +332,17 @@ fn erase_letters(edit letters: [Letter], runs: [Run]) {
   }
 }
 
-// Returns where a split before this letter falls, as `find_letter` does. That's above the words
-// that cowriters have meanwhile typed onto the letter, even if they've split those off it.
-// Otherwise copies could disagree about which text has the split's name.
-fn Chapter.find_cut(self, first: LetterId, seen: Version) -> (Int, Int) {
+// What a cut goes above: any words, or only what replaces single letters.
+pub type Passing = words | replacements
+
+// Returns where the text is cut before this letter, as `find_letter` does. That's above what
+// cowriters have meanwhile typed onto the letter, even if they've split that off it. Otherwise
+// copies could disagree about which text has a split's name.
+fn Chapter.find_cut(self, first: LetterId, seen: Version, passing: Passing) -> (Int, Int) {
   proved require are_orderly(@passages) and has_letter(@passages, first)
-  claim result == place_of_cut(@passages, first, seen)
+  claim result == place_of_cut(@passages, first, seen, passing)
   claim falls_at(@passages, first, seen, result.0, result.1)
+  claim can_cut_before(@passages[result.0].letters[result.1], first, passing)
 
   var cut = @find_letter(first), at = cut.0, index = cut.1, hops = 0
   var clinging = Set.of([first])
@@ -313,13 +352,20 @@ fn Chapter.find_cut(self, first: LetterId, seen: Version) -> (Int, Int) {
   loop {
     invariant above == passed + unseen_above(@passages, seen, at, index, @passages.size - 1 - hops)
     invariant cut
-      == if clinging_among(passed, first).last() is some(top) { (top.at, top.index) } else { start }
+      == if clinging_among(passed, first, passing).last() is some(top) {
+        (top.at, top.index)
+      } else {
+        start
+      }
+
     invariant every id: LetterId {
       clinging.has(id)
-        == (id == first or clinging_among(passed, first).any(found => found.letter.id == id))
+        == (id == first
+          or clinging_among(passed, first, passing).any(found => found.letter.id == id))
     }
 
     invariant falls_at(@passages, first, seen, cut.0, cut.1)
+    invariant can_cut_before(@passages[cut.0].letters[cut.1], first, passing)
     invariant 0 <= hops < @passages.size and leads_to(@passages, first, seen, at, index, hops)
     invariant every id in clinging { clings_to(@passages, id, first, seen) }
 
@@ -335,6 +381,7 @@ fn Chapter.find_cut(self, first: LetterId, seen: Version) -> (Int, Int) {
     letter = @passages[at].letters[index]
     if seen.has(letter.id.typed_by) { return cut }
     spec passed = passed + [Found { at, index, letter }]
+    if passing is :replacements and letter.purpose is not :replaces_letter { continue }
     if letter.typed_at is some(anchor) and clinging.has(anchor) {
       prove clings_to(@passages, letter.id, first, seen)
       prove leads_to(@passages, first, seen, at, index, hops)
@@ -345,8 +392,32 @@ fn Chapter.find_cut(self, first: LetterId, seen: Version) -> (Int, Int) {
   }
 }
 
+// Returns the letters whose replacement, as a writer saw it, begins above `letters[index]`.
+fn find_replaced(letters: [Letter], index: Int, seen: Version) -> Set<LetterId> {
+  claim every id: LetterId {
+    result.has(id) == is_replaced_above(letters, index, seen, id)
+  }
+
+  var replaced = Set<LetterId>()
+  for at, letter in letters {
+    invariant every id: LetterId {
+      replaced.has(id) == is_replaced_above(letters[..at], index, seen, id)
+    }
+
+    if letter.purpose is :replaces_letter
+        and letter.typed_at is some(anchor)
+        and seen.has(letter.id.typed_by)
+        and (at < index or replaced.has(letter.id)) {
+      _ = replaced.add(anchor)
+    }
+  }
+
+  replaced
+}
+
 // Returns the letters that a split before `letters[index]` puts in the second paragraph. Words that
-// cowriters have typed meanwhile go with the letter that they cling to, on whichever side they are.
+// cowriters have typed meanwhile go with the letter that they cling to, on whichever side they are,
+// except that they stay above that letter's replacement.
 fn find_tail(letters: [Letter], index: Int, seen: Version) -> Set<LetterId> {
   proved require is_orderly(letters)
   claim every letter in letters {
@@ -363,6 +434,8 @@ fn find_tail(letters: [Letter], index: Int, seen: Version) -> Set<LetterId> {
 
     is_in_tail[letter.id] = at >= index
   }
+
+  replaced = find_replaced(letters, index, seen)
 
   // A letter is newer than the one that it clings to, so that one's side is decided first.
   unseen = letters
@@ -385,6 +458,8 @@ fn find_tail(letters: [Letter], index: Int, seen: Version) -> Set<LetterId> {
     }
 
     if letter.typed_at is some(anchor) and is_in_tail.get(anchor) is some(side) {
+      if letter.purpose is :adds and replaced.has(anchor) and not is_in_tail[letter.id] { continue }
+
       prove every each in letters {
         if each.id == anchor { is_seen(anchor.typed_by, seen) or unseen[..done].has(each) }
       }
@@ -405,7 +480,7 @@ fn Chapter.split(edit self, id: EditId, seen: Version, before: LetterId) {
     times_shown(@passages, letter, char) == times_shown(old @passages, letter, char)
   }
 
-  (at, index) = @find_cut(before, seen)
+  (at, index) = @find_cut(before, seen, :words)
   edit head = @passages[at]
   in_tail = find_tail(head.letters, index, seen)
 

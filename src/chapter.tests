@@ -30,6 +30,19 @@ test "words typed before a letter stay above its replacement, even if that's spl
   expect either_way("She ran.", twice, typing) == "She ran home?|! So"
 }
 
+test "two replacements of a letter are both kept in the order of edits, below the words before it" {
+  var circle = Circle("I ran")
+  writers = each([ann, bo, cy], [bo, ann, cy], [bo, cy, ann])
+  circle.act(writers[0], :insert("Then ", before("I")))
+  circle.act(writers[1], :replace("I", "We"))
+  circle.act(writers[2], :replace("I", "She"))
+  expect circle.merged()
+    == if writers[1] < writers[2] { "Then WeShe ran" } else { "Then SheWe ran" }
+
+  expect one_first("ab", [:replace("b", "X")], [:replace("ab", "Y")]).merged() == "XY"
+  expect one_first("ab", [:replace("ab", "X")], [:replace("b", "Y")]).merged() == "XY"
+}
+
 test "two writers can erase the same letters" {
   expect either_way("abcdef", [:erase("bcd")], [:erase("cde")]) == "af"
 }

@@ -57,8 +57,12 @@ pub type PassageId = EditId
 
 pub type Side = before | after
 
+// Text is typed to add to what's there, or to replace a phrase. A replacement goes just before the
+// phrase's last letter, which is inside it unless that's its only letter.
+pub type Purpose = adds | replaces_letter | replaces_phrase
+
 // Typed text clings to one side of a letter, and goes wherever that letter goes.
-pub data Place { side: Side, letter: LetterId }
+pub data Place { side: Side, letter: LetterId, purpose: Purpose = :adds }
 
 // The space between two paragraphs, named by the passages on either side of it. There's none above
 // the top of the chapter, and none below its end.

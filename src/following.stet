@@ -1,8 +1,8 @@
 // Rule 1 of NOTES.md, proved for a whole log of edits: typed words follow their passage.
 import ./causality { is_causal, types }
 import ./chapter {
-  Chapter, Passage, carried_by, falls_at, goes_below, holds, is_added, is_applied, is_inside,
-  is_split_at, marked, moves_of_gap, named_by, overlaps, position_below, spells,
+  Chapter, Passage, carried_by, goes_below, holds, is_applied, is_inside, is_replaced_above, marked,
+  moves_of_gap, named_by, overlaps, place_of_cut, place_of_typing, position_below, stands_in,
 }
 import ./edits { Edit, LetterId, is_seen }
 import ./replica { is_in_order, replayed }
@@ -37,15 +37,40 @@ pub spec fn cuts_between(
     }
 }
 
+// The edit is a split that parts the anchor from the start of its replacement.
+pub spec fn cuts_replacement(passages: [Passage], change: Edit, anchor: LetterId) -> Bool {
+  :split(first) = change.action else return false
+  (at, index) = place_of_cut(passages, first, change.seen, :words)
+  passages.get(at) is some(passage)
+    and is_replaced_above(passage.letters, index, change.seen, anchor)
+    and goes_below(passage.letters, index, change.seen, anchor)
+}
+
+// The edit types the letter, after a split has already done that.
+pub spec fn meets_cut_replacement(
+  passages: [Passage],
+  change: Edit,
+  typed: LetterId,
+  anchor: LetterId,
+) -> Bool {
+  types(change, typed) and any passage in passages {
+    not holds(passage, anchor)
+      and any letter in passage.letters { stands_in(passages, letter, anchor, change.seen) }
+  }
+}
+
 pub spec fn is_never_cut(log: [Edit], typed: LetterId, anchor: LetterId) -> Bool {
   every at, change in log {
     not (replayed(log[..at]) is some(chapter)
-      and cuts_between(chapter.passages, change, typed, anchor))
+      and (cuts_between(chapter.passages, change, typed, anchor)
+        or cuts_replacement(chapter.passages, change, anchor)
+        or meets_cut_replacement(chapter.passages, change, typed, anchor)))
   }
 }
 
 // Each letter that an edit types ends up in the same passage as the letter that it was typed at,
-// whatever is moved, joined or split, unless a writer who had seen it splits between the two.
+// whatever is moved, joined or split, unless a writer who had seen it splits between the two,
+// or a split parts that letter from its replacement.
 pub proof fn typing_follows_its_passage(log: [Edit], at: Int, typed: LetterId, anchor: LetterId) {
   require is_in_order(log), is_causal(log), 0 <= at < log.size
   require log[at].action is :insert(place, _) and place.letter == anchor, types(log[at], typed)
@@ -87,25 +112,14 @@ proof fn typing_lands(
 ) {
   require is_applied(before, after, change), types(change, typed)
   require change.action is :insert(place, _) and place.letter == anchor
+  require not meets_cut_replacement(before.passages, change, typed, anchor)
   claim are_together(after.passages, typed, anchor)
 
-  if change.action is :insert(_, text) {
-    prove every at, passage in before.passages {
-      every start in 0..passage.letters.size + 1 {
-        if is_added(passage.letters, after.passages[at].letters, start, text.size)
-            and spells(
-              after.passages[at].letters[start..start + text.size],
-              change.id,
-              text,
-              anchor,
-            )
-            and holds(passage, anchor) {
-          has_both(after.passages[at], typed, anchor)
-        }
-      }
-    } by {
-      prove after.passages[at].letters[start..start + text.size][typed.index].id == typed
-    }
+  if change.action is :insert(place, text) {
+    (at, start) = place_of_typing(before.passages, place, change.seen)
+    prove holds(before.passages[at], anchor)
+    prove after.passages[at].letters[start..start + text.size][typed.index].id == typed
+    prove has_both(after.passages[at], typed, anchor)
   }
 }
 
@@ -120,6 +134,7 @@ proof fn edit_keeps_together(
   require is_next(before, change), is_applied(before, after, change)
   require 0 <= at < before.passages.size, has_both(before.passages[at], typed, anchor)
   require not cuts_between(before.passages, change, typed, anchor)
+  require not cuts_replacement(before.passages, change, anchor)
   require not is_seen(typed.typed_by, change.seen) or is_seen(anchor.typed_by, change.seen)
   claim are_together(after.passages, typed, anchor)
 
@@ -134,18 +149,10 @@ proof fn edit_keeps_together(
       }
     }
     :split(first) => {
-      prove every cut, passage in before.passages {
-        every index in 0..passage.letters.size {
-          if falls_at(before.passages, first, change.seen, cut, index)
-              and is_split_at(before, after, change.id, change.seen, cut, index) {
-            are_together(after.passages, typed, anchor)
-          }
-        }
-      } by {
-        if cut == at {
-          prove goes_below(passage.letters, index, change.seen, typed)
-            == goes_below(passage.letters, index, change.seen, anchor)
-        }
+      (cut, index) = place_of_cut(before.passages, first, change.seen, :words)
+      if cut == at {
+        prove goes_below(before.passages[at].letters, index, change.seen, typed)
+          == goes_below(before.passages[at].letters, index, change.seen, anchor)
       }
     }
     :write(_, _) | :insert(_, _) | :erase(_) | :join(_) => {}

@@ -93,9 +93,8 @@ pub fn Intent.actions(self, view: View) -> List<Action> {
       [view.erase(found.first, found.count)]
     }
     :replace(phrase, text) => {
-      // The new text goes inside the phrase, so that it's between any words typed on either side.
-      found = find(view, phrase)
-      [view.insert(:before, found.edge(:after), text), view.erase(found.first, found.count)]
+      Match { first, count } = find(view, phrase)
+      [view.replacement(first, count, text), view.erase(first, count)]
     }
     :split(spot) => [split(view, spot)]
     :join(phrase) => [join(view, phrase)]

@@ -26,33 +26,43 @@ pub spec fn is_erasure(before: [Passage], after: [Passage], runs: [Run]) -> Bool
 }
 
 // These are the letters of one edit's text, in order.
-pub spec fn spells(letters: [Letter], id: EditId, text: [Char], anchor: LetterId?) -> Bool {
+pub spec fn spells(letters: [Letter], id: EditId, text: [Char], place: Place?) -> Bool {
   letters.size == text.size and every index, letter in letters {
     letter.id.typed_by == id
       and letter.id.index == index
       and letter.char == text[index]
-      and letter.typed_at == anchor
+      and letter.typed_at == place?.letter
+      and letter.purpose == (place?.purpose else Purpose.adds)
       and not letter.is_erased
   }
 }
 
-// As `is_typed_at`, and the new letters have this edit's ids, and no paragraph break changes.
+// Where typed text goes: right beside its letter, except that words which are added before a letter
+// go above all that cowriters have meanwhile typed to replace it.
+pub spec fn place_of_typing(passages: [Passage], place: Place, seen: Version) -> (Int, Int) {
+  (at, index) = position_of_letter(passages, place.letter)
+  match (place.side, place.purpose) {
+    (:after, _) => (at, index + 1)
+    (:before, :adds) => place_of_cut(passages, place.letter, seen, :replacements)
+    (:before, _) => (at, index)
+  }
+}
+
+// The text is at its place, with this edit's ids. No other letter moves, and no break changes.
 pub spec fn is_inserted(
   before: [Passage],
   after: [Passage],
   id: EditId,
+  seen: Version,
   place: Place,
   text: [Char],
 ) -> Bool {
-  keeps_layout(before, after) and any at, passage in before {
-    (every other in 0..before.size { other == at or after[other] == before[other] })
-      and any index, letter in passage.letters {
-        start = if place.side is :after { index + 1 } else { index }
-        letter.id == place.letter
-          and is_added(passage.letters, after[at].letters, start, text.size)
-          and spells(after[at].letters[start..start + text.size], id, text, place.letter)
-      }
-  }
+  (at, start) = place_of_typing(before, place, seen)
+  keeps_layout(before, after)
+    and 0 <= at < before.size
+    and (every other in 0..before.size { other == at or after[other] == before[other] })
+    and is_added(before[at].letters, after[at].letters, start, text.size)
+    and spells(after[at].letters[start..start + text.size], id, text, place)
 }
 
 // There are `count` more letters at `start`.
@@ -229,9 +239,22 @@ pub spec fn is_orderly(letters: [Letter]) -> Bool {
     }
 }
 
+// The writer had seen a replacement of just this letter, and it begins above `letters[index]`, or
+// else a replacement of one of its own letters does.
+pub spec fn is_replaced_above(letters: [Letter], index: Int, seen: Version, id: LetterId) -> Bool {
+  decreases letters.size
+
+  any at, letter in letters {
+    letter.typed_at == id
+      and letter.purpose is :replaces_letter
+      and is_seen(letter.id.typed_by, seen)
+      and (at < index or is_replaced_above(letters[..at], index, seen, letter.id))
+  }
+}
+
 // Whether a split before `letters[index]` puts a letter in the second paragraph. One that the
-// writer hadn't seen goes with the letter that it clings to, if that's in the same passage. Any
-// other stays on the side that it's on.
+// writer hadn't seen goes with the letter that it clings to, if that's in the same passage, but it
+// never passes that letter's replacement. Any other stays on the side that it's on.
 pub spec fn goes_below(letters: [Letter], index: Int, seen: Version, id: LetterId) -> Bool {
   decreases id.typed_by.time + (1 << 63)
 
@@ -240,7 +263,9 @@ pub spec fn goes_below(letters: [Letter], index: Int, seen: Version, id: LetterI
   clings = not is_seen(id.typed_by, seen)
     and anchor.typed_by.time < id.typed_by.time
     and letters.any(letter => letter.id == anchor)
-  if clings { goes_below(letters, index, seen, anchor) } else { at >= index }
+  is_held =
+    at < index and letters[at].purpose is :adds and is_replaced_above(letters, index, seen, anchor)
+  if clings and not is_held { goes_below(letters, index, seen, anchor) } else { at >= index }
 }
 
 // One passage has become two paragraphs, each with its letters in their old order. The second is
@@ -399,11 +424,17 @@ pub spec fn unseen_above(
   }
 }
 
-// Those of the letters above `first` that were typed at it, or at a nearer one of those.
-pub spec fn clinging_among(above: [Found], first: LetterId) -> [Found] {
+pub spec fn can_cut_before(letter: Letter, first: LetterId, passing: Passing) -> Bool {
+  letter.id == first or passing is :words or letter.purpose is :replaces_letter
+}
+
+// Those of the letters above `first` that a cut passes, and that were typed at it or at a nearer
+// one of those.
+pub spec fn clinging_among(above: [Found], first: LetterId, passing: Passing) -> [Found] {
   farthest = above.last() else return []
-  nearer = clinging_among(above[..above.size - 1], first)
-  clings = farthest.letter.typed_at is some(anchor)
+  nearer = clinging_among(above[..above.size - 1], first, passing)
+  clings = (passing is :words or farthest.letter.purpose is :replaces_letter)
+    and farthest.letter.typed_at is some(anchor)
     and (anchor == first or nearer.any(found => found.letter.id == anchor))
   if clings { nearer + [farthest] } else { nearer }
 }
@@ -413,11 +444,16 @@ pub spec fn position_of_letter(passages: [Passage], id: LetterId) -> (Int, Int) 
   (at, passages[at].letters.find_where(letter => letter.id == id) else -1)
 }
 
-// The one place where a split before `first` falls: above all the new words that cling to it.
-pub spec fn place_of_cut(passages: [Passage], first: LetterId, seen: Version) -> (Int, Int) {
+// The one place where a cut before `first` falls: above all the new words that cling to it.
+pub spec fn place_of_cut(
+  passages: [Passage],
+  first: LetterId,
+  seen: Version,
+  passing: Passing,
+) -> (Int, Int) {
   (at, index) = position_of_letter(passages, first)
   above = unseen_above(passages, seen, at, index, passages.size - 1)
-  top = clinging_among(above, first).last() else return (at, index)
+  top = clinging_among(above, first, passing).last() else return (at, index)
   (top.at, top.index)
 }
 
@@ -428,7 +464,7 @@ pub spec fn is_split(
   seen: Version,
   first: LetterId,
 ) -> Bool {
-  (at, index) = place_of_cut(before.passages, first, seen)
+  (at, index) = place_of_cut(before.passages, first, seen, :words)
   falls_at(before.passages, first, seen, at, index)
     and is_split_at(before, after, id, seen, at, index)
 }
@@ -441,7 +477,8 @@ pub spec fn is_applied(before: Chapter, after: Chapter, change: Edit) -> Bool {
   Edit { id, seen, action } = change
   match action {
     :write(gap, text) => is_written(before, after, id, seen, gap, text)
-    :insert(place, text) => is_inserted(before.passages, after.passages, id, place, text)
+    :insert(place, text) => is_inserted(before.passages, after.passages, id, seen, place, text)
+      and is_typed_at(before.passages, after.passages, seen, place, text)
       and after.overruled == before.overruled
     :erase(runs) =>
       is_erasure(before.passages, after.passages, runs) and after.overruled == before.overruled

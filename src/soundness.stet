@@ -4,7 +4,7 @@ import ./causality { begins, builds_on, is_causal, needs_letter, needs_passage, 
 import ./chapter {
   Chapter, Letter, Passage, are_orderly, can_apply, carried_by, goes_below, has_letter, has_passage,
   holds, is_added, is_applied, is_cut, is_inserted, is_linked, is_orderly, is_split_at, is_written,
-  marked, moves_of_gap, named_by, position_below, spells,
+  marked, moves_of_gap, named_by, place_of_typing, position_below, spells,
 }
 import ./edits { Edit, EditId, Gap, LetterId, PassageId, Place, is_seen }
 import ./replica { is_in_order, replayed }
@@ -61,14 +61,8 @@ proof fn holders_around(before: [Passage], after: [Passage], at: Int, letter: Le
   claim holders(after, letter) == holders(before, letter) + Int(holds(after[at], letter))
 }
 
-proof fn spelled_ids(
-  letters: [Letter],
-  id: EditId,
-  text: [Char],
-  anchor: LetterId?,
-  wanted: LetterId,
-) {
-  require spells(letters, id, text, anchor)
+proof fn spelled_ids(letters: [Letter], id: EditId, text: [Char], place: Place?, wanted: LetterId) {
+  require spells(letters, id, text, place)
   claim letters.any(letter => letter.id == wanted)
     == (wanted.typed_by == id and 0 <= wanted.index < text.size)
 
@@ -104,7 +98,7 @@ proof fn typing_adds(
   start: Int,
 ) {
   require is_added(before.letters, after.letters, start, text.size)
-  require spells(after.letters[start..start + text.size], change.id, text, place.letter)
+  require spells(after.letters[start..start + text.size], change.id, text, place)
   require change.action is :insert(_, typed) and typed == text
   claim every letter: LetterId {
     holds(after, letter) == (holds(before, letter) or types(change, letter))
@@ -113,37 +107,18 @@ proof fn typing_adds(
   prove every letter: LetterId {
     after.letters[start..start + text.size].any(each => each.id == letter) == types(change, letter)
   } by {
-    spelled_ids(after.letters[start..start + text.size], change.id, text, place.letter, letter)
+    spelled_ids(after.letters[start..start + text.size], change.id, text, place, letter)
   }
 }
 
 proof fn insert_grows(before: Chapter, after: Chapter, change: Edit, place: Place, text: [Char]) {
   require is_next(before, change),
-    is_inserted(before.passages, after.passages, change.id, place, text)
+    is_inserted(before.passages, after.passages, change.id, change.seen, place, text)
   require change.action is :insert(spot, typed) and spot == place and typed == text
   claim grows_by(before.passages, after.passages, change)
 
-  prove every at, passage in before.passages {
-    every start in 0..passage.letters.size + 1 {
-      if is_added(passage.letters, after.passages[at].letters, start, text.size)
-          and spells(
-            after.passages[at].letters[start..start + text.size],
-            change.id,
-            text,
-            place.letter,
-          )
-          and (every other in 0..before.passages.size {
-            other == at or after.passages[other] == before.passages[other]
-          }) {
-        every letter: LetterId {
-          holders(after.passages, letter)
-            == holders(before.passages, letter) + Int(types(change, letter))
-        }
-      }
-    }
-  } by {
-    typing_adds(passage, after.passages[at], change, place, text, start)
-  }
+  (at, start) = place_of_typing(before.passages, place, change.seen)
+  typing_adds(before.passages[at], after.passages[at], change, place, text, start)
 }
 
 proof fn erase_grows(before: Chapter, after: Chapter, change: Edit) {

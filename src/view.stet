@@ -2,7 +2,7 @@
 // position on the page into an action that names ids.
 import ./causality { needs_letter, needs_passage }
 import ./chapter { Chapter, Passage, has_letter, has_passage, is_listed, times_shown }
-import ./edits { Action, Gap, LetterId, PassageId, Place, Run, Side }
+import ./edits { Action, Gap, LetterId, PassageId, Place, Purpose, Run, Side }
 
 pub data VisibleLetter { id: LetterId, char: Char }
 
@@ -156,6 +156,15 @@ pub fn View.insert(self, side: Side, cursor: Cursor, text: Str) -> Action {
 
   letter = @paragraphs[cursor.paragraph].letters[cursor.letter].id
   :insert(Place { side, letter }, text.char_list())
+}
+
+// Types the text that's to replace some letters. Erasing those is another action.
+pub fn View.replacement(self, first: Cursor, count: Size, text: Str) -> Action {
+  claim offers(self, result)
+
+  letter = @paragraphs[first.paragraph].letters[first.letter + count - 1].id
+  purpose = if count == 1 { Purpose.replaces_letter } else { Purpose.replaces_phrase }
+  :insert(Place { side: :before, letter, purpose }, text.char_list())
 }
 
 pub fn View.erase(self, first: Cursor, count: Size) -> Action {
