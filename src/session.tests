@@ -99,6 +99,68 @@ test "a replaced period stays between the words typed on either side, as its par
   expect_copies(text, page, [], "24 sent, 2 dropped, 3 repeated. Crashes: 1. Ticks: 20.")
 }
 
+test "a move that would deliver its scene backwards is overruled" {
+  text = """
+    writers Ann Bo
+    > Who is it?
+    > The lamp went out.
+    > A knock came.
+    > Rain fell.
+    > Morning.
+    Ann moves "lamp" after "Morning"
+    Bo moves "Who is" through "lamp" after "knock"
+    Bo moves "knock" through "Who is" after "Rain"
+    """
+  page = ["Who is it?", "A knock came.", "Rain fell.", "Morning.", "The lamp went out."]
+  overlap = "Bo's move of [Who is it?] through [The lamp went out.] (line 8), "
+    + "because it overlaps Ann's move of [The lamp went out.] (line 7)."
+  backwards = "Bo's move of [A knock came.] through [Who is it?] (line 9), "
+    + "because other edits have rearranged its text."
+  traffic = "10 sent, 3 dropped, 1 repeated. Crashes: 0. Ticks: 22."
+  expect_copies(text, page, [overlap, backwards], traffic)
+}
+
+test "a scene that has come apart but is still in order moves" {
+  text = """
+    writers Ann Bo
+    > A knock came.
+    > The lamp went out.
+    > Who is it?
+    > Rain fell.
+    > Morning.
+    Ann moves "lamp" before "knock"
+    Bo moves "lamp" after "Morning"
+    Bo moves "knock" through "Who is" after "Rain"
+    """
+  page = ["The lamp went out.", "Rain fell.", "A knock came.", "Who is it?", "Morning."]
+  overlap = "Bo's move of [The lamp went out.] (line 8), "
+    + "because it overlaps Ann's move of [The lamp went out.] (line 7)."
+  expect_copies(text, page, [overlap], "10 sent, 3 dropped, 1 repeated. Crashes: 0. Ticks: 22.")
+}
+
+test "a move that would leave some of its text behind is overruled" {
+  text = """
+    writers Ann Bo Cy
+    > Tom waited. The door opened.
+    > Morning came.
+    Ann goes offline
+    Ann types "He coughed. " after "waited. "
+    Bo types "Rain fell. Wind rose. " after "waited. "
+    sync
+    Bo goes offline
+    Ann goes online
+    sync
+    Bo splits before "Wind"
+    Cy splits before "Wind"
+    Cy splits before "He coughed"
+    Cy moves "door" after "Morning"
+    """
+  page = ["Tom waited. Rain fell. ", "He coughed. ", "Wind rose. The door opened.", "Morning came."]
+  ruling = "Cy's move of [He coughed. The door opened.] (line 14), "
+    + "because other edits have rearranged its text."
+  expect_copies(text, page, [ruling], "21 sent, 1 dropped, 2 repeated. Crashes: 1. Ticks: 28.")
+}
+
 test "a chapter can start empty" {
   expect played("writers Ann") == "== Ann's copy ==\n\nThe copies agree. Overruled edits: 0.\n"
   expect played("writers Ann\nAnn writes \"Hi.\"").starts_with("== Ann's copy ==\n  Hi.\n\n")
