@@ -2,7 +2,7 @@
 // letters and paragraph breaks, so that the checks needn't know of passages.
 import random
 import ./chapter { Chapter, Overruled }
-import ./circle { Circle }
+import ./circle { Circle, after }
 import ./edits { Action, Edit, EditId, LetterId, PassageId, Version }
 import ./improvise
 import ./view { Cursor, View }
@@ -41,6 +41,10 @@ pub fn Page.paragraph_of(self, letter: LetterId) -> Int {
   @paragraphs.find_where(paragraph => paragraph.has(letter)) else panic("a letter has been lost")
 }
 
+pub fn letters_shown(chapter: Chapter) -> List<LetterId> {
+  View.of(chapter).paragraphs.flat_map(paragraph => paragraph.letters.map(letter => letter.id))
+}
+
 // An edit, with the chapter that its writer saw and the one that it met once all were merged.
 pub data Turn { change: Edit, saw: Chapter, before: Chapter, after: Chapter }
 
@@ -51,6 +55,12 @@ pub fn Turn.letters_in(self, passages: [PassageId]) -> List<LetterId> {
   @saw.passages
     .filter(passage => passages.has(passage.id()))
     .flat_map(passage => passage.letters.map(letter => letter.id))
+}
+
+// Returns those of them that the writer saw on the page.
+pub fn Turn.chosen_in(self, passages: [PassageId]) -> List<LetterId> {
+  shown = letters_shown(@saw)
+  @letters_in(passages).filter(letter => shown.has(letter))
 }
 
 // Returns the two letters that the writer saw this edit part, if it's a split.
@@ -100,6 +110,37 @@ pub fn History.rearranging(seed: Int, edits: Length) -> History {
   }
 
   History.of(edit circle)
+}
+
+// As `History.random`, but the writers keep typing at one spot, splitting and moving, so that their
+// splits disagree about the order of those words.
+pub fn History.crowded(seed: Int, edits: Length) -> History {
+  var rng = random.new(seed), circle = Circle("ab|c")
+  for writer in 0..3 { circle.act(writer, :insert("xyz", after("a"))) }
+  for _ in 0..edits {
+    if rng.below(2) == 0 { circle.send(rng.below(3), rng.below(3)) }
+    writer = rng.below(3)
+    view = circle.view(writer)
+    first = rng.below(view.paragraphs.size)
+    last = rng.between(first, view.paragraphs.size - 1)
+    to = rng.below(view.paragraphs.size + 1)
+    letter = rng.below(view.paragraphs[first].letters.size)
+    if letter > 0 and rng.below(3) > 0 {
+      circle.make(writer, view.split(Cursor { paragraph: first, letter }))
+    } else if not (first <= to <= last + 1) {
+      circle.make(writer, view.move(first, last, to))
+    }
+  }
+
+  History.of(edit circle)
+}
+
+pub fn History.of_each_kind(seed: Int, edits: Length) -> History {
+  match each(0..3) {
+    0 => History.random(seed, edits)
+    1 => History.rearranging(seed, edits)
+    else => History.crowded(seed, edits)
+  }
 }
 
 // An improvised edit respects words, so this adds some that type or split at any letter.

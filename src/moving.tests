@@ -2,7 +2,7 @@
 import random
 import ./circle { Circle, ann, bo }
 import ./edits { EditId, Gap, LetterId, PassageId }
-import ./history { History, Length, Page, Turn }
+import ./history { History, Length, Page, Turn, letters_shown }
 
 // Returns what the writer saw in these passages and all that has been typed there since, in the
 // order that the edit meets them.
@@ -110,6 +110,29 @@ test "a move gathers its scene and the newcomers in it, and all the rest keeps i
     (start, end) = span(Page.of(turn.after), scene)
     expect after[start..end] == carried
     expect after[..start] + after[end..] == before.filter(letter => not carried.has(letter))
+  }
+}
+
+test "a move that stands takes all the text that its writer chose, in the order that they saw" (
+  seed: Int,
+  edits: Length,
+) {
+  history = History.of_each_kind(seed, edits)
+  unsure = history.contested()
+  for turn in history.turns {
+    :move(passages, _) = turn.change.action else continue
+    if history.ruling_on(turn) is not none { continue }
+    chosen = turn.chosen_in(passages)
+    delivered = turn.after.passages
+      .filter(each => each.moved_by == turn.change.id or each.brought_by.has(turn.change.id))
+      .flat_map(passage => passage.letters.map(letter => letter.id))
+
+    shown = letters_shown(turn.after)
+    expect chosen.all(letter => delivered.has(letter) or not shown.has(letter))
+
+    // Splits may reorder the words that were typed at one spot.
+    ordered = chosen.filter(letter => delivered.has(letter) and not unsure.has(letter.typed_by))
+    expect delivered.filter(letter => ordered.has(letter)) == ordered
   }
 }
 
