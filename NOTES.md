@@ -3,16 +3,12 @@
 ## Open questions about the spec
 - **What if one writer splits just where another joins?** Here the later edit wins. A join that loses
   is reported, and a split that loses isn't.
-- **What if two writers type at the very same spot, and two splits then cut those words, one made
-  before its writer saw both and one after?** No order suits everyone. The earlier split decides the
-  order of the words, so some may end up in another paragraph than the later splitter saw them in,
-  and then they move with that one. So may all the rest of their paragraph, and nothing is reported.
-  If Bo makes `aY|Zb` while Cy makes `aY|Z|Xb`, Cy's move of `Xb` takes only the `X`. The alternative
-  is to overrule such a move.
-- **What if my scene has come apart by the time that I move it?** That happens if I built on a move
-  that's overruled, or if a cowriter's move carried off a paragraph that I had just put in my scene.
-  Here my move gathers the paragraphs in the order that they're now in, which may not be the one
-  that I saw, and nothing is reported. It could restore my order, or be overruled.
+- **Does a move still need text that a cowriter has erased?** Here it may leave erased letters
+  behind, since nobody would miss them. But a chosen paragraph that's been erased since still counts
+  in the order of the scene, as an erased paragraph does elsewhere.
+- **What if two splits swap whole paragraphs of words typed at one spot?** If I see `aY|Z|Xb` and
+  the copies agree on `aY|X|Zb`, my move of all three is overruled, since its paragraphs have changed
+  places. If I see `aYZ|Xb`, my move of both stands, since only the words have.
 
 ## Rules that must always hold
 1. Words that I type inside a passage follow it when a cowriter moves it, even if it's also split or
@@ -26,6 +22,8 @@
    reaches everyone once we're connected, and counts only once.
 6. My replacement takes its phrase's place, between whatever cowriters type before and after that
    phrase.
+7. A move that stands takes all the text that I chose, with its paragraphs in the order that I saw.
+   Otherwise every copy reports it.
 
 ## Other rules that a user would notice
 - Edits are ordered by a Lamport clock, and then by the order of the `writers` line. So a move that
@@ -34,7 +32,11 @@
   other's move. The earlier one stands, and the other is overruled as a whole. If the winner is itself
   overruled by an edit that arrives later, the loser stands again.
 - A move is also overruled if other moves have put its destination inside the scene that it moves.
-- A move whose scene has come apart leaves behind the older paragraphs that now lie between its own.
+- Failing those two reasons, a move is overruled as rearranged if it would leave behind any text that
+  its writer chose, or deliver its paragraphs, or the joined parts of one, in another order. It then
+  changes nothing and overrules nothing. The order that splits give words typed at one spot doesn't count.
+- A move whose scene has come apart but is in order leaves behind the older paragraphs that now lie
+  between its own.
 - A move takes along every piece that a cowriter splits from its paragraphs, and any paragraph that's
   written or moved between them, along with any that was added to those. One that's put at the
   scene's edge stays behind.

@@ -56,6 +56,15 @@ Time only passes in `wait`, `sync` and `improvise`, so edits with none of those 
 simultaneous. At the end, everyone goes online and syncs. [NOTES.md](NOTES.md) says how conflicts are
 settled.
 
+There's one limit to how well edits merge. If two writers type at the very same spot, and two splits
+then cut those words, no order suits everyone. The earlier split decides the order of the words, so
+some of them, and the rest of their paragraph, may end up in another paragraph than the later splitter
+saw them in. That isn't reported, and the text then moves with the paragraph that it's in. If Bo makes
+`aY|Zb` while Cy makes `aY|Z|Xb`, they get `aY|X|Zb`. Cy's move of `Xb` is overruled, since it would
+leave the `b` behind, but his move of `Z` takes the `b` too. A one-letter phrase's replacement is at
+the same spot as words typed before that letter: they stay above it, but two splits can put a break
+between them.
+
 ## How it works
 
 Every letter and passage has an id, and edits name those and not positions (src/edits.stet). A copy
@@ -90,9 +99,12 @@ These are proved:
     that's still in their passage, but stay above its replacement.
   - A join hides just its own breaks, or else changes nothing and is reported. A join that's parted
     later is reported too, unless that's by a split whose writer had seen it.
-  - A move stands unless it overlaps an unseen move or would land inside itself. It brings its
-    passages and the newcomers between them to its gap, and all the others keep their order. It only
-    parts a join if the two sides are no longer neighbors.
+  - A move stands unless it overlaps an unseen move, would land inside itself, or finds its text
+    rearranged. It brings its passages and the newcomers between them to its gap, and all the others
+    keep their order. It only parts a join if the two sides are no longer neighbors.
+- **A move takes all that its writer chose, or is reported.** It records the letters that showed in
+  the chosen paragraphs, and if it stands it carries each one that isn't erased. Either those letters
+  are in the order that its writer saw, or the passages that it names for them are.
 - **The page is the chapter.** It has the letters that aren't erased, in the chapter's order, and its
   paragraphs end at the chapter's breaks. A join that's overruled hides no break.
 - **No edit stops the program by naming a letter or a passage that a copy lacks,** whether it's
@@ -110,11 +122,12 @@ The proofs stop here:
 - They take an edit as the ids that it names, and apply it to the chapter that it meets. That those
   ids still stand for the text and the gap that its writer saw is only tested. Some random checks
   leave out words that two writers typed at the very same spot, and stop once two splits have cut
-  such words. A move can then take the wrong text (see [NOTES.md](NOTES.md)).
+  such words (see the limit above).
 
 These are only tested, by examples and by random sessions:
 
 - That on a writer's own copy, each edit does what it would in a plain editor.
+- That the letters of a scene which moves keep their order too, apart from words typed at one spot.
 - That whatever cowriters put in a scene counts as a newcomer, and that a replacement takes its
   phrase's place.
 - That messages do get through in the end, so that a sync ends and every edit reaches every device.

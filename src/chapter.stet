@@ -4,7 +4,8 @@ part moves, rules, move_rules
 
 import ./causality { needs_letter, needs_passage }
 import ./edits {
-  Action, Edit, EditId, Gap, LetterId, PassageId, Place, Purpose, Run, Version, is_seen,
+  Action, Edit, EditId, Gap, LetterId, PassageId, Place, Purpose, Run, Scene, Version, ids_in,
+  is_seen,
 }
 
 pub data Letter {
@@ -14,6 +15,8 @@ pub data Letter {
   typed_at: LetterId? = none,  // the letter that it clings to, unless it came with a new paragraph
   purpose: Purpose = :adds,
 }
+
+fn Letter.is_in(self, runs: [Run]) -> Bool { runs.any(run => run.has(@id)) }
 
 // A paragraph is one passage, or several that were joined. A join only hides the break between two
 // passages, so each is still there for the edits that name it.
@@ -51,6 +54,7 @@ fn Passage.unseen_moves(self, seen: Version) -> List<EditId> {
 pub type Reason =
   | overlaps(EditId)  // This other move had already taken some of the same text.
   | inside_itself     // Other moves had put the destination inside the text that was to move.
+  | rearranged        // The move would have left some of its text behind, or changed its order.
   | apart             // The passages of a join were no longer next to each other.
 
 pub data Overruled { id: EditId, reason: Reason }
@@ -160,7 +164,7 @@ pub fn Chapter.apply(edit self, change: Edit) {
     :erase(runs) => @erase(runs)
     :split(letter) => @split(id, seen, letter)
     :join(passages) => @join(id, seen, passages)
-    :move(passages, gap) => @move(id, seen, passages, gap)
+    :move(scene, gap) => @move(id, seen, scene, gap)
   }
 }
 
@@ -328,7 +332,7 @@ fn erase_letters(edit letters: [Letter], runs: [Run]) {
   }
 
   for edit letter in letters {
-    if runs.any(run => run.has(letter.id)) { letter.is_erased = true }
+    if letter.is_in(runs) { letter.is_erased = true }
   }
 }
 

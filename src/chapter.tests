@@ -233,6 +233,60 @@ test "a move that builds on an overruled one leaves a piece of another paragraph
   expect one_first("A|BC|D|E", by_ann, by_bo).merged() == "C|E|A|D|B"
 }
 
+// Ann's move overrules Bo's, so that "A" is above "C" though Bo sees "C|A|B|D|E".
+fn with_scene_backwards(by_bo: [Intent]) -> Circle {
+  swap = Intent.move("A", "B", after("C"))
+  one_first("A|B|C|D|E", [:move("B", "B", after("E"))], [swap] + by_bo)
+}
+
+test "a move is overruled if the joined parts of its paragraph have changed places" {
+  var circle = with_scene_backwards([:join("C"), :move("C", "C", after("D"))])
+  expect circle.merged() == "A|C|D|E|B"
+  expect circle.rulings() is [(_, :overlaps(_)), (_, :apart), (_, :rearranged)]
+}
+
+test "a move that's out of order gives the older reasons first" {
+  var circle = with_scene_backwards([:move("C", "B", after("D"))])
+  expect circle.rulings() is [(_, :overlaps(_)), (_, :overlaps(_))]
+
+  by_bo: List<Intent> = [:move("A", "B", after("C")), :move("C", "A", after("D"))]
+  circle =
+    one_first("A|B|C|D|E|F", [:move("B", "B", after("F")), :move("D", "E", after("A"))], by_bo)
+  expect circle.rulings() is [(_, :overlaps(_)), (_, :inside_itself)]
+}
+
+test "a move that's out of order parts no join, and beats no other move" {
+  var circle = with_scene_backwards([:move("C", "A", after("D"))])
+  circle.act(cy, :join("D"))
+  for _ in 0..2 { circle.make(cy, :erase([])) }
+  circle.act(cy, :move("C", "C", before("A")))
+  expect circle.merged() == "C|A|DE|B"
+  expect circle.rulings() is [(_, :overlaps(_)), (_, :rearranged)]
+}
+
+test "the order of a paragraph that a mover had seen erased doesn't matter" {
+  by_bo: List<Intent> = [:move("A", "B", after("C")), :erase("A"), :move("B", "B", before("C"))]
+  var circle =
+    one_first("A|B|C|D|E|F", [:move("B", "B", after("F"))], by_bo + [:move("C", "D", after("E"))])
+  expect circle.merged() == "E|C|D|F|B"
+}
+
+test "the order that a split gives words typed at one spot overrules no move" {
+  var circle = Circle("ab|c")
+  circle.act(ann, :insert("X", after("a")))
+  circle.act(bo, :insert("YZ", after("a")))
+  circle.send(ann, cy)
+  circle.send(bo, cy)
+  circle.act(bo, :split(before("Z")))
+  expect circle.text(cy) == "aYZXb|c"
+
+  is_split = each(false, true)
+  if is_split { circle.act(cy, :split(before("X"))) }
+  circle.act(cy, :move("a", "b", after("c")))
+  expect circle.merged() == if is_split { "c|aY|X|Zb" } else { "c|aYX|Zb" }
+  expect circle.rulings().is_empty()
+}
+
 test "a join holds if both paragraphs move, and is overruled if only one does" {
   join: List<Intent> = [:join("B")]
   expect either_way("A|B|C|D", join, [:move("B", "C", after("D"))]) == "A|D|BC"

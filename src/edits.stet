@@ -52,6 +52,12 @@ pub fn Run.has(self, letter: LetterId) -> Bool {
   letter.typed_by == @typed_by and @from <= letter.index < @to
 }
 
+// All the letters of these runs, in order.
+pub spec fn ids_in(runs: [Run]) -> [LetterId] {
+  runs.flat_map(run => range_list(run.from, run.to)
+    .map(index => LetterId { typed_by: run.typed_by, index }))
+}
+
 // A passage is named by the edit that began it, which wrote a paragraph or split one.
 pub type PassageId = EditId
 
@@ -68,13 +74,16 @@ pub data Place { side: Side, letter: LetterId, purpose: Purpose = :adds }
 // the top of the chapter, and none below its end.
 pub data Gap { above: PassageId?, below: PassageId? }
 
+// What a writer chose to move: some consecutive passages, and the letters that showed in them.
+pub data Scene { passages: List<PassageId>, letters: List<Run> }
+
 pub type Action =
   | write(Gap, List<Char>)  // a new paragraph
   | insert(Place, List<Char>)
   | erase(List<Run>)
   | split(LetterId)        // a paragraph break before this letter
   | join(List<PassageId>)  // consecutive passages, which become one paragraph
-  | move(List<PassageId>, Gap)
+  | move(Scene, Gap)
 
 // `seen` is the edits that the writer's copy had when this one was made.
 pub data Edit { id: EditId, seen: Version, action: Action }

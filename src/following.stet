@@ -1,8 +1,9 @@
 // Rule 1 of NOTES.md, proved for a whole log of edits: typed words follow their passage.
 import ./causality { is_causal, types }
 import ./chapter {
-  Chapter, Passage, carried_by, goes_below, holds, is_applied, is_inside, is_replaced_above, marked,
-  moves_of_gap, named_by, overlaps, place_of_cut, place_of_typing, position_below, stands_in,
+  Chapter, Passage, carried_by, goes_below, holds, is_applied, is_inside, is_intact,
+  is_replaced_above, marked, moves_of_gap, named_by, overlaps, place_of_cut, place_of_typing,
+  position_below, stands_in,
 }
 import ./edits { Edit, LetterId, is_seen }
 import ./replica { is_in_order, replayed }
@@ -139,12 +140,14 @@ proof fn edit_keeps_together(
   claim are_together(after.passages, typed, anchor)
 
   match change.action {
-    :move(names, gap) => {
-      named = named_by(before.passages, names, change.seen)
+    :move(scene, gap) => {
+      named = named_by(before.passages, scene.passages, change.seen)
       carried = carried_by(before.passages, named, change.seen)
       to = position_below(before.passages, gap, change.seen)
       moves = moves_of_gap(before.passages, gap, change.seen)
-      if not overlaps(before.passages, named, change.seen) and not is_inside(carried, to) {
+      if not overlaps(before.passages, named, change.seen)
+          and not is_inside(carried, to)
+          and is_intact(before.passages, scene, carried, change.seen) {
         prove after.passages.has(marked(before.passages, change.id, named, carried, to, moves)[at])
       }
     }

@@ -3,7 +3,7 @@
 import random
 import ./chapter { Chapter }
 import ./circle { Circle }
-import ./edits { Action, LetterId }
+import ./edits { Action, LetterId, Scene }
 import ./history { History, Length, Page, Turn }
 import ./view { Cursor, View }
 
@@ -58,7 +58,11 @@ test "typed words stay beside the letter that they were typed at" (seed: Int, ed
 }
 
 fn moved_letters(turn: Turn) -> List<LetterId> {
-  if turn.change.action is :move(passages, _) { turn.letters_in(passages) } else { [] }
+  if turn.change.action is :move(Scene { passages, .. }, _) {
+    turn.letters_in(passages)
+  } else {
+    []
+  }
 }
 
 test "overlapping moves never both stand, and a move only loses to one that does" (
@@ -79,8 +83,12 @@ test "overlapping moves never both stand, and a move only loses to one that does
     }
   }
 
+  undisputed = history.undisputed_turns().map(turn => turn.change.id)
   for loser in moves {
     ruling = history.ruling_on(loser) else continue
+
+    // Two splits that cut words typed at one spot can rearrange a scene with no other move's help.
+    if ruling.reason is :rearranged and not undisputed.has(loser.change.id) { continue }
     rivals = standing.filter(one => one.is_concurrent_with(loser))
     expect not rivals.is_empty()
     if ruling.reason is :overlaps(winner) { expect rivals.any(one => one.change.id == winner) }

@@ -117,18 +117,74 @@ pub spec fn is_inside(carried: [Bool], to: Int) -> Bool {
   carried.get(to - 1) == true and carried.get(to) == true
 }
 
-// A move is overruled if it overlaps an unseen move or would land inside itself. Otherwise it
-// stands.
+// The letters of the carried passages, in order, from this position on.
+pub spec fn letters_carried(
+  passages: [Passage],
+  carried: [Bool],
+  at: Int,
+  index: Int,
+) -> [LetterId] {
+  decreases passages.size - at
+
+  passage = passages.get(at) else return []
+  rest = letters_carried(passages, carried, at + 1, 0)
+  if carried.get(at) == true and 0 <= index < passage.letters.size {
+    passage.letters[index..].map(letter => letter.id) + rest
+  } else {
+    rest
+  }
+}
+
+pub spec fn is_subsequence(some_ids: [LetterId], all_ids: [LetterId]) -> Bool {
+  decreases all_ids.size
+
+  wanted = some_ids.first() else return true
+  next = all_ids.first() else return false
+  is_subsequence(if wanted == next { some_ids[1..] } else { some_ids }, all_ids[1..])
+}
+
+pub spec fn has_any_of(passages: [Passage], at: Int, chosen: [Run]) -> Bool {
+  passages.get(at) is some(passage) and passage.letters.any(letter => is_in_runs(chosen, letter.id))
+}
+
+// The pieces that have chosen text are each below all the earlier ones. A piece that has two of the
+// scene's names counts at the first.
+pub spec fn are_in_order(passages: [Passage], pieces: [Int], chosen: [Run]) -> Bool {
+  every index, at in pieces {
+    if has_any_of(passages, at, chosen) and not pieces[..index].has(at) {
+      every earlier in pieces[..index] { earlier < at or not has_any_of(passages, earlier, chosen) }
+    }
+  }
+}
+
+pub spec fn leaves_out(passages: [Passage], pieces: [Int], chosen: [Run]) -> Bool {
+  any at, passage in passages {
+    not pieces.has(at)
+      and passage.letters.any(letter => not letter.is_erased and is_in_runs(chosen, letter.id))
+  }
+}
+
+// The move carries the letters that its writer chose just as they saw them. Or else its pieces have
+// all of those that aren't erased, and are in the order that its writer saw.
+pub spec fn is_intact(passages: [Passage], scene: Scene, carried: [Bool], seen: Version) -> Bool {
+  pieces = scene.passages.flat_map(name => pieces_of(passages, name, seen))
+  is_subsequence(ids_in(scene.letters), letters_carried(passages, carried, 0, 0))
+    or (not leaves_out(passages, pieces, scene.letters)
+      and are_in_order(passages, pieces, scene.letters))
+}
+
+// A move is overruled if it overlaps an unseen move, would land inside itself, or wouldn't deliver
+// its scene intact. Otherwise it stands.
 pub spec fn is_moved(
   before: Chapter,
   after: Chapter,
   id: EditId,
   seen: Version,
-  names: [PassageId],
+  scene: Scene,
   gap: Gap,
 ) -> Bool {
   passages = before.passages
-  named = named_by(passages, names, seen)
+  named = named_by(passages, scene.passages, seen)
   carried = carried_by(passages, named, seen)
   to = position_below(passages, gap, seen)
   if overlaps(passages, named, seen) {
@@ -140,10 +196,79 @@ pub spec fn is_moved(
     }
   } else if is_inside(carried, to) {
     is_overruled(before, after, id, :inside_itself)
+  } else if not is_intact(passages, scene, carried, seen) {
+    is_overruled(before, after, id, :rearranged)
   } else {
     settled = marked(passages, id, named, carried, to, moves_of_gap(passages, gap, seen))
     after.passages == rearranged(settled, carried, to)
       and is_permutation(after.passages, settled)
       and reports(before.overruled, after.overruled, parted_joins(passages, carried, to))
+  }
+}
+
+// Some letter that the writer chose isn't erased, and wouldn't go with the move.
+pub spec fn leaves_behind(passages: [Passage], scene: Scene, seen: Version) -> Bool {
+  carried = carried_by(passages, named_by(passages, scene.passages, seen), seen)
+  any id in ids_in(scene.letters) {
+    not letters_carried(passages, carried, 0, 0).has(id) and any passage in passages {
+      passage.letters.any(letter => letter.id == id and not letter.is_erased)
+    }
+  }
+}
+
+proof fn subsequence_has_all(some_ids: [LetterId], all_ids: [LetterId]) {
+  require is_subsequence(some_ids, all_ids)
+  decreases all_ids.size
+  claim every id in some_ids { all_ids.has(id) }
+
+  if some_ids.size > 0 {
+    subsequence_has_all(
+      if some_ids[0] == all_ids[0] { some_ids[1..] } else { some_ids },
+      all_ids[1..],
+    )
+  }
+}
+
+proof fn carried_has_all(passages: [Passage], carried: [Bool], from: Int, at: Int) {
+  require 0 <= from <= at < passages.size, carried.get(at) == true
+  decreases at - from
+  claim every letter in passages[at].letters {
+    letters_carried(passages, carried, from, 0).has(letter.id)
+  }
+
+  if from < at { carried_has_all(passages, carried, from + 1, at) }
+}
+
+proof fn intact_leaves_nothing(passages: [Passage], scene: Scene, seen: Version) {
+  require is_intact(
+    passages,
+    scene,
+    carried_by(passages, named_by(passages, scene.passages, seen), seen),
+    seen,
+  )
+  claim not leaves_behind(passages, scene, seen)
+
+  delivered = letters_carried(
+    passages,
+    carried_by(passages, named_by(passages, scene.passages, seen), seen),
+    0,
+    0,
+  )
+  if is_subsequence(ids_in(scene.letters), delivered) {
+    subsequence_has_all(ids_in(scene.letters), delivered)
+  } else {
+    named = named_by(passages, scene.passages, seen)
+    pieces = scene.passages.flat_map(name => pieces_of(passages, name, seen))
+    prove every id in ids_in(scene.letters) { is_in_runs(scene.letters, id) }
+    prove every at, passage in passages {
+      if pieces.has(at) {
+        every letter in passage.letters { delivered.has(letter.id) }
+      }
+    } by {
+      if pieces.has(at) {
+        prove is_stretch(passages, named, seen, at, at)
+        carried_has_all(passages, carried_by(passages, named, seen), 0, at)
+      }
+    }
   }
 }

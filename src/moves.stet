@@ -45,13 +45,85 @@ fn Chapter.with_newcomers(self, named: [Bool], seen: Version) -> List<Bool> {
   carried
 }
 
-fn Chapter.move(edit self, id: EditId, seen: Version, passages: [PassageId], gap: Gap) {
-  proved require is_linked(@passages), has_passages(@passages, passages), has_sides(@passages, gap)
-  claim is_moved(old self, self, id, seen, passages, gap)
+// Whether the carried passages have all these letters, in this order.
+fn Chapter.carries_in_order(self, carried: [Bool], chosen: [Run]) -> Bool {
+  proved require carried.size == @passages.size
+  claim result == is_subsequence(ids_in(chosen), letters_carried(@passages, carried, 0, 0))
+
+  // The next letter to look at is this one, if there is one.
+  var at = 0, index = 0
+  for done, run in chosen {
+    invariant 0 <= at <= @passages.size and 0 <= index
+    invariant is_subsequence(ids_in(chosen), letters_carried(@passages, carried, 0, 0))
+      == is_subsequence(ids_in(chosen[done..]), letters_carried(@passages, carried, at, index))
+
+    var left = run
+    while left.from < left.to {
+      invariant 0 <= at <= @passages.size and 0 <= index
+      invariant is_subsequence(ids_in(chosen), letters_carried(@passages, carried, 0, 0))
+        == is_subsequence(
+          ids_in([left]) + ids_in(chosen[done + 1..]),
+          letters_carried(@passages, carried, at, index),
+        )
+
+      passage = @passages.get(at) else return false
+      if carried[at] and passage.letters.get(index) is some(letter) {
+        if letter.id == LetterId { typed_by: left.typed_by, index: left.from } { left.from += 1 }
+        index += 1
+      } else {
+        at += 1
+        index = 0
+      }
+    }
+  }
+
+  true
+}
+
+// Whether a scene's pieces have all of its text that still shows, and are in the writer's order.
+// The letters in them may not be, if splits have reordered words that were typed at one spot.
+fn Chapter.has_pieces_in_order(self, pieces: [Int], chosen: [Run]) -> Bool {
+  claim result
+    == (not leaves_out(@passages, pieces, chosen) and are_in_order(@passages, pieces, chosen))
+
+  for at, passage in @passages {
+    if pieces.has(at) { continue }
+    if passage.letters.any(letter => not letter.is_erased and letter.is_in(chosen)) { return false }
+  }
+
+  var lowest = -1
+  for index, at in pieces {
+    invariant are_in_order(@passages, pieces[..index], chosen)
+    invariant every earlier in pieces[..index] {
+      earlier <= lowest or not has_any_of(@passages, earlier, chosen)
+    }
+
+    invariant lowest == -1
+      or (pieces[..index].has(lowest) and has_any_of(@passages, lowest, chosen))
+
+    if pieces[..index].has(at) or not @passages[at].letters.any(letter => letter.is_in(chosen)) {
+      continue
+    }
+
+    if at < lowest { return false }
+    lowest = at
+  }
+
+  true
+}
+
+fn Chapter.move(edit self, id: EditId, seen: Version, scene: Scene, gap: Gap) {
+  proved require is_linked(@passages),
+    has_passages(@passages, scene.passages),
+    has_sides(@passages, gap)
+  claim is_moved(old self, self, id, seen, scene, gap)
   claim keeps_passages_whole(old @passages, @passages)
 
+  // A move that isn't reported takes all the text that its writer chose, unless that's been erased.
+  claim is_listed(self, id) or not leaves_behind(old @passages, scene, seen)
+
   // A move that names a passage which an unseen move has taken changes nothing, and is reported.
-  claim if any name in passages {
+  claim if any name in scene.passages {
     is_taken_at(old @passages, position_of(old @passages, name), seen)
   } {
     @passages == old @passages
@@ -66,7 +138,7 @@ fn Chapter.move(edit self, id: EditId, seen: Version, passages: [PassageId], gap
   }
 
   var named = List.filled(@passages.size, false)
-  pieces = @find_all_pieces(passages, seen)
+  pieces = @find_all_pieces(scene.passages, seen)
   for done, at in pieces {
     invariant every i in 0..named.size { named[i] == pieces[..done].has(i) }
     invariant every i in 0..named.size { not (named[i] and is_taken(@passages[i], seen)) }
@@ -79,7 +151,7 @@ fn Chapter.move(edit self, id: EditId, seen: Version, passages: [PassageId], gap
     named[at] = true
   }
 
-  prove named == named_by(@passages, passages, seen)
+  prove named == named_by(@passages, scene.passages, seen)
   carried = @with_newcomers(named, seen)
   prove carried == carried_by(@passages, named, seen)
   (to, gap_moves) = @find_gap(gap, seen)
@@ -88,6 +160,13 @@ fn Chapter.move(edit self, id: EditId, seen: Version, passages: [PassageId], gap
     return
   }
 
+  if not @carries_in_order(carried, scene.letters)
+      and not @has_pieces_in_order(pieces, scene.letters) {
+    @overruled.push(Overruled { id, reason: :rearranged })
+    return
+  }
+
+  proof intact_leaves_nothing(@passages, scene, seen)
   @mark(id, named, carried, to, gap_moves)
   spec settled = @passages
   @passages = gathered(@passages.take(), carried, to)
@@ -98,6 +177,7 @@ fn Chapter.move(edit self, id: EditId, seen: Version, passages: [PassageId], gap
 
 fn Chapter.find_all_pieces(self, passages: [PassageId], seen: Version) -> List<Int> {
   proved require is_linked(@passages) and has_passages(@passages, passages)
+  claim result == passages.flat_map(name => pieces_of(@passages, name, seen))
   claim every at in result { 0 <= at < @passages.size }
   claim every at in 0..@passages.size { result.has(at) == named_by(@passages, passages, seen)[at] }
 

@@ -1,7 +1,7 @@
 // Random sessions, checked for what a move takes and where it lands among other people's edits.
 import random
 import ./circle { Circle, ann, bo }
-import ./edits { EditId, Gap, LetterId, PassageId }
+import ./edits { EditId, Gap, LetterId, PassageId, Scene }
 import ./history { History, Length, Page, Turn, letters_shown }
 
 // Returns what the writer saw in these passages and all that has been typed there since, in the
@@ -15,7 +15,7 @@ fn with_typing(history: History, turn: Turn, passages: [PassageId]) -> List<Lett
 
 // Whether a move names a letter, or one that the letter was typed onto.
 fn names(history: History, move: Turn, letter: LetterId) -> Bool {
-  move.change.action is :move(passages, _)
+  move.change.action is :move(Scene { passages, .. }, _)
     and history.root(letter, move.change.seen) is some(root)
     and move.letters_in(passages).has(root)
 }
@@ -49,7 +49,7 @@ fn displaced(history: History, turn: Turn) -> Set<LetterId> {
     page = Page.of(other.after)
     typed = page.letters().filter(letter => letter.typed_by == other.change.id)
     (named, gap) = match other.change.action {
-      :move(passages, gap) => (with_typing(history, other, passages), gap)
+      :move(Scene { passages, .. }, gap) => (with_typing(history, other, passages), gap)
       :write(gap, _) => (typed, gap)
       :insert(place, _) => {
         if letters.has(place.letter) { letters.extend(typed) }
@@ -90,7 +90,7 @@ test "a move gathers its scene and the newcomers in it, and all the rest keeps i
   }
 
   for turn in history.undisputed_turns() {
-    :move(passages, _) = turn.change.action else continue
+    :move(Scene { passages, .. }, _) = turn.change.action else continue
     if history.ruling_on(turn) is not none { continue }
     before = Page.of(turn.before).letters()
     after = Page.of(turn.after).letters()
@@ -120,7 +120,7 @@ test "a move that stands takes all the text that its writer chose, in the order 
   history = History.of_each_kind(seed, edits)
   unsure = history.contested()
   for turn in history.turns {
-    :move(passages, _) = turn.change.action else continue
+    :move(Scene { passages, .. }, _) = turn.change.action else continue
     if history.ruling_on(turn) is not none { continue }
     chosen = turn.chosen_in(passages)
     delivered = turn.after.passages
@@ -180,7 +180,7 @@ test "a move lands in its gap, which stays with the side that nobody has moved" 
 ) {
   history = History.random(seed, edits)
   for turn in history.undisputed_turns() {
-    :move(passages, gap) = turn.change.action else continue
+    :move(Scene { passages, .. }, gap) = turn.change.action else continue
     if history.ruling_on(turn) is not none { continue }
     after = Page.of(turn.after).letters()
     (start, end) = span(Page.of(turn.after), with_typing(history, turn, passages))
@@ -228,19 +228,23 @@ test "a move glues no paragraphs together, and only breaks one where it parts it
   }
 }
 
-test "a move is only overruled if it overlaps the winner, or its gap is inside its scene" (
+test "a move is only overruled if it overlaps the winner, has its gap inside it, or is reordered" (
   seed: Int,
   edits: Length,
 ) {
   history = History.random(seed, edits)
   for turn in history.undisputed_turns() {
-    :move(passages, gap) = turn.change.action else continue
+    :move(Scene { passages, .. }, gap) = turn.change.action else continue
     ruling = history.ruling_on(turn) else continue
     scene = with_typing(history, turn, passages)
     taken = taken_unseen(history, turn)
     if ruling.reason is :overlaps(id) {
       winner = history.turns.first_where(other => other.change.id == id) else panic("no such edit")
       expect scene.any(letter => taken.has(letter) and names(history, winner, letter))
+    } else if ruling.reason is :rearranged {
+      chosen = turn.chosen_in(passages)
+      expect scene.filter(letter => chosen.has(letter)) != chosen
+      expect not taken.is_empty()
     } else {
       expect ruling.reason is :inside_itself
       before = Page.of(turn.before)

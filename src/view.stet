@@ -2,7 +2,7 @@
 // position on the page into an action that names ids.
 import ./causality { needs_letter, needs_passage }
 import ./chapter { Chapter, Passage, has_letter, has_passage, is_listed, times_shown }
-import ./edits { Action, Gap, LetterId, PassageId, Place, Purpose, Run, Side }
+import ./edits { Action, Gap, LetterId, PassageId, Place, Purpose, Run, Scene, Side, ids_in }
 
 pub data VisibleLetter { id: LetterId, char: Char }
 
@@ -167,11 +167,14 @@ pub fn View.replacement(self, first: Cursor, count: Size, text: Str) -> Action {
   :insert(Place { side: :before, letter, purpose }, text.char_list())
 }
 
-pub fn View.erase(self, first: Cursor, count: Size) -> Action {
-  claim offers(self, result)
+fn runs_of(letters: [VisibleLetter]) -> List<Run> {
+  claim ids_in(result) == letters.map(letter => letter.id)
 
   var runs = List<Run>()
-  for letter in @paragraphs[first.paragraph].letters[first.letter..first.letter + count] {
+  for done, letter in letters {
+    invariant every run in runs { run.from < run.to }
+    invariant ids_in(runs) == letters[..done].map(each => each.id)
+
     LetterId { typed_by, index } = letter.id
     if edit runs.last() is some(run) and run.typed_by == typed_by and run.to == index {
       run.to += 1
@@ -180,7 +183,13 @@ pub fn View.erase(self, first: Cursor, count: Size) -> Action {
     }
   }
 
-  :erase(runs)
+  runs
+}
+
+pub fn View.erase(self, first: Cursor, count: Size) -> Action {
+  claim offers(self, result)
+
+  :erase(runs_of(@paragraphs[first.paragraph].letters[first.letter..first.letter + count]))
 }
 
 // Starts a new paragraph at this letter, which mustn't be the first of its own.
@@ -202,6 +211,16 @@ pub fn View.join(self, paragraph: Int) -> Action {
 pub fn View.move(self, first: Int, last: Int, to: Int) -> Action {
   require first <= last, to < first or last + 1 < to
   claim offers(self, result)
+  claim result is :move(scene, _)
+    and ids_in(scene.letters)
+      == @paragraphs[first..last + 1]
+        .flat_map(paragraph => paragraph.letters)
+        .map(letter => letter.id)
 
-  :move(copy @passages[@paragraphs[first].first..@paragraphs[last].last + 1], @gap_above(to))
+  scene = Scene {
+    passages: @passages[@paragraphs[first].first..@paragraphs[last].last + 1],
+    letters: runs_of(@paragraphs[first..last + 1].flat_map(paragraph => paragraph.letters)),
+  }
+
+  :move(scene, @gap_above(to))
 }
