@@ -161,6 +161,35 @@ test "a move that would leave some of its text behind is overruled" {
   expect_copies(text, page, [ruling], "21 sent, 1 dropped, 2 repeated. Crashes: 1. Ticks: 28.")
 }
 
+const split_and_rejoined = """
+  writers Ann Bo
+  > Tom waited. The door opened.
+  > Morning came.
+  Ann splits before "The door"
+  Bo splits before "The door"
+  Bo joins "Tom"
+  """
+
+test "a split is reported when a join that hadn't seen it closes its break" {
+  page = ["Tom waited. The door opened.", "Morning came."]
+  ruling = "Ann's split before [The door opened.] (line 4), "
+    + "because Bo's join of [Tom waited. ] and [The door opened.] (line 6) closes it."
+  traffic = "10 sent, 3 dropped, 1 repeated. Crashes: 0. Ticks: 22."
+  expect_copies(split_and_rejoined, page, [ruling], traffic)
+}
+
+test "a join that's overruled closes no split" {
+  text = """
+    {split_and_rejoined}
+    Ann types " again" after "opened"
+    Ann moves "The door" after "Morning"
+    """
+  page = ["Tom waited. ", "Morning came.", "The door opened again."]
+  ruling = "Bo's join of [Tom waited. ] and [The door opened.] (line 6), "
+    + "because another edit keeps the two apart."
+  expect_copies(text, page, [ruling], "10 sent, 2 dropped, 0 repeated. Crashes: 1. Ticks: 21.")
+}
+
 test "a chapter can start empty" {
   expect played("writers Ann") == "== Ann's copy ==\n\nThe copies agree. Overruled edits: 0.\n"
   expect played("writers Ann\nAnn writes \"Hi.\"").starts_with("== Ann's copy ==\n  Hi.\n\n")
