@@ -1,7 +1,8 @@
 // Random sessions, checked for what splits and joins do among other people's edits.
 import random
+import ./chapter { Chapter }
 import ./circle { Circle, ann, before, bo }
-import ./edits { EditId, LetterId, Place, Side }
+import ./edits { Edit, EditId, LetterId, Place, Side }
 import ./history { History, Length, Page, Turn }
 import ./view { Cursor }
 
@@ -15,7 +16,7 @@ test "a split cuts one paragraph, and unseen words go with the letter that they 
   for turn in history.turns {
     (previous, first) = turn.cut() else continue
     before = Page.of(turn.before)
-    opening = opening_of(history, turn, first)
+    opening = opening_of(history, turn, first, turn.change.id)
     at = before.paragraph_of(opening)
     whole = before.paragraphs[at]
     tail = whole.filter(letter => is_in_tail(history, turn, whole, opening, letter))
@@ -31,20 +32,20 @@ test "a split cuts one paragraph, and unseen words go with the letter that they 
   }
 }
 
-// Returns the first letter of the words that a split meets just before this one, and that were
-// typed onto it without its writer's knowledge. If there are none, it's the letter itself.
-fn opening_of(history: History, split: Turn, letter: LetterId) -> LetterId {
+// Returns the first letter of the words that were typed just before this one, by the edit `now`,
+// without the splitter's knowledge. If there are none, it's the letter itself.
+fn opening_of(history: History, split: Turn, letter: LetterId, now: EditId) -> LetterId {
   var opening = letter
   for Turn { change, .. } in reverse history.turns {
     if change.action is :insert(place, _)
         and place == Place { side: :before, letter }
-        and change.id.is_before(split.change.id) {
+        and change.id.is_before(now) {
       if split.change.seen.has(change.id) { break }
       opening = LetterId { typed_by: change.id, index: 0 }
     }
   }
 
-  if opening == letter { letter } else { opening_of(history, split, opening) }
+  if opening == letter { letter } else { opening_of(history, split, opening, now) }
 }
 
 // Whether a split before `first` should put this letter in the second paragraph.
@@ -105,6 +106,45 @@ test "a split stands, and only a join can close its break" (seed: Int, edits: Le
         break
       }
     }
+  }
+}
+
+// Returns each join that stands, with the page that it leaves if no overruled edit is made.
+fn standing_joins(history: History) -> List<(Edit, Page)> {
+  var chapter = Chapter(), joins = List<(Edit, Page)>()
+  for turn in history.turns {
+    if turn.change.action is not :split(_) and history.ruling_on(turn) is not none { continue }
+    chapter.apply(turn.change)
+    if turn.change.action is :join(_) { joins.push((turn.change, Page.of(chapter))) }
+  }
+
+  joins
+}
+
+test "a split is reported just if the first standing join to close its break hadn't seen it" (
+  seed: Int,
+  edits: Length,
+) {
+  history = History.of_each_kind(seed, edits)
+  unsure = history.contested()
+  joins = standing_joins(history)
+  for split in history.turns {
+    :split(first) = split.change.action else continue
+
+    // Splits can disagree about where a break among contested words is.
+    if unsure.any(
+      id => history.root(LetterId { typed_by: id, index: 0 }, split.change.seen) == first
+    ) or unsure.has(first.typed_by) {
+      continue
+    }
+
+    closer = joins.first_where(((join, page)) => {
+      split.change.id.is_before(join.id)
+        and not page.openings().has(opening_of(history, split, first, join.id))
+    })
+
+    is_lost = closer is some((join, _)) and not join.seen.has(split.change.id)
+    expect (history.ruling_on(split) is not none) == is_lost
   }
 }
 

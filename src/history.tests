@@ -135,11 +135,34 @@ pub fn History.crowded(seed: Int, edits: Length) -> History {
   History.of(edit circle)
 }
 
+// As `History.random`, but the writers mostly split and join, and have few places to do it.
+pub fn History.rejoining(seed: Int, edits: Length) -> History {
+  var rng = random.new(seed), circle = Circle("abc|d")
+  for _ in 0..edits {
+    writer = rng.below(3)
+    view = circle.view(writer)
+    paragraph = rng.below(view.paragraphs.size)
+    cursor = Cursor { paragraph, letter: rng.below(view.paragraphs[paragraph].letters.size) }
+    circle.make(writer, match rng.below(12) {
+      0 if paragraph > 0 => view.move(paragraph, paragraph, 0)
+      1 => view.insert(:before, cursor, "x")
+      _ if cursor.letter > 0 => view.split(cursor)
+      _ if paragraph < view.paragraphs.size - 1 => view.join(paragraph)
+      else => continue
+    })
+
+    if rng.below(3) == 0 { circle.send(rng.below(3), rng.below(3)) }
+  }
+
+  History.of(edit circle)
+}
+
 pub fn History.of_each_kind(seed: Int, edits: Length) -> History {
-  match each(0..3) {
+  match each(0..4) {
     0 => History.random(seed, edits)
     1 => History.rearranging(seed, edits)
-    else => History.crowded(seed, edits)
+    2 => History.crowded(seed, edits)
+    else => History.rejoining(seed, edits)
   }
 }
 
