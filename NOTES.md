@@ -1,8 +1,8 @@
 # Notes
 
 ## Open questions about the spec
-- **What if one writer splits just where another joins?** Here the later edit wins. A join that loses
-  is reported, and a split that loses isn't.
+- **Is a closed split still reported once somebody splits there again?** Here it is, though the break
+  is back, since the first standing join to close it hadn't seen it.
 - **Does a move still need text that a cowriter has erased?** Here it may leave erased letters
   behind, since nobody would miss them. But a chosen paragraph that's been erased since still counts
   in the order of the scene, as an erased paragraph does elsewhere.
@@ -24,6 +24,7 @@
    phrase.
 7. A move that stands takes all the text that I chose, with its paragraphs in the order that I saw.
    Otherwise every copy reports it.
+8. If a join made without seeing my split is what removes my break, every copy tells me.
 
 ## Other rules that a user would notice
 - Edits are ordered by a Lamport clock, and then by the order of the `writers` line. So a move that
@@ -34,7 +35,8 @@
 - A move is also overruled if other moves have put its destination inside the scene that it moves.
 - Failing those two reasons, a move is overruled as rearranged if it would leave behind any text that
   its writer chose, or deliver its paragraphs, or the joined parts of one, in another order. It then
-  changes nothing and overrules nothing. The order that splits give words typed at one spot doesn't count.
+  changes nothing and overrules nothing. The order that splits give words typed at one spot doesn't
+  overrule a move by itself.
 - A move whose scene has come apart but is in order leaves behind the older paragraphs that now lie
   between its own.
 - A move takes along every piece that a cowriter splits from its paragraphs, and any paragraph that's
@@ -45,6 +47,10 @@
   stays behind, unless one move takes both sides. The top and the end of a chapter stay put.
 - A join is overruled, and reported, if a simultaneous move or new paragraph parts its two sides,
   whichever is earlier. It then joins nothing. If several writers made that join, it's reported for each.
+- If one writer splits just where another joins, the later edit wins. A join that loses is reported.
+  A split is reported if the first standing join to close its break hadn't seen it, and the report
+  quotes the paragraph that it began on its writer's copy. A join that's overruled closes nothing.
+  Splits are listed after the other rulings, in the order of edits, and count in the total.
 - An erased paragraph still counts. If I erase one and join its neighbors while a cowriter moves it,
   my join is overruled, though no text lies between the two.
 - Words typed `after` a phrase go with its last letter, and words typed `before` it go with its first.

@@ -3,7 +3,7 @@
 Several writers edit one chapter, each on their own device. One can move, split and join paragraphs
 while another types in them offline, and the words follow their passage. `scenes` plays a script of
 such edits on a simulated network that drops and repeats messages and crashes devices. Then it prints
-each writer's copy, and the moves that were overruled.
+each writer's copy, and the moves, joins and splits that were overruled.
 
 ## Running it
 
@@ -105,6 +105,10 @@ These are proved:
 - **A move takes all that its writer chose, or is reported.** It records the letters that showed in
   the chosen paragraphs, and if it stands it carries each one that isn't erased. Either those letters
   are in the order that its writer saw, or the passages that it names for them are.
+- **No join removes a break in secret.** If a standing join hides a split's break, the split is
+  reported, unless a standing join that had seen it has closed it (src/closing.stet). Just those
+  splits are reported whose first standing join hadn't seen them, after the other rulings and in the
+  order of edits.
 - **The page is the chapter.** It has the letters that aren't erased, in the chapter's order, and its
   paragraphs end at the chapter's breaks. A join that's overruled hides no break.
 - **No edit stops the program by naming a letter or a passage that a copy lacks,** whether it's
@@ -120,9 +124,10 @@ The proofs stop here:
   circle, if a copy couldn't add its own next edit, or if an index were out of range. Those are
   checked as it runs, and that they never happen is only tested.
 - They take an edit as the ids that it names, and apply it to the chapter that it meets. That those
-  ids still stand for the text and the gap that its writer saw is only tested. Some random checks
-  leave out words that two writers typed at the very same spot, and stop once two splits have cut
-  such words (see the limit above).
+  ids still stand for the text, the gap and the break that its writer saw is only tested, apart from
+  the letters that a move records. Some random checks leave out words that two writers typed at the
+  very same spot, and stop once two splits have cut such words. A move can then take more text than
+  its writer chose (see the limit above).
 
 These are only tested, by examples and by random sessions:
 

@@ -113,7 +113,7 @@ test "a split stands, and only a join can close its break" (seed: Int, edits: Le
 fn standing_joins(history: History) -> List<(Edit, Page)> {
   var chapter = Chapter(), joins = List<(Edit, Page)>()
   for turn in history.turns {
-    if turn.change.action is not :split(_) and history.ruling_on(turn) is not none { continue }
+    if history.ruling_on(turn) is not none { continue }
     chapter.apply(turn.change)
     if turn.change.action is :join(_) { joins.push((turn.change, Page.of(chapter))) }
   }
@@ -128,6 +128,7 @@ test "a split is reported just if the first standing join to close its break had
   history = History.of_each_kind(seed, edits)
   unsure = history.contested()
   joins = standing_joins(history)
+  rulings = history.chapter.rulings()
   for split in history.turns {
     :split(first) = split.change.action else continue
 
@@ -143,8 +144,12 @@ test "a split is reported just if the first standing join to close its break had
         and not page.openings().has(opening_of(history, split, first, join.id))
     })
 
-    is_lost = closer is some((join, _)) and not join.seen.has(split.change.id)
-    expect (history.ruling_on(split) is not none) == is_lost
+    reasons = rulings.filter(ruling => ruling.id == split.change.id).map(ruling => ruling.reason)
+    if closer is some((join, _)) and not join.seen.has(split.change.id) {
+      expect reasons == [:closed_by(join.id)]
+    } else {
+      expect reasons.is_empty()
+    }
   }
 }
 

@@ -50,25 +50,74 @@ fn Passage.unseen_moves(self, seen: Version) -> List<EditId> {
   moves
 }
 
+// Returns a closing for each split that has made the break above this passage.
+fn Passage.closings_by(self, join: EditId, seen: Version) -> List<Closing> {
+  claim result == closings_at(self, join, seen)
+
+  @names
+    .filter(name => name != @written_by)
+    .map(split => Closing { split, join, was_seen: seen.has(split) })
+}
+
 // Why an edit was overruled.
 pub type Reason =
-  | overlaps(EditId)  // This other move had already taken some of the same text.
-  | inside_itself     // Other moves had put the destination inside the text that was to move.
-  | rearranged        // The move would have left some of its text behind, or changed its order.
-  | apart             // The passages of a join were no longer next to each other.
+  | overlaps(EditId)   // This other move had already taken some of the same text.
+  | inside_itself      // Other moves had put the destination inside the text that was to move.
+  | rearranged         // The move would have left some of its text behind, or changed its order.
+  | apart              // The passages of a join were no longer next to each other.
+  | closed_by(EditId)  // This join closed a split's break, and its writer hadn't seen the split.
 
 pub data Overruled { id: EditId, reason: Reason }
 
+// A join hid the break that a split had made, or would have if another join hadn't already.
+pub data Closing { split: EditId, join: EditId, was_seen: Bool }
+
 pub type Chapter {
   pub readonly passages: List<Passage> = [],
-  pub readonly overruled: List<Overruled> = [],
+  pub readonly overruled: List<Overruled> = [],  // only moves and joins: see `rulings`
+  pub readonly closings: List<Closing> = [],     // in the order of their joins
 }
 
 pub fn Chapter.new() -> Chapter { Chapter {} }
 
 // A join across erased text hides several breaks. If it's overruled at one, it hides none.
 pub fn Chapter.is_joined_above(self, passage: Passage) -> Bool {
-  passage.joined_by.any(join => not @overruled.any(ruling => ruling.id == join))
+  passage.joined_by.any(join => @stands(join))
+}
+
+fn Chapter.stands(self, id: EditId) -> Bool { not @overruled.any(ruling => ruling.id == id) }
+
+// Returns all that a copy reports: the overruled moves and joins, and then the splits that were
+// closed unseen. Those aren't kept in a list, since a later edit may overrule the join.
+pub fn Chapter.rulings(self) -> List<Overruled> {
+  claim @overruled.is_prefix_of(result)
+  claim every ruling: Overruled {
+    result[@overruled.size..].has(ruling) == is_closed_unseen(self, ruling)
+  }
+
+  claim every at in @overruled.size + 1..result.size { result[at - 1].id.is_before(result[at].id) }
+
+  var closed = Set<EditId>(), lost = List<Overruled>()
+  for done, closing in @closings {
+    invariant every split: EditId {
+      closed.has(split) == @closings[..done].any(each => is_standing_for(self, each, split))
+    }
+
+    invariant every ruling: Overruled {
+      lost.has(ruling) == (closed.has(ruling.id) and is_closed_unseen(self, ruling))
+    }
+
+    invariant every at, ruling in lost {
+      every earlier in 0..at { lost[earlier].id != ruling.id }
+    }
+
+    Closing { split, join, was_seen } = closing
+    if not @stands(join) or closed.has(split) { continue }
+    _ = closed.add(split)
+    if not was_seen { lost.push(Overruled { id: split, reason: :closed_by(join) }) }
+  }
+
+  @overruled + lost.sorted_by(ruling => (ruling.id.time, ruling.id.writer))
 }
 
 pub spec fn shows(letter: Letter, id: LetterId, char: Char) -> Bool {
@@ -517,6 +566,7 @@ fn Chapter.split(edit self, id: EditId, seen: Version, before: LetterId) {
 fn Chapter.join(edit self, id: EditId, seen: Version, passages: [PassageId]) {
   proved require is_linked(@passages) and has_passages(@passages, passages)
   claim is_joined(old self, self, id, seen, passages)
+  claim @closings == old @closings + closings_by(old @passages, id, seen, passages)
   claim every letter: LetterId, char: Char {
     times_shown(@passages, letter, char) == times_shown(old @passages, letter, char)
   }
@@ -537,6 +587,11 @@ fn Chapter.join(edit self, id: EditId, seen: Version, passages: [PassageId]) {
 
     seams.push(below)
   }
+
+  prove seams == range_list(1, passages.size).map(index => position_of(@passages, passages[index]))
+  closings = seams.flat_map(seam => @passages[seam].closings_by(id, seen))
+  prove closings == closings_by(@passages, id, seen, passages)
+  @closings.append(closings)
 
   for done, seam in seams {
     invariant @passages.size == (old @passages).size and every at, passage in old @passages {

@@ -328,7 +328,7 @@ test "when two writers made the same join, both hear that it's overruled" {
   expect circle.rulings() == [(ann, :apart), (bo, :apart)]
 }
 
-test "of a join and a split at one spot the later wins, and a join that loses is reported" {
+test "of a join and a split at one spot the later wins, and the one that loses is reported" {
   join: List<Intent> = [:split(before("B")), :join("A")]
   split: List<Intent> = [:split(before("B"))]
   var circle = one_first("AB", join, split)
@@ -337,7 +337,25 @@ test "of a join and a split at one spot the later wins, and a join that loses is
 
   circle = one_first("AB", split, join)
   expect circle.merged() == "AB"
-  expect circle.rulings().is_empty()
+  expect circle.rulings() is [(splitter, :closed_by(id))] and splitter == ann and id.writer == bo
+}
+
+test "a split isn't reported if the first join to close it had seen it" {
+  var circle = Circle("AB")
+  circle.act(ann, :split(before("B")))
+  circle.act(ann, :join("A"))
+  circle.act(bo, :split(before("B")))
+  circle.act(bo, :join("A"))
+  expect circle.merged() == "AB"
+  expect circle.rulings() is [(splitter, :closed_by(id))] and splitter == bo and id.writer == ann
+}
+
+test "a closed split is still reported once somebody splits there again" {
+  var circle = one_first("AB", [:split(before("B"))], [:split(before("B")), :join("A")])
+  circle.sync()
+  circle.act(cy, :split(before("B")))
+  expect circle.merged() == "A|B"
+  expect circle.rulings() is [(splitter, :closed_by(_))] and splitter == ann
 }
 
 test "words stay with their letter when a cowriter types at the same spot and splits there" {

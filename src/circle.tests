@@ -80,7 +80,7 @@ pub fn one_first(text: Str, by_ann: [Intent], by_bo: [Intent]) -> Circle {
 // Returns the writer of each edit that's overruled once the copies are merged, and why.
 pub fn Circle.rulings(edit self) -> List<(Size, Reason)> {
   @sync()
-  overruled = @copies[ann].chapter().overruled
-  expect @copies[bo].chapter().overruled == overruled
-  overruled.map(ruling => (ruling.id.writer, ruling.reason))
+  rulings = @copies[ann].chapter().rulings()
+  expect @copies[bo].chapter().rulings() == rulings
+  rulings.map(ruling => (ruling.id.writer, ruling.reason))
 }

@@ -229,6 +229,41 @@ pub spec fn is_joined(
   }
 }
 
+// Each of a passage's names is a split's, unless it's that of the edit that wrote its paragraph.
+pub spec fn closings_at(passage: Passage, join: EditId, seen: Version) -> [Closing] {
+  passage.names
+    .filter(name => name != passage.written_by)
+    .map(split => Closing { split, join, was_seen: is_seen(split, seen) })
+}
+
+// A join that stands at its turn closes every split that made one of the breaks that it hides.
+pub spec fn closings_by(
+  passages: [Passage],
+  id: EditId,
+  seen: Version,
+  names: [PassageId],
+) -> [Closing] {
+  if not can_join(passages, names, seen) { return [] }
+  range_list(1, names.size)
+    .map(index => position_of(passages, names[index]))
+    .flat_map(at => if passages.get(at) is some(passage) {
+      closings_at(passage, id, seen)
+    } else {
+      []
+    })
+}
+
+pub spec fn is_standing_for(chapter: Chapter, closing: Closing, split: EditId) -> Bool {
+  closing.split == split and not is_listed(chapter, closing.join)
+}
+
+// The ruling names a split and the first standing join to close it, which hadn't seen it.
+pub spec fn is_closed_unseen(chapter: Chapter, ruling: Overruled) -> Bool {
+  at = chapter.closings.find_where(each => is_standing_for(chapter, each, ruling.id))
+    else return false
+  not chapter.closings[at].was_seen and ruling.reason == :closed_by(chapter.closings[at].join)
+}
+
 // No letter is there twice, and each is newer than the one that it clings to.
 pub spec fn is_orderly(letters: [Letter]) -> Bool {
   (every index, letter in letters {
@@ -475,7 +510,8 @@ pub spec fn are_orderly(passages: [Passage]) -> Bool {
 
 pub spec fn is_applied(before: Chapter, after: Chapter, change: Edit) -> Bool {
   Edit { id, seen, action } = change
-  match action {
+  closings = if action is :join(names) { closings_by(before.passages, id, seen, names) } else { [] }
+  after.closings == before.closings + closings and match action {
     :write(gap, text) => is_written(before, after, id, seen, gap, text)
     :insert(place, text) => is_inserted(before.passages, after.passages, id, seen, place, text)
       and is_typed_at(before.passages, after.passages, seen, place, text)

@@ -126,7 +126,7 @@ fn Session.act(edit self, writer: Writer, view: View, action: Action, line: Int)
   }
 }
 
-// Describes a move or a join as its writer saw it. No other edit is ever overruled.
+// Describes a move, a join or a split as its writer saw it. No other edit is ever overruled.
 fn describe(view: View, action: Action) -> Text? {
   match action {
     :move(Scene { passages, .. }, _) => {
@@ -140,15 +140,17 @@ fn describe(view: View, action: Action) -> Text? {
     :join(passages) => {
       "join of {excerpt(view, passages[0])} and {excerpt(view, passages[passages.size - 1])}"
     }
-    :write(_, _) | :insert(_, _) | :erase(_) | :split(_) => none
+    :split(first) => "split before {quoted(view.text_from(first))}"
+    :write(_, _) | :insert(_, _) | :erase(_) => none
   }
 }
 
-// Dialogue has quotation marks of its own, so this uses brackets.
 fn excerpt(view: View, passage: PassageId) -> Text {
-  text = view.paragraphs[view.paragraph_of(passage)].text()
-  "[{unicode.truncate(text, excerpt_columns)}]"
+  quoted(view.paragraphs[view.paragraph_of(passage)].text())
 }
+
+// Dialogue has quotation marks of its own, so this uses brackets.
+fn quoted(text: Str) -> Text { "[{unicode.truncate(text, excerpt_columns)}]" }
 
 fn Session.ruling_text(self, ruling: Overruled) -> Text {
   why = match ruling.reason {
@@ -156,6 +158,7 @@ fn Session.ruling_text(self, ruling: Overruled) -> Text {
     :inside_itself => "another move put its destination inside it"
     :rearranged => "other edits have rearranged its text"
     :apart => "another edit keeps the two apart"
+    :closed_by(join) => "{@labels[join]} closes it"
   }
 
   "Overruled: {@labels[ruling.id]}, because {why}."
@@ -164,7 +167,7 @@ fn Session.ruling_text(self, ruling: Overruled) -> Text {
 fn Session.copy_text(self, title: Str, chapter: Chapter) -> Text {
   var text = "== {title} ==\n"
   for paragraph in View.of(chapter).texts() { text.add("  {paragraph}\n\n") }
-  for ruling in chapter.overruled { text.add("{@ruling_text(ruling)}\n") }
+  for ruling in chapter.rulings() { text.add("{@ruling_text(ruling)}\n") }
   if not text.ends_with("\n\n") { text.push('\n') }
   text
 }
@@ -182,7 +185,7 @@ fn Session.finish(edit self, edit output: Text) {
   }
 
   traffic = @network.traffic
-  output.add("The copies agree. Overruled edits: {first.overruled.size}.\n")
+  output.add("The copies agree. Overruled edits: {first.rulings().size}.\n")
   output.add(
     "Messages: {traffic.sent} sent, {traffic.dropped} dropped, {traffic.repeated} repeated."
   )

@@ -190,6 +190,31 @@ test "a join that's overruled closes no split" {
   expect_copies(text, page, [ruling], "10 sent, 2 dropped, 0 repeated. Crashes: 1. Ticks: 21.")
 }
 
+test "closed splits come last, in the order of edits, with the paragraphs that they began" {
+  text = """
+    writers Ann Bo
+    > One. Two. Three is a good deal longer than the others.
+    > Four.
+    > Five.
+    Ann splits before "Three"
+    Ann splits before "Two"
+    Ann moves "Five" before "One"
+    Bo splits before "Three"
+    Bo splits before "Two"
+    Bo joins "One"
+    Bo joins "One"
+    Bo moves "Five" before "Four"
+    """
+  expect played(text).ends_with("""
+    Overruled: Bo's move of [Five.] (line 12), because it overlaps Ann's move of [Five.] (line 7).
+    Overruled: Ann's split before [Three is a good deal longer…] (line 5), because Bo's join of [One. Two. ] and [Three is a good deal longer…] (line 11) closes it.
+    Overruled: Ann's split before [Two. ] (line 6), because Bo's join of [One. ] and [Two. ] (line 10) closes it.
+
+    The copies agree. Overruled edits: 3.
+
+    """)
+}
+
 test "a chapter can start empty" {
   expect played("writers Ann") == "== Ann's copy ==\n\nThe copies agree. Overruled edits: 0.\n"
   expect played("writers Ann\nAnn writes \"Hi.\"").starts_with("== Ann's copy ==\n  Hi.\n\n")

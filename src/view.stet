@@ -130,6 +130,17 @@ pub fn View.paragraph_of(self, passage: PassageId) -> Int {
     else panic("that passage isn't on the page")
 }
 
+// Returns the text from a letter to the end of its paragraph.
+pub fn View.text_from(self, id: LetterId) -> Text {
+  for paragraph in @paragraphs {
+    if paragraph.letters.find_where(letter => letter.id == id) is some(at) {
+      return Paragraph { ..paragraph, letters: paragraph.letters[at..] }.text()
+    }
+  }
+
+  panic("that letter isn't on the page")
+}
+
 // The position of one letter on the page.
 pub data Cursor { paragraph: Int, letter: Int }
 
