@@ -120,7 +120,6 @@ proof fn typing_lands(
     (at, start) = place_of_typing(before.passages, place, change.seen)
     prove holds(before.passages[at], anchor)
     prove after.passages[at].letters[start..start + text.size][typed.index].id == typed
-    prove has_both(after.passages[at], typed, anchor)
   }
 }
 

@@ -259,14 +259,12 @@ proof fn intact_leaves_nothing(passages: [Passage], scene: Scene, seen: Version)
   } else {
     named = named_by(passages, scene.passages, seen)
     pieces = scene.passages.flat_map(name => pieces_of(passages, name, seen))
-    prove every id in ids_in(scene.letters) { is_in_runs(scene.letters, id) }
     prove every at, passage in passages {
       if pieces.has(at) {
         every letter in passage.letters { delivered.has(letter.id) }
       }
     } by {
       if pieces.has(at) {
-        prove is_stretch(passages, named, seen, at, at)
         carried_has_all(passages, carried_by(passages, named, seen), 0, at)
       }
     }

@@ -93,7 +93,6 @@ fn Chapter.has_pieces_in_order(self, pieces: [Int], chosen: [Run]) -> Bool {
 
   var lowest = -1
   for index, at in pieces {
-    invariant are_in_order(@passages, pieces[..index], chosen)
     invariant every earlier in pieces[..index] {
       earlier <= lowest or not has_any_of(@passages, earlier, chosen)
     }

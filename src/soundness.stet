@@ -231,7 +231,6 @@ pub proof fn replay_is_sound(log: [Edit], size: Int) {
       edit_grows(before, chapter, log[size - 1])
     }
 
-    prove is_made_by(chapter.passages, log[..size])
     if size < log.size { next_applies(chapter, log[..size], log[size]) }
   }
 }
