@@ -1,14 +1,7 @@
 # Notes
 
 ## Open questions about the spec
-- **Is a closed split still reported once somebody splits there again?** Here it is, though the break
-  is back, since the first standing join to close it hadn't seen it.
-- **Does a move still need text that a cowriter has erased?** Here it may leave erased letters
-  behind, since nobody would miss them. But a chosen paragraph that's been erased since still counts
-  in the order of the scene, as an erased paragraph does elsewhere.
-- **What if two splits swap whole paragraphs of words typed at one spot?** If I see `aY|Z|Xb` and
-  the copies agree on `aY|X|Zb`, my move of all three is overruled, since its paragraphs have changed
-  places. If I see `aYZ|Xb`, my move of both stands, since only the words have.
+None.
 
 ## Rules that must always hold
 1. Words that I type inside a passage follow it when a cowriter moves it, even if it's also split or
@@ -35,8 +28,11 @@
 - A move is also overruled if other moves have put its destination inside the scene that it moves.
 - Failing those two reasons, a move is overruled as rearranged if it would leave behind any text that
   its writer chose, or deliver its paragraphs, or the joined parts of one, in another order. It then
-  changes nothing and overrules nothing. The order that splits give words typed at one spot doesn't
-  overrule a move by itself.
+  changes nothing and overrules nothing. The order that splits give words typed at one spot only
+  overrules a move if whole paragraphs change places. If the copies agree on `aY|X|Zb`, my move of all
+  of `aY|Z|Xb` is overruled, and my move of all of `aYZ|Xb` stands.
+- A move may leave behind chosen letters that have since been erased. But a chosen paragraph that's
+  been erased since still counts in the order of its paragraphs.
 - A move whose scene has come apart but is in order leaves behind the older paragraphs that now lie
   between its own.
 - A move takes along every piece that a cowriter splits from its paragraphs, and any paragraph that's
@@ -50,7 +46,8 @@
 - If one writer splits just where another joins, the later edit wins. A join that loses is reported.
   A split is reported if the first standing join to close its break hadn't seen it, and the report
   quotes the paragraph that it began on its writer's copy. A join that's overruled closes nothing.
-  Splits are listed after the other rulings, in the order of edits, and count in the total.
+  Splits are listed after the other rulings, in the order of edits, and count in the total. A closed
+  split is still reported once somebody splits there again.
 - An erased paragraph still counts. If I erase one and join its neighbors while a cowriter moves it,
   my join is overruled, though no text lies between the two.
 - Words typed `after` a phrase go with its last letter, and words typed `before` it go with its first.
