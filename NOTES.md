@@ -1,7 +1,13 @@
 # Notes
 
 ## Open questions about the spec
-None.
+- **What if I divide a scene among paragraphs that a cowriter is moving?** Here my heading goes with
+  them, as a new paragraph would, whichever edit is earlier. It then divides the scene that they land
+  in, and the rest of my scene stays under its old heading. That isn't reported, and a move of either
+  scene takes what it holds by then.
+- **What if I write beside a paragraph that my overruled move had brought into a scene?** Today's rule
+  for gaps would take my text to that paragraph's old scene. Here rule 9 comes first: the paragraph
+  counts as moved away, so my text stays in the scene, unless it's between two such paragraphs.
 
 ## Rules that must always hold
 1. Words that I type inside a passage follow it when a cowriter moves it, even if it's also split or
@@ -15,9 +21,14 @@ None.
    reaches everyone once we're connected, and counts only once.
 6. My replacement takes its phrase's place, between whatever cowriters type before and after that
    phrase.
-7. A move that stands takes all the text that I chose, with its paragraphs in the order that I saw.
-   Otherwise every copy reports it.
+7. A move of paragraphs that stands takes all the text that I chose, with its paragraphs in the order
+   that I saw. Otherwise every copy reports it.
 8. If a join made without seeing my split is what removes my break, every copy tells me.
+9. A paragraph that I write or move into a scene, even at its very top or end, goes with that scene
+   when a cowriter moves the scene, whichever edit is earlier.
+10. Moving a scene changes only the order of scenes, and never what any of them holds.
+11. Copies with the same edits have the same headings. None is lost, doubled or joined to a
+    paragraph, and no two share a title.
 
 ## Other rules that a user would notice
 - Edits are ordered by a Lamport clock, and then by the order of the `writers` line. So a move that
@@ -25,7 +36,7 @@ None.
 - Two moves overlap if both name the same passage, or pieces of it, and neither writer had seen the
   other's move. The earlier one stands, and the other is overruled as a whole. If the winner is itself
   overruled by an edit that arrives later, the loser stands again.
-- A move is also overruled if other moves have put its destination inside the scene that it moves.
+- A move is also overruled if other moves have put its destination inside the text that it moves.
 - Failing those two reasons, a move is overruled as rearranged if it would leave behind any text that
   its writer chose, or deliver its paragraphs, or the joined parts of one, in another order. It then
   changes nothing and overrules nothing. The order that splits give words typed at one spot only
@@ -33,16 +44,17 @@ None.
   of `aY|Z|Xb` is overruled, and my move of all of `aYZ|Xb` stands.
 - A move may leave behind chosen letters that have since been erased. But a chosen paragraph that's
   been erased since still counts in the order of its paragraphs.
-- A move whose scene has come apart but is in order leaves behind the older paragraphs that now lie
-  between its own.
+- A move whose paragraphs have come apart but are in order leaves behind the older ones that now lie
+  between them.
 - A move takes along every piece that a cowriter splits from its paragraphs, and any paragraph that's
-  written or moved between them, along with any that was added to those. One that's put at the
-  scene's edge stays behind.
+  written or moved between them, along with any that was added to those. One that's put just
+  above or below them stays behind.
 - A destination is the gap between two paragraphs. If one of them is moved away, the gap stays with
   the other, and if both are, it goes with the upper one. What an earlier edit has already put there
-  stays behind, unless one move takes both sides. The top and the end of a chapter stay put.
-- A join is overruled, and reported, if a simultaneous move or new paragraph parts its two sides,
-  whichever is earlier. It then joins nothing. If several writers made that join, it's reported for each.
+  stays behind, unless one move takes both sides. The top and the end of a scene stay with it.
+- A join is overruled, and reported, if a simultaneous paragraph move, new paragraph or heading parts
+  its two sides, whichever is earlier. It then joins nothing. If several writers made that join, it's
+  reported for each.
 - If one writer splits just where another joins, the later edit wins. A join that loses is reported.
   A split is reported if the first standing join to close its break hadn't seen it, and the report
   quotes the paragraph that it began on its writer's copy. A join that's overruled closes nothing.
@@ -61,6 +73,17 @@ None.
 - Splits and joins add and remove no spaces. A paragraph whose letters are all erased isn't shown.
 - A move to where the text already is, a split at a paragraph's edge, and a join of the last
   paragraph are mistakes in a script. So is any control character but a tab.
+- A scene move doesn't count as moving its paragraphs: it overlaps no paragraph move, disturbs no gap
+  and parts no join. A paragraph that's moved out stays out. But if a cowriter divides the paragraphs
+  that I move, and first swaps those two scenes, my move is overruled as rearranged.
+- Among themselves, scenes merge by the rules for paragraphs. Dividing one is like a split, and adding
+  an empty one is like writing a paragraph at the end. The untitled scene stays on top, and a gap
+  under it is below the pieces that cowriters have divided from it.
+- The end of a scene that a cowriter has divided is the end of its last piece, wherever that is.
+- If two writers divide a scene at one place, both headings are kept. The later edit's is above, with
+  an empty scene.
+- If a new heading's title is taken by its turn in the order of edits, it becomes `Pier (2)`, with the
+  lowest free number from 2. Two opening headings with one title are a mistake.
 - An edit is accepted once it's on its writer's disk. A crashed device restarts after six ticks, or
   at once if its writer edits or its copy is shown.
 - Going offline loses the messages that are on their way to or from that device.
