@@ -86,7 +86,8 @@ These are proved:
 - **Words follow their passage.** Typed text lands right beside the letter that it was typed at, or
   above what a cowriter has meanwhile typed to replace just that letter. It stays in that letter's
   passage through any moves, joins and splits, unless a writer who had seen it splits between the
-  two, or a split parts the letter from its replacement (src/following.stet).
+  two, or it was typed before the letter and a split parts that from its replacement
+  (src/following.stet).
 - **Overlapping moves never both stand.** If two moves name the same letter's passage, or pieces of
   it, and the later one's writer hadn't seen the earlier, one of them is listed as overruled. A move
   that's said to overlap another has lost to one that stands (src/overlapping.stet).

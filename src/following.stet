@@ -1,11 +1,11 @@
 // Rule 1 of NOTES.md, proved for a whole log of edits: typed words follow their passage.
 import ./causality { is_causal, types }
 import ./chapter {
-  Chapter, Passage, carried_by, goes_below, holds, is_applied, is_inside, is_intact,
-  is_replaced_above, marked, moves_of_gap, named_by, overlaps, place_of_cut, place_of_typing,
-  position_below, stands_in,
+  Chapter, Letter, Passage, is_orderly, carried_by, goes_below, holds, is_applied, is_inside,
+  is_intact, is_replaced_above, marked, moves_of_gap, named_by, overlaps, place_of_cut,
+  place_of_typing, position_below, stands_in,
 }
-import ./edits { Edit, LetterId, is_seen }
+import ./edits { Edit, LetterId, Version, is_seen }
 import ./replica { is_in_order, replayed }
 import ./soundness { is_next, replay_is_sound }
 
@@ -63,28 +63,43 @@ pub spec fn meets_cut_replacement(
 pub spec fn is_never_cut(log: [Edit], typed: LetterId, anchor: LetterId) -> Bool {
   every at, change in log {
     not (replayed(log[..at]) is some(chapter)
-      and (cuts_between(chapter.passages, change, typed, anchor)
-        or cuts_replacement(chapter.passages, change, anchor)
+      and cuts_between(chapter.passages, change, typed, anchor))
+  }
+}
+
+pub spec fn keeps_replacement(log: [Edit], typed: LetterId, anchor: LetterId) -> Bool {
+  every at, change in log {
+    not (replayed(log[..at]) is some(chapter)
+      and (cuts_replacement(chapter.passages, change, anchor)
         or meets_cut_replacement(chapter.passages, change, typed, anchor)))
   }
 }
 
+pub spec fn types_after(change: Edit) -> Bool {
+  change.action is :insert(place, _) and place.side is :after
+}
+
 // Each letter that an edit types ends up in the same passage as the letter that it was typed at,
 // whatever is moved, joined or split, unless a writer who had seen it splits between the two,
-// or a split parts that letter from its replacement.
+// or it was typed before that letter and a split parts that letter from its replacement.
 pub proof fn typing_follows_its_passage(log: [Edit], at: Int, typed: LetterId, anchor: LetterId) {
   require is_in_order(log), is_causal(log), 0 <= at < log.size
   require log[at].action is :insert(place, _) and place.letter == anchor, types(log[at], typed)
   require is_never_cut(log, typed, anchor)
+  require types_after(log[at]) or keeps_replacement(log, typed, anchor)
   claim if replayed(log) is some(chapter) { are_together(chapter.passages, typed, anchor) }
 
-  stay_together(log, at, typed, anchor, log.size)
+  if types_after(log[at]) {
+    stays_after(log, at, typed, anchor, log.size)
+  } else {
+    stay_together(log, at, typed, anchor, log.size)
+  }
 }
 
 proof fn stay_together(log: [Edit], at: Int, typed: LetterId, anchor: LetterId, size: Int) {
   require is_in_order(log), is_causal(log), 0 <= at < size <= log.size
   require log[at].action is :insert(place, _) and place.letter == anchor, types(log[at], typed)
-  require is_never_cut(log, typed, anchor)
+  require is_never_cut(log, typed, anchor), keeps_replacement(log, typed, anchor)
   decreases size
   claim if replayed(log[..size]) is some(chapter) { are_together(chapter.passages, typed, anchor) }
 
@@ -158,5 +173,203 @@ proof fn edit_keeps_together(
       }
     }
     :write(_, _) | :insert(_, _) | :erase(_) | :join(_) => {}
+  }
+}
+
+// The typed letter is below the one that it was typed at, so no replacement can hold it back.
+spec fn trails(letters: [Letter], typed: LetterId, anchor: LetterId) -> Bool {
+  any index, letter in letters {
+    letter.id == typed
+      and letter.typed_at == anchor
+      and any earlier in 0..index { letters[earlier].id == anchor }
+  }
+}
+
+spec fn is_trailing(passages: [Passage], typed: LetterId, anchor: LetterId) -> Bool {
+  any passage in passages { trails(passage.letters, typed, anchor) }
+}
+
+proof fn stays_after(log: [Edit], at: Int, typed: LetterId, anchor: LetterId, size: Int) {
+  require is_in_order(log), is_causal(log), 0 <= at < size <= log.size
+  require log[at].action is :insert(place, _) and place.letter == anchor, types(log[at], typed)
+  require is_never_cut(log, typed, anchor), types_after(log[at])
+  decreases size
+  claim if replayed(log[..size]) is some(chapter) { is_trailing(chapter.passages, typed, anchor) }
+
+  if replayed(log[..size]) is some(after) and replayed(log[..size - 1]) is some(before) {
+    replay_is_sound(log, size - 1)
+    if size == at + 1 {
+      typing_lands_after(before, after, log[at], typed, anchor)
+    } else {
+      stays_after(log, at, typed, anchor, size - 1)
+      replay_knows_anchors(log, size - 1, size - 1)
+      prove every index, passage in before.passages {
+        if trails(passage.letters, typed, anchor) { is_trailing(after.passages, typed, anchor) }
+      } by {
+        edit_keeps_trailing(before, after, log[size - 1], index, typed, anchor)
+      }
+    }
+  }
+}
+
+proof fn typing_lands_after(
+  before: Chapter,
+  after: Chapter,
+  change: Edit,
+  typed: LetterId,
+  anchor: LetterId,
+) {
+  require is_next(before, change), is_applied(before, after, change), types(change, typed)
+  require change.action is :insert(place, _) and place.letter == anchor, types_after(change)
+  claim is_trailing(after.passages, typed, anchor)
+
+  if change.action is :insert(place, text) {
+    (at, start) = place_of_typing(before.passages, place, change.seen)
+    letters = after.passages[at].letters
+    prove letters[start - 1].id == anchor
+    prove letters[start..start + text.size][typed.index] == letters[start + typed.index]
+    prove letters[start + typed.index].id == typed
+    prove letters[start + typed.index].typed_at == anchor
+    prove trails(letters, typed, anchor)
+  }
+}
+
+proof fn filter_keeps_trailing(
+  letters: [Letter],
+  keep: fn(Letter) -> Bool,
+  typed: LetterId,
+  anchor: LetterId,
+) {
+  require trails(letters, typed, anchor)
+  require every letter in letters {
+    if letter.id == typed or letter.id == anchor { keep(letter) }
+  }
+
+  claim trails(letters.filter(keep), typed, anchor)
+
+  above = letters[..letters.size - 1]
+  if trails(above, typed, anchor) {
+    filter_keeps_trailing(above, keep, typed, anchor)
+  } else {
+    prove above.filter(keep).any(letter => letter.id == anchor)
+    prove letters.filter(keep) == above.filter(keep) + [letters[letters.size - 1]]
+  }
+}
+
+proof fn edit_keeps_trailing(
+  before: Chapter,
+  after: Chapter,
+  change: Edit,
+  at: Int,
+  typed: LetterId,
+  anchor: LetterId,
+) {
+  require is_next(before, change), is_applied(before, after, change)
+  require 0 <= at < before.passages.size, trails(before.passages[at].letters, typed, anchor)
+  require not cuts_between(before.passages, change, typed, anchor)
+  require knows_anchors(before.passages[at], change.seen)
+  claim is_trailing(after.passages, typed, anchor)
+
+  letters = before.passages[at].letters
+  match change.action {
+    :move(_, _) => prove after.passages.map(passage => passage.letters).has(letters)
+    :split(first) => {
+      (cut, index) = place_of_cut(before.passages, first, change.seen, :words)
+      if cut == at {
+        split_keeps_side(letters, index, change.seen, typed, anchor)
+        if goes_below(letters, index, change.seen, anchor) {
+          filter_keeps_trailing(
+            letters,
+            letter => goes_below(letters, index, change.seen, letter.id),
+            typed,
+            anchor,
+          )
+        } else {
+          filter_keeps_trailing(
+            letters,
+            letter => not goes_below(letters, index, change.seen, letter.id),
+            typed,
+            anchor,
+          )
+        }
+      }
+    }
+    :insert(_, _) | :erase(_) | :join(_) => prove trails(after.passages[at].letters, typed, anchor)
+    :write(_, _) => {}
+  }
+}
+
+proof fn split_keeps_side(
+  letters: [Letter],
+  index: Int,
+  seen: Version,
+  typed: LetterId,
+  anchor: LetterId,
+) {
+  require is_orderly(letters), trails(letters, typed, anchor)
+  require not is_replaced_above(letters, index, seen, anchor) or is_seen(anchor.typed_by, seen)
+  claim is_seen(typed.typed_by, seen)
+    or goes_below(letters, index, seen, typed) == goes_below(letters, index, seen, anchor)
+}
+
+// A writer who has seen a letter has also seen the one that it was typed at.
+spec fn knows_anchors(passage: Passage, seen: Version) -> Bool {
+  every letter in passage.letters {
+    if letter.typed_at is some(anchor) and is_seen(letter.id.typed_by, seen) {
+      is_seen(anchor.typed_by, seen)
+    }
+  }
+}
+
+proof fn edit_knows_anchors(before: Chapter, after: Chapter, change: Edit, seen: Version) {
+  require is_applied(before, after, change),
+    every passage in before.passages { knows_anchors(passage, seen) }
+  require not (change.action is :insert(place, _)
+    and is_seen(change.id, seen)
+    and not is_seen(place.letter.typed_by, seen))
+  claim every passage in after.passages { knows_anchors(passage, seen) }
+
+  match change.action {
+    :write(gap, _) => {
+      to = position_below(before.passages, gap, change.seen)
+      prove every at, passage in after.passages {
+        at == to or passage.letters == before.passages[if at < to { at } else { at - 1 }].letters
+      }
+    }
+    :insert(place, text) => {
+      (at, start) = place_of_typing(before.passages, place, change.seen)
+      letters = after.passages[at].letters
+      prove letters
+        == letters[..start] + letters[start..start + text.size] + letters[start + text.size..]
+      prove knows_anchors(after.passages[at], seen)
+    }
+    :split(first) => {
+      (cut, _) = place_of_cut(before.passages, first, change.seen, :words)
+      added = after.passages.size - before.passages.size
+      prove every at, passage in after.passages {
+        every letter in passage.letters {
+          before.passages[if at <= cut { at } else { at - added }].letters.has(letter)
+        }
+      }
+    }
+    :move(_, _) => prove every passage in after.passages {
+      before.passages.map(each => each.letters).has(passage.letters)
+    }
+    :erase(_) | :join(_) => {}
+  }
+}
+
+proof fn replay_knows_anchors(log: [Edit], at: Int, size: Int) {
+  require is_causal(log), 0 <= size <= at < log.size
+  decreases size
+  claim if replayed(log[..size]) is some(chapter) {
+    every passage in chapter.passages { knows_anchors(passage, log[at].seen) }
+  }
+
+  if size > 0
+      and replayed(log[..size]) is some(after)
+      and replayed(log[..size - 1]) is some(before) {
+    replay_knows_anchors(log, at, size - 1)
+    edit_knows_anchors(before, after, log[size - 1], log[at].seen)
   }
 }
