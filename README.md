@@ -44,7 +44,7 @@ paragraph. Inside quotes, write `\"` and `\\`. Wherever `after` appears below, `
 | `Ann splits after "phrase"` | Breaks the paragraph there. |
 | `Ann joins "phrase"` | Joins the phrase's paragraph to the next. |
 | `Ann moves "phrase" after "other"` | Moves the phrase's paragraph. To move a sentence, split it off first. |
-| `Ann moves "first" through "last" after "other"` | Moves a scene of several paragraphs. |
+| `Ann moves "first" through "last" after "other"` | Moves several paragraphs. |
 | `Ann goes offline`, `Ann goes online` | Cuts or restores her connection. |
 | `Ann crashes` | Her device loses all but its disk, and restarts soon. |
 | `wait 10` | Lets 10 ticks pass. A message takes 1 to 4. |
@@ -133,8 +133,8 @@ The proofs stop here:
 These are only tested, by examples and by random sessions:
 
 - That on a writer's own copy, each edit does what it would in a plain editor.
-- That the letters of a scene which moves keep their order too, apart from words typed at one spot.
-- That whatever cowriters put in a scene counts as a newcomer, and that a replacement takes its
+- That the letters of paragraphs which move keep their order too, apart from words typed at one spot.
+- That whatever cowriters put among them counts as a newcomer, and that a replacement takes its
   phrase's place.
 - That messages do get through in the end, so that a sync ends and every edit reaches every device.
 - Reading scripts, finding phrases, the wording of reports, and printing.

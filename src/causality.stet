@@ -30,7 +30,7 @@ pub spec fn needs_passage(action: Action, passage: PassageId) -> Bool {
   match action {
     :write(gap, _) => borders(gap, passage)
     :join(passages) => passages.has(passage)
-    :move(scene, gap) => scene.passages.has(passage) or borders(gap, passage)
+    :move(selection, gap) => selection.passages.has(passage) or borders(gap, passage)
     :insert(_, _) | :erase(_) | :split(_) => false
   }
 }

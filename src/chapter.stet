@@ -4,7 +4,7 @@ part moves, rules, move_rules
 
 import ./causality { needs_letter, needs_passage }
 import ./edits {
-  Action, Edit, EditId, Gap, LetterId, PassageId, Place, Purpose, Run, Scene, Version, ids_in,
+  Action, Edit, EditId, Gap, LetterId, PassageId, Place, Purpose, Run, Selection, Version, ids_in,
   is_seen,
 }
 
@@ -213,7 +213,7 @@ pub fn Chapter.apply(edit self, change: Edit) {
     :erase(runs) => @erase(runs)
     :split(letter) => @split(id, seen, letter)
     :join(passages) => @join(id, seen, passages)
-    :move(scene, gap) => @move(id, seen, scene, gap)
+    :move(selection, gap) => @move(id, seen, selection, gap)
   }
 }
 

@@ -147,7 +147,7 @@ test "a moved tail takes the pieces that a cowriter splits from it" {
   expect either_way("ABC|E", moving, [:split(before("B"))]) == "A|E|BC"
 }
 
-test "a paragraph that's written or moved into a scene goes with it, and one at its edge stays" {
+test "a paragraph that's written or moved into a selection goes with it, and one at its edge stays" {
   moving: List<Intent> = [:move("B", "C", before("A"))]
   expect either_way("A|B|C|D|E", moving, [:write("X", after("B"))]) == "B|X|C|A|D|E"
   expect either_way("A|B|C|D|E", moving, [:move("E", "E", after("B"))]) == "B|E|C|A|D"
@@ -155,7 +155,7 @@ test "a paragraph that's written or moved into a scene goes with it, and one at 
   expect either_way("A|B|C|D|E", moving, [:move("E", "E", after("C"))]) == "B|C|A|E|D"
 }
 
-test "a scene that's moved into mine goes with mine, even if I've added a paragraph to it" {
+test "a selection that's moved into mine goes with mine, even if I've added a paragraph to it" {
   by_bo: List<Intent> = [:write("N", after("D")), :move("A", "B", after("C"))]
   whole: List<Intent> = [:move("D", "E", after("A"))]
   one_by_one: List<Intent> = [:move("D", "D", after("A")), :move("E", "E", after("D"))]
@@ -215,7 +215,7 @@ test "a move that was overruled stands again if the move that beat it is overrul
   expect circle.rulings() is [(loser, :overlaps(_))] and loser == bo
 }
 
-test "two scenes that are each moved into the other don't swallow each other" {
+test "two selections that are each moved into the other don't swallow each other" {
   var circle = one_first("A|B|C|D", [:move("A", "B", after("C"))], [:move("C", "D", after("A"))])
   expect circle.merged() == "C|A|B|D"
   expect circle.rulings() == [(bo, :inside_itself)]

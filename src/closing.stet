@@ -75,8 +75,8 @@ proof fn others_join_nothing(before: Chapter, after: Chapter, change: Edit) {
   }
 
   match change.action {
-    :move(scene, gap) => if after.passages != before.passages {
-      named = named_by(before.passages, scene.passages, change.seen)
+    :move(selection, gap) => if after.passages != before.passages {
+      named = named_by(before.passages, selection.passages, change.seen)
       carried = carried_by(before.passages, named, change.seen)
       to = position_below(before.passages, gap, change.seen)
       moves = moves_of_gap(before.passages, gap, change.seen)

@@ -75,7 +75,7 @@ pub data Place { side: Side, letter: LetterId, purpose: Purpose = :adds }
 pub data Gap { above: PassageId?, below: PassageId? }
 
 // What a writer chose to move: some consecutive passages, and the letters that showed in them.
-pub data Scene { passages: List<PassageId>, letters: List<Run> }
+pub data Selection { passages: List<PassageId>, letters: List<Run> }
 
 pub type Action =
   | write(Gap, List<Char>)  // a new paragraph
@@ -83,7 +83,7 @@ pub type Action =
   | erase(List<Run>)
   | split(LetterId)        // a paragraph break before this letter
   | join(List<PassageId>)  // consecutive passages, which become one paragraph
-  | move(Scene, Gap)
+  | move(Selection, Gap)
 
 // `seen` is the edits that the writer's copy had when this one was made.
 pub data Edit { id: EditId, seen: Version, action: Action }

@@ -154,14 +154,14 @@ proof fn edit_keeps_together(
   claim are_together(after.passages, typed, anchor)
 
   match change.action {
-    :move(scene, gap) => {
-      named = named_by(before.passages, scene.passages, change.seen)
+    :move(selection, gap) => {
+      named = named_by(before.passages, selection.passages, change.seen)
       carried = carried_by(before.passages, named, change.seen)
       to = position_below(before.passages, gap, change.seen)
       moves = moves_of_gap(before.passages, gap, change.seen)
       if not overlaps(before.passages, named, change.seen)
           and not is_inside(carried, to)
-          and is_intact(before.passages, scene, carried, change.seen) {
+          and is_intact(before.passages, selection, carried, change.seen) {
         prove after.passages.has(marked(before.passages, change.id, named, carried, to, moves)[at])
       }
     }

@@ -95,7 +95,7 @@ pub fn History.random(seed: Int, edits: Length) -> History {
   History.of(edit circle)
 }
 
-// As `History.random`, but the writers only move scenes and write paragraphs, and have more room.
+// As `History.random`, but the writers only move and write paragraphs, and have more room.
 pub fn History.rearranging(seed: Int, edits: Length) -> History {
   var rng = random.new(seed), circle = Circle("a|b|c|d|e|f|g|h|i")
   for _ in 0..edits {

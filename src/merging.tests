@@ -3,7 +3,7 @@
 import random
 import ./chapter { Chapter }
 import ./circle { Circle }
-import ./edits { Action, LetterId, Scene }
+import ./edits { Action, LetterId, Selection }
 import ./history { History, Length, Page, Turn }
 import ./view { Cursor, View }
 
@@ -58,7 +58,7 @@ test "typed words stay beside the letter that they were typed at" (seed: Int, ed
 }
 
 fn moved_letters(turn: Turn) -> List<LetterId> {
-  if turn.change.action is :move(Scene { passages, .. }, _) {
+  if turn.change.action is :move(Selection { passages, .. }, _) {
     turn.letters_in(passages)
   } else {
     []

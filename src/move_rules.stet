@@ -36,7 +36,7 @@ pub spec fn carried_by(passages: [Passage], named: [Bool], seen: Version) -> [Bo
   range_list(0, passages.size).map(at => is_carried(passages, named, seen, at))
 }
 
-// Whether a move leaves a passage above the scene (0), in it (1) or below it (2).
+// Whether a move leaves a passage above the selection (0), in it (1) or below it (2).
 pub spec fn section_of(carried: [Bool], to: Int, at: Int) -> Int {
   if carried.get(at) == true { 1 } else if at < to { 0 } else { 2 }
 }
@@ -148,7 +148,7 @@ pub spec fn has_any_of(passages: [Passage], at: Int, chosen: [Run]) -> Bool {
 }
 
 // The pieces that have chosen text are each below all the earlier ones. A piece that has two of the
-// scene's names counts at the first.
+// selection's names counts at the first.
 pub spec fn are_in_order(passages: [Passage], pieces: [Int], chosen: [Run]) -> Bool {
   every index, at in pieces {
     if has_any_of(passages, at, chosen) and not pieces[..index].has(at) {
@@ -166,25 +166,30 @@ pub spec fn leaves_out(passages: [Passage], pieces: [Int], chosen: [Run]) -> Boo
 
 // The move carries the letters that its writer chose just as they saw them. Or else its pieces have
 // all of those that aren't erased, and are in the order that its writer saw.
-pub spec fn is_intact(passages: [Passage], scene: Scene, carried: [Bool], seen: Version) -> Bool {
-  pieces = scene.passages.flat_map(name => pieces_of(passages, name, seen))
-  is_subsequence(ids_in(scene.letters), letters_carried(passages, carried, 0, 0))
-    or (not leaves_out(passages, pieces, scene.letters)
-      and are_in_order(passages, pieces, scene.letters))
+pub spec fn is_intact(
+  passages: [Passage],
+  selection: Selection,
+  carried: [Bool],
+  seen: Version,
+) -> Bool {
+  pieces = selection.passages.flat_map(name => pieces_of(passages, name, seen))
+  is_subsequence(ids_in(selection.letters), letters_carried(passages, carried, 0, 0))
+    or (not leaves_out(passages, pieces, selection.letters)
+      and are_in_order(passages, pieces, selection.letters))
 }
 
 // A move is overruled if it overlaps an unseen move, would land inside itself, or wouldn't deliver
-// its scene intact. Otherwise it stands.
+// its selection intact. Otherwise it stands.
 pub spec fn is_moved(
   before: Chapter,
   after: Chapter,
   id: EditId,
   seen: Version,
-  scene: Scene,
+  selection: Selection,
   gap: Gap,
 ) -> Bool {
   passages = before.passages
-  named = named_by(passages, scene.passages, seen)
+  named = named_by(passages, selection.passages, seen)
   carried = carried_by(passages, named, seen)
   to = position_below(passages, gap, seen)
   if overlaps(passages, named, seen) {
@@ -196,7 +201,7 @@ pub spec fn is_moved(
     }
   } else if is_inside(carried, to) {
     is_overruled(before, after, id, :inside_itself)
-  } else if not is_intact(passages, scene, carried, seen) {
+  } else if not is_intact(passages, selection, carried, seen) {
     is_overruled(before, after, id, :rearranged)
   } else {
     settled = marked(passages, id, named, carried, to, moves_of_gap(passages, gap, seen))
@@ -207,9 +212,9 @@ pub spec fn is_moved(
 }
 
 // Some letter that the writer chose isn't erased, and wouldn't go with the move.
-pub spec fn leaves_behind(passages: [Passage], scene: Scene, seen: Version) -> Bool {
-  carried = carried_by(passages, named_by(passages, scene.passages, seen), seen)
-  any id in ids_in(scene.letters) {
+pub spec fn leaves_behind(passages: [Passage], selection: Selection, seen: Version) -> Bool {
+  carried = carried_by(passages, named_by(passages, selection.passages, seen), seen)
+  any id in ids_in(selection.letters) {
     not letters_carried(passages, carried, 0, 0).has(id) and any passage in passages {
       passage.letters.any(letter => letter.id == id and not letter.is_erased)
     }
@@ -239,26 +244,26 @@ proof fn carried_has_all(passages: [Passage], carried: [Bool], from: Int, at: In
   if from < at { carried_has_all(passages, carried, from + 1, at) }
 }
 
-proof fn intact_leaves_nothing(passages: [Passage], scene: Scene, seen: Version) {
+proof fn intact_leaves_nothing(passages: [Passage], selection: Selection, seen: Version) {
   require is_intact(
     passages,
-    scene,
-    carried_by(passages, named_by(passages, scene.passages, seen), seen),
+    selection,
+    carried_by(passages, named_by(passages, selection.passages, seen), seen),
     seen,
   )
-  claim not leaves_behind(passages, scene, seen)
+  claim not leaves_behind(passages, selection, seen)
 
   delivered = letters_carried(
     passages,
-    carried_by(passages, named_by(passages, scene.passages, seen), seen),
+    carried_by(passages, named_by(passages, selection.passages, seen), seen),
     0,
     0,
   )
-  if is_subsequence(ids_in(scene.letters), delivered) {
-    subsequence_has_all(ids_in(scene.letters), delivered)
+  if is_subsequence(ids_in(selection.letters), delivered) {
+    subsequence_has_all(ids_in(selection.letters), delivered)
   } else {
-    named = named_by(passages, scene.passages, seen)
-    pieces = scene.passages.flat_map(name => pieces_of(passages, name, seen))
+    named = named_by(passages, selection.passages, seen)
+    pieces = selection.passages.flat_map(name => pieces_of(passages, name, seen))
     prove every at, passage in passages {
       if pieces.has(at) {
         every letter in passage.letters { delivered.has(letter.id) }

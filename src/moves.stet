@@ -1,8 +1,9 @@
 // How moves are settled. A move only reorders whole passages, and never touches their letters.
 part of chapter
 
-// Adds the passages that cowriters have meanwhile written or moved into the middle of a scene. Any
-// others that lie between its passages are there because the scene has come apart, and stay.
+// Adds the passages that cowriters have meanwhile written or moved into the middle of a selection.
+// Any others that lie between its passages are there because the selection has come apart, and
+// stay.
 fn Chapter.with_newcomers(self, named: [Bool], seen: Version) -> List<Bool> {
   proved require named.size == @passages.size
   claim result.size == named.size
@@ -80,8 +81,9 @@ fn Chapter.carries_in_order(self, carried: [Bool], chosen: [Run]) -> Bool {
   true
 }
 
-// Whether a scene's pieces have all of its text that still shows, and are in the writer's order.
-// The letters in them may not be, if splits have reordered words that were typed at one spot.
+// Whether a selection's pieces have all of its text that still shows, and are in the writer's
+// order. The letters in them may not be, if splits have reordered words that were typed at one
+// spot.
 fn Chapter.has_pieces_in_order(self, pieces: [Int], chosen: [Run]) -> Bool {
   claim result
     == (not leaves_out(@passages, pieces, chosen) and are_in_order(@passages, pieces, chosen))
@@ -111,18 +113,18 @@ fn Chapter.has_pieces_in_order(self, pieces: [Int], chosen: [Run]) -> Bool {
   true
 }
 
-fn Chapter.move(edit self, id: EditId, seen: Version, scene: Scene, gap: Gap) {
+fn Chapter.move(edit self, id: EditId, seen: Version, selection: Selection, gap: Gap) {
   proved require is_linked(@passages),
-    has_passages(@passages, scene.passages),
+    has_passages(@passages, selection.passages),
     has_sides(@passages, gap)
-  claim is_moved(old self, self, id, seen, scene, gap)
+  claim is_moved(old self, self, id, seen, selection, gap)
   claim keeps_passages_whole(old @passages, @passages)
 
   // A move that isn't reported takes all the text that its writer chose, unless that's been erased.
-  claim is_listed(self, id) or not leaves_behind(old @passages, scene, seen)
+  claim is_listed(self, id) or not leaves_behind(old @passages, selection, seen)
 
   // A move that names a passage which an unseen move has taken changes nothing, and is reported.
-  claim if any name in scene.passages {
+  claim if any name in selection.passages {
     is_taken_at(old @passages, position_of(old @passages, name), seen)
   } {
     @passages == old @passages
@@ -137,7 +139,7 @@ fn Chapter.move(edit self, id: EditId, seen: Version, scene: Scene, gap: Gap) {
   }
 
   var named = List.filled(@passages.size, false)
-  pieces = @find_all_pieces(scene.passages, seen)
+  pieces = @find_all_pieces(selection.passages, seen)
   for done, at in pieces {
     invariant every i in 0..named.size { named[i] == pieces[..done].has(i) }
     invariant every i in 0..named.size { not (named[i] and is_taken(@passages[i], seen)) }
@@ -150,7 +152,7 @@ fn Chapter.move(edit self, id: EditId, seen: Version, scene: Scene, gap: Gap) {
     named[at] = true
   }
 
-  prove named == named_by(@passages, scene.passages, seen)
+  prove named == named_by(@passages, selection.passages, seen)
   carried = @with_newcomers(named, seen)
   prove carried == carried_by(@passages, named, seen)
   (to, gap_moves) = @find_gap(gap, seen)
@@ -159,13 +161,13 @@ fn Chapter.move(edit self, id: EditId, seen: Version, scene: Scene, gap: Gap) {
     return
   }
 
-  if not @carries_in_order(carried, scene.letters)
-      and not @has_pieces_in_order(pieces, scene.letters) {
+  if not @carries_in_order(carried, selection.letters)
+      and not @has_pieces_in_order(pieces, selection.letters) {
     @overruled.push(Overruled { id, reason: :rearranged })
     return
   }
 
-  proof intact_leaves_nothing(@passages, scene, seen)
+  proof intact_leaves_nothing(@passages, selection, seen)
   @mark(id, named, carried, to, gap_moves)
   spec settled = @passages
   @passages = gathered(@passages.take(), carried, to)
@@ -223,8 +225,8 @@ fn Chapter.mark(
   }
 }
 
-// Whether a move parts a passage from the one above. A scene that lands where it already is keeps
-// its neighbors.
+// Whether a move parts a passage from the one above. A selection that lands where it already is
+// keeps its neighbors.
 fn parts(carried: [Bool], to: Int, at: Int) -> Bool {
   proved require 0 <= to <= carried.size, 0 < at < carried.size
   claim result == is_parted(carried, to, at)

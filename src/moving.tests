@@ -1,7 +1,7 @@
 // Random sessions, checked for what a move takes and where it lands among other people's edits.
 import random
 import ./circle { Circle, ann, bo }
-import ./edits { EditId, Gap, LetterId, PassageId, Scene }
+import ./edits { EditId, Gap, LetterId, PassageId, Selection }
 import ./history { History, Length, Page, Turn, letters_shown }
 
 // Returns what the writer saw in these passages and all that has been typed there since, in the
@@ -15,7 +15,7 @@ fn with_typing(history: History, turn: Turn, passages: [PassageId]) -> List<Lett
 
 // Whether a move names a letter, or one that the letter was typed onto.
 fn names(history: History, move: Turn, letter: LetterId) -> Bool {
-  move.change.action is :move(Scene { passages, .. }, _)
+  move.change.action is :move(Selection { passages, .. }, _)
     and history.root(letter, move.change.seen) is some(root)
     and move.letters_in(passages).has(root)
 }
@@ -49,7 +49,7 @@ fn displaced(history: History, turn: Turn) -> Set<LetterId> {
     page = Page.of(other.after)
     typed = page.letters().filter(letter => letter.typed_by == other.change.id)
     (named, gap) = match other.change.action {
-      :move(Scene { passages, .. }, gap) => (with_typing(history, other, passages), gap)
+      :move(Selection { passages, .. }, gap) => (with_typing(history, other, passages), gap)
       :write(gap, _) => (typed, gap)
       :insert(place, _) => {
         if letters.has(place.letter) { letters.extend(typed) }
@@ -79,7 +79,7 @@ fn side_kept(history: History, turn: Turn, gap: Gap) -> LetterId? {
   if taken.has(lower) { turn.letters_in([try gap.above]).last() } else { lower }
 }
 
-test "a move gathers its scene and the newcomers in it, and all the rest keeps its order" (
+test "a move gathers its selection and the newcomers in it, and all the rest keeps its order" (
   seed: Int,
   edits: Length,
 ) {
@@ -90,24 +90,26 @@ test "a move gathers its scene and the newcomers in it, and all the rest keeps i
   }
 
   for turn in history.undisputed_turns() {
-    :move(Scene { passages, .. }, _) = turn.change.action else continue
+    :move(Selection { passages, .. }, _) = turn.change.action else continue
     if history.ruling_on(turn) is not none { continue }
     before = Page.of(turn.before).letters()
     after = Page.of(turn.after).letters()
-    scene = with_typing(history, turn, passages)
+    selection = with_typing(history, turn, passages)
     newcomers = displaced(history, turn)
 
-    // Only a letter that the writer knew of, and that no unseen move has put there, parts a scene.
-    stretches = before.split_where(letter => not scene.has(letter) and not newcomers.has(letter))
+    // Only a letter that the writer knew of, and that no unseen move has put there, parts a
+    // selection.
+    stretches =
+      before.split_where(letter => not selection.has(letter) and not newcomers.has(letter))
 
     var carried = List<LetterId>()
     for stretch in stretches {
-      first = stretch.find_where(letter => scene.has(letter)) else continue
-      last = stretch.find_last_where(letter => scene.has(letter)) else continue
+      first = stretch.find_where(letter => selection.has(letter)) else continue
+      last = stretch.find_last_where(letter => selection.has(letter)) else continue
       carried.extend(stretch[first..last + 1])
     }
 
-    (start, end) = span(Page.of(turn.after), scene)
+    (start, end) = span(Page.of(turn.after), selection)
     expect after[start..end] == carried
     expect after[..start] + after[end..] == before.filter(letter => not carried.has(letter))
   }
@@ -120,7 +122,7 @@ test "a move that stands takes all the text that its writer chose, in the order 
   history = History.of_each_kind(seed, edits)
   unsure = history.contested()
   for turn in history.turns {
-    :move(Scene { passages, .. }, _) = turn.change.action else continue
+    :move(Selection { passages, .. }, _) = turn.change.action else continue
     if history.ruling_on(turn) is not none { continue }
     chosen = turn.chosen_in(passages)
     delivered = turn.after.passages
@@ -157,7 +159,7 @@ fn rearrange(edit circle: Circle, writer: Size, edit rng: random.Rng) {
   }
 }
 
-test "whatever has come between my scene's paragraphs goes with it" (seed: Int) {
+test "whatever has come between my selection's paragraphs goes with it" (seed: Int) {
   var rng = random.new(seed), circle = Circle("c|A|B|d|e|f|g")
   for _ in 0..10 { rearrange(edit circle, rng.below(2), edit rng) }
 
@@ -165,13 +167,13 @@ test "whatever has come between my scene's paragraphs goes with it" (seed: Int) 
   for _ in 0..10 { circle.make(bo, :erase([])) }
   var unmoved = copy circle
   text = unmoved.merged()
-  scene = text[text.find('A') else panic("lost")..(text.find('B') else panic("lost")) + 1]
+  selection = text[text.find('A') else panic("lost")..(text.find('B') else panic("lost")) + 1]
 
   view = circle.view(bo)
   first = view.texts().find("A") else panic("nobody erases")
   if first == 0 { return }
   circle.make(bo, view.move(first, first + 1, 0))
-  expect circle.merged().starts_with(scene)
+  expect circle.merged().starts_with(selection)
 }
 
 test "a move lands in its gap, which stays with the side that nobody has moved" (
@@ -180,7 +182,7 @@ test "a move lands in its gap, which stays with the side that nobody has moved" 
 ) {
   history = History.random(seed, edits)
   for turn in history.undisputed_turns() {
-    :move(Scene { passages, .. }, gap) = turn.change.action else continue
+    :move(Selection { passages, .. }, gap) = turn.change.action else continue
     if history.ruling_on(turn) is not none { continue }
     after = Page.of(turn.after).letters()
     (start, end) = span(Page.of(turn.after), with_typing(history, turn, passages))
@@ -234,22 +236,22 @@ test "a move is only overruled if it overlaps the winner, has its gap inside it,
 ) {
   history = History.random(seed, edits)
   for turn in history.undisputed_turns() {
-    :move(Scene { passages, .. }, gap) = turn.change.action else continue
+    :move(Selection { passages, .. }, gap) = turn.change.action else continue
     ruling = history.ruling_on(turn) else continue
-    scene = with_typing(history, turn, passages)
+    selection = with_typing(history, turn, passages)
     taken = taken_unseen(history, turn)
     if ruling.reason is :overlaps(id) {
       winner = history.turns.first_where(other => other.change.id == id) else panic("no such edit")
-      expect scene.any(letter => taken.has(letter) and names(history, winner, letter))
+      expect selection.any(letter => taken.has(letter) and names(history, winner, letter))
     } else if ruling.reason is :rearranged {
       chosen = turn.chosen_in(passages)
-      expect scene.filter(letter => chosen.has(letter)) != chosen
+      expect selection.filter(letter => chosen.has(letter)) != chosen
       expect not taken.is_empty()
     } else {
       expect ruling.reason is :inside_itself
       before = Page.of(turn.before)
-      (start, end) = span(before, scene)
-      upper = with_typing(history, turn, [gap.above else panic("the top is inside no scene")])
+      (start, end) = span(before, selection)
+      upper = with_typing(history, turn, [gap.above else panic("the top is inside no selection")])
       newcomers = displaced(history, turn)
       expect upper.all(letter => newcomers.has(letter))
       expect upper.any(letter => start < before.position(letter) < end)

@@ -10,8 +10,8 @@ import ./soundness { holders, is_next, replay_is_sound }
 
 // The move names the passage that has this letter, or one that the passage is a piece of.
 pub spec fn takes(passages: [Passage], change: Edit, letter: LetterId) -> Bool {
-  change.action is :move(scene, _) and any at, passage in passages {
-    named_by(passages, scene.passages, change.seen)[at] and holds(passage, letter)
+  change.action is :move(selection, _) and any at, passage in passages {
+    named_by(passages, selection.passages, change.seen)[at] and holds(passage, letter)
   }
 }
 
@@ -99,8 +99,8 @@ proof fn move_marks(
   claim is_listed(after, change.id) or is_marked(after.passages, letter, seen)
 
   prove every at, passage in before.passages {
-    if change.action is :move(scene, _)
-        and named_by(before.passages, scene.passages, change.seen)[at] {
+    if change.action is :move(selection, _)
+        and named_by(before.passages, selection.passages, change.seen)[at] {
       is_listed(after, change.id) or any moved in after.passages {
         moved.letters == passage.letters and moved.moved_by == change.id
       }
@@ -113,9 +113,9 @@ proof fn move_marks(
 // Where a move leaves the passage that was at this position.
 proof fn move_keeps(before: Chapter, after: Chapter, change: Edit, at: Int) {
   require is_applied(before, after, change), 0 <= at < before.passages.size
-  claim if change.action is :move(scene, _) {
+  claim if change.action is :move(selection, _) {
     passage = before.passages[at]
-    is_named = named_by(before.passages, scene.passages, change.seen)[at]
+    is_named = named_by(before.passages, selection.passages, change.seen)[at]
     (is_listed(after, change.id) and after.passages == before.passages)
       or (not (is_named and is_taken(passage, change.seen)) and any moved in after.passages {
         moved.letters == passage.letters
@@ -123,14 +123,14 @@ proof fn move_keeps(before: Chapter, after: Chapter, change: Edit, at: Int) {
       })
   }
 
-  if change.action is :move(scene, gap) {
-    named = named_by(before.passages, scene.passages, change.seen)
+  if change.action is :move(selection, gap) {
+    named = named_by(before.passages, selection.passages, change.seen)
     carried = carried_by(before.passages, named, change.seen)
     to = position_below(before.passages, gap, change.seen)
     moves = moves_of_gap(before.passages, gap, change.seen)
     if not overlaps(before.passages, named, change.seen)
         and not is_inside(carried, to)
-        and is_intact(before.passages, scene, carried, change.seen) {
+        and is_intact(before.passages, selection, carried, change.seen) {
       prove after.passages.has(marked(before.passages, change.id, named, carried, to, moves)[at])
     }
   }
@@ -264,14 +264,14 @@ proof fn edit_leaves_own_marks(before: Chapter, after: Chapter, change: Edit) {
   claim leaves_own_marks(before, after, change)
 
   match change.action {
-    :move(scene, gap) => {
-      named = named_by(before.passages, scene.passages, change.seen)
+    :move(selection, gap) => {
+      named = named_by(before.passages, selection.passages, change.seen)
       carried = carried_by(before.passages, named, change.seen)
       to = position_below(before.passages, gap, change.seen)
       moves = moves_of_gap(before.passages, gap, change.seen)
       if not overlaps(before.passages, named, change.seen)
           and not is_inside(carried, to)
-          and is_intact(before.passages, scene, carried, change.seen) {
+          and is_intact(before.passages, selection, carried, change.seen) {
         settled = marked(before.passages, change.id, named, carried, to, moves)
         prove every join in parted_joins(before.passages, carried, to) {
           was_joined_by(before.passages, join)

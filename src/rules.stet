@@ -520,7 +520,7 @@ pub spec fn is_applied(before: Chapter, after: Chapter, change: Edit) -> Bool {
       is_erasure(before.passages, after.passages, runs) and after.overruled == before.overruled
     :split(first) => is_split(before, after, id, seen, first)
     :join(names) => is_joined(before, after, id, seen, names)
-    :move(scene, gap) => is_moved(before, after, id, seen, scene, gap)
+    :move(selection, gap) => is_moved(before, after, id, seen, selection, gap)
       and keeps_passages_whole(before.passages, after.passages)
   }
 }

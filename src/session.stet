@@ -4,7 +4,7 @@ import unicode
 import ./causality { are_same_edits, begins, is_causal, is_history, is_saved_in_turn, types }
 import ./chapter { Chapter, Overruled }
 import ./delivery { act_extends_history, act_keeps_causal }
-import ./edits { Action, Edit, EditId, Gap, LetterId, PassageId, Scene, Writer }
+import ./edits { Action, Edit, EditId, Gap, LetterId, PassageId, Selection, Writer }
 import ./improvise
 import ./intents { Intent, Refusal, Words }
 import ./network { Faults, Network }
@@ -129,7 +129,7 @@ fn Session.act(edit self, writer: Writer, view: View, action: Action, line: Int)
 // Describes a move, a join or a split as its writer saw it. No other edit is ever overruled.
 fn describe(view: View, action: Action) -> Text? {
   match action {
-    :move(Scene { passages, .. }, _) => {
+    :move(Selection { passages, .. }, _) => {
       first = excerpt(view, passages[0])
       if view.paragraph_of(passages[0]) == view.paragraph_of(passages[passages.size - 1]) {
         "move of {first}"

@@ -99,7 +99,7 @@ test "a replaced period stays between the words typed on either side, as its par
   expect_copies(text, page, [], "24 sent, 2 dropped, 3 repeated. Crashes: 1. Ticks: 20.")
 }
 
-test "a move that would deliver its scene backwards is overruled" {
+test "a move that would deliver its selection backwards is overruled" {
   text = """
     writers Ann Bo
     > Who is it?
@@ -120,7 +120,7 @@ test "a move that would deliver its scene backwards is overruled" {
   expect_copies(text, page, [overlap, backwards], traffic)
 }
 
-test "a scene that has come apart but is still in order moves" {
+test "a selection that has come apart but is still in order moves" {
   text = """
     writers Ann Bo
     > A knock came.

@@ -195,8 +195,8 @@ proof fn edit_grows(before: Chapter, after: Chapter, change: Edit) {
       }
     }
     :join(_) => join_grows(before, after, change)
-    :move(scene, gap) => if after.passages != before.passages {
-      named = named_by(before.passages, scene.passages, change.seen)
+    :move(selection, gap) => if after.passages != before.passages {
+      named = named_by(before.passages, selection.passages, change.seen)
       carried = carried_by(before.passages, named, change.seen)
       to = position_below(before.passages, gap, change.seen)
       moves = moves_of_gap(before.passages, gap, change.seen)

@@ -2,7 +2,7 @@
 // position on the page into an action that names ids.
 import ./causality { needs_letter, needs_passage }
 import ./chapter { Chapter, Passage, has_letter, has_passage, is_listed, times_shown }
-import ./edits { Action, Gap, LetterId, PassageId, Place, Purpose, Run, Scene, Side, ids_in }
+import ./edits { Action, Gap, LetterId, PassageId, Place, Purpose, Run, Selection, Side, ids_in }
 
 pub data VisibleLetter { id: LetterId, char: Char }
 
@@ -222,16 +222,16 @@ pub fn View.join(self, paragraph: Int) -> Action {
 pub fn View.move(self, first: Int, last: Int, to: Int) -> Action {
   require first <= last, to < first or last + 1 < to
   claim offers(self, result)
-  claim result is :move(scene, _)
-    and ids_in(scene.letters)
+  claim result is :move(selection, _)
+    and ids_in(selection.letters)
       == @paragraphs[first..last + 1]
         .flat_map(paragraph => paragraph.letters)
         .map(letter => letter.id)
 
-  scene = Scene {
+  selection = Selection {
     passages: @passages[@paragraphs[first].first..@paragraphs[last].last + 1],
     letters: runs_of(@paragraphs[first..last + 1].flat_map(paragraph => paragraph.letters)),
   }
 
-  :move(scene, @gap_above(to))
+  :move(selection, @gap_above(to))
 }
