@@ -5,12 +5,12 @@ pub spec fn types(change: Edit, letter: LetterId) -> Bool {
   match change.action {
     :write(_, text) | :insert(_, text) =>
       letter.typed_by == change.id and 0 <= letter.index < text.size
-    :erase(_) | :split(_) | :join(_) | :move(_, _) => false
+    :erase(_) | :split(_) | :join(_) | :move(_, _) | :divide(_, _) => false
   }
 }
 
 pub spec fn begins(change: Edit, passage: PassageId) -> Bool {
-  passage == change.id and change.action is :write(_, _) | :split(_)
+  passage == change.id and change.action is :write(_, _) | :split(_) | :divide(_, _)
 }
 
 // Whether an action has to find this letter. An erasure skips any that it doesn't find.
@@ -18,17 +18,17 @@ pub spec fn needs_letter(action: Action, letter: LetterId) -> Bool {
   match action {
     :insert(place, _) => place.letter == letter
     :split(first) => first == letter
-    :write(_, _) | :erase(_) | :join(_) | :move(_, _) => false
+    :write(_, _) | :erase(_) | :join(_) | :move(_, _) | :divide(_, _) => false
   }
 }
 
 pub spec fn borders(gap: Gap, passage: PassageId) -> Bool {
-  gap.above == passage or gap.below == passage
+  gap.above == passage or gap.below == passage or gap.scene == passage
 }
 
 pub spec fn needs_passage(action: Action, passage: PassageId) -> Bool {
   match action {
-    :write(gap, _) => borders(gap, passage)
+    :write(gap, _) | :divide(gap, _) => borders(gap, passage)
     :join(passages) => passages.has(passage)
     :move(selection, gap) => selection.passages.has(passage) or borders(gap, passage)
     :insert(_, _) | :erase(_) | :split(_) => false

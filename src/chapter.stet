@@ -1,11 +1,11 @@
 // What each edit does to a chapter. Every copy applies the same edits in the same order, but an
 // edit may meet a chapter that its writer never saw, so each rule says what happens then.
-part moves, rules, move_rules
+part moves, scenes, rules, move_rules
 
 import ./causality { needs_letter, needs_passage }
 import ./edits {
-  Action, Edit, EditId, Gap, LetterId, PassageId, Place, Purpose, Run, Selection, Version, ids_in,
-  is_seen,
+  Action, Edit, EditId, Gap, LetterId, PassageId, Place, Purpose, Run, SceneId, Selection, Version,
+  ids_in, is_seen,
 }
 
 pub data Letter {
@@ -29,6 +29,7 @@ pub data Passage {
   moved_by: EditId? = none,      // the latest move that named it
   // other moves since, which carried it or the gap that it was put in
   brought_by: List<EditId> = [],
+  title: Text? = none,  // Only a heading has one.
 }
 
 pub fn Passage.id(self) -> PassageId { @names[0] }
@@ -76,6 +77,10 @@ pub type Chapter {
   pub readonly passages: List<Passage> = [],
   pub readonly overruled: List<Overruled> = [],  // only moves and joins: see `rulings`
   pub readonly closings: List<Closing> = [],     // in the order of their joins
+  // one passage for each scene, in order
+  pub readonly outline: List<Passage> = [
+    Passage { names: [untitled], letters: [], written_by: untitled },
+  ],
 }
 
 pub fn Chapter.new() -> Chapter { Chapter {} }
@@ -144,7 +149,7 @@ pub spec fn times_after(change: Edit, before: Int, id: LetterId, char: Char) -> 
   match change.action {
     :write(_, text) | :insert(_, text) => before + times_typed(change.id, text, id, char)
     :erase(runs) => if is_in_runs(runs, id) { 0 } else { before }
-    :split(_) | :join(_) | :move(_, _) => before
+    :split(_) | :join(_) | :move(_, _) | :divide(_, _) => before
   }
 }
 
@@ -214,6 +219,7 @@ pub fn Chapter.apply(edit self, change: Edit) {
     :split(letter) => @split(id, seen, letter)
     :join(passages) => @join(id, seen, passages)
     :move(selection, gap) => @move(id, seen, selection, gap)
+    :divide(gap, title) => @divide(id, seen, gap, title)
   }
 }
 
@@ -285,12 +291,12 @@ fn Chapter.find_gap(self, gap: Gap, seen: Version) -> (Int, List<EditId>) {
   claim result.0 == position_below(@passages, gap, seen) and 0 <= result.0 <= @passages.size
   claim result.1 == moves_of_gap(@passages, gap, seen)
 
-  pieces = @find_pieces(gap.above else return (0, []), seen)
+  pieces = @find_pieces(gap.above else return (@find_top(gap.scene), []), seen)
   if pieces.last_where(at => @passages[at].unseen_move(seen) is none) is some(at) {
     return (at + 1, @passages[at].unseen_moves(seen))
   }
 
-  below = @find_passage(gap.below else return (@passages.size, []))
+  below = @find_passage(gap.below else return (@find_end(gap.scene, seen), []))
   if @passages[below].unseen_move(seen) is none {
     return (below, @passages[below].unseen_moves(seen))
   }
@@ -316,7 +322,7 @@ fn Chapter.pull_apart(edit self, at: Int) {
 
 fn Chapter.write(edit self, id: EditId, seen: Version, gap: Gap, text: [Char]) {
   proved require is_linked(@passages) and has_sides(@passages, gap)
-  claim is_written(old self, self, id, seen, gap, text)
+  claim is_written(old self, self, id, seen, gap, text, is_heading: false)
   claim every letter: LetterId, char: Char {
     times_shown(@passages, letter, char)
       == times_shown(old @passages, letter, char) + times_typed(id, text, letter, char)

@@ -14,17 +14,34 @@ pub fn after(phrase: Words) -> Spot { Spot { side: :after, phrase } }
 
 pub data Circle { copies: List<Replica> }
 
-// Returns three writers who share this text, in which "|" is a paragraph break.
+// Returns three writers who share this text, in which "|" is a paragraph break and "#" begins a
+// heading.
 pub fn Circle.new(text: Str) -> Circle {
   var circle = Circle { copies: List.filled(3, Replica(3)) }
-  for paragraph in text.split('|') { circle.act(ann, :write(paragraph, none)) }
+  for paragraph in text.split('|') {
+    [:write(gap, letters)] =
+      Intent.write(paragraph, none).actions(circle.view(ann)) else panic("that writes a paragraph")
+    circle.make(
+      ann,
+      if paragraph.strip_prefix("#") is some(title) {
+        :divide(gap, title)
+      } else {
+        :write(gap, letters)
+      },
+    )
+  }
+
   circle.sync()
   circle
 }
 
 pub fn Circle.view(edit self, writer: Size) -> View { View.of(@copies[writer].chapter()) }
 
-pub fn Circle.text(edit self, writer: Size) -> Text { @view(writer).texts().join("|") }
+pub fn Circle.text(edit self, writer: Size) -> Text {
+  @view(writer).paragraphs
+    .map(paragraph => if paragraph.title is some(title) { "#{title}" } else { paragraph.text() })
+    .join("|")
+}
 
 pub fn Circle.make(edit self, writer: Size, action: Action) {
   expect @copies[writer].add(@copies[writer].next_edit(writer, action)) == :added

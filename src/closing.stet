@@ -84,7 +84,7 @@ proof fn others_join_nothing(before: Chapter, after: Chapter, change: Edit) {
       prove every at, now in settled { has_no_new_joins(before.passages[at], now) }
       prove every now in after.passages { settled.has(now) }
     }
-    :write(gap, _) => {
+    :write(gap, _) | :divide(gap, _) => {
       to = position_below(before.passages, gap, change.seen)
       prove every at, now in after.passages {
         at == to or has_no_new_joins(before.passages[if at < to { at } else { at - 1 }], now)

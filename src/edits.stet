@@ -58,8 +58,12 @@ pub spec fn ids_in(runs: [Run]) -> [LetterId] {
     .map(index => LetterId { typed_by: run.typed_by, index }))
 }
 
-// A passage is named by the edit that began it, which wrote a paragraph or split one.
+// A passage is named by the edit that began it, which wrote or split a paragraph, or added a
+// heading.
 pub type PassageId = EditId
+
+// A scene is named by its heading. The untitled scene at the top of the chapter has none.
+pub type SceneId = PassageId?
 
 pub type Side = before | after
 
@@ -71,8 +75,8 @@ pub type Purpose = adds | replaces_letter | replaces_phrase
 pub data Place { side: Side, letter: LetterId, purpose: Purpose = :adds }
 
 // The space between two paragraphs, named by the passages on either side of it. There's none above
-// the top of the chapter, and none below its end.
-pub data Gap { above: PassageId?, below: PassageId? }
+// the top of its scene, and none below its end.
+pub data Gap { above: PassageId?, below: PassageId?, scene: SceneId = none }
 
 // What a writer chose to move: some consecutive passages, and the letters that showed in them.
 pub data Selection { passages: List<PassageId>, letters: List<Run> }
@@ -84,6 +88,7 @@ pub type Action =
   | split(LetterId)        // a paragraph break before this letter
   | join(List<PassageId>)  // consecutive passages, which become one paragraph
   | move(Selection, Gap)
+  | divide(Gap, title: Text)  // a new heading, whose scene is what lies below it
 
 // `seen` is the edits that the writer's copy had when this one was made.
 pub data Edit { id: EditId, seen: Version, action: Action }

@@ -172,7 +172,7 @@ proof fn edit_keeps_together(
           == goes_below(before.passages[at].letters, index, change.seen, anchor)
       }
     }
-    :write(_, _) | :insert(_, _) | :erase(_) | :join(_) => {}
+    :write(_, _) | :insert(_, _) | :erase(_) | :join(_) | :divide(_, _) => {}
   }
 }
 
@@ -295,7 +295,7 @@ proof fn edit_keeps_trailing(
       }
     }
     :insert(_, _) | :erase(_) | :join(_) => prove trails(after.passages[at].letters, typed, anchor)
-    :write(_, _) => {}
+    :write(_, _) | :divide(_, _) => {}
   }
 }
 
@@ -330,7 +330,7 @@ proof fn edit_knows_anchors(before: Chapter, after: Chapter, change: Edit, seen:
   claim every passage in after.passages { knows_anchors(passage, seen) }
 
   match change.action {
-    :write(gap, _) => {
+    :write(gap, _) | :divide(gap, _) => {
       to = position_below(before.passages, gap, change.seen)
       prove every at, passage in after.passages {
         at == to or passage.letters == before.passages[if at < to { at } else { at - 1 }].letters

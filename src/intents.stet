@@ -12,8 +12,9 @@ pub type Intent =
   | erase(Words)
   | replace(Words, Words)
   | split(Spot)
-  | join(Words)               // the phrase's paragraph and the next one
-  | move(Words, Words, Spot)  // the paragraphs from the first phrase's to the second's
+  | join(Words)                  // the phrase's paragraph and the next one
+  | move(Words, Words, Spot)     // the paragraphs from the first phrase's to the second's
+  | divide(title: Words, Words)  // a heading above the phrase's paragraph
 
 pub type Refusal =
   | not_found(Text)
@@ -22,6 +23,9 @@ pub type Refusal =
   | nothing_to_join
   | backwards
   | goes_nowhere
+  | title_taken(Text)
+  | across_heading
+  | under_heading
 
 // A phrase's first letter and its number of letters.
 data Match { first: Cursor, count: Size }
@@ -66,17 +70,30 @@ fn split(view: View, spot: Spot) -> Action {
 fn join(view: View, phrase: Words) -> Action {
   paragraph = find(view, phrase).first.paragraph
   if paragraph == view.paragraphs.size - 1 { fail Refusal.nothing_to_join }
+  if view.has_heading(paragraph, paragraph + 1) { fail Refusal.across_heading }
   view.join(paragraph)
 }
 
 fn move(view: View, opening: Words, closing: Words, spot: Spot) -> Action {
   first = find(view, opening).first.paragraph
   last = find(view, closing).first.paragraph
+  if view.has_heading(min(first, last), max(first, last)) { fail Refusal.across_heading }
   if last < first { fail Refusal.backwards }
 
   to = find_gap(view, spot)
   if first <= to <= last + 1 { fail Refusal.goes_nowhere }
   view.move(first, last, to)
+}
+
+fn check_is_free(view: View, title: Words) {
+  if view.titles().has(title) { fail Refusal.title_taken(title) }
+}
+
+fn divide(view: View, title: Words, phrase: Words) -> Action {
+  check_is_free(view, title)
+  paragraph = find(view, phrase).first.paragraph
+  if not view.can_divide(paragraph) { fail Refusal.under_heading }
+  view.divide(paragraph, title)
 }
 
 pub fn Intent.actions(self, view: View) -> List<Action> {
@@ -99,5 +116,6 @@ pub fn Intent.actions(self, view: View) -> List<Action> {
     :split(spot) => [split(view, spot)]
     :join(phrase) => [join(view, phrase)]
     :move(opening, closing, spot) => [move(view, opening, closing, spot)]
+    :divide(title, phrase) => [divide(view, title, phrase)]
   }
 }

@@ -55,7 +55,7 @@ fn displaced(history: History, turn: Turn) -> Set<LetterId> {
         if letters.has(place.letter) { letters.extend(typed) }
         continue
       }
-      :erase(_) | :split(_) | :join(_) => continue
+      :erase(_) | :split(_) | :join(_) | :divide(_, _) => continue
     }
 
     (start, end) = span(page, named)

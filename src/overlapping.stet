@@ -282,7 +282,7 @@ proof fn edit_leaves_own_marks(before: Chapter, after: Chapter, change: Edit) {
         prove every passage in after.passages { settled.has(passage) }
       }
     }
-    :write(gap, _) => {
+    :write(gap, _) | :divide(gap, _) => {
       to = position_below(before.passages, gap, change.seen)
       prove every at, passage in after.passages {
         at == to

@@ -159,8 +159,8 @@ pub spec fn reports(before: [Overruled], after: [Overruled], joins: [EditId]) ->
     }
 }
 
-// The text is a paragraph of its own in the gap, and all else is as it was, except that it parts
-// any join that it lands in.
+// The text is a paragraph of its own in the gap, or else a heading is there. All else is as it was,
+// except that it parts any join that it lands in.
 pub spec fn is_written(
   before: Chapter,
   after: Chapter,
@@ -168,14 +168,21 @@ pub spec fn is_written(
   seen: Version,
   gap: Gap,
   text: [Char],
+  is_heading: Bool,
 ) -> Bool {
   to = position_below(before.passages, gap, seen)
   if not (0 <= to <= before.passages.size == after.passages.size - 1) { return false }
 
   new = after.passages[to]
   spells(new.letters, id, text, none)
-    and new
-      == Passage { names: [id], letters: new.letters, written_by: id, brought_by: new.brought_by }
+    and new == Passage {
+      names: [id],
+      letters: new.letters,
+      written_by: id,
+      brought_by: new.brought_by,
+      title: new.title,
+    }
+    and (new.title is not none) == is_heading
     and new.brought_by == moves_of_gap(before.passages, gap, seen)
     and (every at, passage in before.passages {
       after.passages[if at < to { at } else { at + 1 }]
@@ -512,7 +519,7 @@ pub spec fn is_applied(before: Chapter, after: Chapter, change: Edit) -> Bool {
   Edit { id, seen, action } = change
   closings = if action is :join(names) { closings_by(before.passages, id, seen, names) } else { [] }
   after.closings == before.closings + closings and match action {
-    :write(gap, text) => is_written(before, after, id, seen, gap, text)
+    :write(gap, text) => is_written(before, after, id, seen, gap, text, is_heading: false)
     :insert(place, text) => is_inserted(before.passages, after.passages, id, seen, place, text)
       and is_typed_at(before.passages, after.passages, seen, place, text)
       and after.overruled == before.overruled
@@ -522,6 +529,7 @@ pub spec fn is_applied(before: Chapter, after: Chapter, change: Edit) -> Bool {
     :join(names) => is_joined(before, after, id, seen, names)
     :move(selection, gap) => is_moved(before, after, id, seen, selection, gap)
       and keeps_passages_whole(before.passages, after.passages)
+    :divide(gap, _) => is_written(before, after, id, seen, gap, [], is_heading: true)
   }
 }
 

@@ -143,13 +143,25 @@ fn read_intent(edit scanner: Scanner, verb: Str) -> Intent {
       last = if eat_word(edit scanner, "through") { read_quoted(edit scanner) } else { first }
       :move(first, last, read_spot(edit scanner))
     }
-    else => fail expected("writes, types, erases, replaces, splits, joins, moves, goes or crashes")
+    "begins" => {
+      title = read_title(edit scanner)
+      if not eat_word(edit scanner, "before") { fail expected("before") }
+      :divide(title, read_quoted(edit scanner))
+    }
+    else => fail expected(
+      "writes, types, erases, replaces, splits, joins, moves, begins, goes or crashes"
+    )
   }
 }
 
 fn read_spot(edit scanner: Scanner) -> Spot {
   side = Side.from_name(read_word(edit scanner)) else fail expected("before or after")
   Spot { side, phrase: read_quoted(edit scanner) }
+}
+
+fn read_title(edit scanner: Scanner) -> Words {
+  if not eat_word(edit scanner, "scene") { fail expected("scene") }
+  read_quoted(edit scanner)
 }
 
 fn read_count(edit scanner: Scanner) -> Size {

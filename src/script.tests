@@ -25,6 +25,7 @@ test "each kind of step is read" {
   expect event_of(`Ann joins "a"`) == :edits(0, :join("a"))
   expect event_of(`Ann moves "a" after "c"`) == :edits(0, :move("a", "a", after("c")))
   expect event_of(`Ann moves "a" through "b" before "c"`) == :edits(0, :move("a", "b", before("c")))
+  expect event_of(`Ann begins scene "s" before "a"`) == :edits(0, :divide("s", "a"))
   expect event_of("Zoë goes offline") == :goes_offline(1)
   expect event_of("Zoë goes online") == :goes_online(1)
   expect event_of("Ann crashes") == :crashes(0)
@@ -54,6 +55,8 @@ test "a bad line is refused with its number" {
     (`Ann erases "\n"`, "expected a quote or a backslash after the backslash"),
     (`Ann replaces "a" "b"`, "expected with"),
     (`Ann types "a"`, "expected before or after"),
+    (`Ann begins "s"`, "expected scene"),
+    (`Ann begins scene "s" after "a"`, "expected before"),
     ("> a\u{1b}[2J", "this line has a control character"),
   ] {
     expect mistake_in("writers Ann\n{line}") == "2: {message}"

@@ -113,6 +113,9 @@ fn explain(refusal: Refusal, name: Str) -> Text {
     :nothing_to_join => "that's the last paragraph of {name}'s copy, so there's none to join it to"
     :backwards => "the second phrase is above the first in {name}'s copy"
     :goes_nowhere => "that destination is inside or right beside the text to move in {name}'s copy"
+    :title_taken(title) => "{name}'s copy already has a scene \"{title}\""
+    :across_heading => "that would reach across a heading in {name}'s copy"
+    :under_heading => "that paragraph is already directly under a heading in {name}'s copy"
   }
 }
 
@@ -141,7 +144,7 @@ fn describe(view: View, action: Action) -> Text? {
       "join of {excerpt(view, passages[0])} and {excerpt(view, passages[passages.size - 1])}"
     }
     :split(first) => "split before {quoted(view.text_from(first))}"
-    :write(_, _) | :insert(_, _) | :erase(_) => none
+    :write(_, _) | :insert(_, _) | :erase(_) | :divide(_, _) => none
   }
 }
 
@@ -166,7 +169,11 @@ fn Session.ruling_text(self, ruling: Overruled) -> Text {
 
 fn Session.copy_text(self, title: Str, chapter: Chapter) -> Text {
   var text = "== {title} ==\n"
-  for paragraph in View.of(chapter).texts() { text.add("  {paragraph}\n\n") }
+  for paragraph in View.of(chapter).paragraphs {
+    line = if paragraph.title is some(heading) { "-- {heading} --" } else { "  {paragraph.text()}" }
+    text.add("{line}\n\n")
+  }
+
   for ruling in chapter.rulings() { text.add("{@ruling_text(ruling)}\n") }
   if not text.ends_with("\n\n") { text.push('\n') }
   text

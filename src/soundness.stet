@@ -70,8 +70,18 @@ proof fn spelled_ids(letters: [Letter], id: EditId, text: [Char], place: Place?,
 }
 
 proof fn write_grows(before: Chapter, after: Chapter, change: Edit, gap: Gap, text: [Char]) {
-  require is_next(before, change), is_written(before, after, change.id, change.seen, gap, text)
-  require change.action is :write(_, written) and written == text
+  require is_next(before, change)
+  require is_written(
+    before,
+    after,
+    change.id,
+    change.seen,
+    gap,
+    text,
+    change.action is :divide(_, _),
+  )
+  require (change.action is :write(_, written) and written == text)
+    or (change.action is :divide(_, _) and text.size == 0)
   claim grows_by(before.passages, after.passages, change)
 
   to = position_below(before.passages, gap, change.seen)
@@ -181,6 +191,7 @@ proof fn edit_grows(before: Chapter, after: Chapter, change: Edit) {
 
   match change.action {
     :write(gap, text) => write_grows(before, after, change, gap, text)
+    :divide(gap, _) => write_grows(before, after, change, gap, [])
     :insert(place, text) => insert_grows(before, after, change, place, text)
     :erase(_) => erase_grows(before, after, change)
     :split(_) => {

@@ -2,12 +2,17 @@
 // position on the page into an action that names ids.
 import ./causality { needs_letter, needs_passage }
 import ./chapter { Chapter, Passage, has_letter, has_passage, is_listed, times_shown }
-import ./edits { Action, Gap, LetterId, PassageId, Place, Purpose, Run, Selection, Side, ids_in }
+import ./edits {
+  Action, Gap, LetterId, PassageId, Place, Purpose, Run, SceneId, Selection, Side, ids_in,
+}
 
 pub data VisibleLetter { id: LetterId, char: Char }
 
-// `first` and `last` are the positions of the paragraph's passages in the chapter.
-pub data Paragraph { first: Int, last: Int, letters: List<VisibleLetter> }
+// `first` and `last` are the positions of the paragraph's passages in the chapter. A heading is
+// listed as a paragraph with a title and no letters, so the gaps above and below it are different.
+pub data Paragraph { first: Int, last: Int, letters: List<VisibleLetter>, title: Text? }
+
+pub fn Paragraph.is_heading(self) -> Bool { @title is not none }
 
 pub fn Paragraph.text(self) -> Text {
   claim utf8_chars(result) == @letters.map(letter => Int(letter.char))
@@ -35,10 +40,13 @@ pub spec fn visible_in(passages: [Passage]) -> [VisibleLetter] {
 }
 
 // There's a paragraph break above this position, or it's the top or the end. Only a join that
-// stands can hide one.
+// stands can hide one, and never beside a heading.
 pub spec fn is_break(chapter: Chapter, at: Int) -> Bool {
   passage = chapter.passages.get(at) else return true
-  at == 0 or every join in passage.joined_by { is_listed(chapter, join) }
+  at == 0
+    or passage.title is not none
+    or chapter.passages[at - 1].title is not none
+    or every join in passage.joined_by { is_listed(chapter, join) }
 }
 
 // The paragraph begins at a break and has no other, and it shows just its passages' letters.
@@ -76,7 +84,7 @@ pub fn View.of(chapter: Chapter) -> View {
   claim every paragraph in result.paragraphs {
     is_unbroken(paragraph, chapter)
       and is_break(chapter, paragraph.last + 1)
-      and paragraph.letters.size > 0
+      and (paragraph.letters.size > 0 or paragraph.title is not none)
   }
 
   claim every id: LetterId {
@@ -102,27 +110,37 @@ pub fn View.of(chapter: Chapter) -> View {
     letters = passage.letters
       .filter(letter => not letter.is_erased)
       .map(letter => VisibleLetter { id: letter.id, char: letter.char })
-    if chapter.is_joined_above(passage) and edit paragraphs.last() is some(paragraph) {
+    if chapter.is_joined_above(passage)
+        and passage.title is none
+        and edit paragraphs.last() is some(paragraph)
+        and not paragraph.is_heading() {
       paragraph.last = at
       paragraph.letters.append(letters)
     } else {
-      paragraphs.push(Paragraph { first: at, last: at, letters })
+      paragraphs.push(Paragraph { first: at, last: at, letters, title: passage.title })
     }
   }
 
   proof filter_flat_map(
     paragraphs,
-    paragraph => not paragraph.letters.is_empty(),
+    paragraph => paragraph.is_heading() or not paragraph.letters.is_empty(),
     paragraph => paragraph.letters,
   )
 
   // A paragraph whose letters have all been erased isn't shown.
-  paragraphs.retain(paragraph => not paragraph.letters.is_empty())
+  paragraphs.retain(paragraph => paragraph.is_heading() or not paragraph.letters.is_empty())
 
   View { paragraphs, passages: chapter.passages.map(passage => passage.id()) }
 }
 
 pub fn View.texts(self) -> List<Text> { @paragraphs.map(paragraph => paragraph.text()) }
+
+pub fn View.titles(self) -> List<Text> { @paragraphs.filter_map(paragraph => paragraph.title) }
+
+// Whether any of the paragraphs from `first` to `last` is a heading.
+pub fn View.has_heading(self, first: Int, last: Int) -> Bool {
+  @paragraphs[first..last + 1].any(paragraph => paragraph.is_heading())
+}
 
 // Returns the position of the paragraph that a passage is part of.
 pub fn View.paragraph_of(self, passage: PassageId) -> Int {
@@ -144,13 +162,26 @@ pub fn View.text_from(self, id: LetterId) -> Text {
 // The position of one letter on the page.
 pub data Cursor { paragraph: Int, letter: Int }
 
+// Returns the scene that the gap above a paragraph is in.
+fn View.scene_above(self, paragraph: Int) -> SceneId {
+  heading = try @paragraphs[..paragraph].last_where(each => each.is_heading())
+  @passages[heading.first]
+}
+
+// Returns the paragraph at this position, unless there's a heading or nothing there.
+pub fn View.prose(self, at: Int) -> read Paragraph? {
+  paragraph = try @paragraphs.get(at)
+  if paragraph.is_heading() { none } else { paragraph }
+}
+
 // Returns the gap just above a paragraph. One past the last paragraph is the end of the chapter.
 fn View.gap_above(self, paragraph: Int) -> Gap {
   require 0 <= paragraph <= @paragraphs.size
 
   Gap {
-    above: @paragraphs.get(paragraph - 1).map(above => @passages[above.last]),
-    below: @paragraphs.get(paragraph).map(below => @passages[below.first]),
+    above: @prose(paragraph - 1).map(above => @passages[above.last]),
+    below: @prose(paragraph).map(below => @passages[below.first]),
+    scene: @scene_above(paragraph),
   }
 }
 
@@ -213,6 +244,7 @@ pub fn View.split(self, cursor: Cursor) -> Action {
 
 // Joins a paragraph to the next one, along with any erased passages between them.
 pub fn View.join(self, paragraph: Int) -> Action {
+  require not @has_heading(paragraph, paragraph + 1)
   claim offers(self, result)
 
   :join(copy @passages[@paragraphs[paragraph].last..@paragraphs[paragraph + 1].first + 1])
@@ -220,7 +252,7 @@ pub fn View.join(self, paragraph: Int) -> Action {
 
 // Moves the paragraphs from `first` to `last` into the gap above paragraph `to`.
 pub fn View.move(self, first: Int, last: Int, to: Int) -> Action {
-  require first <= last, to < first or last + 1 < to
+  require first <= last, to < first or last + 1 < to, not @has_heading(first, last)
   claim offers(self, result)
   claim result is :move(selection, _)
     and ids_in(selection.letters)
@@ -234,4 +266,17 @@ pub fn View.move(self, first: Int, last: Int, to: Int) -> Action {
   }
 
   :move(selection, @gap_above(to))
+}
+
+// Whether a heading can go above this paragraph, which it can't right beside another.
+pub fn View.can_divide(self, paragraph: Int) -> Bool {
+  not @has_heading(max(paragraph - 1, 0), paragraph)
+}
+
+// Begins a new scene at this paragraph.
+pub fn View.divide(self, paragraph: Int, title: Str) -> Action {
+  require @can_divide(paragraph), not @titles().has(title)
+  claim offers(self, result)
+
+  :divide(@gap_above(paragraph), title)
 }

@@ -1,0 +1,62 @@
+// Examples of how headings and scenes merge. In these texts, "#s" is a heading with the title "s".
+import ./circle { Circle, after, ann, before, bo, cy, either_way, one_first }
+import ./intents { Intent }
+
+test "a heading goes above the phrase's paragraph, and phrases never match it" {
+  var circle = Circle("AB|CD")
+  circle.act(ann, :divide("A", "D"))
+  circle.act(ann, :divide("s", "A"))
+  expect circle.merged() == "#s|AB|#A|CD"
+  expect circle.act(ann, :erase("s")) fails :not_found("s")
+}
+
+test "a new title has to be free, and a scene can't be divided directly under its heading" {
+  var circle = Circle("#s|A|B|C")
+  expect circle.act(ann, :divide("s", "B")) fails :title_taken("s")
+  circle.act(ann, :erase("A"))
+  expect circle.act(ann, :divide("t", "B")) fails :under_heading
+}
+
+test "neither a join nor a move's paragraphs can cross a heading" {
+  var circle = Circle("A|#s|B|C|#t")
+  expect circle.act(ann, :join(each("A", "C"))) fails :across_heading
+  expect circle.act(ann, :move("A", "B", after("C"))) fails :across_heading
+  expect circle.act(ann, :move("B", "A", after("C"))) fails :across_heading
+}
+
+test "moving a paragraph just across a heading is a real move" {
+  var circle = Circle("#s|A|B|#t|C")
+  circle.act(ann, :move("B", "B", before("C")))
+  expect circle.text(ann) == "#s|A|#t|B|C"
+  circle.act(ann, :move("B", "C", after("A")))
+  expect circle.text(ann) == "#s|A|B|C|#t"
+}
+
+test "a heading parts a join, and comes after all the pieces of a paragraph that's been split" {
+  divide: List<Intent> = [:divide("s", "C")]
+  expect either_way("AB|C", divide, [:split(before("B"))]) == "A|B|#s|C"
+  expect either_way("AB|C", divide, [:join("A")]) == "AB|#s|C"
+  expect one_first("AB|C", divide, [:join("A")]).rulings() == [(bo, :apart)]
+  expect one_first("AB|C", [:join("A")], divide).rulings() == [(ann, :apart)]
+}
+
+test "a title that's taken by its turn gets the lowest free number" {
+  var circle = Circle("#s (3)|A|B|C")
+  circle.act(ann, :divide("s", "C"))
+  circle.act(bo, :divide("s", "B"))
+  circle.act(cy, :divide("s", "B"))
+  expect circle.merged() == "#s (3)|A|#s (4)|#s (2)|B|#s|C"
+}
+
+test "a scene's top and end stay put when the paragraph beside them is moved" {
+  away: List<Intent> = [:move("B", "B", after("C"))]
+  write: List<Intent> = [:write("X", each(before("B"), after("B")))]
+  expect either_way("A|#s|B|#t|C", away, write) == "A|#s|X|#t|C|B"
+  expect either_way("B|#t|C", away, write) == "X|#t|C|B"
+}
+
+test "the end of a scene that's been divided is the end of its last piece" {
+  by_ann: List<Intent> = [:divide("n", "B"), :move("C", "C", after("D"))]
+  top = each("", "#s|")
+  expect either_way("{top}A|B|C|#t|D", by_ann, [:write("X", after("C"))]) == "{top}A|#n|B|X|#t|D|C"
+}

@@ -1,0 +1,73 @@
+// Headings and scenes. A heading is a passage with a title and no letters, and its scene runs down
+// to the next one.
+//
+// Among themselves, scenes merge as paragraphs do. So the chapter keeps an outline, in which each
+// scene is one passage, and the rules for paragraphs are applied to that.
+part of chapter
+
+// The untitled scene's name in the outline. Every writer counts as having seen time 0.
+const untitled = EditId { time: 0, writer: 0 }
+
+// Returns a chapter whose paragraphs stand for this one's scenes.
+pub fn Chapter.in_outline(self) -> Chapter { Chapter { passages: @outline } }
+
+// Returns the wanted title, or if that's taken, the same with the lowest free number from 2.
+pub fn free_title(taken: [Text], wanted: Str) -> Text {
+  var title = copy wanted, number = 1
+  while taken.has(title) {
+    number += 1
+    title = "{wanted} ({number})"
+  }
+
+  title
+}
+
+fn Chapter.new_heading(self, id: EditId, wanted: Str) -> Passage {
+  title = free_title(@passages.filter_map(passage => passage.title), wanted)
+  Passage { names: [id], letters: [], written_by: id, title }
+}
+
+// Returns the position in the outline of the scene that a passage is in.
+fn Chapter.scene_at(self, at: Int) -> Int {
+  @passages[..at + 1].count(passage => passage.title is not none)
+}
+
+fn Chapter.find_scene(self, scene: SceneId) -> Int { @scene_at(@find_passage(scene else return 0)) }
+
+// Returns the positions in the outline of what a writer saw as one scene, in the order of its text.
+fn Chapter.find_scene_pieces(self, scene: SceneId, seen: Version) -> List<Int> {
+  @in_outline().find_pieces(@outline[@find_scene(scene)].id(), seen)
+}
+
+// Returns the positions of the headings.
+fn Chapter.find_headings(self) -> List<Int> {
+  var headings = List<Int>()
+  for at, passage in @passages {
+    if passage.title is not none { headings.push(at) }
+  }
+
+  headings
+}
+
+// These two return the position of the passage that's just below a scene's top, or its end.
+fn Chapter.find_top(self, scene: SceneId) -> Int { @find_passage(scene else return 0) + 1 }
+
+fn Chapter.find_end(self, scene: SceneId, seen: Version) -> Int {
+  pieces = @find_scene_pieces(scene, seen)
+  @find_headings().get(pieces[pieces.size - 1]) else @passages.size
+}
+
+// Records that a new scene was cut from the end of this one, as a split does for a paragraph.
+fn add_piece(edit outline: List<Passage>, at: Int, id: EditId) {
+  piece = Passage { ..outline[at], names: [id] }
+  outline[at].rest = id
+  outline.insert(at + 1, piece)
+}
+
+fn Chapter.divide(edit self, id: EditId, seen: Version, gap: Gap, title: Str) {
+  (at, brought_by) = @find_gap(gap, seen)
+  heading = Passage { ..@new_heading(id, title), brought_by }
+  add_piece(edit @outline, @scene_at(at - 1), id)
+  if at < @passages.size { @pull_apart(at) }
+  @passages.insert(at, heading)
+}
