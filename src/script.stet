@@ -15,14 +15,16 @@ pub type Event =
 
 pub data Step { line: Int, event: Event }
 
-pub data Script { names: List<Text>, opening: List<Words>, steps: List<Step> }
+pub type OpeningLine = paragraph(Words) | heading(Words)
+
+pub data Script { names: List<Text>, opening: List<OpeningLine>, steps: List<Step> }
 
 pub data Mistake { line: Int, message: Text }
 
 // What's wrong with a line, before its number is added.
 type BadLine { message: Text }
 
-const commands: List<Text> = ["writers", "wait", "improvise", "sync", "show"]
+const commands: List<Text> = ["writers", "scene", "wait", "improvise", "sync", "show"]
 const blanks = ascii_set(" \t")
 
 pub fn parse(text: Str) -> Script {
@@ -51,14 +53,26 @@ fn Script.add_line(edit self, line: Int, text: Str) {
   if @names.is_empty() {
     @names = read_names(edit scanner)
   } else if text.strip_prefix(">") is some(rest) {
-    if not @steps.is_empty() {
-      fail BadLine { message: "the opening text has to come first" }
+    @check_is_opening()
+    if not rest.is_blank() { @opening.push(:paragraph(rest.trim())) }
+  } else if eat_word(edit scanner, "scene") {
+    @check_is_opening()
+    title = read_quoted(edit scanner)
+    if not scanner.is_at_end() { fail expected("the end of the line") }
+    if @opening.has(:heading(title)) {
+      fail BadLine { message: "the opening text already has a scene \"{title}\"" }
     }
 
-    if not rest.is_blank() { @opening.push(rest.trim()) }
+    @opening.push(:heading(title))
   } else {
     @steps.push(Step { line, event: read_event(edit scanner, @names) })
     if not scanner.is_at_end() { fail expected("the end of the line") }
+  }
+}
+
+fn Script.check_is_opening(self) {
+  if not @steps.is_empty() {
+    fail BadLine { message: "the opening text has to come first" }
   }
 }
 

@@ -10,9 +10,18 @@ fn mistake_in(text: Str) -> Text {
 test "a script has writers, an opening and steps, among comments and blank lines" {
   expect parse("\u{feff}# Hi\r\nwriters Ann  Bo\r\n> One. \n>\n>Two.\n\n  sync") == Script {
     names: ["Ann", "Bo"],
-    opening: ["One.", "Two."],
+    opening: [:paragraph("One."), :paragraph("Two.")],
     steps: [Step { line: 7, event: :sync }],
   }
+}
+
+test "the opening can have headings, each with its own title" {
+  opening = "writers Ann\n> s\nscene \"s\"\n"
+  expect parse(opening).opening == [:paragraph("s"), :heading("s")]
+  expect mistake_in(opening + `scene "s"`) == `4: the opening text already has a scene "s"`
+  expect mistake_in(opening + `scene "t" "u"`) == "4: expected the end of the line"
+  expect mistake_in(opening + "sync\nscene \"t\"") == "5: the opening text has to come first"
+  expect mistake_in("writers scene") == "1: a writer can't be named scene"
 }
 
 test "each kind of step is read" {

@@ -1,7 +1,9 @@
 // Plays a script on the simulated network, and reports what each writer ends up with.
 import random
 import unicode
-import ./causality { are_same_edits, begins, is_causal, is_history, is_saved_in_turn, types }
+import ./causality {
+  are_same_edits, begins, borders, is_causal, is_history, is_saved_in_turn, types,
+}
 import ./chapter { Chapter, Overruled }
 import ./delivery { act_extends_history, act_keeps_causal }
 import ./edits { Action, Edit, EditId, Gap, LetterId, PassageId, Selection, Writer }
@@ -9,7 +11,7 @@ import ./improvise
 import ./intents { Intent, Refusal, Words }
 import ./network { Faults, Network }
 import ./node { Node, circle_size }
-import ./script { Mistake, Script, Step }
+import ./script { Mistake, OpeningLine, Script, Step }
 import ./view { View, is_on_page, offers }
 
 // How much of a paragraph is quoted to name it in a report.
@@ -32,23 +34,34 @@ pub fn play(script: Script, faults: Faults, seed: Int, edit output: Text) {
 }
 
 // The opening text counts as the first writer's, and everyone has it from the start.
-fn opening_edits(writers: Size, paragraphs: [Words]) -> List<Edit> {
+fn opening_edits(writers: Size, lines: [OpeningLine]) -> List<Edit> {
   claim is_history(result, writers) and is_causal(result) and is_saved_in_turn(result, writers)
 
   var first = Node.start(0, writers, []), opening = List<Edit>()
-  for paragraph in paragraphs {
+  var at_end = Gap { above: none, below: none }
+  for line in lines {
     invariant is_history(opening, writers)
       and is_causal(opening)
       and is_saved_in_turn(opening, writers)
-    invariant every change in opening { change.action is :write(_, _) }
+    invariant every name: PassageId {
+      if borders(at_end, name) { opening.any(maker => begins(maker, name)) }
+    }
+
     invariant are_same_edits(first.replica.log, opening) and circle_size(first) == writers
 
-    at_end = Gap { above: opening.last()?.id, below: none }
     spec log = first.replica.log
-    (_, effects) = first.act(:write(at_end, paragraph.char_list()))
+    (id, effects) = first.act(match line {
+      :paragraph(text) => :write(at_end, text.char_list())
+      :heading(title) => :divide(at_end, title)
+    })
+
     proof act_extends_history(opening, opening, log, effects.save[0], writers)
     proof act_keeps_causal(opening, opening, effects.save[0], writers)
     opening.extend(effects.save)
+    at_end = match line {
+      :paragraph(_) => Gap { ..at_end, above: id }
+      :heading(_) => Gap { above: none, below: none, scene: id }
+    }
   }
 
   opening

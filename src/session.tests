@@ -215,6 +215,12 @@ test "closed splits come last, in the order of edits, with the paragraphs that t
     """)
 }
 
+test "a heading prints unindented, even if its scene is empty" {
+  expect played("writers Ann\n> A\nscene \"s\"\nscene \"t\"\n> B\n> C\nscene \"u\"").starts_with(
+    "== Ann's copy ==\n  A\n\n-- s --\n\n-- t --\n\n  B\n\n  C\n\n-- u --\n\nThe copies agree."
+  )
+}
+
 test "a chapter can start empty" {
   expect played("writers Ann") == "== Ann's copy ==\n\nThe copies agree. Overruled edits: 0.\n"
   expect played("writers Ann\nAnn writes \"Hi.\"").starts_with("== Ann's copy ==\n  Hi.\n\n")
