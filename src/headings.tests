@@ -60,3 +60,33 @@ test "the end of a scene that's been divided is the end of its last piece" {
   top = each("", "#s|")
   expect either_way("{top}A|B|C|#t|D", by_ann, [:write("X", after("C"))]) == "{top}A|#n|B|X|#t|D|C"
 }
+
+test "a paragraph can be written or moved to the end of a scene, even an empty one" {
+  var circle = Circle("A|B|#st|C|#u|#v")
+  circle.act(ann, :write_in("X", "st"))
+  circle.act(ann, :move_in("A", "B", "u"))
+  circle.act(ann, :write("Y", none))
+  expect circle.merged() == "#st|C|X|#u|A|B|#v|Y"
+  expect circle.act(ann, :move_in("X", "X", "st")) fails :goes_nowhere
+
+  title = each("s", "St", "st ")
+  expect circle.act(ann, :write_in("Z", title)) fails :unknown_title(_)
+}
+
+test "my text stays in its scene if the paragraph beside it never arrived there" {
+  by_bo: List<Intent> = [
+    :move_in("A", "B", "t"),
+    each(Intent.write_in("X", "t"), Intent.write("X", after("B"))),
+  ]
+  expect one_first("#s|A|B|#t|C|#u", [:move_in("A", "A", "u")], by_bo).merged()
+    == "#s|B|#t|C|X|#u|A"
+}
+
+test "a gap goes to another scene with the paragraphs on both of its sides" {
+  writing: List<Intent> = [
+    :write("X", after("A")),
+    :write("Y", after("X")),
+    :write("W", after("A")),
+  ]
+  expect either_way("#s|A|B|#t|C", [:move_in("A", "B", "t")], writing) == "#s|#t|C|A|W|X|Y|B"
+}

@@ -12,8 +12,10 @@ pub type Intent =
   | erase(Words)
   | replace(Words, Words)
   | split(Spot)
-  | join(Words)                  // the phrase's paragraph and the next one
-  | move(Words, Words, Spot)     // the paragraphs from the first phrase's to the second's
+  | join(Words)                    // the phrase's paragraph and the next one
+  | move(Words, Words, Spot)       // the paragraphs from the first phrase's to the second's
+  | write_in(Words, title: Words)  // these two go to the end of a scene
+  | move_in(Words, Words, title: Words)
   | divide(title: Words, Words)  // a heading above the phrase's paragraph
 
 pub type Refusal =
@@ -23,6 +25,7 @@ pub type Refusal =
   | nothing_to_join
   | backwards
   | goes_nowhere
+  | unknown_title(Text)
   | title_taken(Text)
   | across_heading
   | under_heading
@@ -57,6 +60,14 @@ fn find_gap(view: View, spot: Spot) -> Int {
   if spot.side is :before { paragraph } else { paragraph + 1 }
 }
 
+// Returns the position of the heading that has this title.
+fn find_heading(view: View, title: Words) -> Int {
+  view.paragraphs.find_where(paragraph => paragraph.title == title)
+    else fail Refusal.unknown_title(title)
+}
+
+fn find_end(view: View, title: Words) -> Int { view.scene_end(find_heading(view, title)) }
+
 fn split(view: View, spot: Spot) -> Action {
   Match { first, count } = find(view, spot.phrase)
   letter = if spot.side is :before { first.letter } else { first.letter + count }
@@ -74,13 +85,17 @@ fn join(view: View, phrase: Words) -> Action {
   view.join(paragraph)
 }
 
-fn move(view: View, opening: Words, closing: Words, spot: Spot) -> Action {
+// Returns the positions of the first and last paragraphs to move.
+fn find_span(view: View, opening: Words, closing: Words) -> (Int, Int) {
   first = find(view, opening).first.paragraph
   last = find(view, closing).first.paragraph
   if view.has_heading(min(first, last), max(first, last)) { fail Refusal.across_heading }
   if last < first { fail Refusal.backwards }
+  (first, last)
+}
 
-  to = find_gap(view, spot)
+fn move(view: View, span: (Int, Int), to: Int) -> Action {
+  (first, last) = span
   if first <= to <= last + 1 { fail Refusal.goes_nowhere }
   view.move(first, last, to)
 }
@@ -115,7 +130,13 @@ pub fn Intent.actions(self, view: View) -> List<Action> {
     }
     :split(spot) => [split(view, spot)]
     :join(phrase) => [join(view, phrase)]
-    :move(opening, closing, spot) => [move(view, opening, closing, spot)]
+    :move(opening, closing, spot) => [
+      move(view, find_span(view, opening, closing), find_gap(view, spot)),
+    ]
+    :write_in(text, title) => [view.write(find_end(view, title), text)]
+    :move_in(opening, closing, title) => [
+      move(view, find_span(view, opening, closing), find_end(view, title)),
+    ]
     :divide(title, phrase) => [divide(view, title, phrase)]
   }
 }

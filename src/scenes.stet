@@ -57,6 +57,21 @@ fn Chapter.find_end(self, scene: SceneId, seen: Version) -> Int {
   @find_headings().get(pieces[pieces.size - 1]) else @passages.size
 }
 
+// Whether one side of a gap in this scene has gone. Either a cowriter has moved it, or it's in
+// another scene and no unseen move accounts for that, as when my own move of it was overruled.
+fn Chapter.has_left(self, at: Int, scene: SceneId, seen: Version) -> Bool {
+  if @passages[at].unseen_move(seen) is not none { return true }
+
+  own = @scene_at(at)
+  if @find_scene_pieces(scene, seen).has(own) { return false }
+
+  headings = @find_headings()
+  @passages[at].unseen_moves(seen).is_empty() and not [own, @find_scene(scene)].any(index => {
+    headings.get(index - 1) is some(heading)
+      and not @passages[heading].unseen_moves(seen).is_empty()
+  })
+}
+
 // Records that a new scene was cut from the end of this one, as a split does for a paragraph.
 fn add_piece(edit outline: List<Passage>, at: Int, id: EditId) {
   piece = Passage { ..outline[at], names: [id] }

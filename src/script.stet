@@ -141,6 +141,7 @@ fn read_intent(edit scanner: Scanner, verb: Str) -> Intent {
   match verb {
     "writes" => {
       text = read_quoted(edit scanner)
+      if eat_word(edit scanner, "in") { return :write_in(text, read_title(edit scanner)) }
       :write(text, if scanner.is_at_end() { none } else { read_spot(edit scanner) })
     }
     "types" => :insert(read_quoted(edit scanner), read_spot(edit scanner))
@@ -155,6 +156,7 @@ fn read_intent(edit scanner: Scanner, verb: Str) -> Intent {
     "moves" => {
       first = read_quoted(edit scanner)
       last = if eat_word(edit scanner, "through") { read_quoted(edit scanner) } else { first }
+      if eat_word(edit scanner, "in") { return :move_in(first, last, read_title(edit scanner)) }
       :move(first, last, read_spot(edit scanner))
     }
     "begins" => {

@@ -34,6 +34,8 @@ test "each kind of step is read" {
   expect event_of(`Ann joins "a"`) == :edits(0, :join("a"))
   expect event_of(`Ann moves "a" after "c"`) == :edits(0, :move("a", "a", after("c")))
   expect event_of(`Ann moves "a" through "b" before "c"`) == :edits(0, :move("a", "b", before("c")))
+  expect event_of(`Ann writes "a" in scene "s"`) == :edits(0, :write_in("a", "s"))
+  expect event_of(`Ann moves "a" through "b" in scene "s"`) == :edits(0, :move_in("a", "b", "s"))
   expect event_of(`Ann begins scene "s" before "a"`) == :edits(0, :divide("s", "a"))
   expect event_of("Zoë goes offline") == :goes_offline(1)
   expect event_of("Zoë goes online") == :goes_online(1)

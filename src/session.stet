@@ -126,6 +126,7 @@ fn explain(refusal: Refusal, name: Str) -> Text {
     :nothing_to_join => "that's the last paragraph of {name}'s copy, so there's none to join it to"
     :backwards => "the second phrase is above the first in {name}'s copy"
     :goes_nowhere => "that destination is inside or right beside the text to move in {name}'s copy"
+    :unknown_title(title) => "{name}'s copy has no scene \"{title}\""
     :title_taken(title) => "{name}'s copy already has a scene \"{title}\""
     :across_heading => "that would reach across a heading in {name}'s copy"
     :under_heading => "that paragraph is already directly under a heading in {name}'s copy"

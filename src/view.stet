@@ -162,6 +162,12 @@ pub fn View.text_from(self, id: LetterId) -> Text {
 // The position of one letter on the page.
 pub data Cursor { paragraph: Int, letter: Int }
 
+// Returns the position just past the last paragraph of this heading's scene.
+pub fn View.scene_end(self, heading: Int) -> Int {
+  below = @paragraphs[heading + 1..]
+  heading + 1 + (below.find_where(paragraph => paragraph.is_heading()) else below.size)
+}
+
 // Returns the scene that the gap above a paragraph is in.
 fn View.scene_above(self, paragraph: Int) -> SceneId {
   heading = try @paragraphs[..paragraph].last_where(each => each.is_heading())
