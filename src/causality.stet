@@ -5,12 +5,19 @@ pub spec fn types(change: Edit, letter: LetterId) -> Bool {
   match change.action {
     :write(_, text) | :insert(_, text) =>
       letter.typed_by == change.id and 0 <= letter.index < text.size
-    :erase(_) | :split(_) | :join(_) | :move(_, _) | :divide(_, _) => false
+    :erase(_)
+      | :split(_)
+      | :join(_)
+      | :move(_, _)
+      | :divide(_, _)
+      | :add_scene(_, _)
+      | :move_scene(_, _) => false
   }
 }
 
 pub spec fn begins(change: Edit, passage: PassageId) -> Bool {
-  passage == change.id and change.action is :write(_, _) | :split(_) | :divide(_, _)
+  passage == change.id
+    and change.action is :write(_, _) | :split(_) | :divide(_, _) | :add_scene(_, _)
 }
 
 // Whether an action has to find this letter. An erasure skips any that it doesn't find.
@@ -18,7 +25,13 @@ pub spec fn needs_letter(action: Action, letter: LetterId) -> Bool {
   match action {
     :insert(place, _) => place.letter == letter
     :split(first) => first == letter
-    :write(_, _) | :erase(_) | :join(_) | :move(_, _) | :divide(_, _) => false
+    :write(_, _)
+      | :erase(_)
+      | :join(_)
+      | :move(_, _)
+      | :divide(_, _)
+      | :add_scene(_, _)
+      | :move_scene(_, _) => false
   }
 }
 
@@ -31,6 +44,8 @@ pub spec fn needs_passage(action: Action, passage: PassageId) -> Bool {
     :write(gap, _) | :divide(gap, _) => borders(gap, passage)
     :join(passages) => passages.has(passage)
     :move(selection, gap) => selection.passages.has(passage) or borders(gap, passage)
+    :add_scene(last, _) => last == passage
+    :move_scene(heading, gap) => heading == passage or gap.above == passage or gap.below == passage
     :insert(_, _) | :erase(_) | :split(_) => false
   }
 }

@@ -4,8 +4,8 @@ part moves, scenes, rules, move_rules
 
 import ./causality { needs_letter, needs_passage }
 import ./edits {
-  Action, Edit, EditId, Gap, LetterId, PassageId, Place, Purpose, Run, SceneId, Selection, Version,
-  ids_in, is_seen,
+  Action, Edit, EditId, Gap, LetterId, PassageId, Place, Purpose, Run, SceneGap, SceneId, Selection,
+  Version, ids_in, is_seen,
 }
 
 pub data Letter {
@@ -149,7 +149,8 @@ pub spec fn times_after(change: Edit, before: Int, id: LetterId, char: Char) -> 
   match change.action {
     :write(_, text) | :insert(_, text) => before + times_typed(change.id, text, id, char)
     :erase(runs) => if is_in_runs(runs, id) { 0 } else { before }
-    :split(_) | :join(_) | :move(_, _) | :divide(_, _) => before
+    :split(_) | :join(_) | :move(_, _) | :divide(_, _) | :add_scene(_, _) | :move_scene(_, _) =>
+      before
   }
 }
 
@@ -220,6 +221,8 @@ pub fn Chapter.apply(edit self, change: Edit) {
     :join(passages) => @join(id, seen, passages)
     :move(selection, gap) => @move(id, seen, selection, gap)
     :divide(gap, title) => @divide(id, seen, gap, title)
+    :add_scene(last, title) => @add_scene(id, seen, last, title)
+    :move_scene(heading, gap) => @move_scene(id, seen, heading, gap)
   }
 }
 

@@ -78,6 +78,9 @@ pub data Place { side: Side, letter: LetterId, purpose: Purpose = :adds }
 // the top of its scene, and none below its end.
 pub data Gap { above: PassageId?, below: PassageId?, scene: SceneId = none }
 
+// The space between two scenes. There's no heading below the last.
+pub data SceneGap { above: SceneId, below: PassageId? }
+
 // What a writer chose to move: some consecutive passages, and the letters that showed in them.
 pub data Selection { passages: List<PassageId>, letters: List<Run> }
 
@@ -88,7 +91,9 @@ pub type Action =
   | split(LetterId)        // a paragraph break before this letter
   | join(List<PassageId>)  // consecutive passages, which become one paragraph
   | move(Selection, Gap)
-  | divide(Gap, title: Text)  // a new heading, whose scene is what lies below it
+  | divide(Gap, title: Text)               // a new heading, whose scene is what lies below it
+  | add_scene(last: SceneId, title: Text)  // an empty scene after the last
+  | move_scene(heading: PassageId, SceneGap)
 
 // `seen` is the edits that the writer's copy had when this one was made.
 pub data Edit { id: EditId, seen: Version, action: Action }

@@ -172,7 +172,13 @@ proof fn edit_keeps_together(
           == goes_below(before.passages[at].letters, index, change.seen, anchor)
       }
     }
-    :write(_, _) | :insert(_, _) | :erase(_) | :join(_) | :divide(_, _) => {}
+    :write(_, _)
+      | :insert(_, _)
+      | :erase(_)
+      | :join(_)
+      | :divide(_, _)
+      | :add_scene(_, _)
+      | :move_scene(_, _) => {}
   }
 }
 
@@ -295,7 +301,7 @@ proof fn edit_keeps_trailing(
       }
     }
     :insert(_, _) | :erase(_) | :join(_) => prove trails(after.passages[at].letters, typed, anchor)
-    :write(_, _) | :divide(_, _) => {}
+    :write(_, _) | :divide(_, _) | :add_scene(_, _) | :move_scene(_, _) => {}
   }
 }
 
@@ -355,7 +361,7 @@ proof fn edit_knows_anchors(before: Chapter, after: Chapter, change: Edit, seen:
     :move(_, _) => prove every passage in after.passages {
       before.passages.map(each => each.letters).has(passage.letters)
     }
-    :erase(_) | :join(_) => {}
+    :erase(_) | :join(_) | :add_scene(_, _) | :move_scene(_, _) => {}
   }
 }
 

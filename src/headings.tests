@@ -90,3 +90,71 @@ test "a gap goes to another scene with the paragraphs on both of its sides" {
   ]
   expect either_way("#s|A|B|#t|C", [:move_in("A", "B", "t")], writing) == "#s|#t|C|A|W|X|Y|B"
 }
+
+test "a writer adds scenes and moves them, below the untitled one" {
+  var circle = Circle("A")
+  circle.act(ann, :add_scene("s"))
+  circle.act(ann, :write("B", none))
+  circle.act(ann, :add_scene("t"))
+  circle.act(ann, :add_scene("u"))
+  circle.act(ann, :move_scene("u", :before, "s"))
+  expect circle.text(ann) == "A|#u|#s|B|#t"
+  circle.act(ann, :move_scene("s", :after, "t"))
+  expect circle.merged() == "A|#u|#t|#s|B"
+
+  expect circle.act(ann, :add_scene("s")) fails :title_taken("s")
+  expect circle.act(ann, :move_scene("t", :before, each("t", "s"))) fails :scene_goes_nowhere
+  expect circle.act(ann, :move_scene("t", :after, each("t", "u"))) fails :scene_goes_nowhere
+}
+
+test "a paragraph that's put anywhere in a scene goes with it" {
+  (spot, scene) = each((before("B"), "X|B|C"), (after("B"), "B|X|C"), (after("C"), "B|C|X"))
+  moving: List<Intent> = [:move_scene("t", :before, "s")]
+  expect either_way("#s|A|#t|B|C|#u", moving, [:write("X", spot)]) == "#t|{scene}|#s|A|#u"
+  text = each("#s|A|X|#t|B|C|#u", "#s|A|#t|B|C|#u|X")
+  expect either_way(text, moving, [:move("X", "X", spot)]) == "#t|{scene}|#s|A|#u"
+}
+
+test "a scene move overlaps no paragraph move, and parts no join" {
+  moving: List<Intent> = [:move_scene("s", :after, "t")]
+  editing: List<Intent> = [:join("A"), :move_in("C", "C", "t")]
+  expect either_way("#s|A|B|C|#t", moving, editing) == "#t|C|#s|AB"
+}
+
+test "a scene move takes the pieces divided from it, and a scene that's been moved between those" {
+  text = "#s|A|B|#t|C|#u"
+  moving: List<Intent> = [:move_scene("s", :after, "u")]
+  expect either_way(text, moving, [:divide("n", "B")]) == "#t|C|#u|#s|A|#n|B"
+  expect either_way(text, moving, [:divide("n", "B"), :move_scene("t", :before, "n")])
+    == "#u|#s|A|#t|C|#n|B"
+}
+
+test "a gap between scenes is below the pieces of the upper one, even if that's untitled" {
+  top = each("", "#s|")
+  dividing: List<Intent> = [:divide("n", "B")]
+  expect either_way("{top}A|B|#t|#u", dividing, [:move_scene("u", :before, "t")])
+    == "{top}A|#n|B|#u|#t"
+  expect either_way("{top}A|B", dividing, [:add_scene("t")]) == "{top}A|#n|B|#t"
+}
+
+test "a gap between scenes stays with the side that nobody has moved" {
+  expect either_way(
+    "#s|#t|#u|#v",
+    [:move_scene("t", :before, "s")],
+    [:move_scene("v", :after, "t")],
+  ) == "#t|#s|#v|#u"
+}
+
+test "of two moves of one scene, or of it and a piece of it, the earlier stands" {
+  whole: List<Intent> = [:move_scene("t", :before, "s")]
+  piece: List<Intent> = [:divide("n", "B"), :move_scene("n", :after, "u")]
+  for (by_ann, by_bo, text) in [
+    (whole, piece, "#t|A|#n|B|#s|#u"),
+    (piece, whole, "#s|#t|A|#u|#n|B"),
+    (whole, whole, "#t|A|B|#s|#u"),
+  ] {
+    var circle = one_first("#s|#t|A|B|#u", by_ann, by_bo)
+    expect circle.merged() == text
+    expect circle.rulings() is [(loser, :overlaps(_))] and loser == bo
+  }
+}

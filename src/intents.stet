@@ -17,6 +17,8 @@ pub type Intent =
   | write_in(Words, title: Words)  // these two go to the end of a scene
   | move_in(Words, Words, title: Words)
   | divide(title: Words, Words)  // a heading above the phrase's paragraph
+  | add_scene(title: Words)
+  | move_scene(title: Words, Side, other: Words)
 
 pub type Refusal =
   | not_found(Text)
@@ -29,6 +31,7 @@ pub type Refusal =
   | title_taken(Text)
   | across_heading
   | under_heading
+  | scene_goes_nowhere
 
 // A phrase's first letter and its number of letters.
 data Match { first: Cursor, count: Size }
@@ -111,6 +114,13 @@ fn divide(view: View, title: Words, phrase: Words) -> Action {
   view.divide(paragraph, title)
 }
 
+fn move_scene(view: View, title: Words, side: Side, other: Words) -> Action {
+  heading = find_heading(view, title)
+  to = if side is :before { find_heading(view, other) } else { find_end(view, other) }
+  if view.is_scene_at(heading, to) { fail Refusal.scene_goes_nowhere }
+  view.move_scene(heading, to)
+}
+
 pub fn Intent.actions(self, view: View) -> List<Action> {
   claim if succeeds {
     every action in result { offers(view, action) }
@@ -138,5 +148,10 @@ pub fn Intent.actions(self, view: View) -> List<Action> {
       move(view, find_span(view, opening, closing), find_end(view, title)),
     ]
     :divide(title, phrase) => [divide(view, title, phrase)]
+    :add_scene(title) => {
+      check_is_free(view, title)
+      [view.add_scene(title)]
+    }
+    :move_scene(title, side, other) => [move_scene(view, title, side, other)]
   }
 }

@@ -20,7 +20,12 @@ test "every letter that's typed and not erased is there exactly once" (seed: Int
           _ = expected.swap_remove(LetterId { typed_by: run.typed_by, index })
         }
       }
-      :split(_) | :join(_) | :move(_, _) | :divide(_, _) => {}
+      :split(_)
+        | :join(_)
+        | :move(_, _)
+        | :divide(_, _)
+        | :add_scene(_, _)
+        | :move_scene(_, _) => {}
     }
   }
 

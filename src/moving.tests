@@ -55,7 +55,8 @@ fn displaced(history: History, turn: Turn) -> Set<LetterId> {
         if letters.has(place.letter) { letters.extend(typed) }
         continue
       }
-      :erase(_) | :split(_) | :join(_) | :divide(_, _) => continue
+      :erase(_) | :split(_) | :join(_) | :divide(_, _) | :add_scene(_, _) | :move_scene(_, _) =>
+        continue
     }
 
     (start, end) = span(page, named)

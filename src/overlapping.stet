@@ -309,7 +309,7 @@ proof fn edit_leaves_own_marks(before: Chapter, after: Chapter, change: Edit) {
         }
       }
     }
-    :insert(_, _) | :erase(_) | :join(_) => {}
+    :insert(_, _) | :erase(_) | :join(_) | :add_scene(_, _) | :move_scene(_, _) => {}
   }
 }
 

@@ -530,6 +530,9 @@ pub spec fn is_applied(before: Chapter, after: Chapter, change: Edit) -> Bool {
     :move(selection, gap) => is_moved(before, after, id, seen, selection, gap)
       and keeps_passages_whole(before.passages, after.passages)
     :divide(gap, _) => is_written(before, after, id, seen, gap, [], is_heading: true)
+    :add_scene(_, title) =>
+      is_permutation(after.passages, before.passages + [before.new_heading(id, title)])
+    :move_scene(_, _) => is_permutation(after.passages, before.passages)
   }
 }
 

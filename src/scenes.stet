@@ -34,9 +34,11 @@ fn Chapter.scene_at(self, at: Int) -> Int {
 
 fn Chapter.find_scene(self, scene: SceneId) -> Int { @scene_at(@find_passage(scene else return 0)) }
 
+fn Chapter.name_in_outline(self, scene: SceneId) -> PassageId { @outline[@find_scene(scene)].id() }
+
 // Returns the positions in the outline of what a writer saw as one scene, in the order of its text.
 fn Chapter.find_scene_pieces(self, scene: SceneId, seen: Version) -> List<Int> {
-  @in_outline().find_pieces(@outline[@find_scene(scene)].id(), seen)
+  @in_outline().find_pieces(@name_in_outline(scene), seen)
 }
 
 // Returns the positions of the headings.
@@ -85,4 +87,51 @@ fn Chapter.divide(edit self, id: EditId, seen: Version, gap: Gap, title: Str) {
   add_piece(edit @outline, @scene_at(at - 1), id)
   if at < @passages.size { @pull_apart(at) }
   @passages.insert(at, heading)
+}
+
+fn Chapter.gap_in_outline(self, gap: SceneGap) -> Gap {
+  Gap { above: @name_in_outline(gap.above), below: gap.below.map(below => @name_in_outline(below)) }
+}
+
+// Returns each scene's passages, beginning with the untitled scene's.
+fn by_scene(take passages: List<Passage>) -> List<List<Passage>> {
+  var scenes: List<List<Passage>> = [[]]
+  for passage in take passages {
+    if passage.title is none {
+      scenes[scenes.size - 1].push(passage)
+    } else {
+      scenes.push([passage])
+    }
+  }
+
+  scenes
+}
+
+// Puts the scenes in the outline's order, each with all that it holds.
+fn arranged(take passages: List<Passage>, outline: [Passage]) -> List<Passage> {
+  var ranks = Map<PassageId, Int>()
+  for rank, scene in outline { ranks[scene.id()] = rank }
+
+  var scenes = by_scene(passages), in_order = List<Passage>()
+  scenes[1..].sort_by_int(scene => ranks[scene[0].id()])
+  for scene in take scenes { in_order.append(scene) }
+  in_order
+}
+
+fn Chapter.add_scene(edit self, id: EditId, seen: Version, last: SceneId, title: Str) {
+  var scenes = @in_outline()
+  scenes.write(id, seen, @gap_in_outline(SceneGap { above: last, below: none }), [])
+  @outline = scenes.passages
+  @passages.push(@new_heading(id, title))
+  @passages = arranged(@passages.take(), @outline)
+}
+
+// This leaves no mark on the scene's paragraphs, so the edits that name those never notice it.
+fn Chapter.move_scene(edit self, id: EditId, seen: Version, heading: PassageId, gap: SceneGap) {
+  var scenes = @in_outline()
+  selection = Selection { passages: [@name_in_outline(heading)], letters: [] }
+  scenes.move(id, seen, selection, @gap_in_outline(gap))
+  @overruled.append(scenes.overruled)
+  @outline = scenes.passages
+  @passages = arranged(@passages.take(), @outline)
 }

@@ -154,6 +154,14 @@ fn read_intent(edit scanner: Scanner, verb: Str) -> Intent {
     "splits" => :split(read_spot(edit scanner))
     "joins" => :join(read_quoted(edit scanner))
     "moves" => {
+      if eat_word(edit scanner, "scene") {
+        return :move_scene(
+          read_quoted(edit scanner),
+          read_side(edit scanner),
+          read_title(edit scanner),
+        )
+      }
+
       first = read_quoted(edit scanner)
       last = if eat_word(edit scanner, "through") { read_quoted(edit scanner) } else { first }
       if eat_word(edit scanner, "in") { return :move_in(first, last, read_title(edit scanner)) }
@@ -161,6 +169,7 @@ fn read_intent(edit scanner: Scanner, verb: Str) -> Intent {
     }
     "begins" => {
       title = read_title(edit scanner)
+      if scanner.is_at_end() { return :add_scene(title) }
       if not eat_word(edit scanner, "before") { fail expected("before") }
       :divide(title, read_quoted(edit scanner))
     }
@@ -170,9 +179,12 @@ fn read_intent(edit scanner: Scanner, verb: Str) -> Intent {
   }
 }
 
+fn read_side(edit scanner: Scanner) -> Side {
+  Side.from_name(read_word(edit scanner)) else fail expected("before or after")
+}
+
 fn read_spot(edit scanner: Scanner) -> Spot {
-  side = Side.from_name(read_word(edit scanner)) else fail expected("before or after")
-  Spot { side, phrase: read_quoted(edit scanner) }
+  Spot { side: read_side(edit scanner), phrase: read_quoted(edit scanner) }
 }
 
 fn read_title(edit scanner: Scanner) -> Words {

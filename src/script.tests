@@ -37,6 +37,8 @@ test "each kind of step is read" {
   expect event_of(`Ann writes "a" in scene "s"`) == :edits(0, :write_in("a", "s"))
   expect event_of(`Ann moves "a" through "b" in scene "s"`) == :edits(0, :move_in("a", "b", "s"))
   expect event_of(`Ann begins scene "s" before "a"`) == :edits(0, :divide("s", "a"))
+  expect event_of(`Ann begins scene "s"`) == :edits(0, :add_scene("s"))
+  expect event_of(`Ann moves scene "s" after scene "t"`) == :edits(0, :move_scene("s", :after, "t"))
   expect event_of("Zoë goes offline") == :goes_offline(1)
   expect event_of("Zoë goes online") == :goes_online(1)
   expect event_of("Ann crashes") == :crashes(0)
@@ -66,6 +68,7 @@ test "a bad line is refused with its number" {
     (`Ann erases "\n"`, "expected a quote or a backslash after the backslash"),
     (`Ann replaces "a" "b"`, "expected with"),
     (`Ann types "a"`, "expected before or after"),
+    (`Ann moves scene "s" after "a"`, "expected scene"),
     (`Ann begins "s"`, "expected scene"),
     (`Ann begins scene "s" after "a"`, "expected before"),
     ("> a\u{1b}[2J", "this line has a control character"),

@@ -128,6 +128,7 @@ fn explain(refusal: Refusal, name: Str) -> Text {
     :goes_nowhere => "that destination is inside or right beside the text to move in {name}'s copy"
     :unknown_title(title) => "{name}'s copy has no scene \"{title}\""
     :title_taken(title) => "{name}'s copy already has a scene \"{title}\""
+    :scene_goes_nowhere => "that's where the scene already is in {name}'s copy"
     :across_heading => "that would reach across a heading in {name}'s copy"
     :under_heading => "that paragraph is already directly under a heading in {name}'s copy"
   }
@@ -158,12 +159,14 @@ fn describe(view: View, action: Action) -> Text? {
       "join of {excerpt(view, passages[0])} and {excerpt(view, passages[passages.size - 1])}"
     }
     :split(first) => "split before {quoted(view.text_from(first))}"
-    :write(_, _) | :insert(_, _) | :erase(_) | :divide(_, _) => none
+    :move_scene(heading, _) => "move of scene {excerpt(view, heading)}"
+    :write(_, _) | :insert(_, _) | :erase(_) | :divide(_, _) | :add_scene(_, _) => none
   }
 }
 
 fn excerpt(view: View, passage: PassageId) -> Text {
-  quoted(view.paragraphs[view.paragraph_of(passage)].text())
+  paragraph = view.paragraphs[view.paragraph_of(passage)]
+  quoted(paragraph.title else paragraph.text())
 }
 
 // Dialogue has quotation marks of its own, so this uses brackets.

@@ -205,6 +205,7 @@ proof fn edit_grows(before: Chapter, after: Chapter, change: Edit) {
         split_grows(before, after, change, at, index)
       }
     }
+    :add_scene(_, _) | :move_scene(_, _) => {}
     :join(_) => join_grows(before, after, change)
     :move(selection, gap) => if after.passages != before.passages {
       named = named_by(before.passages, selection.passages, change.seen)

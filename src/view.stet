@@ -3,7 +3,7 @@
 import ./causality { needs_letter, needs_passage }
 import ./chapter { Chapter, Passage, has_letter, has_passage, is_listed, times_shown }
 import ./edits {
-  Action, Gap, LetterId, PassageId, Place, Purpose, Run, SceneId, Selection, Side, ids_in,
+  Action, Gap, LetterId, PassageId, Place, Purpose, Run, SceneGap, SceneId, Selection, Side, ids_in,
 }
 
 pub data VisibleLetter { id: LetterId, char: Char }
@@ -285,4 +285,25 @@ pub fn View.divide(self, paragraph: Int, title: Str) -> Action {
   claim offers(self, result)
 
   :divide(@gap_above(paragraph), title)
+}
+
+pub fn View.add_scene(self, title: Str) -> Action {
+  require not @titles().has(title)
+  claim offers(self, result)
+
+  :add_scene(@scene_above(@paragraphs.size), title)
+}
+
+// Whether a scene is already just above position `to`, or begins there.
+pub fn View.is_scene_at(self, heading: Int, to: Int) -> Bool {
+  heading <= to <= @scene_end(heading)
+}
+
+// Moves a heading's scene above the heading at `to`, or to the end of the chapter.
+pub fn View.move_scene(self, heading: Int, to: Int) -> Action {
+  require @paragraphs[heading].is_heading(), @prose(to) is none, not @is_scene_at(heading, to)
+  claim offers(self, result)
+
+  below = @paragraphs.get(to).map(next => @passages[next.first])
+  :move_scene(@passages[@paragraphs[heading].first], SceneGap { above: @scene_above(to), below })
 }
