@@ -47,7 +47,8 @@ test "each reason for overruling is explained" {
 
 // Plays a script with the command's default options, and expects this on every writer's copy.
 fn expect_copies(text: Str, page: [Str], rulings: [Str], traffic: Str) {
-  var body = page.map(paragraph => "  {paragraph}\n\n").join("")
+  var body =
+    page.map(line => if line.starts_with("-- ") { "{line}\n\n" } else { "  {line}\n\n" }).join("")
   if not rulings.is_empty() {
     body.add(rulings.map(ruling => "Overruled: {ruling}\n").join("") + "\n")
   }
@@ -213,6 +214,210 @@ test "closed splits come last, in the order of edits, with the paragraphs that t
     The copies agree. Overruled edits: 3.
 
     """)
+}
+
+test "lines added at a scene's top and end go with it" {
+  text = """
+    writers Ann Bo
+    scene "Storm"
+    > The storm came at dusk.
+    scene "Pier"
+    > They had parted on the Pier.
+    > "Will you write?"
+    scene "Dawn"
+    > Morning came.
+    Bo goes offline
+    Ann moves scene "Pier" before scene "Storm"
+    Bo writes "\\"Every day,\\" he lied." after "write?"
+    Bo writes "It was June." before "Pier"
+    Bo replaces "parted" with "kissed"
+    """
+  page = [
+    "-- Pier --",
+    "It was June.",
+    "They had kissed on the Pier.",
+    "\"Will you write?\"",
+    "\"Every day,\" he lied.",
+    "-- Storm --",
+    "The storm came at dusk.",
+    "-- Dawn --",
+    "Morning came.",
+  ]
+  expect_copies(text, page, [], "11 sent, 5 dropped, 0 repeated. Crashes: 0. Ticks: 38.")
+}
+
+test "a paragraph moved into a moving scene goes with it, and one moved out stays out" {
+  text = """
+    writers Ann Bo Cy
+    > For Mira.
+    scene "Storm"
+    > Rain fell.
+    > Gulls cried.
+    scene "Pier"
+    > Tom waited.
+    > The lamp went out.
+    scene "Dawn"
+    > Morning came.
+    Ann moves "Gulls" in scene "Pier"
+    Bo moves "lamp" before "Morning"
+    Cy moves scene "Pier" before scene "Storm"
+    """
+  page = [
+    "For Mira.", "-- Pier --", "Tom waited.", "Gulls cried.", "-- Storm --", "Rain fell.",
+    "-- Dawn --", "The lamp went out.", "Morning came.",
+  ]
+  expect_copies(text, page, [], "15 sent, 1 dropped, 3 repeated. Crashes: 0. Ticks: 12.")
+}
+
+test "a scene's end travels with it, though its last paragraph has crossed a heading" {
+  text = """
+    writers Ann Bo Cy
+    scene "Storm"
+    > Rain fell.
+    > A knock came.
+    scene "Pier"
+    > Tom waited.
+    scene "Dawn"
+    > Morning came.
+    Ann moves "knock" before "Tom"
+    Bo moves scene "Storm" after scene "Pier"
+    Cy writes "Wind rose." after "knock"
+    """
+  page = [
+    "-- Pier --", "A knock came.", "Tom waited.", "-- Storm --", "Rain fell.", "Wind rose.",
+    "-- Dawn --", "Morning came.",
+  ]
+  expect_copies(text, page, [], "15 sent, 1 dropped, 3 repeated. Crashes: 0. Ticks: 12.")
+}
+
+test "a scene move overrules the move of a piece, whose heading parts a join" {
+  text = """
+    writers Ann Bo Cy
+    scene "Storm"
+    > Rain fell.
+    > A knock came.
+    scene "Pier"
+    > Tom waited.
+    scene "Dawn"
+    > Morning came.
+    Ann begins scene "Visitor" before "knock"
+    Ann moves scene "Visitor" after scene "Pier"
+    Bo moves scene "Storm" after scene "Dawn"
+    Cy joins "Rain"
+    """
+  page = [
+    "-- Pier --", "Tom waited.", "-- Dawn --", "Morning came.", "-- Storm --", "Rain fell.",
+    "-- Visitor --", "A knock came.",
+  ]
+  join = "Cy's join of [Rain fell.] and [A knock came.] (line 12), "
+    + "because another edit keeps the two apart."
+  move = "Ann's move of scene [Visitor] (line 10), "
+    + "because it overlaps Bo's move of scene [Storm] (line 11)."
+  expect_copies(text, page, [join, move], "20 sent, 2 dropped, 3 repeated. Crashes: 1. Ticks: 21.")
+}
+
+test "new scenes go after the last, though a cowriter has moved that one" {
+  text = """
+    writers Ann Bo
+    scene "Storm"
+    > Rain fell.
+    scene "Pier"
+    > Tom waited.
+    Ann moves scene "Pier" before scene "Storm"
+    Bo writes "The ferry left."
+    Bo begins scene "Dawn"
+    Bo writes "Morning came." in scene "Dawn"
+    Bo begins scene "Epilogue"
+    """
+  page = [
+    "-- Pier --", "Tom waited.", "The ferry left.", "-- Storm --", "Rain fell.", "-- Dawn --",
+    "Morning came.", "-- Epilogue --",
+  ]
+  expect_copies(text, page, [], "10 sent, 2 dropped, 0 repeated. Crashes: 1. Ticks: 21.")
+}
+
+test "the second of two headings with one title is numbered, and can be moved by that name" {
+  text = """
+    writers Ann Bo
+    > Rain fell.
+    > Tom waited.
+    > Morning came.
+    Ann begins scene "Later" before "Morning"
+    Bo begins scene "Later" before "Tom"
+    sync
+    Ann moves scene "Later (2)" after scene "Later"
+    """
+  page = ["Rain fell.", "-- Later --", "Morning came.", "-- Later (2) --", "Tom waited."]
+  expect_copies(text, page, [], "10 sent, 1 dropped, 2 repeated. Crashes: 0. Ticks: 17.")
+}
+
+test "a join across a heading is a mistake" {
+  text = """
+    writers Ann Bo
+    scene "Storm"
+    > Rain fell.
+    scene "Pier"
+    > Tom waited.
+    Ann joins "Rain"
+    """
+  expect played(text) fails Mistake {
+    line: 6,
+    message: "that would reach across a heading in Ann's copy",
+  }
+}
+
+test "a writer can only name a scene that has reached their copy" {
+  text = """
+    writers Ann Bo
+    scene "Storm"
+    > Rain fell.
+    Ann begins scene "Dawn"
+    Bo moves scene "Dawn" before scene "Storm"
+    """
+  expect played(text) fails Mistake { line: 5, message: `Bo's copy has no scene "Dawn"` }
+}
+
+test "a scene move is reported by the title that its writer saw, shortened if it's long" {
+  text = """
+    writers Ann Bo
+    scene "The night that the storm reached the island"
+    > One.
+    > Two.
+    scene "Dawn"
+    Ann begins scene "Later"
+    Ann moves scene "The night that the storm reached the island" after scene "Dawn"
+    Bo begins scene "Later" before "Two"
+    Bo moves scene "Later" after scene "Dawn"
+    """
+  expect played(text).ends_with("""
+    -- Later (2) --
+
+      Two.
+
+    -- Later --
+
+    Overruled: Bo's move of scene [Later] (line 9), because it overlaps Ann's move of scene [The night that the storm re…] (line 7).
+
+    The copies agree. Overruled edits: 1.
+
+    """)
+}
+
+test "each mistake about scenes is explained" {
+  opening = "writers Ann\n> A\nscene \"s\"\n> B\n> C\n"
+  for (step, message) in [
+    (`Ann begins scene "s"`, `Ann's copy already has a scene "s"`),
+    (`Ann writes "x" in scene "t"`, `Ann's copy has no scene "t"`),
+    (
+      `Ann begins scene "t" before "B"`,
+      "that paragraph is already directly under a heading in Ann's copy",
+    ),
+    (`Ann moves "A" through "B" after "C"`, "that would reach across a heading in Ann's copy"),
+    (`Ann moves scene "s" after scene "s"`, "that's where the scene already is in Ann's copy"),
+  ] {
+    said = played(opening + step) catch mistake { mistake.message }
+    expect said == message
+  }
 }
 
 test "a heading prints unindented, even if its scene is empty" {
