@@ -219,7 +219,10 @@ pub fn Chapter.apply(edit self, change: Edit) {
     :erase(runs) => @erase(runs)
     :split(letter) => @split(id, seen, letter)
     :join(passages) => @join(id, seen, passages)
-    :move(selection, gap) => @move(id, seen, selection, gap)
+    :move(selection, gap) => {
+      @move(id, seen, selection, gap)
+      @outline = @redivided(id)
+    }
     :divide(gap, title) => @divide(id, seen, gap, title)
     :add_scene(last, title) => @add_scene(id, seen, last, title)
     :move_scene(heading, gap) => @move_scene(id, seen, heading, gap)

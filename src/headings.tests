@@ -158,3 +158,18 @@ test "of two moves of one scene, or of it and a piece of it, the earlier stands"
     expect circle.rulings() is [(loser, :overlaps(_))] and loser == bo
   }
 }
+
+test "a heading among paragraphs that move goes with them, and divides the scene where they land" {
+  var circle = Circle("#s|A|B|C|#t|D|E|#u")
+  (divider, mover) = each((ann, bo), (bo, ann))
+  circle.act(divider, :divide("n", "B"))
+  circle.act(mover, :move("A", "B", after("D")))
+
+  var unmoved = copy circle
+  unmoved.act(divider, :write("X", after("E")))
+  expect unmoved.merged() == "#s|C|#t|D|A|#n|B|E|X|#u"
+
+  (title, text) = each(("s", "#t|D|A|#n|B|E|#u|#s|C"), ("t", "#s|C|#u|#t|D|A|#n|B|E"))
+  circle.act(cy, :move_scene(title, :after, "u"))
+  expect circle.merged() == text
+}

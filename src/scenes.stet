@@ -89,6 +89,28 @@ fn Chapter.divide(edit self, id: EditId, seen: Version, gap: Gap, title: Str) {
   @passages.insert(at, heading)
 }
 
+// Takes a scene out of the outline, and out of the pieces of the one that it was cut from.
+fn remove_piece(edit outline: List<Passage>, id: PassageId) {
+  at = outline.find_where(scene => scene.id() == id) else panic("every heading is in the outline")
+  piece = outline.remove(at)
+  for edit scene in outline {
+    if scene.rest == id { scene.rest = piece.rest }
+  }
+}
+
+// Returns the outline after a move of paragraphs, which carries any heading that a cowriter has put
+// among them. That now divides the scene where they landed, as it would if it had come later.
+fn Chapter.redivided(self, move: EditId) -> List<Passage> {
+  var outline = copy @outline
+  carried = @find_headings().filter(at => @passages[at].brought_by.has(move))
+  for at in carried { remove_piece(edit outline, @passages[at].id()) }
+  for at in carried {
+    add_piece(edit outline, @scene_at(at - 1), @passages[at].id())
+  }
+
+  outline
+}
+
 fn Chapter.gap_in_outline(self, gap: SceneGap) -> Gap {
   Gap { above: @name_in_outline(gap.above), below: gap.below.map(below => @name_in_outline(below)) }
 }
