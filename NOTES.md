@@ -6,8 +6,9 @@
   in, and the rest of my scene stays under its old heading. That isn't reported, and a move of either
   scene takes what it holds by then.
 - **What if I write beside a paragraph that my overruled move had brought into a scene?** Today's rule
-  for gaps would take my text to that paragraph's old scene. Here rule 9 comes first: the paragraph
-  counts as moved away, so my text stays in the scene, unless it's between two such paragraphs.
+  for gaps would take my text to that paragraph's old scene. Here rule 9 comes first: if the upper
+  side of a gap is in another scene, the gap stays with its lower side or the scene's end. If the
+  lower side has gone too, today's rule holds.
 
 ## Rules that must always hold
 1. Words that I type inside a passage follow it when a cowriter moves it, even if it's also split or

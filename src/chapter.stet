@@ -298,12 +298,15 @@ fn Chapter.find_gap(self, gap: Gap, seen: Version) -> (Int, List<EditId>) {
   claim result.1 == moves_of_gap(@passages, gap, seen)
 
   pieces = @find_pieces(gap.above else return (@find_top(gap.scene), []), seen)
-  if pieces.last_where(at => not @has_left(at, gap.scene, seen)) is some(at) {
+  if pieces.last_where(at => @passages[at].unseen_move(seen) is none) is some(at)
+      and not @has_strayed(at, gap, seen) {
     return (at + 1, @passages[at].unseen_moves(seen))
   }
 
   below = @find_passage(gap.below else return (@find_end(gap.scene, seen), []))
-  if not @has_left(below, gap.scene, seen) { return (below, @passages[below].unseen_moves(seen)) }
+  if @passages[below].unseen_move(seen) is none {
+    return (below, @passages[below].unseen_moves(seen))
+  }
 
   above = pieces[pieces.size - 1]
   (above + 1, @passages[above].unseen_moves(seen))

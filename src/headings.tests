@@ -173,3 +173,8 @@ test "a heading among paragraphs that move goes with them, and divides the scene
   circle.act(cy, :move_scene(title, :after, "u"))
   expect circle.merged() == text
 }
+
+test "a scene's end doesn't follow my paragraph when a cowriter's move carries that out" {
+  by_bo: List<Intent> = [:write("N", after("A")), :erase("B"), :write_in("X", "s")]
+  expect one_first("#s|A|B|#t", [:move_in("A", "B", "t")], by_bo).merged() == "#s|X|#t|A|N"
+}

@@ -83,8 +83,8 @@ pub type Length = Int where 2 <= it <= 60
 
 // Three writers edit a very short chapter, so that their edits collide, and now and then one passes
 // its edits to another. At the end their copies are merged, and have to agree.
-pub fn History.random(seed: Int, edits: Length) -> History {
-  var rng = random.new(seed), circle = Circle("a b|c d e|f|g h")
+pub fn History.random(seed: Int, edits: Length, text: Str = "a b|c d e|f|g h") -> History {
+  var rng = random.new(seed), circle = Circle(text)
   for _ in 0..edits {
     writer = rng.below(3)
     action = random_action(circle.view(writer), edit rng)
@@ -170,6 +170,7 @@ pub fn History.of_each_kind(seed: Int, edits: Length) -> History {
 fn random_action(view: View, edit rng: random.Rng) -> Action {
   if not view.paragraphs.is_empty() and rng.below(3) == 0 {
     paragraph = rng.below(view.paragraphs.size)
+    if view.paragraphs[paragraph].is_heading() { return improvise.random_action(view, edit rng) }
     cursor = Cursor { paragraph, letter: rng.below(view.paragraphs[paragraph].letters.size) }
     if cursor.letter > 0 and rng.below(2) == 0 { return view.split(cursor) }
     return view.insert(if rng.below(2) == 0 { :before } else { :after }, cursor, "xy")

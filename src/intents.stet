@@ -63,10 +63,8 @@ fn find_gap(view: View, spot: Spot) -> Int {
   if spot.side is :before { paragraph } else { paragraph + 1 }
 }
 
-// Returns the position of the heading that has this title.
 fn find_heading(view: View, title: Words) -> Int {
-  view.paragraphs.find_where(paragraph => paragraph.title == title)
-    else fail Refusal.unknown_title(title)
+  view.find_heading(title) else fail Refusal.unknown_title(title)
 }
 
 fn find_end(view: View, title: Words) -> Int { view.scene_end(find_heading(view, title)) }

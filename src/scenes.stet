@@ -59,19 +59,24 @@ fn Chapter.find_end(self, scene: SceneId, seen: Version) -> Int {
   @find_headings().get(pieces[pieces.size - 1]) else @passages.size
 }
 
-// Whether one side of a gap in this scene has gone. Either a cowriter has moved it, or it's in
-// another scene and no unseen move accounts for that, as when my own move of it was overruled.
-fn Chapter.has_left(self, at: Int, scene: SceneId, seen: Version) -> Bool {
-  if @passages[at].unseen_move(seen) is not none { return true }
-
+// Whether a passage is in this scene or a piece of it. It also counts as there if a cowriter's move
+// of paragraphs has displaced either heading, since then it needn't be the passage that has gone.
+fn Chapter.is_in_scene(self, at: Int, scene: SceneId, seen: Version) -> Bool {
   own = @scene_at(at)
-  if @find_scene_pieces(scene, seen).has(own) { return false }
+  if @find_scene_pieces(scene, seen).has(own) { return true }
+  @is_displaced(own, seen) or @is_displaced(@find_scene(scene), seen)
+}
 
-  headings = @find_headings()
-  @passages[at].unseen_moves(seen).is_empty() and not [own, @find_scene(scene)].any(index => {
-    headings.get(index - 1) is some(heading)
-      and not @passages[heading].unseen_moves(seen).is_empty()
-  })
+fn Chapter.is_displaced(self, scene: Int, seen: Version) -> Bool {
+  @find_headings().get(scene - 1) is some(at) and not @passages[at].unseen_moves(seen).is_empty()
+}
+
+// Whether the upper side of a gap is outside the gap's scene, as when my own move of it was
+// overruled, while the lower side is still in place.
+fn Chapter.has_strayed(self, above: Int, gap: Gap, seen: Version) -> Bool {
+  if @is_in_scene(above, gap.scene, seen) { return false }
+  below = @find_passage(gap.below else return true)
+  @passages[below].unseen_move(seen) is none and @is_in_scene(below, gap.scene, seen)
 }
 
 // Records that a new scene was cut from the end of this one, as a split does for a paragraph.

@@ -137,6 +137,11 @@ pub fn View.texts(self) -> List<Text> { @paragraphs.map(paragraph => paragraph.t
 
 pub fn View.titles(self) -> List<Text> { @paragraphs.filter_map(paragraph => paragraph.title) }
 
+// Returns the position of the heading that has this title.
+pub fn View.find_heading(self, title: Str) -> Int? {
+  @paragraphs.find_where(paragraph => paragraph.title == title)
+}
+
 // Whether any of the paragraphs from `first` to `last` is a heading.
 pub fn View.has_heading(self, first: Int, last: Int) -> Bool {
   @paragraphs[first..last + 1].any(paragraph => paragraph.is_heading())
