@@ -2,6 +2,7 @@
 import server/scenarios { CommandResult, run_command, start_command }
 
 const lighthouse: [u8] = embed "../examples/lighthouse.txt"
+const scenes: [u8] = embed "../examples/scenes.txt"
 
 fn with_tool(scene: fn()) {
   scenarios.run(main, autostart: false, () => {
@@ -29,6 +30,18 @@ test "the example's dialogue follows its scene, and the overlapping move is repo
     expect run.exit_code == 0
     expect run.stdout.count(merged) == 3
     expect run.stdout.contains("The copies agree. Overruled edits: 1.\n")
+  })
+}
+
+test "the example's scene moves with its new piece and its closing line" with scenarios {
+  with_tool(() => {
+    scenarios.write_file("story", scenes)
+    run = run_command("story")
+    expect run.exit_code == 0
+    expect run.stdout.count("For Mira.\n\n-- Pier --\n") == 3
+    expect run.stdout.count("on the pier.\n\n-- The Promise --\n") == 3
+    expect run.stdout.count("he lied.\n\n-- Storm --\n") == 3
+    expect run.stdout.count("Overruled: Cy's move of scene [Pier]") == 3
   })
 }
 

@@ -10,9 +10,9 @@ opening() {
   }'
 }
 
-# Prints the paragraphs of one writer's final copy.
+# Prints the paragraphs and headings of one writer's final copy.
 copy_of() {
-  awk -v title="== $1's copy ==" '/^==/ { is_wanted = ($0 == title) } is_wanted && /^  /' out
+  awk -v title="== $1's copy ==" '/^==/ { is_wanted = ($0 == title) } is_wanted && /^(  |-- )/' out
 }
 
 # Ann reverses the paragraphs, while Bo types in each of them offline.
@@ -44,3 +44,38 @@ copy_of Ann > expected
 [ "$(wc -w < expected)" -gt 10000 ]
 for writer in Bo Cy; do copy_of "$writer" | diff expected -; done
 grep -q "^Overruled: .*'s move of .* it overlaps " out
+
+# Gives each paragraph a scene of its own.
+opening_in_scenes() {
+  opening | awk '/^>/ { print "scene \"" NR - 1 "\"" } { print }'
+}
+
+# Ann reverses the scenes, while Bo adds a closing line to each of them offline.
+{
+  opening_in_scenes
+  echo 'Bo goes offline'
+  awk 'BEGIN {
+    for (s = 1; s <= 200; s++) {
+      if (s > 1) print "Ann moves scene \"" s "\" before scene \"" s - 1 "\""
+      print "Bo writes \"end" s "\" in scene \"" s "\""
+      print "wait 1"
+    }
+  }'
+} > story
+
+"$PROGRAM" story --drop 50 --repeat 50 --crash 20 > out
+awk 'BEGIN { for (s = 200; s >= 1; s--) print "-- " s " --\n  (" s ")\n  end" s }' > expected
+for writer in Ann Bo Cy; do copy_of "$writer" | sed 's/ rain//g' | diff expected -; done
+grep -q 'Overruled edits: 0\.' out
+
+# Everyone makes random edits to those scenes.
+{
+  opening_in_scenes
+  printf '%s\n' 'Cy goes offline' 'improvise 500'
+} > story
+
+"$PROGRAM" story > out
+copy_of Ann > expected
+[ "$(grep -c '^-- ' expected)" -gt 200 ]
+[ -z "$(grep '^-- ' expected | sort | uniq -d)" ]
+for writer in Bo Cy; do copy_of "$writer" | diff expected -; done
