@@ -1,6 +1,6 @@
 // What each edit does to a chapter. Every copy applies the same edits in the same order, but an
 // edit may meet a chapter that its writer never saw, so each rule says what happens then.
-part moves, scenes, rules, move_rules
+part moves, scenes, rules, move_rules, scene_rules
 
 import ./causality { needs_letter, needs_passage }
 import ./edits {
@@ -82,6 +82,7 @@ pub type Chapter {
     Passage { names: [untitled], letters: [], written_by: untitled },
   ],
 }
+  claim is_outline(@outline)
 
 pub fn Chapter.new() -> Chapter { Chapter {} }
 
@@ -209,7 +210,10 @@ pub fn Chapter.apply(edit self, change: Edit) {
 
   claim if change.action is :move(_, _) { keeps_passages_whole(old @passages, @passages) }
 
-  // Each kind of edit does just what rules.stet or move_rules.stet says.
+  // Moving a scene changes only the order of scenes, and never what any of them holds.
+  claim if change.action is :move_scene(_, _) { keeps_scenes(old @passages, @passages) }
+
+  // Each kind of edit does just what rules.stet, move_rules.stet or scene_rules.stet says.
   claim is_applied(old self, self, change)
 
   Edit { id, seen, action } = change
@@ -294,8 +298,8 @@ fn Chapter.find_pieces(self, id: PassageId, seen: Version) -> List<Int> {
 // other. If both sides have moved, it goes with the upper one.
 fn Chapter.find_gap(self, gap: Gap, seen: Version) -> (Int, List<EditId>) {
   proved require is_linked(@passages) and has_sides(@passages, gap)
-  claim result.0 == position_below(@passages, gap, seen) and 0 <= result.0 <= @passages.size
-  claim result.1 == moves_of_gap(@passages, gap, seen)
+  claim result.0 == position_below(self, gap, seen) and 0 <= result.0 <= @passages.size
+  claim result.1 == moves_of_gap(self, gap, seen)
 
   pieces = @find_pieces(gap.above else return (@find_top(gap.scene), []), seen)
   if pieces.last_where(at => @passages[at].unseen_move(seen) is none) is some(at)

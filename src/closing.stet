@@ -42,9 +42,14 @@ pub proof fn lost_splits_are_reported(log: [Edit], at: Int, chapter: Chapter) {
   }
 }
 
+// The edit adds a paragraph or a heading.
+spec fn writes(change: Edit) -> Bool {
+  change.action is :write(_, _) | :divide(_, _) | :add_scene(_, _)
+}
+
 // Each join above the passage is listed as closing each split there.
 spec fn has_closings(passage: Passage, closings: [Closing], log: [Edit]) -> Bool {
-  log.any(change => change.id == passage.written_by and change.action is :write(_, _))
+  log.any(change => change.id == passage.written_by and writes(change))
     and every join in passage.joined_by {
       every name in passage.names {
         name == passage.written_by or closings.any(each => each.split == name and each.join == join)
@@ -71,21 +76,21 @@ proof fn others_join_nothing(before: Chapter, after: Chapter, change: Edit) {
   require is_applied(before, after, change), change.action is not :join(_)
   claim every now in after.passages {
     (any was in before.passages { has_no_new_joins(was, now) })
-      or (change.action is :write(_, _) and now.written_by == change.id and now.joined_by.size == 0)
+      or (writes(change) and now.written_by == change.id and now.joined_by.size == 0)
   }
 
   match change.action {
     :move(selection, gap) => if after.passages != before.passages {
       named = named_by(before.passages, selection.passages, change.seen)
       carried = carried_by(before.passages, named, change.seen)
-      to = position_below(before.passages, gap, change.seen)
-      moves = moves_of_gap(before.passages, gap, change.seen)
+      to = position_below(before, gap, change.seen)
+      moves = moves_of_gap(before, gap, change.seen)
       settled = marked(before.passages, change.id, named, carried, to, moves)
       prove every at, now in settled { has_no_new_joins(before.passages[at], now) }
       prove every now in after.passages { settled.has(now) }
     }
     :write(gap, _) | :divide(gap, _) => {
-      to = position_below(before.passages, gap, change.seen)
+      to = position_below(before, gap, change.seen)
       prove every at, now in after.passages {
         at == to or has_no_new_joins(before.passages[if at < to { at } else { at - 1 }], now)
       }

@@ -157,8 +157,8 @@ proof fn edit_keeps_together(
     :move(selection, gap) => {
       named = named_by(before.passages, selection.passages, change.seen)
       carried = carried_by(before.passages, named, change.seen)
-      to = position_below(before.passages, gap, change.seen)
-      moves = moves_of_gap(before.passages, gap, change.seen)
+      to = position_below(before, gap, change.seen)
+      moves = moves_of_gap(before, gap, change.seen)
       if not overlaps(before.passages, named, change.seen)
           and not is_inside(carried, to)
           and is_intact(before.passages, selection, carried, change.seen) {
@@ -337,7 +337,7 @@ proof fn edit_knows_anchors(before: Chapter, after: Chapter, change: Edit, seen:
 
   match change.action {
     :write(gap, _) | :divide(gap, _) => {
-      to = position_below(before.passages, gap, change.seen)
+      to = position_below(before, gap, change.seen)
       prove every at, passage in after.passages {
         at == to or passage.letters == before.passages[if at < to { at } else { at - 1 }].letters
       }

@@ -191,7 +191,7 @@ pub spec fn is_moved(
   passages = before.passages
   named = named_by(passages, selection.passages, seen)
   carried = carried_by(passages, named, seen)
-  to = position_below(passages, gap, seen)
+  to = position_below(before, gap, seen)
   if overlaps(passages, named, seen) {
     any at, passage in passages {
       named[at]
@@ -204,7 +204,7 @@ pub spec fn is_moved(
   } else if not is_intact(passages, selection, carried, seen) {
     is_overruled(before, after, id, :rearranged)
   } else {
-    settled = marked(passages, id, named, carried, to, moves_of_gap(passages, gap, seen))
+    settled = marked(passages, id, named, carried, to, moves_of_gap(before, gap, seen))
     after.passages == rearranged(settled, carried, to)
       and is_permutation(after.passages, settled)
       and reports(before.overruled, after.overruled, parted_joins(passages, carried, to))

@@ -1,10 +1,11 @@
 // Rule 4 of NOTES.md, proved for a whole log of edits: of two overlapping moves, one is overruled.
 import ./causality { is_causal }
 import ./chapter {
-  Chapter, Passage, carried_by, holds, is_applied, is_inside, is_intact, is_listed, is_split_at,
-  is_taken, marked, moves_of_gap, named_by, overlaps, parted_joins, position_below,
+  Chapter, Passage, carried_by, holds, is_applied, is_inside, is_intact, is_listed, is_moved,
+  is_outlined, is_split_at, is_taken, marked, moves_of_gap, named_by, outline_gap, outline_name,
+  overlaps, parted_joins, position_below,
 }
-import ./edits { Edit, EditId, LetterId, Version, is_seen, is_within }
+import ./edits { Edit, EditId, Gap, LetterId, SceneGap, Selection, Version, is_seen, is_within }
 import ./replica { is_in_order, replayed }
 import ./soundness { holders, is_next, replay_is_sound }
 
@@ -126,8 +127,8 @@ proof fn move_keeps(before: Chapter, after: Chapter, change: Edit, at: Int) {
   if change.action is :move(selection, gap) {
     named = named_by(before.passages, selection.passages, change.seen)
     carried = carried_by(before.passages, named, change.seen)
-    to = position_below(before.passages, gap, change.seen)
-    moves = moves_of_gap(before.passages, gap, change.seen)
+    to = position_below(before, gap, change.seen)
+    moves = moves_of_gap(before, gap, change.seen)
     if not overlaps(before.passages, named, change.seen)
         and not is_inside(carried, to)
         and is_intact(before.passages, selection, carried, change.seen) {
@@ -184,7 +185,9 @@ spec fn is_accounted(chapter: Chapter, log: [Edit]) -> Bool {
   (every ruling in chapter.overruled {
     log.any(change => change.id == ruling.id)
       and if ruling.reason is :overlaps(winner) { stands(chapter, log, winner) } else { true }
-  }) and every passage in chapter.passages { has_real_marks(passage, chapter, log) }
+  })
+    and (every passage in chapter.passages { has_real_marks(passage, chapter, log) })
+    and every scene in chapter.outline { has_real_marks(scene, chapter, log) }
 }
 
 spec fn has_real_marks(passage: Passage, chapter: Chapter, log: [Edit]) -> Bool {
@@ -196,9 +199,11 @@ spec fn is_join(log: [Edit], id: EditId) -> Bool {
   any change in log { change.id == id and change.action is :join(_) }
 }
 
+pub spec fn is_move(change: Edit) -> Bool { change.action is :move(_, _) | :move_scene(_, _) }
+
 // It's one of the log's moves, and isn't listed as overruled.
 pub spec fn stands(chapter: Chapter, log: [Edit], id: EditId) -> Bool {
-  log.any(change => change.id == id and change.action is :move(_, _)) and not is_listed(chapter, id)
+  log.any(change => change.id == id and is_move(change)) and not is_listed(chapter, id)
 }
 
 // A move that's said to overlap another has lost to one that stands.
@@ -217,8 +222,9 @@ spec fn was_joined_by(passages: [Passage], join: EditId) -> Bool {
   any passage in passages { passage.joined_by.has(join) }
 }
 
-spec fn was_moved_by(passages: [Passage], move: EditId) -> Bool {
-  any passage in passages { passage.moved_by == move }
+spec fn was_moved_by(chapter: Chapter, move: EditId) -> Bool {
+  chapter.passages.any(passage => passage.moved_by == move)
+    or chapter.outline.any(scene => scene.moved_by == move)
 }
 
 // The only marks that an edit adds are its own.
@@ -227,8 +233,8 @@ spec fn inherits(passage: Passage, before: Chapter, after: Chapter, change: Edit
     was_joined_by(before.passages, join) or (join == change.id and change.action is :join(_))
   })
     and if passage.moved_by is some(move) {
-      was_moved_by(before.passages, move)
-        or (move == change.id and change.action is :move(_, _) and only_parts(before, after))
+      was_moved_by(before, move)
+        or (move == change.id and is_move(change) and only_parts(before, after))
     } else {
       true
     }
@@ -246,11 +252,7 @@ spec fn rules_fairly(before: Chapter, after: Chapter, change: Edit) -> Bool {
   only_parts(before, after) or every ruling in after.overruled {
     before.overruled.has(ruling)
       or (ruling.id == change.id
-        and if ruling.reason is :overlaps(winner) {
-          was_moved_by(before.passages, winner)
-        } else {
-          true
-        })
+        and if ruling.reason is :overlaps(winner) { was_moved_by(before, winner) } else { true })
   }
 }
 
@@ -259,31 +261,43 @@ spec fn leaves_own_marks(before: Chapter, after: Chapter, change: Edit) -> Bool 
     and every passage in after.passages { inherits(passage, before, after, change) }
 }
 
+proof fn move_leaves_own_marks(
+  before: Chapter,
+  after: Chapter,
+  change: Edit,
+  selection: Selection,
+  gap: Gap,
+) {
+  require is_move(change), is_moved(before, after, change.id, change.seen, selection, gap)
+  claim leaves_own_marks(before, after, change)
+
+  named = named_by(before.passages, selection.passages, change.seen)
+  carried = carried_by(before.passages, named, change.seen)
+  to = position_below(before, gap, change.seen)
+  moves = moves_of_gap(before, gap, change.seen)
+  if not overlaps(before.passages, named, change.seen)
+      and not is_inside(carried, to)
+      and is_intact(before.passages, selection, carried, change.seen) {
+    settled = marked(before.passages, change.id, named, carried, to, moves)
+    prove every join in parted_joins(before.passages, carried, to) {
+      was_joined_by(before.passages, join)
+    }
+
+    prove only_parts(before, after)
+    prove every at, passage in settled { inherits(passage, before, after, change) }
+    prove every passage in after.passages { settled.has(passage) }
+  }
+}
+
 proof fn edit_leaves_own_marks(before: Chapter, after: Chapter, change: Edit) {
   require is_next(before, change), is_applied(before, after, change)
   claim leaves_own_marks(before, after, change)
 
   match change.action {
-    :move(selection, gap) => {
-      named = named_by(before.passages, selection.passages, change.seen)
-      carried = carried_by(before.passages, named, change.seen)
-      to = position_below(before.passages, gap, change.seen)
-      moves = moves_of_gap(before.passages, gap, change.seen)
-      if not overlaps(before.passages, named, change.seen)
-          and not is_inside(carried, to)
-          and is_intact(before.passages, selection, carried, change.seen) {
-        settled = marked(before.passages, change.id, named, carried, to, moves)
-        prove every join in parted_joins(before.passages, carried, to) {
-          was_joined_by(before.passages, join)
-        }
-
-        prove only_parts(before, after)
-        prove every at, passage in settled { inherits(passage, before, after, change) }
-        prove every passage in after.passages { settled.has(passage) }
-      }
-    }
+    :move(selection, gap) => move_leaves_own_marks(before, after, change, selection, gap)
+    :move_scene(_, _) => outline_inherits(before, after, change)
     :write(gap, _) | :divide(gap, _) => {
-      to = position_below(before.passages, gap, change.seen)
+      to = position_below(before, gap, change.seen)
       prove every at, passage in after.passages {
         at == to
           or (before.passages.get(if at < to { at } else { at - 1 }) is some(was)
@@ -309,12 +323,48 @@ proof fn edit_leaves_own_marks(before: Chapter, after: Chapter, change: Edit) {
         }
       }
     }
-    :insert(_, _) | :erase(_) | :join(_) | :add_scene(_, _) | :move_scene(_, _) => {}
+    :insert(_, _) | :erase(_) | :join(_) | :add_scene(_, _) => {}
+  }
+}
+
+proof fn outline_inherits(before: Chapter, after: Chapter, change: Edit) {
+  require is_outlined(before, after, change)
+  claim every scene in after.outline { inherits(scene, before, after, change) }
+  claim if change.action is :move_scene(_, _) { rules_fairly(before, after, change) }
+
+  match change.action {
+    :move_scene(heading, gap) => {
+      selection = Selection { passages: [outline_name(before, heading)], letters: [] }
+      move_leaves_own_marks(
+        before.in_outline(),
+        after.in_outline(),
+        change,
+        selection,
+        outline_gap(before, gap),
+      )
+    }
+    :add_scene(last, _) => {
+      to = position_below(
+        before.in_outline(),
+        outline_gap(before, SceneGap { above: last, below: none }),
+        change.seen,
+      )
+      prove every at, scene in after.outline {
+        scene.moved_by
+          == if at == to {
+            none
+          } else {
+            before.outline[if at < to { at } else { at - 1 }].moved_by
+          }
+      }
+    }
+    else => {}
   }
 }
 
 proof fn edit_is_accounted(before: Chapter, after: Chapter, log: [Edit], change: Edit) {
   require is_accounted(before, log), leaves_own_marks(before, after, change)
+  require every scene in after.outline { inherits(scene, before, after, change) }
   require every one in log {
     one.id != change.id and every other in log { other == one or other.id != one.id }
   }
@@ -333,6 +383,7 @@ proof fn replay_is_accounted(log: [Edit], size: Int) {
     replay_is_accounted(log, size - 1)
     replay_is_sound(log, size - 1)
     edit_leaves_own_marks(before, after, log[size - 1])
+    outline_inherits(before, after, log[size - 1])
     edit_is_accounted(before, after, log[..size - 1], log[size - 1])
   }
 }

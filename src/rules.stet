@@ -115,17 +115,23 @@ pub spec fn last_piece(passages: [Passage], name: PassageId, seen: Version) -> I
   pieces[pieces.size - 1]
 }
 
-// The position of the passage that's now just below a gap. The gap stays under the last piece of
-// its upper side that no unseen move has taken. Failing that, it stays over its lower side or at
-// the end, and if the lower side has been taken too, it goes with the upper one.
-pub spec fn position_below(passages: [Passage], gap: Gap, seen: Version) -> Int {
-  above = gap.above else return 0
-  pieces = pieces_of(passages, above, seen)
-  if pieces.find_last_where(at => not is_taken_at(passages, at, seen)) is some(index) {
-    return pieces[index] + 1
-  }
+// The last piece of a gap's upper side that no unseen move has taken, unless that has strayed.
+pub spec fn upper_side(chapter: Chapter, gap: Gap, seen: Version) -> Int? {
+  above = try gap.above
+  pieces = pieces_of(chapter.passages, above, seen)
+  index = try pieces.find_last_where(at => not is_taken_at(chapter.passages, at, seen))
+  if strays(chapter, pieces[index], gap, seen) { none } else { pieces[index] }
+}
 
-  lower = gap.below else return passages.size
+// The position of the passage that's now just below a gap. The gap stays at its scene's top, or
+// under its upper side. Failing that, it stays over its lower side or at its scene's end, and if
+// the lower side has been taken too, it goes with the upper one.
+pub spec fn position_below(chapter: Chapter, gap: Gap, seen: Version) -> Int {
+  passages = chapter.passages
+  above = gap.above else return top_of(passages, gap.scene)
+  if upper_side(chapter, gap, seen) is some(at) { return at + 1 }
+
+  lower = gap.below else return end_of(chapter, gap.scene, seen)
   below = position_of(passages, lower)
   if is_taken_at(passages, below, seen) { last_piece(passages, above, seen) + 1 } else { below }
 }
@@ -137,11 +143,13 @@ pub spec fn moves_unseen(passage: Passage, seen: Version) -> [EditId] {
 }
 
 // Those moves, for the side that a gap stays with. The top and the end have none.
-pub spec fn moves_of_gap(passages: [Passage], gap: Gap, seen: Version) -> [EditId] {
-  above = gap.above else return []
-  to = position_below(passages, gap, seen)
-  stays_below = pieces_of(passages, above, seen).all(at => is_taken_at(passages, at, seen))
+pub spec fn moves_of_gap(chapter: Chapter, gap: Gap, seen: Version) -> [EditId] {
+  if gap.above is none { return [] }
+  passages = chapter.passages
+  to = position_below(chapter, gap, seen)
+  stays_below = upper_side(chapter, gap, seen) is none
     and not (gap.below is some(lower) and is_taken_at(passages, position_of(passages, lower), seen))
+  if stays_below and gap.below is none { return [] }
   side = passages.get(if stays_below { to } else { to - 1 }) else return []
   as_stored(moves_unseen(side, seen))
 }
@@ -170,7 +178,7 @@ pub spec fn is_written(
   text: [Char],
   is_heading: Bool,
 ) -> Bool {
-  to = position_below(before.passages, gap, seen)
+  to = position_below(before, gap, seen)
   if not (0 <= to <= before.passages.size == after.passages.size - 1) { return false }
 
   new = after.passages[to]
@@ -183,7 +191,7 @@ pub spec fn is_written(
       title: new.title,
     }
     and (new.title is not none) == is_heading
-    and new.brought_by == moves_of_gap(before.passages, gap, seen)
+    and new.brought_by == moves_of_gap(before, gap, seen)
     and (every at, passage in before.passages {
       after.passages[if at < to { at } else { at + 1 }]
         == if at == to { Passage { ..passage, joined_by: [] } } else { passage }
@@ -329,8 +337,13 @@ pub spec fn is_cut(
     })
     and after[at] == Passage { ..whole, letters: after[at].letters, rest: id }
     and after[at].letters == head
-    and after[at + 1]
-      == Passage { ..whole, names: [id], letters: after[at + 1].letters, joined_by: [] }
+    and after[at + 1] == Passage {
+      ..whole,
+      names: [id],
+      letters: after[at + 1].letters,
+      joined_by: [],
+      title: none,
+    }
     and after[at + 1].letters == tail
 }
 
@@ -518,22 +531,29 @@ pub spec fn are_orderly(passages: [Passage]) -> Bool {
 pub spec fn is_applied(before: Chapter, after: Chapter, change: Edit) -> Bool {
   Edit { id, seen, action } = change
   closings = if action is :join(names) { closings_by(before.passages, id, seen, names) } else { [] }
-  after.closings == before.closings + closings and match action {
-    :write(gap, text) => is_written(before, after, id, seen, gap, text, is_heading: false)
-    :insert(place, text) => is_inserted(before.passages, after.passages, id, seen, place, text)
-      and is_typed_at(before.passages, after.passages, seen, place, text)
-      and after.overruled == before.overruled
-    :erase(runs) =>
-      is_erasure(before.passages, after.passages, runs) and after.overruled == before.overruled
-    :split(first) => is_split(before, after, id, seen, first)
-    :join(names) => is_joined(before, after, id, seen, names)
-    :move(selection, gap) => is_moved(before, after, id, seen, selection, gap)
-      and keeps_passages_whole(before.passages, after.passages)
-    :divide(gap, _) => is_written(before, after, id, seen, gap, [], is_heading: true)
-    :add_scene(_, title) =>
-      is_permutation(after.passages, before.passages + [before.new_heading(id, title)])
-    :move_scene(_, _) => is_permutation(after.passages, before.passages)
-  }
+  after.closings == before.closings + closings
+    and is_outlined(before, after, change)
+    and match action {
+      :write(gap, text) => is_written(before, after, id, seen, gap, text, is_heading: false)
+      :insert(place, text) => is_inserted(before.passages, after.passages, id, seen, place, text)
+        and is_typed_at(before.passages, after.passages, seen, place, text)
+        and after.overruled == before.overruled
+      :erase(runs) =>
+        is_erasure(before.passages, after.passages, runs) and after.overruled == before.overruled
+      :split(first) => is_split(before, after, id, seen, first)
+      :join(names) => is_joined(before, after, id, seen, names)
+      :move(selection, gap) => is_moved(before, after, id, seen, selection, gap)
+        and keeps_passages_whole(before.passages, after.passages)
+      :divide(gap, title) => is_written(before, after, id, seen, gap, [], is_heading: true)
+        and has_free_title(
+          before.passages,
+          after.passages[position_below(before, gap, seen)],
+          title,
+        )
+      :add_scene(_, title) => is_scene_added(before, after, id, title)
+      :move_scene(_, _) => is_permutation(after.passages, before.passages)
+        and before.overruled.is_prefix_of(after.overruled)
+    }
 }
 
 pub spec fn holds(passage: Passage, id: LetterId) -> Bool {
@@ -553,7 +573,8 @@ pub spec fn has_passages(passages: [Passage], names: [PassageId]) -> Bool {
 }
 
 pub spec fn has_sides(passages: [Passage], gap: Gap) -> Bool {
-  (if gap.above is some(above) { has_passage(passages, above) } else { true })
+  has_scene(passages, gap.scene)
+    and (if gap.above is some(above) { has_passage(passages, above) } else { true })
     and if gap.below is some(below) { has_passage(passages, below) } else { true }
 }
 

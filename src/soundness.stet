@@ -3,8 +3,8 @@
 import ./causality { begins, builds_on, is_causal, needs_letter, needs_passage, types }
 import ./chapter {
   Chapter, Letter, Passage, are_orderly, can_apply, carried_by, goes_below, has_letter, has_passage,
-  holds, is_added, is_applied, is_cut, is_inserted, is_linked, is_orderly, is_split_at, is_written,
-  marked, moves_of_gap, named_by, place_of_typing, position_below, spells,
+  holds, is_added, is_applied, is_cut, is_inserted, is_linked, is_orderly, is_scene_added,
+  is_split_at, is_written, marked, moves_of_gap, named_by, place_of_typing, position_below, spells,
 }
 import ./edits { Edit, EditId, Gap, LetterId, PassageId, Place, is_seen }
 import ./replica { is_in_order, replayed }
@@ -84,7 +84,7 @@ proof fn write_grows(before: Chapter, after: Chapter, change: Edit, gap: Gap, te
     or (change.action is :divide(_, _) and text.size == 0)
   claim grows_by(before.passages, after.passages, change)
 
-  to = position_below(before.passages, gap, change.seen)
+  to = position_below(before, gap, change.seen)
   prove every at, passage in after.passages {
     at == to
       or (before.passages.get(if at < to { at } else { at - 1 }) is some(was)
@@ -174,7 +174,7 @@ proof fn join_grows(before: Chapter, after: Chapter, change: Edit) {
 }
 
 proof fn reordering_grows(before: [Passage], settled: [Passage], after: [Passage], change: Edit) {
-  require are_orderly(before), is_linked(before), change.action is :move(_, _)
+  require are_orderly(before), is_linked(before), change.action is :move(_, _) | :move_scene(_, _)
   require is_permutation(after, settled), settled.size == before.size
   require every at, passage in before {
     settled[at].letters == passage.letters
@@ -183,6 +183,26 @@ proof fn reordering_grows(before: [Passage], settled: [Passage], after: [Passage
   }
 
   claim grows_by(before, after, change)
+}
+
+proof fn new_scene_grows(before: Chapter, after: Chapter, change: Edit, title: Text) {
+  require are_orderly(before.passages),
+    is_linked(before.passages),
+    change.action is :add_scene(_, _)
+  require is_scene_added(before, after, change.id, title)
+  claim grows_by(before.passages, after.passages, change)
+
+  prove every heading in after.passages {
+    if heading.letters.size == 0 and is_permutation(after.passages, before.passages + [heading]) {
+      every letter: LetterId {
+        holders(after.passages, letter) == holders(before.passages, letter)
+      }
+    }
+  } by {
+    prove every letter: LetterId {
+      holders(after.passages, letter) == holders(before.passages + [heading], letter)
+    }
+  }
 }
 
 proof fn edit_grows(before: Chapter, after: Chapter, change: Edit) {
@@ -205,13 +225,14 @@ proof fn edit_grows(before: Chapter, after: Chapter, change: Edit) {
         split_grows(before, after, change, at, index)
       }
     }
-    :add_scene(_, _) | :move_scene(_, _) => {}
+    :add_scene(_, title) => new_scene_grows(before, after, change, title)
+    :move_scene(_, _) => reordering_grows(before.passages, before.passages, after.passages, change)
     :join(_) => join_grows(before, after, change)
     :move(selection, gap) => if after.passages != before.passages {
       named = named_by(before.passages, selection.passages, change.seen)
       carried = carried_by(before.passages, named, change.seen)
-      to = position_below(before.passages, gap, change.seen)
-      moves = moves_of_gap(before.passages, gap, change.seen)
+      to = position_below(before, gap, change.seen)
+      moves = moves_of_gap(before, gap, change.seen)
       reordering_grows(
         before.passages,
         marked(before.passages, change.id, named, carried, to, moves),

@@ -1,7 +1,7 @@
 // A chapter as its writer sees it: paragraphs of text. This turns what a writer does at some
 // position on the page into an action that names ids.
 import ./causality { needs_letter, needs_passage }
-import ./chapter { Chapter, Passage, has_letter, has_passage, is_listed, times_shown }
+import ./chapter { Chapter, Passage, has_letter, has_passage, is_listed, times_shown, times_titled }
 import ./edits {
   Action, Gap, LetterId, PassageId, Place, Purpose, Run, SceneGap, SceneId, Selection, Side, ids_in,
 }
@@ -53,6 +53,7 @@ pub spec fn is_break(chapter: Chapter, at: Int) -> Bool {
 pub spec fn is_unbroken(paragraph: Paragraph, chapter: Chapter) -> Bool {
   0 <= paragraph.first <= paragraph.last < chapter.passages.size
     and is_break(chapter, paragraph.first)
+    and paragraph.title == chapter.passages[paragraph.first].title
     and (every at in paragraph.first + 1..paragraph.last + 1 { not is_break(chapter, at) })
     and paragraph.letters == visible_in(chapter.passages[paragraph.first..paragraph.last + 1])
 }
@@ -79,7 +80,13 @@ pub fn View.of(chapter: Chapter) -> View {
     times_on_page(result.paragraphs, id, char) == times_shown(chapter.passages, id, char)
   }
 
-  // They're in the chapter's order, and each paragraph runs from one break to the next.
+  // It also has exactly the chapter's headings.
+  claim every title: Text {
+    result.paragraphs.count(paragraph => paragraph.title == title)
+      == times_titled(chapter.passages, title)
+  }
+
+  // The letters are in the chapter's order, and each paragraph runs from one break to the next.
   claim result.paragraphs.flat_map(paragraph => paragraph.letters) == visible_in(chapter.passages)
   claim every paragraph in result.paragraphs {
     is_unbroken(paragraph, chapter)
@@ -105,6 +112,11 @@ pub fn View.of(chapter: Chapter) -> View {
 
     invariant every id: LetterId, char: Char {
       times_on_page(paragraphs, id, char) == times_shown(chapter.passages[..at], id, char)
+    }
+
+    invariant every title: Text {
+      paragraphs.count(paragraph => paragraph.title == title)
+        == times_titled(chapter.passages[..at], title)
     }
 
     letters = passage.letters
