@@ -1,14 +1,15 @@
 # Moving scenes while others write
 
-Several writers edit one chapter, each on their own device. One can move, split and join paragraphs
-while another types in them offline, and the words follow their passage. `scenes` plays a script of
-such edits on a simulated network that drops and repeats messages and crashes devices. Then it prints
-each writer's copy, and the moves, joins and splits that were overruled.
+Several writers edit one chapter, each on their own device. One can move scenes, or move, split and
+join paragraphs, while another writes in them offline, and the words follow their passage. `scenes`
+plays a script of such edits on a simulated network that drops and repeats messages and crashes
+devices. Then it prints each writer's copy, and the moves, joins and splits that were overruled.
 
 ## Running it
 
     stet build -o tmp/scenes
     tmp/scenes examples/lighthouse.txt
+    tmp/scenes examples/scenes.txt
     tmp/scenes examples/free-for-all.txt --seed 4 --drop 60 --repeat 30 --crash 20
 
 `--drop`, `--repeat` and `--crash` are percentages from 0 to 99, and a seed repeats a run exactly.
@@ -40,17 +41,29 @@ paragraph. Inside quotes, write `\"` and `\\`. Wherever `after` appears below, `
 | `Ann types "text" after "phrase"` | Types beside the phrase. |
 | `Ann erases "phrase"` | Erases it. |
 | `Ann replaces "phrase" with "text"` | Types the text, and erases the phrase. |
-| `Ann writes "text" after "phrase"` | Adds a paragraph beside the phrase's, or with no phrase, at the end. |
+| `Ann writes "text" after "phrase"` | Adds a paragraph beside the phrase's, or with no phrase, at the last scene's end. |
 | `Ann splits after "phrase"` | Breaks the paragraph there. |
 | `Ann joins "phrase"` | Joins the phrase's paragraph to the next. |
 | `Ann moves "phrase" after "other"` | Moves the phrase's paragraph. To move a sentence, split it off first. |
 | `Ann moves "first" through "last" after "other"` | Moves several paragraphs. |
+| `Ann writes "text" in scene "Pier"` | Adds a paragraph at that scene's end. Paragraphs can be moved there too. |
+| `Ann begins scene "Pier" before "phrase"` | Divides a scene above the phrase's paragraph. There's no `after` form. |
+| `Ann begins scene "Pier"` | Adds an empty scene after the last. |
+| `Ann moves scene "Pier" after scene "Storm"` | Moves a scene, with all that cowriters put in it or divide from it. |
 | `Ann goes offline`, `Ann goes online` | Cuts or restores her connection. |
 | `Ann crashes` | Her device loses all but its disk, and restarts soon. |
 | `wait 10` | Lets 10 ticks pass. A message takes 1 to 4. |
 | `sync` | Waits until everyone who's online has the same edits. |
-| `improvise 20` | Random writers make 20 random edits, one each tick. |
+| `improvise 20` | Random writers make 20 random edits, one each tick. They only edit scenes on a copy that has a heading. |
 | `show` | Prints every copy as it is now. |
+
+A scene is a heading and the paragraphs down to the next one. Whatever is above the first heading is
+an untitled scene, which stays on top. Among the opening paragraphs, the line `scene "Pier"` is a
+heading, so no writer may be named scene. It prints as `-- Pier --`. Titles are matched whole and
+exactly, and phrases never match them. A destination beside a phrase is in that phrase's scene.
+
+These are mistakes, judged on the writer's own copy: an unknown title, a new one that's taken, a join
+or a `through` across a heading, dividing directly under one, and moving a scene to where it is.
 
 Time only passes in `wait`, `sync` and `improvise`, so edits with none of those between them are
 simultaneous. At the end, everyone goes online and syncs. [NOTES.md](NOTES.md) says how conflicts are
@@ -69,8 +82,10 @@ between them.
 
 Every letter and passage has an id, and edits name those and not positions (src/edits.stet). A copy
 is its edits, applied in one agreed order (src/replica.stet). Typing clings to a letter, and a move
-only reorders whole passages (src/chapter.stet, src/moves.stet). A node saves an edit before it sends
-it, and keeps asking its peers for what it lacks (src/node.stet). src/network.stet simulates the rest.
+only reorders whole passages (src/chapter.stet, src/moves.stet). Scenes are ordered by the same rules,
+applied to an outline in which each scene is one passage (src/scenes.stet). A node saves an edit
+before it sends it, and keeps asking its peers for what it lacks (src/node.stet). src/network.stet
+simulates the rest.
 
 A chapter of 10,000 words with five writers and 1,000 edits takes about 6 seconds and 50 MB. Erased
 letters and old edits are kept for good, and a device applies them all again after a crash.
@@ -80,7 +95,7 @@ letters and old edits are kept for good, and a device applies them all again aft
 These are proved:
 
 - **Copies agree.** Copies with the same edits have the same chapter: its letters, its paragraph
-  breaks and its list of overruled edits. An edit that arrives twice counts once.
+  breaks, its headings and its list of overruled edits. An edit that arrives twice counts once.
 - **No character is duplicated or lost.** Each one that's typed is in the chapter's paragraphs exactly
   once, until an edit erases it.
 - **Words follow their passage.** Typed text lands right beside the letter that it was typed at, or
@@ -88,12 +103,13 @@ These are proved:
   passage through any moves, joins and splits, unless a writer who had seen it splits between the
   two, or it was typed before the letter and a split parts that from its replacement
   (src/following.stet).
-- **Overlapping moves never both stand.** If two moves name the same letter's passage, or pieces of
-  it, and the later one's writer hadn't seen the earlier, one of them is listed as overruled. A move
-  that's said to overlap another has lost to one that stands (src/overlapping.stet).
+- **Overlapping moves never both stand.** If two moves of paragraphs name the same letter's passage,
+  or pieces of it, and the later one's writer hadn't seen the earlier, one of them is listed as
+  overruled. Any move that's said to overlap another has lost to one that stands
+  (src/overlapping.stet).
 - **Each edit does just its own job** (src/rules.stet, src/move_rules.stet).
   - Typing and erasing move no other letter and change no break.
-  - A new paragraph lands in its gap.
+  - A new paragraph lands in its gap, and so does a heading that divides a scene.
   - A split cuts one passage and keeps the order on each side. It falls in one place: above all
     the words that cowriters have meanwhile typed before its letter, or before those words, or else
     at the letter. Words that its writer hadn't seen go with the letter that they cling to, if
@@ -103,8 +119,13 @@ These are proved:
   - A move stands unless it overlaps an unseen move, would land inside itself, or finds its text
     rearranged. It brings its passages and the newcomers between them to its gap, and all the others
     keep their order. It only parts a join if the two sides are no longer neighbors.
-- **A move takes all that its writer chose, or is reported.** It records the letters that showed in
-  the chosen paragraphs, and if it stands it carries each one that isn't erased. Either those letters
+- **Moving a scene changes only the order of scenes.** Each holds just what it did, with its joins,
+  and the untitled one stays on top. In the outline, moving or adding a scene does just what moving
+  or writing a paragraph would (src/scene_rules.stet).
+- **No heading is lost or doubled, and no two share a title** (src/titles.stet). A heading gets the
+  title that its writer chose unless that's taken. The page has each one, joined to no paragraph.
+- **A move of paragraphs takes all that its writer chose, or is reported.** It records the letters
+  that showed in them, and if it stands it carries each one that isn't erased. Either those letters
   are in the order that its writer saw, or the passages that it names for them are.
 - **No join removes a break in secret.** If a standing join hides a split's break, the split is
   reported, unless a standing join that had seen it has closed it (src/closing.stet). Just those
@@ -121,9 +142,10 @@ These are proved:
 
 The proofs stop here:
 
-- They cover the calls that return. The program would stop if a passage's pieces went round in a
-  circle, if a copy couldn't add its own next edit, or if an index were out of range. Those are
-  checked as it runs, and that they never happen is only tested.
+- They cover the calls that return. The program would stop if a passage's or a scene's pieces went
+  round in a circle, if a heading weren't in the outline, if a copy couldn't add its own next edit,
+  or if an index were out of range. Those are checked as it runs, and that they never happen is only
+  tested.
 - They take an edit as the ids that it names, and apply it to the chapter that it meets. That those
   ids still stand for the text, the gap and the break that its writer saw is only tested, apart from
   the letters that a move records. Some random checks leave out words that two writers typed at the
@@ -136,6 +158,12 @@ These are only tested, by examples and by random sessions:
 - That the letters of paragraphs which move keep their order too, apart from words typed at one spot.
 - That whatever cowriters put among them counts as a newcomer, and that a replacement takes its
   phrase's place.
+- That a paragraph which is put in a scene ends up there when a cowriter's move of that scene comes
+  first.
+- That the page's scenes are in the outline's order, and that a divided scene's pieces are recorded
+  there. So it's only tested that a move takes them along, and that overlapping scene moves never
+  both stand.
+- The number that a taken title gets, and that `improvise` makes no mistakes.
 - That messages do get through in the end, so that a sync ends and every edit reaches every device.
 - Reading scripts, finding phrases, the wording of reports, and printing.
 
