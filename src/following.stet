@@ -109,7 +109,6 @@ proof fn stay_together(log: [Edit], at: Int, typed: LetterId, anchor: LetterId, 
     } else {
       stay_together(log, at, typed, anchor, size - 1)
       replay_is_sound(log, size - 1)
-      prove is_seen(anchor.typed_by, log[at].seen)
       prove every index, passage in before.passages {
         if has_both(passage, typed, anchor) { are_together(after.passages, typed, anchor) }
       } by {
@@ -232,11 +231,7 @@ proof fn typing_lands_after(
   if change.action is :insert(place, text) {
     (at, start) = place_of_typing(before.passages, place, change.seen)
     letters = after.passages[at].letters
-    prove letters[start - 1].id == anchor
-    prove letters[start..start + text.size][typed.index] == letters[start + typed.index]
     prove letters[start + typed.index].id == typed
-    prove letters[start + typed.index].typed_at == anchor
-    prove trails(letters, typed, anchor)
   }
 }
 
@@ -254,12 +249,7 @@ proof fn filter_keeps_trailing(
   claim trails(letters.filter(keep), typed, anchor)
 
   above = letters[..letters.size - 1]
-  if trails(above, typed, anchor) {
-    filter_keeps_trailing(above, keep, typed, anchor)
-  } else {
-    prove above.filter(keep).any(letter => letter.id == anchor)
-    prove letters.filter(keep) == above.filter(keep) + [letters[letters.size - 1]]
-  }
+  if trails(above, typed, anchor) { filter_keeps_trailing(above, keep, typed, anchor) }
 }
 
 proof fn edit_keeps_trailing(
@@ -342,13 +332,6 @@ proof fn edit_knows_anchors(before: Chapter, after: Chapter, change: Edit, seen:
         at == to or passage.letters == before.passages[if at < to { at } else { at - 1 }].letters
       }
     }
-    :insert(place, text) => {
-      (at, start) = place_of_typing(before.passages, place, change.seen)
-      letters = after.passages[at].letters
-      prove letters
-        == letters[..start] + letters[start..start + text.size] + letters[start + text.size..]
-      prove knows_anchors(after.passages[at], seen)
-    }
     :split(first) => {
       (cut, _) = place_of_cut(before.passages, first, change.seen, :words)
       added = after.passages.size - before.passages.size
@@ -361,7 +344,7 @@ proof fn edit_knows_anchors(before: Chapter, after: Chapter, change: Edit, seen:
     :move(_, _) => prove every passage in after.passages {
       before.passages.map(each => each.letters).has(passage.letters)
     }
-    :erase(_) | :join(_) | :add_scene(_, _) | :move_scene(_, _) => {}
+    :insert(_, _) | :erase(_) | :join(_) | :add_scene(_, _) | :move_scene(_, _) => {}
   }
 }
 

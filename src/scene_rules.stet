@@ -165,11 +165,7 @@ proof fn scene_reads_back(above: [Passage], scene: [Passage], is_titled: Bool) {
   decreases scene.size
   claim scenes_in(above + scene) == if is_titled { scenes_in(above) + [scene] } else { [scene] }
 
-  if scene.size > Int(is_titled) {
-    scene_reads_back(above, scene[..scene.size - 1], is_titled)
-    prove (above + scene)[..above.size + scene.size - 1] == above + scene[..scene.size - 1]
-    prove scene[..scene.size - 1] + [scene[scene.size - 1]] == scene
-  }
+  if scene.size > Int(is_titled) { scene_reads_back(above, scene[..scene.size - 1], is_titled) }
 }
 
 proof fn scenes_read_back(scenes: [List<Passage>]) {
@@ -190,12 +186,7 @@ proof fn reordering_keeps_passages(before: [List<Passage>], after: [List<Passage
   if before.last() is some(last) and after.find_where(scene => scene == last) is some(at) {
     above = after[..at]
     below = after[at + 1..]
-    prove after == above + [last] + below
     reordering_keeps_passages(before[..before.size - 1], above + below)
-    prove after.flat_map(scene => scene)
-      == above.flat_map(scene => scene) + last + below.flat_map(scene => scene)
-    prove (above + below).flat_map(scene => scene)
-      == above.flat_map(scene => scene) + below.flat_map(scene => scene)
   }
 }
 

@@ -198,10 +198,6 @@ proof fn new_scene_grows(before: Chapter, after: Chapter, change: Edit, title: T
         holders(after.passages, letter) == holders(before.passages, letter)
       }
     }
-  } by {
-    prove every letter: LetterId {
-      holders(after.passages, letter) == holders(before.passages + [heading], letter)
-    }
   }
 }
 

@@ -94,9 +94,7 @@ proof fn move_keeps_headings(
     to = position_below(before, gap, change.seen)
     moves = moves_of_gap(before, gap, change.seen)
     settled = marked(before.passages, change.id, named, carried, to, moves)
-    prove is_permutation(after.passages, settled)
     same_headings(before.passages, settled, id, title)
-    reordered_headings(after.passages, settled, id, title)
   }
 }
 
