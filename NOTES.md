@@ -1,14 +1,7 @@
 # Notes
 
 ## Open questions about the spec
-- **What if I divide a scene among paragraphs that a cowriter is moving?** Here my heading goes with
-  them, as a new paragraph would, whichever edit is earlier. It then divides the scene that they land
-  in, and the rest of my scene stays under its old heading. That isn't reported, and a move of either
-  scene takes what it holds by then.
-- **What if I write beside a paragraph that my overruled move had brought into a scene?** Today's rule
-  for gaps would take my text to that paragraph's old scene. Here rule 9 comes first: if the upper
-  side of a gap is in another scene, the gap stays with its lower side or the scene's end. If the
-  lower side has gone too, today's rule holds.
+None.
 
 ## Rules that must always hold
 1. Words that I type inside a passage follow it when a cowriter moves it, even if it's also split or
@@ -81,6 +74,12 @@
   an empty one is like writing a paragraph at the end. The untitled scene stays on top, and a gap
   under it is below the pieces that cowriters have divided from it.
 - The end of a scene that a cowriter has divided is the end of its last piece, wherever that is.
+- If I divide a scene among paragraphs that a cowriter is moving, my heading goes with them, as a new
+  paragraph would, whichever edit is earlier. It then divides the scene that they land in, and the
+  rest of my scene stays under its old heading. That isn't reported, and a move of either scene takes
+  what it holds by then.
+- If the upper side of a gap is in another scene, as when my move of it was overruled, the gap stays
+  with its lower side or the scene's end. If the lower side has gone too, the usual rule for gaps holds.
 - If two writers divide a scene at one place, both headings are kept. The later edit's is above, with
   an empty scene.
 - If a new heading's title is taken by its turn in the order of edits, it becomes `Pier (2)`, with the
