@@ -1,13 +1,22 @@
 # Notes
 
 ## Open questions about the spec
-None.
+- **What becomes of what a cowriter puts in a scene while I cut it?** Here a cut erases just the text
+  that I saw, so by rule 2 their words and paragraphs are kept. These *leftovers* show where the scene
+  stood, with no heading, as the end of the scene above. A heading that they've divided from it is
+  kept too. None of that is reported.
+- **Whose are the leftovers, for rules 9 and 10?** To a writer who hasn't seen the cut, they're still
+  the cut scene's. That writer's move of it takes them, and their move of the scene above doesn't, so
+  the leftovers can come to show under another heading. To a writer who has seen the cut, they belong
+  to the scene above. They become that scene's for everyone once such a writer moves it, joins or
+  moves them, or puts a paragraph or a heading beside them. A move of the cut scene that's later in
+  the order of edits then leaves them there.
 
 ## Rules that must always hold
 1. Words that I type inside a passage follow it when a cowriter moves it, even if it's also split or
    joined meanwhile.
 2. No character is ever duplicated or lost, however our moves overlap. One only disappears if
-   somebody erases it.
+   somebody erases it or cuts its scene.
 3. Copies with the same edits have exactly the same text and paragraph breaks.
 4. When two of us move overlapping passages at once, one move stands, and every copy reports the
    other as overruled.
@@ -21,8 +30,10 @@ None.
 9. A paragraph that I write or move into a scene, even at its very top or end, goes with that scene
    when a cowriter moves the scene, whichever edit is earlier.
 10. Moving a scene changes only the order of scenes, and never what any of them holds.
-11. Copies with the same edits have the same headings. None is lost, doubled or joined to a
-    paragraph, and no two share a title.
+11. Copies with the same edits have the same headings. None is doubled, joined to a paragraph, or
+    lost unless somebody cuts it, and no two share a title.
+12. On my own copy, a cut removes that scene and changes no other.
+13. Text that I've cut never comes back, whatever messages are repeated and whoever crashes.
 
 ## Other rules that a user would notice
 - Edits are ordered by a Lamport clock, and then by the order of the `writers` line. So a move that
@@ -84,6 +95,11 @@ None.
   an empty scene.
 - If a new heading's title is taken by its turn in the order of edits, it becomes `Pier (2)`, with the
   lowest free number from 2. Two opening headings with one title are a mistake.
+- A cut frees its title from its own turn in the order of edits.
+- A cut erases the text that I saw in the scene, even if a cowriter has meanwhile moved that out or
+  divided it off. Cut paragraphs still count, as erased ones do, and two moves of a cut scene overlap.
+- A scene that I add or move to where I've seen one cut goes below its leftovers, and below the scenes
+  that cowriters have meanwhile divided from it.
 - An edit is accepted once it's on its writer's disk. A crashed device restarts after six ticks, or
   at once if its writer edits or its copy is shown.
 - Going offline loses the messages that are on their way to or from that device.
