@@ -11,7 +11,8 @@ pub spec fn types(change: Edit, letter: LetterId) -> Bool {
       | :move(_, _)
       | :divide(_, _)
       | :add_scene(_, _)
-      | :move_scene(_, _) => false
+      | :move_scene(_, _)
+      | :cut_scene(_, _) => false
   }
 }
 
@@ -31,7 +32,8 @@ pub spec fn needs_letter(action: Action, letter: LetterId) -> Bool {
       | :move(_, _)
       | :divide(_, _)
       | :add_scene(_, _)
-      | :move_scene(_, _) => false
+      | :move_scene(_, _)
+      | :cut_scene(_, _) => false
   }
 }
 
@@ -46,6 +48,7 @@ pub spec fn needs_passage(action: Action, passage: PassageId) -> Bool {
     :move(selection, gap) => selection.passages.has(passage) or borders(gap, passage)
     :add_scene(last, _) => last == passage
     :move_scene(heading, gap) => heading == passage or gap.above == passage or gap.below == passage
+    :cut_scene(heading, _) => heading == passage
     :insert(_, _) | :erase(_) | :split(_) => false
   }
 }

@@ -1,6 +1,6 @@
 // What each edit does to a chapter. Every copy applies the same edits in the same order, but an
 // edit may meet a chapter that its writer never saw, so each rule says what happens then.
-part moves, scenes, rules, move_rules, scene_rules
+part moves, scenes, cuts, rules, move_rules, scene_rules
 
 import ./causality { needs_letter, needs_passage }
 import ./edits {
@@ -29,7 +29,8 @@ pub data Passage {
   moved_by: EditId? = none,      // the latest move that named it
   // other moves since, which carried it or the gap that it was put in
   brought_by: List<EditId> = [],
-  title: Text? = none,  // Only a heading has one.
+  title: Text? = none,        // Only a heading has one.
+  cut_by: List<EditId> = [],  // the edits that have cut this heading's scene
 }
 
 pub fn Passage.id(self) -> PassageId { @names[0] }
@@ -149,7 +150,7 @@ pub spec fn is_in_runs(runs: [Run], id: LetterId) -> Bool {
 pub spec fn times_after(change: Edit, before: Int, id: LetterId, char: Char) -> Int {
   match change.action {
     :write(_, text) | :insert(_, text) => before + times_typed(change.id, text, id, char)
-    :erase(runs) => if is_in_runs(runs, id) { 0 } else { before }
+    :erase(runs) | :cut_scene(_, runs) => if is_in_runs(runs, id) { 0 } else { before }
     :split(_) | :join(_) | :move(_, _) | :divide(_, _) | :add_scene(_, _) | :move_scene(_, _) =>
       before
   }
@@ -197,7 +198,8 @@ pub spec fn keeps_passages_whole(before: [Passage], after: [Passage]) -> Bool {
 pub fn Chapter.apply(edit self, change: Edit) {
   proved require can_apply(@passages, change.action)
 
-  // No character is duplicated or lost: each is added once by typing, and only erasing removes it.
+  // No character is duplicated or lost: typing adds each once, and only erasing or a cut removes
+  // it.
   claim every letter: LetterId, char: Char {
     times_shown(@passages, letter, char)
       == times_after(change, times_shown(old @passages, letter, char), letter, char)
@@ -230,6 +232,7 @@ pub fn Chapter.apply(edit self, change: Edit) {
     :divide(gap, title) => @divide(id, seen, gap, title)
     :add_scene(last, title) => @add_scene(id, seen, last, title)
     :move_scene(heading, gap) => @move_scene(id, seen, heading, gap)
+    :cut_scene(heading, runs) => @cut_scene(id, heading, runs)
   }
 }
 

@@ -102,7 +102,12 @@ proof fn others_join_nothing(before: Chapter, after: Chapter, change: Edit) {
         has_no_new_joins(before.passages[if at <= cut { at } else { at - added }], now)
       }
     }
-    :insert(_, _) | :erase(_) | :join(_) | :add_scene(_, _) | :move_scene(_, _) => {}
+    :insert(_, _)
+      | :erase(_)
+      | :join(_)
+      | :add_scene(_, _)
+      | :move_scene(_, _)
+      | :cut_scene(_, _) => {}
   }
 }
 

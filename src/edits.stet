@@ -94,6 +94,7 @@ pub type Action =
   | divide(Gap, title: Text)               // a new heading, whose scene is what lies below it
   | add_scene(last: SceneId, title: Text)  // an empty scene after the last
   | move_scene(heading: PassageId, SceneGap)
+  | cut_scene(heading: PassageId, List<Run>)  // with the letters that showed in it
 
 // `seen` is the edits that the writer's copy had when this one was made.
 pub data Edit { id: EditId, seen: Version, action: Action }

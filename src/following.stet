@@ -177,7 +177,8 @@ proof fn edit_keeps_together(
       | :join(_)
       | :divide(_, _)
       | :add_scene(_, _)
-      | :move_scene(_, _) => {}
+      | :move_scene(_, _)
+      | :cut_scene(_, _) => {}
   }
 }
 
@@ -290,7 +291,7 @@ proof fn edit_keeps_trailing(
         }
       }
     }
-    :insert(_, _) | :erase(_) | :join(_) => prove trails(after.passages[at].letters, typed, anchor)
+    :insert(_, _) | :erase(_) | :join(_) | :cut_scene(_, _) => prove trails(after.passages[at].letters, typed, anchor)
     :write(_, _) | :divide(_, _) | :add_scene(_, _) | :move_scene(_, _) => {}
   }
 }
@@ -344,7 +345,12 @@ proof fn edit_knows_anchors(before: Chapter, after: Chapter, change: Edit, seen:
     :move(_, _) => prove every passage in after.passages {
       before.passages.map(each => each.letters).has(passage.letters)
     }
-    :insert(_, _) | :erase(_) | :join(_) | :add_scene(_, _) | :move_scene(_, _) => {}
+    :insert(_, _)
+      | :erase(_)
+      | :join(_)
+      | :add_scene(_, _)
+      | :move_scene(_, _)
+      | :cut_scene(_, _) => {}
   }
 }
 

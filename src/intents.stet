@@ -19,6 +19,7 @@ pub type Intent =
   | divide(title: Words, Words)  // a heading above the phrase's paragraph
   | add_scene(title: Words)
   | move_scene(title: Words, Side, other: Words)
+  | cut_scene(title: Words)
 
 pub type Refusal =
   | not_found(Text)
@@ -151,5 +152,6 @@ pub fn Intent.actions(self, view: View) -> List<Action> {
       [view.add_scene(title)]
     }
     :move_scene(title, side, other) => [move_scene(view, title, side, other)]
+    :cut_scene(title) => [view.cut_scene(find_heading(view, title))]
   }
 }

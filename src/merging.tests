@@ -15,7 +15,7 @@ test "every letter that's typed and not erased is there exactly once" (seed: Int
       :write(_, text) | :insert(_, text) => for index, char in text {
         expected[LetterId { typed_by: change.id, index }] = char
       }
-      :erase(runs) => for run in runs {
+      :erase(runs) | :cut_scene(_, runs) => for run in runs {
         for index in run.from..run.to {
           _ = expected.swap_remove(LetterId { typed_by: run.typed_by, index })
         }

@@ -55,8 +55,13 @@ fn displaced(history: History, turn: Turn) -> Set<LetterId> {
         if letters.has(place.letter) { letters.extend(typed) }
         continue
       }
-      :erase(_) | :split(_) | :join(_) | :divide(_, _) | :add_scene(_, _) | :move_scene(_, _) =>
-        continue
+      :erase(_)
+        | :split(_)
+        | :join(_)
+        | :divide(_, _)
+        | :add_scene(_, _)
+        | :move_scene(_, _)
+        | :cut_scene(_, _) => continue
     }
 
     (start, end) = span(page, named)

@@ -323,7 +323,7 @@ proof fn edit_leaves_own_marks(before: Chapter, after: Chapter, change: Edit) {
         }
       }
     }
-    :insert(_, _) | :erase(_) | :join(_) | :add_scene(_, _) => {}
+    :insert(_, _) | :erase(_) | :join(_) | :add_scene(_, _) | :cut_scene(_, _) => {}
   }
 }
 

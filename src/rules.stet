@@ -343,6 +343,7 @@ pub spec fn is_cut(
       letters: after[at + 1].letters,
       joined_by: [],
       title: none,
+      cut_by: [],
     }
     and after[at + 1].letters == tail
 }
@@ -553,6 +554,8 @@ pub spec fn is_applied(before: Chapter, after: Chapter, change: Edit) -> Bool {
       :add_scene(_, title) => is_scene_added(before, after, id, title)
       :move_scene(_, _) => is_permutation(after.passages, before.passages)
         and before.overruled.is_prefix_of(after.overruled)
+      :cut_scene(heading, runs) => is_scene_cut(before.passages, after.passages, id, heading, runs)
+        and after.overruled == before.overruled
     }
 }
 

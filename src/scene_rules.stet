@@ -65,8 +65,13 @@ pub spec fn strays(chapter: Chapter, above: Int, gap: Gap, seen: Version) -> Boo
   not is_taken_at(chapter.passages, below, seen) and lies_in(chapter, below, gap.scene, seen)
 }
 
+// The title that a passage has on the page.
+pub spec fn title_of(passage: Passage) -> Text? {
+  if passage.cut_by.size == 0 { passage.title } else { none }
+}
+
 pub spec fn times_titled(passages: [Passage], title: Text) -> Int {
-  passages.count(passage => passage.title == title)
+  passages.count(passage => title_of(passage) == title)
 }
 
 // The heading's title is new, and is the one that its writer wanted unless that's taken.
@@ -111,6 +116,22 @@ pub spec fn is_scene_added(before: Chapter, after: Chapter, id: EditId, wanted: 
   }
 }
 
+// The heading is marked as cut, and the letters in the runs as erased. Nothing else has changed.
+pub spec fn is_scene_cut(
+  before: [Passage],
+  after: [Passage],
+  id: EditId,
+  heading: PassageId,
+  runs: [Run],
+) -> Bool {
+  after.size == before.size and every at, passage in before {
+    cuts = if at == position_of(before, heading) { [id] } else { [] }
+    after[at] == Passage { ..passage, letters: after[at].letters, cut_by: after[at].cut_by }
+      and after[at].cut_by == passage.cut_by + cuts
+      and is_erased_in(passage.letters, after[at].letters, runs)
+  }
+}
+
 // Every mark of a move in the outline was there before.
 pub spec fn adds_no_marks(before: [Passage], after: [Passage]) -> Bool {
   every scene in after { before.any(was => was.moved_by == scene.moved_by) }
@@ -138,7 +159,7 @@ pub spec fn is_outlined(before: Chapter, after: Chapter, change: Edit) -> Bool {
       )
     }
     :divide(_, _) | :move(_, _) => adds_no_marks(before.outline, after.outline)
-    :write(_, _) | :insert(_, _) | :erase(_) | :split(_) | :join(_) =>
+    :write(_, _) | :insert(_, _) | :erase(_) | :split(_) | :join(_) | :cut_scene(_, _) =>
       after.outline == before.outline
   }
 }

@@ -28,7 +28,7 @@ fn Chapter.new_heading(self, id: EditId, wanted: Text) -> Passage {
   claim has_free_title(@passages, result, wanted)
   claim result == Passage { names: [id], letters: [], written_by: id, title: result.title }
 
-  title = free_title(@passages.filter_map(passage => passage.title), wanted)
+  title = free_title(@passages.filter_map(passage => passage.shown_title()), wanted)
   Passage { names: [id], letters: [], written_by: id, title }
 }
 

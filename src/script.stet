@@ -173,8 +173,9 @@ fn read_intent(edit scanner: Scanner, verb: Str) -> Intent {
       if not eat_word(edit scanner, "before") { fail expected("before") }
       :divide(title, read_quoted(edit scanner))
     }
+    "cuts" => :cut_scene(read_title(edit scanner))
     else => fail expected(
-      "writes, types, erases, replaces, splits, joins, moves, begins, goes or crashes"
+      "writes, types, erases, replaces, splits, joins, moves, begins, cuts, goes or crashes"
     )
   }
 }

@@ -39,6 +39,7 @@ test "each kind of step is read" {
   expect event_of(`Ann begins scene "s" before "a"`) == :edits(0, :divide("s", "a"))
   expect event_of(`Ann begins scene "s"`) == :edits(0, :add_scene("s"))
   expect event_of(`Ann moves scene "s" after scene "t"`) == :edits(0, :move_scene("s", :after, "t"))
+  expect event_of(`Ann cuts scene "s"`) == :edits(0, :cut_scene("s"))
   expect event_of("Zoë goes offline") == :goes_offline(1)
   expect event_of("Zoë goes online") == :goes_online(1)
   expect event_of("Ann crashes") == :crashes(0)
@@ -71,6 +72,8 @@ test "a bad line is refused with its number" {
     (`Ann moves scene "s" after "a"`, "expected scene"),
     (`Ann begins "s"`, "expected scene"),
     (`Ann begins scene "s" after "a"`, "expected before"),
+    (`Ann cuts "s"`, "expected scene"),
+    (`Ann cuts scene "s" after "a"`, "expected the end of the line"),
     ("> a\u{1b}[2J", "this line has a control character"),
   ] {
     expect mistake_in("writers Ann\n{line}") == "2: {message}"

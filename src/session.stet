@@ -160,7 +160,12 @@ fn describe(view: View, action: Action) -> Text? {
     }
     :split(first) => "split before {quoted(view.text_from(first))}"
     :move_scene(heading, _) => "move of scene {excerpt(view, heading)}"
-    :write(_, _) | :insert(_, _) | :erase(_) | :divide(_, _) | :add_scene(_, _) => none
+    :write(_, _)
+      | :insert(_, _)
+      | :erase(_)
+      | :divide(_, _)
+      | :add_scene(_, _)
+      | :cut_scene(_, _) => none
   }
 }
 

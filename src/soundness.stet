@@ -132,7 +132,9 @@ proof fn insert_grows(before: Chapter, after: Chapter, change: Edit, place: Plac
 }
 
 proof fn erase_grows(before: Chapter, after: Chapter, change: Edit) {
-  require is_next(before, change), is_applied(before, after, change), change.action is :erase(_)
+  require is_next(before, change),
+    is_applied(before, after, change),
+    change.action is :erase(_) | :cut_scene(_, _)
   claim grows_by(before.passages, after.passages, change)
 }
 
@@ -209,7 +211,7 @@ proof fn edit_grows(before: Chapter, after: Chapter, change: Edit) {
     :write(gap, text) => write_grows(before, after, change, gap, text)
     :divide(gap, _) => write_grows(before, after, change, gap, [])
     :insert(place, text) => insert_grows(before, after, change, place, text)
-    :erase(_) => erase_grows(before, after, change)
+    :erase(_) | :cut_scene(_, _) => erase_grows(before, after, change)
     :split(_) => {
       prove every at, passage in before.passages {
         every index in 0..passage.letters.size {

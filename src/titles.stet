@@ -71,6 +71,7 @@ proof fn edit_keeps_headings(
     :insert(_, _) | :erase(_) | :join(_) =>
       same_headings(before.passages, after.passages, id, title)
     :add_scene(_, wanted) => scene_adds_heading(before, after, change, wanted, id, title)
+    :cut_scene(_, _) => {}
     :move_scene(_, _) => reordered_headings(after.passages, before.passages, id, title)
   }
 }

@@ -1,7 +1,9 @@
 // A chapter as its writer sees it: paragraphs of text. This turns what a writer does at some
 // position on the page into an action that names ids.
 import ./causality { needs_letter, needs_passage }
-import ./chapter { Chapter, Passage, has_letter, has_passage, is_listed, times_shown, times_titled }
+import ./chapter {
+  Chapter, Passage, has_letter, has_passage, is_listed, times_shown, times_titled, title_of,
+}
 import ./edits {
   Action, Gap, LetterId, PassageId, Place, Purpose, Run, SceneGap, SceneId, Selection, Side, ids_in,
 }
@@ -53,7 +55,7 @@ pub spec fn is_break(chapter: Chapter, at: Int) -> Bool {
 pub spec fn is_unbroken(paragraph: Paragraph, chapter: Chapter) -> Bool {
   0 <= paragraph.first <= paragraph.last < chapter.passages.size
     and is_break(chapter, paragraph.first)
-    and paragraph.title == chapter.passages[paragraph.first].title
+    and paragraph.title == title_of(chapter.passages[paragraph.first])
     and (every at in paragraph.first + 1..paragraph.last + 1 { not is_break(chapter, at) })
     and paragraph.letters == visible_in(chapter.passages[paragraph.first..paragraph.last + 1])
 }
@@ -125,11 +127,11 @@ pub fn View.of(chapter: Chapter) -> View {
     if chapter.is_joined_above(passage)
         and passage.title is none
         and edit paragraphs.last() is some(paragraph)
-        and not paragraph.is_heading() {
+        and chapter.passages[at - 1].title is none {
       paragraph.last = at
       paragraph.letters.append(letters)
     } else {
-      paragraphs.push(Paragraph { first: at, last: at, letters, title: passage.title })
+      paragraphs.push(Paragraph { first: at, last: at, letters, title: passage.shown_title() })
     }
   }
 
@@ -139,7 +141,7 @@ pub fn View.of(chapter: Chapter) -> View {
     paragraph => paragraph.letters,
   )
 
-  // A paragraph whose letters have all been erased isn't shown.
+  // A paragraph whose letters have all been erased isn't shown, and nor is a heading that's cut.
   paragraphs.retain(paragraph => paragraph.is_heading() or not paragraph.letters.is_empty())
 
   View { paragraphs, passages: chapter.passages.map(passage => passage.id()) }
@@ -323,4 +325,13 @@ pub fn View.move_scene(self, heading: Int, to: Int) -> Action {
 
   below = @paragraphs.get(to).map(next => @passages[next.first])
   :move_scene(@passages[@paragraphs[heading].first], SceneGap { above: @scene_above(to), below })
+}
+
+// Removes a heading, and erases the paragraphs down to the next one.
+pub fn View.cut_scene(self, heading: Int) -> Action {
+  require @paragraphs[heading].is_heading()
+  claim offers(self, result)
+
+  letters = @paragraphs[heading + 1..@scene_end(heading)].flat_map(paragraph => paragraph.letters)
+  :cut_scene(@passages[@paragraphs[heading].first], runs_of(letters))
 }

@@ -1,0 +1,71 @@
+// Examples of cutting a scene. In these texts, "#s" is a heading with the title "s".
+import ./circle { Circle, after, ann, before, bo, cy, either_way, one_first }
+import ./intents { Intent }
+
+const story = "#s|A|#t|B|C|#u|D|#v"
+const cutting: List<Intent> = [:cut_scene("t")]
+
+test "a cut removes a scene, even an empty one or the only one with a title" {
+  for (text, left) in [
+    (story, "#s|A|#u|D|#v"),
+    ("#s|#t|#u", "#s|#u"),
+    ("A|#t|B", "A"),
+    ("#t", ""),
+  ] {
+    expect either_way(text, cutting, []) == left
+  }
+}
+
+test "a writer goes on as if the scene weren't there" {
+  var circle = one_first(story, cutting, [])
+  expect circle.act(ann, :cut_scene("t")) fails :unknown_title("t")
+  expect circle.act(ann, :erase("B")) fails :not_found("B")
+  expect circle.act(ann, :move_scene("u", :after, "s")) fails :scene_goes_nowhere
+
+  circle.act(ann, :cut_scene("v"))
+  expect circle.act(ann, :join("D")) fails :nothing_to_join
+  circle.act(ann, :write("X", none))
+  circle.act(ann, :add_scene("t"))
+  expect circle.merged() == "#s|A|#u|D|X|#t"
+}
+
+test "a scene is cut once, wherever it went, and one that's moved beside it lands where it stood" {
+  (intent, text) = each(
+    (Intent.cut_scene("t"), "#s|A|#u|D|#v"),
+    (Intent.move_scene("t", :after, "u"), "#s|A|#u|D|#v"),
+    (Intent.move_scene("v", :before, "t"), "#s|A|#v|#u|D"),
+    (Intent.move_scene("v", :after, "t"), "#s|A|#v|#u|D"),
+  )
+  expect either_way(story, cutting, [intent]) == text
+  expect one_first(story, cutting, [intent]).rulings().is_empty()
+  expect one_first(story, [intent], cutting).rulings().is_empty()
+}
+
+test "two moves of a scene still overlap if it's cut" {
+  var circle = one_first(story, cutting, [:move_scene("t", :after, "u")])
+  circle.act(cy, :move_scene("t", :before, "s"))
+  expect circle.rulings() is [(_, :overlaps(_))]
+}
+
+test "a cut erases the text that I saw, even if a cowriter moves it out or divides it off" {
+  expect either_way(story, cutting, [:move_in("B", "B", "u")]) == "#s|A|#u|D|#v"
+  expect either_way(story, cutting, [:divide("n", "C")]) == "#s|A|#n|#u|D|#v"
+}
+
+test "what a cowriter puts in the scene meanwhile is left where the scene went" {
+  adding = each(
+    Intent.insert("X", after("B")),
+    Intent.replace("C", "X"),
+    Intent.write("X", before("B")),
+    Intent.write_in("X", "t"),
+  )
+  expect either_way(story, cutting, [adding]) == "#s|A|X|#u|D|#v"
+  expect either_way(story, cutting, [adding, :move_scene("t", :after, "u")]) == "#s|A|#u|D|X|#v"
+  expect either_way(story, cutting, [adding, :move_scene("s", :after, "u")]) == "X|#u|D|#s|A|#v"
+  expect either_way(story, cutting, [:move_in("D", "D", "t")]) == "#s|A|D|#u|#v"
+}
+
+test "what I write at the end after a cut doesn't go with a move of the cut scene" {
+  writing = cutting + [:write("X", none)]
+  expect either_way("#s|A|#t|B", writing, [:move_scene("t", :before, "s")]) == "#s|A|X"
+}
