@@ -45,8 +45,16 @@ test "each reason for overruling is explained" {
   )
 }
 
-// Plays a script with the command's default options, and expects this on every writer's copy.
-fn expect_copies(text: Str, page: [Str], rulings: [Str], traffic: Str) {
+// Plays a script, by default with the command's own options, and expects this on every writer's
+// copy.
+fn expect_copies(
+  text: Str,
+  page: [Str],
+  rulings: [Str],
+  traffic: Str,
+  faults: Faults = Faults { drop: 20, repeat: 20, crash: 5 },
+  seed: Int = 1,
+) {
   var body =
     page.map(line => if line.starts_with("-- ") { "{line}\n\n" } else { "  {line}\n\n" }).join("")
   if not rulings.is_empty() {
@@ -55,7 +63,7 @@ fn expect_copies(text: Str, page: [Str], rulings: [Str], traffic: Str) {
 
   story = script.parse(text)
   var output = ""
-  play(story, Faults { drop: 20, repeat: 20, crash: 5 }, 1, edit output)
+  play(story, faults, seed, edit output)
   expect output
     == story.names.map(name => "== {name}'s copy ==\n{body}").join("")
       + "The copies agree. Overruled edits: {rulings.size}.\nMessages: {traffic}\n"
@@ -424,6 +432,189 @@ test "a heading prints unindented, even if its scene is empty" {
   expect played("writers Ann\n> A\nscene \"s\"\nscene \"t\"\n> B\n> C\nscene \"u\"").starts_with(
     "== Ann's copy ==\n  A\n\n-- s --\n\n-- t --\n\n  B\n\n  C\n\n-- u --\n\nThe copies agree."
   )
+}
+
+test "a scene is cut while a cowriter edits its neighbors" {
+  text = """
+    writers Ann Bo
+    scene "Storm"
+    > The storm came at dusk.
+    scene "Pier"
+    > They had parted in June.
+    > "Will you write?"
+    scene "Dawn"
+    > Morning came.
+    Bo goes offline
+    Ann cuts scene "Pier"
+    Bo replaces "dusk" with "noon"
+    Bo writes "Gulls cried." before "Morning"
+    """
+  page = ["-- Storm --", "The storm came at noon.", "-- Dawn --", "Gulls cried.", "Morning came."]
+  expect_copies(text, page, [], "9 sent, 1 dropped, 2 repeated. Crashes: 1. Ticks: 29.")
+}
+
+test "a cut scene's title is free, and the last scene is the last that remains" {
+  text = """
+    writers Ann Bo
+    scene "Storm"
+    > The storm came at dusk.
+    scene "Pier"
+    > They had parted in June.
+    > "Will you write?"
+    Ann cuts scene "Pier"
+    sync
+    Bo writes "The lamp went out."
+    Bo begins scene "Pier"
+    Bo writes "She waited alone." in scene "Pier"
+    Bo moves scene "Pier" before scene "Storm"
+    """
+  page = [
+    "-- Pier --",
+    "She waited alone.",
+    "-- Storm --",
+    "The storm came at dusk.",
+    "The lamp went out.",
+  ]
+  expect_copies(text, page, [], "8 sent, 2 dropped, 1 repeated. Crashes: 0. Ticks: 12.")
+}
+
+test "an empty scene can be cut, and other titles stay as they are" {
+  text = """
+    writers Ann Bo
+    scene "Pier"
+    > They had parted in June.
+    > "Will you write?"
+    Ann begins scene "Promise" before "Will"
+    Bo begins scene "Promise" before "Will"
+    sync
+    Ann begins scene "Coda"
+    Bo begins scene "Coda"
+    Bo writes "He never did." in scene "Coda"
+    sync
+    Bo cuts scene "Promise (2)"
+    Ann cuts scene "Coda"
+    """
+  page = [
+    "-- Pier --",
+    "They had parted in June.",
+    "-- Promise --",
+    `"Will you write?"`,
+    "-- Coda (2) --",
+    "He never did.",
+  ]
+  expect_copies(text, page, [], "20 sent, 3 dropped, 1 repeated. Crashes: 0. Ticks: 32.")
+}
+
+test "a scene that's cut twice and moved is just cut" {
+  text = """
+    writers Ann Bo Cy
+    scene "Storm"
+    > The storm came at dusk.
+    scene "Pier"
+    > They had parted in June.
+    > "Will you write?"
+    scene "Dawn"
+    > Morning came.
+    Ann cuts scene "Pier"
+    Bo moves scene "Pier" before scene "Storm"
+    Cy cuts scene "Pier"
+    """
+  page = ["-- Storm --", "The storm came at dusk.", "-- Dawn --", "Morning came."]
+  expect_copies(text, page, [], "15 sent, 1 dropped, 3 repeated. Crashes: 0. Ticks: 12.")
+}
+
+test "a scene lands where the cut one stood, and an overruled move stays reported" {
+  text = """
+    writers Ann Bo
+    scene "Pier"
+    > They had parted in June.
+    > "Will you write?"
+    scene "Storm"
+    > The storm came at dusk.
+    scene "Night"
+    > Nobody slept.
+    scene "Dawn"
+    > Morning came.
+    Ann moves scene "Pier" after scene "Storm"
+    Bo moves scene "Pier" after scene "Dawn"
+    sync
+    Ann cuts scene "Pier"
+    Bo moves scene "Dawn" after scene "Pier"
+    """
+  page = [
+    "-- Storm --",
+    "The storm came at dusk.",
+    "-- Dawn --",
+    "Morning came.",
+    "-- Night --",
+    "Nobody slept.",
+  ]
+  move = "Bo's move of scene [Pier] (line 12), "
+    + "because it overlaps Ann's move of scene [Pier] (line 11)."
+  expect_copies(text, page, [move], "12 sent, 1 dropped, 2 repeated. Crashes: 0. Ticks: 19.")
+}
+
+test "cut text stays cut through crashes and repeated messages" {
+  text = """
+    writers Ann Bo
+    > For Mira.
+    scene "Pier"
+    > They had parted in June.
+    > "Will you write?"
+    Bo splits before "in June"
+    Bo joins "June"
+    sync
+    Ann cuts scene "Pier"
+    Ann crashes
+    sync
+    Bo crashes
+    Bo writes "And for June."
+    Bo types ", always" after "June"
+    """
+  page = ["For Mira.", "And for June, always."]
+  faults = Faults { drop: 40, repeat: 60, crash: 20 }
+  expect_copies(
+    text,
+    page,
+    [],
+    "19 sent, 6 dropped, 9 repeated. Crashes: 3. Ticks: 52.",
+    faults,
+    seed: 3,
+  )
+}
+
+test "a cut scene's title is unknown" {
+  text = """
+    writers Ann Bo
+    scene "Storm"
+    > The storm came at dusk.
+    scene "Pier"
+    > They had parted in June.
+    > "Will you write?"
+    Ann cuts scene "Pier"
+    sync
+    Bo cuts scene "Pier"
+    """
+  expect played(text) fails Mistake { line: 9, message: `Bo's copy has no scene "Pier"` }
+}
+
+test "the scenes on either side of a cut one are neighbors" {
+  text = """
+    writers Ann Bo
+    scene "Storm"
+    > The storm came at dusk.
+    scene "Pier"
+    > They had parted in June.
+    > "Will you write?"
+    scene "Dawn"
+    > Morning came.
+    Ann cuts scene "Pier"
+    Ann moves scene "Dawn" after scene "Storm"
+    """
+  expect played(text) fails Mistake {
+    line: 10,
+    message: "that's where the scene already is in Ann's copy",
+  }
 }
 
 test "a chapter can start empty" {
