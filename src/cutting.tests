@@ -69,3 +69,23 @@ test "what I write at the end after a cut doesn't go with a move of the cut scen
   writing = cutting + [:write("X", none)]
   expect either_way("#s|A|#t|B", writing, [:move_scene("t", :before, "s")]) == "#s|A|X"
 }
+
+test "a scene that I add or move to where one was cut goes below its leftovers and its pieces" {
+  (by_bo, left) = each(
+    (Intent.write_in("X", "t"), "X"),
+    (Intent.insert("X", after("B")), "X"),
+    (Intent.divide("n", "C"), "#n"),
+  )
+  expect either_way(story, cutting + [:move_scene("v", :after, "s")], [by_bo])
+    == "#s|A|{left}|#v|#u|D"
+  expect either_way("A|#t|B|C", cutting + [:add_scene("t")], [by_bo]) == "A|{left}|#t"
+}
+
+test "my new scene doesn't follow a move of the cut one, nor take its leftovers" {
+  adding = cutting + [:add_scene("w")]
+  by_bo: List<Intent> = [:write_in("X", "t"), :move_scene("t", :before, "s")]
+  expect either_way("#s|A|#t|B", adding, by_bo) == "X|#s|A|#w"
+
+  to_end: List<Intent> = [:divide("n", "C"), :write_in("X", "t"), :move_scene("t", :after, "v")]
+  expect either_way(story, adding, to_end) == "#s|A|#n|#u|D|#v|X|#w"
+}

@@ -340,13 +340,13 @@ proof fn outline_inherits(before: Chapter, after: Chapter, change: Edit) {
         after.in_outline(),
         change,
         selection,
-        outline_gap(before, gap),
+        outline_gap(before, gap, change.seen),
       )
     }
     :add_scene(last, _) => {
       to = position_below(
         before.in_outline(),
-        outline_gap(before, SceneGap { above: last, below: none }),
+        outline_gap(before, SceneGap { above: last, below: none }, change.seen),
         change.seen,
       )
       prove every at, scene in after.outline {

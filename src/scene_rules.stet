@@ -99,11 +99,45 @@ pub spec fn keeps_scenes(before: [Passage], after: [Passage]) -> Bool {
     and scenes_in(after)[0] == scenes_in(before)[0]
 }
 
-pub spec fn outline_gap(chapter: Chapter, gap: SceneGap) -> Gap {
-  Gap {
+// This writer had seen a cut of the scene at this position in the outline.
+pub spec fn was_seen_cut(passages: [Passage], number: Int, seen: Version) -> Bool {
+  heading_positions(passages).get(number - 1) is some(at)
+    and passages.get(at) is some(heading)
+    and heading.cut_by.any(cut => is_seen(cut, seen))
+}
+
+// The end of a run of such scenes, and of their unseen pieces. `last` is its end so far.
+pub spec fn last_cut_from(
+  chapter: Chapter,
+  at: Int,
+  last: PassageId?,
+  seen: Version,
+) -> PassageId? {
+  decreases chapter.outline.size - at
+
+  scene = chapter.outline.get(at) else return last
+  id = scene.names.first() else return last
+  is_piece = last is not none
+    and chapter.outline.get(at - 1) is some(above)
+    and above.rest == id
+    and not is_seen(id, seen)
+  if is_piece or was_seen_cut(chapter.passages, at, seen) {
+    last_cut_from(chapter, at + 1, id, seen)
+  } else {
+    last
+  }
+}
+
+// The gap between the two scenes, or else directly under the run of cut scenes that lies in it.
+pub spec fn outline_gap(chapter: Chapter, gap: SceneGap, seen: Version) -> Gap {
+  named = Gap {
     above: outline_name(chapter, gap.above),
     below: if gap.below is none { none } else { outline_name(chapter, gap.below) },
   }
+
+  to = position_below(chapter.in_outline(), named, seen)
+  last = last_cut_from(chapter, to, none, seen) else return named
+  Gap { above: none, below: none, scene: last }
 }
 
 // The chapter has one more heading, and no other passage has changed.
@@ -144,7 +178,7 @@ pub spec fn is_outlined(before: Chapter, after: Chapter, change: Edit) -> Bool {
   Edit { id, seen, action } = change
   match action {
     :add_scene(last, _) => {
-      gap = outline_gap(before, SceneGap { above: last, below: none })
+      gap = outline_gap(before, SceneGap { above: last, below: none }, seen)
       is_written(before.in_outline(), after.in_outline(), id, seen, gap, [], is_heading: false)
     }
     :move_scene(heading, gap) => {
@@ -155,7 +189,7 @@ pub spec fn is_outlined(before: Chapter, after: Chapter, change: Edit) -> Bool {
         id,
         seen,
         selection,
-        outline_gap(before, gap),
+        outline_gap(before, gap, seen),
       )
     }
     :divide(_, _) | :move(_, _) => adds_no_marks(before.outline, after.outline)

@@ -173,11 +173,21 @@ fn Chapter.redivided(self, move: EditId) -> List<Passage> {
   outline
 }
 
-fn Chapter.gap_in_outline(self, gap: SceneGap) -> Gap {
+// A gap slides below the cut scenes that lie in it, whose leftovers end the scene above.
+fn Chapter.gap_in_outline(self, gap: SceneGap, seen: Version) -> Gap {
   proved require has_scene(@passages, gap.above) and has_scene(@passages, gap.below)
-  claim result == outline_gap(self, gap) and has_sides(@outline, result)
+  claim result == outline_gap(self, gap, seen) and has_sides(@outline, result)
 
-  Gap { above: @name_in_outline(gap.above), below: gap.below.map(below => @name_in_outline(below)) }
+  named = Gap {
+    above: @name_in_outline(gap.above),
+    below: gap.below.map(below => @name_in_outline(below)),
+  }
+
+  (to, _) = @in_outline().find_gap(named, seen)
+  last = @last_cut_scene(to, seen) else return named
+
+  // A gap with no sides is directly under its `scene`, whoever has moved that.
+  Gap { above: none, below: none, scene: last }
 }
 
 // Returns each scene's passages, beginning with the untitled scene's.
@@ -226,7 +236,7 @@ fn Chapter.add_scene(edit self, id: EditId, seen: Version, last: SceneId, title:
   }
 
   var scenes = @in_outline()
-  scenes.write(id, seen, @gap_in_outline(SceneGap { above: last, below: none }), [])
+  scenes.write(id, seen, @gap_in_outline(SceneGap { above: last, below: none }, seen), [])
   @outline = scenes.passages
   @passages.push(@new_heading(id, title))
   @passages = arranged(@passages.take(), @outline)
@@ -243,8 +253,8 @@ fn Chapter.move_scene(edit self, id: EditId, seen: Version, heading: PassageId, 
 
   var scenes = @in_outline()
   selection = Selection { passages: [@name_in_outline(heading)], letters: [] }
-  scenes.move(id, seen, selection, @gap_in_outline(gap))
-  proof move_keeps_outline(@in_outline(), scenes, id, seen, selection, outline_gap(self, gap))
+  scenes.move(id, seen, selection, @gap_in_outline(gap, seen))
+  proof move_keeps_outline(@in_outline(), scenes, id, seen, selection, outline_gap(self, gap, seen))
   @overruled = scenes.overruled
   @outline = scenes.passages
   @passages = arranged(@passages.take(), @outline)
