@@ -82,6 +82,8 @@ pub type Chapter {
   pub readonly outline: List<Passage> = [
     Passage { names: [untitled], letters: [], written_by: untitled },
   ],
+  // the cut scenes whose leftovers have become part of the scene above
+  pub readonly vacated: List<PassageId> = [],
 }
   claim is_outline(@outline)
 
@@ -200,6 +202,22 @@ pub fn Chapter.apply(edit self, change: Edit) {
 
   // No character is duplicated or lost: typing adds each once, and only erasing or a cut removes
   // it.
+  claim every letter: LetterId, char: Char {
+    times_shown(@passages, letter, char)
+      == times_after(change, times_shown(old @passages, letter, char), letter, char)
+  }
+
+  // Once the edit has adopted any leftovers that it uses, it does just what `carry_out` claims.
+  claim met_by(old self, change) is some(met)
+    and shifts_only_cuts(old self, met, change.seen)
+    and is_applied(met, self, change)
+
+  @adopt_leftovers(change)
+  @carry_out(change)
+}
+
+fn Chapter.carry_out(edit self, change: Edit) {
+  proved require can_apply(@passages, change.action)
   claim every letter: LetterId, char: Char {
     times_shown(@passages, letter, char)
       == times_after(change, times_shown(old @passages, letter, char), letter, char)

@@ -1,5 +1,6 @@
 // Cutting a scene. Its heading is only hidden, so the scene is still there for the edits of
-// cowriters who haven't seen the cut.
+// cowriters who haven't seen the cut. What they put in it are its leftovers, which show as the end
+// of the scene above.
 part of chapter
 
 pub fn Passage.shown_title(self) -> Text? {
@@ -43,4 +44,76 @@ fn Chapter.last_cut_scene(self, from: Int, seen: Version) -> PassageId? {
   }
 
   last
+}
+
+// Whether an action joins or moves this passage, or puts something beside it.
+fn Passage.is_used_by(self, action: Action) -> Bool {
+  @names.any(name => match action {
+    :write(gap, _) | :divide(gap, _) => gap.has_side(name)
+    :join(passages) => passages.has(name)
+    :move(selection, gap) => selection.passages.has(name) or gap.has_side(name)
+    :insert(_, _)
+      | :erase(_)
+      | :split(_)
+      | :add_scene(_, _)
+      | :move_scene(_, _)
+      | :cut_scene(_, _) => false
+  })
+}
+
+// For each passage, whether it matters to this edit which scene that's in.
+fn Chapter.find_used(self, change: Edit) -> List<Bool> {
+  proved require can_apply(@passages, change.action)
+
+  Edit { seen, action, .. } = change
+  :move_scene(heading, _) = action else return @passages.map(passage => passage.is_used_by(action))
+
+  pieces = @find_scene_pieces(heading, seen)
+  var used = List<Bool>(), scene = 0, is_moving = false
+  for passage in @passages {
+    if passage.title is not none {
+      scene += 1
+      if not passage.is_cut_for(seen) { is_moving = pieces[0] <= scene <= pieces[pieces.size - 1] }
+    }
+
+    used.push(is_moving and passage.letters.any(letter => not letter.is_erased))
+  }
+
+  used
+}
+
+// A writer who has seen a cut takes its leftovers for part of the scene above. If their edit uses
+// those, this makes it so, by sinking the hidden heading below them.
+fn Chapter.adopt_leftovers(edit self, change: Edit) {
+  proved require can_apply(@passages, change.action)
+  claim shifts_only_cuts(old self, self, change.seen)
+
+  if not @passages.any(passage => passage.is_cut_for(change.seen)) { return }
+
+  used = @find_used(change)
+  var end = @passages.size, is_used = false
+  for at in reverse 0..used.size {
+    invariant shifts_only_cuts(old self, self, change.seen)
+
+    if @passages[at].title is none {
+      is_used = is_used or used[at]
+    } else if is_used and @passages[at].is_cut_for(change.seen) {
+      heading = @passages.remove(at)
+      @vacated.push_unique(heading.id())
+      end -= 1
+      @passages.insert(end, heading)
+    } else {
+      end = at
+      is_used = false
+    }
+  }
+}
+
+// The chapter that an edit's action meets. This is only for claims.
+pub fn met_by(chapter: Chapter, change: Edit) -> Chapter? {
+  proved require can_apply(chapter.passages, change.action)
+
+  var met = copy chapter
+  met.adopt_leftovers(change)
+  met
 }

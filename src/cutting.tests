@@ -89,3 +89,55 @@ test "my new scene doesn't follow a move of the cut one, nor take its leftovers"
   to_end: List<Intent> = [:divide("n", "C"), :write_in("X", "t"), :move_scene("t", :after, "v")]
   expect either_way(story, adding, to_end) == "#s|A|#n|#u|D|#v|X|#w"
 }
+
+// Ann and Bo see "#s|A|X|Y|#u|D|#v", while Cy still has the whole story.
+fn with_leftovers() -> Circle {
+  var circle = one_first(story, cutting, [:insert("X", after("B")), :write_in("Y", "t")])
+  circle.send(ann, bo)
+  circle.send(bo, ann)
+  circle
+}
+
+test "leftovers that I use are the scene above's, even if the cut scene is moved afterwards" {
+  (intent, text) = each(
+    (Intent.move_scene("s", :after, "u"), "#u|D|#s|A|X|Y|#v"),
+    (Intent.join("A"), "#s|AX|Y|#u|D|#v"),
+    (Intent.move("A", "X", before("D")), "#s|Y|#u|A|X|D|#v"),
+    (Intent.move_in("D", "D", "s"), "#s|A|X|Y|D|#u|#v"),
+    (Intent.write_in("Z", "s"), "#s|A|X|Y|Z|#u|D|#v"),
+    (Intent.divide("n", "X"), "#s|A|#n|X|Y|#u|D|#v"),
+    (Intent.cut_scene("s"), "#u|D|#v"),
+  )
+  var circle = with_leftovers()
+  circle.act(ann, intent)
+  expect circle.text(ann) == text
+
+  for _ in 0..3 { circle.make(cy, :erase([])) }  // These change nothing but Cy's clock.
+  circle.act(cy, :move_scene("t", :after, "v"))
+  expect circle.merged() == text
+  expect circle.rulings().is_empty()
+}
+
+test "what I write after leftovers goes with the scene above, whichever edit is earlier" {
+  var circle = with_leftovers()
+  circle.act(ann, :write_in("Z", "s"))
+  (delay, text) = each((0, "X|Y|#u|D|#v|#s|A|Z"), (3, "#u|D|#v|#s|A|X|Y|Z"))
+  for _ in 0..delay { circle.make(cy, :erase([])) }
+  circle.act(cy, :move_scene("s", :after, "v"))
+  expect circle.merged() == text
+}
+
+test "a cowriter's later paragraphs stay with the leftovers that my move has taken" {
+  by_bo: List<Intent> = [:write_in("X", "t"), :write_in("Y", "t"), :write_in("Z", "t")]
+  var circle = one_first(story, [], by_bo)
+  circle.act(ann, :cut_scene("t"))
+  circle.act(ann, :move_scene("s", :after, "u"))
+  expect circle.merged() == "#u|D|#s|A|X|Y|Z|#v"
+}
+
+test "my move of the scene above neither takes the cut one's place along nor overlaps it" {
+  moving = cutting + [:move_scene("s", :after, "u")]
+  expect either_way(story, moving, [:move_scene("v", :after, "t")]) == "#v|#u|D|#s|A"
+  expect one_first(story, moving, [:move_scene("t", :after, "v")]).rulings().is_empty()
+  expect one_first(story, [:move_scene("t", :after, "v")], moving).rulings().is_empty()
+}

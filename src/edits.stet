@@ -78,6 +78,8 @@ pub data Place { side: Side, letter: LetterId, purpose: Purpose = :adds }
 // the top of its scene, and none below its end.
 pub data Gap { above: PassageId?, below: PassageId?, scene: SceneId = none }
 
+pub fn Gap.has_side(self, passage: PassageId) -> Bool { @above == passage or @below == passage }
+
 // The space between two scenes. There's no heading below the last.
 pub data SceneGap { above: SceneId, below: PassageId? }
 

@@ -51,6 +51,7 @@ pub spec fn lies_in(chapter: Chapter, at: Int, scene: SceneId, seen: Version) ->
 
   own = scene_number(chapter.passages, at)
   pieces_of(chapter.outline, outline_name(chapter, scene), seen).has(own)
+    or (scene is some(heading) and chapter.vacated.has(heading))
     or was_displaced(chapter.passages, own, seen)
     or was_displaced(chapter.passages, number_of(chapter.passages, scene), seen)
 }
@@ -99,11 +100,25 @@ pub spec fn keeps_scenes(before: [Passage], after: [Passage]) -> Bool {
     and scenes_in(after)[0] == scenes_in(before)[0]
 }
 
+pub spec fn is_gone_for(heading: Passage, seen: Version) -> Bool {
+  heading.cut_by.any(cut => is_seen(cut, seen))
+}
+
+// Nothing has changed place but headings that this writer had seen cut.
+pub spec fn shifts_only_cuts(before: Chapter, after: Chapter, seen: Version) -> Bool {
+  is_permutation(after.passages, before.passages)
+    and after.passages.filter(passage => not is_gone_for(passage, seen))
+      == before.passages.filter(passage => not is_gone_for(passage, seen))
+    and after.overruled == before.overruled
+    and after.closings == before.closings
+    and after.outline == before.outline
+}
+
 // This writer had seen a cut of the scene at this position in the outline.
 pub spec fn was_seen_cut(passages: [Passage], number: Int, seen: Version) -> Bool {
   heading_positions(passages).get(number - 1) is some(at)
     and passages.get(at) is some(heading)
-    and heading.cut_by.any(cut => is_seen(cut, seen))
+    and is_gone_for(heading, seen)
 }
 
 // The end of a run of such scenes, and of their unseen pieces. `last` is its end so far.

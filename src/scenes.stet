@@ -92,13 +92,15 @@ fn Chapter.find_end(self, scene: SceneId, seen: Version) -> Int {
 }
 
 // Whether a passage is in this scene or a piece of it. It also counts as there if a cowriter's move
-// of paragraphs has displaced either heading, since then it needn't be the passage that has gone.
+// of paragraphs has displaced either heading, or the scene has been vacated, since then it needn't
+// be the passage that has gone.
 fn Chapter.is_in_scene(self, at: Int, scene: SceneId, seen: Version) -> Bool {
   proved require has_scene(@passages, scene)
   claim result == lies_in(self, at, scene, seen)
 
   own = @scene_at(at)
   if @find_scene_pieces(scene, seen).has(own) { return true }
+  if scene is some(heading) and @vacated.has(heading) { return true }
   @is_displaced(own, seen) or @is_displaced(@find_scene(scene), seen)
 }
 

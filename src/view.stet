@@ -24,7 +24,11 @@ pub fn Paragraph.text(self) -> Text {
   text
 }
 
-pub data View { paragraphs: List<Paragraph>, passages: List<PassageId> }
+pub data View {
+  paragraphs: List<Paragraph>,
+  passages: List<PassageId>,
+  cut_headings: List<PassageId>,
+}
 
 pub spec fn times_on_page(paragraphs: [Paragraph], id: LetterId, char: Char) -> Int {
   paragraphs.sum(
@@ -144,7 +148,14 @@ pub fn View.of(chapter: Chapter) -> View {
   // A paragraph whose letters have all been erased isn't shown, and nor is a heading that's cut.
   paragraphs.retain(paragraph => paragraph.is_heading() or not paragraph.letters.is_empty())
 
-  View { paragraphs, passages: chapter.passages.map(passage => passage.id()) }
+  cut_headings =
+    chapter.passages.filter(passage => not passage.cut_by.is_empty()).map(heading => heading.id())
+  View { paragraphs, passages: chapter.passages.map(passage => passage.id()), cut_headings }
+}
+
+// Returns the passages from `first` to `last`, without any cut heading that lies among them.
+fn View.span(self, first: Int, last: Int) -> List<PassageId> {
+  @passages[first..last + 1].filter(id => not @cut_headings.has(id))
 }
 
 pub fn View.texts(self) -> List<Text> { @paragraphs.map(paragraph => paragraph.text()) }
@@ -272,7 +283,7 @@ pub fn View.join(self, paragraph: Int) -> Action {
   require not @has_heading(paragraph, paragraph + 1)
   claim offers(self, result)
 
-  :join(copy @passages[@paragraphs[paragraph].last..@paragraphs[paragraph + 1].first + 1])
+  :join(@span(@paragraphs[paragraph].last, @paragraphs[paragraph + 1].first))
 }
 
 // Moves the paragraphs from `first` to `last` into the gap above paragraph `to`.
@@ -286,7 +297,7 @@ pub fn View.move(self, first: Int, last: Int, to: Int) -> Action {
         .map(letter => letter.id)
 
   selection = Selection {
-    passages: @passages[@paragraphs[first].first..@paragraphs[last].last + 1],
+    passages: @span(@paragraphs[first].first, @paragraphs[last].last),
     letters: runs_of(@paragraphs[first..last + 1].flat_map(paragraph => paragraph.letters)),
   }
 
