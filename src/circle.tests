@@ -18,6 +18,7 @@ pub data Circle { copies: List<Replica> }
 // heading.
 pub fn Circle.new(text: Str) -> Circle {
   var circle = Circle { copies: List.filled(3, Replica(3)) }
+  if text.is_empty() { return circle }
   for paragraph in text.split('|') {
     [:write(gap, letters)] =
       Intent.write(paragraph, none).actions(circle.view(ann)) else panic("that writes a paragraph")

@@ -10,7 +10,7 @@ import ./view { View }
 const story = "a b|#s|c d|e|f|#t|#u|g h|i|j"
 
 // Returns each scene's paragraphs by its title. The untitled scene's is "".
-fn contents(view: View) -> Map<Text, List<Text>> {
+pub fn contents(view: View) -> Map<Text, List<Text>> {
   var scenes = Map<Text, List<Text>>(), title = ""
   scenes[title] = []
   for paragraph in view.paragraphs {

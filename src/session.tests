@@ -653,3 +653,21 @@ test "writers who all edit at once, through faults and time offline, end with on
   expect copies.size == 3
   expect copies[1] == copies[0] and copies[2] == copies[0]
 }
+
+test "cut text never comes back, whatever the faults" (faults: Faults, seed: Int) {
+  text = """
+    writers Ann Bo Cy
+    > Dusk.
+    scene "Pier"
+    > They parted.
+    Ann cuts scene "Pier"
+    Bo moves "parted" before "Dusk"
+    Cy splits before "parted"
+
+    """
+  output = played(text + "Ann crashes\nshow\nwait 5\nshow\n".repeat(5), faults, seed)
+  for section in output.split_text("== ")[1..] {
+    (title, page) = section.cut_text("The copies agree.").0.cut('\n')
+    if title.starts_with("Ann") or not title.contains("at line") { expect page == "  Dusk.\n\n" }
+  }
+}

@@ -1,0 +1,164 @@
+// Random sessions in which scenes are cut, checked against the rules in NOTES.md.
+import random
+import ./circle { Circle, after, ann, before, bo, cy }
+import ./edits { EditId, LetterId, Side }
+import ./history { History, Length, letters_shown }
+import ./improvise
+import ./intents { Intent, Spot }
+import ./outlining { contents }
+import ./view { View }
+
+const story = "ab|#s|cd|e|#t|#u|fg|h|#v|ij|k|#w|l"
+
+// Each letter and title is a different character. The intent may be a mistake.
+fn random_intent(view: View, new: Str, edit rng: random.Rng) -> Intent? {
+  letters = view.texts().join("").char_list().map(char => "{char}")
+  letter = rng.choice(letters) else return :write(new, none)
+  title = rng.choice(view.titles()) else return :add_scene(new)
+  side = Side.all[rng.below(2)]
+  spot = Spot { side, phrase: try rng.choice(letters) }
+  match rng.below(16) {
+    0 | 1 => :cut_scene(title)
+    2 | 3 => :insert(new, spot)
+    4 => :write(new, spot)
+    5 => :write_in(new, title)
+    6 => :erase(letter)
+    7 => :split(spot)
+    8 => :join(letter)
+    9 => :move(letter, try letters.get((try letters.find(letter)) + rng.below(3)), spot)
+    10 => :move_in(letter, letter, title)
+    11 | 12 => :divide(new, letter)
+    13 => :add_scene(new)
+    else => :move_scene(title, side, try rng.choice(view.titles()))
+  }
+}
+
+// Calls `check` with each intent, and its writer's text before and after it.
+fn random_session(seed: Int, edits: Length, check: fn(Str, Intent, Str)) -> Circle {
+  var rng = random.new(seed), circle = Circle(story)
+  for turn in 0..edits {
+    writer = rng.below(3)
+    new = Char.of(u32(0x4e00 + turn)) else panic("those are all characters")
+    intent = random_intent(circle.view(writer), "{new}", edit rng) else continue
+    text = circle.text(writer)
+    circle.act(writer, intent) catch _ { continue }
+    check(text, intent, circle.text(writer))
+    if rng.below(2) == 0 { circle.send(rng.below(3), rng.below(3)) }
+  }
+
+  circle
+}
+
+fn random_history(seed: Int, edits: Length) -> History {
+  var circle = random_session(seed, edits, (_, _, _) => {})
+  History.of(edit circle)
+}
+
+test "on my own copy, a cut removes that scene and changes no other" (seed: Int, edits: Length) {
+  _ = random_session(seed, edits, (was, intent, now) => {
+    :cut_scene(title) = intent else return
+    others = "|{was}".split_text("|#").filter(scene => scene.cut('|').0 != title)
+    expect now == others.join("|#").trim_prefix("|")
+  })
+}
+
+test "on my own copy, an edit does what it would if nothing had ever been cut" (
+  seed: Int,
+  edits: Length,
+) {
+  _ = random_session(seed, edits, (was, intent, now) => {
+    var fresh = Circle(was)
+    fresh.act(ann, intent) catch _ { panic("it wasn't a mistake on the writer's copy") }
+    expect now == fresh.text(ann)
+  })
+}
+
+test "just the letters and headings that a writer saw go are gone, for good" (
+  seed: Int,
+  edits: Length,
+) {
+  var letters = Set<LetterId>(), headings = Set<EditId>()
+  for turn in random_history(seed, edits).turns {
+    var own = copy turn.saw
+    own.apply(turn.change)
+    (was, now) = (Set.of(letters_shown(turn.saw)), Set.of(letters_shown(own)))
+    letters = letters.union(now.difference(was)).difference(was.difference(now))
+    expect Set.of(letters_shown(turn.after)) == letters
+
+    if turn.change.action is :divide(_, _) | :add_scene(_, _) { _ = headings.add(turn.change.id) }
+    if turn.change.action is :cut_scene(heading, _) { _ = headings.swap_remove(heading) }
+    view = View.of(turn.after)
+    shown = view.paragraphs.filter(paragraph => paragraph.is_heading())
+    expect Set.of(shown.map(heading => view.passages[heading.first])) == headings
+    expect contents(view).size == headings.size + 1
+  }
+}
+
+test "cut headings stay in the outline's order, and out of joins" (seed: Int, edits: Length) {
+  for turn in random_history(seed, edits).turns {
+    passages = turn.after.passages
+    ids = passages.filter(passage => passage.title is not none).map(passage => passage.id())
+    expect turn.after.outline[1..].map(scene => scene.id()) == ids
+    for at, passage in passages {
+      if passage.joined_by.is_empty() { continue }
+      expect passage.title is none and passages[at - 1].title is none
+    }
+  }
+}
+
+test "adding or moving a scene changes no scene's text, if its writer has seen the cuts" (
+  seed: Int,
+  edits: Length,
+) {
+  var cuts = List<EditId>()
+  for turn in random_history(seed, edits).turns {
+    if turn.change.action is :cut_scene(_, _) { cuts.push(turn.change.id) }
+    if turn.change.action is :add_scene(_, _) | :move_scene(_, _)
+        and cuts.all(cut => turn.change.seen.has(cut)) {
+      now = contents(View.of(turn.after))
+      expect contents(View.of(turn.before)).all((title, texts) => now[title] == texts)
+    }
+  }
+}
+
+test "a cut merges the same whether it's before or after all of the cowriters' edits" (
+  seed: Int,
+  edits: Length,
+) {
+  var rng = random.new(seed), early = Circle(story)
+  for _ in 0..edits {
+    (writer, other) = if rng.below(2) == 0 { (bo, cy) } else { (cy, bo) }
+    early.make(writer, improvise.random_action(early.view(writer), edit rng))
+    if rng.below(4) == 0 { early.send(writer, other) }
+  }
+
+  var late = copy early
+  for _ in 0..edits { late.make(ann, :erase([])) }  // These change nothing but Ann's clock.
+  cutting = Intent.cut_scene(each("s", "t", "w"))
+  early.act(ann, cutting)
+  late.act(ann, cutting)
+  expect early.merged() == late.merged()
+  expect early.rulings() == late.rulings()
+}
+
+test "once everyone has a cut, edits merge as if the scene had never been there" (
+  seed: Int,
+  edits: Length,
+) {
+  var cut = Circle(story), plain = Circle("ab|#t|#u|fg|h|#w|l")
+  for title in ["s", "v"] { cut.act(ann, :cut_scene(title)) }
+  cut.sync()
+  expect improvised(edit cut, seed, edits) == improvised(edit plain, seed, edits)
+}
+
+// Returns the merged text, and the writer of each edit that's overruled.
+fn improvised(edit circle: Circle, seed: Int, edits: Length) -> (Text, List<Size>) {
+  var rng = random.new(seed)
+  for _ in 0..edits {
+    writer = rng.below(3)
+    circle.make(writer, improvise.random_action(circle.view(writer), edit rng))
+    if rng.below(3) == 0 { circle.send(rng.below(3), rng.below(3)) }
+  }
+
+  (circle.merged(), circle.rulings().map(((writer, _)) => writer))
+}
