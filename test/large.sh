@@ -79,3 +79,21 @@ copy_of Ann > expected
 [ "$(grep -c '^-- ' expected)" -gt 200 ]
 [ -z "$(grep '^-- ' expected | sort | uniq -d)" ]
 for writer in Bo Cy; do copy_of "$writer" | diff expected -; done
+
+# Ann cuts every other scene, while Bo types in each of them offline.
+{
+  opening_in_scenes
+  echo 'Bo goes offline'
+  awk 'BEGIN {
+    for (s = 2; s <= 200; s += 2) {
+      print "Ann cuts scene \"" s "\""
+      print "Bo types \"note" s "\" after \"(" s ")\""
+      print "wait 1"
+    }
+  }'
+} > story
+
+"$PROGRAM" story --drop 50 --repeat 50 --crash 20 > out
+awk 'BEGIN { for (s = 1; s < 200; s += 2) print "-- " s " --\n  (" s ")\n  note" s + 1 }' > expected
+for writer in Ann Bo Cy; do copy_of "$writer" | sed 's/ rain//g' | diff expected -; done
+grep -q 'Overruled edits: 0\.' out
