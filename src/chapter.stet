@@ -208,9 +208,11 @@ pub fn Chapter.apply(edit self, change: Edit) {
   }
 
   // Once the edit has adopted any leftovers that it uses, it does just what `carry_out` claims.
-  claim met_by(old self, change) is some(met)
+  claim can_apply((old self).passages, change.action)
+    and met_by(old self, change) is some(met)
     and shifts_only_cuts(old self, met, change.seen)
     and is_applied(met, self, change)
+    and (change.action is not :move_scene(_, _) or keeps_scenes(met.passages, @passages))
 
   @adopt_leftovers(change)
   @carry_out(change)

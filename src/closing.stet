@@ -6,7 +6,7 @@ import ./chapter {
   named_by, overlaps, place_of_cut, position_below, position_of,
 }
 import ./edits { Edit, EditId, PassageId, is_seen }
-import ./replica { is_in_order, replayed }
+import ./replica { is_in_order, met_at, replayed, turn_has_two_steps }
 
 // A join that stands hides the break which this split made.
 pub spec fn is_hidden(chapter: Chapter, split: EditId) -> Bool {
@@ -156,9 +156,8 @@ proof fn replay_is_recorded(log: [Edit], size: Int) {
   decreases size
   claim if replayed(log[..size]) is some(chapter) { is_recorded(chapter, log[..size]) }
 
-  if size > 0
-      and replayed(log[..size]) is some(after)
-      and replayed(log[..size - 1]) is some(before) {
+  if size > 0 { turn_has_two_steps(log, size - 1) }
+  if size > 0 and replayed(log[..size]) is some(after) and met_at(log, size - 1) is some(before) {
     replay_is_recorded(log, size - 1)
     edit_is_recorded(before, after, log[..size - 1], log[size - 1])
   }

@@ -93,11 +93,12 @@ fn Chapter.adopt_leftovers(edit self, change: Edit) {
   used = @find_used(change)
   var end = @passages.size, is_used = false
   for at in reverse 0..used.size {
-    invariant shifts_only_cuts(old self, self, change.seen)
+    invariant shifts_only_cuts(old self, self, change.seen) and at <= end <= @passages.size
 
     if @passages[at].title is none {
       is_used = is_used or used[at]
     } else if is_used and @passages[at].is_cut_for(change.seen) {
+      proof sinking_keeps_others(@passages, at, end - 1, change.seen)
       heading = @passages.remove(at)
       @vacated.push_unique(heading.id())
       end -= 1

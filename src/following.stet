@@ -6,7 +6,7 @@ import ./chapter {
   place_of_typing, position_below, stands_in,
 }
 import ./edits { Edit, LetterId, Version, is_seen }
-import ./replica { is_in_order, replayed }
+import ./replica { is_in_order, met_at, replayed, turn_has_two_steps }
 import ./soundness { is_next, replay_is_sound }
 
 // The passage has both the typed letter and the one that it was typed at.
@@ -62,14 +62,13 @@ pub spec fn meets_cut_replacement(
 
 pub spec fn is_never_cut(log: [Edit], typed: LetterId, anchor: LetterId) -> Bool {
   every at, change in log {
-    not (replayed(log[..at]) is some(chapter)
-      and cuts_between(chapter.passages, change, typed, anchor))
+    not (met_at(log, at) is some(chapter) and cuts_between(chapter.passages, change, typed, anchor))
   }
 }
 
 pub spec fn keeps_replacement(log: [Edit], typed: LetterId, anchor: LetterId) -> Bool {
   every at, change in log {
-    not (replayed(log[..at]) is some(chapter)
+    not (met_at(log, at) is some(chapter)
       and (cuts_replacement(chapter.passages, change, anchor)
         or meets_cut_replacement(chapter.passages, change, typed, anchor)))
   }
@@ -103,7 +102,8 @@ proof fn stay_together(log: [Edit], at: Int, typed: LetterId, anchor: LetterId, 
   decreases size
   claim if replayed(log[..size]) is some(chapter) { are_together(chapter.passages, typed, anchor) }
 
-  if replayed(log[..size]) is some(after) and replayed(log[..size - 1]) is some(before) {
+  turn_has_two_steps(log, size - 1)
+  if replayed(log[..size]) is some(after) and met_at(log, size - 1) is some(before) {
     if size == at + 1 {
       typing_lands(before, after, log[at], typed, anchor)
     } else {
@@ -202,7 +202,8 @@ proof fn stays_after(log: [Edit], at: Int, typed: LetterId, anchor: LetterId, si
   decreases size
   claim if replayed(log[..size]) is some(chapter) { is_trailing(chapter.passages, typed, anchor) }
 
-  if replayed(log[..size]) is some(after) and replayed(log[..size - 1]) is some(before) {
+  turn_has_two_steps(log, size - 1)
+  if replayed(log[..size]) is some(after) and met_at(log, size - 1) is some(before) {
     replay_is_sound(log, size - 1)
     if size == at + 1 {
       typing_lands_after(before, after, log[at], typed, anchor)
@@ -361,9 +362,8 @@ proof fn replay_knows_anchors(log: [Edit], at: Int, size: Int) {
     every passage in chapter.passages { knows_anchors(passage, log[at].seen) }
   }
 
-  if size > 0
-      and replayed(log[..size]) is some(after)
-      and replayed(log[..size - 1]) is some(before) {
+  if size > 0 { turn_has_two_steps(log, size - 1) }
+  if size > 0 and replayed(log[..size]) is some(after) and met_at(log, size - 1) is some(before) {
     replay_knows_anchors(log, at, size - 1)
     edit_knows_anchors(before, after, log[size - 1], log[at].seen)
   }

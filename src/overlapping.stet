@@ -6,7 +6,7 @@ import ./chapter {
   overlaps, parted_joins, position_below,
 }
 import ./edits { Edit, EditId, Gap, LetterId, SceneGap, Selection, Version, is_seen, is_within }
-import ./replica { is_in_order, replayed }
+import ./replica { is_in_order, met_at, replayed, turn_has_two_steps }
 import ./soundness { holders, is_next, replay_is_sound }
 
 // The move names the passage that has this letter, or one that the passage is a piece of.
@@ -26,8 +26,8 @@ pub proof fn overlapping_moves_never_both_stand(
 ) {
   require is_in_order(log), is_causal(log), 0 <= first < second < log.size
   require not is_seen(log[first].id, log[second].seen)
-  require replayed(log[..first]) is some(chapter) and takes(chapter.passages, log[first], letter)
-  require replayed(log[..second]) is some(chapter) and takes(chapter.passages, log[second], letter)
+  require met_at(log, first) is some(chapter) and takes(chapter.passages, log[first], letter)
+  require met_at(log, second) is some(chapter) and takes(chapter.passages, log[second], letter)
   claim if replayed(log) is some(last) {
     is_listed(last, log[first].id) or is_listed(last, log[second].id)
   }
@@ -35,9 +35,10 @@ pub proof fn overlapping_moves_never_both_stand(
   mark_lasts(log, first, second, letter, second)
   replay_is_sound(log, second)
   if replayed(log) is not none {
+    turn_has_two_steps(log, second)
     stays_listed(log, second, log.size)
     stays_listed(log, second + 1, log.size)
-    if replayed(log[..second]) is some(before)
+    if met_at(log, second) is some(before)
         and replayed(log[..second + 1]) is some(after)
         and is_marked(before.passages, letter, log[second].seen) {
       mark_overrules(before, after, log[second], letter)
@@ -57,9 +58,10 @@ proof fn stays_listed(log: [Edit], early: Int, late: Int) {
     replayed(log[..early]) is some(before) and before.overruled.is_prefix_of(after.overruled)
   }
 
+  if late > 0 { turn_has_two_steps(log, late - 1) }
   if early < late
       and replayed(log[..late]) is some(after)
-      and replayed(log[..late - 1]) is some(before) {
+      and met_at(log, late - 1) is some(before) {
     stays_listed(log, early, late - 1)
     prove is_applied(before, after, log[late - 1])
   }
@@ -68,13 +70,14 @@ proof fn stays_listed(log: [Edit], early: Int, late: Int) {
 proof fn mark_lasts(log: [Edit], first: Int, second: Int, letter: LetterId, size: Int) {
   require is_in_order(log), is_causal(log), 0 <= first < size <= second < log.size
   require not is_seen(log[first].id, log[second].seen)
-  require replayed(log[..first]) is some(chapter) and takes(chapter.passages, log[first], letter)
+  require met_at(log, first) is some(chapter) and takes(chapter.passages, log[first], letter)
   decreases size
   claim if replayed(log[..size]) is some(after) {
     is_listed(after, log[first].id) or is_marked(after.passages, letter, log[second].seen)
   }
 
-  if replayed(log[..size]) is some(after) and replayed(log[..size - 1]) is some(before) {
+  turn_has_two_steps(log, size - 1)
+  if replayed(log[..size]) is some(after) and met_at(log, size - 1) is some(before) {
     if size == first + 1 {
       move_marks(before, after, log[first], letter, log[second].seen)
     } else {
@@ -377,9 +380,8 @@ proof fn replay_is_accounted(log: [Edit], size: Int) {
   decreases size
   claim if replayed(log[..size]) is some(chapter) { is_accounted(chapter, log[..size]) }
 
-  if size > 0
-      and replayed(log[..size]) is some(after)
-      and replayed(log[..size - 1]) is some(before) {
+  if size > 0 { turn_has_two_steps(log, size - 1) }
+  if size > 0 and replayed(log[..size]) is some(after) and met_at(log, size - 1) is some(before) {
     replay_is_accounted(log, size - 1)
     replay_is_sound(log, size - 1)
     edit_leaves_own_marks(before, after, log[size - 1])

@@ -1,7 +1,9 @@
 // One writer's copy of the chapter. It's a set of edits, and its text is whatever they make when
 // they're applied in order, so the order in which they arrived leaves no trace.
 import ./causality { can_follow, is_causal, is_for_circle, is_real }
-import ./chapter { Chapter, can_apply, times_after, times_shown }
+import ./chapter {
+  Chapter, can_apply, is_applied, is_in_runs, met_by, shifts_only_cuts, times_after, times_shown,
+}
 import ./edits { Action, Edit, EditId, LetterId, Version, Writer, is_seen }
 import ./soundness { is_made_by, replay_is_sound }
 
@@ -33,6 +35,23 @@ pub spec fn replayed(log: [Edit]) -> Chapter? {
   last = log.last() else return Chapter()
   before = try replayed(log[..log.size - 1])
   if can_apply(before.passages, last.action) { applied(before, last) } else { none }
+}
+
+// The chapter that this edit's action meets, once the edit has adopted any leftovers that it uses.
+pub spec fn met_at(log: [Edit], at: Int) -> Chapter? {
+  change = try log.get(at)
+  before = try replayed(log[..at])
+  if can_apply(before.passages, change.action) { met_by(before, change) } else { none }
+}
+
+pub proof fn turn_has_two_steps(log: [Edit], at: Int) {
+  require 0 <= at < log.size
+  claim if replayed(log[..at + 1]) is some(after) {
+    replayed(log[..at]) is some(before)
+      and met_at(log, at) is some(met)
+      and shifts_only_cuts(before, met, log[at].seen)
+      and is_applied(met, after, log[at])
+  }
 }
 
 fn applied(chapter: Chapter, change: Edit) -> Chapter? {
@@ -149,4 +168,15 @@ pub proof fn nothing_shows_twice(log: [Edit], id: LetterId, char: Char) {
   claim times_left(log, id, char) == 0 or any change in log { change.id == id.typed_by }
 
   if log.size > 0 { nothing_shows_twice(log[..log.size - 1], id, char) }
+}
+
+// A letter that's been cut never shows again, whatever else the log has or comes to have.
+pub proof fn cut_text_never_returns(log: [Edit], cut: Edit, id: LetterId, char: Char) {
+  require is_in_order(log), log.has(cut), id.typed_by.is_before(cut.id)
+  require cut.action is :cut_scene(_, runs) and is_in_runs(runs, id)
+  claim times_left(log, id, char) == 0
+  claim if replayed(log) is some(chapter) { times_shown(chapter.passages, id, char) == 0 }
+
+  only_typing_and_erasing_count(log, id, char)
+  if log[log.size - 1] != cut { cut_text_never_returns(log[..log.size - 1], cut, id, char) }
 }

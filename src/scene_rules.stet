@@ -284,3 +284,26 @@ proof fn move_keeps_outline(
     prove is_outline(settled)
   }
 }
+
+proof fn write_keeps_outline(before: Chapter, after: Chapter, id: EditId, seen: Version, gap: Gap) {
+  require is_outline(before.passages),
+    is_written(before, after, id, seen, gap, [], is_heading: false)
+  claim is_outline(after.passages)
+
+  to = position_below(before, gap, seen)
+  prove every at, scene in after.passages {
+    at == to or scene == before.passages[if at < to { at } else { at - 1 }]
+  }
+}
+
+proof fn sinking_keeps_others(passages: [Passage], from: Int, to: Int, seen: Version) {
+  require 0 <= from <= to < passages.size, is_gone_for(passages[from], seen)
+
+  spec others = passages.without(from)
+  claim (others[..to] + [passages[from]] + others[to..]).filter(
+    passage => not is_gone_for(passage, seen)
+  ) == passages.filter(passage => not is_gone_for(passage, seen))
+
+  prove others.filter(passage => not is_gone_for(passage, seen))
+    == passages.filter(passage => not is_gone_for(passage, seen))
+}

@@ -239,6 +239,8 @@ fn Chapter.add_scene(edit self, id: EditId, seen: Version, last: SceneId, title:
 
   var scenes = @in_outline()
   scenes.write(id, seen, @gap_in_outline(SceneGap { above: last, below: none }, seen), [])
+  spec gap = outline_gap(self, SceneGap { above: last, below: none }, seen)
+  proof write_keeps_outline(@in_outline(), scenes, id, seen, gap)
   @outline = scenes.passages
   @passages.push(@new_heading(id, title))
   @passages = arranged(@passages.take(), @outline)

@@ -7,7 +7,7 @@ import ./chapter {
   is_split_at, is_written, marked, moves_of_gap, named_by, place_of_typing, position_below, spells,
 }
 import ./edits { Edit, EditId, Gap, LetterId, PassageId, Place, is_seen }
-import ./replica { is_in_order, replayed }
+import ./replica { is_in_order, met_at, replayed, turn_has_two_steps }
 
 // How many passages have this letter, even if it's erased.
 pub spec fn holders(passages: [Passage], letter: LetterId) -> Int {
@@ -248,6 +248,11 @@ proof fn next_applies(chapter: Chapter, log: [Edit], change: Edit) {
   claim is_next(chapter, change)
 }
 
+proof fn reordering_keeps_makers(before: [Passage], after: [Passage], log: [Edit]) {
+  require is_made_by(before, log), is_permutation(after, before)
+  claim is_made_by(after, log)
+}
+
 // Each edit of a log finds every letter and passage that it needs.
 pub proof fn replay_is_sound(log: [Edit], size: Int) {
   require is_in_order(log), is_causal(log), 0 <= size <= log.size
@@ -256,12 +261,21 @@ pub proof fn replay_is_sound(log: [Edit], size: Int) {
     is_made_by(chapter.passages, log[..size]) and (size == log.size or is_next(chapter, log[size]))
   }
 
+  claim if met_at(log, size) is some(met) {
+    is_made_by(met.passages, log[..size]) and is_next(met, log[size])
+  }
+
+  if size > 0 { turn_has_two_steps(log, size - 1) }
   if replayed(log[..size]) is some(chapter) {
-    if size > 0 and replayed(log[..size - 1]) is some(before) {
+    if size > 0 and met_at(log, size - 1) is some(before) {
       replay_is_sound(log, size - 1)
       edit_grows(before, chapter, log[size - 1])
     }
 
     if size < log.size { next_applies(chapter, log[..size], log[size]) }
+    if met_at(log, size) is some(met) {
+      reordering_keeps_makers(chapter.passages, met.passages, log[..size])
+      next_applies(met, log[..size], log[size])
+    }
   }
 }

@@ -2,10 +2,10 @@
 // share a title.
 import ./chapter {
   Chapter, Passage, carried_by, is_applied, is_moved, is_scene_added, marked, moves_of_gap,
-  named_by, place_of_cut, position_below, times_titled,
+  named_by, place_of_cut, position_below, times_titled, title_of,
 }
 import ./edits { Edit, EditId, Gap, Selection }
-import ./replica { replayed }
+import ./replica { met_at, replayed, turn_has_two_steps }
 
 pub spec fn adds_heading(change: Edit, id: EditId) -> Bool {
   change.id == id and change.action is :divide(_, _) | :add_scene(_, _)
@@ -22,18 +22,23 @@ pub proof fn headings_are_kept(log: [Edit], id: EditId, title: Text) {
       and times_titled(chapter.passages, title) <= 1
   }
 
+  if log.size > 0 { turn_has_two_steps(log, log.size - 1) }
   if log.last() is some(change)
       and replayed(log) is some(after)
-      and replayed(log[..log.size - 1]) is some(before) {
+      and replayed(log[..log.size - 1]) is some(before)
+      and met_at(log, log.size - 1) is some(met) {
     headings_are_kept(log[..log.size - 1], id, title)
-    edit_keeps_headings(before, after, change, id, title)
+    reordered_headings(met.passages, before.passages, id, title)
+    edit_keeps_headings(met, after, change, id, title)
   }
 }
 
 proof fn same_headings(one: [Passage], other: [Passage], id: EditId, title: Text) {
   require one.size == other.size,
     every at, passage in one {
-      other[at].title == passage.title and other[at].written_by == passage.written_by
+      other[at].title == passage.title
+        and other[at].cut_by == passage.cut_by
+        and other[at].written_by == passage.written_by
     }
 
   claim times_headed(one, id) == times_headed(other, id)
@@ -124,9 +129,77 @@ proof fn scene_adds_heading(
           == times_headed(before.passages, id)
             + Int(heading.title is not none and heading.written_by == id)
         and times_titled(after.passages, title)
-          == times_titled(before.passages, title) + Int(heading.title == title)
+          == times_titled(before.passages, title) + Int(title_of(heading) == title)
     }
   } by {
     reordered_headings(after.passages, before.passages + [heading], id, title)
+  }
+}
+
+pub spec fn cuts(change: Edit, heading: Passage) -> Bool {
+  change.action is :cut_scene(name, _) and heading.names.has(name)
+}
+
+// Each cut that hides this heading is one of the log's, and names it.
+pub spec fn has_real_cuts(heading: Passage, log: [Edit]) -> Bool {
+  every cut in heading.cut_by {
+    log.any(change => change.id == cut and cuts(change, heading))
+  }
+}
+
+// A heading only leaves the page if somebody cuts its scene.
+pub proof fn only_cuts_hide_headings(log: [Edit], size: Int) {
+  require 0 <= size <= log.size
+  decreases size
+  claim if replayed(log[..size]) is some(chapter) {
+    every passage in chapter.passages { has_real_cuts(passage, log) }
+  }
+
+  if size > 0 {
+    turn_has_two_steps(log, size - 1)
+    only_cuts_hide_headings(log, size - 1)
+    if replayed(log[..size]) is some(after) and met_at(log, size - 1) is some(met) {
+      edit_hides_no_other(met, after, log, log[size - 1])
+    }
+  }
+}
+
+proof fn edit_hides_no_other(before: Chapter, after: Chapter, log: [Edit], change: Edit) {
+  require is_applied(before, after, change), log.has(change)
+  require every passage in before.passages { has_real_cuts(passage, log) }
+  claim every passage in after.passages { has_real_cuts(passage, log) }
+
+  match change.action {
+    :move(selection, gap) => if after.passages != before.passages {
+      named = named_by(before.passages, selection.passages, change.seen)
+      carried = carried_by(before.passages, named, change.seen)
+      to = position_below(before, gap, change.seen)
+      moves = moves_of_gap(before, gap, change.seen)
+      settled = marked(before.passages, change.id, named, carried, to, moves)
+      prove every at, now in settled {
+        now.cut_by == before.passages[at].cut_by and has_real_cuts(now, log)
+      }
+
+      prove every now in after.passages { settled.has(now) }
+    }
+    :write(gap, _) | :divide(gap, _) => {
+      to = position_below(before, gap, change.seen)
+      prove every at, now in after.passages {
+        at == to
+          or now == Passage {
+            ..before.passages[if at < to { at } else { at - 1 }],
+            joined_by: now.joined_by,
+          }
+      }
+    }
+    :split(first) => {
+      (cut, _) = place_of_cut(before.passages, first, change.seen, :words)
+      added = after.passages.size - before.passages.size
+      prove every at, now in after.passages {
+        was = before.passages[if at <= cut { at } else { at - added }]
+        now.cut_by.size == 0 or (now.cut_by == was.cut_by and was.names.is_prefix_of(now.names))
+      }
+    }
+    else => {}
   }
 }

@@ -338,10 +338,26 @@ pub fn View.move_scene(self, heading: Int, to: Int) -> Action {
   :move_scene(@passages[@paragraphs[heading].first], SceneGap { above: @scene_above(to), below })
 }
 
+// The first heading below this one is at `end`, or else the page ends there.
+pub spec fn ends_scene(paragraphs: [Paragraph], heading: Int, end: Int) -> Bool {
+  every at, paragraph in paragraphs {
+    if heading < at <= end { (paragraph.title is not none) == (at == end) }
+  }
+}
+
 // Removes a heading, and erases the paragraphs down to the next one.
 pub fn View.cut_scene(self, heading: Int) -> Action {
   require @paragraphs[heading].is_heading()
   claim offers(self, result)
+  claim result is :cut_scene(name, runs)
+    and name == @passages[@paragraphs[heading].first]
+    and every end in heading + 1..@paragraphs.size + 1 {
+      if ends_scene(@paragraphs, heading, end) {
+        ids_in(runs) == @paragraphs[heading + 1..end]
+          .flat_map(paragraph => paragraph.letters)
+          .map(letter => letter.id)
+      }
+    }
 
   letters = @paragraphs[heading + 1..@scene_end(heading)].flat_map(paragraph => paragraph.letters)
   :cut_scene(@passages[@paragraphs[heading].first], runs_of(letters))
