@@ -9,8 +9,10 @@
   the cut scene's. That writer's move of it takes them, and their move of the scene above doesn't, so
   the leftovers can come to show under another heading. To a writer who has seen the cut, they belong
   to the scene above. They become that scene's for everyone once such a writer moves it, joins or
-  moves them, or puts a paragraph or a heading beside them. A move of the cut scene that's later in
-  the order of edits then leaves them there.
+  moves them, or puts a paragraph or a heading beside them, even if that edit is overruled. A move of
+  the cut scene that's later in the order of edits then leaves them there. But a scene move that's
+  earlier can still part them from the scene above. That overrules a join between the two, and a
+  paragraph that was put between two leftovers stays with those.
 
 ## Rules that must always hold
 1. Words that I type inside a passage follow it when a cowriter moves it, even if it's also split or

@@ -50,17 +50,21 @@ paragraph. Inside quotes, write `\"` and `\\`. Wherever `after` appears below, `
 | `Ann begins scene "Pier" before "phrase"` | Divides a scene above the phrase's paragraph. There's no `after` form. |
 | `Ann begins scene "Pier"` | Adds an empty scene after the last. |
 | `Ann moves scene "Pier" after scene "Storm"` | Moves a scene, with all that cowriters put in it or divide from it. |
+| `Ann cuts scene "Pier"` | Removes its heading and erases its paragraphs. Its title is then free. |
 | `Ann goes offline`, `Ann goes online` | Cuts or restores her connection. |
 | `Ann crashes` | Her device loses all but its disk, and restarts soon. |
 | `wait 10` | Lets 10 ticks pass. A message takes 1 to 4. |
 | `sync` | Waits until everyone who's online has the same edits. |
-| `improvise 20` | Random writers make 20 random edits, one each tick. They only edit scenes on a copy that has a heading. |
+| `improvise 20` | Random writers make 20 random edits, one each tick. They only edit scenes on a copy that has a heading, and never cut one. |
 | `show` | Prints every copy as it is now. |
 
 A scene is a heading and the paragraphs down to the next one. Whatever is above the first heading is
 an untitled scene, which stays on top. Among the opening paragraphs, the line `scene "Pier"` is a
 heading, so no writer may be named scene. It prints as `-- Pier --`. Titles are matched whole and
 exactly, and phrases never match them. A destination beside a phrase is in that phrase's scene.
+
+A cut erases just the text that its writer saw. Whatever cowriters have meanwhile put in the scene is
+kept. These leftovers show where the scene stood, as the end of the one above.
 
 These are mistakes, judged on the writer's own copy: an unknown title, a new one that's taken, a join
 or a `through` across a heading, dividing directly under one, and moving a scene to where it is.
@@ -83,9 +87,10 @@ between them.
 Every letter and passage has an id, and edits name those and not positions (src/edits.stet). A copy
 is its edits, applied in one agreed order (src/replica.stet). Typing clings to a letter, and a move
 only reorders whole passages (src/chapter.stet, src/moves.stet). Scenes are ordered by the same rules,
-applied to an outline in which each scene is one passage (src/scenes.stet). A node saves an edit
-before it sends it, and keeps asking its peers for what it lacks (src/node.stet). src/network.stet
-simulates the rest.
+applied to an outline in which each scene is one passage (src/scenes.stet). A cut only hides its
+heading, so that cowriters' edits still find the scene (src/cuts.stet). A node saves an edit before it
+sends it, and keeps asking its peers for what it lacks (src/node.stet). src/network.stet simulates the
+rest.
 
 A chapter of 10,000 words with five writers and 1,000 edits takes about 6 seconds and 50 MB. Erased
 letters and old edits are kept for good, and a device applies them all again after a crash.
@@ -97,7 +102,7 @@ These are proved:
 - **Copies agree.** Copies with the same edits have the same chapter: its letters, its paragraph
   breaks, its headings and its list of overruled edits. An edit that arrives twice counts once.
 - **No character is duplicated or lost.** Each one that's typed is in the chapter's paragraphs exactly
-  once, until an edit erases it.
+  once, until an edit erases or cuts it.
 - **Words follow their passage.** Typed text lands right beside the letter that it was typed at, or
   above what a cowriter has meanwhile typed to replace just that letter. It stays in that letter's
   passage through any moves, joins and splits, unless a writer who had seen it splits between the
@@ -107,7 +112,8 @@ These are proved:
   or pieces of it, and the later one's writer hadn't seen the earlier, one of them is listed as
   overruled. Any move that's said to overlap another has lost to one that stands
   (src/overlapping.stet).
-- **Each edit does just its own job** (src/rules.stet, src/move_rules.stet).
+- **Each edit does just its own job** (src/rules.stet, src/move_rules.stet). Before that, it may
+  shift the hidden headings of scenes that its writer has seen cut, and nothing else.
   - Typing and erasing move no other letter and change no break.
   - A new paragraph lands in its gap, and so does a heading that divides a scene.
   - A split cuts one passage and keeps the order on each side. It falls in one place: above all
@@ -121,9 +127,14 @@ These are proved:
     keep their order. It only parts a join if the two sides are no longer neighbors.
 - **Moving a scene changes only the order of scenes.** Each holds just what it did, with its joins,
   and the untitled one stays on top. In the outline, moving or adding a scene does just what moving
-  or writing a paragraph would (src/scene_rules.stet).
-- **No heading is lost or doubled, and no two share a title** (src/titles.stet). A heading gets the
-  title that its writer chose unless that's taken. The page has each one, joined to no paragraph.
+  or writing a paragraph would (src/scene_rules.stet). Here a cut scene still counts as a scene, and
+  holds the leftovers that are under its hidden heading.
+- **No heading is doubled, or lost unless it's cut, and no two share a title** (src/titles.stet). A
+  heading gets the title that its writer chose unless that's taken. The page has each one that isn't
+  cut, joined to no paragraph.
+- **A cut takes just its scene, and the text never comes back.** It records the letters between its
+  heading and the next on its writer's page. It erases those, hides the heading, and changes nothing
+  else. No copy that has the cut shows one of those letters, whatever other edits it has.
 - **A move of paragraphs takes all that its writer chose, or is reported.** It records the letters
   that showed in them, and if it stands it carries each one that isn't erased. Either those letters
   are in the order that its writer saw, or the passages that it names for them are.
@@ -163,6 +174,10 @@ These are only tested, by examples and by random sessions:
 - That the page's scenes are in the outline's order, and that a divided scene's pieces are recorded
   there. So it's only tested that a move takes them along, and that overlapping scene moves never
   both stand.
+- That on a writer's own copy, a cut leaves every other scene as it was, and that later edits work as
+  if the scene weren't there.
+- That a cut merges the same before or after the edits of cowriters who hadn't seen it, and which
+  scene its leftovers end up in.
 - The number that a taken title gets, and that `improvise` makes no mistakes.
 - That messages do get through in the end, so that a sync ends and every edit reaches every device.
 - Reading scripts, finding phrases, the wording of reports, and printing.
