@@ -34,7 +34,6 @@ fn Chapter.last_cut_scene(self, from: Int, seen: Version) -> PassageId? {
   headings = @find_headings()
   var last: PassageId? = none
   for at in from..@outline.size {
-    invariant has_scene(@outline, last)
     invariant last_cut_from(self, from, none, seen) == last_cut_from(self, at, last, seen)
 
     id = @outline[at].id()

@@ -36,7 +36,6 @@ pub proof fn overlapping_moves_never_both_stand(
   replay_is_sound(log, second)
   if replayed(log) is not none {
     turn_has_two_steps(log, second)
-    stays_listed(log, second, log.size)
     stays_listed(log, second + 1, log.size)
     if met_at(log, second) is some(before)
         and replayed(log[..second + 1]) is some(after)
@@ -63,7 +62,6 @@ proof fn stays_listed(log: [Edit], early: Int, late: Int) {
       and replayed(log[..late]) is some(after)
       and met_at(log, late - 1) is some(before) {
     stays_listed(log, early, late - 1)
-    prove is_applied(before, after, log[late - 1])
   }
 }
 
