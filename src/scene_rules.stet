@@ -104,7 +104,7 @@ pub spec fn is_gone_for(heading: Passage, seen: Version) -> Bool {
   heading.cut_by.any(cut => is_seen(cut, seen))
 }
 
-// Nothing has changed place but headings that this writer had seen cut.
+// Nothing has changed place but headings that this writer had seen cut, and no other is vacated.
 pub spec fn shifts_only_cuts(before: Chapter, after: Chapter, seen: Version) -> Bool {
   is_permutation(after.passages, before.passages)
     and after.passages.filter(passage => not is_gone_for(passage, seen))
@@ -112,6 +112,10 @@ pub spec fn shifts_only_cuts(before: Chapter, after: Chapter, seen: Version) -> 
     and after.overruled == before.overruled
     and after.closings == before.closings
     and after.outline == before.outline
+    and every name in after.vacated {
+      before.vacated.has(name)
+        or before.passages.any(heading => heading.names.has(name) and is_gone_for(heading, seen))
+    }
 }
 
 // This writer had seen a cut of the scene at this position in the outline.

@@ -148,6 +148,10 @@ pub fn View.of(chapter: Chapter) -> View {
   // A paragraph whose letters have all been erased isn't shown, and nor is a heading that's cut.
   paragraphs.retain(paragraph => paragraph.is_heading() or not paragraph.letters.is_empty())
 
+  prove every paragraph in paragraphs {
+    every letter in paragraph.letters { has_letter(chapter.passages, letter.id) }
+  }
+
   cut_headings =
     chapter.passages.filter(passage => not passage.cut_by.is_empty()).map(heading => heading.id())
   View { paragraphs, passages: chapter.passages.map(passage => passage.id()), cut_headings }
