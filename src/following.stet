@@ -292,7 +292,8 @@ proof fn edit_keeps_trailing(
         }
       }
     }
-    :insert(_, _) | :erase(_) | :join(_) | :cut_scene(_, _) => prove trails(after.passages[at].letters, typed, anchor)
+    :insert(_, _) | :erase(_) | :join(_) | :cut_scene(_, _) =>
+      prove trails(after.passages[at].letters, typed, anchor)
     :write(_, _) | :divide(_, _) | :add_scene(_, _) | :move_scene(_, _) => {}
   }
 }

@@ -45,6 +45,10 @@ pub spec fn visible_in(passages: [Passage]) -> [VisibleLetter] {
   })
 }
 
+proof fn visible_letters_exist(passages: [Passage]) {
+  claim every letter in visible_in(passages) { has_letter(passages, letter.id) }
+}
+
 // There's a paragraph break above this position, or it's the top or the end. Only a join that
 // stands can hide one, and never beside a heading.
 pub spec fn is_break(chapter: Chapter, at: Int) -> Bool {
@@ -148,8 +152,9 @@ pub fn View.of(chapter: Chapter) -> View {
   // A paragraph whose letters have all been erased isn't shown, and nor is a heading that's cut.
   paragraphs.retain(paragraph => paragraph.is_heading() or not paragraph.letters.is_empty())
 
+  proof visible_letters_exist(chapter.passages)
   prove every paragraph in paragraphs {
-    every letter in paragraph.letters { has_letter(chapter.passages, letter.id) }
+    every letter in paragraph.letters { visible_in(chapter.passages).has(letter) }
   }
 
   cut_headings =
