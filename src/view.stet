@@ -45,8 +45,11 @@ pub spec fn visible_in(passages: [Passage]) -> [VisibleLetter] {
   })
 }
 
-proof fn visible_letters_exist(passages: [Passage]) {
-  claim every letter in visible_in(passages) { has_letter(passages, letter.id) }
+proof fn visible_letters_exist(passages: [Passage], paragraphs: [Paragraph]) {
+  require paragraphs.flat_map(paragraph => paragraph.letters) == visible_in(passages)
+  claim every paragraph in paragraphs {
+    every letter in paragraph.letters { has_letter(passages, letter.id) }
+  }
 }
 
 // There's a paragraph break above this position, or it's the top or the end. Only a join that
@@ -152,10 +155,7 @@ pub fn View.of(chapter: Chapter) -> View {
   // A paragraph whose letters have all been erased isn't shown, and nor is a heading that's cut.
   paragraphs.retain(paragraph => paragraph.is_heading() or not paragraph.letters.is_empty())
 
-  proof visible_letters_exist(chapter.passages)
-  prove every paragraph in paragraphs {
-    every letter in paragraph.letters { visible_in(chapter.passages).has(letter) }
-  }
+  proof visible_letters_exist(chapter.passages, paragraphs)
 
   cut_headings =
     chapter.passages.filter(passage => not passage.cut_by.is_empty()).map(heading => heading.id())
