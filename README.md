@@ -97,78 +97,85 @@ letters and old edits are kept for good, and a device applies them all again aft
 
 ## What's proved, and what's only tested
 
+A *passage* is a paragraph, or one of the parts that were joined to make it. A *gap* is the place
+between two paragraphs, or the top or the end of a scene. A writer has *seen* the edits that were on
+their copy when they made their own.
+
 These are proved:
 
-- **Copies agree.** Copies with the same edits have the same chapter: its letters, its paragraph
-  breaks, its headings and its list of overruled edits. An edit that arrives twice counts once.
-- **No character is duplicated or lost.** Each one that's typed is in the chapter's paragraphs exactly
-  once, until an edit erases or cuts it.
-- **Words follow their passage.** Typed text lands right beside the letter that it was typed at, or
-  above what a cowriter has meanwhile typed to replace just that letter. It stays in that letter's
-  passage through any moves, joins and splits, unless a writer who had seen it splits between the
-  two, or it was typed before the letter and a split parts that from its replacement
-  (src/following.stet).
-- **Overlapping moves never both stand.** If two moves of paragraphs name the same letter's passage,
-  or pieces of it, and the later one's writer hadn't seen the earlier, one of them is listed as
-  overruled. Any move that's said to overlap another has lost to one that stands
-  (src/overlapping.stet).
-- **Each edit does just its own job** (src/rules.stet, src/move_rules.stet). Before that, it may
-  shift the hidden headings of scenes that its writer has seen cut, and nothing else.
+- **Copies agree.** Copies with the same edits have the same letters, paragraph breaks, headings and
+  list of overruled edits. An edit that arrives twice counts once.
+- **No character is duplicated or lost.** Each one that's typed is in the chapter exactly once, until
+  an edit erases or cuts it.
+- **Words follow their passage** (src/following.stet). Typed words land right beside the letter that
+  they were typed at, or above a cowriter's replacement of just that letter. They stay in that
+  letter's passage through any moves, joins and splits, with two exceptions. A writer who has seen
+  the words can split them off. And words typed before a letter can stay with its replacement, if a
+  split parts that from the letter.
+- **Overlapping moves of paragraphs never both stand** (src/overlapping.stet). If two moves name the
+  same passage, or pieces of it, and neither writer had seen the other's, one is reported. A move
+  that's said to overlap another has lost to one that stands.
+- **Each edit does just its own job** (src/rules.stet, src/move_rules.stet).
   - Typing and erasing move no other letter and change no break.
-  - A new paragraph lands in its gap, and so does a heading that divides a scene.
-  - A split cuts one passage and keeps the order on each side. It falls in one place: above all
-    the words that cowriters have meanwhile typed before its letter, or before those words, or else
-    at the letter. Words that its writer hadn't seen go with the letter that they cling to, if
-    that's still in their passage, but stay above its replacement.
-  - A join hides just its own breaks, or else changes nothing and is reported. A join that's parted
-    later is reported too, unless that's by a split whose writer had seen it.
+  - A new paragraph, or a heading that divides a scene, lands where the rules for gaps in NOTES.md
+    put it. That isn't always beside the paragraph that its writer chose.
+  - A split cuts one passage in two, and keeps the order on each side. It falls at its letter, or
+    above the words that cowriters have meanwhile typed before that. Words that its writer hadn't
+    seen go with the letter that they were typed at, if that's still in their passage, but they stay
+    above its replacement.
+  - A join hides just its own breaks, or else changes nothing and is reported. It's also reported if
+    a later move, paragraph, heading or split parts it, unless the split's writer had seen it.
   - A move stands unless it overlaps an unseen move, would land inside itself, or finds its text
-    rearranged. It brings its passages and the newcomers between them to its gap, and all the others
-    keep their order. It only parts a join if the two sides are no longer neighbors.
-- **Moving a scene changes only the order of scenes.** Each holds just what it did, with its joins,
-  and the untitled one stays on top. In the outline, moving or adding a scene does just what moving
-  or writing a paragraph would (src/scene_rules.stet). Here a cut scene still counts as a scene, and
-  holds the leftovers that are under its hidden heading.
+    rearranged. It brings its passages to its gap, along with any new ones between them, and all the
+    others keep their order. It only parts a join if the two sides are no longer neighbors.
+- **A move of paragraphs takes all that its writer chose, or is reported.** If it stands, it carries
+  each letter that its writer saw in them and that isn't erased. Those letters keep their order, or
+  at least their passages do.
+- **Moving a scene changes only the order of scenes, as long as none has been cut.** Each holds just
+  what it did, with its joins, and the untitled one stays on top (src/scene_rules.stet). In the
+  outline, moving or adding a scene does just what moving or writing a paragraph would.
 - **No heading is doubled, or lost unless it's cut, and no two share a title** (src/titles.stet). A
   heading gets the title that its writer chose unless that's taken. The page has each one that isn't
   cut, joined to no paragraph.
-- **A cut takes just its scene, and the text never comes back.** It records the letters between its
-  heading and the next on its writer's page. It erases those, hides the heading, and changes nothing
-  else. No copy that has the cut shows one of those letters, whatever other edits it has.
-- **A move of paragraphs takes all that its writer chose, or is reported.** It records the letters
-  that showed in them, and if it stands it carries each one that isn't erased. Either those letters
-  are in the order that its writer saw, or the passages that it names for them are.
-- **No join removes a break in secret.** If a standing join hides a split's break, the split is
-  reported, unless a standing join that had seen it has closed it (src/closing.stet). Just those
-  splits are reported whose first standing join hadn't seen them, after the other rulings and in the
-  order of edits.
+- **A cut erases just the text that its writer saw in the scene, and that never comes back.** It
+  erases that text even if a cowriter has meanwhile moved it to another scene. It also hides the
+  heading, and changes nothing else. No copy that has the cut shows any of that text, whatever other
+  edits it has.
+- **No join removes a break in secret** (src/closing.stet). A split is reported just when the first
+  standing join to close its break hadn't seen it. Splits are listed last, in the order of edits.
 - **The page is the chapter.** It has the letters that aren't erased, in the chapter's order, and its
   paragraphs end at the chapter's breaks. A join that's overruled hides no break.
-- **No edit stops the program by naming a letter or a passage that a copy lacks,** whether it's
+- **Every edit finds the letters and passages that it names** when a copy applies it, whether it's
   scripted, improvised or received.
 - **An accepted edit survives every fault of the simulated network.** It stays on its writer's disk,
   no disk loses an edit or has one twice, and a restart always succeeds. A device shows just what the
-  edits on its disk make. If one announcement and its reply get through, the device that announced
-  has all the other's edits. When a sync ends, the devices that are online have the same edits.
+  edits on its disk make. If it tells a peer which edits it has, and that and the reply get through,
+  it then has all the peer's edits. When a sync ends, the devices that are online have the same edits.
 
 The proofs stop here:
 
-- They cover the calls that return. The program would stop if a passage's or a scene's pieces went
-  round in a circle, if a heading weren't in the outline, if a copy couldn't add its own next edit,
-  or if an index were out of range. Those are checked as it runs, and that they never happen is only
-  tested.
-- They take an edit as the ids that it names, and apply it to the chapter that it meets. That those
-  ids still stand for the text, the gap and the break that its writer saw is only tested, apart from
-  the letters that a move records. Some random checks leave out words that two writers typed at the
-  very same spot, and stop once two splits have cut such words. A move can then take more text than
-  its writer chose (see the limit above).
+- **They don't say that an edit lands where its writer meant.** They take an edit as the ids that it
+  names. That those still stand for the text, the gap and the break that its writer saw is only
+  tested, apart from the letters that a move or a cut records. Some random checks stop once two
+  splits have cut words that were typed at one spot (see the limit above).
+- **They don't say which scene a cut's leftovers are in.** A cut scene keeps a hidden heading, and any
+  edit by a writer who has seen the cut may shift that first. It's proved that this step moves
+  nothing else, but where the heading goes, and that it parts no join, are only tested. A scene move
+  can leave leftovers under another heading, and a paragraph that's written beside them can land on
+  the wrong side of them, or in another scene ([REVIEWS.md](REVIEWS.md), bugs 1 and 2).
+- **A replacement is two edits,** a typing and an erasure, and the proofs take each alone. Until both
+  arrive, a cowriter can see the old and new words mixed (REVIEWS.md, bug 3).
+- **They don't say that the program never stops early.** It would if a passage's or a scene's pieces
+  went round in a circle, if a heading weren't in the outline, if a copy couldn't add its own next
+  edit, if a report couldn't find the text that it quotes, or if an index were out of range. Those
+  are checked as it runs, and that they never happen is only tested.
 
 These are only tested, by examples and by random sessions:
 
 - That on a writer's own copy, each edit does what it would in a plain editor.
 - That the letters of paragraphs which move keep their order too, apart from words typed at one spot.
-- That whatever cowriters put among them counts as a newcomer, and that a replacement takes its
-  phrase's place.
+- That a move takes along whatever cowriters put among its paragraphs, and that a replacement takes
+  its phrase's place.
 - That a paragraph which is put in a scene ends up there when a cowriter's move of that scene comes
   first.
 - That the page's scenes are in the outline's order, and that a divided scene's pieces are recorded
@@ -176,8 +183,7 @@ These are only tested, by examples and by random sessions:
   both stand.
 - That on a writer's own copy, a cut leaves every other scene as it was, and that later edits work as
   if the scene weren't there.
-- That a cut merges the same before or after the edits of cowriters who hadn't seen it, and which
-  scene its leftovers end up in.
+- That a cut merges the same before or after the edits of cowriters who hadn't seen it.
 - The number that a taken title gets, and that `improvise` makes no mistakes.
 - That messages do get through in the end, so that a sync ends and every edit reaches every device.
 - Reading scripts, finding phrases, the wording of reports, and printing.
