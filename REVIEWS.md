@@ -125,3 +125,95 @@ none is reported.
   holds `Two|Noon`, and `Three` is still in Storm.
 - **A move can take text that its writer didn't choose,** after two splits of words typed at one spot.
   In README.md's example, Cy moves `Z` and the `b` goes too.
+
+## 2027-01-08, a second review of the same code
+
+I looked at whether a chapter's past, which no writer can see, changes how edits merge. About 185,000
+random sets of simultaneous edits were each run on a chapter with a synced history, and on a fresh one
+with the same page. Earlier erasures and replacements changed some results. Earlier typing, moves,
+splits, joins and scene edits changed none, apart from one reported join after a cut. Another 64,000
+scripts checked breaks that the writers agreed on, the scene of each letter, and the order when only
+one writer moves. By hand, I tried one writer's edits in another order, and two writers making nearly
+the same edit. There was no panic.
+
+I also timed cuts in 100,000 words, 20,000 paragraphs, one paragraph of 10,000 words, a move of 2,000
+paragraphs, 200 writers and `wait 1000000`. The slowest run was 25 seconds, for `improvise 5000`.
+
+I found three more bugs, numbered on from those above, which are still open. The scripts run with the
+default options, and each goes wrong with the writers in either order.
+
+### Bug 4: words typed at a sentence's start stay behind when it's reworded, split off and moved
+
+    writers Ann Bo
+    > Tom waited. She opened the door.
+    > Rain fell.
+    Bo goes offline
+    Ann replaces "She" with "Mary"
+    Ann splits before "Mary"
+    Ann moves "Mary" after "Rain"
+    Bo types "At last, " before "She opened"
+
+**Right:** the chapter ends with `At last, Mary opened the door.` SPEC.md promises that such edits
+aren't stranded, as does rule 1, and by rule 6 `Mary` takes the place of `She`. The program gives that
+answer if Ann splits before she replaces, or if the old word is the single letter `I`.
+
+**Got,** with no report:
+
+      Tom waited. At last,
+      Rain fell.
+      Mary opened the door.
+
+### Bug 5: a join is lost without a report, if the lower paragraph's first word was ever erased
+
+    writers Ann Bo
+    > Tom waited.
+    > Then Mary opened the door.
+    Ann erases "Then "
+    sync
+    Ann joins "Tom"
+    Ann splits before "Mary"
+    Bo replaces "door" with "gate"
+    Bo joins "Tom"
+
+**Right:** one paragraph, with Ann's split reported, since Bo's join is the latest edit. NOTES.md says
+"If one writer splits just where another joins, the later edit wins. A join that loses is reported."
+The program gives that answer if `Then ` was never there.
+
+**Got:** two paragraphs, and `Overruled edits: 0.` It's the same if the first word was replaced.
+
+### Bug 6: two moves that share no text are said to overlap, and one is overruled
+
+    writers Ann Bo
+    > Tom waited. She opened the door.
+    > Rain fell.
+    Ann replaces "She" with "Mary"
+    Ann splits before "Mary"
+    Ann moves "Tom" after "Rain"
+    Bo splits before "She"
+    Bo moves "She" after "Rain"
+
+**Right:** both sentences end up below `Rain fell.`, and nothing is reported. The writers split between
+the same two sentences, and moved one each. The program gives that answer if Ann splits before she
+replaces.
+
+**Got:** `Tom waited.` is still on top, with this report:
+
+    Overruled: Ann's move of [Tom waited. ] (line 6), because it overlaps Bo's move of [She opened the door.] (line 8).
+
+It also happens when both writers have long had the replacement. If Ann then joins those two
+paragraphs and splits them again, her move of the upper one overlaps Bo's move of the lower.
+
+### For the owner to decide
+
+Each of these follows from README.md or NOTES.md, and I saw them all happen. Only the last is reported.
+
+- **Two writers who mend the same typo make a new one.** Both replace `teh` with `the`, and get
+  `thethe`. The same split or join is made once. Should the same replacement be, or else be reported?
+- **A break that both writers kept can vanish.** In `Tom waited.|He coughed.|Rain fell.`, Ann joins the
+  first two and Bo joins the last two, and each erases `He coughed.` Both then see the same two
+  paragraphs, which merge as one: `Tom waited.Rain fell.`
+- **Two splits between the same sentences leave a blank paragraph.** Ann splits after `waited.` and Bo
+  before `She`, and the space between them becomes a paragraph of its own.
+- **A paragraph that everyone has seen erased can still overrule a join.** `Two` is erased from
+  `One|Two|Three`, and all sync. Ann moves `One` to the end, while Bo writes a paragraph before `Three`
+  and joins the two. His join is overruled, though they're neighbors and nobody moved either.
