@@ -671,3 +671,20 @@ test "cut text never comes back, whatever the faults" (faults: Faults, seed: Int
     if title.starts_with("Ann") or not title.contains("at line") { expect page == "  Dusk.\n\n" }
   }
 }
+
+test "a cowriter gets a replacement whole, in one message" {
+  text = """
+    writers Ann Bo
+    > "Run," she said.
+    Ann replaces "said" with "whispered"
+    wait 4
+    show
+    """
+  var output = ""
+  play(script.parse(text), Faults { drop: 20, repeat: 20, crash: 5 }, 1, edit output)
+  titles = ["Ann's copy at line 5", "Bo's copy at line 5", "Ann's copy", "Bo's copy"]
+  expect output
+    == titles.map(title => "== {title} ==\n  \"Run,\" she whispered.\n\n").join("")
+      + "The copies agree. Overruled edits: 0.\n"
+      + "Messages: 1 sent, 0 dropped, 0 repeated. Crashes: 0. Ticks: 4.\n"
+}
