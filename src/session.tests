@@ -688,3 +688,23 @@ test "a cowriter gets a replacement whole, in one message" {
       + "The copies agree. Overruled edits: 0.\n"
       + "Messages: 1 sent, 0 dropped, 0 repeated. Crashes: 0. Ticks: 4.\n"
 }
+
+test "every copy is always a page that the writer had, whatever the faults" (
+  faults: Faults,
+  seed: Int,
+) {
+  steps = [
+    (`replaces "said" with "whispered"`, "I whispered no."),
+    (`replaces "I" with "We"`, "We whispered no."),
+    (`types " way" after "no"`, "We whispered no way."),
+    (`replaces "ed no way" with " on"`, "We whisper on."),
+    (`erases " on"`, "We whisper."),
+  ]
+  pages = ["  I said no.\n\n"] + steps.map(((_, page)) => "  {page}\n\n")
+  var text = "writers Ann Bo Cy\n> I said no.\n"
+  for (step, _) in steps { text.add("Ann {step}\n" + "wait 1\nshow\n".repeat(4)) }
+
+  for section in played(text, faults, seed).cut_text("The copies agree.").0.split_text("== ")[1..] {
+    expect section.cut('\n').1 is some(page) and pages.has(page)
+  }
+}
