@@ -36,6 +36,7 @@
     lost unless somebody cuts it, and no two share a title.
 12. On my own copy, a cut removes that scene and changes no other.
 13. Text that I've cut never comes back, whatever messages are repeated and whoever crashes.
+14. No copy ever shows half of a replacement, whatever messages are lost and whoever crashes.
 
 ## Other rules that a user would notice
 - Edits are ordered by a Lamport clock, and then by the order of the `writers` line. So a move that
@@ -73,6 +74,7 @@
   If two writers type at the same spot, the later edit's words are nearer to that letter.
 - Words that are typed in text that a cowriter erases are kept. If two writers replace one phrase,
   both replacements are kept, the earlier edit's first.
+- A replacement is one edit, as typing is, in the order of edits and in the counts of messages.
 - A replacement is typed just before its phrase's last letter. If that's its only letter, words typed
   `before` it go above the replacement, and stay with its start if it's split.
 - The same split or join by two writers is made once. A split falls above any words that a cowriter

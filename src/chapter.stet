@@ -151,7 +151,9 @@ pub spec fn is_in_runs(runs: [Run], id: LetterId) -> Bool {
 // What `times_shown` has to be after an edit, given what it was before.
 pub spec fn times_after(change: Edit, before: Int, id: LetterId, char: Char) -> Int {
   match change.action {
-    :write(_, text) | :insert(_, text) => before + times_typed(change.id, text, id, char)
+    :write(_, text) => before + times_typed(change.id, text, id, char)
+    :insert(place, text) => times_typed(change.id, text, id, char)
+      + if is_in_runs(place.replaced, id) { 0 } else { before }
     :erase(runs) | :cut_scene(_, runs) => if is_in_runs(runs, id) { 0 } else { before }
     :split(_) | :join(_) | :move(_, _) | :divide(_, _) | :add_scene(_, _) | :move_scene(_, _) =>
       before
@@ -227,7 +229,7 @@ fn Chapter.carry_out(edit self, change: Edit) {
 
   // Between them, these make typed words follow their passage, whichever edit comes first.
   claim if change.action is :insert(place, text) {
-    is_typed_at(old @passages, @passages, change.seen, place, text)
+    is_typed_at(with_erased(old @passages, place.replaced), @passages, change.seen, place, text)
   }
 
   claim if change.action is :move(_, _) { keeps_passages_whole(old @passages, @passages) }
@@ -241,7 +243,10 @@ fn Chapter.carry_out(edit self, change: Edit) {
   Edit { id, seen, action } = change
   match action {
     :write(gap, text) => @write(id, seen, gap, text)
-    :insert(place, text) => @insert(id, seen, place, text)
+    :insert(place, text) => {
+      if not place.replaced.is_empty() { @erase(place.replaced) }
+      @insert(id, seen, place, text)
+    }
     :erase(runs) => @erase(runs)
     :split(letter) => @split(id, seen, letter)
     :join(passages) => @join(id, seen, passages)

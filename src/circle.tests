@@ -20,8 +20,8 @@ pub fn Circle.new(text: Str) -> Circle {
   var circle = Circle { copies: List.filled(3, Replica(3)) }
   if text.is_empty() { return circle }
   for paragraph in text.split('|') {
-    [:write(gap, letters)] =
-      Intent.write(paragraph, none).actions(circle.view(ann)) else panic("that writes a paragraph")
+    :write(gap, letters) =
+      Intent.write(paragraph, none).action(circle.view(ann)) else panic("that writes a paragraph")
     circle.make(
       ann,
       if paragraph.strip_prefix("#") is some(title) {
@@ -49,7 +49,7 @@ pub fn Circle.make(edit self, writer: Size, action: Action) {
 }
 
 pub fn Circle.act(edit self, writer: Size, intent: Intent) {
-  for action in intent.actions(@view(writer)) { @make(writer, action) }
+  @make(writer, intent.action(@view(writer)))
 }
 
 pub fn Circle.send(edit self, from: Size, to: Size) {

@@ -71,8 +71,9 @@ pub type Side = before | after
 // phrase's last letter, which is inside it unless that's its only letter.
 pub type Purpose = adds | replaces_letter | replaces_phrase
 
-// Typed text clings to one side of a letter, and goes wherever that letter goes.
-pub data Place { side: Side, letter: LetterId, purpose: Purpose = :adds }
+// Typed text clings to one side of a letter, and goes wherever that letter goes. The same edit
+// erases any phrase that the text replaces, so no copy can have one without the other.
+pub data Place { side: Side, letter: LetterId, purpose: Purpose = :adds, replaced: List<Run> = [] }
 
 // The space between two paragraphs, named by the passages on either side of it. There's none above
 // the top of its scene, and none below its end.

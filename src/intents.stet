@@ -120,38 +120,35 @@ fn move_scene(view: View, title: Words, side: Side, other: Words) -> Action {
   view.move_scene(heading, to)
 }
 
-pub fn Intent.actions(self, view: View) -> List<Action> {
-  claim if succeeds {
-    every action in result { offers(view, action) }
-  }
+// An intent is one action, so a cowriter's copy has all of it or none.
+pub fn Intent.action(self, view: View) -> Action {
+  claim if succeeds { offers(view, result) }
 
   match self {
-    :write(text, some(spot)) => [view.write(find_gap(view, spot), text)]
-    :write(text, none) => [view.write(view.paragraphs.size, text)]
-    :insert(text, spot) => [view.insert(spot.side, find(view, spot.phrase).edge(spot.side), text)]
+    :write(text, some(spot)) => view.write(find_gap(view, spot), text)
+    :write(text, none) => view.write(view.paragraphs.size, text)
+    :insert(text, spot) => view.insert(spot.side, find(view, spot.phrase).edge(spot.side), text)
     :erase(phrase) => {
       found = find(view, phrase)
-      [view.erase(found.first, found.count)]
+      view.erase(found.first, found.count)
     }
     :replace(phrase, text) => {
-      Match { first, count } = find(view, phrase)
-      [view.replacement(first, count, text), view.erase(first, count)]
+      found = find(view, phrase)
+      view.replace(found.first, found.count, text)
     }
-    :split(spot) => [split(view, spot)]
-    :join(phrase) => [join(view, phrase)]
-    :move(opening, closing, spot) => [
-      move(view, find_span(view, opening, closing), find_gap(view, spot)),
-    ]
-    :write_in(text, title) => [view.write(find_end(view, title), text)]
-    :move_in(opening, closing, title) => [
-      move(view, find_span(view, opening, closing), find_end(view, title)),
-    ]
-    :divide(title, phrase) => [divide(view, title, phrase)]
+    :split(spot) => split(view, spot)
+    :join(phrase) => join(view, phrase)
+    :move(opening, closing, spot) =>
+      move(view, find_span(view, opening, closing), find_gap(view, spot))
+    :write_in(text, title) => view.write(find_end(view, title), text)
+    :move_in(opening, closing, title) =>
+      move(view, find_span(view, opening, closing), find_end(view, title))
+    :divide(title, phrase) => divide(view, title, phrase)
     :add_scene(title) => {
       check_is_free(view, title)
-      [view.add_scene(title)]
+      view.add_scene(title)
     }
-    :move_scene(title, side, other) => [move_scene(view, title, side, other)]
-    :cut_scene(title) => [view.cut_scene(find_heading(view, title))]
+    :move_scene(title, side, other) => move_scene(view, title, side, other)
+    :cut_scene(title) => view.cut_scene(find_heading(view, title))
   }
 }

@@ -25,6 +25,17 @@ pub spec fn is_erasure(before: [Passage], after: [Passage], runs: [Run]) -> Bool
     and every at, passage in before { is_erased_in(passage.letters, after[at].letters, runs) }
 }
 
+// What a replacement's text is typed into: the passages, once its phrase has been erased.
+pub spec fn with_erased(passages: [Passage], runs: [Run]) -> [Passage] {
+  passages.map(passage => Passage {
+    ..passage,
+    letters: passage.letters.map(letter => Letter {
+      ..letter,
+      is_erased: letter.is_erased or is_in_runs(runs, letter.id),
+    }),
+  })
+}
+
 // These are the letters of one edit's text, in order.
 pub spec fn spells(letters: [Letter], id: EditId, text: [Char], place: Place?) -> Bool {
   letters.size == text.size and every index, letter in letters {
@@ -536,9 +547,13 @@ pub spec fn is_applied(before: Chapter, after: Chapter, change: Edit) -> Bool {
     and is_outlined(before, after, change)
     and match action {
       :write(gap, text) => is_written(before, after, id, seen, gap, text, is_heading: false)
-      :insert(place, text) => is_inserted(before.passages, after.passages, id, seen, place, text)
-        and is_typed_at(before.passages, after.passages, seen, place, text)
-        and after.overruled == before.overruled
+      :insert(place, text) => {
+        erased = with_erased(before.passages, place.replaced)
+        is_erasure(before.passages, erased, place.replaced)
+          and is_inserted(erased, after.passages, id, seen, place, text)
+          and is_typed_at(erased, after.passages, seen, place, text)
+          and after.overruled == before.overruled
+      }
       :erase(runs) =>
         is_erasure(before.passages, after.passages, runs) and after.overruled == before.overruled
       :split(first) => is_split(before, after, id, seen, first)

@@ -103,11 +103,11 @@ fn Session.view_of(edit self, writer: Writer) -> View {
 
 fn Session.carry_out(edit self, writer: Writer, intent: Intent, line: Int) {
   view = @view_of(writer)
-  actions = intent.actions(view) catch refusal {
+  action = intent.action(view) catch refusal {
     fail Mistake { line, message: explain(refusal, @names[writer]) }
   }
 
-  for action in actions { @act(writer, view, action, line) }
+  @act(writer, view, action, line)
 }
 
 // Some writer makes a random edit, and a tick passes.
@@ -136,7 +136,6 @@ fn explain(refusal: Refusal, name: Str) -> Text {
 
 fn Session.act(edit self, writer: Writer, view: View, action: Action, line: Int) {
   proved require is_from_disk(view, @network, writer) and offers(view, action)
-  claim is_from_disk(view, @network, writer)
 
   id = @network.act(writer, action)
   if describe(view, action) is some(deed) {

@@ -91,7 +91,7 @@ test "words typed before a one-letter phrase come before its replacement" {
     Bo types "Then " before "I ran"
     """
   page = ["Then We ran for the door."]
-  expect_copies(text, page, [], "11 sent, 3 dropped, 0 repeated. Crashes: 0. Ticks: 26.")
+  expect_copies(text, page, [], "6 sent, 1 dropped, 1 repeated. Crashes: 0. Ticks: 15.")
 }
 
 test "a replaced period stays between the words typed on either side, as its paragraph moves" {
@@ -105,7 +105,7 @@ test "a replaced period stays between the words typed on either side, as its par
     Cy moves "She" after "Night"
     """
   page = ["Night fell", "She ran home! Nobody saw"]
-  expect_copies(text, page, [], "24 sent, 2 dropped, 3 repeated. Crashes: 1. Ticks: 20.")
+  expect_copies(text, page, [], "22 sent, 3 dropped, 2 repeated. Crashes: 1. Ticks: 20.")
 }
 
 test "a move that would deliver its selection backwards is overruled" {
@@ -251,7 +251,7 @@ test "lines added at a scene's top and end go with it" {
     "-- Dawn --",
     "Morning came.",
   ]
-  expect_copies(text, page, [], "11 sent, 5 dropped, 0 repeated. Crashes: 0. Ticks: 38.")
+  expect_copies(text, page, [], "9 sent, 1 dropped, 2 repeated. Crashes: 1. Ticks: 29.")
 }
 
 test "a paragraph moved into a moving scene goes with it, and one moved out stays out" {
@@ -450,7 +450,7 @@ test "a scene is cut while a cowriter edits its neighbors" {
     Bo writes "Gulls cried." before "Morning"
     """
   page = ["-- Storm --", "The storm came at noon.", "-- Dawn --", "Gulls cried.", "Morning came."]
-  expect_copies(text, page, [], "9 sent, 1 dropped, 2 repeated. Crashes: 1. Ticks: 29.")
+  expect_copies(text, page, [], "5 sent, 0 dropped, 2 repeated. Crashes: 0. Ticks: 13.")
 }
 
 test "a cut scene's title is free, and the last scene is the last that remains" {

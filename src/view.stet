@@ -245,13 +245,21 @@ pub fn View.insert(self, side: Side, cursor: Cursor, text: Str) -> Action {
   :insert(Place { side, letter }, text.char_list())
 }
 
-// Types the text that's to replace some letters. Erasing those is another action.
-pub fn View.replacement(self, first: Cursor, count: Size, text: Str) -> Action {
+pub fn View.replace(self, first: Cursor, count: Size, text: Str) -> Action {
   claim offers(self, result)
 
-  letter = @paragraphs[first.paragraph].letters[first.letter + count - 1].id
+  // One action has all of the new text, and all of the old.
+  claim result is :insert(place, typed)
+    and typed == text.char_list()
+    and ids_in(place.replaced)
+      == @paragraphs[first.paragraph].letters[first.letter..first.letter + count].map(
+        letter => letter.id
+      )
+
+  phrase = @paragraphs[first.paragraph].letters[first.letter..first.letter + count]
+  letter = phrase[count - 1].id
   purpose = if count == 1 { Purpose.replaces_letter } else { Purpose.replaces_phrase }
-  :insert(Place { side: :before, letter, purpose }, text.char_list())
+  :insert(Place { side: :before, letter, purpose, replaced: runs_of(phrase) }, text.char_list())
 }
 
 fn runs_of(letters: [VisibleLetter]) -> List<Run> {
