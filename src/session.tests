@@ -708,3 +708,41 @@ test "every copy is always a page that the writer had, whatever the faults" (
     expect section.cut('\n').1 is some(page) and pages.has(page)
   }
 }
+
+test "words typed before a phrase follow it when it's replaced, split off and moved" {
+  text = """
+    writers Ann Bo
+    > Tom waited. She opened the door.
+    > Rain fell.
+    Bo goes offline
+    Ann replaces "She" with "Mary"
+    Ann splits before "Mary"
+    Ann moves "Mary" after "Rain"
+    Bo types "At last, " before "She opened"
+    """
+  page = ["Tom waited. ", "Rain fell.", "At last, Mary opened the door."]
+  expect_copies(text, page, [], "9 sent, 1 dropped, 2 repeated. Crashes: 1. Ticks: 29.")
+}
+
+test "two writers who split between two sentences can each move one, though one is reworded" {
+  text = """
+    writers Ann Bo
+    > Tom waited. She opened the door.
+    > Rain fell.
+    Ann replaces "She" with "Mary"
+    Ann splits before "Mary"
+    Ann moves "Tom" after "Rain"
+    Bo splits before "She"
+    Bo moves "She" after "Rain"
+    """
+  expect played(text).ends_with("""
+      Rain fell.
+
+      Tom waited.{" "}
+
+      Mary opened the door.
+
+    The copies agree. Overruled edits: 0.
+
+    """)
+}
