@@ -1,0 +1,73 @@
+// A split at a replacement's start, checked against the same split made before the replacement.
+import random
+import ./circle { Circle, after, ann, before, bo, cy, either_way, one_first }
+import ./edits { Side }
+import ./intents { Intent, Spot }
+
+const story = "ab|cdefgh|ij"
+
+// Returns some edits that a writer can make one after another, mostly near the phrase. Each letter
+// that they type is a different character.
+fn random_intents(edit rng: random.Rng) -> List<Intent> {
+  var circle = Circle(story), intents = List<Intent>()
+  for turn in 0..rng.between(1, 6) {
+    letters = circle.view(ann).texts().join("").char_list().map(char => "{char}")
+    letter = letters[rng.between(2, letters.size - 1)]
+    spot = Spot { side: Side.all[rng.below(2)], phrase: letter }
+    new = "{turn}{Char(u8('p' + turn))}"
+    intent: Intent = match rng.below(8) {
+      0 | 1 | 2 => :insert(new, spot)
+      3 | 4 => :split(spot)
+      5 => :join(letter)
+      6 => :replace(letter, new)
+      else => :move(letter, letter, before("a"))
+    }
+
+    circle.act(ann, intent) catch _ { continue }
+    intents.push(intent)
+  }
+
+  intents
+}
+
+// Returns the edits that leave "XY" or "Z" in a phrase's place, and that text's first letter.
+fn rewording(phrase: Str) -> (List<Intent>, Text) {
+  first: List<Intent> = [:replace(phrase, "XY")]
+  each(
+    (first, "X"),
+    (first + [:replace("X", "Z")], "Z"),
+    (first + [:replace("XY", "Z")], "Z"),
+    (first + [:insert("Z", before("X"))], "Z"),
+  )
+}
+
+test "a split at a replacement's start merges as a split before its phrase does" (seed: Int) {
+  var rng = random.new(seed)
+  other = random_intents(edit rng)
+  phrase = each("e", "ef", "efgh")
+  (replacing, start) = rewording(phrase)
+  moving: List<Intent> = if rng.below(2) == 0 { [:move(start, start, after("j"))] } else { [] }
+  late = replacing + [:split(before(start))] + moving
+  early = [Intent.split(before(phrase))] + replacing + moving
+
+  is_first = each(true, false)
+  var one = if is_first { one_first(story, late, other) } else { one_first(story, other, late) }
+  var twin = if is_first { one_first(story, early, other) } else { one_first(story, other, early) }
+  expect one.merged() == twin.merged()
+  expect one.rulings().map(((writer, _)) => writer) == twin.rulings().map(((writer, _)) => writer)
+}
+
+test "words typed beside a phrase follow it when it's replaced, split off and moved" {
+  phrase = each("e", "ef", "efg")
+  (replacing, start) = rewording(phrase)
+  typing: List<Intent> = [:insert("<", before(phrase)), :insert(">", after(phrase))]
+  moving: List<Intent> = [:split(before(start)), :move(start, start, after("j"))]
+  text = either_way(story, replacing + moving, typing)
+  expect text.starts_with("ab|cd|ij|<{start}") and text.ends_with(">{"efgh"[phrase.size..]}")
+
+  // It's the same if one cowriter replaces the phrase, and another does the rest.
+  var circle = one_first(story, replacing, typing)
+  circle.send(ann, cy)
+  for intent in moving { circle.act(cy, intent) }
+  expect circle.merged() == text
+}
