@@ -37,6 +37,8 @@
 12. On my own copy, a cut removes that scene and changes no other.
 13. Text that I've cut never comes back, whatever messages are repeated and whoever crashes.
 14. No copy ever shows half of a replacement, whatever messages are lost and whoever crashes.
+15. Words that I type beside a phrase follow it when a cowriter replaces it, splits off its sentence
+    and moves that.
 
 ## Other rules that a user would notice
 - Edits are ordered by a Lamport clock, and then by the order of the `writers` line. So a move that
@@ -77,6 +79,8 @@
 - A replacement is one edit, as typing is, in the order of edits and in the counts of messages.
 - A replacement is typed just before its phrase's last letter. If that's its only letter, words typed
   `before` it go above the replacement, and stay with its start if it's split.
+- A split at a replacement's start merges as if its writer had split before the phrase, and then
+  replaced it. That's so whoever made the replacement, and if words have since been typed before it.
 - The same split or join by two writers is made once. A split falls above any words that a cowriter
   has typed before its letter, so if they've split those off it too, the words are a paragraph.
 - Splits and joins add and remove no spaces. A paragraph whose letters are all erased isn't shown.

@@ -2,7 +2,7 @@
 import random
 import ./chapter { Chapter }
 import ./circle { Circle, ann, before, bo }
-import ./edits { Edit, EditId, LetterId, Place, Side }
+import ./edits { Break, Edit, EditId, LetterId, Place, Side }
 import ./history { History, Length, Page, Turn }
 import ./view { Cursor }
 
@@ -94,7 +94,7 @@ test "a split stands, and only a join can close its break" (seed: Int, edits: Le
   history = History.random(seed, edits)
   unsure = history.contested()
   for at, split in history.turns {
-    :split(first) = split.change.action else continue
+    :split(Break { letter: first, .. }) = split.change.action else continue
     for turn in history.turns[at..] {
       page = Page.of(turn.after)
       opening = page.paragraphs[page.paragraph_of(first)].first_where(letter => {
@@ -130,7 +130,7 @@ test "a split is reported just if the first standing join to close its break had
   joins = standing_joins(history)
   rulings = history.chapter.rulings()
   for split in history.turns {
-    :split(first) = split.change.action else continue
+    :split(Break { letter: first, .. }) = split.change.action else continue
 
     // Splits can disagree about where a break among contested words is.
     if unsure.any(

@@ -4,8 +4,8 @@ part moves, scenes, cuts, rules, move_rules, scene_rules
 
 import ./causality { needs_letter, needs_passage }
 import ./edits {
-  Action, Edit, EditId, Gap, LetterId, PassageId, Place, Purpose, Run, SceneGap, SceneId, Selection,
-  Version, ids_in, is_seen,
+  Action, Break, Edit, EditId, Gap, LetterId, PassageId, Place, Purpose, Run, SceneGap, SceneId,
+  Selection, Version, ids_in, is_seen,
 }
 
 pub data Letter {
@@ -74,10 +74,16 @@ pub data Overruled { id: EditId, reason: Reason }
 // A join hid the break that a split had made, or would have if another join hadn't already.
 pub data Closing { split: EditId, join: EditId, was_seen: Bool }
 
+// An edit that replaced a phrase, and that phrase's first letter.
+pub data Replacement { id: EditId, start: LetterId }
+
+pub fn Replacement.opening(self) -> LetterId { LetterId { typed_by: @id, index: 0 } }
+
 pub type Chapter {
   pub readonly passages: List<Passage> = [],
   pub readonly overruled: List<Overruled> = [],  // only moves and joins: see `rulings`
   pub readonly closings: List<Closing> = [],     // in the order of their joins
+  pub readonly replacements: List<Replacement> = [],
   // one passage for each scene, in order
   pub readonly outline: List<Passage> = [
     Passage { names: [untitled], letters: [], written_by: untitled },
@@ -244,11 +250,16 @@ fn Chapter.carry_out(edit self, change: Edit) {
   match action {
     :write(gap, text) => @write(id, seen, gap, text)
     :insert(place, text) => {
-      if not place.replaced.is_empty() { @erase(place.replaced) }
+      if place.replaced.first() is some(run) {
+        start = LetterId { typed_by: run.typed_by, index: run.from }
+        @replacements.push(Replacement { id, start })
+        @erase(place.replaced)
+      }
+
       @insert(id, seen, place, text)
     }
     :erase(runs) => @erase(runs)
-    :split(letter) => @split(id, seen, letter)
+    :split(before) => @split(id, seen, before)
     :join(passages) => @join(id, seen, passages)
     :move(selection, gap) => {
       @move(id, seen, selection, gap)
@@ -384,7 +395,7 @@ fn Chapter.find_spot(self, place: Place, seen: Version) -> (Int, Int) {
   claim result == place_of_typing(@passages, place, seen)
 
   if place.side is :before and place.purpose is :adds {
-    return @find_cut(place.letter, seen, :replacements)
+    return @find_cut(place.letter, [], seen, :replacements)
   }
 
   (at, index) = @find_letter(place.letter)
@@ -435,22 +446,29 @@ pub type Passing = words | replacements
 
 // Returns where the text is cut before this letter, as `find_letter` does. That's above what
 // cowriters have meanwhile typed onto the letter, even if they've split that off it. Otherwise
-// copies could disagree about which text has a split's name.
-fn Chapter.find_cut(self, first: LetterId, seen: Version, passing: Passing) -> (Int, Int) {
+// copies could disagree about which text has a split's name. Words that were typed onto one of its
+// `twins` count as typed onto it.
+fn Chapter.find_cut(
+  self,
+  first: LetterId,
+  twins: [LetterId],
+  seen: Version,
+  passing: Passing,
+) -> (Int, Int) {
   proved require are_orderly(@passages) and has_letter(@passages, first)
-  claim result == place_of_cut(@passages, first, seen, passing)
-  claim falls_at(@passages, first, seen, result.0, result.1)
+  claim result == place_of_cut(@passages, first, twins, seen, passing)
+  claim falls_at(@passages, first, twins, seen, result.0, result.1)
   claim can_cut_before(@passages[result.0].letters[result.1], first, passing)
 
   var cut = @find_letter(first), at = cut.0, index = cut.1, hops = 0
-  var clinging = Set.of([first])
+  var clinging = Set.of([first] + twins)
   spec start = cut
   spec above = unseen_above(@passages, seen, at, index, @passages.size - 1)
   spec var passed: [Found] = []
   loop {
     invariant above == passed + unseen_above(@passages, seen, at, index, @passages.size - 1 - hops)
     invariant cut
-      == if clinging_among(passed, first, passing).last() is some(top) {
+      == if clinging_among(passed, first, twins, passing).last() is some(top) {
         (top.at, top.index)
       } else {
         start
@@ -459,13 +477,14 @@ fn Chapter.find_cut(self, first: LetterId, seen: Version, passing: Passing) -> (
     invariant every id: LetterId {
       clinging.has(id)
         == (id == first
-          or clinging_among(passed, first, passing).any(found => found.letter.id == id))
+          or twins.has(id)
+          or clinging_among(passed, first, twins, passing).any(found => found.letter.id == id))
     }
 
-    invariant falls_at(@passages, first, seen, cut.0, cut.1)
+    invariant falls_at(@passages, first, twins, seen, cut.0, cut.1)
     invariant can_cut_before(@passages[cut.0].letters[cut.1], first, passing)
     invariant 0 <= hops < @passages.size and leads_to(@passages, first, seen, at, index, hops)
-    invariant every id in clinging { clings_to(@passages, id, first, seen) }
+    invariant every id in clinging { clings_at(@passages, id, first, twins, seen) }
 
     if index == 0 {
       at = @passages.find_where(passage => passage.rest == @passages[at].id()) else return cut
@@ -481,9 +500,9 @@ fn Chapter.find_cut(self, first: LetterId, seen: Version, passing: Passing) -> (
     spec passed = passed + [Found { at, index, letter }]
     if passing is :replacements and letter.purpose is not :replaces_letter { continue }
     if letter.typed_at is some(anchor) and clinging.has(anchor) {
-      prove clings_to(@passages, letter.id, first, seen)
+      prove clings_at(@passages, letter.id, first, twins, seen)
       prove leads_to(@passages, first, seen, at, index, hops)
-      prove falls_at(@passages, first, seen, at, index)
+      prove falls_at(@passages, first, twins, seen, at, index)
       _ = clinging.add(letter.id)
       cut = (at, index)
     }
@@ -491,21 +510,26 @@ fn Chapter.find_cut(self, first: LetterId, seen: Version, passing: Passing) -> (
 }
 
 // Returns the letters whose replacement, as a writer saw it, begins above `letters[index]`.
-fn find_replaced(letters: [Letter], index: Int, seen: Version) -> Set<LetterId> {
+fn find_replaced(
+  letters: [Letter],
+  index: Int,
+  pulled: [LetterId],
+  seen: Version,
+) -> Set<LetterId> {
   claim every id: LetterId {
-    result.has(id) == is_replaced_above(letters, index, seen, id)
+    result.has(id) == is_replaced_above(letters, index, pulled, seen, id)
   }
 
   var replaced = Set<LetterId>()
   for at, letter in letters {
     invariant every id: LetterId {
-      replaced.has(id) == is_replaced_above(letters[..at], index, seen, id)
+      replaced.has(id) == is_replaced_above(letters[..at], index, pulled, seen, id)
     }
 
     if letter.purpose is :replaces_letter
         and letter.typed_at is some(anchor)
         and seen.has(letter.id.typed_by)
-        and (at < index or replaced.has(letter.id)) {
+        and ((at < index and not pulled.has(letter.id)) or replaced.has(letter.id)) {
       _ = replaced.add(anchor)
     }
   }
@@ -513,13 +537,14 @@ fn find_replaced(letters: [Letter], index: Int, seen: Version) -> Set<LetterId> 
   replaced
 }
 
-// Returns the letters that a split before `letters[index]` puts in the second paragraph. Words that
-// cowriters have typed meanwhile go with the letter that they cling to, on whichever side they are,
-// except that they stay above that letter's replacement.
-fn find_tail(letters: [Letter], index: Int, seen: Version) -> Set<LetterId> {
+// Returns the letters that a split before `letters[index]` puts in the second paragraph, which
+// include any that it has `pulled` there. Words that cowriters have typed meanwhile go with the
+// letter that they cling to, on whichever side they are, except that they stay above that letter's
+// replacement.
+fn find_tail(letters: [Letter], index: Int, pulled: [LetterId], seen: Version) -> Set<LetterId> {
   proved require is_orderly(letters)
   claim every letter in letters {
-    result.has(letter.id) == goes_below(letters, index, seen, letter.id)
+    result.has(letter.id) == goes_below(letters, index, pulled, seen, letter.id)
   }
 
   var is_in_tail = Map<LetterId, Bool>()
@@ -528,12 +553,14 @@ fn find_tail(letters: [Letter], index: Int, seen: Version) -> Set<LetterId> {
       is_in_tail.has(id) == letters[..at].any(each => each.id == id)
     }
 
-    invariant every i in 0..at { is_in_tail.get(letters[i].id) == (i >= index) }
+    invariant every i in 0..at {
+      is_in_tail.get(letters[i].id) == (i >= index or pulled.has(letters[i].id))
+    }
 
-    is_in_tail[letter.id] = at >= index
+    is_in_tail[letter.id] = at >= index or pulled.has(letter.id)
   }
 
-  replaced = find_replaced(letters, index, seen)
+  replaced = find_replaced(letters, index, pulled, seen)
 
   // A letter is newer than the one that it clings to, so that one's side is decided first.
   unseen = letters
@@ -549,9 +576,9 @@ fn find_tail(letters: [Letter], index: Int, seen: Version) -> Set<LetterId> {
     invariant every i, each in letters {
       is_in_tail.get(each.id)
         == if unseen[..done].has(each) {
-          goes_below(letters, index, seen, each.id)
+          goes_below(letters, index, pulled, seen, each.id)
         } else {
-          i >= index
+          i >= index or pulled.has(each.id)
         }
     }
 
@@ -562,8 +589,8 @@ fn find_tail(letters: [Letter], index: Int, seen: Version) -> Set<LetterId> {
         if each.id == anchor { is_seen(anchor.typed_by, seen) or unseen[..done].has(each) }
       }
 
-      prove side == goes_below(letters, index, seen, anchor)
-      prove side == goes_below(letters, index, seen, letter.id)
+      prove side == goes_below(letters, index, pulled, seen, anchor)
+      prove side == goes_below(letters, index, pulled, seen, letter.id)
       is_in_tail[letter.id] = side
     }
   }
@@ -571,16 +598,18 @@ fn find_tail(letters: [Letter], index: Int, seen: Version) -> Set<LetterId> {
   Set.of(is_in_tail.filter_map((id, is_in) => if is_in { id } else { none }))
 }
 
-fn Chapter.split(edit self, id: EditId, seen: Version, before: LetterId) {
-  proved require are_orderly(@passages) and has_letter(@passages, before)
+fn Chapter.split(edit self, id: EditId, seen: Version, before: Break) {
+  proved require are_orderly(@passages) and has_letter(@passages, before.letter)
   claim is_split(old self, self, id, seen, before)
   claim every letter: LetterId, char: Char {
     times_shown(@passages, letter, char) == times_shown(old @passages, letter, char)
   }
 
-  (at, index) = @find_cut(before, seen, :words)
+  // A phrase and its replacement begin at the same spot.
+  openings = @replacements.filter(each => each.start == before.letter).map(each => each.opening())
+  (at, index) = @find_cut(before.letter, before.replaced + openings, seen, :words)
   edit head = @passages[at]
-  in_tail = find_tail(head.letters, index, seen)
+  in_tail = find_tail(head.letters, index, before.replaced, seen)
 
   // This undoes a join, or else a cowriter has made the same split. Only a join that its writer
   // hadn't seen counts as overruled.
@@ -588,7 +617,7 @@ fn Chapter.split(edit self, id: EditId, seen: Version, before: LetterId) {
     head.names.push(id)
     head.joined_by.retain(join => not seen.has(join))
     @pull_apart(at)
-    prove is_split_at(old self, self, id, seen, at, index)
+    prove is_split_at(old self, self, id, seen, at, index, before.replaced)
     return
   }
 
@@ -605,7 +634,7 @@ fn Chapter.split(edit self, id: EditId, seen: Version, before: LetterId) {
   head.letters.retain(each => not in_tail.has(each.id))
   head.rest = id
   @passages.insert(at + 1, tail)
-  prove is_split_at(old self, self, id, seen, at, index)
+  prove is_split_at(old self, self, id, seen, at, index, before.replaced)
 }
 
 fn Chapter.join(edit self, id: EditId, seen: Version, passages: [PassageId]) {

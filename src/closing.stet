@@ -3,7 +3,7 @@ import ./causality { is_causal }
 import ./chapter {
   Chapter, Closing, Overruled, Passage, can_join, carried_by, closings_at, closings_by, is_applied,
   is_closed_unseen, is_inside, is_intact, is_listed, is_standing_for, marked, moves_of_gap,
-  named_by, overlaps, place_of_cut, position_below, position_of,
+  named_by, overlaps, place_of_split, position_below, position_of,
 }
 import ./edits { Edit, EditId, PassageId, is_seen }
 import ./replica { is_in_order, met_at, replayed, turn_has_two_steps }
@@ -95,8 +95,8 @@ proof fn others_join_nothing(before: Chapter, after: Chapter, change: Edit) {
         at == to or has_no_new_joins(before.passages[if at < to { at } else { at - 1 }], now)
       }
     }
-    :split(first) => {
-      (cut, _) = place_of_cut(before.passages, first, change.seen, :words)
+    :split(place) => {
+      (cut, _) = place_of_split(before, place, change.seen)
       added = after.passages.size - before.passages.size
       prove every at, now in after.passages {
         has_no_new_joins(before.passages[if at <= cut { at } else { at - added }], now)

@@ -75,6 +75,10 @@ pub type Purpose = adds | replaces_letter | replaces_phrase
 // erases any phrase that the text replaces, so no copy can have one without the other.
 pub data Place { side: Side, letter: LetterId, purpose: Purpose = :adds, replaced: List<Run> = [] }
 
+// A new paragraph break, just before a letter. The text below it has replaced some erased letters,
+// so those go below it too, with the words that cowriters have typed at them.
+pub data Break { letter: LetterId, replaced: List<LetterId> = [] }
+
 // The space between two paragraphs, named by the passages on either side of it. There's none above
 // the top of its scene, and none below its end.
 pub data Gap { above: PassageId?, below: PassageId?, scene: SceneId = none }
@@ -91,7 +95,7 @@ pub type Action =
   | write(Gap, List<Char>)  // a new paragraph
   | insert(Place, List<Char>)
   | erase(List<Run>)
-  | split(LetterId)        // a paragraph break before this letter
+  | split(Break)
   | join(List<PassageId>)  // consecutive passages, which become one paragraph
   | move(Selection, Gap)
   | divide(Gap, title: Text)               // a new heading, whose scene is what lies below it

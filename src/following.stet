@@ -2,7 +2,7 @@
 import ./causality { is_causal, types }
 import ./chapter {
   Chapter, Letter, Passage, is_orderly, carried_by, goes_below, holds, is_applied, is_inside,
-  is_intact, is_replaced_above, marked, moves_of_gap, named_by, overlaps, place_of_cut,
+  is_intact, is_replaced_above, marked, moves_of_gap, named_by, overlaps, place_of_split,
   place_of_typing, position_below, stands_in,
 }
 import ./edits { Edit, LetterId, Version, is_seen }
@@ -26,12 +26,12 @@ pub spec fn cuts_between(
   typed: LetterId,
   anchor: LetterId,
 ) -> Bool {
-  change.action is :split(first)
+  change.action is :split(place)
     and is_seen(typed.typed_by, change.seen)
     and any passage in passages {
       any index, letter in passage.letters {
-        above = passage.letters[..index]
-        letter.id == first
+        above = passage.letters[..index].filter(each => not place.replaced.has(each.id))
+        letter.id == place.letter
           and has_both(passage, typed, anchor)
           and above.any(each => each.id == typed) != above.any(each => each.id == anchor)
       }
@@ -39,12 +39,12 @@ pub spec fn cuts_between(
 }
 
 // The edit is a split that parts the anchor from the start of its replacement.
-pub spec fn cuts_replacement(passages: [Passage], change: Edit, anchor: LetterId) -> Bool {
-  :split(first) = change.action else return false
-  (at, index) = place_of_cut(passages, first, change.seen, :words)
-  passages.get(at) is some(passage)
-    and is_replaced_above(passage.letters, index, change.seen, anchor)
-    and goes_below(passage.letters, index, change.seen, anchor)
+pub spec fn cuts_replacement(chapter: Chapter, change: Edit, anchor: LetterId) -> Bool {
+  :split(place) = change.action else return false
+  (at, index) = place_of_split(chapter, place, change.seen)
+  chapter.passages.get(at) is some(passage)
+    and is_replaced_above(passage.letters, index, place.replaced, change.seen, anchor)
+    and goes_below(passage.letters, index, place.replaced, change.seen, anchor)
 }
 
 // The edit types the letter, after a split has already done that.
@@ -69,7 +69,7 @@ pub spec fn is_never_cut(log: [Edit], typed: LetterId, anchor: LetterId) -> Bool
 pub spec fn keeps_replacement(log: [Edit], typed: LetterId, anchor: LetterId) -> Bool {
   every at, change in log {
     not (met_at(log, at) is some(chapter)
-      and (cuts_replacement(chapter.passages, change, anchor)
+      and (cuts_replacement(chapter, change, anchor)
         or meets_cut_replacement(chapter.passages, change, typed, anchor)))
   }
 }
@@ -148,7 +148,7 @@ proof fn edit_keeps_together(
   require is_next(before, change), is_applied(before, after, change)
   require 0 <= at < before.passages.size, has_both(before.passages[at], typed, anchor)
   require not cuts_between(before.passages, change, typed, anchor)
-  require not cuts_replacement(before.passages, change, anchor)
+  require not cuts_replacement(before, change, anchor)
   require not is_seen(typed.typed_by, change.seen) or is_seen(anchor.typed_by, change.seen)
   claim are_together(after.passages, typed, anchor)
 
@@ -164,11 +164,11 @@ proof fn edit_keeps_together(
         prove after.passages.has(marked(before.passages, change.id, named, carried, to, moves)[at])
       }
     }
-    :split(first) => {
-      (cut, index) = place_of_cut(before.passages, first, change.seen, :words)
+    :split(place) => {
+      (cut, index) = place_of_split(before, place, change.seen)
       if cut == at {
-        prove goes_below(before.passages[at].letters, index, change.seen, typed)
-          == goes_below(before.passages[at].letters, index, change.seen, anchor)
+        prove goes_below(before.passages[at].letters, index, place.replaced, change.seen, typed)
+          == goes_below(before.passages[at].letters, index, place.replaced, change.seen, anchor)
       }
     }
     :write(_, _)
@@ -271,21 +271,21 @@ proof fn edit_keeps_trailing(
   letters = before.passages[at].letters
   match change.action {
     :move(_, _) => prove after.passages.map(passage => passage.letters).has(letters)
-    :split(first) => {
-      (cut, index) = place_of_cut(before.passages, first, change.seen, :words)
+    :split(place) => {
+      (cut, index) = place_of_split(before, place, change.seen)
       if cut == at {
-        split_keeps_side(letters, index, change.seen, typed, anchor)
-        if goes_below(letters, index, change.seen, anchor) {
+        split_keeps_side(letters, index, place.replaced, change.seen, typed, anchor)
+        if goes_below(letters, index, place.replaced, change.seen, anchor) {
           filter_keeps_trailing(
             letters,
-            letter => goes_below(letters, index, change.seen, letter.id),
+            letter => goes_below(letters, index, place.replaced, change.seen, letter.id),
             typed,
             anchor,
           )
         } else {
           filter_keeps_trailing(
             letters,
-            letter => not goes_below(letters, index, change.seen, letter.id),
+            letter => not goes_below(letters, index, place.replaced, change.seen, letter.id),
             typed,
             anchor,
           )
@@ -301,14 +301,17 @@ proof fn edit_keeps_trailing(
 proof fn split_keeps_side(
   letters: [Letter],
   index: Int,
+  pulled: [LetterId],
   seen: Version,
   typed: LetterId,
   anchor: LetterId,
 ) {
   require is_orderly(letters), trails(letters, typed, anchor)
-  require not is_replaced_above(letters, index, seen, anchor) or is_seen(anchor.typed_by, seen)
+  require not is_replaced_above(letters, index, pulled, seen, anchor)
+    or is_seen(anchor.typed_by, seen)
   claim is_seen(typed.typed_by, seen)
-    or goes_below(letters, index, seen, typed) == goes_below(letters, index, seen, anchor)
+    or goes_below(letters, index, pulled, seen, typed)
+      == goes_below(letters, index, pulled, seen, anchor)
 }
 
 // A writer who has seen a letter has also seen the one that it was typed at.
@@ -335,8 +338,8 @@ proof fn edit_knows_anchors(before: Chapter, after: Chapter, change: Edit, seen:
         at == to or passage.letters == before.passages[if at < to { at } else { at - 1 }].letters
       }
     }
-    :split(first) => {
-      (cut, _) = place_of_cut(before.passages, first, change.seen, :words)
+    :split(place) => {
+      (cut, _) = place_of_split(before, place, change.seen)
       added = after.passages.size - before.passages.size
       prove every at, passage in after.passages {
         every letter in passage.letters {

@@ -3,7 +3,7 @@
 import random
 import ./chapter { Chapter, Overruled }
 import ./circle { Circle, after }
-import ./edits { Action, Edit, EditId, LetterId, PassageId, Version }
+import ./edits { Action, Break, Edit, EditId, LetterId, PassageId, Version }
 import ./improvise
 import ./view { Cursor, View }
 
@@ -65,7 +65,7 @@ pub fn Turn.chosen_in(self, passages: [PassageId]) -> List<LetterId> {
 
 // Returns the two letters that the writer saw this edit part, if it's a split.
 pub fn Turn.cut(self) -> (LetterId, LetterId)? {
-  :split(first) = @change.action else return none
+  :split(Break { letter: first, .. }) = @change.action else return none
   saw = Page.of(@saw)
   (saw.letters()[saw.position(first) - 1], first)
 }

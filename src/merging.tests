@@ -3,7 +3,7 @@
 import random
 import ./chapter { Chapter }
 import ./circle { Circle }
-import ./edits { Action, LetterId, Selection }
+import ./edits { Action, Break, LetterId, Selection }
 import ./history { History, Length, Page, Turn }
 import ./view { Cursor, View }
 
@@ -36,7 +36,7 @@ test "every letter that's typed and not erased is there exactly once" (seed: Int
 
 // Whether the writer saw both letters, and put a paragraph break between them on purpose.
 fn splits_between(turn: Turn, left: LetterId, right: LetterId) -> Bool {
-  :split(first) = turn.change.action else return false
+  :split(Break { letter: first, .. }) = turn.change.action else return false
   saw = Page.of(turn.saw)
   turn.has_seen(left)
     and turn.has_seen(right)
@@ -107,7 +107,7 @@ test "an edit that's overruled leaves no trace on the page" (seed: Int, edits: L
     if history.ruling_on(turn) is none { without.apply(turn.change) }
   }
 
-  expect View.of(history.chapter) == View.of(without)
+  expect View.of(history.chapter) == View { ..View.of(without), chapter: history.chapter }
 }
 
 // Does a random edit on a plain list of paragraphs, and returns the same edit as an action.

@@ -306,10 +306,10 @@ proof fn edit_leaves_own_marks(before: Chapter, after: Chapter, change: Edit) {
             and (passage.joined_by == was.joined_by or passage.joined_by.size == 0))
       }
     }
-    :split(_) => {
+    :split(place) => {
       prove every cut, passage in before.passages {
         every index in 0..passage.letters.size {
-          if is_split_at(before, after, change.id, change.seen, cut, index) {
+          if is_split_at(before, after, change.id, change.seen, cut, index, place.replaced) {
             leaves_own_marks(before, after, change)
           }
         }

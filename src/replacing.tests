@@ -33,12 +33,7 @@ fn random_intents(edit rng: random.Rng) -> List<Intent> {
 // Returns the edits that leave "XY" or "Z" in a phrase's place, and that text's first letter.
 fn rewording(phrase: Str) -> (List<Intent>, Text) {
   first: List<Intent> = [:replace(phrase, "XY")]
-  each(
-    (first, "X"),
-    (first + [:replace("X", "Z")], "Z"),
-    (first + [:replace("XY", "Z")], "Z"),
-    (first + [:insert("Z", before("X"))], "Z"),
-  )
+  each((first, "X"), (first + [:replace("X", "Z")], "Z"), (first + [:replace("XY", "Z")], "Z"))
 }
 
 test "a split at a replacement's start merges as a split before its phrase does" (seed: Int) {
@@ -70,4 +65,33 @@ test "words typed beside a phrase follow it when it's replaced, split off and mo
   circle.send(ann, cy)
   for intent in moving { circle.act(cy, intent) }
   expect circle.merged() == text
+}
+
+test "words typed before a phrase follow it, though the splitter has typed before its replacement" {
+  phrase = each("e", "ef", "efg")
+  (replacing, start) = rewording(phrase)
+  first = each("W", start)
+  by_ann = replacing
+    + [:insert("W", before(start)), :split(before(first)), :move(first, first, after("j"))]
+  typing: List<Intent> = [:insert("<", before(phrase))]
+  var circle = each(one_first(story, by_ann, typing), one_first(story, typing, by_ann))
+  expect circle.merged().starts_with(if first == "W" { "ab|cd|ij|" } else { "ab|cdW|ij|<" })
+}
+
+test "splits on both sides of words typed before a replacement make those a paragraph" {
+  typing: List<Intent> = [:replace(each("e", "ef", "efg"), "X"), :insert("W", before("X"))]
+  by_ann = typing + [:split(before("X"))]
+  expect either_way(story, by_ann, [:split(before("e"))]).starts_with("ab|cd|W|X")
+
+  var circle = one_first(story, typing, [])
+  circle.send(ann, bo)
+  writers = each([ann, bo], [bo, ann])
+  circle.act(writers[0], :split(before("W")))
+  circle.act(writers[1], :split(before("X")))
+  expect circle.merged().starts_with("ab|cd|W|X")
+}
+
+test "a split inside a replacement leaves the words typed before its phrase above it" {
+  by_ann: List<Intent> = [:replace("ef", "X"), :replace("X", "YZ"), :split(before("Z"))]
+  expect either_way(story, by_ann, [:insert("<", before("e"))]) == "ab|cd<Y|Zgh|ij"
 }

@@ -54,7 +54,7 @@ pub spec fn place_of_typing(passages: [Passage], place: Place, seen: Version) ->
   (at, index) = position_of_letter(passages, place.letter)
   match (place.side, place.purpose) {
     (:after, _) => (at, index + 1)
-    (:before, :adds) => place_of_cut(passages, place.letter, seen, :replacements)
+    (:before, :adds) => place_of_cut(passages, place.letter, [], seen, :replacements)
     (:before, _) => (at, index)
   }
 }
@@ -302,31 +302,47 @@ pub spec fn is_orderly(letters: [Letter]) -> Bool {
 
 // The writer had seen a replacement of just this letter, and it begins above `letters[index]`, or
 // else a replacement of one of its own letters does.
-pub spec fn is_replaced_above(letters: [Letter], index: Int, seen: Version, id: LetterId) -> Bool {
+pub spec fn is_replaced_above(
+  letters: [Letter],
+  index: Int,
+  pulled: [LetterId],
+  seen: Version,
+  id: LetterId,
+) -> Bool {
   decreases letters.size
 
   any at, letter in letters {
     letter.typed_at == id
       and letter.purpose is :replaces_letter
       and is_seen(letter.id.typed_by, seen)
-      and (at < index or is_replaced_above(letters[..at], index, seen, letter.id))
+      and ((at < index and not pulled.has(letter.id))
+        or is_replaced_above(letters[..at], index, pulled, seen, letter.id))
   }
 }
 
 // Whether a split before `letters[index]` puts a letter in the second paragraph. One that the
 // writer hadn't seen goes with the letter that it clings to, if that's in the same passage, but it
-// never passes that letter's replacement. Any other stays on the side that it's on.
-pub spec fn goes_below(letters: [Letter], index: Int, seen: Version, id: LetterId) -> Bool {
+// never passes that letter's replacement. Any other stays on the side that it's on, unless the
+// split has `pulled` it down.
+pub spec fn goes_below(
+  letters: [Letter],
+  index: Int,
+  pulled: [LetterId],
+  seen: Version,
+  id: LetterId,
+) -> Bool {
   decreases id.typed_by.time + (1 << 63)
 
   at = letters.find_where(letter => letter.id == id) else return false
-  anchor = letters[at].typed_at else return at >= index
+  is_below = at >= index or pulled.has(id)
+  anchor = letters[at].typed_at else return is_below
   clings = not is_seen(id.typed_by, seen)
     and anchor.typed_by.time < id.typed_by.time
     and letters.any(letter => letter.id == anchor)
-  is_held =
-    at < index and letters[at].purpose is :adds and is_replaced_above(letters, index, seen, anchor)
-  if clings and not is_held { goes_below(letters, index, seen, anchor) } else { at >= index }
+  is_held = not is_below
+    and letters[at].purpose is :adds
+    and is_replaced_above(letters, index, pulled, seen, anchor)
+  if clings and not is_held { goes_below(letters, index, pulled, seen, anchor) } else { is_below }
 }
 
 // One passage has become two paragraphs, each with its letters in their old order. The second is
@@ -338,10 +354,12 @@ pub spec fn is_cut(
   seen: Version,
   at: Int,
   index: Int,
+  pulled: [LetterId],
 ) -> Bool {
   whole = before.get(at) else return false
-  head = whole.letters.filter(letter => not goes_below(whole.letters, index, seen, letter.id))
-  tail = whole.letters.filter(letter => goes_below(whole.letters, index, seen, letter.id))
+  head =
+    whole.letters.filter(letter => not goes_below(whole.letters, index, pulled, seen, letter.id))
+  tail = whole.letters.filter(letter => goes_below(whole.letters, index, pulled, seen, letter.id))
   after.size == before.size + 1
     and (every other, passage in before {
       other == at or after[if other < at { other } else { other + 1 }] == passage
@@ -387,12 +405,13 @@ pub spec fn is_split_at(
   seen: Version,
   at: Int,
   index: Int,
+  pulled: [LetterId],
 ) -> Bool {
   whole = before.passages.get(at) else return false
-  if whole.letters.all(letter => goes_below(whole.letters, index, seen, letter.id)) {
+  if whole.letters.all(letter => goes_below(whole.letters, index, pulled, seen, letter.id)) {
     is_reopened(before, after, id, seen, at)
   } else {
-    is_cut(before.passages, after.passages, id, seen, at, index)
+    is_cut(before.passages, after.passages, id, seen, at, index, pulled)
       and after.overruled == before.overruled
   }
 }
@@ -411,6 +430,16 @@ pub spec fn clings_to(passages: [Passage], id: LetterId, root: LetterId, seen: V
           and clings_to(passages, anchor, root, seen)
       }
     })
+}
+
+pub spec fn clings_at(
+  passages: [Passage],
+  id: LetterId,
+  first: LetterId,
+  twins: [LetterId],
+  seen: Version,
+) -> Bool {
+  clings_to(passages, id, first, seen) or any root in twins { clings_to(passages, id, root, seen) }
 }
 
 pub spec fn are_unseen(letters: [Letter], start: Int, end: Int, seen: Version) -> Bool {
@@ -445,18 +474,19 @@ pub spec fn leads_to(
   }
 }
 
-// A split before `first` that falls here is at that letter, or at new words that cling to it. None
-// of the text that its writer saw lies between the two.
+// A split before `first` that falls here is at that letter, or at new words that cling to it or to
+// one of its twins. None of the text that its writer saw lies between the two.
 pub spec fn falls_at(
   passages: [Passage],
   first: LetterId,
+  twins: [LetterId],
   seen: Version,
   at: Int,
   index: Int,
 ) -> Bool {
   passages.get(at) is some(passage)
     and passage.letters.get(index) is some(letter)
-    and clings_to(passages, letter.id, first, seen)
+    and clings_at(passages, letter.id, first, twins, seen)
     and any hops in 0..passages.size { leads_to(passages, first, seen, at, index, hops) }
 }
 
@@ -495,14 +525,19 @@ pub spec fn can_cut_before(letter: Letter, first: LetterId, passing: Passing) ->
   letter.id == first or passing is :words or letter.purpose is :replaces_letter
 }
 
-// Those of the letters above `first` that a cut passes, and that were typed at it or at a nearer
-// one of those.
-pub spec fn clinging_among(above: [Found], first: LetterId, passing: Passing) -> [Found] {
+// Those of the letters above `first` that a cut passes, and that were typed at it, at one of its
+// twins or at a nearer one of those.
+pub spec fn clinging_among(
+  above: [Found],
+  first: LetterId,
+  twins: [LetterId],
+  passing: Passing,
+) -> [Found] {
   farthest = above.last() else return []
-  nearer = clinging_among(above[..above.size - 1], first, passing)
+  nearer = clinging_among(above[..above.size - 1], first, twins, passing)
   clings = (passing is :words or farthest.letter.purpose is :replaces_letter)
     and farthest.letter.typed_at is some(anchor)
-    and (anchor == first or nearer.any(found => found.letter.id == anchor))
+    and (anchor == first or twins.has(anchor) or nearer.any(found => found.letter.id == anchor))
   if clings { nearer + [farthest] } else { nearer }
 }
 
@@ -515,13 +550,27 @@ pub spec fn position_of_letter(passages: [Passage], id: LetterId) -> (Int, Int) 
 pub spec fn place_of_cut(
   passages: [Passage],
   first: LetterId,
+  twins: [LetterId],
   seen: Version,
   passing: Passing,
 ) -> (Int, Int) {
   (at, index) = position_of_letter(passages, first)
   above = unseen_above(passages, seen, at, index, passages.size - 1)
-  top = clinging_among(above, first, passing).last() else return (at, index)
+  top = clinging_among(above, first, twins, passing).last() else return (at, index)
   (top.at, top.index)
+}
+
+// The letters that are at the same spot as a break's: those that the text below it has replaced,
+// and the first of any text that has replaced a phrase which begins there.
+pub spec fn twins_of(chapter: Chapter, place: Break) -> [LetterId] {
+  place.replaced
+    + chapter.replacements
+      .filter(each => each.start == place.letter)
+      .map(each => LetterId { typed_by: each.id, index: 0 })
+}
+
+pub spec fn place_of_split(chapter: Chapter, place: Break, seen: Version) -> (Int, Int) {
+  place_of_cut(chapter.passages, place.letter, twins_of(chapter, place), seen, :words)
 }
 
 pub spec fn is_split(
@@ -529,11 +578,11 @@ pub spec fn is_split(
   after: Chapter,
   id: EditId,
   seen: Version,
-  first: LetterId,
+  place: Break,
 ) -> Bool {
-  (at, index) = place_of_cut(before.passages, first, seen, :words)
-  falls_at(before.passages, first, seen, at, index)
-    and is_split_at(before, after, id, seen, at, index)
+  (at, index) = place_of_split(before, place, seen)
+  falls_at(before.passages, place.letter, twins_of(before, place), seen, at, index)
+    and is_split_at(before, after, id, seen, at, index, place.replaced)
 }
 
 pub spec fn are_orderly(passages: [Passage]) -> Bool {
@@ -556,7 +605,7 @@ pub spec fn is_applied(before: Chapter, after: Chapter, change: Edit) -> Bool {
       }
       :erase(runs) =>
         is_erasure(before.passages, after.passages, runs) and after.overruled == before.overruled
-      :split(first) => is_split(before, after, id, seen, first)
+      :split(place) => is_split(before, after, id, seen, place)
       :join(names) => is_joined(before, after, id, seen, names)
       :move(selection, gap) => is_moved(before, after, id, seen, selection, gap)
         and keeps_passages_whole(before.passages, after.passages)

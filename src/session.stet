@@ -12,7 +12,7 @@ import ./intents { Intent, Refusal, Words }
 import ./network { Faults, Network }
 import ./node { Node, circle_size }
 import ./script { Mistake, OpeningLine, Script, Step }
-import ./view { View, is_on_page, offers }
+import ./view { View, knows, offers }
 
 // How much of a paragraph is quoted to name it in a report.
 const excerpt_columns = 28
@@ -90,7 +90,7 @@ fn Session.take_step(edit self, step: Step, edit output: Text) {
 spec fn is_from_disk(view: View, network: Network, writer: Writer) -> Bool {
   network.devices.get(writer) is some(device)
     and (every id: LetterId {
-      if is_on_page(view, id) { device.disk.any(maker => types(maker, id)) }
+      if knows(view, id) { device.disk.any(maker => types(maker, id)) }
     })
     and every id in view.passages { device.disk.any(maker => begins(maker, id)) }
 }
@@ -157,7 +157,7 @@ fn describe(view: View, action: Action) -> Text? {
     :join(passages) => {
       "join of {excerpt(view, passages[0])} and {excerpt(view, passages[passages.size - 1])}"
     }
-    :split(first) => "split before {quoted(view.text_from(first))}"
+    :split(place) => "split before {quoted(view.text_from(place.letter))}"
     :move_scene(heading, _) => "move of scene {excerpt(view, heading)}"
     :write(_, _)
       | :insert(_, _)

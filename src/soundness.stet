@@ -4,7 +4,8 @@ import ./causality { begins, builds_on, is_causal, needs_letter, needs_passage, 
 import ./chapter {
   Chapter, Letter, Passage, are_orderly, can_apply, carried_by, goes_below, has_letter, has_passage,
   holds, is_added, is_applied, is_cut, is_inserted, is_linked, is_orderly, is_scene_added,
-  is_split_at, is_written, marked, moves_of_gap, named_by, place_of_typing, position_below, spells,
+  is_split_at, is_written, marked, moves_of_gap, named_by, place_of_split, place_of_typing,
+  position_below, spells,
 }
 import ./edits { Edit, EditId, Gap, LetterId, PassageId, Place, is_seen }
 import ./replica { is_in_order, met_at, replayed, turn_has_two_steps }
@@ -145,13 +146,23 @@ proof fn filter_keeps_order(letters: [Letter], keep: fn(Letter) -> Bool) {
   if letters.size > 0 { filter_keeps_order(letters[..letters.size - 1], keep) }
 }
 
-proof fn cut_grows(before: [Passage], after: [Passage], change: Edit, at: Int, index: Int) {
+proof fn cut_grows(
+  before: [Passage],
+  after: [Passage],
+  change: Edit,
+  at: Int,
+  index: Int,
+  pulled: [LetterId],
+) {
   require are_orderly(before), is_linked(before), change.action is :split(_)
-  require is_cut(before, after, change.id, change.seen, at, index)
+  require is_cut(before, after, change.id, change.seen, at, index, pulled)
   claim grows_by(before, after, change)
 
   letters = before[at].letters
-  filter_keeps_order(letters, letter => not goes_below(letters, index, change.seen, letter.id))
+  filter_keeps_order(
+    letters,
+    letter => not goes_below(letters, index, pulled, change.seen, letter.id),
+  )
   prove after == before[..at] + [after[at], after[at + 1]] + before[at + 1..]
 
   prove every letter: LetterId {
@@ -160,13 +171,20 @@ proof fn cut_grows(before: [Passage], after: [Passage], change: Edit, at: Int, i
   }
 }
 
-proof fn split_grows(before: Chapter, after: Chapter, change: Edit, at: Int, index: Int) {
+proof fn split_grows(
+  before: Chapter,
+  after: Chapter,
+  change: Edit,
+  at: Int,
+  index: Int,
+  pulled: [LetterId],
+) {
   require is_next(before, change), change.action is :split(_)
-  require is_split_at(before, after, change.id, change.seen, at, index)
+  require is_split_at(before, after, change.id, change.seen, at, index, pulled)
   claim grows_by(before.passages, after.passages, change)
 
-  if is_cut(before.passages, after.passages, change.id, change.seen, at, index) {
-    cut_grows(before.passages, after.passages, change, at, index)
+  if is_cut(before.passages, after.passages, change.id, change.seen, at, index, pulled) {
+    cut_grows(before.passages, after.passages, change, at, index, pulled)
   }
 }
 
@@ -212,16 +230,9 @@ proof fn edit_grows(before: Chapter, after: Chapter, change: Edit) {
     :divide(gap, _) => write_grows(before, after, change, gap, [])
     :insert(place, text) => insert_grows(before, after, change, place, text)
     :erase(_) | :cut_scene(_, _) => erase_grows(before, after, change)
-    :split(_) => {
-      prove every at, passage in before.passages {
-        every index in 0..passage.letters.size {
-          if is_split_at(before, after, change.id, change.seen, at, index) {
-            grows_by(before.passages, after.passages, change)
-          }
-        }
-      } by {
-        split_grows(before, after, change, at, index)
-      }
+    :split(place) => {
+      (at, index) = place_of_split(before, place, change.seen)
+      split_grows(before, after, change, at, index, place.replaced)
     }
     :add_scene(_, title) => new_scene_grows(before, after, change, title)
     :move_scene(_, _) => reordering_grows(before.passages, before.passages, after.passages, change)

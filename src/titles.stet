@@ -2,7 +2,7 @@
 // share a title.
 import ./chapter {
   Chapter, Passage, carried_by, is_applied, is_moved, is_scene_added, marked, moves_of_gap,
-  named_by, place_of_cut, position_below, times_titled, title_of,
+  named_by, place_of_split, position_below, times_titled, title_of,
 }
 import ./edits { Edit, EditId, Gap, Selection }
 import ./replica { met_at, replayed, turn_has_two_steps }
@@ -61,8 +61,8 @@ proof fn edit_keeps_headings(
       to = position_below(before, gap, change.seen)
       same_headings(before.passages, after.passages.without(to), id, title)
     }
-    :split(first) => {
-      (cut, _) = place_of_cut(before.passages, first, change.seen, :words)
+    :split(place) => {
+      (cut, _) = place_of_split(before, place, change.seen)
       is_new = after.passages.size > before.passages.size
       same_headings(
         before.passages,
@@ -191,8 +191,8 @@ proof fn edit_hides_no_other(before: Chapter, after: Chapter, log: [Edit], chang
           }
       }
     }
-    :split(first) => {
-      (cut, _) = place_of_cut(before.passages, first, change.seen, :words)
+    :split(place) => {
+      (cut, _) = place_of_split(before, place, change.seen)
       added = after.passages.size - before.passages.size
       prove every at, now in after.passages {
         was = before.passages[if at <= cut { at } else { at - added }]

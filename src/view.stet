@@ -7,6 +7,7 @@ import ./chapter {
 import ./edits {
   Action, Gap, LetterId, PassageId, Place, Purpose, Run, SceneGap, SceneId, Selection, Side, ids_in,
 }
+import ./splitting { break_before }
 
 pub data VisibleLetter { id: LetterId, char: Char }
 
@@ -28,6 +29,7 @@ pub data View {
   paragraphs: List<Paragraph>,
   passages: List<PassageId>,
   cut_headings: List<PassageId>,
+  chapter: Chapter,  // It has the erased letters too.
 }
 
 pub spec fn times_on_page(paragraphs: [Paragraph], id: LetterId, char: Char) -> Int {
@@ -77,41 +79,46 @@ pub spec fn is_on_page(view: View, id: LetterId) -> Bool {
   }
 }
 
+pub spec fn knows(view: View, id: LetterId) -> Bool {
+  is_on_page(view, id) or has_letter(view.chapter.passages, id)
+}
+
 // The view has every letter and passage that the action needs.
 pub spec fn offers(view: View, action: Action) -> Bool {
   (every id: LetterId {
-    if needs_letter(action, id) { is_on_page(view, id) }
+    if needs_letter(action, id) { knows(view, id) }
   })
     and every id: PassageId {
       if needs_passage(action, id) { view.passages.has(id) }
     }
 }
 
-pub fn View.of(chapter: Chapter) -> View {
+pub fn View.of(take chapter: Chapter) -> View {
   // The page has exactly the letters of the chapter that aren't erased.
   claim every id: LetterId, char: Char {
-    times_on_page(result.paragraphs, id, char) == times_shown(chapter.passages, id, char)
+    times_on_page(result.paragraphs, id, char) == times_shown(old chapter.passages, id, char)
   }
 
   // It also has exactly the chapter's headings.
   claim every title: Text {
     result.paragraphs.count(paragraph => paragraph.title == title)
-      == times_titled(chapter.passages, title)
+      == times_titled(old chapter.passages, title)
   }
 
   // The letters are in the chapter's order, and each paragraph runs from one break to the next.
-  claim result.paragraphs.flat_map(paragraph => paragraph.letters) == visible_in(chapter.passages)
+  claim result.paragraphs.flat_map(paragraph => paragraph.letters)
+    == visible_in(old chapter.passages)
   claim every paragraph in result.paragraphs {
-    is_unbroken(paragraph, chapter)
-      and is_break(chapter, paragraph.last + 1)
+    is_unbroken(paragraph, old chapter)
+      and is_break(old chapter, paragraph.last + 1)
       and (paragraph.letters.size > 0 or paragraph.title is not none)
   }
 
   claim every id: LetterId {
-    if is_on_page(result, id) { has_letter(chapter.passages, id) }
+    if knows(result, id) { has_letter(old chapter.passages, id) }
   }
 
-  claim every id in result.passages { has_passage(chapter.passages, id) }
+  claim every id in result.passages { has_passage(old chapter.passages, id) }
 
   var paragraphs = List<Paragraph>()
   for at, passage in chapter.passages {
@@ -159,7 +166,12 @@ pub fn View.of(chapter: Chapter) -> View {
 
   cut_headings =
     chapter.passages.filter(passage => not passage.cut_by.is_empty()).map(heading => heading.id())
-  View { paragraphs, passages: chapter.passages.map(passage => passage.id()), cut_headings }
+  View {
+    paragraphs,
+    passages: chapter.passages.map(passage => passage.id()),
+    cut_headings,
+    chapter,
+  }
 }
 
 // Returns the passages from `first` to `last`, without any cut heading that lies among them.
@@ -187,15 +199,21 @@ pub fn View.paragraph_of(self, passage: PassageId) -> Int {
     else panic("that passage isn't on the page")
 }
 
-// Returns the text from a letter to the end of its paragraph.
+// Returns the text from a letter, which may be erased, to the end of its paragraph.
 pub fn View.text_from(self, id: LetterId) -> Text {
   for paragraph in @paragraphs {
-    if paragraph.letters.find_where(letter => letter.id == id) is some(at) {
-      return Paragraph { ..paragraph, letters: paragraph.letters[at..] }.text()
+    var text: Text? = none
+    for passage in @chapter.passages[paragraph.first..paragraph.last + 1] {
+      for letter in passage.letters {
+        if letter.id == id { text = "" }
+        if edit text is some(begun) and not letter.is_erased { begun.push_char(letter.char) }
+      }
     }
+
+    if text is some(found) { return found }
   }
 
-  panic("that letter isn't on the page")
+  panic("that letter isn't in a paragraph of the page")
 }
 
 // The position of one letter on the page.
@@ -292,7 +310,9 @@ pub fn View.split(self, cursor: Cursor) -> Action {
   require cursor.letter > 0
   claim offers(self, result)
 
-  :split(@paragraphs[cursor.paragraph].letters[cursor.letter].id)
+  paragraph = @paragraphs[cursor.paragraph]
+  shown = paragraph.letters[cursor.letter].id
+  :split(break_before(@chapter, paragraph.first, paragraph.last, shown))
 }
 
 // Joins a paragraph to the next one, along with any erased passages between them.
