@@ -746,3 +746,26 @@ test "two writers who split between two sentences can each move one, though one 
 
     """)
 }
+
+test "a new paragraph that parts two joins overrules both" {
+  text = """
+    writers Ann Bo
+    > One.
+    > Two.
+    > Three.
+    Ann joins "One"
+    Ann erases "Two."
+    Ann joins "One"
+    Bo writes "New." after "One"
+    """
+  page = ["One.", "New.", "Three."]
+  first = "Ann's join of [One.] and [Two.] (line 5), " + "because another edit keeps the two apart."
+  second =
+    "Ann's join of [One.] and [Three.] (line 7), " + "because another edit keeps the two apart."
+  expect_copies(
+    text,
+    page,
+    [first, second],
+    "10 sent, 2 dropped, 1 repeated. Crashes: 1. Ticks: 28.",
+  )
+}
