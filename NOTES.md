@@ -64,7 +64,7 @@
   stays behind, unless one move takes both sides. The top and the end of a scene stay with it.
 - A join is overruled, and reported, if a simultaneous paragraph move, new paragraph or heading parts
   its two sides, whichever is earlier. It then joins nothing. If several writers made that join, it's
-  reported for each.
+  reported for each. Its two sides are the letters that its writer saw meet.
 - If one writer splits just where another joins, the later edit wins. A join that loses is reported.
   A split is reported if the first standing join to close its break hadn't seen it, and the report
   quotes the paragraph that it began on its writer's copy. A join that's overruled closes nothing.

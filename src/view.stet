@@ -315,12 +315,18 @@ pub fn View.split(self, cursor: Cursor) -> Action {
   :split(break_before(@chapter, paragraph.first, paragraph.last, shown))
 }
 
-// Joins a paragraph to the next one, along with any erased passages between them.
+fn has_text(passage: Passage) -> Bool { passage.letters.any(letter => not letter.is_erased) }
+
+// Joins a paragraph to the next one. It names all the erased passages between the two letters that
+// meet, even those that are already joined, since an edit that parts any of them parts the letters.
 pub fn View.join(self, paragraph: Int) -> Action {
   require not @has_heading(paragraph, paragraph + 1)
   claim offers(self, result)
 
-  :join(@span(@paragraphs[paragraph].last, @paragraphs[paragraph + 1].first))
+  upper = @chapter.passages[..@paragraphs[paragraph].last + 1].find_last_where(has_text)
+    else panic("a paragraph that's shown has text")
+  lower = @chapter.passages[upper + 1..].find_where(has_text) else panic("so has the next one")
+  :join(@span(upper, upper + 1 + lower))
 }
 
 // Moves the paragraphs from `first` to `last` into the gap above paragraph `to`.
