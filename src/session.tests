@@ -769,3 +769,21 @@ test "a new paragraph that parts two joins overrules both" {
     "10 sent, 2 dropped, 1 repeated. Crashes: 1. Ticks: 28.",
   )
 }
+
+test "a join closes a split that only erased letters part it from" {
+  text = """
+    writers Ann Bo
+    > Tom waited.
+    > Then Mary opened the door.
+    Ann erases "Then "
+    sync
+    Ann joins "Tom"
+    Ann splits before "Mary"
+    Bo types " slowly" after "door"
+    Bo joins "Tom"
+    """
+  page = ["Tom waited.Mary opened the door slowly."]
+  ruling = "Ann's split before [Mary opened the door.] (line 7), "
+    + "because Bo's join of [Tom waited.] and [Mary opened the door slowly.] (line 9) closes it."
+  expect_copies(text, page, [ruling], "11 sent, 4 dropped, 0 repeated. Crashes: 0. Ticks: 21.")
+}
