@@ -1,6 +1,6 @@
 // Splits and joins among erased letters, checked by what their writers saw on the page.
 import random
-import ./circle { Circle, after, ann, before, bo, one_first }
+import ./circle { Circle, after, ann, before, bo, either_way, one_first }
 import ./edits { Side }
 import ./intents { Intent, Spot }
 
@@ -55,4 +55,50 @@ test "my join is reported if a paragraph, a heading or a move parts the letters 
   }
 
   expect circle.is_last_reported(joiner) == not circle.merged().contains("bh")
+}
+
+// Returns edits that join "b" to "h" and split them again. The "h" may have been replaced.
+fn reopening(edit rng: random.Rng) -> List<Intent> {
+  closing = closing_up(edit rng)
+  if rng.below(2) == 0 {
+    closing + [:split(before("h"))]
+  } else {
+    closing + [:replace("h", "H"), :split(before("H"))]
+  }
+}
+
+// Returns edits that end with a join just above this letter, which a split may have to part first.
+fn joining_above(letter: Str) -> List<Intent> {
+  above = "{Char(letter[0] - 1)}"
+  if story.contains("|{letter}") { [:join(above)] } else { [:split(before(letter)), :join(above)] }
+}
+
+test "of a split and a join with only erased letters between them, the later wins" (seed: Int) {
+  var rng = random.new(seed)
+  splitting = reopening(edit rng)
+  joining = each(closing_up(edit rng), joining_above(each("c", "d", "e", "f", "g", "h")))
+
+  var circle = one_first(story, splitting, joining)
+  expect circle.merged().lower_ascii().starts_with("a|bh")
+  expect circle.is_last_reported(ann) and not circle.is_last_reported(bo)
+
+  circle = one_first(story, joining, splitting)
+  expect circle.merged().lower_ascii().starts_with("a|b|h")
+  expect circle.is_last_reported(ann) and not circle.is_last_reported(bo)
+}
+
+test "a split and a join both stand if the splitter saw a letter between them" {
+  splitting: List<Intent> = [:join("d"), :split(before("f"))]
+  expect either_way(story, splitting, [:erase("e"), :join("d")]) == "a|bc|d|f|gh|i"
+}
+
+test "a split that undoes a join gives back the paragraph that was joined, with its erased start" {
+  splitting: List<Intent> = [
+    :erase("e"),
+    :join("d"),
+    :split(before("f")),
+    :move("d", "d", before("a")),
+  ]
+  by_bo: List<Intent> = [:insert("X", before("e")), :move("e", "e", after("i"))]
+  expect either_way(story, splitting, by_bo) == "d|a|bc|gh|i|Xf"
 }
