@@ -70,6 +70,9 @@
   quotes the paragraph that it began on its writer's copy. A join that's overruled closes nothing.
   Splits are listed after the other rulings, in the order of edits, and count in the total. A closed
   split is still reported once somebody splits there again.
+- A split and a join with only erased letters between them, on the splitter's copy, are at the same
+  place. If that copy has joins there, the split undoes the nearest, so the erased letters below that
+  go with the lower paragraph.
 - An erased paragraph still counts. If I erase one and join its neighbors while a cowriter moves it,
   my join is overruled, though no text lies between the two.
 - Words typed `after` a phrase go with its last letter, and words typed `before` it go with its first.

@@ -3,7 +3,7 @@ import random
 import ./chapter { Chapter }
 import ./circle { Circle, ann, before, bo }
 import ./edits { Break, Edit, EditId, LetterId, Place, Side }
-import ./history { History, Length, Page, Turn }
+import ./history { History, Length, Page, Turn, letters_shown }
 import ./view { Cursor }
 
 test "a split cuts one paragraph, and unseen words go with the letter that they were typed at" (
@@ -170,6 +170,24 @@ fn is_at_seam(history: History, join: Turn, letter: LetterId) -> Bool {
     and seam.has(root)
 }
 
+// Whether a break is that of an unseen split, whose writer saw only erased letters between it and
+// the join.
+fn is_split_beside(history: History, join: Turn, opening: LetterId) -> Bool {
+  seam = seam_of(join) else return false
+  history.turns.any(split => {
+    (_, first) = split.cut() else return false
+    saw = Page.of(split.saw)
+    shown = letters_shown(split.saw)
+    split.is_concurrent_with(join)
+      and history.root(opening, split.change.seen) == first
+      and seam[1..].any(letter => {
+        root = history.root(letter, split.change.seen) else return false
+        (one, other) = (saw.position(root), saw.position(first))
+        not saw.letters()[min(one, other)..max(one, other)].any(each => shown.has(each))
+      })
+  })
+}
+
 test "a join moves no letter, and only closes breaks that its writer chose" (
   seed: Int,
   edits: Length,
@@ -184,6 +202,7 @@ test "a join moves no letter, and only closes breaks that its writer chose" (
     expect after.openings().all(letter => before.openings().has(letter))
 
     for lower in before.openings().filter(letter => not after.openings().has(letter)) {
+      if is_split_beside(history, join, lower) { continue }
       upper = before.letters()[before.position(lower) - 1]
       expect [upper, lower].all(
         letter => is_at_seam(history, join, letter) or unsure.has(letter.typed_by)

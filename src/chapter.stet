@@ -79,11 +79,15 @@ pub data Replacement { id: EditId, start: LetterId }
 
 pub fn Replacement.opening(self) -> LetterId { LetterId { typed_by: @id, index: 0 } }
 
+// A split that its writer made among erased letters.
+pub data WideSplit { id: EditId, place: Break }
+
 pub type Chapter {
   pub readonly passages: List<Passage> = [],
   pub readonly overruled: List<Overruled> = [],  // only moves and joins: see `rulings`
   pub readonly closings: List<Closing> = [],     // in the order of their joins
   pub readonly replacements: List<Replacement> = [],
+  pub readonly wide_splits: List<WideSplit> = [],
   // one passage for each scene, in order
   pub readonly outline: List<Passage> = [
     Passage { names: [untitled], letters: [], written_by: untitled },
@@ -598,9 +602,49 @@ fn find_tail(letters: [Letter], index: Int, pulled: [LetterId], seen: Version) -
   Set.of(is_in_tail.filter_map((id, is_in) => if is_in { id } else { none }))
 }
 
+// Returns the positions of the passages that begin among a break's erased letters, and still follow
+// the text above it.
+fn Chapter.find_seams_at(self, place: Break) -> List<Int> {
+  claim result == seams_at(@passages, place)
+  claim every at in result { 0 <= at < @passages.size }
+
+  if place.erased.is_empty() { return [] }
+  top = @passages.find_where(passage => passage.letters.any(letter => letter.id == place.above))
+    else return []
+  below = @passages[top + 1..]
+  count = below.find_where(passage => not passage.begins_among(place.erased)) else below.size
+  List.filled_by(count, index => top + 1 + index)
+}
+
+fn Passage.begins_among(self, letters: [LetterId]) -> Bool {
+  claim result == starts_among(self, letters)
+
+  first = @letters.first() else return false
+  letters.has(first.id) or (first.typed_at is some(anchor) and letters.has(anchor))
+}
+
+// A split overrules the joins at its place that its writer hadn't seen.
 fn Chapter.split(edit self, id: EditId, seen: Version, before: Break) {
   proved require are_orderly(@passages) and has_letter(@passages, before.letter)
   claim is_split(old self, self, id, seen, before)
+  claim every letter: LetterId, char: Char {
+    times_shown(@passages, letter, char) == times_shown(old @passages, letter, char)
+  }
+
+  joins = @find_seams_at(before)
+    .flat_map(at => @passages[at].joined_by.filter(join => not seen.has(join)))
+  @make_break(id, seen, before)
+  for join in joins {
+    @overruled.push_unique(Overruled { id: join, reason: :apart })
+  }
+
+  if not before.erased.is_empty() { @wide_splits.push(WideSplit { id, place: before }) }
+}
+
+fn Chapter.make_break(edit self, id: EditId, seen: Version, before: Break) {
+  proved require are_orderly(@passages) and has_letter(@passages, before.letter)
+  claim is_broken(old @passages, @passages, id, seen, before, twins_of(old self, before))
+  claim reports(old @overruled, @overruled, joins_reopened(old self, seen, before))
   claim every letter: LetterId, char: Char {
     times_shown(@passages, letter, char) == times_shown(old @passages, letter, char)
   }
@@ -617,7 +661,6 @@ fn Chapter.split(edit self, id: EditId, seen: Version, before: Break) {
     head.names.push(id)
     head.joined_by.retain(join => not seen.has(join))
     @pull_apart(at)
-    prove is_split_at(old self, self, id, seen, at, index, before.replaced)
     return
   }
 
@@ -634,13 +677,25 @@ fn Chapter.split(edit self, id: EditId, seen: Version, before: Break) {
   head.letters.retain(each => not in_tail.has(each.id))
   head.rest = id
   @passages.insert(at + 1, tail)
-  prove is_split_at(old self, self, id, seen, at, index, before.replaced)
+}
+
+// Returns the positions of the breaks that unseen splits have made at the same place as these
+// seams.
+fn Chapter.find_splits_at(self, seams: [Int], seen: Version) -> List<Int> {
+  claim result == splits_at(self, seams, seen)
+  claim every at in result { 0 <= at < @passages.size }
+
+  @wide_splits.filter(split => not seen.has(split.id)).flat_map(split => {
+    near = @find_seams_at(split.place)
+    is_met = near.any(at => seams.has(at))
+    near.filter(at => is_met and not seams.has(at) and @passages[at].names.has(split.id))
+  })
 }
 
 fn Chapter.join(edit self, id: EditId, seen: Version, passages: [PassageId]) {
   proved require is_linked(@passages) and has_passages(@passages, passages)
   claim is_joined(old self, self, id, seen, passages)
-  claim @closings == old @closings + closings_by(old @passages, id, seen, passages)
+  claim @closings == old @closings + closings_by(old self, id, seen, passages)
   claim every letter: LetterId, char: Char {
     times_shown(@passages, letter, char) == times_shown(old @passages, letter, char)
   }
@@ -663,8 +718,10 @@ fn Chapter.join(edit self, id: EditId, seen: Version, passages: [PassageId]) {
   }
 
   prove seams == range_list(1, passages.size).map(index => position_of(@passages, passages[index]))
+  seams.append(@find_splits_at(seams, seen))
+  prove seams == seams_of(self, passages, seen)
   closings = seams.flat_map(seam => @passages[seam].closings_by(id, seen))
-  prove closings == closings_by(@passages, id, seen, passages)
+  prove closings == closings_by(self, id, seen, passages)
   @closings.append(closings)
 
   for done, seam in seams {

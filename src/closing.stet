@@ -3,7 +3,7 @@ import ./causality { is_causal }
 import ./chapter {
   Chapter, Closing, Overruled, Passage, can_join, carried_by, closings_at, closings_by, is_applied,
   is_closed_unseen, is_inside, is_intact, is_listed, is_standing_for, marked, moves_of_gap,
-  named_by, overlaps, place_of_split, position_below, position_of,
+  named_by, overlaps, place_of_split, position_below, seams_of,
 }
 import ./edits { Edit, EditId, PassageId, is_seen }
 import ./replica { is_in_order, met_at, replayed, turn_has_two_steps }
@@ -111,20 +111,17 @@ proof fn others_join_nothing(before: Chapter, after: Chapter, change: Edit) {
   }
 }
 
-proof fn seam_is_closed(passages: [Passage], change: Edit, names: [PassageId], at: Int) {
-  require can_join(passages, names, change.seen), 0 <= at < passages.size
-  require any index in 1..names.size { position_of(passages, names[index]) == at }
-  claim every name in passages[at].names {
-    name == passages[at].written_by
-      or closings_by(passages, change.id, change.seen, names)
+proof fn seam_is_closed(chapter: Chapter, change: Edit, names: [PassageId], at: Int) {
+  require can_join(chapter.passages, names, change.seen), 0 <= at < chapter.passages.size
+  require seams_of(chapter, names, change.seen).has(at)
+  claim every name in chapter.passages[at].names {
+    name == chapter.passages[at].written_by
+      or closings_by(chapter, change.id, change.seen, names)
         .any(each => each.split == name and each.join == change.id)
   }
 
-  seams = range_list(1, names.size).map(index => position_of(passages, names[index]))
-  prove every index in 1..names.size { seams[index - 1] == position_of(passages, names[index]) }
-  prove seams.has(at)
-  prove every closing in closings_at(passages[at], change.id, change.seen) {
-    closings_by(passages, change.id, change.seen, names).has(closing)
+  prove every closing in closings_at(chapter.passages[at], change.id, change.seen) {
+    closings_by(chapter, change.id, change.seen, names).has(closing)
   }
 }
 
@@ -133,7 +130,7 @@ proof fn edit_is_recorded(before: Chapter, after: Chapter, log: [Edit], change: 
   claim is_recorded(after, log + [change])
 
   if change.action is :join(names) {
-    added = closings_by(before.passages, change.id, change.seen, names)
+    added = closings_by(before, change.id, change.seen, names)
     prove every closing in added {
       closing.join == change.id and closing.was_seen == is_seen(closing.split, change.seen)
     }
@@ -142,8 +139,8 @@ proof fn edit_is_recorded(before: Chapter, after: Chapter, log: [Edit], change: 
       has_closings(passage, after.closings, log + [change])
     } by {
       if can_join(before.passages, names, change.seen)
-          and any index in 1..names.size { position_of(before.passages, names[index]) == at } {
-        seam_is_closed(before.passages, change, names, at)
+          and seams_of(before, names, change.seen).has(at) {
+        seam_is_closed(before, change, names, at)
       }
     }
   } else {

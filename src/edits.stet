@@ -75,9 +75,16 @@ pub type Purpose = adds | replaces_letter | replaces_phrase
 // erases any phrase that the text replaces, so no copy can have one without the other.
 pub data Place { side: Side, letter: LetterId, purpose: Purpose = :adds, replaced: List<Run> = [] }
 
-// A new paragraph break, just before a letter. The text below it has replaced some erased letters,
-// so those go below it too, with the words that cowriters have typed at them.
-pub data Break { letter: LetterId, replaced: List<LetterId> = [] }
+// A new paragraph break, and the erased letters that its writer's copy had around it.
+pub data Break {
+  letter: LetterId,  // It falls just before this one, which may be erased.
+  above: LetterId,   // the last letter that showed above it
+  // If erased letters came next, those and the one that they led up to. A join before any of them
+  // is at the same place as the break.
+  erased: List<LetterId>,
+  // The text below has replaced these, so they go below too, with the words that are typed at them.
+  replaced: List<LetterId>,
+}
 
 // The space between two paragraphs, named by the passages on either side of it. There's none above
 // the top of its scene, and none below its end.

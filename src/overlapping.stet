@@ -2,8 +2,8 @@
 import ./causality { is_causal }
 import ./chapter {
   Chapter, Passage, carried_by, holds, is_applied, is_inside, is_intact, is_listed, is_moved,
-  is_outlined, is_split_at, is_taken, marked, moves_of_gap, named_by, outline_gap, outline_name,
-  overlaps, parted_joins, position_below,
+  is_outlined, is_taken, marked, moves_of_gap, named_by, outline_gap, outline_name, overlaps,
+  parted_joins, place_of_split, position_below,
 }
 import ./edits { Edit, EditId, Gap, LetterId, SceneGap, Selection, Version, is_seen, is_within }
 import ./replica { is_in_order, met_at, replayed, turn_has_two_steps }
@@ -307,21 +307,14 @@ proof fn edit_leaves_own_marks(before: Chapter, after: Chapter, change: Edit) {
       }
     }
     :split(place) => {
-      prove every cut, passage in before.passages {
-        every index in 0..passage.letters.size {
-          if is_split_at(before, after, change.id, change.seen, cut, index, place.replaced) {
-            leaves_own_marks(before, after, change)
-          }
-        }
-      } by {
-        prove only_parts(before, after)
-        prove every at, heir in after.passages {
-          before.passages.get(
-            if at <= cut or after.passages.size == before.passages.size { at } else { at - 1 }
-          ) is some(was)
-            and heir.moved_by == was.moved_by
-            and (heir.joined_by == was.joined_by or heir.joined_by.size == 0)
-        }
+      (cut, _) = place_of_split(before, place, change.seen)
+      prove only_parts(before, after)
+      prove every at, heir in after.passages {
+        before.passages.get(
+          if at <= cut or after.passages.size == before.passages.size { at } else { at - 1 }
+        ) is some(was)
+          and heir.moved_by == was.moved_by
+          and (heir.joined_by == was.joined_by or heir.joined_by.size == 0)
       }
     }
     :insert(_, _) | :erase(_) | :join(_) | :add_scene(_, _) | :cut_scene(_, _) => {}

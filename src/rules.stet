@@ -225,17 +225,45 @@ pub spec fn is_overruled(before: Chapter, after: Chapter, id: EditId, reason: Re
     and after.overruled == before.overruled + [Overruled { id, reason }]
 }
 
-// The join hides the break above each passage that it names but the first. It changes nothing else.
-pub spec fn hides_breaks(
-  before: [Passage],
-  after: [Passage],
-  id: EditId,
-  names: [PassageId],
-) -> Bool {
+pub spec fn starts_among(passage: Passage, ids: [LetterId]) -> Bool {
+  passage.letters.size > 0 and any id in ids {
+    id == passage.letters[0].id or id == passage.letters[0].typed_at
+  }
+}
+
+// The breaks and joins that only erased letters part from this break, on its writer's copy.
+pub spec fn seams_at(passages: [Passage], place: Break) -> [Int] {
+  top = passages.find_where(passage => holds(passage, place.above)) else return []
+  below = passages[top + 1..]
+  count = below.find_where(passage => not starts_among(passage, place.erased)) else below.size
+  range_list(top + 1, top + 1 + count)
+}
+
+// The breaks of the splits that this writer hadn't seen, and that are at the same place as a seam.
+pub spec fn splits_at(chapter: Chapter, seams: [Int], seen: Version) -> [Int] {
+  chapter.wide_splits.filter(split => not is_seen(split.id, seen)).flat_map(split => {
+    near = seams_at(chapter.passages, split.place)
+    near.filter(at => {
+      near.any(other => seams.has(other))
+        and not seams.has(at)
+        and chapter.passages.get(at) is some(passage)
+        and passage.names.has(split.id)
+    })
+  })
+}
+
+// A join's seams are above each passage that it names but the first, and at those splits.
+pub spec fn seams_of(chapter: Chapter, names: [PassageId], seen: Version) -> [Int] {
+  named = range_list(1, names.size).map(index => position_of(chapter.passages, names[index]))
+  named + splits_at(chapter, named, seen)
+}
+
+// The join hides the break at each of its seams. It changes nothing else.
+pub spec fn hides_breaks(before: [Passage], after: [Passage], id: EditId, seams: [Int]) -> Bool {
   after.size == before.size and every at, passage in before {
-    is_seam = any index in 1..names.size { position_of(before, names[index]) == at }
     after[at] == Passage { ..passage, joined_by: after[at].joined_by } and every join: EditId {
-      after[at].joined_by.has(join) == (passage.joined_by.has(join) or (is_seam and join == id))
+      after[at].joined_by.has(join)
+        == (passage.joined_by.has(join) or (seams.has(at) and join == id))
     }
   }
 }
@@ -249,7 +277,8 @@ pub spec fn is_joined(
   names: [PassageId],
 ) -> Bool {
   if can_join(before.passages, names, seen) {
-    hides_breaks(before.passages, after.passages, id, names) and after.overruled == before.overruled
+    hides_breaks(before.passages, after.passages, id, seams_of(before, names, seen))
+      and after.overruled == before.overruled
   } else {
     is_overruled(before, after, id, :apart)
   }
@@ -264,19 +293,17 @@ pub spec fn closings_at(passage: Passage, join: EditId, seen: Version) -> [Closi
 
 // A join that stands at its turn closes every split that made one of the breaks that it hides.
 pub spec fn closings_by(
-  passages: [Passage],
+  chapter: Chapter,
   id: EditId,
   seen: Version,
   names: [PassageId],
 ) -> [Closing] {
-  if not can_join(passages, names, seen) { return [] }
-  range_list(1, names.size)
-    .map(index => position_of(passages, names[index]))
-    .flat_map(at => if passages.get(at) is some(passage) {
-      closings_at(passage, id, seen)
-    } else {
-      []
-    })
+  if not can_join(chapter.passages, names, seen) { return [] }
+  seams_of(chapter, names, seen).flat_map(at => if chapter.passages.get(at) is some(passage) {
+    closings_at(passage, id, seen)
+  } else {
+    []
+  })
 }
 
 pub spec fn is_standing_for(chapter: Chapter, closing: Closing, split: EditId) -> Bool {
@@ -377,42 +404,33 @@ pub spec fn is_cut(
     and after[at + 1].letters == tail
 }
 
-// The split is just where a passage begins. It shows the break there, which overrules the joins
-// that its writer hadn't seen.
-pub spec fn is_reopened(
-  before: Chapter,
-  after: Chapter,
-  id: EditId,
-  seen: Version,
-  at: Int,
-) -> Bool {
-  whole = before.passages.get(at) else return false
-  reopened = after.passages.get(at) else return false
-  after.passages == before.passages.with_item_at(at, reopened)
+// The split is just where a passage begins, and shows the break there.
+pub spec fn is_reopened(before: [Passage], after: [Passage], id: EditId, at: Int) -> Bool {
+  whole = before.get(at) else return false
+  reopened = after.get(at) else return false
+  after == before.with_item_at(at, reopened)
     and reopened == Passage { ..whole, names: reopened.names, joined_by: [] }
     and reopened.names == whole.names + [id]
-    and reports(
-      before.overruled,
-      after.overruled,
-      whole.joined_by.filter(join => not is_seen(join, seen)),
-    )
+}
+
+pub spec fn leaves_no_head(whole: Passage, index: Int, pulled: [LetterId], seen: Version) -> Bool {
+  whole.letters.all(letter => goes_below(whole.letters, index, pulled, seen, letter.id))
 }
 
 pub spec fn is_split_at(
-  before: Chapter,
-  after: Chapter,
+  before: [Passage],
+  after: [Passage],
   id: EditId,
   seen: Version,
   at: Int,
   index: Int,
   pulled: [LetterId],
 ) -> Bool {
-  whole = before.passages.get(at) else return false
-  if whole.letters.all(letter => goes_below(whole.letters, index, pulled, seen, letter.id)) {
-    is_reopened(before, after, id, seen, at)
+  whole = before.get(at) else return false
+  if leaves_no_head(whole, index, pulled, seen) {
+    is_reopened(before, after, id, at)
   } else {
-    is_cut(before.passages, after.passages, id, seen, at, index, pulled)
-      and after.overruled == before.overruled
+    is_cut(before, after, id, seen, at, index, pulled)
   }
 }
 
@@ -573,6 +591,35 @@ pub spec fn place_of_split(chapter: Chapter, place: Break, seen: Version) -> (In
   place_of_cut(chapter.passages, place.letter, twins_of(chapter, place), seen, :words)
 }
 
+pub spec fn is_broken(
+  before: [Passage],
+  after: [Passage],
+  id: EditId,
+  seen: Version,
+  place: Break,
+  twins: [LetterId],
+) -> Bool {
+  (at, index) = place_of_cut(before, place.letter, twins, seen, :words)
+  falls_at(before, place.letter, twins, seen, at, index)
+    and is_split_at(before, after, id, seen, at, index, place.replaced)
+}
+
+pub spec fn joins_unseen(passages: [Passage], at: Int, seen: Version) -> [EditId] {
+  passage = passages.get(at) else return []
+  passage.joined_by.filter(join => not is_seen(join, seen))
+}
+
+pub spec fn joins_reopened(chapter: Chapter, seen: Version, place: Break) -> [EditId] {
+  (at, index) = place_of_split(chapter, place, seen)
+  whole = chapter.passages.get(at) else return []
+  if leaves_no_head(whole, index, place.replaced, seen) {
+    joins_unseen(chapter.passages, at, seen)
+  } else {
+    []
+  }
+}
+
+// A split makes its break, and overrules the joins that its writer hadn't seen at the same place.
 pub spec fn is_split(
   before: Chapter,
   after: Chapter,
@@ -580,9 +627,9 @@ pub spec fn is_split(
   seen: Version,
   place: Break,
 ) -> Bool {
-  (at, index) = place_of_split(before, place, seen)
-  falls_at(before.passages, place.letter, twins_of(before, place), seen, at, index)
-    and is_split_at(before, after, id, seen, at, index, place.replaced)
+  near = seams_at(before.passages, place).flat_map(at => joins_unseen(before.passages, at, seen))
+  is_broken(before.passages, after.passages, id, seen, place, twins_of(before, place))
+    and reports(before.overruled, after.overruled, joins_reopened(before, seen, place) + near)
 }
 
 pub spec fn are_orderly(passages: [Passage]) -> Bool {
@@ -591,7 +638,7 @@ pub spec fn are_orderly(passages: [Passage]) -> Bool {
 
 pub spec fn is_applied(before: Chapter, after: Chapter, change: Edit) -> Bool {
   Edit { id, seen, action } = change
-  closings = if action is :join(names) { closings_by(before.passages, id, seen, names) } else { [] }
+  closings = if action is :join(names) { closings_by(before, id, seen, names) } else { [] }
   after.closings == before.closings + closings
     and is_outlined(before, after, change)
     and match action {

@@ -180,7 +180,7 @@ proof fn split_grows(
   pulled: [LetterId],
 ) {
   require is_next(before, change), change.action is :split(_)
-  require is_split_at(before, after, change.id, change.seen, at, index, pulled)
+  require is_split_at(before.passages, after.passages, change.id, change.seen, at, index, pulled)
   claim grows_by(before.passages, after.passages, change)
 
   if is_cut(before.passages, after.passages, change.id, change.seen, at, index, pulled) {

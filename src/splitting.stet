@@ -25,7 +25,13 @@ pub fn break_before(chapter: Chapter, first: Int, last: Int, shown: LetterId) ->
     }
   }
 
-  Break { letter: letters[at].id, replaced: find_pulled(letters, at, chapter.replacements) }
+  replaced = find_pulled(letters, at, chapter.replacements)
+  erased = if at > above + 1 { letters[above + 1..at + 1].map(letter => letter.id) } else { [] }
+
+  // If there's a join among the erased letters, the split undoes the nearest.
+  seams = chapter.passages[first..last + 1].map(passage => passage.letters[0].id)
+  seam = erased.last_where(id => seams.has(id) and not replaced.has(id))
+  Break { letter: seam else letters[at].id, above: letters[above].id, erased, replaced }
 }
 
 // Returns the erased letters that have to go below a break before `letters[at]`, since their
