@@ -75,7 +75,7 @@ pub data Overruled { id: EditId, reason: Reason }
 pub data Closing { split: EditId, join: EditId, was_seen: Bool }
 
 // An edit that replaced a phrase, and that phrase's first letter.
-pub data Replacement { id: EditId, start: LetterId }
+pub data Replacement { id: EditId, start: LetterId, purpose: Purpose }
 
 pub fn Replacement.opening(self) -> LetterId { LetterId { typed_by: @id, index: 0 } }
 
@@ -256,7 +256,7 @@ fn Chapter.carry_out(edit self, change: Edit) {
     :insert(place, text) => {
       if place.replaced.first() is some(run) {
         start = LetterId { typed_by: run.typed_by, index: run.from }
-        @replacements.push(Replacement { id, start })
+        @replacements.push(Replacement { id, start, purpose: place.purpose })
         @erase(place.replaced)
       }
 
@@ -649,8 +649,10 @@ fn Chapter.make_break(edit self, id: EditId, seen: Version, before: Break) {
     times_shown(@passages, letter, char) == times_shown(old @passages, letter, char)
   }
 
-  // A phrase and its replacement begin at the same spot.
-  openings = @replacements.filter(each => each.start == before.letter).map(each => each.opening())
+  // A phrase and the replacement inside it begin at the same spot.
+  openings = @replacements
+    .filter(each => each.start == before.letter and each.purpose is :replaces_phrase)
+    .map(each => each.opening())
   (at, index) = @find_cut(before.letter, before.replaced + openings, seen, :words)
   edit head = @passages[at]
   in_tail = find_tail(head.letters, index, before.replaced, seen)

@@ -95,3 +95,13 @@ test "a split inside a replacement leaves the words typed before its phrase abov
   by_ann: List<Intent> = [:replace("ef", "X"), :replace("X", "YZ"), :split(before("Z"))]
   expect either_way(story, by_ann, [:insert("<", before("e"))]) == "ab|cd<Y|Zgh|ij"
 }
+
+test "a split between two replacements stays below the words typed after the upper one" {
+  var circle = one_first("abcd", [:replace("b", "X")], [:replace("bc", "Y")])
+  circle.sync()
+  circle.act(ann, :insert("12", after("X")))
+  circle.act(ann, :split(before("2")))
+  for _ in 0..each(0, 2) { circle.make(bo, :erase([])) }  // These change nothing but Bo's clock.
+  circle.act(bo, :split(before("Y")))
+  expect circle.merged() == "aX1|2|Yd"
+}

@@ -583,7 +583,7 @@ pub spec fn place_of_cut(
 pub spec fn twins_of(chapter: Chapter, place: Break) -> [LetterId] {
   place.replaced
     + chapter.replacements
-      .filter(each => each.start == place.letter)
+      .filter(each => each.start == place.letter and each.purpose is :replaces_phrase)
       .map(each => LetterId { typed_by: each.id, index: 0 })
 }
 
