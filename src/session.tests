@@ -787,3 +787,47 @@ test "a join closes a split that only erased letters part it from" {
     + "because Bo's join of [Tom waited.] and [Mary opened the door slowly.] (line 9) closes it."
   expect_copies(text, page, [ruling], "11 sent, 4 dropped, 0 repeated. Crashes: 0. Ticks: 21.")
 }
+
+test "a paragraph written before a leftover stays with it when its scene has moved" {
+  text = """
+    writers Ann Bo
+    scene "Storm"
+    > The storm came.
+    scene "Pier"
+    > They had parted.
+    scene "Dawn"
+    > Morning came.
+    Bo goes offline
+    Ann cuts scene "Pier"
+    Ann moves scene "Storm" after scene "Dawn"
+    Bo writes "Second, he waved." before "They had"
+    Bo writes "First, he came." before "Second"
+    """
+  page = [
+    "-- Dawn --", "Morning came.", "-- Storm --", "The storm came.", "First, he came.",
+    "Second, he waved.",
+  ]
+  expect_copies(text, page, [], "9 sent, 1 dropped, 2 repeated. Crashes: 1. Ticks: 29.")
+}
+
+test "a paragraph written before a leftover is directly above it" {
+  text = """
+    writers Ann Bo Cy
+    scene "Storm"
+    > The storm came.
+    scene "Pier"
+    > They had parted.
+    Ann goes offline
+    Bo writes "Second, he waved." before "They had"
+    sync
+    Bo goes offline
+    Ann cuts scene "Pier"
+    Ann goes online
+    sync
+    Ann writes "Thunder." before "Second"
+    Bo types " twice" after "waved"
+    Bo writes "First, he came." before "Second"
+    """
+  page = "  The storm came.\n\n  Thunder.\n\n  First, he came.\n\n  Second, he waved twice.\n\n"
+  expect played(text).ends_with("-- Storm --\n\n{page}The copies agree. Overruled edits: 0.\n")
+}
