@@ -162,3 +162,45 @@ fn improvised(edit circle: Circle, seed: Int, edits: Length) -> (Text, List<Size
 
   (circle.merged(), circle.rulings().map(((writer, _)) => writer))
 }
+
+// Returns an edit that moves nothing. Most are of the kinds that make or use leftovers.
+fn unmoving_intent(view: View, new: Str, side: Side, edit rng: random.Rng) -> Intent? {
+  if rng.below(2) == 0 {
+    letter = try rng.choice(view.texts().join("").char_list())
+    return :write(new, Spot { side, phrase: "{letter}" })
+  }
+
+  intent = try random_intent(view, new, edit rng)
+  if intent is :move(_, _, _) | :move_in(_, _, _) | :move_scene(_, _, _) { none } else { intent }
+}
+
+// Each paragraph that's written beside another has to end up on that side of it.
+fn expect_sides_kept(seed: Int, edits: Length, usual_side: Side) {
+  var rng = random.new(seed), circle = Circle("a|#s|b|c|#t|d|e"), pairs = List<(Text, Text)>()
+  for turn in 0..edits {
+    writer = rng.below(3)
+    new = Char.of(u32(0x4e00 + turn)) else panic("those are all characters")
+    intent = unmoving_intent(circle.view(writer), "{new}", usual_side, edit rng) else continue
+    circle.act(writer, intent) catch _ { continue }
+    if intent is :write(text, some(Spot { side, phrase })) and side == usual_side {
+      pairs.push(if side is :before { (text, phrase) } else { (phrase, text) })
+    }
+
+    if rng.below(2) == 0 { circle.send(rng.below(3), rng.below(3)) }
+  }
+
+  // This has the erased letters too.
+  _ = circle.merged()
+  chars = circle.copies[ann].chapter().passages
+    .flat_map(passage => passage.letters.map(letter => "{letter.char}"))
+  for (upper, lower) in pairs {
+    expect chars.find(upper) is some(at) and chars[at..].has(lower)
+  }
+}
+
+test "a paragraph that I write before another is above it, if nobody moves anything" (
+  seed: Int,
+  edits: Length,
+) {
+  expect_sides_kept(seed, edits, :before)
+}
