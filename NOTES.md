@@ -39,6 +39,8 @@
 14. No copy ever shows half of a replacement, whatever messages are lost and whoever crashes.
 15. Words that I type beside a phrase follow it when a cowriter replaces it, splits off its sentence
     and moves that.
+16. A paragraph that I write before or after another lands on that side of it, unless somebody moves
+    something meanwhile.
 
 ## Other rules that a user would notice
 - Edits are ordered by a Lamport clock, and then by the order of the `writers` line. So a move that
@@ -109,6 +111,8 @@
 - A cut frees its title from its own turn in the order of edits.
 - A cut erases the text that I saw in the scene, even if a cowriter has meanwhile moved that out or
   divided it off. Cut paragraphs still count, as erased ones do, and two moves of a cut scene overlap.
+- If I haven't seen a cut, and its leftovers have become the scene above's, what I put at the cut
+  scene's top goes directly above the paragraph that I saw there, unless that's been moved.
 - A scene that I add or move to where I've seen one cut goes below its leftovers, and below the scenes
   that cowriters have meanwhile divided from it.
 - An edit is accepted once it's on its writer's disk. A crashed device restarts after six ticks, or

@@ -336,15 +336,40 @@ fn Chapter.find_pieces(self, id: PassageId, seen: Version) -> List<Int> {
   pieces
 }
 
+// Whether no cowriter has moved a paragraph or a scene without this writer's knowledge.
+fn Chapter.is_unmoved(self, seen: Version) -> Bool {
+  claim result == nobody_has_moved(self, seen)
+
+  @passages.all(passage => passage.unseen_move(seen) is none)
+    and @outline.all(scene => scene.unseen_move(seen) is none)
+}
+
 // Returns the position of the passage that's just below the gap, and the unseen moves that have
-// brought the gap there. If a cowriter has moved one side of the gap away, the gap stays with the
-// other. If both sides have moved, it goes with the upper one.
+// brought the gap there.
 fn Chapter.find_gap(self, gap: Gap, seen: Version) -> (Int, List<EditId>) {
   proved require is_linked(@passages) and has_sides(@passages, gap)
   claim result.0 == position_below(self, gap, seen) and 0 <= result.0 <= @passages.size
   claim result.1 == moves_of_gap(self, gap, seen)
 
-  pieces = @find_pieces(gap.above else return (@find_top(gap.scene), []), seen)
+  (at, moves) = @follow_gap(gap, seen)
+
+  // Even with no move, the two sides can have changed places, since paragraphs that were written at
+  // once are put in another order if leftovers are adopted first.
+  if gap.side is :before and gap.below is some(lower) and @is_unmoved(seen) {
+    return (min(at, @find_passage(lower)), moves)
+  }
+
+  (at, moves)
+}
+
+// If a cowriter has moved one side of the gap away, the gap stays with the other. If both sides
+// have moved, it goes with the upper one.
+fn Chapter.follow_gap(self, gap: Gap, seen: Version) -> (Int, List<EditId>) {
+  proved require is_linked(@passages) and has_sides(@passages, gap)
+  claim result.0 == position_followed(self, gap, seen) and 0 <= result.0 <= @passages.size
+  claim result.1 == moves_of_gap(self, gap, seen)
+
+  pieces = @find_pieces(gap.above else return @find_top_gap(gap, seen), seen)
   if pieces.last_where(at => @passages[at].unseen_move(seen) is none) is some(at)
       and not @has_strayed(at, gap, seen) {
     return (at + 1, @passages[at].unseen_moves(seen))
@@ -357,6 +382,22 @@ fn Chapter.find_gap(self, gap: Gap, seen: Version) -> (Int, List<EditId>) {
 
   above = pieces[pieces.size - 1]
   (above + 1, @passages[above].unseen_moves(seen))
+}
+
+// The top of a scene is under its heading, unless that has sunk below the scene's leftovers.
+fn Chapter.find_top_gap(self, gap: Gap, seen: Version) -> (Int, List<EditId>) {
+  proved require has_sides(@passages, gap) and gap.above is none
+  claim result.0 == position_followed(self, gap, seen) and 0 <= result.0 <= @passages.size
+  claim result.1 == moves_of_gap(self, gap, seen)
+
+  if @is_vacated(gap.scene) and gap.below is some(lower) {
+    below = @find_passage(lower)
+    if @passages[below].unseen_move(seen) is none {
+      return (below, @passages[below].unseen_moves(seen))
+    }
+  }
+
+  (@find_top(gap.scene), [])
 }
 
 // Parts a passage from the one above it, which overrules the joins between them.

@@ -12,6 +12,12 @@ pub fn Passage.shown_title(self) -> Text? {
 // Whether a writer has seen this heading's scene cut.
 fn Passage.is_cut_for(self, seen: Version) -> Bool { @cut_by.any(cut => seen.has(cut)) }
 
+fn Chapter.is_vacated(self, scene: SceneId) -> Bool {
+  claim result == was_vacated(self, scene)
+
+  @vacated.any(heading => heading == scene)
+}
+
 fn Chapter.cut_scene(edit self, id: EditId, heading: PassageId, runs: [Run]) {
   proved require has_passage(@passages, heading)
   claim is_scene_cut(old @passages, @passages, id, heading, runs)

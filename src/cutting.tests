@@ -141,3 +141,18 @@ test "my move of the scene above neither takes the cut one's place along nor ove
   expect one_first(story, moving, [:move_scene("t", :after, "v")]).rulings().is_empty()
   expect one_first(story, [:move_scene("t", :after, "v")], moving).rulings().is_empty()
 }
+
+test "what I write before a leftover is above it, though the paragraph above has dropped below it" {
+  var circle = one_first("A|#t|B", cutting, [:write("X", before("B"))])
+  for _ in 0..3 { circle.make(cy, :erase([])) }  // These change nothing but Cy's clock.
+  circle.act(cy, :write("Y", before("B")))
+  circle.send(ann, cy)
+  circle.send(bo, cy)
+  expect circle.text(cy) == "A|Y|X"
+  circle.act(cy, :write("Z", before("X")))
+
+  // This adopts the "X" before the "Y" is written, which then lands just above the "B".
+  circle.send(bo, ann)
+  circle.act(ann, :write("W", after("A")))
+  expect circle.merged() == "A|W|Z|X|Y"
+}

@@ -87,8 +87,9 @@ pub data Break {
 }
 
 // The space between two paragraphs, named by the passages on either side of it. There's none above
-// the top of its scene, and none below its end.
-pub data Gap { above: PassageId?, below: PassageId?, scene: SceneId = none }
+// the top of its scene, and none below its end. A new paragraph is written `:after` the upper one
+// or `:before` the lower.
+pub data Gap { above: PassageId?, below: PassageId?, scene: SceneId = none, side: Side = :after }
 
 pub fn Gap.has_side(self, passage: PassageId) -> Bool { @above == passage or @below == passage }
 

@@ -125,7 +125,7 @@ pub fn Intent.action(self, view: View) -> Action {
   claim if succeeds { offers(view, result) }
 
   match self {
-    :write(text, some(spot)) => view.write(find_gap(view, spot), text)
+    :write(text, some(spot)) => view.write(find_gap(view, spot), text, spot.side)
     :write(text, none) => view.write(view.paragraphs.size, text)
     :insert(text, spot) => view.insert(spot.side, find(view, spot.phrase).edge(spot.side), text)
     :erase(phrase) => {

@@ -134,17 +134,38 @@ pub spec fn upper_side(chapter: Chapter, gap: Gap, seen: Version) -> Int? {
   if strays(chapter, pieces[index], gap, seen) { none } else { pieces[index] }
 }
 
+// The lower side of a gap at the top of a vacated scene, unless an unseen move has taken that.
+pub spec fn top_leftover(chapter: Chapter, gap: Gap, seen: Version) -> Int? {
+  below = position_of(chapter.passages, try gap.below)
+  is_kept = was_vacated(chapter, gap.scene) and not is_taken_at(chapter.passages, below, seen)
+  if is_kept { below } else { none }
+}
+
 // The position of the passage that's now just below a gap. The gap stays at its scene's top, or
 // under its upper side. Failing that, it stays over its lower side or at its scene's end, and if
 // the lower side has been taken too, it goes with the upper one.
-pub spec fn position_below(chapter: Chapter, gap: Gap, seen: Version) -> Int {
+pub spec fn position_followed(chapter: Chapter, gap: Gap, seen: Version) -> Int {
   passages = chapter.passages
-  above = gap.above else return top_of(passages, gap.scene)
+  above = gap.above else return (top_leftover(chapter, gap, seen) else top_of(passages, gap.scene))
   if upper_side(chapter, gap, seen) is some(at) { return at + 1 }
 
   lower = gap.below else return end_of(chapter, gap.scene, seen)
   below = position_of(passages, lower)
   if is_taken_at(passages, below, seen) { last_piece(passages, above, seen) + 1 } else { below }
+}
+
+pub spec fn nobody_has_moved(chapter: Chapter, seen: Version) -> Bool {
+  (every passage in chapter.passages { not is_taken(passage, seen) })
+    and every scene in chapter.outline { not is_taken(scene, seen) }
+}
+
+// That position, except that what's written before a paragraph stays above it if nobody has moved
+// anything.
+pub spec fn position_below(chapter: Chapter, gap: Gap, seen: Version) -> Int {
+  followed = position_followed(chapter, gap, seen)
+  lower = gap.below else return followed
+  is_held = gap.side is :before and nobody_has_moved(chapter, seen)
+  if is_held { min(followed, position_of(chapter.passages, lower)) } else { followed }
 }
 
 // The moves that this writer hadn't seen, and that have brought the passage to where it is.
@@ -155,9 +176,14 @@ pub spec fn moves_unseen(passage: Passage, seen: Version) -> [EditId] {
 
 // Those moves, for the side that a gap stays with. The top and the end have none.
 pub spec fn moves_of_gap(chapter: Chapter, gap: Gap, seen: Version) -> [EditId] {
-  if gap.above is none { return [] }
   passages = chapter.passages
-  to = position_below(chapter, gap, seen)
+  if gap.above is none {
+    at = top_leftover(chapter, gap, seen) else return []
+    lower = passages.get(at) else return []
+    return as_stored(moves_unseen(lower, seen))
+  }
+
+  to = position_followed(chapter, gap, seen)
   stays_below = upper_side(chapter, gap, seen) is none
     and not (gap.below is some(lower) and is_taken_at(passages, position_of(passages, lower), seen))
   if stays_below and gap.below is none { return [] }

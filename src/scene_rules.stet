@@ -46,12 +46,16 @@ pub spec fn was_displaced(passages: [Passage], number: Int, seen: Version) -> Bo
     and moves_unseen(heading, seen).size > 0
 }
 
+pub spec fn was_vacated(chapter: Chapter, scene: SceneId) -> Bool {
+  scene is some(heading) and chapter.vacated.has(heading)
+}
+
 pub spec fn lies_in(chapter: Chapter, at: Int, scene: SceneId, seen: Version) -> Bool {
   opaque
 
   own = scene_number(chapter.passages, at)
   pieces_of(chapter.outline, outline_name(chapter, scene), seen).has(own)
-    or (scene is some(heading) and chapter.vacated.has(heading))
+    or was_vacated(chapter, scene)
     or was_displaced(chapter.passages, own, seen)
     or was_displaced(chapter.passages, number_of(chapter.passages, scene), seen)
 }

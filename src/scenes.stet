@@ -100,7 +100,7 @@ fn Chapter.is_in_scene(self, at: Int, scene: SceneId, seen: Version) -> Bool {
 
   own = @scene_at(at)
   if @find_scene_pieces(scene, seen).has(own) { return true }
-  if scene is some(heading) and @vacated.has(heading) { return true }
+  if @is_vacated(scene) { return true }
   @is_displaced(own, seen) or @is_displaced(@find_scene(scene), seen)
 }
 

@@ -249,11 +249,11 @@ fn View.gap_above(self, paragraph: Int) -> Gap {
 }
 
 // Adds a new paragraph, which will be at this position.
-pub fn View.write(self, paragraph: Int, text: Str) -> Action {
+pub fn View.write(self, paragraph: Int, text: Str, side: Side = :after) -> Action {
   require not text.is_empty()
   claim offers(self, result)
 
-  :write(@gap_above(paragraph), text.char_list())
+  :write(Gap { ..@gap_above(paragraph), side }, text.char_list())
 }
 
 pub fn View.insert(self, side: Side, cursor: Cursor, text: Str) -> Action {
