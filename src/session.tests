@@ -831,3 +831,24 @@ test "a paragraph written before a leftover is directly above it" {
   page = "  The storm came.\n\n  Thunder.\n\n  First, he came.\n\n  Second, he waved twice.\n\n"
   expect played(text).ends_with("-- Storm --\n\n{page}The copies agree. Overruled edits: 0.\n")
 }
+
+test "a paragraph written after a leftover follows it into a scene divided from the cut one" {
+  text = """
+    writers Ann Bo Cy
+    scene "Storm"
+    > The storm came.
+    scene "Pier"
+    > They had parted.
+    > He waved.
+    Ann goes offline
+    Ann begins scene "Farewell" before "He waved"
+    Bo cuts scene "Pier"
+    Cy writes "Will you write?" after "He waved"
+    sync
+    Cy writes "I will, she said." after "Will you write?"
+    """
+  page = [
+    "-- Storm --", "The storm came.", "-- Farewell --", "Will you write?", "I will, she said.",
+  ]
+  expect_copies(text, page, [], "22 sent, 2 dropped, 2 repeated. Crashes: 1. Ticks: 37.")
+}
