@@ -204,3 +204,10 @@ test "a paragraph that I write before another is above it, if nobody moves anyth
 ) {
   expect_sides_kept(seed, edits, :before)
 }
+
+test "a paragraph that I write after another is below it, if nobody moves anything" (
+  seed: Int,
+  edits: Length,
+) {
+  expect_sides_kept(seed, edits, :after)
+}

@@ -156,3 +156,18 @@ test "what I write before a leftover is above it, though the paragraph above has
   circle.act(ann, :write("W", after("A")))
   expect circle.merged() == "A|W|Z|X|Y"
 }
+
+test "what I write after a leftover follows it into a piece of the cut scene, whatever has moved" {
+  moving = each(
+    Intent.move_scene("n", :after, "v"),
+    Intent.move_scene("v", :before, "s"),
+    Intent.move_scene("s", :after, "v"),
+    Intent.move_in("D", "D", "v"),
+  )
+  var circle = one_first(story, cutting, [:write("X", after("C"))])
+  circle.act(cy, :divide("n", "C"))
+  circle.act(cy, moving)
+  circle.send(ann, bo)
+  circle.act(bo, :write("Y", after("X")))
+  expect circle.merged().contains("#n|X|Y")
+}
