@@ -104,6 +104,8 @@
   what it holds by then.
 - If the upper side of a gap is in another scene, as when my move of it was overruled, the gap stays
   with its lower side or the scene's end. If the lower side has gone too, the usual rule for gaps holds.
+  So it does if nobody has moved anything meanwhile, or if the upper side is in a scene that a cowriter
+  has meanwhile divided from one that I've seen cut.
 - If two writers divide a scene at one place, both headings are kept. The later edit's is above, with
   an empty scene.
 - If a new heading's title is taken by its turn in the order of edits, it becomes `Pier (2)`, with the

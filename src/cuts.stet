@@ -31,6 +31,26 @@ fn Chapter.cut_scene(edit self, id: EditId, heading: PassageId, runs: [Run]) {
   @erase(runs)
 }
 
+// Whether cowriters have meanwhile divided the scene at this position in the outline from one that
+// this writer has seen cut.
+fn Chapter.is_piece_of_cut(self, scene: Int, seen: Version) -> Bool {
+  claim result == was_divided_from_cut(self, scene, seen)
+
+  if scene < 1 or seen.has(@outline[scene].id()) { return false }
+  scenes = @in_outline()
+  headings = @find_headings()
+  for at in 1..@outline.size {
+    invariant every done in 1..at { not has_cut_piece(self, done, scene, seen) }
+
+    if @passages[headings[at - 1]].is_cut_for(seen)
+        and scenes.find_pieces(@outline[at].id(), seen).has(scene) {
+      return true
+    }
+  }
+
+  false
+}
+
 // Returns the last of the scenes from this position in the outline on that a writer has seen cut,
 // or that cowriters have meanwhile divided from those.
 fn Chapter.last_cut_scene(self, from: Int, seen: Version) -> PassageId? {

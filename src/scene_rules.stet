@@ -56,6 +56,7 @@ pub spec fn lies_in(chapter: Chapter, at: Int, scene: SceneId, seen: Version) ->
   own = scene_number(chapter.passages, at)
   pieces_of(chapter.outline, outline_name(chapter, scene), seen).has(own)
     or was_vacated(chapter, scene)
+    or was_divided_from_cut(chapter, own, seen)
     or was_displaced(chapter.passages, own, seen)
     or was_displaced(chapter.passages, number_of(chapter.passages, scene), seen)
 }
@@ -64,7 +65,7 @@ pub spec fn lies_in(chapter: Chapter, at: Int, scene: SceneId, seen: Version) ->
 pub spec fn strays(chapter: Chapter, above: Int, gap: Gap, seen: Version) -> Bool {
   opaque
 
-  if lies_in(chapter, above, gap.scene, seen) { return false }
+  if lies_in(chapter, above, gap.scene, seen) or nobody_has_moved(chapter, seen) { return false }
   lower = gap.below else return true
   below = position_of(chapter.passages, lower)
   not is_taken_at(chapter.passages, below, seen) and lies_in(chapter, below, gap.scene, seen)
@@ -127,6 +128,22 @@ pub spec fn was_seen_cut(passages: [Passage], number: Int, seen: Version) -> Boo
   heading_positions(passages).get(number - 1) is some(at)
     and passages.get(at) is some(heading)
     and is_gone_for(heading, seen)
+}
+
+pub spec fn has_cut_piece(chapter: Chapter, cut: Int, piece: Int, seen: Version) -> Bool {
+  was_seen_cut(chapter.passages, cut, seen)
+    and chapter.outline.get(cut) is some(scene)
+    and scene.names.first() is some(name)
+    and pieces_of(chapter.outline, name, seen).has(piece)
+}
+
+// The scene at this position is new to this writer, and is a piece of such a scene.
+pub spec fn was_divided_from_cut(chapter: Chapter, number: Int, seen: Version) -> Bool {
+  number >= 1
+    and chapter.outline.get(number) is some(scene)
+    and scene.names.first() is some(name)
+    and not is_seen(name, seen)
+    and any cut in 1..chapter.outline.size { has_cut_piece(chapter, cut, number, seen) }
 }
 
 // The end of a run of such scenes, and of their unseen pieces. `last` is its end so far.

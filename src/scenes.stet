@@ -93,14 +93,15 @@ fn Chapter.find_end(self, scene: SceneId, seen: Version) -> Int {
 
 // Whether a passage is in this scene or a piece of it. It also counts as there if a cowriter's move
 // of paragraphs has displaced either heading, or the scene has been vacated, since then it needn't
-// be the passage that has gone.
+// be the passage that has gone. And it does in a piece of a scene that this writer has seen cut,
+// whose leftovers they take for this one's.
 fn Chapter.is_in_scene(self, at: Int, scene: SceneId, seen: Version) -> Bool {
   proved require has_scene(@passages, scene)
   claim result == lies_in(self, at, scene, seen)
 
   own = @scene_at(at)
   if @find_scene_pieces(scene, seen).has(own) { return true }
-  if @is_vacated(scene) { return true }
+  if @is_vacated(scene) or @is_piece_of_cut(own, seen) { return true }
   @is_displaced(own, seen) or @is_displaced(@find_scene(scene), seen)
 }
 
@@ -111,12 +112,12 @@ fn Chapter.is_displaced(self, scene: Int, seen: Version) -> Bool {
 }
 
 // Whether the upper side of a gap is outside the gap's scene, as when my own move of it was
-// overruled, while the lower side is still in place.
+// overruled, while the lower side is still in place. Only a move can make it stray.
 fn Chapter.has_strayed(self, above: Int, gap: Gap, seen: Version) -> Bool {
   proved require has_sides(@passages, gap)
   claim result == strays(self, above, gap, seen)
 
-  if @is_in_scene(above, gap.scene, seen) { return false }
+  if @is_in_scene(above, gap.scene, seen) or @is_unmoved(seen) { return false }
   below = @find_passage(gap.below else return true)
   @passages[below].unseen_move(seen) is none and @is_in_scene(below, gap.scene, seen)
 }
