@@ -852,3 +852,27 @@ test "a paragraph written after a leftover follows it into a scene divided from 
   ]
   expect_copies(text, page, [], "22 sent, 2 dropped, 2 repeated. Crashes: 1. Ticks: 37.")
 }
+
+test "a paragraph written between leftovers takes them to its scene, which has moved" {
+  text = """
+    writers Ann Bo Cy
+    scene "Storm"
+    > The storm came.
+    scene "Pier"
+    > They had parted.
+    scene "Dawn"
+    > Morning came.
+    Cy goes offline
+    Ann cuts scene "Pier"
+    Bo writes "Gulls cried." in scene "Pier"
+    Bo writes "Nets dried." in scene "Pier"
+    sync
+    Cy moves scene "Storm" after scene "Dawn"
+    Ann writes "Rain fell." after "Gulls"
+    """
+  page = [
+    "-- Dawn --", "Morning came.", "-- Storm --", "The storm came.", "Gulls cried.", "Rain fell.",
+    "Nets dried.",
+  ]
+  expect_copies(text, page, [], "32 sent, 5 dropped, 2 repeated. Crashes: 2. Ticks: 44.")
+}
