@@ -211,3 +211,34 @@ test "a paragraph that I write after another is below it, if nobody moves anythi
 ) {
   expect_sides_kept(seed, edits, :after)
 }
+
+test "what I put among leftovers goes with my scene, whether a move of that is earlier or later" (
+  seed: Int,
+) {
+  var rng = random.new(seed), early = Circle("a|#r|b|#s|c|#t|d|#u|e|#v|f|#w|g")
+  for (title, texts) in [("r", "Q"), ("t", "XY"), ("u", "Z")] {
+    for char in texts.chars { early.act(bo, :write_in("{char}", title)) }
+    early.act(ann, :cut_scene(title))
+  }
+
+  if rng.below(2) == 0 { early.act(ann, :erase("c")) }
+  early.send(bo, ann)
+
+  // An edit that uses the leftovers may come first, though it puts nothing among them.
+  if rng.below(2) == 0 { early.act(ann, :join("X")) }
+  for turn in 0..rng.between(1, 3) {
+    spot = Spot { side: Side.all[rng.below(2)], phrase: ["X", "Y", "Z"][rng.below(3)] }
+    early.act(
+      ann,
+      if turn == 0 and rng.below(2) == 0 { :move("g", "g", spot) } else { :write("{turn}", spot) },
+    )
+  }
+
+  var late = copy early
+  for _ in 0..12 { late.make(cy, :erase([])) }  // These change nothing but Cy's clock.
+  moving = each(Intent.move_scene("s", :after, "v"), Intent.move_scene("s", :before, "r"))
+  early.act(cy, moving)
+  late.act(cy, moving)
+  expect early.merged() == late.merged()
+  expect early.rulings().is_empty()
+}
