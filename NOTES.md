@@ -1,18 +1,7 @@
 # Notes
 
 ## Open questions about the spec
-- **What becomes of what a cowriter puts in a scene while I cut it?** Here a cut erases just the text
-  that I saw, so by rule 2 their words and paragraphs are kept. These *leftovers* show where the scene
-  stood, with no heading, as the end of the scene above. A heading that they've divided from it is
-  kept too. None of that is reported.
-- **Whose are the leftovers, for rules 9 and 10?** To a writer who hasn't seen the cut, they're still
-  the cut scene's. That writer's move of it takes them, and their move of the scene above doesn't, so
-  the leftovers can come to show under another heading. To a writer who has seen the cut, they belong
-  to the scene above. They become that scene's for everyone once such a writer moves it, joins or
-  moves them, or puts a paragraph or a heading beside them, even if that edit is overruled. A move of
-  the cut scene that's later in the order of edits then leaves them there. But a scene move that's
-  earlier can still part them from the scene above. That overrules a join between the two, and a
-  paragraph that was put between two leftovers stays with those.
+None.
 
 ## Rules that must always hold
 1. Words that I type inside a passage follow it when a cowriter moves it, even if it's also split or
@@ -110,6 +99,20 @@
   an empty scene.
 - If a new heading's title is taken by its turn in the order of edits, it becomes `Pier (2)`, with the
   lowest free number from 2. Two opening headings with one title are a mistake.
+- A cut erases just the text that I saw, so by rule 2 what cowriters meanwhile put in the scene is
+  kept. These *leftovers* show where the scene stood, with no heading, as the end of the scene above. A
+  heading that they've divided from it is kept too. None of that is reported.
+- To a writer who hasn't seen the cut, leftovers are still the cut scene's, for rules 9 and 10. That
+  writer's move of it takes them, and their move of the scene above doesn't, so the leftovers can come
+  to show under another heading.
+- To a writer who has seen the cut, leftovers belong to the scene above. They become that scene's for
+  everyone once such a writer moves it, joins or moves them, or puts a paragraph or a heading beside
+  them, even if that edit is overruled. A move of the cut scene that's later in the order of edits then
+  leaves them there.
+- A scene move that's earlier can still part them from the scene above. That overrules a join between
+  the two, and a paragraph that was put between two leftovers stays with those. But if it's the scene
+  above that was moved, a paragraph that's written or moved beside them goes with that scene, by rule
+  9, and takes them along. Any that somebody has joined to another scene's text stay with that.
 - A cut frees its title from its own turn in the order of edits.
 - A cut erases the text that I saw in the scene, even if a cowriter has meanwhile moved that out or
   divided it off. Cut paragraphs still count, as erased ones do, and two moves of a cut scene overlap.

@@ -82,6 +82,9 @@ pub fn Replacement.opening(self) -> LetterId { LetterId { typed_by: @id, index: 
 // A split that its writer made among erased letters.
 pub data WideSplit { id: EditId, place: Break }
 
+// An edit has made these leftovers of a cut scene part of the scene above.
+pub data Vacancy { heading: PassageId, since: EditId, leftovers: List<PassageId> }
+
 pub type Chapter {
   pub readonly passages: List<Passage> = [],
   pub readonly overruled: List<Overruled> = [],  // only moves and joins: see `rulings`
@@ -92,8 +95,7 @@ pub type Chapter {
   pub readonly outline: List<Passage> = [
     Passage { names: [untitled], letters: [], written_by: untitled },
   ],
-  // the cut scenes whose leftovers have become part of the scene above
-  pub readonly vacated: List<PassageId> = [],
+  pub readonly vacated: List<Vacancy> = [],
 }
   claim is_outline(@outline)
 
@@ -222,7 +224,7 @@ pub fn Chapter.apply(edit self, change: Edit) {
   // Once the edit has adopted any leftovers that it uses, it does just what `carry_out` claims.
   claim can_apply((old self).passages, change.action)
     and met_by(old self, change) is some(met)
-    and shifts_only_cuts(old self, met, change.seen)
+    and only_adopts(old self, met, change)
     and is_applied(met, self, change)
     and (change.action is not :move_scene(_, _) or keeps_scenes(met.passages, @passages))
 

@@ -15,7 +15,7 @@ fn Passage.is_cut_for(self, seen: Version) -> Bool { @cut_by.any(cut => seen.has
 fn Chapter.is_vacated(self, scene: SceneId) -> Bool {
   claim result == was_vacated(self, scene)
 
-  @vacated.any(heading => heading == scene)
+  @vacated.any(vacancy => vacancy.heading == scene)
 }
 
 fn Chapter.cut_scene(edit self, id: EditId, heading: PassageId, runs: [Run]) {
@@ -108,12 +108,24 @@ fn Chapter.find_used(self, change: Edit) -> List<Bool> {
 }
 
 // A writer who has seen a cut takes its leftovers for part of the scene above. If their edit uses
-// those, this makes it so, by sinking the hidden heading below them.
+// those, this makes it so.
 fn Chapter.adopt_leftovers(edit self, change: Edit) {
   proved require can_apply(@passages, change.action)
-  claim shifts_only_cuts(old self, self, change.seen)
+  claim only_adopts(old self, self, change)
 
   if not @passages.any(passage => passage.is_cut_for(change.seen)) { return }
+
+  @sink_headings(change)
+  if change.action is :write(gap, _) | :move(_, gap) and not gap.cut_scenes.is_empty() {
+    if gap.above is some(above) { @fetch_leftovers(above, gap, change.seen) }
+    if gap.below is some(below) { @fetch_leftovers(below, gap, change.seen) }
+  }
+}
+
+// Sinks the hidden headings below the leftovers that an edit uses.
+fn Chapter.sink_headings(edit self, change: Edit) {
+  proved require can_apply(@passages, change.action)
+  claim shifts_only_cuts(old self, self, change.seen)
 
   used = @find_used(change)
   var end = @passages.size, is_used = false
@@ -125,14 +137,52 @@ fn Chapter.adopt_leftovers(edit self, change: Edit) {
     } else if is_used and @passages[at].is_cut_for(change.seen) {
       proof sinking_keeps_others(@passages, at, end - 1, change.seen)
       heading = @passages.remove(at)
-      @vacated.push_unique(heading.id())
       end -= 1
+      leftovers = @passages[at..end].map(passage => passage.id())
+      @vacated.push(Vacancy { heading: heading.id(), since: change.id, leftovers })
       @passages.insert(end, heading)
     } else {
       end = at
       is_used = false
     }
   }
+}
+
+// Whether a passage was left in one of these cut scenes, and no move of paragraphs has taken it
+// since.
+fn Chapter.is_left_from(self, passage: Passage, scenes: [PassageId]) -> Bool {
+  @vacated.any(vacancy => {
+    scenes.has(vacancy.heading)
+      and vacancy.leftovers.has(passage.id())
+      and passage.brought_by.all(move => move.is_before(vacancy.since))
+      and not (passage.moved_by is some(move) and not move.is_before(vacancy.since))
+  })
+}
+
+// If an unseen move has taken a gap's scene away from the leftovers on this side of the gap, they
+// follow it to its end, as they would have if that move were later. Any that somebody has joined to
+// the paragraph above them stay with that.
+fn Chapter.fetch_leftovers(edit self, side: PassageId, gap: Gap, seen: Version) {
+  proved require has_passage(@passages, side) and has_scene(@passages, gap.scene)
+  claim is_permutation(@passages, old @passages)
+  claim self == Chapter { ..old self, passages: @passages }
+  claim has_moved_scene(old self, seen) or @passages == old @passages
+
+  at = @find_passage(side)
+  pieces = @find_scene_pieces(gap.scene, seen)
+  if pieces.has(@scene_at(at)) { return }
+  if @outline[pieces[pieces.size - 1]].unseen_moves(seen).is_empty() { return }
+
+  top = (@passages[..at].find_last_where(passage => passage.title is not none) else -1) + 1
+  first = @passages[top..at + 1].find_where(passage => {
+    passage.joined_by.is_empty() and @is_left_from(passage, gap.cut_scenes)
+  }) else return
+
+  end = at
+    + (@passages[at..].find_where(passage => passage.title is not none) else @passages.size - at)
+  carried = List.filled_by(@passages.size, index => top + first <= index < end)
+  to = @find_end(gap.scene, seen)
+  @passages = gathered(@passages.take(), carried, to)
 }
 
 // The chapter that an edit's action meets. This is only for claims.

@@ -215,7 +215,7 @@ test "a paragraph that I write after another is below it, if nobody moves anythi
 test "what I put among leftovers goes with my scene, whether a move of that is earlier or later" (
   seed: Int,
 ) {
-  var rng = random.new(seed), early = Circle("a|#r|b|#s|c|#t|d|#u|e|#v|f|#w|g")
+  var rng = random.new(seed), early = Circle("a|#q|#r|b|#s|c|#t|d|#u|e|#v|f|#w|g")
   for (title, texts) in [("r", "Q"), ("t", "XY"), ("u", "Z")] {
     for char in texts.chars { early.act(bo, :write_in("{char}", title)) }
     early.act(ann, :cut_scene(title))
@@ -236,7 +236,7 @@ test "what I put among leftovers goes with my scene, whether a move of that is e
 
   var late = copy early
   for _ in 0..12 { late.make(cy, :erase([])) }  // These change nothing but Cy's clock.
-  moving = each(Intent.move_scene("s", :after, "v"), Intent.move_scene("s", :before, "r"))
+  moving = each(Intent.move_scene("s", :after, "v"), Intent.move_scene("s", :before, "q"))
   early.act(cy, moving)
   late.act(cy, moving)
   expect early.merged() == late.merged()

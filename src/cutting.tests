@@ -121,10 +121,22 @@ test "leftovers that I use are the scene above's, even if the cut scene is moved
 test "what I write after leftovers goes with the scene above, whichever edit is earlier" {
   var circle = with_leftovers()
   circle.act(ann, :write_in("Z", "s"))
-  (delay, text) = each((0, "X|Y|#u|D|#v|#s|A|Z"), (3, "#u|D|#v|#s|A|X|Y|Z"))
-  for _ in 0..delay { circle.make(cy, :erase([])) }
+  for _ in 0..each(0, 3) { circle.make(cy, :erase([])) }
   circle.act(cy, :move_scene("s", :after, "v"))
+  expect circle.merged() == "#u|D|#v|#s|A|X|Y|Z"
+}
+
+test "an earlier scene move still parts leftovers from a join, and takes those of its own scene" {
+  (intent, moving, text) = each(
+    (Intent.join("A"), Intent.move_scene("s", :after, "v"), "X|Y|#u|D|#v|#s|A"),
+    (Intent.write("Z", after("X")), Intent.move_scene("t", :after, "v"), "#s|A|#u|D|#v|X|Z|Y"),
+    (Intent.write("Z", after("X")), Intent.move_scene("v", :after, "s"), "#s|A|#v|X|Z|Y|#u|D"),
+  )
+  var circle = with_leftovers()
+  circle.act(ann, intent)
+  circle.act(cy, moving)
   expect circle.merged() == text
+  expect circle.rulings().size == Int(intent is :join(_))
 }
 
 test "a cowriter's later paragraphs stay with the leftovers that my move has taken" {

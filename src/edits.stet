@@ -87,9 +87,14 @@ pub data Break {
 }
 
 // The space between two paragraphs, named by the passages on either side of it. There's none above
-// the top of its scene, and none below its end. A new paragraph is written `:after` the upper one
-// or `:before` the lower.
-pub data Gap { above: PassageId?, below: PassageId?, scene: SceneId = none, side: Side = :after }
+// the top of its scene, and none below its end.
+pub data Gap {
+  above: PassageId?,
+  below: PassageId?,
+  scene: SceneId = none,
+  side: Side = :after,  // A new paragraph is written after the upper one, or before the lower.
+  cut_scenes: List<PassageId> = [],  // those whose leftovers its writer takes for this scene's
+}
 
 pub fn Gap.has_side(self, passage: PassageId) -> Bool { @above == passage or @below == passage }
 

@@ -2,7 +2,7 @@
 // they're applied in order, so the order in which they arrived leaves no trace.
 import ./causality { can_follow, is_causal, is_for_circle, is_real }
 import ./chapter {
-  Chapter, can_apply, is_applied, is_in_runs, met_by, shifts_only_cuts, times_after, times_shown,
+  Chapter, can_apply, is_applied, is_in_runs, met_by, only_adopts, times_after, times_shown,
 }
 import ./edits { Action, Edit, EditId, LetterId, Version, Writer, is_seen }
 import ./soundness { is_made_by, replay_is_sound }
@@ -49,7 +49,7 @@ pub proof fn turn_has_two_steps(log: [Edit], at: Int) {
   claim if replayed(log[..at + 1]) is some(after) {
     replayed(log[..at]) is some(before)
       and met_at(log, at) is some(met)
-      and shifts_only_cuts(before, met, log[at].seen)
+      and only_adopts(before, met, log[at])
       and is_applied(met, after, log[at])
   }
 }

@@ -47,7 +47,7 @@ pub spec fn was_displaced(passages: [Passage], number: Int, seen: Version) -> Bo
 }
 
 pub spec fn was_vacated(chapter: Chapter, scene: SceneId) -> Bool {
-  scene is some(heading) and chapter.vacated.has(heading)
+  any vacancy in chapter.vacated { vacancy.heading == scene }
 }
 
 pub spec fn lies_in(chapter: Chapter, at: Int, scene: SceneId, seen: Version) -> Bool {
@@ -109,18 +109,40 @@ pub spec fn is_gone_for(heading: Passage, seen: Version) -> Bool {
   heading.cut_by.any(cut => is_seen(cut, seen))
 }
 
-// Nothing has changed place but headings that this writer had seen cut, and no other is vacated.
-pub spec fn shifts_only_cuts(before: Chapter, after: Chapter, seen: Version) -> Bool {
+// At most the order of passages has changed, and no scene is vacated that this writer hadn't seen
+// cut.
+pub spec fn only_reorders(before: Chapter, after: Chapter, seen: Version) -> Bool {
   is_permutation(after.passages, before.passages)
-    and after.passages.filter(passage => not is_gone_for(passage, seen))
-      == before.passages.filter(passage => not is_gone_for(passage, seen))
     and after.overruled == before.overruled
     and after.closings == before.closings
     and after.outline == before.outline
-    and every name in after.vacated {
-      before.vacated.has(name)
-        or before.passages.any(heading => heading.names.has(name) and is_gone_for(heading, seen))
+    and every vacancy in after.vacated {
+      before.vacated.has(vacancy)
+        or before.passages.any(
+          heading => heading.names.has(vacancy.heading) and is_gone_for(heading, seen)
+        )
     }
+}
+
+// Nothing has changed place but headings that this writer had seen cut.
+pub spec fn shifts_only_cuts(before: Chapter, after: Chapter, seen: Version) -> Bool {
+  only_reorders(before, after, seen)
+    and after.passages.filter(passage => not is_gone_for(passage, seen))
+      == before.passages.filter(passage => not is_gone_for(passage, seen))
+}
+
+pub spec fn has_moved_scene(chapter: Chapter, seen: Version) -> Bool {
+  any scene in chapter.outline { moves_unseen(scene, seen).size > 0 }
+}
+
+// Adopting leftovers only shifts those headings, unless the edit puts paragraphs in a scene that
+// has leftovers, and a scene has meanwhile been moved.
+pub spec fn only_adopts(before: Chapter, after: Chapter, change: Edit) -> Bool {
+  may_fetch = change.action is :write(gap, _) | :move(_, gap)
+    and gap.cut_scenes.size > 0
+    and has_moved_scene(before, change.seen)
+  only_reorders(before, after, change.seen)
+    and (may_fetch or shifts_only_cuts(before, after, change.seen))
 }
 
 // This writer had seen a cut of the scene at this position in the outline.

@@ -241,10 +241,14 @@ pub fn View.prose(self, at: Int) -> read Paragraph? {
 fn View.gap_above(self, paragraph: Int) -> Gap {
   require 0 <= paragraph <= @paragraphs.size
 
+  // The passages of the gap's scene lie between two headings that show.
+  top = @paragraphs[..paragraph].last_where(each => each.is_heading())?.first else 0
+  end = @paragraphs[paragraph..].first_where(each => each.is_heading())?.first else @passages.size
   Gap {
     above: @prose(paragraph - 1).map(above => @passages[above.last]),
     below: @prose(paragraph).map(below => @passages[below.first]),
     scene: @scene_above(paragraph),
+    cut_scenes: @passages[top..end].filter(id => @cut_headings.has(id)),
   }
 }
 
