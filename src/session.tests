@@ -876,3 +876,21 @@ test "a paragraph written between leftovers takes them to its scene, which has m
   ]
   expect_copies(text, page, [], "32 sent, 5 dropped, 2 repeated. Crashes: 2. Ticks: 44.")
 }
+
+test "a scene added where the last was cut is below what a cowriter has divided from that" {
+  text = """
+    writers Bo Ann
+    > One.
+    scene "Pier"
+    > Two.
+    > Three.
+    Ann cuts scene "Pier"
+    Ann types " Go." after "One."
+    Ann begins scene "End"
+    Bo begins scene "Storm" before "One"
+    Bo begins scene "Boat" before "Three"
+    Bo moves scene "Storm" before scene "Boat"
+    """
+  page = ["-- Storm --", "One. Go.", "-- Boat --", "-- End --"]
+  expect_copies(text, page, [], "9 sent, 1 dropped, 0 repeated. Crashes: 1. Ticks: 13.")
+}
