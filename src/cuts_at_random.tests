@@ -242,3 +242,32 @@ test "what I put among leftovers goes with my scene, whether a move of that is e
   expect early.merged() == late.merged()
   expect early.rulings().is_empty()
 }
+
+test "a scene that I add after cutting the last is below all that's left of that" (seed: Int) {
+  text = each("a|b|#t|c|d|e", "a|#r|#s|b|#t|c|d|e")
+  var rng = random.new(seed), circle = Circle(text), remains = List<Text>()
+  for turn in 0..rng.between(1, 6) {
+    titles = circle.view(bo).titles()
+    letter = "{Char(u8('a' + rng.below(5)))}"
+    intent: Intent = match rng.below(5) {
+      0 | 1 => :divide(letter.upper_ascii(), letter)
+      2 => :insert("{turn}", after(letter))
+      else => :move_scene(
+        titles[rng.below(titles.size)],
+        Side.all[rng.below(2)],
+        titles[rng.below(titles.size)],
+      )
+    }
+
+    circle.act(bo, intent) catch _ { continue }
+    if letter >= "c" and intent is :divide(new, _) | :insert(new, _) { remains.push(new) }
+  }
+
+  circle.act(ann, :cut_scene("t"))
+
+  // These change nothing but Ann's clock.
+  for _ in 0..rng.below(6) { circle.make(ann, :erase([])) }
+  circle.act(ann, :add_scene("z"))
+  above = circle.merged().cut('z').0
+  expect remains.all(each => above.contains(each))
+}
