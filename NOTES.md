@@ -119,7 +119,8 @@ None.
 - If I haven't seen a cut, and its leftovers have become the scene above's, what I put at the cut
   scene's top goes directly above the paragraph that I saw there, unless that's been moved.
 - A scene that I add or move to where I've seen one cut goes below its leftovers, and below the scenes
-  that cowriters have meanwhile divided from it.
+  that cowriters have meanwhile divided from it, even if one who hadn't seen the cut has put other
+  scenes above those.
 - An edit is accepted once it's on its writer's disk. A crashed device restarts after six ticks, or
   at once if its writer edits or its copy is shown.
 - Going offline loses the messages that are on their way to or from that device.

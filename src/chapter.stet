@@ -85,6 +85,9 @@ pub data WideSplit { id: EditId, place: Break }
 // An edit has made these leftovers of a cut scene part of the scene above.
 pub data Vacancy { heading: PassageId, since: EditId, leftovers: List<PassageId> }
 
+// An edit that added or moved a scene, and what its writer had seen.
+pub data Placing { id: EditId, seen: Version }
+
 pub type Chapter {
   pub readonly passages: List<Passage> = [],
   pub readonly overruled: List<Overruled> = [],  // only moves and joins: see `rulings`
@@ -95,6 +98,7 @@ pub type Chapter {
   pub readonly outline: List<Passage> = [
     Passage { names: [untitled], letters: [], written_by: untitled },
   ],
+  pub readonly placings: List<Placing> = [],
   pub readonly vacated: List<Vacancy> = [],
 }
   claim is_outline(@outline)

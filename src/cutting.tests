@@ -183,3 +183,11 @@ test "what I write after a leftover follows it into a piece of the cut scene, wh
   circle.act(bo, :write("Y", after("X")))
   expect circle.merged().contains("#n|X|Y")
 }
+
+test "my new scene is below the cut one's place, though its leftovers only come later" {
+  by_bo: List<Intent> = [:move_scene("r", :after, "s"), :erase("A"), :insert("X", after("B"))]
+  var circle = one_first("#r|#s|A|#t|B", [], by_bo)
+  circle.act(ann, :cut_scene("t"))
+  circle.act(ann, :add_scene("w"))
+  expect circle.merged() == "#s|#r|X|#w"
+}

@@ -168,23 +168,37 @@ pub spec fn was_divided_from_cut(chapter: Chapter, number: Int, seen: Version) -
     and any cut in 1..chapter.outline.size { has_cut_piece(chapter, cut, number, seen) }
 }
 
-// The end of a run of such scenes, and of their unseen pieces. `last` is its end so far.
+pub spec fn was_cut_missed(chapter: Chapter, heading: Passage, seen: Version) -> Bool {
+  any placing in chapter.placings {
+    not is_seen(placing.id, seen) and not is_gone_for(heading, placing.seen)
+  }
+}
+
+// The end of a run of such scenes, and of their unseen pieces. `last` is its end so far. The run
+// goes on beyond a newcomer to a piece, or to a scene whose cut was missed, but ends at the scene
+// `below`.
 pub spec fn last_cut_from(
   chapter: Chapter,
   at: Int,
+  below: PassageId?,
   last: PassageId?,
+  is_beyond: Bool,
   seen: Version,
 ) -> PassageId? {
   decreases chapter.outline.size - at
 
   scene = chapter.outline.get(at) else return last
   id = scene.names.first() else return last
-  is_piece = last is not none
-    and chapter.outline.get(at - 1) is some(above)
-    and above.rest == id
-    and not is_seen(id, seen)
-  if is_piece or was_seen_cut(chapter.passages, at, seen) {
-    last_cut_from(chapter, at + 1, id, seen)
+  is_cut = was_seen_cut(chapter.passages, at, seen)
+  is_missed = heading_positions(chapter.passages).get(at - 1) is some(top)
+    and chapter.passages.get(top) is some(heading)
+    and was_cut_missed(chapter, heading, seen)
+  if id == below {
+    last
+  } else if was_divided_from_cut(chapter, at, seen) or (is_cut and (not is_beyond or is_missed)) {
+    last_cut_from(chapter, at + 1, below, id, false, seen)
+  } else if is_cut or is_newcomer(scene, seen) {
+    last_cut_from(chapter, at + 1, below, last, true, seen)
   } else {
     last
   }
@@ -198,7 +212,7 @@ pub spec fn outline_gap(chapter: Chapter, gap: SceneGap, seen: Version) -> Gap {
   }
 
   to = position_below(chapter.in_outline(), named, seen)
-  last = last_cut_from(chapter, to, none, seen) else return named
+  last = last_cut_from(chapter, to, named.below, none, false, seen) else return named
   Gap { above: none, below: none, scene: last }
 }
 

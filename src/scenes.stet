@@ -187,7 +187,7 @@ fn Chapter.gap_in_outline(self, gap: SceneGap, seen: Version) -> Gap {
   }
 
   (to, _) = @in_outline().find_gap(named, seen)
-  last = @last_cut_scene(to, seen) else return named
+  last = @last_cut_scene(to, named.below, seen) else return named
 
   // A gap with no sides is directly under its `scene`, whoever has moved that.
   Gap { above: none, below: none, scene: last }
@@ -243,6 +243,7 @@ fn Chapter.add_scene(edit self, id: EditId, seen: Version, last: SceneId, title:
   spec gap = outline_gap(self, SceneGap { above: last, below: none }, seen)
   proof write_keeps_outline(@in_outline(), scenes, id, seen, gap)
   @outline = scenes.passages
+  @placings.push(Placing { id, seen })
   @passages.push(@new_heading(id, title))
   @passages = arranged(@passages.take(), @outline)
 }
@@ -262,5 +263,6 @@ fn Chapter.move_scene(edit self, id: EditId, seen: Version, heading: PassageId, 
   proof move_keeps_outline(@in_outline(), scenes, id, seen, selection, outline_gap(self, gap, seen))
   @overruled = scenes.overruled
   @outline = scenes.passages
+  @placings.push(Placing { id, seen })
   @passages = arranged(@passages.take(), @outline)
 }
