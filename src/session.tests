@@ -894,3 +894,8 @@ test "a scene added where the last was cut is below what a cowriter has divided 
   page = ["-- Storm --", "One. Go.", "-- Boat --", "-- End --"]
   expect_copies(text, page, [], "9 sent, 1 dropped, 0 repeated. Crashes: 1. Ticks: 13.")
 }
+
+test "a phrase doesn't match a letter without its accent" {
+  text = "writers Ann\n> The {each("cafe\u{301}", "caf\u{e9}")} shut.\nAnn splits after \"cafe\""
+  expect played(text) fails Mistake { line: 3, message: `no paragraph of Ann's copy has "cafe"` }
+}
