@@ -34,7 +34,8 @@ Both copies end as:
     The storm came at dusk.
 
 A writer points at text by quoting a phrase that's in their own copy exactly once, within one
-paragraph. Inside quotes, write `\"` and `\\`. Wherever `after` appears below, `before` works too.
+paragraph. It only matches whole characters, as a reader sees them, so `cafe` isn't in `café`, however
+the accent is written. Inside quotes, write `\"` and `\\`. Wherever `after` appears below, `before` works too.
 
 | Step | What happens |
 |-|-|

@@ -103,9 +103,14 @@ fn random_heading(view: View, edit rng: Rng) -> Int? {
 // Returns where some word begins, and its number of letters. It's none if a heading is drawn.
 fn random_word(view: View, edit rng: Rng) -> (Cursor, Int)? {
   paragraph = rng.below(view.paragraphs.size)
-  letters = (try view.prose(paragraph)).letters
-  var start = rng.below(letters.size), end = start + 1
-  while start > 0 and letters[start - 1].char != ' ' { start -= 1 }
-  while end < letters.size and letters[end].char != ' ' { end += 1 }
+  prose = try view.prose(paragraph)
+  edges = prose.character_edges()
+  is_space = List.filled_by(
+    prose.letters.size,
+    at => prose.letters[at].char == ' ' and edges[at] and edges[at + 1],
+  )
+  var start = rng.below(is_space.size), end = start + 1
+  while start > 0 and not is_space[start - 1] { start -= 1 }
+  while end < is_space.size and not is_space[end] { end += 1 }
   (Cursor { paragraph, letter: start }, end - start)
 }

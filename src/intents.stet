@@ -41,14 +41,17 @@ fn Match.edge(self, side: Side) -> Cursor {
   if side is :before { @first } else { Cursor { ..@first, letter: @first.letter + @count - 1 } }
 }
 
-// A phrase has to be in the chapter exactly once, inside one paragraph.
+// A phrase has to be in the chapter exactly once, inside one paragraph, as whole characters.
 fn find(view: View, phrase: Words) -> Match {
   wanted = phrase.char_list()
   var found: Cursor? = none
   for paragraph, shown in view.paragraphs {
     chars = shown.letters.map(letter => letter.char)
+    var edges = List<Bool>()
     for letter in 0..chars.size {
       if not chars[letter..].starts_with(wanted) { continue }
+      if edges.is_empty() { edges = shown.character_edges() }
+      if not edges[letter] or not edges[letter + wanted.size] { continue }
       if found is not none { fail Refusal.ambiguous(phrase) }
       found = Cursor { paragraph, letter }
     }

@@ -1,5 +1,6 @@
 // A chapter as its writer sees it: paragraphs of text. This turns what a writer does at some
 // position on the page into an action that names ids.
+import unicode
 import ./causality { needs_letter, needs_passage }
 import ./chapter {
   Chapter, Passage, has_letter, has_passage, is_listed, times_shown, times_titled, title_of,
@@ -23,6 +24,18 @@ pub fn Paragraph.text(self) -> Text {
   var text = ""
   for letter in @letters { text.push_char(letter.char) }
   text
+}
+
+// For each position among the letters, and for their end, whether it's at the edge of a character
+// as a reader sees it. A letter is one code point, so an accent can be a letter of its own.
+pub fn Paragraph.character_edges(self) -> List<Bool> {
+  var edges: List<Bool> = [true]
+  for character in unicode.graphemes(@text()) {
+    edges.grow_by(character.char_count() - 1, false)
+    edges.push(true)
+  }
+
+  edges
 }
 
 pub data View {
