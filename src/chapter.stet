@@ -154,6 +154,13 @@ pub spec fn times_shown(passages: [Passage], id: LetterId, char: Char) -> Int {
   passages.sum(passage => passage.letters.count(letter => shows(letter, id, char)))
 }
 
+proof fn reordering_shows_the_same(before: [Passage], after: [Passage]) {
+  require is_permutation(after, before)
+  claim every id: LetterId, char: Char {
+    times_shown(after, id, char) == times_shown(before, id, char)
+  }
+}
+
 pub spec fn times_typed(typed_by: EditId, text: [Char], id: LetterId, char: Char) -> Int {
   Int(id.typed_by == typed_by and 0 <= id.index < text.size and text[id.index] == char)
 }
@@ -232,7 +239,9 @@ pub fn Chapter.apply(edit self, change: Edit) {
     and is_applied(met, self, change)
     and (change.action is not :move_scene(_, _) or keeps_scenes(met.passages, @passages))
 
+  spec before = @passages
   @adopt_leftovers(change)
+  proof reordering_shows_the_same(before, @passages)
   @carry_out(change)
 }
 
@@ -416,9 +425,14 @@ fn Chapter.pull_apart(edit self, at: Int) {
     times_shown(@passages, letter, char) == times_shown(old @passages, letter, char)
   }
 
-  for id in @passages[at].joined_by.take() {
-    @overruled.push_unique(Overruled { id, reason: :apart })
-  }
+  joins = @passages[at].joined_by.take()
+  @overrule_joins(joins)
+}
+
+fn Chapter.overrule_joins(edit self, joins: [EditId]) {
+  claim reports(old @overruled, @overruled, joins)
+
+  for id in joins { @overruled.push_unique(Overruled { id, reason: :apart }) }
 }
 
 fn Chapter.write(edit self, id: EditId, seen: Version, gap: Gap, text: [Char]) {
@@ -551,7 +565,7 @@ fn Chapter.find_cut(
     spec passed = passed + [Found { at, index, letter }]
     if passing is :replacements and letter.purpose is not :replaces_letter { continue }
     if letter.typed_at is some(anchor) and clinging.has(anchor) {
-      prove clings_at(@passages, letter.id, first, twins, seen)
+      proof clings_through(@passages, at, index, anchor, first, twins, seen)
       prove leads_to(@passages, first, seen, at, index, hops)
       prove falls_at(@passages, first, twins, seen, at, index)
       _ = clinging.add(letter.id)
@@ -586,6 +600,11 @@ fn find_replaced(
   }
 
   replaced
+}
+
+fn is_above(letters: [Letter], upper: LetterId, lower: LetterId) -> Bool {
+  at = letters.find_where(letter => letter.id == upper) else return false
+  letters[at + 1..].any(letter => letter.id == lower)
 }
 
 // Returns the letters that a split before `letters[index]` puts in the second paragraph, which
@@ -634,7 +653,12 @@ fn find_tail(letters: [Letter], index: Int, pulled: [LetterId], seen: Version) -
     }
 
     if letter.typed_at is some(anchor) and is_in_tail.get(anchor) is some(side) {
-      if letter.purpose is :adds and replaced.has(anchor) and not is_in_tail[letter.id] { continue }
+      if letter.purpose is :adds
+          and replaced.has(anchor)
+          and not is_in_tail[letter.id]
+          and is_above(letters, letter.id, anchor) {
+        continue
+      }
 
       prove every each in letters {
         if each.id == anchor { is_seen(anchor.typed_by, seen) or unseen[..done].has(each) }
@@ -670,6 +694,20 @@ fn Passage.begins_among(self, letters: [LetterId]) -> Bool {
   letters.has(first.id) or (first.typed_at is some(anchor) and letters.has(anchor))
 }
 
+fn Chapter.find_joins_at(self, place: Break, seen: Version) -> List<EditId> {
+  claim result == joins_at(@passages, place, seen)
+
+  var joins = List<EditId>()
+  seams = @find_seams_at(place)
+  for done, at in seams {
+    invariant joins == seams[..done].flat_map(seam => joins_unseen(@passages, seam, seen))
+
+    joins.append(@passages[at].joined_by.filter(join => not seen.has(join)))
+  }
+
+  joins
+}
+
 // A split overrules the joins at its place that its writer hadn't seen.
 fn Chapter.split(edit self, id: EditId, seen: Version, before: Break) {
   proved require are_orderly(@passages) and has_letter(@passages, before.letter)
@@ -678,12 +716,13 @@ fn Chapter.split(edit self, id: EditId, seen: Version, before: Break) {
     times_shown(@passages, letter, char) == times_shown(old @passages, letter, char)
   }
 
-  joins = @find_seams_at(before)
-    .flat_map(at => @passages[at].joined_by.filter(join => not seen.has(join)))
+  joins = @find_joins_at(before, seen)
+  spec reopened = joins_reopened(self, seen, before)
+  spec earlier = @overruled
   @make_break(id, seen, before)
-  for join in joins {
-    @overruled.push_unique(Overruled { id: join, reason: :apart })
-  }
+  spec between = @overruled
+  @overrule_joins(joins)
+  proof reports_add_up(earlier, between, @overruled, reopened, joins)
 
   if not before.erased.is_empty() { @wide_splits.push(WideSplit { id, place: before }) }
 }
@@ -700,7 +739,9 @@ fn Chapter.make_break(edit self, id: EditId, seen: Version, before: Break) {
   openings = @replacements
     .filter(each => each.start == before.letter and each.purpose is :replaces_phrase)
     .map(each => each.opening())
-  (at, index) = @find_cut(before.letter, before.replaced + openings, seen, :words)
+  twins = before.replaced + openings
+  prove twins == twins_of(self, before)
+  (at, index) = @find_cut(before.letter, twins, seen, :words)
   edit head = @passages[at]
   in_tail = find_tail(head.letters, index, before.replaced, seen)
 
@@ -710,6 +751,7 @@ fn Chapter.make_break(edit self, id: EditId, seen: Version, before: Break) {
     head.names.push(id)
     head.joined_by.retain(join => not seen.has(join))
     @pull_apart(at)
+    prove is_split_at(old @passages, @passages, id, seen, at, index, before.replaced)
     return
   }
 
@@ -726,6 +768,7 @@ fn Chapter.make_break(edit self, id: EditId, seen: Version, before: Break) {
   head.letters.retain(each => not in_tail.has(each.id))
   head.rest = id
   @passages.insert(at + 1, tail)
+  prove is_split_at(old @passages, @passages, id, seen, at, index, before.replaced)
 }
 
 // Returns the positions of the breaks that unseen splits have made at the same place as these

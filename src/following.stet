@@ -3,11 +3,11 @@ import ./causality { is_causal, types }
 import ./chapter {
   Chapter, Letter, Passage, is_orderly, carried_by, goes_below, holds, is_applied, is_inside,
   is_intact, is_replaced_above, marked, moves_of_gap, named_by, overlaps, place_of_split,
-  place_of_typing, position_below, stands_in,
+  place_of_typing, position_below, stands_in, with_erased,
 }
 import ./edits { Edit, LetterId, Version, is_seen }
 import ./replica { is_in_order, met_at, replayed, turn_has_two_steps }
-import ./soundness { is_next, replay_is_sound }
+import ./soundness { erasing_keeps_next, is_next, replay_is_sound }
 
 // The passage has both the typed letter and the one that it was typed at.
 pub spec fn has_both(passage: Passage, typed: LetterId, anchor: LetterId) -> Bool {
@@ -19,23 +19,26 @@ pub spec fn are_together(passages: [Passage], typed: LetterId, anchor: LetterId)
   any passage in passages { has_both(passage, typed, anchor) }
 }
 
-// The edit is a split whose writer had seen the typed letter, and it falls between the two letters.
+// The edit is a split whose writer had seen the typed letter. It falls between the two letters, or
+// takes just one of them down as part of a replaced phrase.
 pub spec fn cuts_between(
   passages: [Passage],
   change: Edit,
   typed: LetterId,
   anchor: LetterId,
 ) -> Bool {
-  change.action is :split(place)
-    and is_seen(typed.typed_by, change.seen)
-    and any passage in passages {
-      any index, letter in passage.letters {
-        above = passage.letters[..index].filter(each => not place.replaced.has(each.id))
-        letter.id == place.letter
-          and has_both(passage, typed, anchor)
-          and above.any(each => each.id == typed) != above.any(each => each.id == anchor)
-      }
+  :split(place) = change.action else return false
+  is_between = any passage in passages {
+    any index, letter in passage.letters {
+      above = passage.letters[..index]
+      letter.id == place.letter
+        and has_both(passage, typed, anchor)
+        and above.any(each => each.id == typed) != above.any(each => each.id == anchor)
     }
+  }
+
+  is_seen(typed.typed_by, change.seen)
+    and (is_between or place.replaced.has(typed) != place.replaced.has(anchor))
 }
 
 // The edit is a split that parts the anchor from the start of its replacement.
@@ -54,9 +57,11 @@ pub spec fn meets_cut_replacement(
   typed: LetterId,
   anchor: LetterId,
 ) -> Bool {
-  types(change, typed) and any passage in passages {
+  :insert(place, _) = change.action else return false
+  met = with_erased(passages, place.replaced)
+  types(change, typed) and any passage in met {
     not holds(passage, anchor)
-      and any letter in passage.letters { stands_in(passages, letter, anchor, change.seen) }
+      and any letter in passage.letters { stands_in(met, letter, anchor, change.seen) }
   }
 }
 
@@ -131,8 +136,9 @@ proof fn typing_lands(
   claim are_together(after.passages, typed, anchor)
 
   if change.action is :insert(place, text) {
-    (at, start) = place_of_typing(before.passages, place, change.seen)
-    prove holds(before.passages[at], anchor)
+    erased = with_erased(before.passages, place.replaced)
+    (at, start) = place_of_typing(erased, place, change.seen)
+    prove holds(erased[at], anchor)
     prove after.passages[at].letters[start..start + text.size][typed.index].id == typed
   }
 }
@@ -145,7 +151,7 @@ proof fn edit_keeps_together(
   typed: LetterId,
   anchor: LetterId,
 ) {
-  require is_next(before, change), is_applied(before, after, change)
+  require is_next(before.passages, change), is_applied(before, after, change)
   require 0 <= at < before.passages.size, has_both(before.passages[at], typed, anchor)
   require not cuts_between(before.passages, change, typed, anchor)
   require not cuts_replacement(before, change, anchor)
@@ -171,8 +177,12 @@ proof fn edit_keeps_together(
           == goes_below(before.passages[at].letters, index, place.replaced, change.seen, anchor)
       }
     }
+    :insert(place, _) => {
+      erased = with_erased(before.passages, place.replaced)
+      prove has_both(erased[at], typed, anchor)
+      prove has_both(after.passages[at], typed, anchor)
+    }
     :write(_, _)
-      | :insert(_, _)
       | :erase(_)
       | :join(_)
       | :divide(_, _)
@@ -226,12 +236,14 @@ proof fn typing_lands_after(
   typed: LetterId,
   anchor: LetterId,
 ) {
-  require is_next(before, change), is_applied(before, after, change), types(change, typed)
+  require is_next(before.passages, change), is_applied(before, after, change), types(change, typed)
   require change.action is :insert(place, _) and place.letter == anchor, types_after(change)
   claim is_trailing(after.passages, typed, anchor)
 
   if change.action is :insert(place, text) {
-    (at, start) = place_of_typing(before.passages, place, change.seen)
+    erased = with_erased(before.passages, place.replaced)
+    erasing_keeps_next(before.passages, erased, place.replaced, change)
+    (at, start) = place_of_typing(erased, place, change.seen)
     letters = after.passages[at].letters
     prove letters[start + typed.index].id == typed
   }
@@ -262,7 +274,7 @@ proof fn edit_keeps_trailing(
   typed: LetterId,
   anchor: LetterId,
 ) {
-  require is_next(before, change), is_applied(before, after, change)
+  require is_next(before.passages, change), is_applied(before, after, change)
   require 0 <= at < before.passages.size, trails(before.passages[at].letters, typed, anchor)
   require not cuts_between(before.passages, change, typed, anchor)
   require knows_anchors(before.passages[at], change.seen)
@@ -292,7 +304,12 @@ proof fn edit_keeps_trailing(
         }
       }
     }
-    :insert(_, _) | :erase(_) | :join(_) | :cut_scene(_, _) =>
+    :insert(place, _) => {
+      erased = with_erased(before.passages, place.replaced)
+      prove trails(erased[at].letters, typed, anchor)
+      prove trails(after.passages[at].letters, typed, anchor)
+    }
+    :erase(_) | :join(_) | :cut_scene(_, _) =>
       prove trails(after.passages[at].letters, typed, anchor)
     :write(_, _) | :divide(_, _) | :add_scene(_, _) | :move_scene(_, _) => {}
   }

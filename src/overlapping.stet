@@ -155,7 +155,7 @@ spec fn hands_on(passage: Passage, after: [Passage], change: Edit, letter: Lette
 }
 
 proof fn edit_hands_on(before: Chapter, after: Chapter, change: Edit, at: Int, letter: LetterId) {
-  require is_next(before, change), is_applied(before, after, change)
+  require is_next(before.passages, change), is_applied(before, after, change)
   require 0 <= at < before.passages.size, holds(before.passages[at], letter)
   claim hands_on(before.passages[at], after.passages, change, letter)
 
@@ -169,7 +169,7 @@ proof fn edit_keeps_mark(
   letter: LetterId,
   seen: Version,
 ) {
-  require is_next(before, change), is_applied(before, after, change)
+  require is_next(before.passages, change), is_applied(before, after, change)
   require is_marked(before.passages, letter, seen)
   require not is_seen(change.id, seen) or is_within(change.seen, seen)
   claim is_marked(after.passages, letter, seen)
@@ -291,7 +291,7 @@ proof fn move_leaves_own_marks(
 }
 
 proof fn edit_leaves_own_marks(before: Chapter, after: Chapter, change: Edit) {
-  require is_next(before, change), is_applied(before, after, change)
+  require is_next(before.passages, change), is_applied(before, after, change)
   claim leaves_own_marks(before, after, change)
 
   match change.action {

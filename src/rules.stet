@@ -204,6 +204,17 @@ pub spec fn reports(before: [Overruled], after: [Overruled], joins: [EditId]) ->
     }
 }
 
+proof fn reports_add_up(
+  first: [Overruled],
+  second: [Overruled],
+  third: [Overruled],
+  some_joins: [EditId],
+  more: [EditId],
+) {
+  require reports(first, second, some_joins), reports(second, third, more)
+  claim reports(first, third, some_joins + more)
+}
+
 // The text is a paragraph of its own in the gap, or else a heading is there. All else is as it was,
 // except that it parts any join that it lands in.
 pub spec fn is_written(
@@ -393,6 +404,7 @@ pub spec fn goes_below(
     and anchor.typed_by.time < id.typed_by.time
     and letters.any(letter => letter.id == anchor)
   is_held = not is_below
+    and letters[at + 1..].any(letter => letter.id == anchor)
     and letters[at].purpose is :adds
     and is_replaced_above(letters, index, pulled, seen, anchor)
   if clings and not is_held { goes_below(letters, index, pulled, seen, anchor) } else { is_below }
@@ -484,6 +496,31 @@ pub spec fn clings_at(
   seen: Version,
 ) -> Bool {
   clings_to(passages, id, first, seen) or any root in twins { clings_to(passages, id, root, seen) }
+}
+
+proof fn clings_through(
+  passages: [Passage],
+  at: Int,
+  index: Int,
+  anchor: LetterId,
+  first: LetterId,
+  twins: [LetterId],
+  seen: Version,
+) {
+  require 0 <= at < passages.size,
+    0 <= index < passages[at].letters.size,
+    is_orderly(passages[at].letters)
+
+  spec letter = passages[at].letters[index]
+
+  require letter.typed_at == anchor, not is_seen(letter.id.typed_by, seen)
+  require clings_at(passages, anchor, first, twins, seen)
+
+  claim clings_at(passages, letter.id, first, twins, seen)
+
+  prove every root: LetterId {
+    if clings_to(passages, anchor, root, seen) { clings_to(passages, letter.id, root, seen) }
+  }
 }
 
 pub spec fn are_unseen(letters: [Letter], start: Int, end: Int, seen: Version) -> Bool {
@@ -635,6 +672,10 @@ pub spec fn joins_unseen(passages: [Passage], at: Int, seen: Version) -> [EditId
   passage.joined_by.filter(join => not is_seen(join, seen))
 }
 
+pub spec fn joins_at(passages: [Passage], place: Break, seen: Version) -> [EditId] {
+  seams_at(passages, place).flat_map(seam => joins_unseen(passages, seam, seen))
+}
+
 pub spec fn joins_reopened(chapter: Chapter, seen: Version, place: Break) -> [EditId] {
   (at, index) = place_of_split(chapter, place, seen)
   whole = chapter.passages.get(at) else return []
@@ -653,7 +694,7 @@ pub spec fn is_split(
   seen: Version,
   place: Break,
 ) -> Bool {
-  near = seams_at(before.passages, place).flat_map(at => joins_unseen(before.passages, at, seen))
+  near = joins_at(before.passages, place, seen)
   is_broken(before.passages, after.passages, id, seen, place, twins_of(before, place))
     and reports(before.overruled, after.overruled, joins_reopened(before, seen, place) + near)
 }

@@ -3,11 +3,11 @@
 import ./causality { begins, builds_on, is_causal, needs_letter, needs_passage, types }
 import ./chapter {
   Chapter, Letter, Passage, are_orderly, can_apply, carried_by, goes_below, has_letter, has_passage,
-  holds, is_added, is_applied, is_cut, is_inserted, is_linked, is_orderly, is_scene_added,
-  is_split_at, is_written, marked, moves_of_gap, named_by, place_of_split, place_of_typing,
-  position_below, spells,
+  holds, is_added, is_applied, is_cut, is_erasure, is_inserted, is_linked, is_orderly,
+  is_scene_added, is_split_at, is_written, marked, moves_of_gap, named_by, place_of_split,
+  place_of_typing, position_below, spells, with_erased,
 }
-import ./edits { Edit, EditId, Gap, LetterId, PassageId, Place, is_seen }
+import ./edits { Edit, EditId, Gap, LetterId, PassageId, Place, Run, is_seen }
 import ./replica { is_in_order, met_at, replayed, turn_has_two_steps }
 
 // How many passages have this letter, even if it's erased.
@@ -40,9 +40,9 @@ spec fn grows_by(before: [Passage], after: [Passage], change: Edit) -> Bool {
 
 // The edit can be applied, has typed none of the chapter's letters, and is newer than any it types
 // at.
-pub spec fn is_next(before: Chapter, change: Edit) -> Bool {
-  can_apply(before.passages, change.action)
-    and (every passage in before.passages {
+pub spec fn is_next(before: [Passage], change: Edit) -> Bool {
+  can_apply(before, change.action)
+    and (every passage in before {
       every letter in passage.letters { letter.id.typed_by != change.id }
     })
     and if change.action is :insert(place, _) {
@@ -71,7 +71,7 @@ proof fn spelled_ids(letters: [Letter], id: EditId, text: [Char], place: Place?,
 }
 
 proof fn write_grows(before: Chapter, after: Chapter, change: Edit, gap: Gap, text: [Char]) {
-  require is_next(before, change)
+  require is_next(before.passages, change)
   require is_written(
     before,
     after,
@@ -122,18 +122,31 @@ proof fn typing_adds(
   }
 }
 
-proof fn insert_grows(before: Chapter, after: Chapter, change: Edit, place: Place, text: [Char]) {
-  require is_next(before, change),
-    is_inserted(before.passages, after.passages, change.id, change.seen, place, text)
-  require change.action is :insert(spot, typed) and spot == place and typed == text
-  claim grows_by(before.passages, after.passages, change)
+// Erasing a replaced phrase changes nothing that the typing needs.
+pub proof fn erasing_keeps_next(before: [Passage], after: [Passage], runs: [Run], change: Edit) {
+  require is_next(before, change), is_erasure(before, after, runs)
+  claim is_next(after, change)
+  claim every letter: LetterId { holders(after, letter) == holders(before, letter) }
+  claim every name: PassageId { has_passage(after, name) == has_passage(before, name) }
+}
 
-  (at, start) = place_of_typing(before.passages, place, change.seen)
-  typing_adds(before.passages[at], after.passages[at], change, place, text, start)
+proof fn insert_grows(
+  before: [Passage],
+  after: [Passage],
+  change: Edit,
+  place: Place,
+  text: [Char],
+) {
+  require is_next(before, change), is_inserted(before, after, change.id, change.seen, place, text)
+  require change.action is :insert(spot, typed) and spot == place and typed == text
+  claim grows_by(before, after, change)
+
+  (at, start) = place_of_typing(before, place, change.seen)
+  typing_adds(before[at], after[at], change, place, text, start)
 }
 
 proof fn erase_grows(before: Chapter, after: Chapter, change: Edit) {
-  require is_next(before, change),
+  require is_next(before.passages, change),
     is_applied(before, after, change),
     change.action is :erase(_) | :cut_scene(_, _)
   claim grows_by(before.passages, after.passages, change)
@@ -179,7 +192,7 @@ proof fn split_grows(
   index: Int,
   pulled: [LetterId],
 ) {
-  require is_next(before, change), change.action is :split(_)
+  require is_next(before.passages, change), change.action is :split(_)
   require is_split_at(before.passages, after.passages, change.id, change.seen, at, index, pulled)
   claim grows_by(before.passages, after.passages, change)
 
@@ -189,7 +202,9 @@ proof fn split_grows(
 }
 
 proof fn join_grows(before: Chapter, after: Chapter, change: Edit) {
-  require is_next(before, change), is_applied(before, after, change), change.action is :join(_)
+  require is_next(before.passages, change),
+    is_applied(before, after, change),
+    change.action is :join(_)
   claim grows_by(before.passages, after.passages, change)
 }
 
@@ -222,13 +237,17 @@ proof fn new_scene_grows(before: Chapter, after: Chapter, change: Edit, title: T
 }
 
 proof fn edit_grows(before: Chapter, after: Chapter, change: Edit) {
-  require is_next(before, change), is_applied(before, after, change)
+  require is_next(before.passages, change), is_applied(before, after, change)
   claim grows_by(before.passages, after.passages, change)
 
   match change.action {
     :write(gap, text) => write_grows(before, after, change, gap, text)
     :divide(gap, _) => write_grows(before, after, change, gap, [])
-    :insert(place, text) => insert_grows(before, after, change, place, text)
+    :insert(place, text) => {
+      erased = with_erased(before.passages, place.replaced)
+      erasing_keeps_next(before.passages, erased, place.replaced, change)
+      insert_grows(erased, after.passages, change, place, text)
+    }
     :erase(_) | :cut_scene(_, _) => erase_grows(before, after, change)
     :split(place) => {
       (at, index) = place_of_split(before, place, change.seen)
@@ -256,7 +275,7 @@ proof fn edit_grows(before: Chapter, after: Chapter, change: Edit) {
 proof fn next_applies(chapter: Chapter, log: [Edit], change: Edit) {
   require is_made_by(chapter.passages, log), builds_on(log, change)
   require every other in log { other.id != change.id }
-  claim is_next(chapter, change)
+  claim is_next(chapter.passages, change)
 }
 
 proof fn reordering_keeps_makers(before: [Passage], after: [Passage], log: [Edit]) {
@@ -269,11 +288,12 @@ pub proof fn replay_is_sound(log: [Edit], size: Int) {
   require is_in_order(log), is_causal(log), 0 <= size <= log.size
   decreases size
   claim if replayed(log[..size]) is some(chapter) {
-    is_made_by(chapter.passages, log[..size]) and (size == log.size or is_next(chapter, log[size]))
+    is_made_by(chapter.passages, log[..size])
+      and (size == log.size or is_next(chapter.passages, log[size]))
   }
 
   claim if met_at(log, size) is some(met) {
-    is_made_by(met.passages, log[..size]) and is_next(met, log[size])
+    is_made_by(met.passages, log[..size]) and is_next(met.passages, log[size])
   }
 
   if size > 0 { turn_has_two_steps(log, size - 1) }

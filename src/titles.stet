@@ -28,6 +28,7 @@ pub proof fn headings_are_kept(log: [Edit], id: EditId, title: Text) {
       and replayed(log[..log.size - 1]) is some(before)
       and met_at(log, log.size - 1) is some(met) {
     headings_are_kept(log[..log.size - 1], id, title)
+    reordered_headings(met.passages, before.passages, id, title)
     edit_keeps_headings(met, after, change, id, title)
   }
 }
