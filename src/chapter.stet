@@ -438,6 +438,10 @@ fn Chapter.overrule_joins(edit self, joins: [EditId]) {
 fn Chapter.write(edit self, id: EditId, seen: Version, gap: Gap, text: [Char]) {
   proved require is_linked(@passages) and has_sides(@passages, gap)
   claim is_written(old self, self, id, seen, gap, text, is_heading: false)
+  claim if nobody_has_moved(old self, seen) {
+    is_on_its_side(old @passages, gap, seen, position_below(old self, gap, seen))
+  }
+
   claim every letter: LetterId, char: Char {
     times_shown(@passages, letter, char)
       == times_shown(old @passages, letter, char) + times_typed(id, text, letter, char)

@@ -3,6 +3,7 @@
 import ./causality { can_follow, is_causal, is_for_circle, is_real }
 import ./chapter {
   Chapter, can_apply, is_applied, is_in_runs, met_by, only_adopts, times_after, times_shown,
+  times_typed,
 }
 import ./edits { Action, Edit, EditId, LetterId, Version, Writer, is_seen }
 import ./soundness { is_made_by, replay_is_sound }
@@ -179,4 +180,28 @@ pub proof fn cut_text_never_returns(log: [Edit], cut: Edit, id: LetterId, char: 
 
   only_typing_and_erasing_count(log, id, char)
   if log[log.size - 1] != cut { cut_text_never_returns(log[..log.size - 1], cut, id, char) }
+}
+
+// A copy that has a replacement shows none of its phrase. It shows all of its text, unless an edit
+// has erased, replaced or cut some. One that lacks it shows none of that, by `nothing_shows_twice`.
+pub proof fn replacements_are_whole(log: [Edit], change: Edit, id: LetterId, char: Char) {
+  require is_in_order(log), log.has(change)
+  claim if change.action is :insert(place, _)
+      and is_in_runs(place.replaced, id)
+      and id.typed_by.is_before(change.id) {
+    times_left(log, id, char) == 0
+  }
+
+  claim if change.action is :insert(_, text) and times_typed(change.id, text, id, char) == 1 {
+    times_left(log, id, char) == 1 or log.any(other => removes(other, id))
+  }
+
+  earlier = log[..log.size - 1]
+  nothing_shows_twice(earlier, id, char)
+  if log[log.size - 1] != change { replacements_are_whole(earlier, change, id, char) }
+}
+
+pub spec fn removes(change: Edit, id: LetterId) -> Bool {
+  (change.action is :erase(runs) | :cut_scene(_, runs) and is_in_runs(runs, id))
+    or (change.action is :insert(place, _) and is_in_runs(place.replaced, id))
 }

@@ -168,6 +168,16 @@ pub spec fn position_below(chapter: Chapter, gap: Gap, seen: Version) -> Int {
   if is_held { min(followed, position_of(chapter.passages, lower)) } else { followed }
 }
 
+// What's put at this position is above the passage that it was written before, or else right below
+// all the pieces of the one that it was written after.
+pub spec fn is_on_its_side(passages: [Passage], gap: Gap, seen: Version, to: Int) -> Bool {
+  match (gap.side, gap.above, gap.below) {
+    (:before, _, some(lower)) => to <= position_of(passages, lower)
+    (:after, some(upper), _) => to == last_piece(passages, upper, seen) + 1
+    else => true
+  }
+}
+
 // The moves that this writer hadn't seen, and that have brought the passage to where it is.
 pub spec fn moves_unseen(passage: Passage, seen: Version) -> [EditId] {
   named = if passage.moved_by is some(move) and not is_seen(move, seen) { [move] } else { [] }
