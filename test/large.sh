@@ -97,3 +97,44 @@ for writer in Bo Cy; do copy_of "$writer" | diff expected -; done
 awk 'BEGIN { for (s = 1; s < 200; s += 2) print "-- " s " --\n  (" s ")\n  note" s + 1 }' > expected
 for writer in Ann Bo Cy; do copy_of "$writer" | sed 's/ rain//g' | diff expected -; done
 grep -q 'Overruled edits: 0\.' out
+
+# Ann rewords the end of each paragraph and splits that off, while Bo types there offline.
+{
+  opening | sed 's/^> (\([0-9]*\)).*/& <\1> end/'
+  echo 'Bo goes offline'
+  awk 'BEGIN {
+    for (p = 1; p <= 200; p++) {
+      print "Ann replaces \"<" p ">\" with \"[" p "]\""
+      print "Ann splits before \"[" p "]\""
+      print "Bo types \"note \" before \"<" p ">\""
+      print "wait 1"
+    }
+  }'
+} > story
+
+"$PROGRAM" story --drop 50 --repeat 50 --crash 20 > out
+awk 'BEGIN { for (p = 1; p <= 200; p++) print "  (" p ") \n  note [" p "] end" }' > expected
+for writer in Ann Bo Cy; do copy_of "$writer" | sed 's/ rain//g' | diff expected -; done
+grep -q 'Overruled edits: 0\.' out
+
+# Ann writes after the leftovers of every other scene, while Cy reverses the rest offline.
+{
+  opening_in_scenes
+  echo 'Cy goes offline'
+  awk 'BEGIN {
+    for (s = 2; s <= 200; s += 2) {
+      print "Ann cuts scene \"" s "\""
+      print "Bo writes \"left" s ".\" in scene \"" s "\""
+      if (s > 2) print "Cy moves scene \"" s - 1 "\" before scene \"" s - 3 "\""
+    }
+    print "sync"
+    for (s = 2; s <= 200; s += 2) print "Ann writes \"end" s "\" after \"left" s ".\""
+  }'
+} > story
+
+"$PROGRAM" story > out
+awk 'BEGIN {
+  for (s = 200; s >= 2; s -= 2) print "-- " s - 1 " --\n  (" s - 1 ")\n  left" s ".\n  end" s
+}' > expected
+for writer in Ann Bo Cy; do copy_of "$writer" | sed 's/ rain//g' | diff expected -; done
+grep -q 'Overruled edits: 0\.' out
