@@ -1,13 +1,14 @@
 # Notes
 
 ## Open questions about the spec
-None.
+None but the cases that REVIEWS.md lists for the owner to decide. The rules below say what happens in
+those today.
 
 ## Rules that must always hold
 1. Words that I type inside a passage follow it when a cowriter moves it, even if it's also split or
    joined meanwhile.
 2. No character is ever duplicated or lost, however our moves overlap. One only disappears if
-   somebody erases it or cuts its scene.
+   somebody erases or replaces it, or cuts its scene.
 3. Copies with the same edits have exactly the same text and paragraph breaks.
 4. When two of us move overlapping passages at once, one move stands, and every copy reports the
    other as overruled.

@@ -35,13 +35,14 @@ Both copies end as:
 
 A writer points at text by quoting a phrase that's in their own copy exactly once, within one
 paragraph. It only matches whole characters, as a reader sees them, so `cafe` isn't in `café`, however
-the accent is written. Inside quotes, write `\"` and `\\`. Wherever `after` appears below, `before` works too.
+the accent is written. Inside quotes, write `\"` and `\\`. Wherever `after` appears below, `before`
+works too.
 
 | Step | What happens |
 |-|-|
 | `Ann types "text" after "phrase"` | Types beside the phrase. |
 | `Ann erases "phrase"` | Erases it. |
-| `Ann replaces "phrase" with "text"` | Types the text, and erases the phrase. |
+| `Ann replaces "phrase" with "text"` | Types the text and erases the phrase, in one edit. |
 | `Ann writes "text" after "phrase"` | Adds a paragraph beside the phrase's, or with no phrase, at the last scene's end. |
 | `Ann splits after "phrase"` | Breaks the paragraph there. |
 | `Ann joins "phrase"` | Joins the phrase's paragraph to the next. |
@@ -87,7 +88,8 @@ between them.
 
 Every letter and passage has an id, and edits name those and not positions (src/edits.stet). A copy
 is its edits, applied in one agreed order (src/replica.stet). Typing clings to a letter, and a move
-only reorders whole passages (src/chapter.stet, src/moves.stet). Scenes are ordered by the same rules,
+only reorders whole passages (src/chapter.stet, src/moves.stet). A split also says where it falls
+among the erased letters (src/splitting.stet). Scenes are ordered by the same rules,
 applied to an outline in which each scene is one passage (src/scenes.stet). A cut only hides its
 heading, so that cowriters' edits still find the scene (src/cuts.stet). A node saves an edit before it
 sends it, and keeps asking its peers for what it lacks (src/node.stet). src/network.stet simulates the
@@ -107,7 +109,10 @@ These are proved:
 - **Copies agree.** Copies with the same edits have the same letters, paragraph breaks, headings and
   list of overruled edits. An edit that arrives twice counts once.
 - **No character is duplicated or lost.** Each one that's typed is in the chapter exactly once, until
-  an edit erases or cuts it.
+  an edit erases, replaces or cuts it.
+- **No copy has half of a replacement.** It's one edit, with all of the phrase and all of the new
+  text. A copy that lacks it shows none of that text. One that has it shows none of the phrase, and
+  all of the text that no other edit has removed.
 - **Words follow their passage** (src/following.stet). Typed words land right beside the letter that
   they were typed at, or above a cowriter's replacement of just that letter. They stay in that
   letter's passage through any moves, joins and splits, with two exceptions. A writer who has seen
@@ -117,15 +122,17 @@ These are proved:
   same passage, or pieces of it, and neither writer had seen the other's, one is reported. A move
   that's said to overlap another has lost to one that stands.
 - **Each edit does just its own job** (src/rules.stet, src/move_rules.stet).
-  - Typing and erasing move no other letter and change no break.
+  - Typing, replacing and erasing move no other letter and change no break.
   - A new paragraph, or a heading that divides a scene, lands where the rules for gaps in NOTES.md
-    put it. That isn't always beside the paragraph that its writer chose.
+    put it. If no move that its writer hadn't seen has stood by its turn, a paragraph lands right
+    below the passage that it was written after, or somewhere above the one that it was written before.
   - A split cuts one passage in two, and keeps the order on each side. It falls at its letter, or
-    above the words that cowriters have meanwhile typed before that. Words that its writer hadn't
-    seen go with the letter that they were typed at, if that's still in their passage, but they stay
-    above its replacement.
-  - A join hides just its own breaks, or else changes nothing and is reported. It's also reported if
-    a later move, paragraph, heading or split parts it, unless the split's writer had seen it.
+    above the words that cowriters have meanwhile typed at that spot, and takes down the replaced
+    letters that it names. Words that its writer hadn't seen go with the letter that they were typed
+    at, if that's still in their passage, but they stay above its replacement.
+  - A join hides just its own breaks and those of unseen splits at the same place, or else changes
+    nothing and is reported. It's also reported if a later move, paragraph, heading or split parts
+    it, unless the split's writer had seen it.
   - A move stands unless it overlaps an unseen move, would land inside itself, or finds its text
     rearranged. It brings its passages to its gap, along with any new ones between them, and all the
     others keep their order. It only parts a join if the two sides are no longer neighbors.
@@ -157,19 +164,19 @@ The proofs stop here:
 
 - **They don't say that an edit lands where its writer meant.** They take an edit as the ids that it
   names. That those still stand for the text, the gap and the break that its writer saw is only
-  tested, apart from the letters that a move or a cut records. Some random checks stop once two
-  splits have cut words that were typed at one spot (see the limit above).
+  tested, apart from the letters that a move, a replacement or a cut records. Some random checks stop
+  once two splits have cut words that were typed at one spot (see the limit above).
 - **They don't say which scene a cut's leftovers are in.** A cut scene keeps a hidden heading, and any
-  edit by a writer who has seen the cut may shift that first. It's proved that this step moves
-  nothing else, but where the heading goes, and that it parts no join, are only tested. A scene move
-  can leave leftovers under another heading, and a paragraph that's written beside them can land on
-  the wrong side of them, or in another scene ([REVIEWS.md](REVIEWS.md), bugs 1 and 2).
-- **A replacement is two edits,** a typing and an erasure, and the proofs take each alone. Until both
-  arrive, a cowriter can see the old and new words mixed (REVIEWS.md, bug 3).
+  edit by a writer who has seen the cut may shift that first. If the edit writes or moves paragraphs
+  in a scene with leftovers, and a scene has meanwhile been moved, it may shift the leftovers too. It's
+  proved that this step only reorders passages, and in other cases only those headings. Where they go,
+  and that this parts no join, are only tested.
+- **They don't say where a split falls among erased letters.** They take the letters that a split
+  names, and the chapter's lists of earlier replacements, splits and scene moves, as given.
 - **They don't say that the program never stops early.** It would if a passage's or a scene's pieces
   went round in a circle, if a heading weren't in the outline, if a copy couldn't add its own next
-  edit, if a report couldn't find the text that it quotes, or if an index were out of range. Those
-  are checked as it runs, and that they never happen is only tested.
+  edit, if a report, a split or a join couldn't find the text that it needs, or if an index were out
+  of range. Those are checked as it runs, and that they never happen is only tested.
 
 These are only tested, by examples and by random sessions:
 
@@ -177,6 +184,12 @@ These are only tested, by examples and by random sessions:
 - That the letters of paragraphs which move keep their order too, apart from words typed at one spot.
 - That a move takes along whatever cowriters put among its paragraphs, and that a replacement takes
   its phrase's place.
+- That a split at a replacement's start merges as a split before its phrase does, so that words typed
+  beside the phrase follow it when it's moved.
+- That a join names all that lies between its two letters, and that it meets a split across erased
+  letters.
+- That a paragraph which is written before or after another is still on that side of it once copies
+  merge, if nobody has moved anything.
 - That a paragraph which is put in a scene ends up there when a cowriter's move of that scene comes
   first.
 - That the page's scenes are in the outline's order, and that a divided scene's pieces are recorded
@@ -184,9 +197,11 @@ These are only tested, by examples and by random sessions:
   both stand.
 - That on a writer's own copy, a cut leaves every other scene as it was, and that later edits work as
   if the scene weren't there.
+- That a paragraph which is put among leftovers goes with its scene, and that a scene which is added
+  where one was cut is below what's left of that.
 - That a cut merges the same before or after the edits of cowriters who hadn't seen it.
 - The number that a taken title gets, and that `improvise` makes no mistakes.
 - That messages do get through in the end, so that a sync ends and every edit reaches every device.
-- Reading scripts, finding phrases, the wording of reports, and printing.
+- Reading scripts, finding phrases as whole characters, the wording of reports, and printing.
 
 Each run also checks that its final copies agree.

@@ -1,5 +1,7 @@
 # Reviews
 
+Bugs 1 to 6 below have since been fixed, and each has a test. The cases for the owner still stand.
+
 ## 2027-01-08, after `cuts scene` was added
 
 I ran about 540,000 random scripts for three writers through the built program. Each edit was
