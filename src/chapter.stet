@@ -798,7 +798,6 @@ fn Chapter.join(edit self, id: EditId, seen: Version, passages: [PassageId]) {
 
   var seams = List<Int>()
   for index in 1..passages.size {
-    invariant self == old self and seams.size == index - 1
     invariant every done in 1..index {
       meets(@passages, passages[done - 1], passages[done], seen)
         and seams[done - 1] == position_of(@passages, passages[done])
@@ -813,11 +812,8 @@ fn Chapter.join(edit self, id: EditId, seen: Version, passages: [PassageId]) {
     seams.push(below)
   }
 
-  prove seams == range_list(1, passages.size).map(index => position_of(@passages, passages[index]))
   seams.append(@find_splits_at(seams, seen))
-  prove seams == seams_of(self, passages, seen)
   closings = seams.flat_map(seam => @passages[seam].closings_by(id, seen))
-  prove closings == closings_by(self, id, seen, passages)
   @closings.append(closings)
 
   for done, seam in seams {

@@ -40,8 +40,6 @@ fn Chapter.is_piece_of_cut(self, scene: Int, seen: Version) -> Bool {
   scenes = @in_outline()
   headings = @find_headings()
   for at in 1..@outline.size {
-    invariant every done in 1..at { not has_cut_piece(self, done, scene, seen) }
-
     if @passages[headings[at - 1]].is_cut_for(seen)
         and scenes.find_pieces(@outline[at].id(), seen).has(scene) {
       return true

@@ -7,7 +7,7 @@ import ./chapter {
 }
 import ./edits { Edit, LetterId, Version, is_seen }
 import ./replica { is_in_order, met_at, replayed, turn_has_two_steps }
-import ./soundness { erasing_keeps_next, is_next, replay_is_sound }
+import ./soundness { is_next, replay_is_sound }
 
 // The passage has both the typed letter and the one that it was typed at.
 pub spec fn has_both(passage: Passage, typed: LetterId, anchor: LetterId) -> Bool {
@@ -180,7 +180,6 @@ proof fn edit_keeps_together(
     :insert(place, _) => {
       erased = with_erased(before.passages, place.replaced)
       prove has_both(erased[at], typed, anchor)
-      prove has_both(after.passages[at], typed, anchor)
     }
     :write(_, _)
       | :erase(_)
@@ -242,7 +241,6 @@ proof fn typing_lands_after(
 
   if change.action is :insert(place, text) {
     erased = with_erased(before.passages, place.replaced)
-    erasing_keeps_next(before.passages, erased, place.replaced, change)
     (at, start) = place_of_typing(erased, place, change.seen)
     letters = after.passages[at].letters
     prove letters[start + typed.index].id == typed
@@ -307,7 +305,6 @@ proof fn edit_keeps_trailing(
     :insert(place, _) => {
       erased = with_erased(before.passages, place.replaced)
       prove trails(erased[at].letters, typed, anchor)
-      prove trails(after.passages[at].letters, typed, anchor)
     }
     :erase(_) | :join(_) | :cut_scene(_, _) =>
       prove trails(after.passages[at].letters, typed, anchor)

@@ -80,7 +80,6 @@ proof fn mark_lasts(log: [Edit], first: Int, second: Int, letter: LetterId, size
       move_marks(before, after, log[first], letter, log[second].seen)
     } else {
       mark_lasts(log, first, second, letter, size - 1)
-      stays_listed(log, size - 1, size)
       replay_is_sound(log, size - 1)
       if is_marked(before.passages, letter, log[second].seen) {
         edit_keeps_mark(before, after, log[size - 1], letter, log[second].seen)

@@ -527,10 +527,6 @@ proof fn clings_through(
   require clings_at(passages, anchor, first, twins, seen)
 
   claim clings_at(passages, letter.id, first, twins, seen)
-
-  prove every root: LetterId {
-    if clings_to(passages, anchor, root, seen) { clings_to(passages, letter.id, root, seen) }
-  }
 }
 
 pub spec fn are_unseen(letters: [Letter], start: Int, end: Int, seen: Version) -> Bool {

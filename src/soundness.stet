@@ -123,7 +123,7 @@ proof fn typing_adds(
 }
 
 // Erasing a replaced phrase changes nothing that the typing needs.
-pub proof fn erasing_keeps_next(before: [Passage], after: [Passage], runs: [Run], change: Edit) {
+proof fn erasing_keeps_next(before: [Passage], after: [Passage], runs: [Run], change: Edit) {
   require is_next(before, change), is_erasure(before, after, runs)
   claim is_next(after, change)
   claim every letter: LetterId { holders(after, letter) == holders(before, letter) }

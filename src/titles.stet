@@ -22,7 +22,6 @@ pub proof fn headings_are_kept(log: [Edit], id: EditId, title: Text) {
       and times_titled(chapter.passages, title) <= 1
   }
 
-  if log.size > 0 { turn_has_two_steps(log, log.size - 1) }
   if log.last() is some(change)
       and replayed(log) is some(after)
       and replayed(log[..log.size - 1]) is some(before)
