@@ -136,6 +136,7 @@ fn explain(refusal: Refusal, name: Str) -> Text {
 
 fn Session.act(edit self, writer: Writer, view: View, action: Action, line: Int) {
   proved require is_from_disk(view, @network, writer) and offers(view, action)
+  claim is_from_disk(view, @network, writer)
 
   id = @network.act(writer, action)
   if describe(view, action) is some(deed) {
