@@ -68,6 +68,63 @@ test "a mistake exits with 1, after what was shown before it" with scenarios {
   })
 }
 
+test "a script in a file shows the copies apart, and then merged" with scenarios {
+  with_tool(() => {
+    scenarios.write_file(
+      "story.txt",
+      """
+        # Bo polishes the dialogue on a train.
+        writers Ann Bo
+
+        > The storm came at dusk.
+        > "Run," she said.
+
+        Bo goes offline
+        Ann moves "Run" before "storm"
+        Bo replaces "\\"Run,\\"" with "\\"Hide,\\""
+        sync
+        show
+        """,
+    )
+    storm = "  The storm came at dusk.\n\n"
+    (run, hide) = ("  \"Run,\" she said.\n\n", "  \"Hide,\" she said.\n\n")
+    expect run_command("story.txt") == CommandResult {
+      exit_code: 0,
+      stdout: "== Ann's copy at line 11 ==\n{run}{storm}"
+        + "== Bo's copy at line 11, offline ==\n{storm}{hide}"
+        + "== Ann's copy ==\n{hide}{storm}== Bo's copy ==\n{hide}{storm}"
+        + "The copies agree. Overruled edits: 0.\n"
+        + "Messages: 12 sent, 5 dropped, 0 repeated. Crashes: 0. Ticks: 38.\n",
+    }
+  })
+}
+
+test "a phrase doesn't match part of an emoji, and one that's there twice is a mistake"
+    with scenarios {
+  with_tool(() => {
+    input = """
+      writers Ann
+      > Mira \u{1f469}\u{200d}\u{1f4bb} wrote to \u{1f469} and wrote again.
+      Ann replaces "\u{1f469}" with "Sue"
+      show
+      Ann erases "wrote"
+      """
+    expect run_command("", input: input) == CommandResult {
+      exit_code: 1,
+      stdout: "== Ann's copy at line 4 ==\n"
+        + "  Mira \u{1f469}\u{200d}\u{1f4bb} wrote to Sue and wrote again.\n\n",
+      stderr: "scenes: line 5: Ann's copy has \"wrote\" more than once, so quote more of it\n",
+    }
+  })
+}
+
+test "a fault that would always happen is refused" with scenarios {
+  with_tool(() => {
+    run = run_command("--drop 100", input: "writers Ann Bo\n> Dusk fell.\n")
+    expect run.exit_code == 2 and run.stdout.is_empty() and run.stderr.contains("drop")
+  })
+}
+
 test "a script that can't be read exits with 2" with scenarios {
   with_tool(() => {
     expect run_command("x")

@@ -899,3 +899,106 @@ test "a phrase doesn't match a letter without its accent" {
   text = "writers Ann\n> The {each("cafe\u{301}", "caf\u{e9}")} shut.\nAnn splits after \"cafe\""
   expect played(text) fails Mistake { line: 3, message: `no paragraph of Ann's copy has "cafe"` }
 }
+
+test "words typed before two phrases follow each when it's replaced, split off and moved" {
+  text = """
+    writers Ann Bo
+    > Tom waited. She opened the door.
+    > Night fell. I lit the lamp.
+    > Rain came.
+    Ann replaces "She" with "Mary"
+    Ann types "young " before "Mary"
+    Ann splits before "young"
+    Ann moves "young" after "Rain"
+    Ann replaces "I" with "we"
+    Ann splits before "we"
+    Ann moves "lamp" before "Tom"
+    Bo types "At last " before "She opened"
+    Bo types "Then " before "I lit"
+    """
+  page = [
+    "Then we lit the lamp.",
+    "Tom waited. ",
+    "Night fell. ",
+    "Rain came.",
+    "At last young Mary opened the door.",
+  ]
+  expect_copies(text, page, [], "11 sent, 1 dropped, 2 repeated. Crashes: 1. Ticks: 9.")
+}
+
+test "a split overrules a join that only erased letters part it from" {
+  text = """
+    writers Ann Bo
+    > Tom waited.
+    > Then Mary opened the door.
+    Ann erases "Then "
+    sync
+    Ann joins "Tom"
+    Bo joins "Tom"
+    Bo splits before "Mary"
+    """
+  page = ["Tom waited.", "Mary opened the door."]
+  ruling = "Ann's join of [Tom waited.] and [Mary opened the door.] (line 6), "
+    + "because another edit keeps the two apart."
+  expect_copies(text, page, [ruling], "9 sent, 1 dropped, 1 repeated. Crashes: 1. Ticks: 17.")
+}
+
+test "a paragraph moved after a leftover takes it to its scene, which has moved" {
+  text = """
+    writers Ann Bo Cy
+    scene "Storm"
+    > The storm came.
+    scene "Pier"
+    > They had parted.
+    scene "Dawn"
+    > Morning came.
+    > Wind rose.
+    Cy goes offline
+    Ann cuts scene "Pier"
+    Bo writes "Gulls cried." in scene "Pier"
+    sync
+    Cy moves scene "Storm" after scene "Dawn"
+    Ann moves "Wind" after "Gulls"
+    """
+  page = [
+    "-- Dawn --", "Morning came.", "-- Storm --", "The storm came.", "Gulls cried.", "Wind rose.",
+  ]
+  expect_copies(text, page, [], "22 sent, 1 dropped, 2 repeated. Crashes: 0. Ticks: 27.")
+}
+
+test "an answer follows its question when the paragraphs on both sides of it are moved" {
+  text = """
+    writers Ann Bo Cy
+    > Dusk fell.
+    > Who is there?
+    > Rain came.
+    > Tom waited.
+    > Morning came.
+    Ann moves "Who" after "Morning"
+    Bo moves "Rain" before "Dusk"
+    Cy writes "Only me." after "Who"
+    """
+  page = ["Rain came.", "Dusk fell.", "Tom waited.", "Morning came.", "Who is there?", "Only me."]
+  expect_copies(text, page, [], "15 sent, 1 dropped, 3 repeated. Crashes: 0. Ticks: 12.")
+}
+
+test "a move into a selection that has been moved into its own is reported" {
+  text = """
+    writers Ann Bo
+    > The storm reached the island at dusk.
+    > Mira climbed the stairs.
+    > Tom waited.
+    > Morning came.
+    Ann moves "Tom" through "Morning" after "storm"
+    Bo moves "storm" through "Mira" after "Tom"
+    """
+  page = [
+    "The storm reached the island at dusk.",
+    "Tom waited.",
+    "Morning came.",
+    "Mira climbed the stairs.",
+  ]
+  ruling = "Bo's move of [The storm reached the islan…] through [Mira climbed the stairs.] "
+    + "(line 7), because another move put its destination inside it."
+  expect_copies(text, page, [ruling], "6 sent, 1 dropped, 1 repeated. Crashes: 0. Ticks: 15.")
+}
