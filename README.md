@@ -69,20 +69,34 @@ A cut erases just the text that its writer saw. Whatever cowriters have meanwhil
 kept. These leftovers show where the scene stood, as the end of the one above.
 
 These are mistakes, judged on the writer's own copy: an unknown title, a new one that's taken, a join
-or a `through` across a heading, dividing directly under one, and moving a scene to where it is.
+or a `through` across a heading, dividing directly under one, a split at a paragraph's edge, a join of
+the last paragraph, and moving text or a scene to where it is. So are two opening headings with one
+title, and any control character but a tab.
 
 Time only passes in `wait`, `sync` and `improvise`, so edits with none of those between them are
 simultaneous. At the end, everyone goes online and syncs. [NOTES.md](NOTES.md) says how conflicts are
 settled.
 
-There's one limit to how well edits merge. If two writers type at the very same spot, and two splits
-then cut those words, no order suits everyone. The earlier split decides the order of the words, so
-some of them, and the rest of their paragraph, may end up in another paragraph than the later splitter
-saw them in. That isn't reported, and the text then moves with the paragraph that it's in. If Bo makes
-`aY|Zb` while Cy makes `aY|Z|Xb`, they get `aY|X|Zb`. Cy's move of `Xb` is overruled, since it would
-leave the `b` behind, but his move of `Z` takes the `b` too. A one-letter phrase's replacement is at
-the same spot as words typed before that letter: they stay above it, but two splits can put a break
-between them.
+## Limits that may surprise you
+
+Here `|` is a paragraph break, and the edits are simultaneous. Nothing is reported unless it says so.
+
+- **Words typed at one spot can change paragraphs** if two writers then split them, since no order
+  suits everyone and the earlier split decides. If Bo makes `aY|Zb` while Cy makes `aY|Z|Xb`, they get
+  `aY|X|Zb`. Cy's move of `Z` then takes the `b` too, and his move of `Xb` is reported as overruled.
+- **Erasing a word and typing another isn't a replacement.** If you change a sentence's first word
+  that way and split there, a cowriter's words before the old one stay above the split.
+- **Two replacements of one phrase are both kept.** If you both mend `teh`, you get `thethe`.
+- **Two splits on either side of a space** leave that space as a paragraph of its own.
+- **A break that you both kept can vanish.** If you both erase `Two` from `One|Two|Three`, and each
+  join it to a different neighbor, you get `OneThree`.
+- **An erased paragraph can still overrule a join** that reaches across it, if a cowriter moves the
+  paragraph above. That's reported, though the two sides look like neighbors.
+- **A cut erases text that a cowriter has saved from the scene,** by moving it out or dividing it off.
+- **Scraps of a cut scene end the scene above,** even if they're only a word that a cowriter typed. If
+  that cowriter also moves the scene above, they stay behind, under another heading or none.
+- **A new heading can take over another scene's paragraphs.** If you put it among paragraphs that a
+  cowriter moves, it goes with them. The rest of your scene stays under its old heading.
 
 ## How it works
 

@@ -217,7 +217,7 @@ pub fn History.root(self, letter: LetterId, seen: Version) -> LetterId? {
 }
 
 // Returns the edits that typed at the very same spot as another at the same time, and those that
-// typed onto them. Two splits can disagree about which passage has their letters (see NOTES.md).
+// typed onto them. Two splits can disagree about which passage has their letters (see README.md).
 pub fn History.contested(self) -> Set<EditId> {
   var ids = Set<EditId>()
   for turn in @turns {
