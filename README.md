@@ -102,10 +102,10 @@ Here `|` is a paragraph break, and the edits are simultaneous. Nothing is report
 
 Every letter and passage has an id, and edits name those and not positions (src/edits.stet). A copy
 is its edits, applied in one agreed order (src/replica.stet). Typing clings to a letter, and a move
-only reorders whole passages (src/chapter.stet, src/moves.stet). A split also says where it falls
-among the erased letters (src/splitting.stet). Scenes are ordered by the same rules,
-applied to an outline in which each scene is one passage (src/scenes.stet). A cut only hides its
-heading, so that cowriters' edits still find the scene (src/cuts.stet). A node saves an edit before it
+only reorders whole passages (src/chapter.stet, src/chapter/moves.stet). A split also says where it falls
+among the erased letters (src/chapter/splits.stet). Scenes are ordered by the same rules,
+applied to an outline in which each scene is one passage (src/chapter/scenes.stet). A cut only hides its
+heading, so that cowriters' edits still find the scene (src/chapter/cuts.stet). A node saves an edit before it
 sends it, and keeps asking its peers for what it lacks (src/node.stet). src/network.stet simulates the
 rest.
 
@@ -135,7 +135,7 @@ These are proved:
 - **Overlapping moves of paragraphs never both stand** (src/overlapping.stet). If two moves name the
   same passage, or pieces of it, and neither writer had seen the other's, one is reported. A move
   that's said to overlap another has lost to one that stands.
-- **Each edit does just its own job** (src/rules.stet, src/move_rules.stet).
+- **Each edit does just its own job** (src/chapter/rules.stet, src/chapter/move_rules.stet).
   - Typing, replacing and erasing move no other letter and change no break.
   - A new paragraph, or a heading that divides a scene, lands where the rules for gaps in NOTES.md
     put it. If no move that its writer hadn't seen has stood by its turn, a paragraph lands right
@@ -154,7 +154,7 @@ These are proved:
   each letter that its writer saw in them and that isn't erased. Those letters keep their order, or
   at least their passages do.
 - **Moving a scene changes only the order of scenes, as long as none has been cut.** Each holds just
-  what it did, with its joins, and the untitled one stays on top (src/scene_rules.stet). In the
+  what it did, with its joins, and the untitled one stays on top (src/chapter/scene_rules.stet). In the
   outline, moving or adding a scene does just what moving or writing a paragraph would.
 - **No heading is doubled, or lost unless it's cut, and no two share a title** (src/titles.stet). A
   heading gets the title that its writer chose unless that's taken. The page has each one that isn't

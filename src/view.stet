@@ -3,12 +3,12 @@
 import unicode
 import ./causality { needs_letter, needs_passage }
 import ./chapter {
-  Chapter, Passage, has_letter, has_passage, is_listed, times_shown, times_titled, title_of,
+  Chapter, Passage, break_before, has_letter, has_passage, is_listed, times_shown, times_titled,
+  title_of,
 }
 import ./edits {
   Action, Gap, LetterId, PassageId, Place, Purpose, Run, SceneGap, SceneId, Selection, Side, ids_in,
 }
-import ./splitting { break_before }
 
 pub data VisibleLetter { id: LetterId, char: Char }
 

@@ -3,6 +3,9 @@
 // of the scene above.
 part of chapter
 
+// An edit has made these leftovers of a cut scene part of the scene above.
+pub data Vacancy { heading: PassageId, since: EditId, leftovers: List<PassageId> }
+
 pub fn Passage.shown_title(self) -> Text? {
   claim result == title_of(self)
 
@@ -47,43 +50,6 @@ fn Chapter.is_piece_of_cut(self, scene: Int, seen: Version) -> Bool {
   }
 
   false
-}
-
-// Whether a cowriter has meanwhile added or moved a scene without knowing that this one was cut.
-fn Chapter.is_cut_missed(self, heading: Passage, seen: Version) -> Bool {
-  claim result == was_cut_missed(self, heading, seen)
-
-  @placings.any(placing => not seen.has(placing.id) and not heading.is_cut_for(placing.seen))
-}
-
-// Returns the last of the scenes from this position in the outline on that a writer has seen cut,
-// or that cowriters have meanwhile divided from those. It looks past the scenes that cowriters have
-// meanwhile put among them, as only one who hadn't seen the cut would mean to.
-fn Chapter.last_cut_scene(self, from: Int, below: PassageId?, seen: Version) -> PassageId? {
-  claim result == last_cut_from(self, from, below, none, false, seen)
-  claim has_scene(@outline, result)
-
-  headings = @find_headings()
-  var last: PassageId? = none, is_beyond = false
-  for at in from..@outline.size {
-    invariant last_cut_from(self, from, below, none, false, seen)
-      == last_cut_from(self, at, below, last, is_beyond, seen)
-
-    scene = @outline[at]
-    if scene.id() == below { break }
-    heading = @passages[headings[at - 1]]
-    is_cut = heading.is_cut_for(seen)
-    if @is_piece_of_cut(at, seen) or (is_cut and (not is_beyond or @is_cut_missed(heading, seen))) {
-      last = scene.id()
-      is_beyond = false
-    } else if is_cut or not seen.has(scene.written_by) or not scene.unseen_moves(seen).is_empty() {
-      is_beyond = true
-    } else {
-      break
-    }
-  }
-
-  last
 }
 
 // Whether an action joins or moves this passage, or puts something beside it.

@@ -8,6 +8,9 @@ part of chapter
 // The untitled scene's name in the outline. Every writer counts as having seen time 0.
 const untitled = EditId { time: 0, writer: 0 }
 
+// An edit that added or moved a scene, and what its writer had seen.
+pub data Placing { id: EditId, seen: Version }
+
 // Returns a chapter whose paragraphs stand for this one's scenes.
 pub fn Chapter.in_outline(self) -> Chapter { Chapter { passages: @outline, overruled: @overruled } }
 
@@ -91,37 +94,6 @@ fn Chapter.find_end(self, scene: SceneId, seen: Version) -> Int {
   @find_headings().get(pieces[pieces.size - 1]) else @passages.size
 }
 
-// Whether a passage is in this scene or a piece of it. It also counts as there if a cowriter's move
-// of paragraphs has displaced either heading, or the scene has been vacated, since then it needn't
-// be the passage that has gone. And it does in a piece of a scene that this writer has seen cut,
-// whose leftovers they take for this one's.
-fn Chapter.is_in_scene(self, at: Int, scene: SceneId, seen: Version) -> Bool {
-  proved require has_scene(@passages, scene)
-  claim result == lies_in(self, at, scene, seen)
-
-  own = @scene_at(at)
-  if @find_scene_pieces(scene, seen).has(own) { return true }
-  if @is_vacated(scene) or @is_piece_of_cut(own, seen) { return true }
-  @is_displaced(own, seen) or @is_displaced(@find_scene(scene), seen)
-}
-
-fn Chapter.is_displaced(self, scene: Int, seen: Version) -> Bool {
-  claim result == was_displaced(@passages, scene, seen)
-
-  @find_headings().get(scene - 1) is some(at) and not @passages[at].unseen_moves(seen).is_empty()
-}
-
-// Whether the upper side of a gap is outside the gap's scene, as when my own move of it was
-// overruled, while the lower side is still in place. Only a move can make it stray.
-fn Chapter.has_strayed(self, above: Int, gap: Gap, seen: Version) -> Bool {
-  proved require has_sides(@passages, gap)
-  claim result == strays(self, above, gap, seen)
-
-  if @is_in_scene(above, gap.scene, seen) or @is_unmoved(seen) { return false }
-  below = @find_passage(gap.below else return true)
-  @passages[below].unseen_move(seen) is none and @is_in_scene(below, gap.scene, seen)
-}
-
 // Records that a new scene was cut from the end of this one, as a split does for a paragraph.
 fn add_piece(edit outline: List<Passage>, at: Int, id: EditId) {
   proved require is_outline(outline)
@@ -174,23 +146,6 @@ fn Chapter.redivided(self, move: EditId) -> List<Passage> {
   }
 
   outline
-}
-
-// A gap slides below the cut scenes that lie in it, whose leftovers end the scene above.
-fn Chapter.gap_in_outline(self, gap: SceneGap, seen: Version) -> Gap {
-  proved require has_scene(@passages, gap.above) and has_scene(@passages, gap.below)
-  claim result == outline_gap(self, gap, seen) and has_sides(@outline, result)
-
-  named = Gap {
-    above: @name_in_outline(gap.above),
-    below: gap.below.map(below => @name_in_outline(below)),
-  }
-
-  (to, _) = @in_outline().find_gap(named, seen)
-  last = @last_cut_scene(to, named.below, seen) else return named
-
-  // A gap with no sides is directly under its `scene`, whoever has moved that.
-  Gap { above: none, below: none, scene: last }
 }
 
 // Returns each scene's passages, beginning with the untitled scene's.

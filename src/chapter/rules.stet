@@ -2,6 +2,83 @@
 // with the code that they judge.
 part of chapter
 
+pub spec fn shows(letter: Letter, id: LetterId, char: Char) -> Bool {
+  letter.id == id and letter.char == char and not letter.is_erased
+}
+
+// How many times the passages have this character, with this id, and not erased.
+pub spec fn times_shown(passages: [Passage], id: LetterId, char: Char) -> Int {
+  passages.sum(passage => passage.letters.count(letter => shows(letter, id, char)))
+}
+
+proof fn reordering_shows_the_same(before: [Passage], after: [Passage]) {
+  require is_permutation(after, before)
+  claim every id: LetterId, char: Char {
+    times_shown(after, id, char) == times_shown(before, id, char)
+  }
+}
+
+pub spec fn times_typed(typed_by: EditId, text: [Char], id: LetterId, char: Char) -> Int {
+  Int(id.typed_by == typed_by and 0 <= id.index < text.size and text[id.index] == char)
+}
+
+pub spec fn is_in_runs(runs: [Run], id: LetterId) -> Bool {
+  any run in runs {
+    run.typed_by == id.typed_by and run.from <= id.index < run.to
+  }
+}
+
+// What `times_shown` has to be after an edit, given what it was before.
+pub spec fn times_after(change: Edit, before: Int, id: LetterId, char: Char) -> Int {
+  match change.action {
+    :write(_, text) => before + times_typed(change.id, text, id, char)
+    :insert(place, text) => times_typed(change.id, text, id, char)
+      + if is_in_runs(place.replaced, id) { 0 } else { before }
+    :erase(runs) | :cut_scene(_, runs) => if is_in_runs(runs, id) { 0 } else { before }
+    :split(_) | :join(_) | :move(_, _) | :divide(_, _) | :add_scene(_, _) | :move_scene(_, _) =>
+      before
+  }
+}
+
+// The letter is part of what a cowriter has meanwhile typed to replace `anchor`.
+pub spec fn stands_in(
+  passages: [Passage],
+  letter: Letter,
+  anchor: LetterId,
+  seen: Version,
+) -> Bool {
+  letter.purpose is :replaces_letter and clings_to(passages, letter.id, anchor, seen)
+}
+
+// The text has been put right beside the letter that it was typed at, or else before a replacement
+// of that letter. All the other letters are where they were.
+pub spec fn is_typed_at(
+  before: [Passage],
+  after: [Passage],
+  seen: Version,
+  place: Place,
+  text: [Char],
+) -> Bool {
+  after.size == before.size and any at, passage in before {
+    (every other in 0..before.size { other == at or after[other] == before[other] })
+      and any index, letter in passage.letters {
+        start = if place.side is :after { index + 1 } else { index }
+        letters = after[at].letters
+        (letter.id == place.letter
+            or (place.side is :before and stands_in(before, letter, place.letter, seen)))
+          and letters.size == passage.letters.size + text.size
+          and letters[..start] == passage.letters[..start]
+          and letters[start + text.size..] == passage.letters[start..]
+          and every offset, char in text { letters[start + offset].char == char }
+      }
+  }
+}
+
+// Every passage still has the same letters in the same order, wherever it now is.
+pub spec fn keeps_passages_whole(before: [Passage], after: [Passage]) -> Bool {
+  is_permutation(after.map(passage => passage.letters), before.map(passage => passage.letters))
+}
+
 // Only the letters differ, so no paragraph break does.
 pub spec fn differs_only_in_letters(before: Passage, after: Passage) -> Bool {
   after == Passage { ..before, letters: after.letters }

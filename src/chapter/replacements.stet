@@ -1,38 +1,10 @@
-// Where a writer's split falls among the erased letters, which their page doesn't show. Cowriters
-// may still be editing those, so it matters which side they go to.
-import ./chapter { Chapter, Letter, Replacement, has_letter }
-import ./edits { Break, EditId, LetterId }
+// Replacing a phrase, and what a split has to do about the letters that were replaced.
+part of chapter
 
-// Returns the break that a writer makes before a letter of the paragraph whose passages are from
-// `first` to `last`.
-pub fn break_before(chapter: Chapter, first: Int, last: Int, shown: LetterId) -> Break {
-  claim has_letter(chapter.passages, result.letter)
+// An edit that replaced a phrase, and that phrase's first letter.
+pub data Replacement { id: EditId, start: LetterId, purpose: Purpose }
 
-  letters = chapter.passages[first..last + 1].flat_map(passage => copy passage.letters)
-  end = letters.find_where(letter => letter.id == shown) else panic("the paragraph has that letter")
-  above = letters[..end].find_last_where(letter => not letter.is_erased)
-    else panic("a split has text above it")
-
-  // A replacement is typed inside its phrase, so a split at its start is made before the phrase.
-  var at = end
-  for index in reverse above + 1..end {
-    if letters[at].purpose is :adds { break }
-    if chapter.replacements.any(replacement => {
-      replacement.start == letters[index].id
-        and letters[at..].any(letter => letter.id.typed_by == replacement.id)
-    }) {
-      at = index
-    }
-  }
-
-  replaced = find_pulled(letters, at, chapter.replacements)
-  erased = if at > above + 1 { letters[above + 1..at + 1].map(letter => letter.id) } else { [] }
-
-  // If there's a join among the erased letters, the split undoes the nearest.
-  seams = chapter.passages[first..last + 1].map(passage => passage.letters[0].id)
-  seam = erased.last_where(id => seams.has(id) and not replaced.has(id))
-  Break { letter: seam else letters[at].id, above: letters[above].id, erased, replaced }
-}
+pub fn Replacement.opening(self) -> LetterId { LetterId { typed_by: @id, index: 0 } }
 
 // Returns the erased letters that have to go below a break before `letters[at]`, since their
 // replacement does. Only words that were typed before that may lie between them and the break.
@@ -74,4 +46,32 @@ fn tie_to(text: EditId, letter: LetterId, letters: [Letter], positions: Map<Lett
   }
 
   tie
+}
+
+// Returns the letters whose replacement, as a writer saw it, begins above `letters[index]`.
+fn find_replaced(
+  letters: [Letter],
+  index: Int,
+  pulled: [LetterId],
+  seen: Version,
+) -> Set<LetterId> {
+  claim every id: LetterId {
+    result.has(id) == is_replaced_above(letters, index, pulled, seen, id)
+  }
+
+  var replaced = Set<LetterId>()
+  for at, letter in letters {
+    invariant every id: LetterId {
+      replaced.has(id) == is_replaced_above(letters[..at], index, pulled, seen, id)
+    }
+
+    if letter.purpose is :replaces_letter
+        and letter.typed_at is some(anchor)
+        and seen.has(letter.id.typed_by)
+        and ((at < index and not pulled.has(letter.id)) or replaced.has(letter.id)) {
+      _ = replaced.add(anchor)
+    }
+  }
+
+  replaced
 }
