@@ -1,8 +1,16 @@
 // What each edit does to a chapter. Every copy applies the same edits in the same order, but an
 // edit may meet a chapter that its writer never saw, so each rule says what happens then.
-part chapter/typing, chapter/replacements, chapter/gaps, chapter/splits, chapter/joins
-part chapter/moves, chapter/scenes, chapter/cuts
-part chapter/rules, chapter/move_rules, chapter/scene_rules
+//
+// This file has the chapter itself. Each kind of edit is in a part, beside the rules that it's
+// proved to follow.
+part chapter/rules
+part chapter/typing, chapter/replacements, chapter/typing_rules
+part chapter/gaps, chapter/gap_rules
+part chapter/splits, chapter/split_rules
+part chapter/joins, chapter/join_rules
+part chapter/moves, chapter/move_rules
+part chapter/scenes, chapter/scene_rules
+part chapter/cuts, chapter/cut_rules
 
 import ./causality { needs_letter, needs_passage }
 import ./edits {
@@ -156,7 +164,7 @@ fn Chapter.carry_out(edit self, change: Edit) {
   // Moving a scene changes only the order of scenes, and never what any of them holds.
   claim if change.action is :move_scene(_, _) { keeps_scenes(old @passages, @passages) }
 
-  // Each kind of edit does just what rules.stet, move_rules.stet or scene_rules.stet says.
+  // Each kind of edit does just what its rules say.
   claim is_applied(old self, self, change)
 
   Edit { id, seen, action } = change

@@ -55,9 +55,6 @@ pub spec fn is_parted(carried: [Bool], to: Int, at: Int) -> Bool {
     })
 }
 
-// A proof's list has no limit on its size, and a passage's does. No run comes near it.
-pub spec fn as_stored(moves: [EditId]) -> [EditId] { moves.first_items(Size.max_items()) }
-
 // What a move makes of each passage: it marks those that it takes, and unjoins those that it parts.
 pub spec fn marked(
   passages: [Passage],
@@ -209,6 +206,11 @@ pub spec fn is_moved(
       and is_permutation(after.passages, settled)
       and reports(before.overruled, after.overruled, parted_joins(passages, carried, to))
   }
+}
+
+// Every passage still has the same letters in the same order, wherever it now is.
+pub spec fn keeps_passages_whole(before: [Passage], after: [Passage]) -> Bool {
+  is_permutation(after.map(passage => passage.letters), before.map(passage => passage.letters))
 }
 
 // Some letter that the writer chose isn't erased, and wouldn't go with the move.

@@ -39,43 +39,6 @@ pub spec fn end_of(chapter: Chapter, scene: SceneId, seen: Version) -> Int {
   heading_positions(chapter.passages).get(last) else chapter.passages.size
 }
 
-// A move of paragraphs that this writer hadn't seen has put this scene's heading where it is.
-pub spec fn was_displaced(passages: [Passage], number: Int, seen: Version) -> Bool {
-  heading_positions(passages).get(number - 1) is some(at)
-    and passages.get(at) is some(heading)
-    and moves_unseen(heading, seen).size > 0
-}
-
-pub spec fn was_vacated(chapter: Chapter, scene: SceneId) -> Bool {
-  any vacancy in chapter.vacated { vacancy.heading == scene }
-}
-
-pub spec fn lies_in(chapter: Chapter, at: Int, scene: SceneId, seen: Version) -> Bool {
-  opaque
-
-  own = scene_number(chapter.passages, at)
-  pieces_of(chapter.outline, outline_name(chapter, scene), seen).has(own)
-    or was_vacated(chapter, scene)
-    or was_divided_from_cut(chapter, own, seen)
-    or was_displaced(chapter.passages, own, seen)
-    or was_displaced(chapter.passages, number_of(chapter.passages, scene), seen)
-}
-
-// The gap's upper side is outside its scene, and its lower side is the end or is still in place.
-pub spec fn strays(chapter: Chapter, above: Int, gap: Gap, seen: Version) -> Bool {
-  opaque
-
-  if lies_in(chapter, above, gap.scene, seen) or nobody_has_moved(chapter, seen) { return false }
-  lower = gap.below else return true
-  below = position_of(chapter.passages, lower)
-  not is_taken_at(chapter.passages, below, seen) and lies_in(chapter, below, gap.scene, seen)
-}
-
-// The title that a passage has on the page.
-pub spec fn title_of(passage: Passage) -> Text? {
-  if passage.cut_by.size == 0 { passage.title } else { none }
-}
-
 pub spec fn times_titled(passages: [Passage], title: Text) -> Int {
   passages.count(passage => title_of(passage) == title)
 }
@@ -105,117 +68,6 @@ pub spec fn keeps_scenes(before: [Passage], after: [Passage]) -> Bool {
     and scenes_in(after)[0] == scenes_in(before)[0]
 }
 
-pub spec fn is_gone_for(heading: Passage, seen: Version) -> Bool {
-  heading.cut_by.any(cut => is_seen(cut, seen))
-}
-
-// At most the order of passages has changed, and no scene is vacated that this writer hadn't seen
-// cut.
-pub spec fn only_reorders(before: Chapter, after: Chapter, seen: Version) -> Bool {
-  is_permutation(after.passages, before.passages)
-    and after.overruled == before.overruled
-    and after.closings == before.closings
-    and after.outline == before.outline
-    and every vacancy in after.vacated {
-      before.vacated.has(vacancy)
-        or before.passages.any(
-          heading => heading.names.has(vacancy.heading) and is_gone_for(heading, seen)
-        )
-    }
-}
-
-// Nothing has changed place but headings that this writer had seen cut.
-pub spec fn shifts_only_cuts(before: Chapter, after: Chapter, seen: Version) -> Bool {
-  only_reorders(before, after, seen)
-    and after.passages.filter(passage => not is_gone_for(passage, seen))
-      == before.passages.filter(passage => not is_gone_for(passage, seen))
-}
-
-pub spec fn has_moved_scene(chapter: Chapter, seen: Version) -> Bool {
-  any scene in chapter.outline { moves_unseen(scene, seen).size > 0 }
-}
-
-// Adopting leftovers only shifts those headings, unless the edit puts paragraphs in a scene that
-// has leftovers, and a scene has meanwhile been moved.
-pub spec fn only_adopts(before: Chapter, after: Chapter, change: Edit) -> Bool {
-  may_fetch = change.action is :write(gap, _) | :move(_, gap)
-    and gap.cut_scenes.size > 0
-    and has_moved_scene(before, change.seen)
-  only_reorders(before, after, change.seen)
-    and (may_fetch or shifts_only_cuts(before, after, change.seen))
-}
-
-// This writer had seen a cut of the scene at this position in the outline.
-pub spec fn was_seen_cut(passages: [Passage], number: Int, seen: Version) -> Bool {
-  heading_positions(passages).get(number - 1) is some(at)
-    and passages.get(at) is some(heading)
-    and is_gone_for(heading, seen)
-}
-
-pub spec fn has_cut_piece(chapter: Chapter, cut: Int, piece: Int, seen: Version) -> Bool {
-  was_seen_cut(chapter.passages, cut, seen)
-    and chapter.outline.get(cut) is some(scene)
-    and scene.names.first() is some(name)
-    and pieces_of(chapter.outline, name, seen).has(piece)
-}
-
-// The scene at this position is new to this writer, and is a piece of such a scene.
-pub spec fn was_divided_from_cut(chapter: Chapter, number: Int, seen: Version) -> Bool {
-  number >= 1
-    and chapter.outline.get(number) is some(scene)
-    and scene.names.first() is some(name)
-    and not is_seen(name, seen)
-    and any cut in 1..chapter.outline.size { has_cut_piece(chapter, cut, number, seen) }
-}
-
-pub spec fn was_cut_missed(chapter: Chapter, heading: Passage, seen: Version) -> Bool {
-  any placing in chapter.placings {
-    not is_seen(placing.id, seen) and not is_gone_for(heading, placing.seen)
-  }
-}
-
-// The end of a run of such scenes, and of their unseen pieces. `last` is its end so far. The run
-// goes on beyond a newcomer to a piece, or to a scene whose cut was missed, but ends at the scene
-// `below`.
-pub spec fn last_cut_from(
-  chapter: Chapter,
-  at: Int,
-  below: PassageId?,
-  last: PassageId?,
-  is_beyond: Bool,
-  seen: Version,
-) -> PassageId? {
-  decreases chapter.outline.size - at
-
-  scene = chapter.outline.get(at) else return last
-  id = scene.names.first() else return last
-  is_cut = was_seen_cut(chapter.passages, at, seen)
-  is_missed = heading_positions(chapter.passages).get(at - 1) is some(top)
-    and chapter.passages.get(top) is some(heading)
-    and was_cut_missed(chapter, heading, seen)
-  if id == below {
-    last
-  } else if was_divided_from_cut(chapter, at, seen) or (is_cut and (not is_beyond or is_missed)) {
-    last_cut_from(chapter, at + 1, below, id, false, seen)
-  } else if is_cut or is_newcomer(scene, seen) {
-    last_cut_from(chapter, at + 1, below, last, true, seen)
-  } else {
-    last
-  }
-}
-
-// The gap between the two scenes, or else directly under the run of cut scenes that lies in it.
-pub spec fn outline_gap(chapter: Chapter, gap: SceneGap, seen: Version) -> Gap {
-  named = Gap {
-    above: outline_name(chapter, gap.above),
-    below: if gap.below is none { none } else { outline_name(chapter, gap.below) },
-  }
-
-  to = position_below(chapter.in_outline(), named, seen)
-  last = last_cut_from(chapter, to, named.below, none, false, seen) else return named
-  Gap { above: none, below: none, scene: last }
-}
-
 // The chapter has one more heading, and no other passage has changed.
 pub spec fn is_scene_added(before: Chapter, after: Chapter, id: EditId, wanted: Text) -> Bool {
   after.overruled == before.overruled and any heading in after.passages {
@@ -223,22 +75,6 @@ pub spec fn is_scene_added(before: Chapter, after: Chapter, id: EditId, wanted: 
       and has_free_title(before.passages, heading, wanted)
       and is_permutation(after.passages, before.passages + [heading])
       and keeps_scenes(before.passages + [heading], after.passages)
-  }
-}
-
-// The heading is marked as cut, and the letters in the runs as erased. Nothing else has changed.
-pub spec fn is_scene_cut(
-  before: [Passage],
-  after: [Passage],
-  id: EditId,
-  heading: PassageId,
-  runs: [Run],
-) -> Bool {
-  after.size == before.size and every at, passage in before {
-    cuts = if at == position_of(before, heading) { [id] } else { [] }
-    after[at] == Passage { ..passage, letters: after[at].letters, cut_by: after[at].cut_by }
-      and after[at].cut_by == passage.cut_by + cuts
-      and is_erased_in(passage.letters, after[at].letters, runs)
   }
 }
 
@@ -355,16 +191,4 @@ proof fn write_keeps_outline(before: Chapter, after: Chapter, id: EditId, seen: 
   prove every at, scene in after.passages {
     at == to or scene == before.passages[if at < to { at } else { at - 1 }]
   }
-}
-
-proof fn sinking_keeps_others(passages: [Passage], from: Int, to: Int, seen: Version) {
-  require 0 <= from <= to < passages.size, is_gone_for(passages[from], seen)
-
-  spec others = passages.without(from)
-  claim (others[..to] + [passages[from]] + others[to..]).filter(
-    passage => not is_gone_for(passage, seen)
-  ) == passages.filter(passage => not is_gone_for(passage, seen))
-
-  prove others.filter(passage => not is_gone_for(passage, seen))
-    == passages.filter(passage => not is_gone_for(passage, seen))
 }
