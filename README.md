@@ -53,7 +53,7 @@ works too.
 | `Ann begins scene "Pier"` | Adds an empty scene after the last. |
 | `Ann moves scene "Pier" after scene "Storm"` | Moves a scene, with all that cowriters put in it or divide from it. |
 | `Ann cuts scene "Pier"` | Removes its heading and erases its paragraphs. Its title is then free. |
-| `Ann goes offline`, `Ann goes online` | Cuts or restores her connection. |
+| `Ann goes offline`, `Ann goes online` | Drops or restores her connection. |
 | `Ann crashes` | Her device loses all but its disk, and restarts soon. |
 | `wait 10` | Lets 10 ticks pass. A message takes 1 to 4. |
 | `sync` | Waits until everyone who's online has the same edits. |

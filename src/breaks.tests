@@ -6,7 +6,7 @@ import ./edits { Break, Edit, EditId, LetterId, Place, Side }
 import ./history { History, Length, Page, Turn, letters_shown }
 import ./view { Cursor }
 
-test "a split cuts one paragraph, and unseen words go with the letter that they were typed at" (
+test "a split breaks one paragraph, and unseen words go with the letter that they were typed at" (
   seed: Int,
   edits: Length,
 ) {
@@ -14,7 +14,7 @@ test "a split cuts one paragraph, and unseen words go with the letter that they 
   unsure = history.contested()
   var is_disputed = false
   for turn in history.turns {
-    (previous, first) = turn.cut() else continue
+    (previous, first) = turn.parted_letters() else continue
     before = Page.of(turn.before)
     opening = opening_of(history, turn, first, turn.change.id)
     at = before.paragraph_of(opening)
@@ -25,7 +25,7 @@ test "a split cuts one paragraph, and unseen words go with the letter that they 
     var expected = copy before.paragraphs
     if not head.is_empty() { expected.replace_range(at, at + 1, [head, tail]) }
 
-    // Contested words are only left out once an earlier split has cut some of them.
+    // Contested words are only left out once an earlier split has parted some of them.
     left_out = if is_disputed { copy unsure } else { Set<EditId>() }
     expect Page.of(turn.after).without(left_out) == Page { paragraphs: expected }.without(left_out)
     if unsure.has(previous.typed_by) or unsure.has(first.typed_by) { is_disputed = true }
@@ -155,7 +155,7 @@ test "a split is reported just if the first standing join to close its break had
 
 // The letters that a join's writer saw meet: the last of the upper paragraph, any erased ones
 // between the two, and the first of the lower.
-fn seam_of(join: Turn) -> List<LetterId>? {
+fn joined_letters(join: Turn) -> List<LetterId>? {
   :join(passages) = join.change.action else return none
   letters = join.letters_in(passages)
   start = join.letters_in(passages.first_items(1)).size - 1
@@ -163,24 +163,24 @@ fn seam_of(join: Turn) -> List<LetterId>? {
   copy letters[start..end]
 }
 
-// Whether a letter is in a join's seam, or was meanwhile typed onto one that is.
-fn is_at_seam(history: History, join: Turn, letter: LetterId) -> Bool {
+// Whether a letter is one of those, or was meanwhile typed onto one that is.
+fn is_among_joined(history: History, join: Turn, letter: LetterId) -> Bool {
   history.root(letter, join.change.seen) is some(root)
-    and seam_of(join) is some(seam)
-    and seam.has(root)
+    and joined_letters(join) is some(joined)
+    and joined.has(root)
 }
 
 // Whether a break is that of an unseen split, whose writer saw only erased letters between it and
 // the join.
 fn is_split_beside(history: History, join: Turn, opening: LetterId) -> Bool {
-  seam = seam_of(join) else return false
+  joined = joined_letters(join) else return false
   history.turns.any(split => {
-    (_, first) = split.cut() else return false
+    (_, first) = split.parted_letters() else return false
     saw = Page.of(split.saw)
     shown = letters_shown(split.saw)
     split.is_concurrent_with(join)
       and history.root(opening, split.change.seen) == first
-      and seam[1..].any(letter => {
+      and joined[1..].any(letter => {
         root = history.root(letter, split.change.seen) else return false
         (one, other) = (saw.position(root), saw.position(first))
         not saw.letters()[min(one, other)..max(one, other)].any(each => shown.has(each))
@@ -205,36 +205,37 @@ test "a join moves no letter, and only closes breaks that its writer chose" (
       if is_split_beside(history, join, lower) { continue }
       upper = before.letters()[before.position(lower) - 1]
       expect [upper, lower].all(
-        letter => is_at_seam(history, join, letter) or unsure.has(letter.typed_by)
+        letter => is_among_joined(history, join, letter) or unsure.has(letter.typed_by)
       )
     }
   }
 }
 
 // Whether a split parts a join's two sides without overruling it. Either its writer had seen the
-// join, or it cuts words that the joiner never saw, or the erased text between the two sides.
-fn reopens(history: History, split: Turn, join: Turn, seam: [LetterId]) -> Bool {
-  (previous, first) = split.cut() else return false
+// join, or it parts words that the joiner never saw, or the erased text between the two sides.
+fn reopens(history: History, split: Turn, join: Turn, joined: [LetterId]) -> Bool {
+  (previous, first) = split.parted_letters() else return false
   if join.change.seen.has(split.change.id) { return false }
-  if split.change.seen.has(join.change.id) and seam[1..].has(first) { return true }
-  seam[1..seam.size - 1].has(first) or [previous, first].any(letter => {
-    not join.has_seen(letter) and is_at_seam(history, join, letter)
+  if split.change.seen.has(join.change.id) and joined[1..].has(first) { return true }
+  joined[1..joined.size - 1].has(first) or [previous, first].any(letter => {
+    not join.has_seen(letter) and is_among_joined(history, join, letter)
   })
 }
 
-test "a join stands or is reported, unless a split cuts there again" (seed: Int, edits: Length) {
+test "a join stands or is reported, unless somebody splits there again" (seed: Int, edits: Length) {
   history = History.random(seed, edits)
   page = Page.of(history.chapter)
   unsure = history.contested()
   for join in history.turns {
-    seam = seam_of(join) else continue
+    joined = joined_letters(join) else continue
     if history.ruling_on(join) is not none { continue }
-    if seam.any(letter => unsure.has(letter.typed_by)) { continue }
-    if history.turns.any(turn => reopens(history, turn, join, seam)) { continue }
+    if joined.any(letter => unsure.has(letter.typed_by)) { continue }
+    if history.turns.any(turn => reopens(history, turn, join, joined)) { continue }
 
-    paragraph = page.paragraphs[page.paragraph_of(seam[0])].filter(letter => join.has_seen(letter))
-    start = paragraph.find(seam[0]) else panic("its writer saw the seam")
-    expect paragraph[start..].starts_with(seam)
+    paragraph =
+      page.paragraphs[page.paragraph_of(joined[0])].filter(letter => join.has_seen(letter))
+    start = paragraph.find(joined[0]) else panic("its writer saw those letters")
+    expect paragraph[start..].starts_with(joined)
   }
 }
 

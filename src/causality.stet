@@ -25,7 +25,7 @@ pub spec fn begins(change: Edit, passage: PassageId) -> Bool {
 pub spec fn needs_letter(action: Action, letter: LetterId) -> Bool {
   match action {
     :insert(place, _) => place.letter == letter
-    :split(place) => place.letter == letter
+    :split(new_break) => new_break.letter == letter
     :write(_, _)
       | :erase(_)
       | :join(_)

@@ -172,15 +172,15 @@ fn Chapter.carry_out(edit self, change: Edit) {
     :write(gap, text) => @write(id, seen, gap, text)
     :insert(place, text) => {
       if place.replaced.first() is some(run) {
-        start = LetterId { typed_by: run.typed_by, index: run.from }
-        @replacements.push(Replacement { id, start, purpose: place.purpose })
+        phrase_start = LetterId { typed_by: run.typed_by, index: run.from }
+        @replacements.push(Replacement { id, phrase_start, purpose: place.purpose })
         @erase(place.replaced)
       }
 
       @insert(id, seen, place, text)
     }
     :erase(runs) => @erase(runs)
-    :split(before) => @split(id, seen, before)
+    :split(new_break) => @split(id, seen, new_break)
     :join(passages) => @join(id, seen, passages)
     :move(selection, gap) => {
       @move(id, seen, selection, gap)

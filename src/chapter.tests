@@ -234,19 +234,19 @@ test "a move that builds on an overruled one leaves a piece of another paragraph
 }
 
 // Ann's move overrules Bo's, so that "A" is above "C" though Bo sees "C|A|B|D|E".
-fn with_scene_backwards(by_bo: [Intent]) -> Circle {
+fn with_paragraphs_swapped(by_bo: [Intent]) -> Circle {
   swap = Intent.move("A", "B", after("C"))
   one_first("A|B|C|D|E", [:move("B", "B", after("E"))], [swap] + by_bo)
 }
 
 test "a move is overruled if the joined parts of its paragraph have changed places" {
-  var circle = with_scene_backwards([:join("C"), :move("C", "C", after("D"))])
+  var circle = with_paragraphs_swapped([:join("C"), :move("C", "C", after("D"))])
   expect circle.merged() == "A|C|D|E|B"
   expect circle.rulings() is [(_, :overlaps(_)), (_, :apart), (_, :rearranged)]
 }
 
 test "a move that's out of order gives the older reasons first" {
-  var circle = with_scene_backwards([:move("C", "B", after("D"))])
+  var circle = with_paragraphs_swapped([:move("C", "B", after("D"))])
   expect circle.rulings() is [(_, :overlaps(_)), (_, :overlaps(_))]
 
   by_bo: List<Intent> = [:move("A", "B", after("C")), :move("C", "A", after("D"))]
@@ -256,7 +256,7 @@ test "a move that's out of order gives the older reasons first" {
 }
 
 test "a move that's out of order parts no join, and beats no other move" {
-  var circle = with_scene_backwards([:move("C", "A", after("D"))])
+  var circle = with_paragraphs_swapped([:move("C", "A", after("D"))])
   circle.act(cy, :join("D"))
   for _ in 0..2 { circle.make(cy, :erase([])) }
   circle.act(cy, :move("C", "C", before("A")))

@@ -95,11 +95,11 @@ proof fn others_join_nothing(before: Chapter, after: Chapter, change: Edit) {
         at == to or has_no_new_joins(before.passages[if at < to { at } else { at - 1 }], now)
       }
     }
-    :split(place) => {
-      (cut, _) = place_of_split(before, place, change.seen)
+    :split(new_break) => {
+      (split_at, _) = place_of_split(before, new_break, change.seen)
       added = after.passages.size - before.passages.size
       prove every at, now in after.passages {
-        has_no_new_joins(before.passages[if at <= cut { at } else { at - added }], now)
+        has_no_new_joins(before.passages[if at <= split_at { at } else { at - added }], now)
       }
     }
     :insert(_, _)

@@ -82,8 +82,8 @@ pub data Break {
   // If erased letters came next, those and the one that they led up to. A join before any of them
   // is at the same place as the break.
   erased: List<LetterId>,
-  // The text below has replaced these, so they go below too, with the words that are typed at them.
-  replaced: List<LetterId>,
+  // The text below has replaced these, so they're pulled down too, with any words typed at them.
+  pulled: List<LetterId>,
 }
 
 // The space between two paragraphs, named by the passages on either side of it. There's none above

@@ -21,37 +21,37 @@ pub spec fn are_together(passages: [Passage], typed: LetterId, anchor: LetterId)
 
 // The edit is a split whose writer had seen the typed letter. It falls between the two letters, or
 // takes just one of them down as part of a replaced phrase.
-pub spec fn cuts_between(
+pub spec fn splits_between(
   passages: [Passage],
   change: Edit,
   typed: LetterId,
   anchor: LetterId,
 ) -> Bool {
-  :split(place) = change.action else return false
+  :split(new_break) = change.action else return false
   is_between = any passage in passages {
     any index, letter in passage.letters {
       above = passage.letters[..index]
-      letter.id == place.letter
+      letter.id == new_break.letter
         and has_both(passage, typed, anchor)
         and above.any(each => each.id == typed) != above.any(each => each.id == anchor)
     }
   }
 
   is_seen(typed.typed_by, change.seen)
-    and (is_between or place.replaced.has(typed) != place.replaced.has(anchor))
+    and (is_between or new_break.pulled.has(typed) != new_break.pulled.has(anchor))
 }
 
 // The edit is a split that parts the anchor from the start of its replacement.
-pub spec fn cuts_replacement(chapter: Chapter, change: Edit, anchor: LetterId) -> Bool {
-  :split(place) = change.action else return false
-  (at, index) = place_of_split(chapter, place, change.seen)
+pub spec fn splits_replacement(chapter: Chapter, change: Edit, anchor: LetterId) -> Bool {
+  :split(new_break) = change.action else return false
+  (at, index) = place_of_split(chapter, new_break, change.seen)
   chapter.passages.get(at) is some(passage)
-    and is_replaced_above(passage.letters, index, place.replaced, change.seen, anchor)
-    and goes_below(passage.letters, index, place.replaced, change.seen, anchor)
+    and is_replaced_above(passage.letters, index, new_break.pulled, change.seen, anchor)
+    and goes_below(passage.letters, index, new_break.pulled, change.seen, anchor)
 }
 
 // The edit types the letter, after a split has already done that.
-pub spec fn meets_cut_replacement(
+pub spec fn meets_split_replacement(
   passages: [Passage],
   change: Edit,
   typed: LetterId,
@@ -65,17 +65,18 @@ pub spec fn meets_cut_replacement(
   }
 }
 
-pub spec fn is_never_cut(log: [Edit], typed: LetterId, anchor: LetterId) -> Bool {
+pub spec fn is_never_split(log: [Edit], typed: LetterId, anchor: LetterId) -> Bool {
   every at, change in log {
-    not (met_at(log, at) is some(chapter) and cuts_between(chapter.passages, change, typed, anchor))
+    not (met_at(log, at) is some(chapter)
+      and splits_between(chapter.passages, change, typed, anchor))
   }
 }
 
 pub spec fn keeps_replacement(log: [Edit], typed: LetterId, anchor: LetterId) -> Bool {
   every at, change in log {
     not (met_at(log, at) is some(chapter)
-      and (cuts_replacement(chapter, change, anchor)
-        or meets_cut_replacement(chapter.passages, change, typed, anchor)))
+      and (splits_replacement(chapter, change, anchor)
+        or meets_split_replacement(chapter.passages, change, typed, anchor)))
   }
 }
 
@@ -89,7 +90,7 @@ pub spec fn types_after(change: Edit) -> Bool {
 pub proof fn typing_follows_its_passage(log: [Edit], at: Int, typed: LetterId, anchor: LetterId) {
   require is_in_order(log), is_causal(log), 0 <= at < log.size
   require log[at].action is :insert(place, _) and place.letter == anchor, types(log[at], typed)
-  require is_never_cut(log, typed, anchor)
+  require is_never_split(log, typed, anchor)
   require types_after(log[at]) or keeps_replacement(log, typed, anchor)
   claim if replayed(log) is some(chapter) { are_together(chapter.passages, typed, anchor) }
 
@@ -103,7 +104,7 @@ pub proof fn typing_follows_its_passage(log: [Edit], at: Int, typed: LetterId, a
 proof fn stay_together(log: [Edit], at: Int, typed: LetterId, anchor: LetterId, size: Int) {
   require is_in_order(log), is_causal(log), 0 <= at < size <= log.size
   require log[at].action is :insert(place, _) and place.letter == anchor, types(log[at], typed)
-  require is_never_cut(log, typed, anchor), keeps_replacement(log, typed, anchor)
+  require is_never_split(log, typed, anchor), keeps_replacement(log, typed, anchor)
   decreases size
   claim if replayed(log[..size]) is some(chapter) { are_together(chapter.passages, typed, anchor) }
 
@@ -132,7 +133,7 @@ proof fn typing_lands(
 ) {
   require is_applied(before, after, change), types(change, typed)
   require change.action is :insert(place, _) and place.letter == anchor
-  require not meets_cut_replacement(before.passages, change, typed, anchor)
+  require not meets_split_replacement(before.passages, change, typed, anchor)
   claim are_together(after.passages, typed, anchor)
 
   if change.action is :insert(place, text) {
@@ -153,8 +154,8 @@ proof fn edit_keeps_together(
 ) {
   require is_next(before.passages, change), is_applied(before, after, change)
   require 0 <= at < before.passages.size, has_both(before.passages[at], typed, anchor)
-  require not cuts_between(before.passages, change, typed, anchor)
-  require not cuts_replacement(before, change, anchor)
+  require not splits_between(before.passages, change, typed, anchor)
+  require not splits_replacement(before, change, anchor)
   require not is_seen(typed.typed_by, change.seen) or is_seen(anchor.typed_by, change.seen)
   claim are_together(after.passages, typed, anchor)
 
@@ -170,11 +171,11 @@ proof fn edit_keeps_together(
         prove after.passages.has(marked(before.passages, change.id, named, carried, to, moves)[at])
       }
     }
-    :split(place) => {
-      (cut, index) = place_of_split(before, place, change.seen)
-      if cut == at {
-        prove goes_below(before.passages[at].letters, index, place.replaced, change.seen, typed)
-          == goes_below(before.passages[at].letters, index, place.replaced, change.seen, anchor)
+    :split(new_break) => {
+      (split_at, index) = place_of_split(before, new_break, change.seen)
+      if split_at == at {
+        prove goes_below(before.passages[at].letters, index, new_break.pulled, change.seen, typed)
+          == goes_below(before.passages[at].letters, index, new_break.pulled, change.seen, anchor)
       }
     }
     :insert(place, _) => {
@@ -207,7 +208,7 @@ spec fn is_trailing(passages: [Passage], typed: LetterId, anchor: LetterId) -> B
 proof fn stays_after(log: [Edit], at: Int, typed: LetterId, anchor: LetterId, size: Int) {
   require is_in_order(log), is_causal(log), 0 <= at < size <= log.size
   require log[at].action is :insert(place, _) and place.letter == anchor, types(log[at], typed)
-  require is_never_cut(log, typed, anchor), types_after(log[at])
+  require is_never_split(log, typed, anchor), types_after(log[at])
   decreases size
   claim if replayed(log[..size]) is some(chapter) { is_trailing(chapter.passages, typed, anchor) }
 
@@ -274,28 +275,28 @@ proof fn edit_keeps_trailing(
 ) {
   require is_next(before.passages, change), is_applied(before, after, change)
   require 0 <= at < before.passages.size, trails(before.passages[at].letters, typed, anchor)
-  require not cuts_between(before.passages, change, typed, anchor)
+  require not splits_between(before.passages, change, typed, anchor)
   require knows_anchors(before.passages[at], change.seen)
   claim is_trailing(after.passages, typed, anchor)
 
   letters = before.passages[at].letters
   match change.action {
     :move(_, _) => prove after.passages.map(passage => passage.letters).has(letters)
-    :split(place) => {
-      (cut, index) = place_of_split(before, place, change.seen)
-      if cut == at {
-        split_keeps_side(letters, index, place.replaced, change.seen, typed, anchor)
-        if goes_below(letters, index, place.replaced, change.seen, anchor) {
+    :split(new_break) => {
+      (split_at, index) = place_of_split(before, new_break, change.seen)
+      if split_at == at {
+        split_keeps_side(letters, index, new_break.pulled, change.seen, typed, anchor)
+        if goes_below(letters, index, new_break.pulled, change.seen, anchor) {
           filter_keeps_trailing(
             letters,
-            letter => goes_below(letters, index, place.replaced, change.seen, letter.id),
+            letter => goes_below(letters, index, new_break.pulled, change.seen, letter.id),
             typed,
             anchor,
           )
         } else {
           filter_keeps_trailing(
             letters,
-            letter => not goes_below(letters, index, place.replaced, change.seen, letter.id),
+            letter => not goes_below(letters, index, new_break.pulled, change.seen, letter.id),
             typed,
             anchor,
           )
@@ -352,12 +353,12 @@ proof fn edit_knows_anchors(before: Chapter, after: Chapter, change: Edit, seen:
         at == to or passage.letters == before.passages[if at < to { at } else { at - 1 }].letters
       }
     }
-    :split(place) => {
-      (cut, _) = place_of_split(before, place, change.seen)
+    :split(new_break) => {
+      (split_at, _) = place_of_split(before, new_break, change.seen)
       added = after.passages.size - before.passages.size
       prove every at, passage in after.passages {
         every letter in passage.letters {
-          before.passages[if at <= cut { at } else { at - added }].letters.has(letter)
+          before.passages[if at <= split_at { at } else { at - added }].letters.has(letter)
         }
       }
     }

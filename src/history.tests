@@ -64,7 +64,7 @@ pub fn Turn.chosen_in(self, passages: [PassageId]) -> List<LetterId> {
 }
 
 // Returns the two letters that the writer saw this edit part, if it's a split.
-pub fn Turn.cut(self) -> (LetterId, LetterId)? {
+pub fn Turn.parted_letters(self) -> (LetterId, LetterId)? {
   :split(Break { letter: first, .. }) = @change.action else return none
   saw = Page.of(@saw)
   (saw.letters()[saw.position(first) - 1], first)
@@ -232,16 +232,16 @@ pub fn History.contested(self) -> Set<EditId> {
   ids
 }
 
-// Returns the turns up to where a second split cuts contested words, after which their letters
-// needn't be in the passage of the one that they cling to.
+// Returns the turns up to where a second split falls among contested words, after which their
+// letters needn't be in the passage of the one that they cling to.
 pub fn History.undisputed_turns(self) -> List<Turn> {
   unsure = @contested()
-  var is_cut = false
+  var is_disputed = false
   for at, turn in @turns {
-    (previous, first) = turn.cut() else continue
+    (previous, first) = turn.parted_letters() else continue
     if not unsure.has(previous.typed_by) and not unsure.has(first.typed_by) { continue }
-    if is_cut { return copy @turns[..at] }
-    is_cut = true
+    if is_disputed { return copy @turns[..at] }
+    is_disputed = true
   }
 
   @turns

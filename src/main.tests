@@ -4,10 +4,10 @@ import server/scenarios { CommandResult, run_command, start_command }
 const lighthouse: [u8] = embed "../examples/lighthouse.txt"
 const scenes: [u8] = embed "../examples/scenes.txt"
 
-fn with_tool(scene: fn()) {
+fn with_tool(check: fn()) {
   scenarios.run(main, autostart: false, () => {
     scenarios.write_file("story", lighthouse)
-    scene()
+    check()
   })
 }
 

@@ -92,7 +92,7 @@ test "overlapping moves never both stand, and a move only loses to one that does
   for loser in moves {
     ruling = history.ruling_on(loser) else continue
 
-    // Two splits that cut words typed at one spot can rearrange a scene with no other move's help.
+    // Two splits among words typed at one spot can rearrange a selection with no other move's help.
     if ruling.reason is :rearranged and not undisputed.has(loser.change.id) { continue }
     rivals = standing.filter(one => one.is_concurrent_with(loser))
     expect not rivals.is_empty()

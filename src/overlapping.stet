@@ -305,12 +305,12 @@ proof fn edit_leaves_own_marks(before: Chapter, after: Chapter, change: Edit) {
             and (passage.joined_by == was.joined_by or passage.joined_by.size == 0))
       }
     }
-    :split(place) => {
-      (cut, _) = place_of_split(before, place, change.seen)
+    :split(new_break) => {
+      (split_at, _) = place_of_split(before, new_break, change.seen)
       prove only_parts(before, after)
       prove every at, heir in after.passages {
         before.passages.get(
-          if at <= cut or after.passages.size == before.passages.size { at } else { at - 1 }
+          if at <= split_at or after.passages.size == before.passages.size { at } else { at - 1 }
         ) is some(was)
           and heir.moved_by == was.moved_by
           and (heir.joined_by == was.joined_by or heir.joined_by.size == 0)

@@ -158,7 +158,7 @@ fn describe(view: View, action: Action) -> Text? {
     :join(passages) => {
       "join of {excerpt(view, passages[0])} and {excerpt(view, passages[passages.size - 1])}"
     }
-    :split(place) => "split before {quoted(view.text_from(place.letter))}"
+    :split(new_break) => "split before {quoted(view.text_from(new_break.letter))}"
     :move_scene(heading, _) => "move of scene {excerpt(view, heading)}"
     :write(_, _)
       | :insert(_, _)

@@ -3,7 +3,7 @@
 import ./causality { begins, builds_on, is_causal, needs_letter, needs_passage, types }
 import ./chapter {
   Chapter, Letter, Passage, are_orderly, can_apply, carried_by, goes_below, has_letter, has_passage,
-  holds, is_added, is_applied, is_cut, is_erasure, is_inserted, is_linked, is_orderly,
+  holds, is_added, is_applied, is_split_in_two, is_erasure, is_inserted, is_linked, is_orderly,
   is_scene_added, is_split_at, is_written, marked, moves_of_gap, named_by, place_of_split,
   place_of_typing, position_below, spells, with_erased,
 }
@@ -159,7 +159,7 @@ proof fn filter_keeps_order(letters: [Letter], keep: fn(Letter) -> Bool) {
   if letters.size > 0 { filter_keeps_order(letters[..letters.size - 1], keep) }
 }
 
-proof fn cut_grows(
+proof fn splitting_in_two_grows(
   before: [Passage],
   after: [Passage],
   change: Edit,
@@ -168,7 +168,7 @@ proof fn cut_grows(
   pulled: [LetterId],
 ) {
   require are_orderly(before), is_linked(before), change.action is :split(_)
-  require is_cut(before, after, change.id, change.seen, at, index, pulled)
+  require is_split_in_two(before, after, change.id, change.seen, at, index, pulled)
   claim grows_by(before, after, change)
 
   letters = before[at].letters
@@ -196,8 +196,8 @@ proof fn split_grows(
   require is_split_at(before.passages, after.passages, change.id, change.seen, at, index, pulled)
   claim grows_by(before.passages, after.passages, change)
 
-  if is_cut(before.passages, after.passages, change.id, change.seen, at, index, pulled) {
-    cut_grows(before.passages, after.passages, change, at, index, pulled)
+  if is_split_in_two(before.passages, after.passages, change.id, change.seen, at, index, pulled) {
+    splitting_in_two_grows(before.passages, after.passages, change, at, index, pulled)
   }
 }
 
@@ -249,9 +249,9 @@ proof fn edit_grows(before: Chapter, after: Chapter, change: Edit) {
       insert_grows(erased, after.passages, change, place, text)
     }
     :erase(_) | :cut_scene(_, _) => erase_grows(before, after, change)
-    :split(place) => {
-      (at, index) = place_of_split(before, place, change.seen)
-      split_grows(before, after, change, at, index, place.replaced)
+    :split(new_break) => {
+      (at, index) = place_of_split(before, new_break, change.seen)
+      split_grows(before, after, change, at, index, new_break.pulled)
     }
     :add_scene(_, title) => new_scene_grows(before, after, change, title)
     :move_scene(_, _) => reordering_grows(before.passages, before.passages, after.passages, change)

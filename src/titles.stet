@@ -61,12 +61,12 @@ proof fn edit_keeps_headings(
       to = position_below(before, gap, change.seen)
       same_headings(before.passages, after.passages.without(to), id, title)
     }
-    :split(place) => {
-      (cut, _) = place_of_split(before, place, change.seen)
+    :split(new_break) => {
+      (split_at, _) = place_of_split(before, new_break, change.seen)
       is_new = after.passages.size > before.passages.size
       same_headings(
         before.passages,
-        if is_new { after.passages.without(cut + 1) } else { after.passages },
+        if is_new { after.passages.without(split_at + 1) } else { after.passages },
         id,
         title,
       )
@@ -191,11 +191,11 @@ proof fn edit_hides_no_other(before: Chapter, after: Chapter, log: [Edit], chang
           }
       }
     }
-    :split(place) => {
-      (cut, _) = place_of_split(before, place, change.seen)
+    :split(new_break) => {
+      (split_at, _) = place_of_split(before, new_break, change.seen)
       added = after.passages.size - before.passages.size
       prove every at, now in after.passages {
-        was = before.passages[if at <= cut { at } else { at - added }]
+        was = before.passages[if at <= split_at { at } else { at - added }]
         now.cut_by.size == 0 or (now.cut_by == was.cut_by and was.names.is_prefix_of(now.names))
       }
     }

@@ -23,7 +23,7 @@ pub spec fn title_of(passage: Passage) -> Text? {
   if passage.cut_by.size == 0 { passage.title } else { none }
 }
 
-pub spec fn is_gone_for(heading: Passage, seen: Version) -> Bool {
+pub spec fn was_cut_for(heading: Passage, seen: Version) -> Bool {
   heading.cut_by.any(cut => is_seen(cut, seen))
 }
 
@@ -31,7 +31,7 @@ pub spec fn is_gone_for(heading: Passage, seen: Version) -> Bool {
 pub spec fn was_seen_cut(passages: [Passage], number: Int, seen: Version) -> Bool {
   heading_positions(passages).get(number - 1) is some(at)
     and passages.get(at) is some(heading)
-    and is_gone_for(heading, seen)
+    and was_cut_for(heading, seen)
 }
 
 pub spec fn has_cut_piece(chapter: Chapter, cut: Int, piece: Int, seen: Version) -> Bool {
@@ -74,7 +74,7 @@ pub spec fn only_reorders(before: Chapter, after: Chapter, seen: Version) -> Boo
     and every vacancy in after.vacated {
       before.vacated.has(vacancy)
         or before.passages.any(
-          heading => heading.names.has(vacancy.heading) and is_gone_for(heading, seen)
+          heading => heading.names.has(vacancy.heading) and was_cut_for(heading, seen)
         )
     }
 }
@@ -82,8 +82,8 @@ pub spec fn only_reorders(before: Chapter, after: Chapter, seen: Version) -> Boo
 // Nothing has changed place but headings that this writer had seen cut.
 pub spec fn shifts_only_cuts(before: Chapter, after: Chapter, seen: Version) -> Bool {
   only_reorders(before, after, seen)
-    and after.passages.filter(passage => not is_gone_for(passage, seen))
-      == before.passages.filter(passage => not is_gone_for(passage, seen))
+    and after.passages.filter(passage => not was_cut_for(passage, seen))
+      == before.passages.filter(passage => not was_cut_for(passage, seen))
 }
 
 pub spec fn has_moved_scene(chapter: Chapter, seen: Version) -> Bool {
@@ -91,13 +91,13 @@ pub spec fn has_moved_scene(chapter: Chapter, seen: Version) -> Bool {
 }
 
 proof fn sinking_keeps_others(passages: [Passage], from: Int, to: Int, seen: Version) {
-  require 0 <= from <= to < passages.size, is_gone_for(passages[from], seen)
+  require 0 <= from <= to < passages.size, was_cut_for(passages[from], seen)
 
   spec others = passages.without(from)
   claim (others[..to] + [passages[from]] + others[to..]).filter(
-    passage => not is_gone_for(passage, seen)
-  ) == passages.filter(passage => not is_gone_for(passage, seen))
+    passage => not was_cut_for(passage, seen)
+  ) == passages.filter(passage => not was_cut_for(passage, seen))
 
-  prove others.filter(passage => not is_gone_for(passage, seen))
-    == passages.filter(passage => not is_gone_for(passage, seen))
+  prove others.filter(passage => not was_cut_for(passage, seen))
+    == passages.filter(passage => not was_cut_for(passage, seen))
 }

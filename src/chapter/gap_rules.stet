@@ -142,7 +142,7 @@ pub spec fn last_cut_from(
 
 pub spec fn was_cut_missed(chapter: Chapter, heading: Passage, seen: Version) -> Bool {
   any placing in chapter.placings {
-    not is_seen(placing.id, seen) and not is_gone_for(heading, placing.seen)
+    not is_seen(placing.id, seen) and not was_cut_for(heading, placing.seen)
   }
 }
 

@@ -45,7 +45,7 @@ pub spec fn seams_of(chapter: Chapter, names: [PassageId], seen: Version) -> [In
 // The breaks of the splits that this writer hadn't seen, and that are at the same place as a seam.
 pub spec fn splits_at(chapter: Chapter, seams: [Int], seen: Version) -> [Int] {
   chapter.wide_splits.filter(split => not is_seen(split.id, seen)).flat_map(split => {
-    near = seams_at(chapter.passages, split.place)
+    near = seams_at(chapter.passages, split.new_break)
     near.filter(at => {
       near.any(other => seams.has(other))
         and not seams.has(at)

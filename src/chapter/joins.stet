@@ -1,4 +1,5 @@
 // Joining paragraphs. A join only hides the breaks between passages, so it's simple to overrule.
+// A *seam* is the position of a passage whose break is hidden, or is about to be.
 part of chapter
 
 // A join hid the break that a split had made, or would have if another join hadn't already.
@@ -52,7 +53,7 @@ fn Chapter.find_splits_at(self, seams: [Int], seen: Version) -> List<Int> {
   claim every at in result { 0 <= at < @passages.size }
 
   @wide_splits.filter(split => not seen.has(split.id)).flat_map(split => {
-    near = @find_seams_at(split.place)
+    near = @find_seams_at(split.new_break)
     is_met = near.any(at => seams.has(at))
     near.filter(at => is_met and not seams.has(at) and @passages[at].names.has(split.id))
   })

@@ -2,9 +2,9 @@
 part of chapter
 
 // An edit that replaced a phrase, and that phrase's first letter.
-pub data Replacement { id: EditId, start: LetterId, purpose: Purpose }
+pub data Replacement { id: EditId, phrase_start: LetterId, purpose: Purpose }
 
-pub fn Replacement.opening(self) -> LetterId { LetterId { typed_by: @id, index: 0 } }
+pub fn Replacement.first_letter(self) -> LetterId { LetterId { typed_by: @id, index: 0 } }
 
 // Returns the erased letters that have to go below a break before `letters[at]`, since their
 // replacement does. Only words that were typed before that may lie between them and the break.
@@ -12,12 +12,12 @@ fn find_pulled(letters: [Letter], at: Int, replacements: [Replacement]) -> List<
   positions = Map.of_pairs(List.filled_by(letters.size, index => (letters[index].id, index)))
   var pulled = List<LetterId>()
   for replacement in reverse replacements {
-    opening = positions.get(replacement.opening()) else continue
-    start = positions.get(replacement.start) else continue
-    if opening < at and not pulled.has(replacement.opening()) { continue }
+    opening = positions.get(replacement.first_letter()) else continue
+    start = positions.get(replacement.phrase_start) else continue
+    if opening < at and not pulled.has(replacement.first_letter()) { continue }
 
     // A single letter lies below its replacement, and the words typed before it lie above.
-    if at <= opening < start { pulled.push(replacement.start) }
+    if at <= opening < start { pulled.push(replacement.phrase_start) }
     if opening < start or at <= start { continue }
 
     above = letters[start..at].filter(letter => not pulled.has(letter.id))

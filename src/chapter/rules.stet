@@ -19,7 +19,7 @@ pub spec fn is_applied(before: Chapter, after: Chapter, change: Edit) -> Bool {
       }
       :erase(runs) =>
         is_erasure(before.passages, after.passages, runs) and after.overruled == before.overruled
-      :split(place) => is_split(before, after, id, seen, place)
+      :split(new_break) => is_split(before, after, id, seen, new_break)
       :join(names) => is_joined(before, after, id, seen, names)
       :move(selection, gap) => is_moved(before, after, id, seen, selection, gap)
         and keeps_passages_whole(before.passages, after.passages)
@@ -118,15 +118,15 @@ pub spec fn is_in_runs(runs: [Run], id: LetterId) -> Bool {
   }
 }
 
-// What `times_shown` has to be after an edit, given what it was before.
-pub spec fn times_after(change: Edit, before: Int, id: LetterId, char: Char) -> Int {
+// What `times_shown` has to be after an edit, if it was `times` before.
+pub spec fn times_after(change: Edit, times: Int, id: LetterId, char: Char) -> Int {
   match change.action {
-    :write(_, text) => before + times_typed(change.id, text, id, char)
+    :write(_, text) => times + times_typed(change.id, text, id, char)
     :insert(place, text) => times_typed(change.id, text, id, char)
-      + if is_in_runs(place.replaced, id) { 0 } else { before }
-    :erase(runs) | :cut_scene(_, runs) => if is_in_runs(runs, id) { 0 } else { before }
+      + if is_in_runs(place.replaced, id) { 0 } else { times }
+    :erase(runs) | :cut_scene(_, runs) => if is_in_runs(runs, id) { 0 } else { times }
     :split(_) | :join(_) | :move(_, _) | :divide(_, _) | :add_scene(_, _) | :move_scene(_, _) =>
-      before
+      times
   }
 }
 

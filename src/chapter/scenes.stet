@@ -94,7 +94,7 @@ fn Chapter.find_end(self, scene: SceneId, seen: Version) -> Int {
   @find_headings().get(pieces[pieces.size - 1]) else @passages.size
 }
 
-// Records that a new scene was cut from the end of this one, as a split does for a paragraph.
+// Records that a new scene was divided from the end of this one, as a split does for a paragraph.
 fn add_piece(edit outline: List<Passage>, at: Int, id: EditId) {
   proved require is_outline(outline)
   claim is_outline(outline) and adds_no_marks(old outline, outline)
@@ -120,7 +120,7 @@ fn Chapter.divide(edit self, id: EditId, seen: Version, gap: Gap, title: Text) {
   @passages.insert(at, heading)
 }
 
-// Takes a scene out of the outline, and out of the pieces of the one that it was cut from.
+// Takes a scene out of the outline, and out of the pieces of the one that it was divided from.
 fn remove_piece(edit outline: List<Passage>, id: PassageId) {
   proved require is_outline(outline)
   claim is_outline(outline) and adds_no_marks(old outline, outline)

@@ -7,11 +7,11 @@ pub spec fn is_split(
   after: Chapter,
   id: EditId,
   seen: Version,
-  place: Break,
+  new_break: Break,
 ) -> Bool {
-  near = joins_at(before.passages, place, seen)
-  is_broken(before.passages, after.passages, id, seen, place, twins_of(before, place))
-    and reports(before.overruled, after.overruled, joins_reopened(before, seen, place) + near)
+  near = joins_at(before.passages, new_break, seen)
+  is_broken(before.passages, after.passages, id, seen, new_break, twins_of(before, new_break))
+    and reports(before.overruled, after.overruled, joins_reopened(before, seen, new_break) + near)
 }
 
 pub spec fn is_broken(
@@ -19,24 +19,24 @@ pub spec fn is_broken(
   after: [Passage],
   id: EditId,
   seen: Version,
-  place: Break,
+  new_break: Break,
   twins: [LetterId],
 ) -> Bool {
-  (at, index) = place_of_cut(before, place.letter, twins, seen, :words)
-  falls_at(before, place.letter, twins, seen, at, index)
-    and is_split_at(before, after, id, seen, at, index, place.replaced)
+  (at, index) = place_of_cut(before, new_break.letter, twins, seen, :words)
+  falls_at(before, new_break.letter, twins, seen, at, index)
+    and is_split_at(before, after, id, seen, at, index, new_break.pulled)
 }
 
-pub spec fn place_of_split(chapter: Chapter, place: Break, seen: Version) -> (Int, Int) {
-  place_of_cut(chapter.passages, place.letter, twins_of(chapter, place), seen, :words)
+pub spec fn place_of_split(chapter: Chapter, new_break: Break, seen: Version) -> (Int, Int) {
+  place_of_cut(chapter.passages, new_break.letter, twins_of(chapter, new_break), seen, :words)
 }
 
 // The letters that are at the same spot as a break's: those that the text below it has replaced,
 // and the first of any text that has replaced a phrase which begins there.
-pub spec fn twins_of(chapter: Chapter, place: Break) -> [LetterId] {
-  place.replaced
+pub spec fn twins_of(chapter: Chapter, new_break: Break) -> [LetterId] {
+  new_break.pulled
     + chapter.replacements
-      .filter(each => each.start == place.letter and each.purpose is :replaces_phrase)
+      .filter(each => each.phrase_start == new_break.letter and each.purpose is :replaces_phrase)
       .map(each => LetterId { typed_by: each.id, index: 0 })
 }
 
@@ -101,7 +101,7 @@ pub spec fn is_split_at(
   if leaves_no_head(whole, index, pulled, seen) {
     is_reopened(before, after, id, at)
   } else {
-    is_cut(before, after, id, seen, at, index, pulled)
+    is_split_in_two(before, after, id, seen, at, index, pulled)
   }
 }
 
@@ -120,7 +120,7 @@ pub spec fn is_reopened(before: [Passage], after: [Passage], id: EditId, at: Int
 
 // One passage has become two paragraphs, each with its letters in their old order. The second is
 // handed the mark of any move that took the whole.
-pub spec fn is_cut(
+pub spec fn is_split_in_two(
   before: [Passage],
   after: [Passage],
   id: EditId,
@@ -196,18 +196,18 @@ pub spec fn is_replaced_above(
   }
 }
 
-pub spec fn joins_reopened(chapter: Chapter, seen: Version, place: Break) -> [EditId] {
-  (at, index) = place_of_split(chapter, place, seen)
+pub spec fn joins_reopened(chapter: Chapter, seen: Version, new_break: Break) -> [EditId] {
+  (at, index) = place_of_split(chapter, new_break, seen)
   whole = chapter.passages.get(at) else return []
-  if leaves_no_head(whole, index, place.replaced, seen) {
+  if leaves_no_head(whole, index, new_break.pulled, seen) {
     joins_unseen(chapter.passages, at, seen)
   } else {
     []
   }
 }
 
-pub spec fn joins_at(passages: [Passage], place: Break, seen: Version) -> [EditId] {
-  seams_at(passages, place).flat_map(seam => joins_unseen(passages, seam, seen))
+pub spec fn joins_at(passages: [Passage], new_break: Break, seen: Version) -> [EditId] {
+  seams_at(passages, new_break).flat_map(seam => joins_unseen(passages, seam, seen))
 }
 
 pub spec fn joins_unseen(passages: [Passage], at: Int, seen: Version) -> [EditId] {
@@ -216,10 +216,10 @@ pub spec fn joins_unseen(passages: [Passage], at: Int, seen: Version) -> [EditId
 }
 
 // The breaks and joins that only erased letters part from this break, on its writer's copy.
-pub spec fn seams_at(passages: [Passage], place: Break) -> [Int] {
-  top = passages.find_where(passage => holds(passage, place.above)) else return []
+pub spec fn seams_at(passages: [Passage], new_break: Break) -> [Int] {
+  top = passages.find_where(passage => holds(passage, new_break.above)) else return []
   below = passages[top + 1..]
-  count = below.find_where(passage => not starts_among(passage, place.erased)) else below.size
+  count = below.find_where(passage => not starts_among(passage, new_break.erased)) else below.size
   range_list(top + 1, top + 1 + count)
 }
 

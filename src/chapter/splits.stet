@@ -4,7 +4,7 @@
 part of chapter
 
 // A split that its writer made among erased letters.
-pub data WideSplit { id: EditId, place: Break }
+pub data WideSplit { id: EditId, new_break: Break }
 
 // Returns the break that a writer makes before a letter of the paragraph whose passages are from
 // `first` to `last`.
@@ -21,58 +21,58 @@ pub fn break_before(chapter: Chapter, first: Int, last: Int, shown: LetterId) ->
   for index in reverse above + 1..end {
     if letters[at].purpose is :adds { break }
     if chapter.replacements.any(replacement => {
-      replacement.start == letters[index].id
+      replacement.phrase_start == letters[index].id
         and letters[at..].any(letter => letter.id.typed_by == replacement.id)
     }) {
       at = index
     }
   }
 
-  replaced = find_pulled(letters, at, chapter.replacements)
+  pulled = find_pulled(letters, at, chapter.replacements)
   erased = if at > above + 1 { letters[above + 1..at + 1].map(letter => letter.id) } else { [] }
 
   // If there's a join among the erased letters, the split undoes the nearest.
-  seams = chapter.passages[first..last + 1].map(passage => passage.letters[0].id)
-  seam = erased.last_where(id => seams.has(id) and not replaced.has(id))
-  Break { letter: seam else letters[at].id, above: letters[above].id, erased, replaced }
+  passage_starts = chapter.passages[first..last + 1].map(passage => passage.letters[0].id)
+  joined = erased.last_where(id => passage_starts.has(id) and not pulled.has(id))
+  Break { letter: joined else letters[at].id, above: letters[above].id, erased, pulled }
 }
 
 // A split overrules the joins at its place that its writer hadn't seen.
-fn Chapter.split(edit self, id: EditId, seen: Version, before: Break) {
-  proved require are_orderly(@passages) and has_letter(@passages, before.letter)
-  claim is_split(old self, self, id, seen, before)
+fn Chapter.split(edit self, id: EditId, seen: Version, new_break: Break) {
+  proved require are_orderly(@passages) and has_letter(@passages, new_break.letter)
+  claim is_split(old self, self, id, seen, new_break)
   claim every letter: LetterId, char: Char {
     times_shown(@passages, letter, char) == times_shown(old @passages, letter, char)
   }
 
-  joins = @find_joins_at(before, seen)
-  spec reopened = joins_reopened(self, seen, before)
+  joins = @find_joins_at(new_break, seen)
+  spec reopened = joins_reopened(self, seen, new_break)
   spec earlier = @overruled
-  @make_break(id, seen, before)
+  @make_break(id, seen, new_break)
   spec between = @overruled
   @overrule_joins(joins)
   proof reports_add_up(earlier, between, @overruled, reopened, joins)
 
-  if not before.erased.is_empty() { @wide_splits.push(WideSplit { id, place: before }) }
+  if not new_break.erased.is_empty() { @wide_splits.push(WideSplit { id, new_break }) }
 }
 
-fn Chapter.make_break(edit self, id: EditId, seen: Version, before: Break) {
-  proved require are_orderly(@passages) and has_letter(@passages, before.letter)
-  claim is_broken(old @passages, @passages, id, seen, before, twins_of(old self, before))
-  claim reports(old @overruled, @overruled, joins_reopened(old self, seen, before))
+fn Chapter.make_break(edit self, id: EditId, seen: Version, new_break: Break) {
+  proved require are_orderly(@passages) and has_letter(@passages, new_break.letter)
+  claim is_broken(old @passages, @passages, id, seen, new_break, twins_of(old self, new_break))
+  claim reports(old @overruled, @overruled, joins_reopened(old self, seen, new_break))
   claim every letter: LetterId, char: Char {
     times_shown(@passages, letter, char) == times_shown(old @passages, letter, char)
   }
 
   // A phrase and the replacement inside it begin at the same spot.
   openings = @replacements
-    .filter(each => each.start == before.letter and each.purpose is :replaces_phrase)
-    .map(each => each.opening())
-  twins = before.replaced + openings
-  prove twins == twins_of(self, before)
-  (at, index) = @find_cut(before.letter, twins, seen, :words)
+    .filter(each => each.phrase_start == new_break.letter and each.purpose is :replaces_phrase)
+    .map(each => each.first_letter())
+  twins = new_break.pulled + openings
+  prove twins == twins_of(self, new_break)
+  (at, index) = @find_cut(new_break.letter, twins, seen, :words)
   edit head = @passages[at]
-  in_tail = find_tail(head.letters, index, before.replaced, seen)
+  in_tail = find_tail(head.letters, index, new_break.pulled, seen)
 
   // This undoes a join, or else a cowriter has made the same split. Only a join that its writer
   // hadn't seen counts as overruled.
@@ -80,7 +80,7 @@ fn Chapter.make_break(edit self, id: EditId, seen: Version, before: Break) {
     head.names.push(id)
     head.joined_by.retain(join => not seen.has(join))
     @pull_apart(at)
-    prove is_split_at(old @passages, @passages, id, seen, at, index, before.replaced)
+    prove is_split_at(old @passages, @passages, id, seen, at, index, new_break.pulled)
     return
   }
 
@@ -97,7 +97,7 @@ fn Chapter.make_break(edit self, id: EditId, seen: Version, before: Break) {
   head.letters.retain(each => not in_tail.has(each.id))
   head.rest = id
   @passages.insert(at + 1, tail)
-  prove is_split_at(old @passages, @passages, id, seen, at, index, before.replaced)
+  prove is_split_at(old @passages, @passages, id, seen, at, index, new_break.pulled)
 }
 
 // Returns the letters that a split before `letters[index]` puts in the second paragraph, which
@@ -171,11 +171,11 @@ fn is_above(letters: [Letter], upper: LetterId, lower: LetterId) -> Bool {
   letters[at + 1..].any(letter => letter.id == lower)
 }
 
-fn Chapter.find_joins_at(self, place: Break, seen: Version) -> List<EditId> {
-  claim result == joins_at(@passages, place, seen)
+fn Chapter.find_joins_at(self, new_break: Break, seen: Version) -> List<EditId> {
+  claim result == joins_at(@passages, new_break, seen)
 
   var joins = List<EditId>()
-  seams = @find_seams_at(place)
+  seams = @find_seams_at(new_break)
   for done, at in seams {
     invariant joins == seams[..done].flat_map(seam => joins_unseen(@passages, seam, seen))
 
@@ -187,15 +187,15 @@ fn Chapter.find_joins_at(self, place: Break, seen: Version) -> List<EditId> {
 
 // Returns the positions of the passages that begin among a break's erased letters, and still follow
 // the text above it.
-fn Chapter.find_seams_at(self, place: Break) -> List<Int> {
-  claim result == seams_at(@passages, place)
+fn Chapter.find_seams_at(self, new_break: Break) -> List<Int> {
+  claim result == seams_at(@passages, new_break)
   claim every at in result { 0 <= at < @passages.size }
 
-  if place.erased.is_empty() { return [] }
-  top = @passages.find_where(passage => passage.letters.any(letter => letter.id == place.above))
+  if new_break.erased.is_empty() { return [] }
+  top = @passages.find_where(passage => passage.letters.any(letter => letter.id == new_break.above))
     else return []
   below = @passages[top + 1..]
-  count = below.find_where(passage => not passage.begins_among(place.erased)) else below.size
+  count = below.find_where(passage => not passage.begins_among(new_break.erased)) else below.size
   List.filled_by(count, index => top + 1 + index)
 }
 
