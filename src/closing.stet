@@ -3,7 +3,7 @@ import ./causality { is_causal }
 import ./chapter {
   Chapter, Closing, Overruled, Passage, can_join, carried_by, closings_at, closings_by, is_applied,
   is_closed_unseen, is_inside, is_intact, is_listed, is_standing_for, marked, moves_of_gap,
-  named_by, overlaps, place_of_split, position_below, seams_of,
+  named_by, overlaps, position_of_split, position_below, seams_of,
 }
 import ./edits { Edit, EditId, PassageId, is_seen }
 import ./replica { is_in_order, met_at, replayed, turn_has_two_steps }
@@ -96,7 +96,7 @@ proof fn others_join_nothing(before: Chapter, after: Chapter, change: Edit) {
       }
     }
     :split(new_break) => {
-      (split_at, _) = place_of_split(before, new_break, change.seen)
+      (split_at, _) = position_of_split(before, new_break, change.seen)
       added = after.passages.size - before.passages.size
       prove every at, now in after.passages {
         has_no_new_joins(before.passages[if at <= split_at { at } else { at - added }], now)

@@ -2,8 +2,8 @@
 import ./causality { is_causal, types }
 import ./chapter {
   Chapter, Letter, Passage, is_orderly, carried_by, goes_below, holds, is_applied, is_inside,
-  is_intact, is_replaced_above, marked, moves_of_gap, named_by, overlaps, place_of_split,
-  place_of_typing, position_below, stands_in, with_erased,
+  is_intact, is_replaced_above, marked, moves_of_gap, named_by, overlaps, position_of_split,
+  position_of_typing, position_below, stands_in, with_erased,
 }
 import ./edits { Edit, LetterId, Version, is_seen }
 import ./replica { is_in_order, met_at, replayed, turn_has_two_steps }
@@ -44,7 +44,7 @@ pub spec fn splits_between(
 // The edit is a split that parts the anchor from the start of its replacement.
 pub spec fn splits_replacement(chapter: Chapter, change: Edit, anchor: LetterId) -> Bool {
   :split(new_break) = change.action else return false
-  (at, index) = place_of_split(chapter, new_break, change.seen)
+  (at, index) = position_of_split(chapter, new_break, change.seen)
   chapter.passages.get(at) is some(passage)
     and is_replaced_above(passage.letters, index, new_break.pulled, change.seen, anchor)
     and goes_below(passage.letters, index, new_break.pulled, change.seen, anchor)
@@ -138,7 +138,7 @@ proof fn typing_lands(
 
   if change.action is :insert(place, text) {
     erased = with_erased(before.passages, place.replaced)
-    (at, start) = place_of_typing(erased, place, change.seen)
+    (at, start) = position_of_typing(erased, place, change.seen)
     prove holds(erased[at], anchor)
     prove after.passages[at].letters[start..start + text.size][typed.index].id == typed
   }
@@ -172,7 +172,7 @@ proof fn edit_keeps_together(
       }
     }
     :split(new_break) => {
-      (split_at, index) = place_of_split(before, new_break, change.seen)
+      (split_at, index) = position_of_split(before, new_break, change.seen)
       if split_at == at {
         prove goes_below(before.passages[at].letters, index, new_break.pulled, change.seen, typed)
           == goes_below(before.passages[at].letters, index, new_break.pulled, change.seen, anchor)
@@ -242,7 +242,7 @@ proof fn typing_lands_after(
 
   if change.action is :insert(place, text) {
     erased = with_erased(before.passages, place.replaced)
-    (at, start) = place_of_typing(erased, place, change.seen)
+    (at, start) = position_of_typing(erased, place, change.seen)
     letters = after.passages[at].letters
     prove letters[start + typed.index].id == typed
   }
@@ -283,7 +283,7 @@ proof fn edit_keeps_trailing(
   match change.action {
     :move(_, _) => prove after.passages.map(passage => passage.letters).has(letters)
     :split(new_break) => {
-      (split_at, index) = place_of_split(before, new_break, change.seen)
+      (split_at, index) = position_of_split(before, new_break, change.seen)
       if split_at == at {
         split_keeps_side(letters, index, new_break.pulled, change.seen, typed, anchor)
         if goes_below(letters, index, new_break.pulled, change.seen, anchor) {
@@ -354,7 +354,7 @@ proof fn edit_knows_anchors(before: Chapter, after: Chapter, change: Edit, seen:
       }
     }
     :split(new_break) => {
-      (split_at, _) = place_of_split(before, new_break, change.seen)
+      (split_at, _) = position_of_split(before, new_break, change.seen)
       added = after.passages.size - before.passages.size
       prove every at, passage in after.passages {
         every letter in passage.letters {

@@ -3,7 +3,7 @@ import ./causality { is_causal }
 import ./chapter {
   Chapter, Passage, carried_by, holds, is_applied, is_inside, is_intact, is_listed, is_moved,
   is_outlined, is_taken, marked, moves_of_gap, named_by, outline_gap, outline_name, overlaps,
-  parted_joins, place_of_split, position_below,
+  parted_joins, position_of_split, position_below,
 }
 import ./edits { Edit, EditId, Gap, LetterId, SceneGap, Selection, Version, is_seen, is_within }
 import ./replica { is_in_order, met_at, replayed, turn_has_two_steps }
@@ -306,7 +306,7 @@ proof fn edit_leaves_own_marks(before: Chapter, after: Chapter, change: Edit) {
       }
     }
     :split(new_break) => {
-      (split_at, _) = place_of_split(before, new_break, change.seen)
+      (split_at, _) = position_of_split(before, new_break, change.seen)
       prove only_parts(before, after)
       prove every at, heir in after.passages {
         before.passages.get(

@@ -4,8 +4,8 @@ import ./causality { begins, builds_on, is_causal, needs_letter, needs_passage, 
 import ./chapter {
   Chapter, Letter, Passage, are_orderly, can_apply, carried_by, goes_below, has_letter, has_passage,
   holds, is_added, is_applied, is_split_in_two, is_erasure, is_inserted, is_linked, is_orderly,
-  is_scene_added, is_split_at, is_written, marked, moves_of_gap, named_by, place_of_split,
-  place_of_typing, position_below, spells, with_erased,
+  is_scene_added, is_split_at, is_written, marked, moves_of_gap, named_by, position_of_split,
+  position_of_typing, position_below, spells, with_erased,
 }
 import ./edits { Edit, EditId, Gap, LetterId, PassageId, Place, Run, is_seen }
 import ./replica { is_in_order, met_at, replayed, turn_has_two_steps }
@@ -141,7 +141,7 @@ proof fn insert_grows(
   require change.action is :insert(spot, typed) and spot == place and typed == text
   claim grows_by(before, after, change)
 
-  (at, start) = place_of_typing(before, place, change.seen)
+  (at, start) = position_of_typing(before, place, change.seen)
   typing_adds(before[at], after[at], change, place, text, start)
 }
 
@@ -250,7 +250,7 @@ proof fn edit_grows(before: Chapter, after: Chapter, change: Edit) {
     }
     :erase(_) | :cut_scene(_, _) => erase_grows(before, after, change)
     :split(new_break) => {
-      (at, index) = place_of_split(before, new_break, change.seen)
+      (at, index) = position_of_split(before, new_break, change.seen)
       split_grows(before, after, change, at, index, new_break.pulled)
     }
     :add_scene(_, title) => new_scene_grows(before, after, change, title)

@@ -2,7 +2,7 @@
 // share a title.
 import ./chapter {
   Chapter, Passage, carried_by, is_applied, is_moved, is_scene_added, marked, moves_of_gap,
-  named_by, place_of_split, position_below, times_titled, title_of,
+  named_by, position_of_split, position_below, times_titled, title_of,
 }
 import ./edits { Edit, EditId, Gap, Selection }
 import ./replica { met_at, replayed, turn_has_two_steps }
@@ -62,7 +62,7 @@ proof fn edit_keeps_headings(
       same_headings(before.passages, after.passages.without(to), id, title)
     }
     :split(new_break) => {
-      (split_at, _) = place_of_split(before, new_break, change.seen)
+      (split_at, _) = position_of_split(before, new_break, change.seen)
       is_new = after.passages.size > before.passages.size
       same_headings(
         before.passages,
@@ -192,7 +192,7 @@ proof fn edit_hides_no_other(before: Chapter, after: Chapter, log: [Edit], chang
       }
     }
     :split(new_break) => {
-      (split_at, _) = place_of_split(before, new_break, change.seen)
+      (split_at, _) = position_of_split(before, new_break, change.seen)
       added = after.passages.size - before.passages.size
       prove every at, now in after.passages {
         was = before.passages[if at <= split_at { at } else { at - added }]

@@ -48,6 +48,17 @@ fn tie_to(text: EditId, letter: LetterId, letters: [Letter], positions: Map<Lett
   tie
 }
 
+// Returns the other letters that are at the same spot as a break's, since a phrase and its
+// replacement begin at one spot.
+fn Chapter.find_twins(self, new_break: Break) -> List<LetterId> {
+  claim result == twins_of(self, new_break)
+
+  new_break.pulled
+    + @replacements
+      .filter(each => each.phrase_start == new_break.letter and each.purpose is :replaces_phrase)
+      .map(each => each.first_letter())
+}
+
 // Returns the letters whose replacement, as a writer saw it, begins above `letters[index]`.
 fn find_replaced(
   letters: [Letter],

@@ -10,25 +10,29 @@ pub spec fn is_split(
   new_break: Break,
 ) -> Bool {
   near = joins_at(before.passages, new_break, seen)
-  is_broken(before.passages, after.passages, id, seen, new_break, twins_of(before, new_break))
+  is_broken(before, after.passages, id, seen, new_break)
     and reports(before.overruled, after.overruled, joins_reopened(before, seen, new_break) + near)
 }
 
 pub spec fn is_broken(
-  before: [Passage],
+  before: Chapter,
   after: [Passage],
   id: EditId,
   seen: Version,
   new_break: Break,
-  twins: [LetterId],
 ) -> Bool {
-  (at, index) = place_of_cut(before, new_break.letter, twins, seen, :words)
-  falls_at(before, new_break.letter, twins, seen, at, index)
-    and is_split_at(before, after, id, seen, at, index, new_break.pulled)
+  (at, index) = position_of_split(before, new_break, seen)
+  falls_at(before.passages, new_break.letter, twins_of(before, new_break), seen, at, index)
+    and is_split_at(before.passages, after, id, seen, at, index, new_break.pulled)
 }
 
-pub spec fn place_of_split(chapter: Chapter, new_break: Break, seen: Version) -> (Int, Int) {
-  place_of_cut(chapter.passages, new_break.letter, twins_of(chapter, new_break), seen, :words)
+// The one place where a split falls: above all the new words that cling to its letter or its twins.
+pub spec fn position_of_split(chapter: Chapter, new_break: Break, seen: Version) -> (Int, Int) {
+  (at, index) = position_of_letter(chapter.passages, new_break.letter)
+  above = unseen_above(chapter.passages, seen, at, index, chapter.passages.size - 1)
+  top = clinging_among(above, [new_break.letter] + twins_of(chapter, new_break)).last()
+    else return (at, index)
+  (top.at, top.index)
 }
 
 // The letters that are at the same spot as a break's: those that the text below it has replaced,
@@ -52,40 +56,8 @@ pub spec fn falls_at(
 ) -> Bool {
   passages.get(at) is some(passage)
     and passage.letters.get(index) is some(letter)
-    and clings_at(passages, letter.id, first, twins, seen)
-    and any hops in 0..passages.size { leads_to(passages, first, seen, at, index, hops) }
-}
-
-// The text from this position up to `first` is all new to this writer. It may run on through this
-// many pieces that were split off its end.
-pub spec fn leads_to(
-  passages: [Passage],
-  first: LetterId,
-  seen: Version,
-  at: Int,
-  index: Int,
-  hops: Int,
-) -> Bool {
-  decreases hops
-
-  passage = passages.get(at) else return false
-  if not (0 <= index <= passage.letters.size) { return false }
-  if hops <= 0 {
-    return any end, letter in passage.letters {
-      letter.id == first and index <= end and are_unseen(passage.letters, index, end, seen)
-    }
-  }
-
-  rest = passage.rest else return false
-  are_unseen(passage.letters, index, passage.letters.size, seen) and any next, piece in passages {
-    piece.names.has(rest) and leads_to(passages, first, seen, next, 0, hops - 1)
-  }
-}
-
-pub spec fn are_unseen(letters: [Letter], start: Int, end: Int, seen: Version) -> Bool {
-  every index, letter in letters {
-    if start <= index < end { not is_seen(letter.id.typed_by, seen) }
-  }
+    and ([first] + twins).any(root => clings_to(passages, letter.id, root, seen))
+    and is_just_above(passages, first, seen, at, index)
 }
 
 pub spec fn is_split_at(
@@ -197,7 +169,7 @@ pub spec fn is_replaced_above(
 }
 
 pub spec fn joins_reopened(chapter: Chapter, seen: Version, new_break: Break) -> [EditId] {
-  (at, index) = place_of_split(chapter, new_break, seen)
+  (at, index) = position_of_split(chapter, new_break, seen)
   whole = chapter.passages.get(at) else return []
   if leaves_no_head(whole, index, new_break.pulled, seen) {
     joins_unseen(chapter.passages, at, seen)

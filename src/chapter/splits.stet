@@ -56,21 +56,32 @@ fn Chapter.split(edit self, id: EditId, seen: Version, new_break: Break) {
   if not new_break.erased.is_empty() { @wide_splits.push(WideSplit { id, new_break }) }
 }
 
+// Returns where a split falls, as `find_letter` does. That's above what cowriters have meanwhile
+// typed onto its letter or a twin of that, even if they've split it off. Otherwise copies could
+// disagree about which text has the split's name.
+fn Chapter.find_split(self, new_break: Break, seen: Version) -> (Int, Int) {
+  proved require are_orderly(@passages) and has_letter(@passages, new_break.letter)
+  claim result == position_of_split(self, new_break, seen)
+  claim falls_at(@passages, new_break.letter, twins_of(self, new_break), seen, result.0, result.1)
+
+  (at, index) = @find_letter(new_break.letter)
+  prove leads_to(@passages, new_break.letter, seen, at, index, 0)
+  unseen = @find_unseen_above(at, index, seen)
+  roots = [new_break.letter] + @find_twins(new_break)
+  proof clinging_is_real(@passages, unseen, roots, seen)
+  top = farthest_clinging(unseen, roots) else return (at, index)
+  (top.at, top.index)
+}
+
 fn Chapter.make_break(edit self, id: EditId, seen: Version, new_break: Break) {
   proved require are_orderly(@passages) and has_letter(@passages, new_break.letter)
-  claim is_broken(old @passages, @passages, id, seen, new_break, twins_of(old self, new_break))
+  claim is_broken(old self, @passages, id, seen, new_break)
   claim reports(old @overruled, @overruled, joins_reopened(old self, seen, new_break))
   claim every letter: LetterId, char: Char {
     times_shown(@passages, letter, char) == times_shown(old @passages, letter, char)
   }
 
-  // A phrase and the replacement inside it begin at the same spot.
-  openings = @replacements
-    .filter(each => each.phrase_start == new_break.letter and each.purpose is :replaces_phrase)
-    .map(each => each.first_letter())
-  twins = new_break.pulled + openings
-  prove twins == twins_of(self, new_break)
-  (at, index) = @find_cut(new_break.letter, twins, seen, :words)
+  (at, index) = @find_split(new_break, seen)
   edit head = @passages[at]
   in_tail = find_tail(head.letters, index, new_break.pulled, seen)
 

@@ -24,71 +24,55 @@ fn Chapter.insert(edit self, id: EditId, seen: Version, place: Place, text: [Cha
       == times_shown(old @passages, letter, char) + times_typed(id, text, letter, char)
   }
 
-  (at, start) = @find_spot(place, seen)
+  (at, start) = @find_place(place, seen)
   @passages[at].letters.replace_range(start, start, new_letters(id, text, place))
 }
 
 // Returns where typed text goes, as `find_letter` does. A replacement of one letter has taken that
 // letter's place, so words that are typed before the letter go above it.
-fn Chapter.find_spot(self, place: Place, seen: Version) -> (Int, Int) {
+fn Chapter.find_place(self, place: Place, seen: Version) -> (Int, Int) {
   proved require are_orderly(@passages) and has_letter(@passages, place.letter)
-  claim result == place_of_typing(@passages, place, seen)
-
-  if place.side is :before and place.purpose is :adds {
-    return @find_cut(place.letter, [], seen, :replacements)
-  }
+  claim result == position_of_typing(@passages, place, seen)
+  claim can_type_at(@passages, place, seen, result.0, result.1)
 
   (at, index) = @find_letter(place.letter)
-  (at, if place.side is :after { index + 1 } else { index })
+  if place.side is :after { return (at, index + 1) }
+  if place.purpose is not :adds { return (at, index) }
+
+  replacing =
+    @find_unseen_above(at, index, seen).filter(found => found.letter.purpose is :replaces_letter)
+  proof clinging_is_real(@passages, replacing, [place.letter], seen)
+  top = farthest_clinging(replacing, [place.letter]) else return (at, index)
+  (top.at, top.index)
 }
 
-// What a cut goes above: any words, or only what replaces single letters.
-pub type Passing = words | replacements
+// A letter, with the position of its passage and its position in that.
+pub data Found { at: Int, index: Int, letter: Letter }
 
-// Returns where the text is cut before this letter, as `find_letter` does. That's above what
-// cowriters have meanwhile typed onto the letter, even if they've split that off it. Otherwise
-// copies could disagree about which text has a split's name. Words that were typed onto one of its
-// `twins` count as typed onto it.
-fn Chapter.find_cut(
-  self,
-  first: LetterId,
-  twins: [LetterId],
-  seen: Version,
-  passing: Passing,
-) -> (Int, Int) {
-  proved require are_orderly(@passages) and has_letter(@passages, first)
-  claim result == place_of_cut(@passages, first, twins, seen, passing)
-  claim falls_at(@passages, first, twins, seen, result.0, result.1)
-  claim can_cut_before(@passages[result.0].letters[result.1], first, passing)
+// Returns the letters that cowriters have meanwhile typed just above this one, nearest first, even
+// if they've split those off it.
+fn Chapter.find_unseen_above(self, start: Int, start_index: Int, seen: Version) -> List<Found> {
+  proved require 0 <= start < @passages.size and 0 <= start_index < @passages[start].letters.size
 
-  var cut = @find_letter(first), at = cut.0, index = cut.1, hops = 0
-  var clinging = Set.of([first] + twins)
-  spec start = cut
-  spec above = unseen_above(@passages, seen, at, index, @passages.size - 1)
-  spec var passed: [Found] = []
+  spec first = @passages[start].letters[start_index].id
+  claim result == unseen_above(@passages, seen, start, start_index, @passages.size - 1)
+  claim every found in result {
+    is_unseen_at(@passages, found, seen)
+      and is_just_above(@passages, first, seen, found.at, found.index)
+  }
+
+  var unseen = List<Found>(), at = start, index = start_index, hops = 0
   loop {
-    invariant above == passed + unseen_above(@passages, seen, at, index, @passages.size - 1 - hops)
-    invariant cut
-      == if clinging_among(passed, first, twins, passing).last() is some(top) {
-        (top.at, top.index)
-      } else {
-        start
-      }
-
-    invariant every id: LetterId {
-      clinging.has(id)
-        == (id == first
-          or twins.has(id)
-          or clinging_among(passed, first, twins, passing).any(found => found.letter.id == id))
+    invariant 0 <= hops < @passages.size and leads_to(@passages, first, seen, at, index, hops)
+    invariant unseen_above(@passages, seen, start, start_index, @passages.size - 1)
+      == unseen + unseen_above(@passages, seen, at, index, @passages.size - 1 - hops)
+    invariant every found in unseen {
+      is_unseen_at(@passages, found, seen)
+        and is_just_above(@passages, first, seen, found.at, found.index)
     }
 
-    invariant falls_at(@passages, first, twins, seen, cut.0, cut.1)
-    invariant can_cut_before(@passages[cut.0].letters[cut.1], first, passing)
-    invariant 0 <= hops < @passages.size and leads_to(@passages, first, seen, at, index, hops)
-    invariant every id in clinging { clings_at(@passages, id, first, twins, seen) }
-
     if index == 0 {
-      at = @passages.find_where(passage => passage.rest == @passages[at].id()) else return cut
+      at = @passages.find_where(passage => passage.rest == @passages[at].id()) else return unseen
       index = @passages[at].letters.size
       hops += 1
       if hops == @passages.size { panic("a passage's pieces don't go round in a circle") }
@@ -97,17 +81,32 @@ fn Chapter.find_cut(
 
     index -= 1
     letter = @passages[at].letters[index]
-    if seen.has(letter.id.typed_by) { return cut }
-    spec passed = passed + [Found { at, index, letter }]
-    if passing is :replacements and letter.purpose is not :replaces_letter { continue }
-    if letter.typed_at is some(anchor) and clinging.has(anchor) {
-      proof clings_through(@passages, at, index, anchor, first, twins, seen)
-      prove leads_to(@passages, first, seen, at, index, hops)
-      prove falls_at(@passages, first, twins, seen, at, index)
-      _ = clinging.add(letter.id)
-      cut = (at, index)
+    if seen.has(letter.id.typed_by) { return unseen }
+    prove leads_to(@passages, first, seen, at, index, hops)
+    unseen.push(Found { at, index, letter })
+  }
+}
+
+// Returns the farthest of these letters that was typed at one of the roots, or at a nearer one of
+// those.
+fn farthest_clinging(above: [Found], roots: [LetterId]) -> Found? {
+  claim result == clinging_among(above, roots).last()
+
+  var clinging = Set.of(roots), farthest: Found? = none
+  for done, found in above {
+    invariant farthest == clinging_among(above[..done], roots).last()
+    invariant every id: LetterId {
+      clinging.has(id)
+        == (roots.has(id) or clinging_among(above[..done], roots).any(each => each.letter.id == id))
+    }
+
+    if found.letter.typed_at is some(anchor) and clinging.has(anchor) {
+      _ = clinging.add(found.letter.id)
+      farthest = found
     }
   }
+
+  farthest
 }
 
 fn Chapter.erase(edit self, runs: [Run]) {

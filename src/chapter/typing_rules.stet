@@ -63,7 +63,7 @@ pub spec fn is_inserted(
   place: Place,
   text: [Char],
 ) -> Bool {
-  (at, start) = place_of_typing(before, place, seen)
+  (at, start) = position_of_typing(before, place, seen)
   keeps_layout(before, after)
     and 0 <= at < before.size
     and (every other in 0..before.size { other == at or after[other] == before[other] })
@@ -73,13 +73,26 @@ pub spec fn is_inserted(
 
 // Where typed text goes: right beside its letter, except that words which are added before a letter
 // go above all that cowriters have meanwhile typed to replace it.
-pub spec fn place_of_typing(passages: [Passage], place: Place, seen: Version) -> (Int, Int) {
+pub spec fn position_of_typing(passages: [Passage], place: Place, seen: Version) -> (Int, Int) {
   (at, index) = position_of_letter(passages, place.letter)
   match (place.side, place.purpose) {
     (:after, _) => (at, index + 1)
-    (:before, :adds) => place_of_cut(passages, place.letter, [], seen, :replacements)
+    (:before, :adds) => {
+      replacing = unseen_above(passages, seen, at, index, passages.size - 1)
+        .filter(found => found.letter.purpose is :replaces_letter)
+      top = clinging_among(replacing, [place.letter]).last() else return (at, index)
+      (top.at, top.index)
+    }
     (:before, _) => (at, index)
   }
+}
+
+// Text at this position is right beside its letter, or else before a replacement of that letter.
+spec fn can_type_at(passages: [Passage], place: Place, seen: Version, at: Int, start: Int) -> Bool {
+  passages.get(at) is some(passage)
+    and passage.letters.get(if place.side is :after { start - 1 } else { start }) is some(letter)
+    and (letter.id == place.letter
+      or (place.side is :before and stands_in(passages, letter, place.letter, seen)))
 }
 
 // The text has been put right beside the letter that it was typed at, or else before a replacement
@@ -132,39 +145,12 @@ pub spec fn clings_to(passages: [Passage], id: LetterId, root: LetterId, seen: V
     })
 }
 
-pub spec fn clings_at(
-  passages: [Passage],
-  id: LetterId,
-  first: LetterId,
-  twins: [LetterId],
-  seen: Version,
-) -> Bool {
-  clings_to(passages, id, first, seen) or any root in twins { clings_to(passages, id, root, seen) }
+// The letter is at its position, and is new to this writer.
+spec fn is_unseen_at(passages: [Passage], found: Found, seen: Version) -> Bool {
+  passages.get(found.at) is some(passage)
+    and passage.letters.get(found.index) == found.letter
+    and not is_seen(found.letter.id.typed_by, seen)
 }
-
-proof fn clings_through(
-  passages: [Passage],
-  at: Int,
-  index: Int,
-  anchor: LetterId,
-  first: LetterId,
-  twins: [LetterId],
-  seen: Version,
-) {
-  require 0 <= at < passages.size,
-    0 <= index < passages[at].letters.size,
-    is_orderly(passages[at].letters)
-
-  spec letter = passages[at].letters[index]
-
-  require letter.typed_at == anchor, not is_seen(letter.id.typed_by, seen)
-  require clings_at(passages, anchor, first, twins, seen)
-
-  claim clings_at(passages, letter.id, first, twins, seen)
-}
-
-// A letter, with the position of its passage and its position in that.
-pub spec data Found { at: Int, index: Int, letter: Letter }
 
 // The letters just above this position that are new to this writer, nearest first. They run on
 // through the passages that this one was split from, of which there are at most `hops`.
@@ -194,36 +180,66 @@ pub spec fn unseen_above(
   }
 }
 
-// Those of the letters above `first` that a cut passes, and that were typed at it, at one of its
-// twins or at a nearer one of those.
-pub spec fn clinging_among(
-  above: [Found],
+// None of the text that this writer saw lies between this position and `first`.
+pub spec fn is_just_above(
+  passages: [Passage],
   first: LetterId,
-  twins: [LetterId],
-  passing: Passing,
-) -> [Found] {
+  seen: Version,
+  at: Int,
+  index: Int,
+) -> Bool {
+  any hops in 0..passages.size { leads_to(passages, first, seen, at, index, hops) }
+}
+
+// The text from this position up to `first` is all new to this writer. It may run on through this
+// many pieces that were split off its end.
+pub spec fn leads_to(
+  passages: [Passage],
+  first: LetterId,
+  seen: Version,
+  at: Int,
+  index: Int,
+  hops: Int,
+) -> Bool {
+  decreases hops
+
+  passage = passages.get(at) else return false
+  if not (0 <= index <= passage.letters.size) { return false }
+  if hops <= 0 {
+    return any end, letter in passage.letters {
+      letter.id == first and index <= end and are_unseen(passage.letters, index, end, seen)
+    }
+  }
+
+  rest = passage.rest else return false
+  are_unseen(passage.letters, index, passage.letters.size, seen) and any next, piece in passages {
+    piece.names.has(rest) and leads_to(passages, first, seen, next, 0, hops - 1)
+  }
+}
+
+pub spec fn are_unseen(letters: [Letter], start: Int, end: Int, seen: Version) -> Bool {
+  every index, letter in letters {
+    if start <= index < end { not is_seen(letter.id.typed_by, seen) }
+  }
+}
+
+// Those of these letters, nearest first, that were typed at a root or at a nearer one of those.
+pub spec fn clinging_among(above: [Found], roots: [LetterId]) -> [Found] {
   farthest = above.last() else return []
-  nearer = clinging_among(above[..above.size - 1], first, twins, passing)
-  clings = (passing is :words or farthest.letter.purpose is :replaces_letter)
-    and farthest.letter.typed_at is some(anchor)
-    and (anchor == first or twins.has(anchor) or nearer.any(found => found.letter.id == anchor))
+  nearer = clinging_among(above[..above.size - 1], roots)
+  clings = farthest.letter.typed_at is some(anchor)
+    and (roots.has(anchor) or nearer.any(found => found.letter.id == anchor))
   if clings { nearer + [farthest] } else { nearer }
 }
 
-pub spec fn can_cut_before(letter: Letter, first: LetterId, passing: Passing) -> Bool {
-  letter.id == first or passing is :words or letter.purpose is :replaces_letter
-}
+proof fn clinging_is_real(passages: [Passage], above: [Found], roots: [LetterId], seen: Version) {
+  require are_orderly(passages), every found in above { is_unseen_at(passages, found, seen) }
+  decreases above.size
+  claim every found in clinging_among(above, roots) {
+    above.has(found) and any root in roots { clings_to(passages, found.letter.id, root, seen) }
+  }
 
-// The one place where a cut before `first` falls: above all the new words that cling to it.
-pub spec fn place_of_cut(
-  passages: [Passage],
-  first: LetterId,
-  twins: [LetterId],
-  seen: Version,
-  passing: Passing,
-) -> (Int, Int) {
-  (at, index) = position_of_letter(passages, first)
-  above = unseen_above(passages, seen, at, index, passages.size - 1)
-  top = clinging_among(above, first, twins, passing).last() else return (at, index)
-  (top.at, top.index)
+  if above.size > 0 {
+    clinging_is_real(passages, above[..above.size - 1], roots, seen)
+  }
 }
