@@ -15,7 +15,7 @@ part chapter/cuts, chapter/cut_rules
 import ./causality { needs_letter, needs_passage }
 import ./edits {
   Action, Break, Edit, EditId, Gap, LetterId, PassageId, Place, Purpose, Run, SceneGap, SceneId,
-  Selection, Version, ids_in, is_seen,
+  Selection, Version, ids_in, is_seen, purpose_of,
 }
 
 pub data Letter {
@@ -23,7 +23,7 @@ pub data Letter {
   char: Char,
   is_erased: Bool = false,     // An erased letter stays, since a cowriter may be typing beside it.
   typed_at: LetterId? = none,  // the letter that it clings to, unless it came with a new paragraph
-  purpose: Purpose = :adds,
+  purpose: Purpose = :adds,    // that of the edit that typed it
 }
 
 fn Letter.is_in(self, runs: [Run]) -> Bool { runs.any(run => run.has(@id)) }
@@ -74,15 +74,32 @@ pub data Overruled { id: EditId, reason: Reason }
 
 pub type Chapter {
   pub readonly passages: List<Passage> = [],
-  pub readonly overruled: List<Overruled> = [],  // only moves and joins: see `rulings`
-  pub readonly closings: List<Closing> = [],     // in the order of their joins
-  pub readonly replacements: List<Replacement> = [],
-  pub readonly wide_splits: List<WideSplit> = [],
-  // one passage for each scene, in order
+
+  // The scenes in order, as one passage each, so that they can merge as paragraphs do.
   pub readonly outline: List<Passage> = [
     Passage { names: [untitled], letters: [], written_by: untitled },
   ],
+
+  // The moves and joins that were overruled, and the splits that joins have closed, in the order of
+  // those joins. `rulings` makes the report from both.
+  pub readonly overruled: List<Overruled> = [],
+  pub readonly closings: List<Closing> = [],
+
+  // The rest is what a later edit has to know of earlier ones, and can't tell from the passages.
+
+  // Erased letters don't say which phrase they were in. A split at a replacement's start has to
+  // find where that began.
+  pub readonly replacements: List<Replacement> = [],
+
+  // A join has to close a split that only erased letters parted it from. What counts is the letters
+  // that were erased on the splitter's copy, and not those that are now.
+  pub readonly wide_splits: List<WideSplit> = [],
+
+  // A scene that's put where one was cut has to know whether the cowriters who have put other
+  // scenes there had seen that cut.
   pub readonly placings: List<Placing> = [],
+
+  // Once leftovers are the scene above's, nothing else says which cut scene they were left in.
   pub readonly vacated: List<Vacancy> = [],
 }
   claim is_outline(@outline)
@@ -171,12 +188,7 @@ fn Chapter.carry_out(edit self, change: Edit) {
   match action {
     :write(gap, text) => @write(id, seen, gap, text)
     :insert(place, text) => {
-      if place.replaced.first() is some(run) {
-        phrase_start = LetterId { typed_by: run.typed_by, index: run.from }
-        @replacements.push(Replacement { id, phrase_start, purpose: place.purpose })
-        @erase(place.replaced)
-      }
-
+      @erase_replaced(id, place)
       @insert(id, seen, place, text)
     }
     :erase(runs) => @erase(runs)

@@ -67,13 +67,31 @@ pub type SceneId = PassageId?
 
 pub type Side = before | after
 
-// Text is typed to add to what's there, or to replace a phrase. A replacement goes just before the
-// phrase's last letter, which is inside it unless that's its only letter.
+// Typed text clings to one side of a letter, and goes wherever that letter goes. The same edit
+// erases any phrase that the text has `replaced`, so no copy can have one without the other.
+pub data Place { side: Side, letter: LetterId, replaced: List<Run> = [] }
+
+// Text is typed to add to what's there, or to replace one letter or a longer phrase.
 pub type Purpose = adds | replaces_letter | replaces_phrase
 
-// Typed text clings to one side of a letter, and goes wherever that letter goes. The same edit
-// erases any phrase that the text replaces, so no copy can have one without the other.
-pub data Place { side: Side, letter: LetterId, purpose: Purpose = :adds, replaced: List<Run> = [] }
+pub spec fn purpose_of(place: Place) -> Purpose {
+  run = place.replaced.first() else return :adds
+  if place.replaced.size == 1 and run.from + 1 == run.to {
+    :replaces_letter
+  } else {
+    :replaces_phrase
+  }
+}
+
+pub fn Place.purpose(self) -> Purpose {
+  claim result == purpose_of(self)
+
+  match @replaced {
+    [] => :adds
+    [run] if run.to - run.from == 1 => :replaces_letter
+    else => :replaces_phrase
+  }
+}
 
 // A new paragraph break, and the erased letters that its writer's copy had around it.
 pub data Break {

@@ -7,7 +7,7 @@ import ./chapter {
   title_of,
 }
 import ./edits {
-  Action, Gap, LetterId, PassageId, Place, Purpose, Run, SceneGap, SceneId, Selection, Side, ids_in,
+  Action, Gap, LetterId, PassageId, Place, Run, SceneGap, SceneId, Selection, Side, ids_in,
 }
 
 pub data VisibleLetter { id: LetterId, char: Char }
@@ -293,8 +293,7 @@ pub fn View.replace(self, first: Cursor, count: Size, text: Str) -> Action {
 
   phrase = @paragraphs[first.paragraph].letters[first.letter..first.letter + count]
   letter = phrase[count - 1].id
-  purpose = if count == 1 { Purpose.replaces_letter } else { Purpose.replaces_phrase }
-  :insert(Place { side: :before, letter, purpose, replaced: runs_of(phrase) }, text.char_list())
+  :insert(Place { side: :before, letter, replaced: runs_of(phrase) }, text.char_list())
 }
 
 fn runs_of(letters: [VisibleLetter]) -> List<Run> {

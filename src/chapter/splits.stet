@@ -7,31 +7,27 @@ part of chapter
 pub data WideSplit { id: EditId, new_break: Break }
 
 // Returns the break that a writer makes before a letter of the paragraph whose passages are from
-// `first` to `last`.
+// `first` to `last`. Say that they've erased "Then ", and split before the M:
+//
+//     waited.[Then ]Mary
+//
+// The period is `above` the break, and its `erased` letters are "Then M". Its `letter` is the M, or
+// the T if a join is there, so that the split gives back the paragraph that was joined.
+// replacements.stet has examples of letters that are `pulled`.
 pub fn break_before(chapter: Chapter, first: Int, last: Int, shown: LetterId) -> Break {
   claim has_letter(chapter.passages, result.letter)
 
   letters = chapter.passages[first..last + 1].flat_map(passage => copy passage.letters)
-  end = letters.find_where(letter => letter.id == shown) else panic("the paragraph has that letter")
-  above = letters[..end].find_last_where(letter => not letter.is_erased)
+  below =
+    letters.find_where(letter => letter.id == shown) else panic("the paragraph has that letter")
+  above = letters[..below].find_last_where(letter => not letter.is_erased)
     else panic("a split has text above it")
 
-  // A replacement is typed inside its phrase, so a split at its start is made before the phrase.
-  var at = end
-  for index in reverse above + 1..end {
-    if letters[at].purpose is :adds { break }
-    if chapter.replacements.any(replacement => {
-      replacement.phrase_start == letters[index].id
-        and letters[at..].any(letter => letter.id.typed_by == replacement.id)
-    }) {
-      at = index
-    }
-  }
-
+  at = find_phrase_start(letters, above, below, chapter.replacements)
   pulled = find_pulled(letters, at, chapter.replacements)
   erased = if at > above + 1 { letters[above + 1..at + 1].map(letter => letter.id) } else { [] }
 
-  // If there's a join among the erased letters, the split undoes the nearest.
+  // If there are several joins among the erased letters, the split undoes the nearest.
   passage_starts = chapter.passages[first..last + 1].map(passage => passage.letters[0].id)
   joined = erased.last_where(id => passage_starts.has(id) and not pulled.has(id))
   Break { letter: joined else letters[at].id, above: letters[above].id, erased, pulled }

@@ -9,7 +9,7 @@ fn new_letters(typed_by: EditId, text: [Char], place: Place? = none) -> List<Let
   }
 
   typed_at = place?.letter
-  purpose = place?.purpose else Purpose.adds
+  purpose = place.map(it => it.purpose()) else Purpose.adds
   List.filled_by(text.size, index => {
     Letter { id: LetterId { typed_by, index }, char: text[index], typed_at, purpose }
   })
@@ -37,7 +37,7 @@ fn Chapter.find_place(self, place: Place, seen: Version) -> (Int, Int) {
 
   (at, index) = @find_letter(place.letter)
   if place.side is :after { return (at, index + 1) }
-  if place.purpose is not :adds { return (at, index) }
+  if place.purpose() is not :adds { return (at, index) }
 
   replacing =
     @find_unseen_above(at, index, seen).filter(found => found.letter.purpose is :replaces_letter)

@@ -42,7 +42,7 @@ pub spec fn spells(letters: [Letter], id: EditId, text: [Char], place: Place?) -
       and letter.id.index == index
       and letter.char == text[index]
       and letter.typed_at == place?.letter
-      and letter.purpose == (place?.purpose else Purpose.adds)
+      and letter.purpose == (if place is some(it) { purpose_of(it) } else { Purpose.adds })
       and not letter.is_erased
   }
 }
@@ -75,7 +75,7 @@ pub spec fn is_inserted(
 // go above all that cowriters have meanwhile typed to replace it.
 pub spec fn position_of_typing(passages: [Passage], place: Place, seen: Version) -> (Int, Int) {
   (at, index) = position_of_letter(passages, place.letter)
-  match (place.side, place.purpose) {
+  match (place.side, purpose_of(place)) {
     (:after, _) => (at, index + 1)
     (:before, :adds) => {
       replacing = unseen_above(passages, seen, at, index, passages.size - 1)
