@@ -89,7 +89,7 @@ test "just the letters and headings that a writer saw go are gone, for good" (
     if turn.change.action is :cut_scene(heading, _) { _ = headings.swap_remove(heading) }
     view = View.of(turn.after)
     shown = view.paragraphs.filter(paragraph => paragraph.is_heading())
-    expect Set.of(shown.map(heading => view.passages[heading.first])) == headings
+    expect Set.of(shown.map(heading => view.id_at(heading.first))) == headings
     expect contents(view).size == headings.size + 1
   }
 }

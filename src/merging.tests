@@ -107,7 +107,9 @@ test "an edit that's overruled leaves no trace on the page" (seed: Int, edits: L
     if history.ruling_on(turn) is none { without.apply(turn.change) }
   }
 
-  expect View.of(history.chapter) == View { ..View.of(without), chapter: history.chapter }
+  expect View.of(history.chapter).paragraphs == View.of(without).paragraphs
+  expect history.chapter.passages.map(passage => (passage.id(), passage.is_cut()))
+    == without.passages.map(passage => (passage.id(), passage.is_cut()))
 }
 
 // Does a random edit on a plain list of paragraphs, and returns the same edit as an action.

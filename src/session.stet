@@ -12,7 +12,7 @@ import ./intents { Intent, Refusal, Words }
 import ./network { Faults, Network }
 import ./node { Node, circle_size }
 import ./script { Mistake, OpeningLine, Script, Step }
-import ./view { View, knows, offers }
+import ./view { View, has_id, knows, offers }
 
 // How much of a paragraph is quoted to name it in a report.
 const excerpt_columns = 28
@@ -92,7 +92,9 @@ spec fn is_from_disk(view: View, network: Network, writer: Writer) -> Bool {
     and (every id: LetterId {
       if knows(view, id) { device.disk.any(maker => types(maker, id)) }
     })
-    and every id in view.passages { device.disk.any(maker => begins(maker, id)) }
+    and every id: PassageId {
+      if has_id(view, id) { device.disk.any(maker => begins(maker, id)) }
+    }
 }
 
 fn Session.view_of(edit self, writer: Writer) -> View {

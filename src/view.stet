@@ -38,12 +38,9 @@ pub fn Paragraph.character_edges(self) -> List<Bool> {
   edges
 }
 
-pub data View {
-  paragraphs: List<Paragraph>,
-  passages: List<PassageId>,
-  cut_headings: List<PassageId>,
-  chapter: Chapter,  // It has the erased letters too.
-}
+// The chapter has what the page doesn't show: the passages, the erased letters and the cut
+// headings.
+pub data View { paragraphs: List<Paragraph>, chapter: Chapter }
 
 pub spec fn times_on_page(paragraphs: [Paragraph], id: LetterId, char: Char) -> Int {
   paragraphs.sum(
@@ -96,13 +93,17 @@ pub spec fn knows(view: View, id: LetterId) -> Bool {
   is_on_page(view, id) or has_letter(view.chapter.passages, id)
 }
 
+pub spec fn has_id(view: View, id: PassageId) -> Bool {
+  any passage in view.chapter.passages { passage.names.first() == id }
+}
+
 // The view has every letter and passage that the action needs.
 pub spec fn offers(view: View, action: Action) -> Bool {
   (every id: LetterId {
     if needs_letter(action, id) { knows(view, id) }
   })
     and every id: PassageId {
-      if needs_passage(action, id) { view.passages.has(id) }
+      if needs_passage(action, id) { has_id(view, id) }
     }
 }
 
@@ -131,7 +132,9 @@ pub fn View.of(take chapter: Chapter) -> View {
     if knows(result, id) { has_letter(old chapter.passages, id) }
   }
 
-  claim every id in result.passages { has_passage(old chapter.passages, id) }
+  claim every id: PassageId {
+    if has_id(result, id) { has_passage(old chapter.passages, id) }
+  }
 
   var paragraphs = List<Paragraph>()
   for at, passage in chapter.passages {
@@ -177,19 +180,19 @@ pub fn View.of(take chapter: Chapter) -> View {
 
   proof visible_letters_exist(chapter.passages, paragraphs)
 
-  cut_headings =
-    chapter.passages.filter(passage => not passage.cut_by.is_empty()).map(heading => heading.id())
-  View {
-    paragraphs,
-    passages: chapter.passages.map(passage => passage.id()),
-    cut_headings,
-    chapter,
-  }
+  View { paragraphs, chapter }
 }
+
+// Returns the id of the passage at this position in the chapter.
+pub fn View.id_at(self, at: Int) -> PassageId { @chapter.passages[at].id() }
 
 // Returns the passages from `first` to `last`, without any cut heading that lies among them.
 fn View.span(self, first: Int, last: Int) -> List<PassageId> {
-  @passages[first..last + 1].filter(id => not @cut_headings.has(id))
+  @chapter.passages[first..last + 1].filter_map(passage => if passage.is_cut() {
+    none
+  } else {
+    passage.id()
+  })
 }
 
 pub fn View.texts(self) -> List<Text> { @paragraphs.map(paragraph => paragraph.text()) }
@@ -208,8 +211,9 @@ pub fn View.has_heading(self, first: Int, last: Int) -> Bool {
 
 // Returns the position of the paragraph that a passage is part of.
 pub fn View.paragraph_of(self, passage: PassageId) -> Int {
-  @paragraphs.find_where(paragraph => @passages[paragraph.first..paragraph.last + 1].has(passage))
-    else panic("that passage isn't on the page")
+  @paragraphs.find_where(paragraph => {
+    @chapter.passages[paragraph.first..paragraph.last + 1].any(each => each.id() == passage)
+  }) else panic("that passage isn't on the page")
 }
 
 // Returns the text from a letter, which may be erased, to the end of its paragraph.
@@ -241,7 +245,7 @@ pub fn View.scene_end(self, heading: Int) -> Int {
 // Returns the scene that the gap above a paragraph is in.
 fn View.scene_above(self, paragraph: Int) -> SceneId {
   heading = try @paragraphs[..paragraph].last_where(each => each.is_heading())
-  @passages[heading.first]
+  @id_at(heading.first)
 }
 
 // Returns the paragraph at this position, unless there's a heading or nothing there.
@@ -256,12 +260,17 @@ fn View.gap_above(self, paragraph: Int) -> Gap {
 
   // The passages of the gap's scene lie between two headings that show.
   top = @paragraphs[..paragraph].last_where(each => each.is_heading())?.first else 0
-  end = @paragraphs[paragraph..].first_where(each => each.is_heading())?.first else @passages.size
+  end = @paragraphs[paragraph..].first_where(each => each.is_heading())?.first
+    else @chapter.passages.size
   Gap {
-    above: @prose(paragraph - 1).map(above => @passages[above.last]),
-    below: @prose(paragraph).map(below => @passages[below.first]),
+    above: @prose(paragraph - 1).map(above => @id_at(above.last)),
+    below: @prose(paragraph).map(below => @id_at(below.first)),
     scene: @scene_above(paragraph),
-    cut_scenes: @passages[top..end].filter(id => @cut_headings.has(id)),
+    cut_scenes: @chapter.passages[top..end].filter_map(passage => if passage.is_cut() {
+      passage.id()
+    } else {
+      none
+    }),
   }
 }
 
@@ -393,8 +402,8 @@ pub fn View.move_scene(self, heading: Int, to: Int) -> Action {
   require @paragraphs[heading].is_heading(), @prose(to) is none, not @is_scene_at(heading, to)
   claim offers(self, result)
 
-  below = @paragraphs.get(to).map(next => @passages[next.first])
-  :move_scene(@passages[@paragraphs[heading].first], SceneGap { above: @scene_above(to), below })
+  below = @paragraphs.get(to).map(next => @id_at(next.first))
+  :move_scene(@id_at(@paragraphs[heading].first), SceneGap { above: @scene_above(to), below })
 }
 
 // The first heading below this one is at `end`, or else the page ends there.
@@ -409,7 +418,7 @@ pub fn View.cut_scene(self, heading: Int) -> Action {
   require @paragraphs[heading].is_heading()
   claim offers(self, result)
   claim result is :cut_scene(name, runs)
-    and name == @passages[@paragraphs[heading].first]
+    and name == @id_at(@paragraphs[heading].first)
     and every end in heading + 1..@paragraphs.size + 1 {
       if ends_scene(@paragraphs, heading, end) {
         ids_in(runs) == @paragraphs[heading + 1..end]
@@ -419,5 +428,5 @@ pub fn View.cut_scene(self, heading: Int) -> Action {
     }
 
   letters = @paragraphs[heading + 1..@scene_end(heading)].flat_map(paragraph => paragraph.letters)
-  :cut_scene(@passages[@paragraphs[heading].first], runs_of(letters))
+  :cut_scene(@id_at(@paragraphs[heading].first), runs_of(letters))
 }

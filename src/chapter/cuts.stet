@@ -6,10 +6,12 @@ part of chapter
 // An edit has made these leftovers of a cut scene part of the scene above.
 pub data Vacancy { heading: PassageId, since: EditId, leftovers: List<PassageId> }
 
+pub fn Passage.is_cut(self) -> Bool { not @cut_by.is_empty() }
+
 pub fn Passage.shown_title(self) -> Text? {
   claim result == title_of(self)
 
-  if @cut_by.is_empty() { @title } else { none }
+  if @is_cut() { none } else { @title }
 }
 
 // Whether a writer has seen this heading's scene cut.
