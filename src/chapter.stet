@@ -62,6 +62,13 @@ fn Passage.unseen_moves(self, seen: Version) -> List<EditId> {
   moves
 }
 
+// Whether a cowriter has written this passage or brought it here, without a writer's knowledge.
+fn Passage.is_new_to(self, seen: Version) -> Bool {
+  claim result == is_newcomer(self, seen)
+
+  not seen.has(@written_by) or not @unseen_moves(seen).is_empty()
+}
+
 // Why an edit was overruled.
 pub type Reason =
   | overlaps(EditId)   // This other move had already taken some of the same text.
@@ -186,7 +193,7 @@ fn Chapter.carry_out(edit self, change: Edit) {
 
   Edit { id, seen, action } = change
   match action {
-    :write(gap, text) => @write(id, seen, gap, text)
+    :write(gap, text) => @write(id, @find_paragraph_landing(gap, seen), text)
     :insert(place, text) => {
       @erase_replaced(id, place)
       @insert(id, seen, place, text)
@@ -195,7 +202,7 @@ fn Chapter.carry_out(edit self, change: Edit) {
     :split(new_break) => @split(id, seen, new_break)
     :join(passages) => @join(id, seen, passages)
     :move(selection, gap) => {
-      @move(id, seen, selection, gap)
+      @move(id, seen, selection, @find_landing(gap, seen))
       @outline = @redivided(id)
     }
     :divide(gap, title) => @divide(id, seen, gap, title)

@@ -3,7 +3,7 @@ import ./causality { is_causal }
 import ./chapter {
   Chapter, Closing, Overruled, Passage, can_join, carried_by, closings_at, closings_by, is_applied,
   is_closed_unseen, is_inside, is_intact, is_listed, is_standing_for, marked, moves_of_gap,
-  named_by, overlaps, position_of_split, position_below, seams_of,
+  named_by, overlaps, position_of_split, position_added, position_below, seams_of,
 }
 import ./edits { Edit, EditId, PassageId, is_seen }
 import ./replica { is_in_order, met_at, replayed, turn_has_two_steps }
@@ -89,8 +89,8 @@ proof fn others_join_nothing(before: Chapter, after: Chapter, change: Edit) {
       prove every at, now in settled { has_no_new_joins(before.passages[at], now) }
       prove every now in after.passages { settled.has(now) }
     }
-    :write(gap, _) | :divide(gap, _) => {
-      to = position_below(before, gap, change.seen)
+    :write(_, _) | :divide(_, _) => {
+      to = position_added(before, change)
       prove every at, now in after.passages {
         at == to or has_no_new_joins(before.passages[if at < to { at } else { at - 1 }], now)
       }

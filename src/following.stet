@@ -3,7 +3,7 @@ import ./causality { is_causal, types }
 import ./chapter {
   Chapter, Letter, Passage, is_orderly, carried_by, goes_below, holds, is_applied, is_inside,
   is_intact, is_replaced_above, marked, moves_of_gap, named_by, overlaps, position_of_split,
-  position_of_typing, position_below, stands_in, with_erased,
+  position_of_typing, position_added, position_below, stands_in, with_erased,
 }
 import ./edits { Edit, LetterId, Version, is_seen }
 import ./replica { is_in_order, met_at, replayed, turn_has_two_steps }
@@ -347,8 +347,8 @@ proof fn edit_knows_anchors(before: Chapter, after: Chapter, change: Edit, seen:
   claim every passage in after.passages { knows_anchors(passage, seen) }
 
   match change.action {
-    :write(gap, _) | :divide(gap, _) => {
-      to = position_below(before, gap, change.seen)
+    :write(_, _) | :divide(_, _) => {
+      to = position_added(before, change)
       prove every at, passage in after.passages {
         at == to or passage.letters == before.passages[if at < to { at } else { at - 1 }].letters
       }

@@ -1,11 +1,11 @@
 // Rule 4 of NOTES.md, proved for a whole log of edits: of two overlapping moves, one is overruled.
 import ./causality { is_causal }
 import ./chapter {
-  Chapter, Passage, carried_by, holds, is_applied, is_inside, is_intact, is_listed, is_moved,
-  is_outlined, is_taken, marked, moves_of_gap, named_by, outline_gap, outline_name, overlaps,
-  parted_joins, position_of_split, position_below,
+  Chapter, Landing, Passage, landing_of, carried_by, holds, is_applied, is_inside, is_intact,
+  is_listed, is_moved, is_outlined, is_taken, marked, moves_of_gap, named_by, scene_landing,
+  outline_name, overlaps, parted_joins, position_of_split, position_added, position_below,
 }
-import ./edits { Edit, EditId, Gap, LetterId, SceneGap, Selection, Version, is_seen, is_within }
+import ./edits { Edit, EditId, LetterId, SceneGap, Selection, Version, is_seen, is_within }
 import ./replica { is_in_order, met_at, replayed, turn_has_two_steps }
 import ./soundness { holders, is_next, replay_is_sound }
 
@@ -266,15 +266,15 @@ proof fn move_leaves_own_marks(
   after: Chapter,
   change: Edit,
   selection: Selection,
-  gap: Gap,
+  landing: Landing,
 ) {
-  require is_move(change), is_moved(before, after, change.id, change.seen, selection, gap)
+  require is_move(change), is_moved(before, after, change.id, change.seen, selection, landing)
   claim leaves_own_marks(before, after, change)
 
   named = named_by(before.passages, selection.passages, change.seen)
   carried = carried_by(before.passages, named, change.seen)
-  to = position_below(before, gap, change.seen)
-  moves = moves_of_gap(before, gap, change.seen)
+  to = landing.to
+  moves = landing.moves
   if not overlaps(before.passages, named, change.seen)
       and not is_inside(carried, to)
       and is_intact(before.passages, selection, carried, change.seen) {
@@ -294,10 +294,11 @@ proof fn edit_leaves_own_marks(before: Chapter, after: Chapter, change: Edit) {
   claim leaves_own_marks(before, after, change)
 
   match change.action {
-    :move(selection, gap) => move_leaves_own_marks(before, after, change, selection, gap)
+    :move(selection, gap) =>
+      move_leaves_own_marks(before, after, change, selection, landing_of(before, gap, change.seen))
     :move_scene(_, _) => outline_inherits(before, after, change)
-    :write(gap, _) | :divide(gap, _) => {
-      to = position_below(before, gap, change.seen)
+    :write(_, _) | :divide(_, _) => {
+      to = position_added(before, change)
       prove every at, passage in after.passages {
         at == to
           or (before.passages.get(if at < to { at } else { at - 1 }) is some(was)
@@ -333,15 +334,11 @@ proof fn outline_inherits(before: Chapter, after: Chapter, change: Edit) {
         after.in_outline(),
         change,
         selection,
-        outline_gap(before, gap, change.seen),
+        scene_landing(before, gap, change.seen),
       )
     }
     :add_scene(last, _) => {
-      to = position_below(
-        before.in_outline(),
-        outline_gap(before, SceneGap { above: last, below: none }, change.seen),
-        change.seen,
-      )
+      to = scene_landing(before, SceneGap { above: last, below: none }, change.seen).to
       prove every at, scene in after.outline {
         scene.moved_by
           == if at == to {

@@ -2,12 +2,13 @@
 // which builds on those edits finds all that it names.
 import ./causality { begins, builds_on, is_causal, needs_letter, needs_passage, types }
 import ./chapter {
-  Chapter, Letter, Passage, are_orderly, can_apply, carried_by, goes_below, has_letter, has_passage,
-  holds, is_added, is_applied, is_split_in_two, is_erasure, is_inserted, is_linked, is_orderly,
-  is_scene_added, is_split_at, is_written, marked, moves_of_gap, named_by, position_of_split,
-  position_of_typing, position_below, spells, with_erased,
+  Chapter, Landing, Letter, landing_of, paragraph_landing, Passage, are_orderly, can_apply,
+  carried_by, goes_below, has_letter, has_passage, holds, is_added, is_applied, is_split_in_two,
+  is_erasure, is_inserted, is_linked, is_orderly, is_scene_added, is_split_at, is_written, marked,
+  moves_of_gap, named_by, position_of_split, position_of_typing, position_below, spells,
+  with_erased,
 }
-import ./edits { Edit, EditId, Gap, LetterId, PassageId, Place, Run, is_seen }
+import ./edits { Edit, EditId, LetterId, PassageId, Place, Run, is_seen }
 import ./replica { is_in_order, met_at, replayed, turn_has_two_steps }
 
 // How many passages have this letter, even if it's erased.
@@ -70,22 +71,20 @@ proof fn spelled_ids(letters: [Letter], id: EditId, text: [Char], place: Place?,
   if 0 <= wanted.index < text.size { prove letters[wanted.index].id.index == wanted.index }
 }
 
-proof fn write_grows(before: Chapter, after: Chapter, change: Edit, gap: Gap, text: [Char]) {
+proof fn write_grows(
+  before: Chapter,
+  after: Chapter,
+  change: Edit,
+  landing: Landing,
+  text: [Char],
+) {
   require is_next(before.passages, change)
-  require is_written(
-    before,
-    after,
-    change.id,
-    change.seen,
-    gap,
-    text,
-    change.action is :divide(_, _),
-  )
+  require is_written(before, after, change.id, landing, text, change.action is :divide(_, _))
   require (change.action is :write(_, written) and written == text)
     or (change.action is :divide(_, _) and text.size == 0)
   claim grows_by(before.passages, after.passages, change)
 
-  to = position_below(before, gap, change.seen)
+  to = landing.to
   prove every at, passage in after.passages {
     at == to
       or (before.passages.get(if at < to { at } else { at - 1 }) is some(was)
@@ -241,8 +240,9 @@ proof fn edit_grows(before: Chapter, after: Chapter, change: Edit) {
   claim grows_by(before.passages, after.passages, change)
 
   match change.action {
-    :write(gap, text) => write_grows(before, after, change, gap, text)
-    :divide(gap, _) => write_grows(before, after, change, gap, [])
+    :write(gap, text) =>
+      write_grows(before, after, change, paragraph_landing(before, gap, change.seen), text)
+    :divide(gap, _) => write_grows(before, after, change, landing_of(before, gap, change.seen), [])
     :insert(place, text) => {
       erased = with_erased(before.passages, place.replaced)
       erasing_keeps_next(before.passages, erased, place.replaced, change)

@@ -1,8 +1,8 @@
 // Rule 11 of NOTES.md, proved for a whole log of edits: no heading is lost or doubled, and no two
 // share a title.
 import ./chapter {
-  Chapter, Passage, carried_by, is_applied, is_moved, is_scene_added, marked, moves_of_gap,
-  named_by, position_of_split, position_below, times_titled, title_of,
+  Chapter, Passage, landing_of, carried_by, is_applied, is_moved, is_scene_added, marked,
+  moves_of_gap, named_by, position_of_split, position_added, position_below, times_titled, title_of,
 }
 import ./edits { Edit, EditId, Gap, Selection }
 import ./replica { met_at, replayed, turn_has_two_steps }
@@ -57,8 +57,8 @@ proof fn edit_keeps_headings(
   claim times_titled(after.passages, title) <= 1
 
   match change.action {
-    :write(gap, _) | :divide(gap, _) => {
-      to = position_below(before, gap, change.seen)
+    :write(_, _) | :divide(_, _) => {
+      to = position_added(before, change)
       same_headings(before.passages, after.passages.without(to), id, title)
     }
     :split(new_break) => {
@@ -89,7 +89,14 @@ proof fn move_keeps_headings(
   id: EditId,
   title: Text,
 ) {
-  require is_moved(before, after, change.id, change.seen, selection, gap)
+  require is_moved(
+    before,
+    after,
+    change.id,
+    change.seen,
+    selection,
+    landing_of(before, gap, change.seen),
+  )
   claim times_headed(after.passages, id) == times_headed(before.passages, id)
   claim times_titled(after.passages, title) == times_titled(before.passages, title)
 
@@ -181,8 +188,8 @@ proof fn edit_hides_no_other(before: Chapter, after: Chapter, log: [Edit], chang
 
       prove every now in after.passages { settled.has(now) }
     }
-    :write(gap, _) | :divide(gap, _) => {
-      to = position_below(before, gap, change.seen)
+    :write(_, _) | :divide(_, _) => {
+      to = position_added(before, change)
       prove every at, now in after.passages {
         at == to
           or now == Passage {

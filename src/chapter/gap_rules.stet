@@ -1,19 +1,14 @@
 // Where a gap is, and what writing there has to do. Like rules.stet, this is only for claims.
 part of chapter
 
-// That position, except that what's written before a paragraph stays above it if nobody has moved
-// anything.
-pub spec fn position_below(chapter: Chapter, gap: Gap, seen: Version) -> Int {
-  followed = position_followed(chapter, gap, seen)
-  lower = gap.below else return followed
-  is_held = gap.side is :before and nobody_has_moved(chapter, seen)
-  if is_held { min(followed, position_of(chapter.passages, lower)) } else { followed }
+pub spec fn landing_of(chapter: Chapter, gap: Gap, seen: Version) -> Landing {
+  Landing { to: position_below(chapter, gap, seen), moves: moves_of_gap(chapter, gap, seen) }
 }
 
 // The position of the passage that's now just below a gap. The gap stays at its scene's top, or
 // under its upper side. Failing that, it stays over its lower side or at its scene's end, and if
 // the lower side has been taken too, it goes with the upper one.
-pub spec fn position_followed(chapter: Chapter, gap: Gap, seen: Version) -> Int {
+pub spec fn position_below(chapter: Chapter, gap: Gap, seen: Version) -> Int {
   passages = chapter.passages
   above = gap.above else return (top_leftover(chapter, gap, seen) else top_of(passages, gap.scene))
   if upper_side(chapter, gap, seen) is some(at) { return at + 1 }
@@ -42,21 +37,25 @@ pub spec fn top_leftover(chapter: Chapter, gap: Gap, seen: Version) -> Int? {
 pub spec fn strays(chapter: Chapter, above: Int, gap: Gap, seen: Version) -> Bool {
   opaque
 
-  if lies_in(chapter, above, gap.scene, seen) or nobody_has_moved(chapter, seen) { return false }
+  if not is_astray(chapter, above, gap.scene, seen) or nobody_has_moved(chapter, seen) {
+    return false
+  }
+
   lower = gap.below else return true
   below = position_of(chapter.passages, lower)
-  not is_taken_at(chapter.passages, below, seen) and lies_in(chapter, below, gap.scene, seen)
+  not is_taken_at(chapter.passages, below, seen) and not is_astray(chapter, below, gap.scene, seen)
 }
 
-pub spec fn lies_in(chapter: Chapter, at: Int, scene: SceneId, seen: Version) -> Bool {
+// The passage is outside the scene, and nothing that has happened to the headings explains that.
+pub spec fn is_astray(chapter: Chapter, at: Int, scene: SceneId, seen: Version) -> Bool {
   opaque
 
   own = scene_number(chapter.passages, at)
-  pieces_of(chapter.outline, outline_name(chapter, scene), seen).has(own)
+  not (pieces_of(chapter.outline, outline_name(chapter, scene), seen).has(own)
     or was_vacated(chapter, scene)
     or was_divided_from_cut(chapter, own, seen)
     or was_displaced(chapter.passages, own, seen)
-    or was_displaced(chapter.passages, number_of(chapter.passages, scene), seen)
+    or was_displaced(chapter.passages, number_of(chapter.passages, scene), seen))
 }
 
 // A move of paragraphs that this writer hadn't seen has put this scene's heading where it is.
@@ -80,12 +79,25 @@ pub spec fn moves_of_gap(chapter: Chapter, gap: Gap, seen: Version) -> [EditId] 
     return as_stored(moves_unseen(lower, seen))
   }
 
-  to = position_followed(chapter, gap, seen)
+  to = position_below(chapter, gap, seen)
   stays_below = upper_side(chapter, gap, seen) is none
     and not (gap.below is some(lower) and is_taken_at(passages, position_of(passages, lower), seen))
   if stays_below and gap.below is none { return [] }
   side = passages.get(if stays_below { to } else { to - 1 }) else return []
   as_stored(moves_unseen(side, seen))
+}
+
+// A new paragraph lands in its gap, except that one that's written before another stays above that
+// if nobody has moved anything.
+pub spec fn paragraph_landing(chapter: Chapter, gap: Gap, seen: Version) -> Landing {
+  landing = landing_of(chapter, gap, seen)
+  lower = gap.below else return landing
+  is_held = gap.side is :before and nobody_has_moved(chapter, seen)
+  if is_held {
+    Landing { ..landing, to: min(landing.to, position_of(chapter.passages, lower)) }
+  } else {
+    landing
+  }
 }
 
 // What's put at this position is above the passage that it was written before, or else right below
@@ -99,44 +111,44 @@ pub spec fn is_on_its_side(passages: [Passage], gap: Gap, seen: Version, to: Int
 }
 
 // The gap between the two scenes, or else directly under the run of cut scenes that lies in it.
-pub spec fn outline_gap(chapter: Chapter, gap: SceneGap, seen: Version) -> Gap {
+pub spec fn scene_landing(chapter: Chapter, gap: SceneGap, seen: Version) -> Landing {
   named = Gap {
     above: outline_name(chapter, gap.above),
     below: if gap.below is none { none } else { outline_name(chapter, gap.below) },
   }
 
-  to = position_below(chapter.in_outline(), named, seen)
-  last = last_cut_from(chapter, to, named.below, none, false, seen) else return named
-  Gap { above: none, below: none, scene: last }
+  landing = landing_of(chapter.in_outline(), named, seen)
+  to = end_of_cut_scenes(chapter, landing.to, named.below, landing.to, seen)
+  if to == landing.to { landing } else { Landing { to, moves: [] } }
 }
 
-// The end of a run of such scenes, and of their unseen pieces. `last` is its end so far. The run
-// goes on beyond a newcomer to a piece, or to a scene whose cut was missed, but ends at the scene
-// `below`.
-pub spec fn last_cut_from(
+// The end of a run of scenes that this writer had seen cut, and of their unseen pieces. `end` is
+// its end so far. The run goes on beyond a newcomer to a piece, or to a scene whose cut was missed,
+// but stops at the scene `below`.
+pub spec fn end_of_cut_scenes(
   chapter: Chapter,
   at: Int,
   below: PassageId?,
-  last: PassageId?,
-  is_beyond: Bool,
+  end: Int,
   seen: Version,
-) -> PassageId? {
+) -> Int {
   decreases chapter.outline.size - at
+  claim result == end or 0 < result <= chapter.outline.size
 
-  scene = chapter.outline.get(at) else return last
-  id = scene.names.first() else return last
+  scene = chapter.outline.get(at) else return end
+  id = scene.names.first() else return end
   is_cut = was_seen_cut(chapter.passages, at, seen)
   is_missed = heading_positions(chapter.passages).get(at - 1) is some(top)
     and chapter.passages.get(top) is some(heading)
     and was_cut_missed(chapter, heading, seen)
   if id == below {
-    last
-  } else if was_divided_from_cut(chapter, at, seen) or (is_cut and (not is_beyond or is_missed)) {
-    last_cut_from(chapter, at + 1, below, id, false, seen)
+    end
+  } else if was_divided_from_cut(chapter, at, seen) or (is_cut and (at == end or is_missed)) {
+    end_of_cut_scenes(chapter, at + 1, below, at + 1, seen)
   } else if is_cut or is_newcomer(scene, seen) {
-    last_cut_from(chapter, at + 1, below, last, true, seen)
+    end_of_cut_scenes(chapter, at + 1, below, end, seen)
   } else {
-    last
+    end
   }
 }
 
@@ -152,12 +164,11 @@ pub spec fn is_written(
   before: Chapter,
   after: Chapter,
   id: EditId,
-  seen: Version,
-  gap: Gap,
+  landing: Landing,
   text: [Char],
   is_heading: Bool,
 ) -> Bool {
-  to = position_below(before, gap, seen)
+  to = landing.to
   if not (0 <= to <= before.passages.size == after.passages.size - 1) { return false }
 
   new = after.passages[to]
@@ -170,7 +181,7 @@ pub spec fn is_written(
       title: new.title,
     }
     and (new.title is not none) == is_heading
-    and new.brought_by == moves_of_gap(before, gap, seen)
+    and new.brought_by == landing.moves
     and (every at, passage in before.passages {
       after.passages[if at < to { at } else { at + 1 }]
         == if at == to { Passage { ..passage, joined_by: [] } } else { passage }

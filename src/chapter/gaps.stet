@@ -1,85 +1,111 @@
 // Where a new paragraph, a move or a heading lands, and writing a paragraph there.
+//
+// A gap stays under its upper side. If a cowriter has moved that away, it stays over its lower
+// side, and if both have been moved, it goes with the upper one. A scene's top and end stay with
+// the scene. There are four exceptions, which have the names that NOTES.md gives them: a vacated
+// top and a stray upper side for any gap, swapped sides for a new paragraph's, and cut scenes for a
+// scene's.
 part of chapter
 
-// Returns the position of the passage that's just below the gap, and the unseen moves that have
-// brought the gap there.
-fn Chapter.find_gap(self, gap: Gap, seen: Version) -> (Int, List<EditId>) {
+// Where a gap is by an edit's turn: the position of the passage that's just below it, and the
+// unseen moves that have brought it there.
+pub data Landing { to: Int, moves: List<EditId> }
+
+fn Chapter.find_landing(self, gap: Gap, seen: Version) -> Landing {
   proved require is_linked(@passages) and has_sides(@passages, gap)
-  claim result.0 == position_below(self, gap, seen) and 0 <= result.0 <= @passages.size
-  claim result.1 == moves_of_gap(self, gap, seen)
+  claim result == landing_of(self, gap, seen) and 0 <= result.to <= @passages.size
 
-  (at, moves) = @follow_gap(gap, seen)
-
-  // Even with no move, the two sides can have changed places, since paragraphs that were written at
-  // once are put in another order if leftovers are adopted first.
-  if gap.side is :before and gap.below is some(lower) and @is_unmoved(seen) {
-    return (min(at, @find_passage(lower)), moves)
-  }
-
-  (at, moves)
-}
-
-// If a cowriter has moved one side of the gap away, the gap stays with the other. If both sides
-// have moved, it goes with the upper one.
-fn Chapter.follow_gap(self, gap: Gap, seen: Version) -> (Int, List<EditId>) {
-  proved require is_linked(@passages) and has_sides(@passages, gap)
-  claim result.0 == position_followed(self, gap, seen) and 0 <= result.0 <= @passages.size
-  claim result.1 == moves_of_gap(self, gap, seen)
-
-  pieces = @find_pieces(gap.above else return @find_top_gap(gap, seen), seen)
-  if pieces.last_where(at => @passages[at].unseen_move(seen) is none) is some(at)
-      and not @has_strayed(at, gap, seen) {
-    return (at + 1, @passages[at].unseen_moves(seen))
-  }
-
-  below = @find_passage(gap.below else return (@find_end(gap.scene, seen), []))
-  if @passages[below].unseen_move(seen) is none {
-    return (below, @passages[below].unseen_moves(seen))
-  }
-
-  above = pieces[pieces.size - 1]
-  (above + 1, @passages[above].unseen_moves(seen))
-}
-
-// The top of a scene is under its heading, unless that has sunk below the scene's leftovers.
-fn Chapter.find_top_gap(self, gap: Gap, seen: Version) -> (Int, List<EditId>) {
-  proved require has_sides(@passages, gap) and gap.above is none
-  claim result.0 == position_followed(self, gap, seen) and 0 <= result.0 <= @passages.size
-  claim result.1 == moves_of_gap(self, gap, seen)
-
-  if @is_vacated(gap.scene) and gap.below is some(lower) {
-    below = @find_passage(lower)
-    if @passages[below].unseen_move(seen) is none {
-      return (below, @passages[below].unseen_moves(seen))
+  above = gap.above else {
+    // A vacated top: the heading has sunk below its leftovers, so the top isn't under it any more.
+    if @is_vacated(gap.scene) and @find_lower_side(gap, seen) is some(lower) {
+      return @landing_over(lower, seen)
     }
+
+    return Landing { to: @find_top(gap.scene), moves: [] }
   }
 
-  (@find_top(gap.scene), [])
+  pieces = @find_pieces(above, seen)
+  if pieces.last_where(at => @passages[at].unseen_move(seen) is none) is some(upper) {
+    // A stray upper side: it's in another scene, as when this writer's own move of it was
+    // overruled. To keep their text in the scene that they chose, it counts as moved away. That
+    // takes some unseen move, and a lower side or an end that's still in the scene.
+    is_stray = @has_left(upper, gap.scene, seen)
+      and not @is_unmoved(seen)
+      and (gap.below is none
+        or (@find_lower_side(gap, seen) is some(lower) and not @has_left(lower, gap.scene, seen)))
+    if not is_stray { return @landing_under(upper, seen) }
+  }
+
+  if gap.below is none { return Landing { to: @find_end(gap.scene, seen), moves: [] } }
+  if @find_lower_side(gap, seen) is some(lower) { return @landing_over(lower, seen) }
+  @landing_under(pieces[pieces.size - 1], seen)
 }
 
-// Whether the upper side of a gap is outside the gap's scene, as when my own move of it was
-// overruled, while the lower side is still in place. Only a move can make it stray.
-fn Chapter.has_strayed(self, above: Int, gap: Gap, seen: Version) -> Bool {
+// Returns where a paragraph lands that's written after a gap's upper side, or before its lower one.
+fn Chapter.find_paragraph_landing(self, gap: Gap, seen: Version) -> Landing {
+  proved require is_linked(@passages) and has_sides(@passages, gap)
+  claim result == paragraph_landing(self, gap, seen) and 0 <= result.to <= @passages.size
+  claim if nobody_has_moved(self, seen) { is_on_its_side(@passages, gap, seen, result.to) }
+
+  landing = @find_landing(gap, seen)
+
+  // Swapped sides: even with no move, the upper side can be below the lower one, since paragraphs
+  // that were written at once are put in another order if leftovers are adopted first. What was
+  // written before the lower side has to stay above it.
+  if gap.side is :before and gap.below is some(below) and @is_unmoved(seen) {
+    return Landing { ..landing, to: min(landing.to, @find_passage(below)) }
+  }
+
+  landing
+}
+
+// Returns where a scene lands in the outline.
+fn Chapter.find_scene_landing(self, gap: SceneGap, seen: Version) -> Landing {
+  proved require has_scene(@passages, gap.above) and has_scene(@passages, gap.below)
+  claim result == scene_landing(self, gap, seen) and 0 <= result.to <= @outline.size
+
+  below = gap.below.map(heading => @name_in_outline(heading))
+  landing = @in_outline().find_landing(Gap { above: @name_in_outline(gap.above), below }, seen)
+
+  // Cut scenes: this writer takes their leftovers for the end of the scene above, so the gap slides
+  // below any that lie in it. It's then there whoever has moved them.
+  to = @skip_cut_scenes(landing.to, below, seen)
+  if to == landing.to { landing } else { Landing { to, moves: [] } }
+}
+
+// Returns the position of a gap's lower side, unless it has none or an unseen move has taken that.
+fn Chapter.find_lower_side(self, gap: Gap, seen: Version) -> Int? {
   proved require has_sides(@passages, gap)
-  claim result == strays(self, above, gap, seen)
 
-  if @is_in_scene(above, gap.scene, seen) or @is_unmoved(seen) { return false }
-  below = @find_passage(gap.below else return true)
-  @passages[below].unseen_move(seen) is none and @is_in_scene(below, gap.scene, seen)
+  at = @find_passage(try gap.below)
+  if @passages[at].unseen_move(seen) is none { at } else { none }
 }
 
-// Whether a passage is in this scene or a piece of it. It also counts as there if a cowriter's move
-// of paragraphs has displaced either heading, or the scene has been vacated, since then it needn't
-// be the passage that has gone. And it does in a piece of a scene that this writer has seen cut,
-// whose leftovers they take for this one's.
-fn Chapter.is_in_scene(self, at: Int, scene: SceneId, seen: Version) -> Bool {
+fn Chapter.landing_over(self, at: Int, seen: Version) -> Landing {
+  Landing { to: at, moves: @passages[at].unseen_moves(seen) }
+}
+
+fn Chapter.landing_under(self, at: Int, seen: Version) -> Landing {
+  Landing { to: at + 1, moves: @passages[at].unseen_moves(seen) }
+}
+
+// Whether a passage is outside a scene and its pieces because the passage itself has gone. It may
+// instead be outside because of what has happened to the headings, and then a gap stays with it.
+fn Chapter.has_left(self, at: Int, scene: SceneId, seen: Version) -> Bool {
   proved require has_scene(@passages, scene)
-  claim result == lies_in(self, at, scene, seen)
+  claim result == is_astray(self, at, scene, seen)
 
   own = @scene_at(at)
-  if @find_scene_pieces(scene, seen).has(own) { return true }
-  if @is_vacated(scene) or @is_piece_of_cut(own, seen) { return true }
-  @is_displaced(own, seen) or @is_displaced(@find_scene(scene), seen)
+  if @find_scene_pieces(scene, seen).has(own) { return false }
+
+  // The scene's heading has sunk below its leftovers.
+  if @is_vacated(scene) { return false }
+
+  // A cowriter has put a heading among leftovers that this writer takes for the scene's.
+  if @is_piece_of_cut(own, seen) { return false }
+
+  // A cowriter's move of paragraphs has carried either heading to where it is.
+  not @is_displaced(own, seen) and not @is_displaced(@find_scene(scene), seen)
 }
 
 fn Chapter.is_displaced(self, scene: Int, seen: Version) -> Bool {
@@ -96,51 +122,38 @@ fn Chapter.is_unmoved(self, seen: Version) -> Bool {
     and @outline.all(scene => scene.unseen_move(seen) is none)
 }
 
-// A gap slides below the cut scenes that lie in it, whose leftovers end the scene above.
-fn Chapter.gap_in_outline(self, gap: SceneGap, seen: Version) -> Gap {
-  proved require has_scene(@passages, gap.above) and has_scene(@passages, gap.below)
-  claim result == outline_gap(self, gap, seen) and has_sides(@outline, result)
-
-  named = Gap {
-    above: @name_in_outline(gap.above),
-    below: gap.below.map(below => @name_in_outline(below)),
-  }
-
-  (to, _) = @in_outline().find_gap(named, seen)
-  last = @last_cut_scene(to, named.below, seen) else return named
-
-  // A gap with no sides is directly under its `scene`, whoever has moved that.
-  Gap { above: none, below: none, scene: last }
-}
-
-// Returns the last of the scenes from this position in the outline on that a writer has seen cut,
-// or that cowriters have meanwhile divided from those. It looks past the scenes that cowriters have
-// meanwhile put among them, as only one who hadn't seen the cut would mean to.
-fn Chapter.last_cut_scene(self, from: Int, below: PassageId?, seen: Version) -> PassageId? {
-  claim result == last_cut_from(self, from, below, none, false, seen)
-  claim has_scene(@outline, result)
+// Returns the position in the outline past the scenes from `from` on that a writer has seen cut,
+// and those that cowriters have meanwhile divided from them. It stops at the scene `below`.
+//
+// Cowriters may have put other scenes among those. Say that Ann cuts Pier, the last scene, and adds
+// End, while Bo moves Storm just above Pier:
+//
+//     Dawn, (Ann's gap), Storm, Pier
+//
+// End then skips Storm too, to get below what's left of Pier. That's only if some cowriter has
+// missed the cut, as Bo has, since no other would mean to put a scene above a cut one.
+fn Chapter.skip_cut_scenes(self, from: Int, below: PassageId?, seen: Version) -> Int {
+  proved require 0 <= from <= @outline.size
+  claim result == end_of_cut_scenes(self, from, below, from, seen)
 
   headings = @find_headings()
-  var last: PassageId? = none, is_beyond = false
+  var end = from
   for at in from..@outline.size {
-    invariant last_cut_from(self, from, below, none, false, seen)
-      == last_cut_from(self, at, below, last, is_beyond, seen)
+    invariant end_of_cut_scenes(self, from, below, from, seen)
+      == end_of_cut_scenes(self, at, below, end, seen)
 
     scene = @outline[at]
     if scene.id() == below { break }
     heading = @passages[headings[at - 1]]
     is_cut = heading.is_cut_for(seen)
-    if @is_piece_of_cut(at, seen) or (is_cut and (not is_beyond or @is_cut_missed(heading, seen))) {
-      last = scene.id()
-      is_beyond = false
-    } else if is_cut or not seen.has(scene.written_by) or not scene.unseen_moves(seen).is_empty() {
-      is_beyond = true
-    } else {
+    if @is_piece_of_cut(at, seen) or (is_cut and (at == end or @is_cut_missed(heading, seen))) {
+      end = at + 1
+    } else if not is_cut and not scene.is_new_to(seen) {
       break
     }
   }
 
-  last
+  end
 }
 
 // Whether a cowriter has meanwhile added or moved a scene without knowing that this one was cut.
@@ -150,24 +163,19 @@ fn Chapter.is_cut_missed(self, heading: Passage, seen: Version) -> Bool {
   @placings.any(placing => not seen.has(placing.id) and not heading.is_cut_for(placing.seen))
 }
 
-fn Chapter.write(edit self, id: EditId, seen: Version, gap: Gap, text: [Char]) {
-  proved require is_linked(@passages) and has_sides(@passages, gap)
-  claim is_written(old self, self, id, seen, gap, text, is_heading: false)
-  claim if nobody_has_moved(old self, seen) {
-    is_on_its_side(old @passages, gap, seen, position_below(old self, gap, seen))
-  }
-
+fn Chapter.write(edit self, id: EditId, landing: Landing, text: [Char]) {
+  proved require 0 <= landing.to <= @passages.size
+  claim is_written(old self, self, id, landing, text, is_heading: false)
   claim every letter: LetterId, char: Char {
     times_shown(@passages, letter, char)
       == times_shown(old @passages, letter, char) + times_typed(id, text, letter, char)
   }
 
-  (at, brought_by) = @find_gap(gap, seen)
-  if at < @passages.size { @pull_apart(at) }
-  @passages.insert(at, Passage {
+  if landing.to < @passages.size { @pull_apart(landing.to) }
+  @passages.insert(landing.to, Passage {
     names: [id],
     letters: new_letters(id, text),
     written_by: id,
-    brought_by,
+    brought_by: landing.moves,
   })
 }

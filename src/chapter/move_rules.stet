@@ -6,11 +6,6 @@ pub spec fn named_by(passages: [Passage], names: [PassageId], seen: Version) -> 
   range_list(0, passages.size).map(at => names.any(name => pieces_of(passages, name, seen).has(at)))
 }
 
-// A cowriter has written this passage or brought it here, without this writer's knowledge.
-pub spec fn is_newcomer(passage: Passage, seen: Version) -> Bool {
-  not is_seen(passage.written_by, seen) or moves_unseen(passage, seen).size > 0
-}
-
 // The passages at `first` and `last` are both named, and any others between them are newcomers.
 pub spec fn is_stretch(
   passages: [Passage],
@@ -183,12 +178,12 @@ pub spec fn is_moved(
   id: EditId,
   seen: Version,
   selection: Selection,
-  gap: Gap,
+  landing: Landing,
 ) -> Bool {
   passages = before.passages
   named = named_by(passages, selection.passages, seen)
   carried = carried_by(passages, named, seen)
-  to = position_below(before, gap, seen)
+  to = landing.to
   if overlaps(passages, named, seen) {
     any at, passage in passages {
       named[at]
@@ -201,7 +196,7 @@ pub spec fn is_moved(
   } else if not is_intact(passages, selection, carried, seen) {
     is_overruled(before, after, id, :rearranged)
   } else {
-    settled = marked(passages, id, named, carried, to, moves_of_gap(before, gap, seen))
+    settled = marked(passages, id, named, carried, to, landing.moves)
     after.passages == rearranged(settled, carried, to)
       and is_permutation(after.passages, settled)
       and reports(before.overruled, after.overruled, parted_joins(passages, carried, to))

@@ -38,7 +38,7 @@ fn Chapter.with_newcomers(self, named: [Bool], seen: Version) -> List<Bool> {
     if named[at] {
       if last_named is some(last) { carried[last..at].fill(true) }
       last_named = at
-    } else if seen.has(passage.written_by) and passage.unseen_moves(seen).is_empty() {
+    } else if not passage.is_new_to(seen) {
       last_named = none
     }
   }
@@ -113,11 +113,11 @@ fn Chapter.has_pieces_in_order(self, pieces: [Int], chosen: [Run]) -> Bool {
   true
 }
 
-fn Chapter.move(edit self, id: EditId, seen: Version, selection: Selection, gap: Gap) {
+fn Chapter.move(edit self, id: EditId, seen: Version, selection: Selection, landing: Landing) {
   proved require is_linked(@passages),
     has_passages(@passages, selection.passages),
-    has_sides(@passages, gap)
-  claim is_moved(old self, self, id, seen, selection, gap)
+    0 <= landing.to <= @passages.size
+  claim is_moved(old self, self, id, seen, selection, landing)
   claim keeps_passages_whole(old @passages, @passages)
 
   // A move that isn't reported takes all the text that its writer chose, unless that's been erased.
@@ -155,7 +155,7 @@ fn Chapter.move(edit self, id: EditId, seen: Version, selection: Selection, gap:
   prove named == named_by(@passages, selection.passages, seen)
   carried = @with_newcomers(named, seen)
   prove carried == carried_by(@passages, named, seen)
-  (to, gap_moves) = @find_gap(gap, seen)
+  to = landing.to
   if 0 < to < carried.size and carried[to - 1] and carried[to] {
     @overruled.push(Overruled { id, reason: :inside_itself })
     return
@@ -168,7 +168,7 @@ fn Chapter.move(edit self, id: EditId, seen: Version, selection: Selection, gap:
   }
 
   proof intact_leaves_nothing(@passages, selection, seen)
-  @mark(id, named, carried, to, gap_moves)
+  @mark(id, named, carried, to, landing.moves)
   spec settled = @passages
   @passages = gathered(@passages.take(), carried, to)
 

@@ -9,7 +9,8 @@ pub spec fn is_applied(before: Chapter, after: Chapter, change: Edit) -> Bool {
   after.closings == before.closings + closings
     and is_outlined(before, after, change)
     and match action {
-      :write(gap, text) => is_written(before, after, id, seen, gap, text, is_heading: false)
+      :write(gap, text) =>
+        is_written(before, after, id, paragraph_landing(before, gap, seen), text, is_heading: false)
       :insert(place, text) => {
         erased = with_erased(before.passages, place.replaced)
         is_erasure(before.passages, erased, place.replaced)
@@ -21,9 +22,22 @@ pub spec fn is_applied(before: Chapter, after: Chapter, change: Edit) -> Bool {
         is_erasure(before.passages, after.passages, runs) and after.overruled == before.overruled
       :split(new_break) => is_split(before, after, id, seen, new_break)
       :join(names) => is_joined(before, after, id, seen, names)
-      :move(selection, gap) => is_moved(before, after, id, seen, selection, gap)
-        and keeps_passages_whole(before.passages, after.passages)
-      :divide(gap, title) => is_written(before, after, id, seen, gap, [], is_heading: true)
+      :move(selection, gap) => is_moved(
+        before,
+        after,
+        id,
+        seen,
+        selection,
+        landing_of(before, gap, seen),
+      ) and keeps_passages_whole(before.passages, after.passages)
+      :divide(gap, title) => is_written(
+        before,
+        after,
+        id,
+        landing_of(before, gap, seen),
+        [],
+        is_heading: true,
+      )
         and has_free_title(
           before.passages,
           after.passages[position_below(before, gap, seen)],
@@ -35,6 +49,15 @@ pub spec fn is_applied(before: Chapter, after: Chapter, change: Edit) -> Bool {
       :cut_scene(heading, runs) => is_scene_cut(before.passages, after.passages, id, heading, runs)
         and after.overruled == before.overruled
     }
+}
+
+// Where an edit that writes a paragraph or divides a scene puts its passage.
+pub spec fn position_added(chapter: Chapter, change: Edit) -> Int {
+  match change.action {
+    :write(gap, _) => paragraph_landing(chapter, gap, change.seen).to
+    :divide(gap, _) => landing_of(chapter, gap, change.seen).to
+    else => -1
+  }
 }
 
 // The chapter is in good order, and has every letter and passage that the action needs.
@@ -182,6 +205,11 @@ pub spec fn is_taken_at(passages: [Passage], at: Int, seen: Version) -> Bool {
 pub spec fn moves_unseen(passage: Passage, seen: Version) -> [EditId] {
   named = if passage.moved_by is some(move) and not is_seen(move, seen) { [move] } else { [] }
   passage.brought_by.filter(move => not is_seen(move, seen)) + named
+}
+
+// A cowriter has written this passage or brought it here, without this writer's knowledge.
+pub spec fn is_newcomer(passage: Passage, seen: Version) -> Bool {
+  not is_seen(passage.written_by, seen) or moves_unseen(passage, seen).size > 0
 }
 
 // A proof's list has no limit on its size, and a passage's does. No run comes near it.

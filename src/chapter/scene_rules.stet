@@ -90,8 +90,8 @@ pub spec fn is_outlined(before: Chapter, after: Chapter, change: Edit) -> Bool {
   Edit { id, seen, action } = change
   match action {
     :add_scene(last, _) => {
-      gap = outline_gap(before, SceneGap { above: last, below: none }, seen)
-      is_written(before.in_outline(), after.in_outline(), id, seen, gap, [], is_heading: false)
+      landing = scene_landing(before, SceneGap { above: last, below: none }, seen)
+      is_written(before.in_outline(), after.in_outline(), id, landing, [], is_heading: false)
     }
     :move_scene(heading, gap) => {
       selection = Selection { passages: [outline_name(before, heading)], letters: [] }
@@ -101,7 +101,7 @@ pub spec fn is_outlined(before: Chapter, after: Chapter, change: Edit) -> Bool {
         id,
         seen,
         selection,
-        outline_gap(before, gap, seen),
+        scene_landing(before, gap, seen),
       )
     }
     :divide(_, _) | :move(_, _) => adds_no_marks(before.outline, after.outline)
@@ -163,16 +163,16 @@ proof fn move_keeps_outline(
   id: EditId,
   seen: Version,
   selection: Selection,
-  gap: Gap,
+  landing: Landing,
 ) {
-  require is_outline(before.passages), is_moved(before, after, id, seen, selection, gap)
+  require is_outline(before.passages), is_moved(before, after, id, seen, selection, landing)
   claim is_outline(after.passages)
 
   if after.passages != before.passages {
     named = named_by(before.passages, selection.passages, seen)
     carried = carried_by(before.passages, named, seen)
-    to = position_below(before, gap, seen)
-    settled = marked(before.passages, id, named, carried, to, moves_of_gap(before, gap, seen))
+    to = landing.to
+    settled = marked(before.passages, id, named, carried, to, landing.moves)
     prove is_permutation(after.passages, settled)
     prove every at, scene in before.passages {
       settled[at].names == scene.names and settled[at].rest == scene.rest
@@ -182,12 +182,11 @@ proof fn move_keeps_outline(
   }
 }
 
-proof fn write_keeps_outline(before: Chapter, after: Chapter, id: EditId, seen: Version, gap: Gap) {
-  require is_outline(before.passages),
-    is_written(before, after, id, seen, gap, [], is_heading: false)
+proof fn write_keeps_outline(before: Chapter, after: Chapter, id: EditId, landing: Landing) {
+  require is_outline(before.passages), is_written(before, after, id, landing, [], is_heading: false)
   claim is_outline(after.passages)
 
-  to = position_below(before, gap, seen)
+  to = landing.to
   prove every at, scene in after.passages {
     at == to or scene == before.passages[if at < to { at } else { at - 1 }]
   }

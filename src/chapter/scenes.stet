@@ -106,15 +106,15 @@ fn add_piece(edit outline: List<Passage>, at: Int, id: EditId) {
 
 fn Chapter.divide(edit self, id: EditId, seen: Version, gap: Gap, title: Text) {
   proved require is_linked(@passages) and has_sides(@passages, gap)
-  claim is_written(old self, self, id, seen, gap, [], is_heading: true)
+  claim is_written(old self, self, id, landing_of(old self, gap, seen), [], is_heading: true)
   claim has_free_title(old @passages, @passages[position_below(old self, gap, seen)], title)
   claim adds_no_marks(old @outline, @outline)
   claim every letter: LetterId, char: Char {
     times_shown(@passages, letter, char) == times_shown(old @passages, letter, char)
   }
 
-  (at, brought_by) = @find_gap(gap, seen)
-  heading = Passage { ..@new_heading(id, title), brought_by }
+  Landing { to: at, moves } = @find_landing(gap, seen)
+  heading = Passage { ..@new_heading(id, title), brought_by: moves }
   add_piece(edit @outline, @scene_at(at - 1), id)
   if at < @passages.size { @pull_apart(at) }
   @passages.insert(at, heading)
@@ -194,9 +194,9 @@ fn Chapter.add_scene(edit self, id: EditId, seen: Version, last: SceneId, title:
   }
 
   var scenes = @in_outline()
-  scenes.write(id, seen, @gap_in_outline(SceneGap { above: last, below: none }, seen), [])
-  spec gap = outline_gap(self, SceneGap { above: last, below: none }, seen)
-  proof write_keeps_outline(@in_outline(), scenes, id, seen, gap)
+  landing = @find_scene_landing(SceneGap { above: last, below: none }, seen)
+  scenes.write(id, landing, [])
+  proof write_keeps_outline(@in_outline(), scenes, id, landing)
   @outline = scenes.passages
   @placings.push(Placing { id, seen })
   @passages.push(@new_heading(id, title))
@@ -214,8 +214,9 @@ fn Chapter.move_scene(edit self, id: EditId, seen: Version, heading: PassageId, 
 
   var scenes = @in_outline()
   selection = Selection { passages: [@name_in_outline(heading)], letters: [] }
-  scenes.move(id, seen, selection, @gap_in_outline(gap, seen))
-  proof move_keeps_outline(@in_outline(), scenes, id, seen, selection, outline_gap(self, gap, seen))
+  landing = @find_scene_landing(gap, seen)
+  scenes.move(id, seen, selection, landing)
+  proof move_keeps_outline(@in_outline(), scenes, id, seen, selection, landing)
   @overruled = scenes.overruled
   @outline = scenes.passages
   @placings.push(Placing { id, seen })
