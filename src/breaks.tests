@@ -248,7 +248,8 @@ test "a join is only overruled if its writer had missed a move, a paragraph or a
     if join.change.action is not :join(_) or history.ruling_on(join) is none { continue }
     expect history.chapter.overruled.count(ruling => ruling.id == join.change.id) == 1
     expect history.turns.any(turn => {
-      turn.is_concurrent_with(join) and turn.change.action is :move(_, _) | :write(_, _) | :split(_)
+      turn.is_concurrent_with(join)
+        and turn.change.action is :move(_, _) | :write(_, _, _) | :split(_)
     })
   }
 }

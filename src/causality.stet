@@ -3,7 +3,7 @@ import ./edits { Action, Edit, Gap, LetterId, PassageId, Version, is_seen, is_wi
 
 pub spec fn types(change: Edit, letter: LetterId) -> Bool {
   match change.action {
-    :write(_, text) | :insert(_, text) =>
+    :write(_, _, text) | :insert(_, text) =>
       letter.typed_by == change.id and 0 <= letter.index < text.size
     :erase(_)
       | :split(_)
@@ -18,7 +18,7 @@ pub spec fn types(change: Edit, letter: LetterId) -> Bool {
 
 pub spec fn begins(change: Edit, passage: PassageId) -> Bool {
   passage == change.id
-    and change.action is :write(_, _) | :split(_) | :divide(_, _) | :add_scene(_, _)
+    and change.action is :write(_, _, _) | :split(_) | :divide(_, _) | :add_scene(_, _)
 }
 
 // Whether an action has to find this letter. An erasure skips any that it doesn't find.
@@ -26,7 +26,7 @@ pub spec fn needs_letter(action: Action, letter: LetterId) -> Bool {
   match action {
     :insert(place, _) => place.letter == letter
     :split(new_break) => new_break.letter == letter
-    :write(_, _)
+    :write(_, _, _)
       | :erase(_)
       | :join(_)
       | :move(_, _)
@@ -43,9 +43,11 @@ pub spec fn borders(gap: Gap, passage: PassageId) -> Bool {
 
 pub spec fn needs_passage(action: Action, passage: PassageId) -> Bool {
   match action {
-    :write(gap, _) | :divide(gap, _) => borders(gap, passage)
+    :write(destination, _, _) => borders(destination.gap, passage)
+    :divide(gap, _) => borders(gap, passage)
     :join(passages) => passages.has(passage)
-    :move(selection, gap) => selection.passages.has(passage) or borders(gap, passage)
+    :move(selection, destination) =>
+      selection.passages.has(passage) or borders(destination.gap, passage)
     :add_scene(last, _) => last == passage
     :move_scene(heading, gap) => heading == passage or gap.above == passage or gap.below == passage
     :cut_scene(heading, _) => heading == passage

@@ -14,8 +14,8 @@ part chapter/cuts, chapter/cut_rules
 
 import ./causality { needs_letter, needs_passage }
 import ./edits {
-  Action, Break, Edit, EditId, Gap, LetterId, PassageId, Place, Purpose, Run, SceneGap, SceneId,
-  Selection, Version, ids_in, is_seen, purpose_of,
+  Action, Break, Destination, Edit, EditId, Gap, LetterId, PassageId, Place, Purpose, Run, SceneGap,
+  SceneId, Selection, Side, Version, ids_in, is_seen, purpose_of,
 }
 
 pub data Letter {
@@ -193,7 +193,8 @@ fn Chapter.carry_out(edit self, change: Edit) {
 
   Edit { id, seen, action } = change
   match action {
-    :write(gap, text) => @write(id, @find_paragraph_landing(gap, seen), text)
+    :write(destination, side, text) =>
+      @write(id, @find_paragraph_landing(destination.gap, side, seen), text)
     :insert(place, text) => {
       @erase_replaced(id, place)
       @insert(id, seen, place, text)
@@ -201,8 +202,8 @@ fn Chapter.carry_out(edit self, change: Edit) {
     :erase(runs) => @erase(runs)
     :split(new_break) => @split(id, seen, new_break)
     :join(passages) => @join(id, seen, passages)
-    :move(selection, gap) => {
-      @move(id, seen, selection, @find_landing(gap, seen))
+    :move(selection, destination) => {
+      @move(id, seen, selection, @find_landing(destination.gap, seen))
       @outline = @redivided(id)
     }
     :divide(gap, title) => @divide(id, seen, gap, title)

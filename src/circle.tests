@@ -20,16 +20,10 @@ pub fn Circle.new(text: Str) -> Circle {
   var circle = Circle { copies: List.filled(3, Replica(3)) }
   if text.is_empty() { return circle }
   for paragraph in text.split('|') {
-    :write(gap, letters) =
-      Intent.write(paragraph, none).action(circle.view(ann)) else panic("that writes a paragraph")
-    circle.make(
-      ann,
-      if paragraph.strip_prefix("#") is some(title) {
-        :divide(gap, title)
-      } else {
-        :write(gap, letters)
-      },
-    )
+    writing = Intent.write(paragraph, none).action(circle.view(ann))
+    :write(destination, _, _) = writing else panic("that writes a paragraph")
+    title = paragraph.strip_prefix("#")
+    circle.make(ann, if title is some(it) { :divide(destination.gap, it) } else { writing })
   }
 
   circle.sync()

@@ -5,7 +5,7 @@ import ./chapter {
   is_closed_unseen, is_inside, is_intact, is_listed, is_standing_for, marked, moves_of_gap,
   named_by, overlaps, position_of_split, position_added, position_below, seams_of,
 }
-import ./edits { Edit, EditId, PassageId, is_seen }
+import ./edits { Destination, Edit, EditId, PassageId, is_seen }
 import ./replica { is_in_order, met_at, replayed, turn_has_two_steps }
 
 // A join that stands hides the break which this split made.
@@ -44,7 +44,7 @@ pub proof fn lost_splits_are_reported(log: [Edit], at: Int, chapter: Chapter) {
 
 // The edit adds a paragraph or a heading.
 spec fn writes(change: Edit) -> Bool {
-  change.action is :write(_, _) | :divide(_, _) | :add_scene(_, _)
+  change.action is :write(_, _, _) | :divide(_, _) | :add_scene(_, _)
 }
 
 // Each join above the passage is listed as closing each split there.
@@ -80,7 +80,7 @@ proof fn others_join_nothing(before: Chapter, after: Chapter, change: Edit) {
   }
 
   match change.action {
-    :move(selection, gap) => if after.passages != before.passages {
+    :move(selection, Destination { gap, .. }) => if after.passages != before.passages {
       named = named_by(before.passages, selection.passages, change.seen)
       carried = carried_by(before.passages, named, change.seen)
       to = position_below(before, gap, change.seen)
@@ -89,7 +89,7 @@ proof fn others_join_nothing(before: Chapter, after: Chapter, change: Edit) {
       prove every at, now in settled { has_no_new_joins(before.passages[at], now) }
       prove every now in after.passages { settled.has(now) }
     }
-    :write(_, _) | :divide(_, _) => {
+    :write(_, _, _) | :divide(_, _) => {
       to = position_added(before, change)
       prove every at, now in after.passages {
         at == to or has_no_new_joins(before.passages[if at < to { at } else { at - 1 }], now)

@@ -106,15 +106,13 @@ pub data Break {
 
 // The space between two paragraphs, named by the passages on either side of it. There's none above
 // the top of its scene, and none below its end.
-pub data Gap {
-  above: PassageId?,
-  below: PassageId?,
-  scene: SceneId = none,
-  side: Side = :after,  // A new paragraph is written after the upper one, or before the lower.
-  cut_scenes: List<PassageId> = [],  // those whose leftovers its writer takes for this scene's
-}
+pub data Gap { above: PassageId?, below: PassageId?, scene: SceneId = none }
 
 pub fn Gap.has_side(self, passage: PassageId) -> Bool { @above == passage or @below == passage }
+
+// Where paragraphs are written or moved to. `cut_scenes` are those whose leftovers their writer
+// takes for part of the gap's scene, and which have to follow it if a cowriter has moved it.
+pub data Destination { gap: Gap, cut_scenes: List<PassageId> = [] }
 
 // The space between two scenes. There's no heading below the last.
 pub data SceneGap { above: SceneId, below: PassageId? }
@@ -123,12 +121,12 @@ pub data SceneGap { above: SceneId, below: PassageId? }
 pub data Selection { passages: List<PassageId>, letters: List<Run> }
 
 pub type Action =
-  | write(Gap, List<Char>)  // a new paragraph
+  | write(Destination, Side, List<Char>)  // a paragraph after the upper side, or before the lower
   | insert(Place, List<Char>)
   | erase(List<Run>)
   | split(Break)
   | join(List<PassageId>)  // consecutive passages, which become one paragraph
-  | move(Selection, Gap)
+  | move(Selection, Destination)
   | divide(Gap, title: Text)               // a new heading, whose scene is what lies below it
   | add_scene(last: SceneId, title: Text)  // an empty scene after the last
   | move_scene(heading: PassageId, SceneGap)

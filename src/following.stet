@@ -5,7 +5,7 @@ import ./chapter {
   is_intact, is_replaced_above, marked, moves_of_gap, named_by, overlaps, position_of_split,
   position_of_typing, position_added, position_below, stands_in, with_erased,
 }
-import ./edits { Edit, LetterId, Version, is_seen }
+import ./edits { Destination, Edit, LetterId, Version, is_seen }
 import ./replica { is_in_order, met_at, replayed, turn_has_two_steps }
 import ./soundness { is_next, replay_is_sound }
 
@@ -160,7 +160,7 @@ proof fn edit_keeps_together(
   claim are_together(after.passages, typed, anchor)
 
   match change.action {
-    :move(selection, gap) => {
+    :move(selection, Destination { gap, .. }) => {
       named = named_by(before.passages, selection.passages, change.seen)
       carried = carried_by(before.passages, named, change.seen)
       to = position_below(before, gap, change.seen)
@@ -182,7 +182,7 @@ proof fn edit_keeps_together(
       erased = with_erased(before.passages, place.replaced)
       prove has_both(erased[at], typed, anchor)
     }
-    :write(_, _)
+    :write(_, _, _)
       | :erase(_)
       | :join(_)
       | :divide(_, _)
@@ -309,7 +309,7 @@ proof fn edit_keeps_trailing(
     }
     :erase(_) | :join(_) | :cut_scene(_, _) =>
       prove trails(after.passages[at].letters, typed, anchor)
-    :write(_, _) | :divide(_, _) | :add_scene(_, _) | :move_scene(_, _) => {}
+    :write(_, _, _) | :divide(_, _) | :add_scene(_, _) | :move_scene(_, _) => {}
   }
 }
 
@@ -347,7 +347,7 @@ proof fn edit_knows_anchors(before: Chapter, after: Chapter, change: Edit, seen:
   claim every passage in after.passages { knows_anchors(passage, seen) }
 
   match change.action {
-    :write(_, _) | :divide(_, _) => {
+    :write(_, _, _) | :divide(_, _) => {
       to = position_added(before, change)
       prove every at, passage in after.passages {
         at == to or passage.letters == before.passages[if at < to { at } else { at - 1 }].letters

@@ -12,7 +12,7 @@ test "every letter that's typed and not erased is there exactly once" (seed: Int
   var expected = Map<LetterId, Char>()
   for Turn { change, .. } in history.turns {
     match change.action {
-      :write(_, text) | :insert(_, text) => for index, char in text {
+      :write(_, _, text) | :insert(_, text) => for index, char in text {
         expected[LetterId { typed_by: change.id, index }] = char
       }
       :erase(runs) | :cut_scene(_, runs) => for run in runs {

@@ -1,7 +1,7 @@
 // Random sessions, checked for what a move takes and where it lands among other people's edits.
 import random
 import ./circle { Circle, ann, bo }
-import ./edits { EditId, Gap, LetterId, PassageId, Selection }
+import ./edits { Destination, EditId, Gap, LetterId, PassageId, Selection }
 import ./history { History, Length, Page, Turn, letters_shown }
 
 // Returns what the writer saw in these passages and all that has been typed there since, in the
@@ -49,8 +49,9 @@ fn displaced(history: History, turn: Turn) -> Set<LetterId> {
     page = Page.of(other.after)
     typed = page.letters().filter(letter => letter.typed_by == other.change.id)
     (named, gap) = match other.change.action {
-      :move(Selection { passages, .. }, gap) => (with_typing(history, other, passages), gap)
-      :write(gap, _) => (typed, gap)
+      :move(Selection { passages, .. }, destination) =>
+        (with_typing(history, other, passages), destination.gap)
+      :write(destination, _, _) => (typed, destination.gap)
       :insert(place, _) => {
         if letters.has(place.letter) { letters.extend(typed) }
         continue
@@ -188,7 +189,7 @@ test "a move lands in its gap, which stays with the side that nobody has moved" 
 ) {
   history = History.random(seed, edits)
   for turn in history.undisputed_turns() {
-    :move(Selection { passages, .. }, gap) = turn.change.action else continue
+    :move(Selection { passages, .. }, Destination { gap, .. }) = turn.change.action else continue
     if history.ruling_on(turn) is not none { continue }
     after = Page.of(turn.after).letters()
     (start, end) = span(Page.of(turn.after), with_typing(history, turn, passages))
@@ -242,7 +243,7 @@ test "a move is only overruled if it overlaps the winner, has its gap inside it,
 ) {
   history = History.random(seed, edits)
   for turn in history.undisputed_turns() {
-    :move(Selection { passages, .. }, gap) = turn.change.action else continue
+    :move(Selection { passages, .. }, Destination { gap, .. }) = turn.change.action else continue
     ruling = history.ruling_on(turn) else continue
     selection = with_typing(history, turn, passages)
     taken = taken_unseen(history, turn)

@@ -5,7 +5,9 @@ import ./chapter {
   is_listed, is_moved, is_outlined, is_taken, marked, moves_of_gap, named_by, scene_landing,
   outline_name, overlaps, parted_joins, position_of_split, position_added, position_below,
 }
-import ./edits { Edit, EditId, LetterId, SceneGap, Selection, Version, is_seen, is_within }
+import ./edits {
+  Destination, Edit, EditId, LetterId, SceneGap, Selection, Version, is_seen, is_within,
+}
 import ./replica { is_in_order, met_at, replayed, turn_has_two_steps }
 import ./soundness { holders, is_next, replay_is_sound }
 
@@ -124,7 +126,7 @@ proof fn move_keeps(before: Chapter, after: Chapter, change: Edit, at: Int) {
       })
   }
 
-  if change.action is :move(selection, gap) {
+  if change.action is :move(selection, Destination { gap, .. }) {
     named = named_by(before.passages, selection.passages, change.seen)
     carried = carried_by(before.passages, named, change.seen)
     to = position_below(before, gap, change.seen)
@@ -294,10 +296,10 @@ proof fn edit_leaves_own_marks(before: Chapter, after: Chapter, change: Edit) {
   claim leaves_own_marks(before, after, change)
 
   match change.action {
-    :move(selection, gap) =>
+    :move(selection, Destination { gap, .. }) =>
       move_leaves_own_marks(before, after, change, selection, landing_of(before, gap, change.seen))
     :move_scene(_, _) => outline_inherits(before, after, change)
-    :write(_, _) | :divide(_, _) => {
+    :write(_, _, _) | :divide(_, _) => {
       to = position_added(before, change)
       prove every at, passage in after.passages {
         at == to

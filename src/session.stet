@@ -6,7 +6,7 @@ import ./causality {
 }
 import ./chapter { Chapter, Overruled }
 import ./delivery { act_extends_history, act_keeps_causal }
-import ./edits { Action, Edit, EditId, Gap, LetterId, PassageId, Selection, Writer }
+import ./edits { Action, Destination, Edit, EditId, Gap, LetterId, PassageId, Selection, Writer }
 import ./improvise
 import ./intents { Intent, Refusal, Words }
 import ./network { Faults, Network }
@@ -51,7 +51,7 @@ fn opening_edits(writers: Size, lines: [OpeningLine]) -> List<Edit> {
 
     spec log = first.replica.log
     (id, effects) = first.act(match line {
-      :paragraph(text) => :write(at_end, text.char_list())
+      :paragraph(text) => :write(Destination { gap: at_end }, :after, text.char_list())
       :heading(title) => :divide(at_end, title)
     })
 
@@ -162,7 +162,7 @@ fn describe(view: View, action: Action) -> Text? {
     }
     :split(new_break) => "split before {quoted(view.text_from(new_break.letter))}"
     :move_scene(heading, _) => "move of scene {excerpt(view, heading)}"
-    :write(_, _)
+    :write(_, _, _)
       | :insert(_, _)
       | :erase(_)
       | :divide(_, _)

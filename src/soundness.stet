@@ -8,7 +8,7 @@ import ./chapter {
   moves_of_gap, named_by, position_of_split, position_of_typing, position_below, spells,
   with_erased,
 }
-import ./edits { Edit, EditId, LetterId, PassageId, Place, Run, is_seen }
+import ./edits { Destination, Edit, EditId, LetterId, PassageId, Place, Run, is_seen }
 import ./replica { is_in_order, met_at, replayed, turn_has_two_steps }
 
 // How many passages have this letter, even if it's erased.
@@ -80,7 +80,7 @@ proof fn write_grows(
 ) {
   require is_next(before.passages, change)
   require is_written(before, after, change.id, landing, text, change.action is :divide(_, _))
-  require (change.action is :write(_, written) and written == text)
+  require (change.action is :write(_, _, written) and written == text)
     or (change.action is :divide(_, _) and text.size == 0)
   claim grows_by(before.passages, after.passages, change)
 
@@ -240,8 +240,13 @@ proof fn edit_grows(before: Chapter, after: Chapter, change: Edit) {
   claim grows_by(before.passages, after.passages, change)
 
   match change.action {
-    :write(gap, text) =>
-      write_grows(before, after, change, paragraph_landing(before, gap, change.seen), text)
+    :write(destination, side, text) => write_grows(
+      before,
+      after,
+      change,
+      paragraph_landing(before, destination.gap, side, change.seen),
+      text,
+    )
     :divide(gap, _) => write_grows(before, after, change, landing_of(before, gap, change.seen), [])
     :insert(place, text) => {
       erased = with_erased(before.passages, place.replaced)
@@ -256,7 +261,7 @@ proof fn edit_grows(before: Chapter, after: Chapter, change: Edit) {
     :add_scene(_, title) => new_scene_grows(before, after, change, title)
     :move_scene(_, _) => reordering_grows(before.passages, before.passages, after.passages, change)
     :join(_) => join_grows(before, after, change)
-    :move(selection, gap) => if after.passages != before.passages {
+    :move(selection, Destination { gap, .. }) => if after.passages != before.passages {
       named = named_by(before.passages, selection.passages, change.seen)
       carried = carried_by(before.passages, named, change.seen)
       to = position_below(before, gap, change.seen)

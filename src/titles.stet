@@ -4,7 +4,7 @@ import ./chapter {
   Chapter, Passage, landing_of, carried_by, is_applied, is_moved, is_scene_added, marked,
   moves_of_gap, named_by, position_of_split, position_added, position_below, times_titled, title_of,
 }
-import ./edits { Edit, EditId, Gap, Selection }
+import ./edits { Destination, Edit, EditId, Gap, Selection }
 import ./replica { met_at, replayed, turn_has_two_steps }
 
 pub spec fn adds_heading(change: Edit, id: EditId) -> Bool {
@@ -57,7 +57,7 @@ proof fn edit_keeps_headings(
   claim times_titled(after.passages, title) <= 1
 
   match change.action {
-    :write(_, _) | :divide(_, _) => {
+    :write(_, _, _) | :divide(_, _) => {
       to = position_added(before, change)
       same_headings(before.passages, after.passages.without(to), id, title)
     }
@@ -71,7 +71,8 @@ proof fn edit_keeps_headings(
         title,
       )
     }
-    :move(selection, gap) => move_keeps_headings(before, after, change, selection, gap, id, title)
+    :move(selection, Destination { gap, .. }) =>
+      move_keeps_headings(before, after, change, selection, gap, id, title)
     :insert(_, _) | :erase(_) | :join(_) =>
       same_headings(before.passages, after.passages, id, title)
     :add_scene(_, wanted) => scene_adds_heading(before, after, change, wanted, id, title)
@@ -176,7 +177,7 @@ proof fn edit_hides_no_other(before: Chapter, after: Chapter, log: [Edit], chang
   claim every passage in after.passages { has_real_cuts(passage, log) }
 
   match change.action {
-    :move(selection, gap) => if after.passages != before.passages {
+    :move(selection, Destination { gap, .. }) => if after.passages != before.passages {
       named = named_by(before.passages, selection.passages, change.seen)
       carried = carried_by(before.passages, named, change.seen)
       to = position_below(before, gap, change.seen)
@@ -188,7 +189,7 @@ proof fn edit_hides_no_other(before: Chapter, after: Chapter, log: [Edit], chang
 
       prove every now in after.passages { settled.has(now) }
     }
-    :write(_, _) | :divide(_, _) => {
+    :write(_, _, _) | :divide(_, _) => {
       to = position_added(before, change)
       prove every at, now in after.passages {
         at == to

@@ -7,7 +7,8 @@ import ./chapter {
   title_of,
 }
 import ./edits {
-  Action, Gap, LetterId, PassageId, Place, Run, SceneGap, SceneId, Selection, Side, ids_in,
+  Action, Destination, Gap, LetterId, PassageId, Place, Run, SceneGap, SceneId, Selection, Side,
+  ids_in,
 }
 
 pub data VisibleLetter { id: LetterId, char: Char }
@@ -258,20 +259,22 @@ pub fn View.prose(self, at: Int) -> read Paragraph? {
 fn View.gap_above(self, paragraph: Int) -> Gap {
   require 0 <= paragraph <= @paragraphs.size
 
-  // The passages of the gap's scene lie between two headings that show.
-  top = @paragraphs[..paragraph].last_where(each => each.is_heading())?.first else 0
-  end = @paragraphs[paragraph..].first_where(each => each.is_heading())?.first
-    else @chapter.passages.size
   Gap {
     above: @prose(paragraph - 1).map(above => @id_at(above.last)),
     below: @prose(paragraph).map(below => @id_at(below.first)),
     scene: @scene_above(paragraph),
-    cut_scenes: @chapter.passages[top..end].filter_map(passage => if passage.is_cut() {
-      passage.id()
-    } else {
-      none
-    }),
   }
+}
+
+fn View.destination_above(self, paragraph: Int) -> Destination {
+  gap = @gap_above(paragraph)
+
+  // The passages of the gap's scene lie between two headings that show.
+  top = @paragraphs[..paragraph].last_where(each => each.is_heading())?.first else 0
+  end = @paragraphs[paragraph..].first_where(each => each.is_heading())?.first
+    else @chapter.passages.size
+  cut_scenes = @chapter.passages[top..end].filter(each => each.is_cut()).map(each => each.id())
+  Destination { gap, cut_scenes }
 }
 
 // Adds a new paragraph, which will be at this position.
@@ -279,7 +282,7 @@ pub fn View.write(self, paragraph: Int, text: Str, side: Side = :after) -> Actio
   require not text.is_empty()
   claim offers(self, result)
 
-  :write(Gap { ..@gap_above(paragraph), side }, text.char_list())
+  :write(@destination_above(paragraph), side, text.char_list())
 }
 
 pub fn View.insert(self, side: Side, cursor: Cursor, text: Str) -> Action {
@@ -369,7 +372,7 @@ pub fn View.move(self, first: Int, last: Int, to: Int) -> Action {
     letters: runs_of(@paragraphs[first..last + 1].flat_map(paragraph => paragraph.letters)),
   }
 
-  :move(selection, @gap_above(to))
+  :move(selection, @destination_above(to))
 }
 
 // Whether a heading can go above this paragraph, which it can't right beside another.

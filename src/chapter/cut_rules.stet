@@ -57,8 +57,8 @@ pub spec fn was_vacated(chapter: Chapter, scene: SceneId) -> Bool {
 // Adopting leftovers only shifts those headings, unless the edit puts paragraphs in a scene that
 // has leftovers, and a scene has meanwhile been moved.
 pub spec fn only_adopts(before: Chapter, after: Chapter, change: Edit) -> Bool {
-  may_fetch = change.action is :write(gap, _) | :move(_, gap)
-    and gap.cut_scenes.size > 0
+  may_fetch = change.action is :write(destination, _, _) | :move(_, destination)
+    and destination.cut_scenes.size > 0
     and has_moved_scene(before, change.seen)
   only_reorders(before, after, change.seen)
     and (may_fetch or shifts_only_cuts(before, after, change.seen))

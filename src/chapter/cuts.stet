@@ -57,9 +57,10 @@ fn Chapter.is_piece_of_cut(self, scene: Int, seen: Version) -> Bool {
 // Whether an action joins or moves this passage, or puts something beside it.
 fn Passage.is_used_by(self, action: Action) -> Bool {
   @names.any(name => match action {
-    :write(gap, _) | :divide(gap, _) => gap.has_side(name)
+    :write(destination, _, _) => destination.gap.has_side(name)
+    :divide(gap, _) => gap.has_side(name)
     :join(passages) => passages.has(name)
-    :move(selection, gap) => selection.passages.has(name) or gap.has_side(name)
+    :move(selection, destination) => selection.passages.has(name) or destination.gap.has_side(name)
     :insert(_, _)
       | :erase(_)
       | :split(_)
@@ -99,9 +100,10 @@ fn Chapter.adopt_leftovers(edit self, change: Edit) {
   if not @passages.any(passage => passage.is_cut_for(change.seen)) { return }
 
   @sink_headings(change)
-  if change.action is :write(gap, _) | :move(_, gap) and not gap.cut_scenes.is_empty() {
-    if gap.above is some(above) { @fetch_leftovers(above, gap, change.seen) }
-    if gap.below is some(below) { @fetch_leftovers(below, gap, change.seen) }
+  if change.action is :write(destination, _, _) | :move(_, destination)
+      and not destination.cut_scenes.is_empty() {
+    if destination.gap.above is some(above) { @fetch_leftovers(above, destination, change.seen) }
+    if destination.gap.below is some(below) { @fetch_leftovers(below, destination, change.seen) }
   }
 }
 
@@ -145,26 +147,31 @@ fn Chapter.is_left_from(self, passage: Passage, scenes: [PassageId]) -> Bool {
 // If an unseen move has taken a gap's scene away from the leftovers on this side of the gap, they
 // follow it to its end, as they would have if that move were later. Any that somebody has joined to
 // the paragraph above them stay with that.
-fn Chapter.fetch_leftovers(edit self, side: PassageId, gap: Gap, seen: Version) {
-  proved require has_passage(@passages, side) and has_scene(@passages, gap.scene)
+fn Chapter.fetch_leftovers(
+  edit self,
+  leftover: PassageId,
+  destination: Destination,
+  seen: Version,
+) {
+  proved require has_passage(@passages, leftover) and has_scene(@passages, destination.gap.scene)
   claim is_permutation(@passages, old @passages)
   claim self == Chapter { ..old self, passages: @passages }
   claim has_moved_scene(old self, seen) or @passages == old @passages
 
-  at = @find_passage(side)
-  pieces = @find_scene_pieces(gap.scene, seen)
+  at = @find_passage(leftover)
+  pieces = @find_scene_pieces(destination.gap.scene, seen)
   if pieces.has(@scene_at(at)) { return }
   if @outline[pieces[pieces.size - 1]].unseen_moves(seen).is_empty() { return }
 
   top = (@passages[..at].find_last_where(passage => passage.title is not none) else -1) + 1
   first = @passages[top..at + 1].find_where(passage => {
-    passage.joined_by.is_empty() and @is_left_from(passage, gap.cut_scenes)
+    passage.joined_by.is_empty() and @is_left_from(passage, destination.cut_scenes)
   }) else return
 
   end = at
     + (@passages[at..].find_where(passage => passage.title is not none) else @passages.size - at)
   carried = List.filled_by(@passages.size, index => top + first <= index < end)
-  to = @find_end(gap.scene, seen)
+  to = @find_end(destination.gap.scene, seen)
   @passages = gathered(@passages.take(), carried, to)
 }
 

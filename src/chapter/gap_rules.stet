@@ -89,10 +89,10 @@ pub spec fn moves_of_gap(chapter: Chapter, gap: Gap, seen: Version) -> [EditId] 
 
 // A new paragraph lands in its gap, except that one that's written before another stays above that
 // if nobody has moved anything.
-pub spec fn paragraph_landing(chapter: Chapter, gap: Gap, seen: Version) -> Landing {
+pub spec fn paragraph_landing(chapter: Chapter, gap: Gap, side: Side, seen: Version) -> Landing {
   landing = landing_of(chapter, gap, seen)
   lower = gap.below else return landing
-  is_held = gap.side is :before and nobody_has_moved(chapter, seen)
+  is_held = side is :before and nobody_has_moved(chapter, seen)
   if is_held {
     Landing { ..landing, to: min(landing.to, position_of(chapter.passages, lower)) }
   } else {
@@ -102,8 +102,14 @@ pub spec fn paragraph_landing(chapter: Chapter, gap: Gap, seen: Version) -> Land
 
 // What's put at this position is above the passage that it was written before, or else right below
 // all the pieces of the one that it was written after.
-pub spec fn is_on_its_side(passages: [Passage], gap: Gap, seen: Version, to: Int) -> Bool {
-  match (gap.side, gap.above, gap.below) {
+pub spec fn is_on_its_side(
+  passages: [Passage],
+  gap: Gap,
+  side: Side,
+  seen: Version,
+  to: Int,
+) -> Bool {
+  match (side, gap.above, gap.below) {
     (:before, _, some(lower)) => to <= position_of(passages, lower)
     (:after, some(upper), _) => to == last_piece(passages, upper, seen) + 1
     else => true

@@ -42,17 +42,17 @@ fn Chapter.find_landing(self, gap: Gap, seen: Version) -> Landing {
 }
 
 // Returns where a paragraph lands that's written after a gap's upper side, or before its lower one.
-fn Chapter.find_paragraph_landing(self, gap: Gap, seen: Version) -> Landing {
+fn Chapter.find_paragraph_landing(self, gap: Gap, side: Side, seen: Version) -> Landing {
   proved require is_linked(@passages) and has_sides(@passages, gap)
-  claim result == paragraph_landing(self, gap, seen) and 0 <= result.to <= @passages.size
-  claim if nobody_has_moved(self, seen) { is_on_its_side(@passages, gap, seen, result.to) }
+  claim result == paragraph_landing(self, gap, side, seen) and 0 <= result.to <= @passages.size
+  claim if nobody_has_moved(self, seen) { is_on_its_side(@passages, gap, side, seen, result.to) }
 
   landing = @find_landing(gap, seen)
 
   // Swapped sides: even with no move, the upper side can be below the lower one, since paragraphs
   // that were written at once are put in another order if leftovers are adopted first. What was
   // written before the lower side has to stay above it.
-  if gap.side is :before and gap.below is some(below) and @is_unmoved(seen) {
+  if side is :before and gap.below is some(below) and @is_unmoved(seen) {
     return Landing { ..landing, to: min(landing.to, @find_passage(below)) }
   }
 

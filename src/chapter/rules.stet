@@ -9,8 +9,10 @@ pub spec fn is_applied(before: Chapter, after: Chapter, change: Edit) -> Bool {
   after.closings == before.closings + closings
     and is_outlined(before, after, change)
     and match action {
-      :write(gap, text) =>
-        is_written(before, after, id, paragraph_landing(before, gap, seen), text, is_heading: false)
+      :write(destination, side, text) => {
+        landing = paragraph_landing(before, destination.gap, side, seen)
+        is_written(before, after, id, landing, text, is_heading: false)
+      }
       :insert(place, text) => {
         erased = with_erased(before.passages, place.replaced)
         is_erasure(before.passages, erased, place.replaced)
@@ -22,27 +24,16 @@ pub spec fn is_applied(before: Chapter, after: Chapter, change: Edit) -> Bool {
         is_erasure(before.passages, after.passages, runs) and after.overruled == before.overruled
       :split(new_break) => is_split(before, after, id, seen, new_break)
       :join(names) => is_joined(before, after, id, seen, names)
-      :move(selection, gap) => is_moved(
-        before,
-        after,
-        id,
-        seen,
-        selection,
-        landing_of(before, gap, seen),
-      ) and keeps_passages_whole(before.passages, after.passages)
-      :divide(gap, title) => is_written(
-        before,
-        after,
-        id,
-        landing_of(before, gap, seen),
-        [],
-        is_heading: true,
-      )
-        and has_free_title(
-          before.passages,
-          after.passages[position_below(before, gap, seen)],
-          title,
-        )
+      :move(selection, destination) => {
+        landing = landing_of(before, destination.gap, seen)
+        is_moved(before, after, id, seen, selection, landing)
+          and keeps_passages_whole(before.passages, after.passages)
+      }
+      :divide(gap, title) => {
+        landing = landing_of(before, gap, seen)
+        is_written(before, after, id, landing, [], is_heading: true)
+          and has_free_title(before.passages, after.passages[landing.to], title)
+      }
       :add_scene(_, title) => is_scene_added(before, after, id, title)
       :move_scene(_, _) => is_permutation(after.passages, before.passages)
         and before.overruled.is_prefix_of(after.overruled)
@@ -54,7 +45,8 @@ pub spec fn is_applied(before: Chapter, after: Chapter, change: Edit) -> Bool {
 // Where an edit that writes a paragraph or divides a scene puts its passage.
 pub spec fn position_added(chapter: Chapter, change: Edit) -> Int {
   match change.action {
-    :write(gap, _) => paragraph_landing(chapter, gap, change.seen).to
+    :write(destination, side, _) =>
+      paragraph_landing(chapter, destination.gap, side, change.seen).to
     :divide(gap, _) => landing_of(chapter, gap, change.seen).to
     else => -1
   }
@@ -144,7 +136,7 @@ pub spec fn is_in_runs(runs: [Run], id: LetterId) -> Bool {
 // What `times_shown` has to be after an edit, if it was `times` before.
 pub spec fn times_after(change: Edit, times: Int, id: LetterId, char: Char) -> Int {
   match change.action {
-    :write(_, text) => times + times_typed(change.id, text, id, char)
+    :write(_, _, text) => times + times_typed(change.id, text, id, char)
     :insert(place, text) => times_typed(change.id, text, id, char)
       + if is_in_runs(place.replaced, id) { 0 } else { times }
     :erase(runs) | :cut_scene(_, runs) => if is_in_runs(runs, id) { 0 } else { times }

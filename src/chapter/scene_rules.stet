@@ -105,7 +105,7 @@ pub spec fn is_outlined(before: Chapter, after: Chapter, change: Edit) -> Bool {
       )
     }
     :divide(_, _) | :move(_, _) => adds_no_marks(before.outline, after.outline)
-    :write(_, _) | :insert(_, _) | :erase(_) | :split(_) | :join(_) | :cut_scene(_, _) =>
+    :write(_, _, _) | :insert(_, _) | :erase(_) | :split(_) | :join(_) | :cut_scene(_, _) =>
       after.outline == before.outline
   }
 }
