@@ -9,6 +9,8 @@ pub spec fn landing_of(chapter: Chapter, gap: Gap, seen: Version) -> Landing {
 // under its upper side. Failing that, it stays over its lower side or at its scene's end, and if
 // the lower side has been taken too, it goes with the upper one.
 pub spec fn position_below(chapter: Chapter, gap: Gap, seen: Version) -> Int {
+  claim -1 <= result <= chapter.passages.size
+
   passages = chapter.passages
   above = gap.above else return (top_leftover(chapter, gap, seen) else top_of(passages, gap.scene))
   if upper_side(chapter, gap, seen) is some(at) { return at + 1 }
@@ -72,6 +74,8 @@ pub spec fn nobody_has_moved(chapter: Chapter, seen: Version) -> Bool {
 
 // Those moves, for the side that a gap stays with. The top and the end have none.
 pub spec fn moves_of_gap(chapter: Chapter, gap: Gap, seen: Version) -> [EditId] {
+  claim result.size <= Size.max_items()
+
   passages = chapter.passages
   if gap.above is none {
     at = top_leftover(chapter, gap, seen) else return []

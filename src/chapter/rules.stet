@@ -168,6 +168,7 @@ pub spec fn next_piece(passages: [Passage], at: Int, seen: Version) -> Int? {
 pub spec fn pieces_from(passages: [Passage], at: Int, seen: Version, limit: Int) -> [Int] {
   decreases limit
   claim result.size > 0 and result[0] == at
+  claim every piece in result { piece == at or 0 <= piece < passages.size }
 
   if limit <= 0 { return [at] }
   next = next_piece(passages, at, seen) else return [at]

@@ -163,6 +163,9 @@ pub spec fn unseen_above(
 ) -> [Found] {
   decreases (hops, index)
 
+  // A proof's list has no limit on its size, and a position in a Found does. No run comes near it.
+  if passages.size > Size.max_items() { return [] }
+
   passage = passages.get(at) else return []
   if index > 0 {
     letter = passage.letters.get(index - 1) else return []
