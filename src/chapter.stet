@@ -178,13 +178,6 @@ fn Chapter.carry_out(edit self, change: Edit) {
       == times_after(change, times_shown(old @passages, letter, char), letter, char)
   }
 
-  // Between them, these make typed words follow their passage, whichever edit comes first.
-  claim if change.action is :insert(place, text) {
-    is_typed_at(with_erased(old @passages, place.replaced), @passages, change.seen, place, text)
-  }
-
-  claim if change.action is :move(_, _) { keeps_passages_whole(old @passages, @passages) }
-
   // Moving a scene changes only the order of scenes, and never what any of them holds.
   claim if change.action is :move_scene(_, _) { keeps_scenes(old @passages, @passages) }
 

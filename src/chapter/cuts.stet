@@ -26,10 +26,7 @@ fn Chapter.is_vacated(self, scene: SceneId) -> Bool {
 fn Chapter.cut_scene(edit self, id: EditId, heading: PassageId, runs: [Run]) {
   proved require has_passage(@passages, heading)
   claim is_scene_cut(old @passages, @passages, id, heading, runs)
-  claim every letter: LetterId, char: Char {
-    times_shown(@passages, letter, char)
-      == if is_in_runs(runs, letter) { 0 } else { times_shown(old @passages, letter, char) }
-  }
+  claim shows_all_but(old @passages, @passages, runs)
 
   at = @find_passage(heading)
   @passages[at].cut_by.push(id)

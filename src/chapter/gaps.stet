@@ -166,10 +166,7 @@ fn Chapter.is_cut_missed(self, heading: Passage, seen: Version) -> Bool {
 fn Chapter.write(edit self, id: EditId, landing: Landing, text: [Char]) {
   proved require 0 <= landing.to <= @passages.size
   claim is_written(old self, self, id, landing, text, is_heading: false)
-  claim every letter: LetterId, char: Char {
-    times_shown(@passages, letter, char)
-      == times_shown(old @passages, letter, char) + times_typed(id, text, letter, char)
-  }
+  claim shows_also(old @passages, @passages, id, text)
 
   if landing.to < @passages.size { @pull_apart(landing.to) }
   @passages.insert(landing.to, Passage {

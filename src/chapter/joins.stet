@@ -9,9 +9,7 @@ fn Chapter.join(edit self, id: EditId, seen: Version, passages: [PassageId]) {
   proved require is_linked(@passages) and has_passages(@passages, passages)
   claim is_joined(old self, self, id, seen, passages)
   claim @closings == old @closings + closings_by(old self, id, seen, passages)
-  claim every letter: LetterId, char: Char {
-    times_shown(@passages, letter, char) == times_shown(old @passages, letter, char)
-  }
+  claim shows_the_same(old @passages, @passages)
 
   var seams = List<Int>()
   for index in 1..passages.size {
@@ -79,9 +77,7 @@ fn Chapter.pull_apart(edit self, at: Int) {
   claim @passages
     == (old @passages).with_item_at(at, Passage { ..(old @passages)[at], joined_by: [] })
   claim reports(old @overruled, @overruled, (old @passages)[at].joined_by)
-  claim every letter: LetterId, char: Char {
-    times_shown(@passages, letter, char) == times_shown(old @passages, letter, char)
-  }
+  claim shows_the_same(old @passages, @passages)
 
   joins = @passages[at].joined_by.take()
   @overrule_joins(joins)

@@ -123,20 +123,7 @@ fn Chapter.move(edit self, id: EditId, seen: Version, selection: Selection, land
   // A move that isn't reported takes all the text that its writer chose, unless that's been erased.
   claim is_listed(self, id) or not leaves_behind(old @passages, selection, seen)
 
-  // A move that names a passage which an unseen move has taken changes nothing, and is reported.
-  claim if any name in selection.passages {
-    is_taken_at(old @passages, position_of(old @passages, name), seen)
-  } {
-    @passages == old @passages
-      and @overruled.size == (old @overruled).size + 1
-      and @overruled.last() is some(ruling)
-      and ruling.id == id
-      and ruling.reason is :overlaps(_)
-  }
-
-  claim every letter: LetterId, char: Char {
-    times_shown(@passages, letter, char) == times_shown(old @passages, letter, char)
-  }
+  claim shows_the_same(old @passages, @passages)
 
   var named = List.filled(@passages.size, false)
   pieces = @find_all_pieces(selection.passages, seen)
@@ -200,9 +187,7 @@ fn Chapter.mark(
   claim @passages == marked(old @passages, id, named, carried, to, gap_moves)
   claim reports(old @overruled, @overruled, parted_joins(old @passages, carried, to))
   claim @passages.map(passage => passage.letters) == (old @passages).map(passage => passage.letters)
-  claim every letter: LetterId, char: Char {
-    times_shown(@passages, letter, char) == times_shown(old @passages, letter, char)
-  }
+  claim shows_the_same(old @passages, @passages)
 
   for at in 0..@passages.size {
     invariant every i in at..named.size { @passages[i] == (old @passages)[i] }

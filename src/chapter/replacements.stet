@@ -19,14 +19,7 @@ fn Replacement.first_letter(self) -> LetterId { LetterId { typed_by: @id, index:
 fn Chapter.erase_replaced(edit self, id: EditId, place: Place) {
   claim is_erasure(old @passages, @passages, place.replaced)
   claim @passages == with_erased(old @passages, place.replaced)
-  claim every letter: LetterId, char: Char {
-    times_shown(@passages, letter, char)
-      == if is_in_runs(place.replaced, letter) {
-        0
-      } else {
-        times_shown(old @passages, letter, char)
-      }
-  }
+  claim shows_all_but(old @passages, @passages, place.replaced)
 
   run = place.replaced.first() else return
   phrase_start = LetterId { typed_by: run.typed_by, index: run.from }

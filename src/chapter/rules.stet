@@ -116,13 +116,6 @@ pub spec fn times_shown(passages: [Passage], id: LetterId, char: Char) -> Int {
   passages.sum(passage => passage.letters.count(letter => shows(letter, id, char)))
 }
 
-proof fn reordering_shows_the_same(before: [Passage], after: [Passage]) {
-  require is_permutation(after, before)
-  claim every id: LetterId, char: Char {
-    times_shown(after, id, char) == times_shown(before, id, char)
-  }
-}
-
 pub spec fn times_typed(typed_by: EditId, text: [Char], id: LetterId, char: Char) -> Int {
   Int(id.typed_by == typed_by and 0 <= id.index < text.size and text[id.index] == char)
 }
@@ -131,6 +124,37 @@ pub spec fn is_in_runs(runs: [Run], id: LetterId) -> Bool {
   any run in runs {
     run.typed_by == id.typed_by and run.from <= id.index < run.to
   }
+}
+
+pub spec fn shows_the_same(before: [Passage], after: [Passage]) -> Bool {
+  every id: LetterId, char: Char {
+    times_shown(after, id, char) == times_shown(before, id, char)
+  }
+}
+
+// Each letter of this edit's text shows once more.
+pub spec fn shows_also(
+  before: [Passage],
+  after: [Passage],
+  typed_by: EditId,
+  text: [Char],
+) -> Bool {
+  every id: LetterId, char: Char {
+    times_shown(after, id, char)
+      == times_shown(before, id, char) + times_typed(typed_by, text, id, char)
+  }
+}
+
+pub spec fn shows_all_but(before: [Passage], after: [Passage], runs: [Run]) -> Bool {
+  every id: LetterId, char: Char {
+    times_shown(after, id, char)
+      == if is_in_runs(runs, id) { 0 } else { times_shown(before, id, char) }
+  }
+}
+
+proof fn reordering_shows_the_same(before: [Passage], after: [Passage]) {
+  require is_permutation(after, before)
+  claim shows_the_same(before, after)
 }
 
 // What `times_shown` has to be after an edit, if it was `times` before.

@@ -34,6 +34,7 @@ pub spec fn heading_positions(passages: [Passage]) -> [Int] {
 // The position just past the last piece of what a writer saw as one scene.
 pub spec fn end_of(chapter: Chapter, scene: SceneId, seen: Version) -> Int {
   opaque
+
   claim 0 <= result <= chapter.passages.size
 
   last = last_piece(chapter.outline, outline_name(chapter, scene), seen)

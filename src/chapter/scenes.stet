@@ -109,9 +109,7 @@ fn Chapter.divide(edit self, id: EditId, seen: Version, gap: Gap, title: Text) {
   claim is_written(old self, self, id, landing_of(old self, gap, seen), [], is_heading: true)
   claim has_free_title(old @passages, @passages[position_below(old self, gap, seen)], title)
   claim adds_no_marks(old @outline, @outline)
-  claim every letter: LetterId, char: Char {
-    times_shown(@passages, letter, char) == times_shown(old @passages, letter, char)
-  }
+  claim shows_the_same(old @passages, @passages)
 
   Landing { to: at, moves } = @find_landing(gap, seen)
   heading = Passage { ..@new_heading(id, title), brought_by: moves }
@@ -189,9 +187,7 @@ fn Chapter.add_scene(edit self, id: EditId, seen: Version, last: SceneId, title:
   proved require has_scene(@passages, last)
   claim is_scene_added(old self, self, id, title)
   claim is_outlined(old self, self, Edit { id, seen, action: :add_scene(last, title) })
-  claim every letter: LetterId, char: Char {
-    times_shown(@passages, letter, char) == times_shown(old @passages, letter, char)
-  }
+  claim shows_the_same(old @passages, @passages)
 
   var scenes = @in_outline()
   landing = @find_scene_landing(SceneGap { above: last, below: none }, seen)

@@ -37,9 +37,7 @@ pub fn break_before(chapter: Chapter, first: Int, last: Int, shown: LetterId) ->
 fn Chapter.split(edit self, id: EditId, seen: Version, new_break: Break) {
   proved require are_orderly(@passages) and has_letter(@passages, new_break.letter)
   claim is_split(old self, self, id, seen, new_break)
-  claim every letter: LetterId, char: Char {
-    times_shown(@passages, letter, char) == times_shown(old @passages, letter, char)
-  }
+  claim shows_the_same(old @passages, @passages)
 
   joins = @find_joins_at(new_break, seen)
   spec reopened = joins_reopened(self, seen, new_break)
@@ -73,9 +71,7 @@ fn Chapter.make_break(edit self, id: EditId, seen: Version, new_break: Break) {
   proved require are_orderly(@passages) and has_letter(@passages, new_break.letter)
   claim is_broken(old self, @passages, id, seen, new_break)
   claim reports(old @overruled, @overruled, joins_reopened(old self, seen, new_break))
-  claim every letter: LetterId, char: Char {
-    times_shown(@passages, letter, char) == times_shown(old @passages, letter, char)
-  }
+  claim shows_the_same(old @passages, @passages)
 
   (at, index) = @find_split(new_break, seen)
   edit head = @passages[at]

@@ -19,10 +19,7 @@ fn Chapter.insert(edit self, id: EditId, seen: Version, place: Place, text: [Cha
   proved require are_orderly(@passages) and has_letter(@passages, place.letter)
   claim is_typed_at(old @passages, @passages, seen, place, text)
   claim is_inserted(old @passages, @passages, id, seen, place, text)
-  claim every letter: LetterId, char: Char {
-    times_shown(@passages, letter, char)
-      == times_shown(old @passages, letter, char) + times_typed(id, text, letter, char)
-  }
+  claim shows_also(old @passages, @passages, id, text)
 
   (at, start) = @find_place(place, seen)
   @passages[at].letters.replace_range(start, start, new_letters(id, text, place))
@@ -111,10 +108,7 @@ fn farthest_clinging(above: [Found], roots: [LetterId]) -> Found? {
 
 fn Chapter.erase(edit self, runs: [Run]) {
   claim is_erasure(old @passages, @passages, runs)
-  claim every letter: LetterId, char: Char {
-    times_shown(@passages, letter, char)
-      == if is_in_runs(runs, letter) { 0 } else { times_shown(old @passages, letter, char) }
-  }
+  claim shows_all_but(old @passages, @passages, runs)
 
   for at in 0..@passages.size { erase_letters(edit @passages[at].letters, runs) }
 }
