@@ -1,11 +1,11 @@
 // Rule 8 of NOTES.md, proved for a whole log of edits: no join removes my break without my knowing.
 import ./causality { is_causal }
 import ./chapter {
-  Chapter, Closing, Overruled, Passage, can_join, carried_by, closings_at, closings_by, is_applied,
-  is_closed_unseen, is_inside, is_intact, is_listed, is_standing_for, marked, moves_of_gap,
-  named_by, overlaps, position_of_split, position_added, position_below, seams_of,
+  Chapter, Closing, Overruled, Passage, can_join, closings_at, closings_by, is_applied,
+  is_closed_unseen, is_listed, is_standing_for, landing_of, position_added, position_of_split,
+  seams_of, unpack_move,
 }
-import ./edits { Destination, Edit, EditId, PassageId, is_seen }
+import ./edits { Edit, EditId, PassageId, is_seen }
 import ./replica { is_in_order, met_at, replayed, turn_has_two_steps }
 
 // A join that stands hides the break which this split made.
@@ -80,14 +80,9 @@ proof fn others_join_nothing(before: Chapter, after: Chapter, change: Edit) {
   }
 
   match change.action {
-    :move(selection, Destination { gap, .. }) => if after.passages != before.passages {
-      named = named_by(before.passages, selection.passages, change.seen)
-      carried = carried_by(before.passages, named, change.seen)
-      to = position_below(before, gap, change.seen)
-      moves = moves_of_gap(before, gap, change.seen)
-      settled = marked(before.passages, change.id, named, carried, to, moves)
-      prove every at, now in settled { has_no_new_joins(before.passages[at], now) }
-      prove every now in after.passages { settled.has(now) }
+    :move(selection, destination) => {
+      landing = landing_of(before, destination.gap, change.seen)
+      unpack_move(before, after, change.id, change.seen, selection, landing)
     }
     :write(_, _, _) | :divide(_, _) => {
       to = position_added(before, change)

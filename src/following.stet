@@ -1,11 +1,11 @@
 // Rule 1 of NOTES.md, proved for a whole log of edits: typed words follow their passage.
 import ./causality { is_causal, types }
 import ./chapter {
-  Chapter, Letter, Passage, is_orderly, carried_by, goes_below, holds, is_applied, is_inside,
-  is_intact, is_replaced_above, marked, moves_of_gap, named_by, overlaps, position_of_split,
-  position_of_typing, position_added, position_below, stands_in, with_erased,
+  Chapter, Letter, Passage, goes_below, holds, is_applied, is_orderly, is_replaced_above,
+  landing_of, position_added, position_of_split, position_of_typing, stands_in, unpack_move,
+  with_erased,
 }
-import ./edits { Destination, Edit, LetterId, Version, is_seen }
+import ./edits { Edit, LetterId, Version, is_seen }
 import ./replica { is_in_order, met_at, replayed, turn_has_two_steps }
 import ./soundness { is_next, replay_is_sound }
 
@@ -160,16 +160,9 @@ proof fn edit_keeps_together(
   claim are_together(after.passages, typed, anchor)
 
   match change.action {
-    :move(selection, Destination { gap, .. }) => {
-      named = named_by(before.passages, selection.passages, change.seen)
-      carried = carried_by(before.passages, named, change.seen)
-      to = position_below(before, gap, change.seen)
-      moves = moves_of_gap(before, gap, change.seen)
-      if not overlaps(before.passages, named, change.seen)
-          and not is_inside(carried, to)
-          and is_intact(before.passages, selection, carried, change.seen) {
-        prove after.passages.has(marked(before.passages, change.id, named, carried, to, moves)[at])
-      }
+    :move(selection, destination) => {
+      landing = landing_of(before, destination.gap, change.seen)
+      unpack_move(before, after, change.id, change.seen, selection, landing)
     }
     :split(new_break) => {
       (split_at, index) = position_of_split(before, new_break, change.seen)

@@ -1,13 +1,11 @@
 // Rule 4 of NOTES.md, proved for a whole log of edits: of two overlapping moves, one is overruled.
 import ./causality { is_causal }
 import ./chapter {
-  Chapter, Landing, Passage, landing_of, carried_by, holds, is_applied, is_inside, is_intact,
-  is_listed, is_moved, is_outlined, is_taken, marked, moves_of_gap, named_by, scene_landing,
-  outline_name, overlaps, parted_joins, position_of_split, position_added, position_below,
+  Chapter, Landing, Passage, can_move, holds, is_applied, is_listed, is_moved, is_outlined,
+  is_taken, landing_of, named_by, only_parts, outline_name, position_added, position_of_split,
+  scene_landing, settled_by, unpack_move, was_joined_by,
 }
-import ./edits {
-  Destination, Edit, EditId, LetterId, SceneGap, Selection, Version, is_seen, is_within,
-}
+import ./edits { Edit, EditId, LetterId, SceneGap, Selection, Version, is_seen, is_within }
 import ./replica { is_in_order, met_at, replayed, turn_has_two_steps }
 import ./soundness { holders, is_next, replay_is_sound }
 
@@ -126,15 +124,13 @@ proof fn move_keeps(before: Chapter, after: Chapter, change: Edit, at: Int) {
       })
   }
 
-  if change.action is :move(selection, Destination { gap, .. }) {
-    named = named_by(before.passages, selection.passages, change.seen)
-    carried = carried_by(before.passages, named, change.seen)
-    to = position_below(before, gap, change.seen)
-    moves = moves_of_gap(before, gap, change.seen)
-    if not overlaps(before.passages, named, change.seen)
-        and not is_inside(carried, to)
-        and is_intact(before.passages, selection, carried, change.seen) {
-      prove after.passages.has(marked(before.passages, change.id, named, carried, to, moves)[at])
+  if change.action is :move(selection, destination) {
+    landing = landing_of(before, destination.gap, change.seen)
+    unpack_move(before, after, change.id, change.seen, selection, landing)
+    if can_move(before.passages, change.seen, selection, landing) {
+      prove after.passages.has(
+        settled_by(before.passages, change.id, change.seen, selection, landing)[at]
+      )
     }
   }
 }
@@ -220,10 +216,6 @@ pub proof fn winners_stand(log: [Edit]) {
   replay_is_accounted(log, log.size)
 }
 
-spec fn was_joined_by(passages: [Passage], join: EditId) -> Bool {
-  any passage in passages { passage.joined_by.has(join) }
-}
-
 spec fn was_moved_by(chapter: Chapter, move: EditId) -> Bool {
   chapter.passages.any(passage => passage.moved_by == move)
     or chapter.outline.any(scene => scene.moved_by == move)
@@ -240,13 +232,6 @@ spec fn inherits(passage: Passage, before: Chapter, after: Chapter, change: Edit
     } else {
       true
     }
-}
-
-spec fn only_parts(before: Chapter, after: Chapter) -> Bool {
-  every ruling in after.overruled {
-    before.overruled.has(ruling)
-      or (ruling.reason is :apart and was_joined_by(before.passages, ruling.id))
-  }
 }
 
 // An edit either overrules joins that were there, or is itself overruled.
@@ -273,19 +258,9 @@ proof fn move_leaves_own_marks(
   require is_move(change), is_moved(before, after, change.id, change.seen, selection, landing)
   claim leaves_own_marks(before, after, change)
 
-  named = named_by(before.passages, selection.passages, change.seen)
-  carried = carried_by(before.passages, named, change.seen)
-  to = landing.to
-  moves = landing.moves
-  if not overlaps(before.passages, named, change.seen)
-      and not is_inside(carried, to)
-      and is_intact(before.passages, selection, carried, change.seen) {
-    settled = marked(before.passages, change.id, named, carried, to, moves)
-    prove every join in parted_joins(before.passages, carried, to) {
-      was_joined_by(before.passages, join)
-    }
-
-    prove only_parts(before, after)
+  unpack_move(before, after, change.id, change.seen, selection, landing)
+  if can_move(before.passages, change.seen, selection, landing) {
+    settled = settled_by(before.passages, change.id, change.seen, selection, landing)
     prove every at, passage in settled { inherits(passage, before, after, change) }
     prove every passage in after.passages { settled.has(passage) }
   }
@@ -296,8 +271,10 @@ proof fn edit_leaves_own_marks(before: Chapter, after: Chapter, change: Edit) {
   claim leaves_own_marks(before, after, change)
 
   match change.action {
-    :move(selection, Destination { gap, .. }) =>
-      move_leaves_own_marks(before, after, change, selection, landing_of(before, gap, change.seen))
+    :move(selection, destination) => {
+      landing = landing_of(before, destination.gap, change.seen)
+      move_leaves_own_marks(before, after, change, selection, landing)
+    }
     :move_scene(_, _) => outline_inherits(before, after, change)
     :write(_, _, _) | :divide(_, _) => {
       to = position_added(before, change)

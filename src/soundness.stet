@@ -1,14 +1,13 @@
 // Proves that a chapter has just the letters and passages that its edits made, so that an edit
 // which builds on those edits finds all that it names.
-import ./causality { begins, builds_on, is_causal, needs_letter, needs_passage, types }
+import ./causality { begins, builds_on, is_causal, types }
 import ./chapter {
-  Chapter, Landing, Letter, landing_of, paragraph_landing, Passage, are_orderly, can_apply,
-  carried_by, goes_below, has_letter, has_passage, holds, is_added, is_applied, is_split_in_two,
-  is_erasure, is_inserted, is_linked, is_orderly, is_scene_added, is_split_at, is_written, marked,
-  moves_of_gap, named_by, position_of_split, position_of_typing, position_below, spells,
-  with_erased,
+  Chapter, Landing, Letter, Passage, are_orderly, can_apply, can_move, goes_below, has_passage,
+  holds, is_added, is_applied, is_erasure, is_inserted, is_linked, is_orderly, is_scene_added,
+  is_split_at, is_split_in_two, is_written, landing_of, paragraph_landing, position_of_split,
+  position_of_typing, settled_by, spells, unpack_move, with_erased,
 }
-import ./edits { Destination, Edit, EditId, LetterId, PassageId, Place, Run, is_seen }
+import ./edits { Edit, EditId, LetterId, PassageId, Place, Run }
 import ./replica { is_in_order, met_at, replayed, turn_has_two_steps }
 
 // How many passages have this letter, even if it's erased.
@@ -261,17 +260,13 @@ proof fn edit_grows(before: Chapter, after: Chapter, change: Edit) {
     :add_scene(_, title) => new_scene_grows(before, after, change, title)
     :move_scene(_, _) => reordering_grows(before.passages, before.passages, after.passages, change)
     :join(_) => join_grows(before, after, change)
-    :move(selection, Destination { gap, .. }) => if after.passages != before.passages {
-      named = named_by(before.passages, selection.passages, change.seen)
-      carried = carried_by(before.passages, named, change.seen)
-      to = position_below(before, gap, change.seen)
-      moves = moves_of_gap(before, gap, change.seen)
-      reordering_grows(
-        before.passages,
-        marked(before.passages, change.id, named, carried, to, moves),
-        after.passages,
-        change,
-      )
+    :move(selection, destination) => {
+      landing = landing_of(before, destination.gap, change.seen)
+      unpack_move(before, after, change.id, change.seen, selection, landing)
+      if can_move(before.passages, change.seen, selection, landing) {
+        settled = settled_by(before.passages, change.id, change.seen, selection, landing)
+        reordering_grows(before.passages, settled, after.passages, change)
+      }
     }
   }
 }

@@ -1,10 +1,10 @@
 // Rule 11 of NOTES.md, proved for a whole log of edits: no heading is lost or doubled, and no two
 // share a title.
 import ./chapter {
-  Chapter, Passage, landing_of, carried_by, is_applied, is_moved, is_scene_added, marked,
-  moves_of_gap, named_by, position_of_split, position_added, position_below, times_titled, title_of,
+  Chapter, Passage, is_applied, is_scene_added, landing_of, position_added, position_of_split,
+  settled_by, times_titled, title_of, unpack_move,
 }
-import ./edits { Destination, Edit, EditId, Gap, Selection }
+import ./edits { Edit, EditId }
 import ./replica { met_at, replayed, turn_has_two_steps }
 
 pub spec fn adds_heading(change: Edit, id: EditId) -> Bool {
@@ -71,43 +71,17 @@ proof fn edit_keeps_headings(
         title,
       )
     }
-    :move(selection, Destination { gap, .. }) =>
-      move_keeps_headings(before, after, change, selection, gap, id, title)
+    :move(selection, destination) => {
+      landing = landing_of(before, destination.gap, change.seen)
+      unpack_move(before, after, change.id, change.seen, selection, landing)
+      settled = settled_by(before.passages, change.id, change.seen, selection, landing)
+      same_headings(before.passages, settled, id, title)
+    }
     :insert(_, _) | :erase(_) | :join(_) =>
       same_headings(before.passages, after.passages, id, title)
     :add_scene(_, wanted) => scene_adds_heading(before, after, change, wanted, id, title)
     :cut_scene(_, _) => {}
     :move_scene(_, _) => reordered_headings(after.passages, before.passages, id, title)
-  }
-}
-
-proof fn move_keeps_headings(
-  before: Chapter,
-  after: Chapter,
-  change: Edit,
-  selection: Selection,
-  gap: Gap,
-  id: EditId,
-  title: Text,
-) {
-  require is_moved(
-    before,
-    after,
-    change.id,
-    change.seen,
-    selection,
-    landing_of(before, gap, change.seen),
-  )
-  claim times_headed(after.passages, id) == times_headed(before.passages, id)
-  claim times_titled(after.passages, title) == times_titled(before.passages, title)
-
-  if after.passages != before.passages {
-    named = named_by(before.passages, selection.passages, change.seen)
-    carried = carried_by(before.passages, named, change.seen)
-    to = position_below(before, gap, change.seen)
-    moves = moves_of_gap(before, gap, change.seen)
-    settled = marked(before.passages, change.id, named, carried, to, moves)
-    same_headings(before.passages, settled, id, title)
   }
 }
 
@@ -177,17 +151,9 @@ proof fn edit_hides_no_other(before: Chapter, after: Chapter, log: [Edit], chang
   claim every passage in after.passages { has_real_cuts(passage, log) }
 
   match change.action {
-    :move(selection, Destination { gap, .. }) => if after.passages != before.passages {
-      named = named_by(before.passages, selection.passages, change.seen)
-      carried = carried_by(before.passages, named, change.seen)
-      to = position_below(before, gap, change.seen)
-      moves = moves_of_gap(before, gap, change.seen)
-      settled = marked(before.passages, change.id, named, carried, to, moves)
-      prove every at, now in settled {
-        now.cut_by == before.passages[at].cut_by and has_real_cuts(now, log)
-      }
-
-      prove every now in after.passages { settled.has(now) }
+    :move(selection, destination) => {
+      landing = landing_of(before, destination.gap, change.seen)
+      unpack_move(before, after, change.id, change.seen, selection, landing)
     }
     :write(_, _, _) | :divide(_, _) => {
       to = position_added(before, change)

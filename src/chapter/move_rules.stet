@@ -203,6 +203,95 @@ pub spec fn is_moved(
   }
 }
 
+// A move changes nothing in a passage but the marks of moves, and the joins that it parts.
+pub spec fn differs_only_in_marks(was: Passage, now: Passage) -> Bool {
+  now == Passage {
+    ..was,
+    moved_by: now.moved_by,
+    brought_by: now.brought_by,
+    joined_by: now.joined_by,
+  } and (now.joined_by == was.joined_by or now.joined_by.size == 0)
+}
+
+pub spec fn can_move(
+  passages: [Passage],
+  seen: Version,
+  selection: Selection,
+  landing: Landing,
+) -> Bool {
+  named = named_by(passages, selection.passages, seen)
+  carried = carried_by(passages, named, seen)
+  not overlaps(passages, named, seen)
+    and not is_inside(carried, landing.to)
+    and is_intact(passages, selection, carried, seen)
+}
+
+// The passages as a move that stands leaves them, but still in their old order.
+pub spec fn settled_by(
+  passages: [Passage],
+  id: EditId,
+  seen: Version,
+  selection: Selection,
+  landing: Landing,
+) -> [Passage] {
+  opaque
+
+  claim result.size == passages.size
+  claim every at, was in passages {
+    differs_only_in_marks(was, result[at])
+      and result[at].moved_by
+        == if named_by(passages, selection.passages, seen)[at] { id } else { was.moved_by }
+  }
+
+  named = named_by(passages, selection.passages, seen)
+  marked(passages, id, named, carried_by(passages, named, seen), landing.to, landing.moves)
+}
+
+pub spec fn was_joined_by(passages: [Passage], join: EditId) -> Bool {
+  any passage in passages { passage.joined_by.has(join) }
+}
+
+// Nothing new is overruled but joins that were there.
+pub spec fn only_parts(before: Chapter, after: Chapter) -> Bool {
+  every ruling in after.overruled {
+    before.overruled.has(ruling)
+      or (ruling.reason is :apart and was_joined_by(before.passages, ruling.id))
+  }
+}
+
+// All that other lemmas need of `is_moved`: a move is either overruled, or marks and reorders.
+pub proof fn unpack_move(
+  before: Chapter,
+  after: Chapter,
+  id: EditId,
+  seen: Version,
+  selection: Selection,
+  landing: Landing,
+) {
+  require is_moved(before, after, id, seen, selection, landing)
+  claim if can_move(before.passages, seen, selection, landing) {
+    is_permutation(after.passages, settled_by(before.passages, id, seen, selection, landing))
+      and only_parts(before, after)
+  } else {
+    after.passages == before.passages and is_listed(after, id)
+  }
+
+  claim every now in after.passages { before.passages.any(was => differs_only_in_marks(was, now)) }
+  claim every was in before.passages { after.passages.any(now => differs_only_in_marks(was, now)) }
+
+  if can_move(before.passages, seen, selection, landing) {
+    carried = carried_by(before.passages, named_by(before.passages, selection.passages, seen), seen)
+    settled = settled_by(before.passages, id, seen, selection, landing)
+    prove every join in parted_joins(before.passages, carried, landing.to) {
+      was_joined_by(before.passages, join)
+    }
+
+    prove is_permutation(after.passages, settled)
+    prove every now in after.passages { settled.has(now) }
+    prove every at, was in before.passages { after.passages.has(settled[at]) }
+  }
+}
+
 // Every passage still has the same letters in the same order, wherever it now is.
 pub spec fn keeps_passages_whole(before: [Passage], after: [Passage]) -> Bool {
   is_permutation(after.map(passage => passage.letters), before.map(passage => passage.letters))

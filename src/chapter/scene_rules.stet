@@ -170,18 +170,7 @@ proof fn move_keeps_outline(
   require is_outline(before.passages), is_moved(before, after, id, seen, selection, landing)
   claim is_outline(after.passages)
 
-  if after.passages != before.passages {
-    named = named_by(before.passages, selection.passages, seen)
-    carried = carried_by(before.passages, named, seen)
-    to = landing.to
-    settled = marked(before.passages, id, named, carried, to, landing.moves)
-    prove is_permutation(after.passages, settled)
-    prove every at, scene in before.passages {
-      settled[at].names == scene.names and settled[at].rest == scene.rest
-    }
-
-    prove is_outline(settled)
-  }
+  unpack_move(before, after, id, seen, selection, landing)
 }
 
 proof fn write_keeps_outline(before: Chapter, after: Chapter, id: EditId, landing: Landing) {
