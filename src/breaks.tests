@@ -80,8 +80,7 @@ fn after_splits(seed: Int, bos_turn: Int) -> Text {
     }
   }
 
-  // These change nothing but Bo's clock.
-  for _ in 1..bos_turn { circle.make(bo, :erase([])) }
+  circle.idle(bo, bos_turn - 1)
   circle.act(bo, :split(before("b")))
   circle.merged()
 }

@@ -258,7 +258,7 @@ test "a move that's out of order gives the older reasons first" {
 test "a move that's out of order parts no join, and beats no other move" {
   var circle = with_paragraphs_swapped([:move("C", "A", after("D"))])
   circle.act(cy, :join("D"))
-  for _ in 0..2 { circle.make(cy, :erase([])) }
+  circle.idle(cy, 2)
   circle.act(cy, :move("C", "C", before("A")))
   expect circle.merged() == "C|A|DE|B"
   expect circle.rulings() is [(_, :overlaps(_)), (_, :rearranged)]

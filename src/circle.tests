@@ -1,4 +1,5 @@
 // Helpers for tests in which writers edit their own replicas, with no network between them.
+import random { Rng }
 import ./chapter { Reason }
 import ./edits { Action }
 import ./intents { Intent, Spot, Words }
@@ -12,7 +13,7 @@ pub const cy = 2
 pub fn before(phrase: Words) -> Spot { Spot { side: :before, phrase } }
 pub fn after(phrase: Words) -> Spot { Spot { side: :after, phrase } }
 
-pub data Circle { copies: List<Replica> }
+pub data Circle { copies: List<Replica>, fresh_letters: Int = 0 }
 
 // Returns three writers who share this text, in which "|" is a paragraph break and "#" begins a
 // heading.
@@ -44,6 +45,11 @@ pub fn Circle.make(edit self, writer: Size, action: Action) {
 
 pub fn Circle.act(edit self, writer: Size, intent: Intent) {
   @make(writer, intent.action(@view(writer)))
+}
+
+// Makes edits that change nothing, so that the writer's next one is later in the order of edits.
+pub fn Circle.idle(edit self, writer: Size, edits: Int) {
+  for _ in 0..edits { @make(writer, :erase([])) }
 }
 
 pub fn Circle.send(edit self, from: Size, to: Size) {
@@ -79,12 +85,7 @@ pub fn either_way(text: Str, one: [Intent], other: [Intent]) -> Text {
 pub fn one_first(text: Str, by_ann: [Intent], by_bo: [Intent]) -> Circle {
   var circle = Circle(text)
   for intent in by_ann { circle.act(ann, intent) }
-
-  // These change nothing but Bo's clock.
-  while circle.copies[bo].log.size < circle.copies[ann].log.size {
-    _ = circle.copies[bo].add(circle.copies[bo].next_edit(bo, :erase([])))
-  }
-
+  circle.idle(bo, by_ann.size)
   for intent in by_bo { circle.act(bo, intent) }
   circle
 }
@@ -95,4 +96,47 @@ pub fn Circle.rulings(edit self) -> List<(Size, Reason)> {
   rulings = @copies[ann].chapter().rulings()
   expect @copies[bo].chapter().rulings() == rulings
   rulings.map(ruling => (ruling.id.writer, ruling.reason))
+}
+
+// Returns a different letter for each number, and none that a test spells out.
+pub fn fresh_letter(number: Int) -> Char {
+  Char.of(u32(0x4e00 + number)) else panic("those are all characters")
+}
+
+// Returns letters that this circle hasn't had yet, so that each can be quoted as a phrase.
+pub fn Circle.fresh_text(edit self, size: Int = 1) -> Text {
+  var text = ""
+  for _ in 0..size {
+    text.push_char(fresh_letter(@fresh_letters))
+    @fresh_letters += 1
+  }
+
+  text
+}
+
+// One time in `one_in`, some writer passes their edits to another.
+pub fn Circle.perhaps_send(edit self, one_in: Int, edit rng: Rng) {
+  if rng.below(one_in) == 0 { @send(rng.below(3), rng.below(3)) }
+}
+
+// Returns the circle after random writers have each had a turn. If one makes an edit, then edits
+// are perhaps sent, or never if `send_one_in` is none.
+pub fn Circle.after_turns<E>(
+  self,
+  seed: Int,
+  turns: Int,
+  take_turn: fn(edit Circle, Size, edit Rng) fails E,
+  send_one_in: Int? = 3,
+) -> Circle {
+  var circle = copy self, rng = random.new(seed)
+  for _ in 0..turns {
+    writer = rng.below(3)
+    edits = circle.copies[writer].log.size
+    take_turn(edit circle, writer, edit rng)
+    if circle.copies[writer].log.size > edits and send_one_in is some(one_in) {
+      circle.perhaps_send(one_in, edit rng)
+    }
+  }
+
+  circle
 }

@@ -35,23 +35,17 @@ fn random_intent(view: View, new: Str, edit rng: random.Rng) -> Intent? {
 
 // Calls `check` with each intent, and its writer's text before and after it.
 fn random_session(seed: Int, edits: Length, check: fn(Str, Intent, Str)) -> Circle {
-  var rng = random.new(seed), circle = Circle(story)
-  for turn in 0..edits {
-    writer = rng.below(3)
-    new = Char.of(u32(0x4e00 + turn)) else panic("those are all characters")
-    intent = random_intent(circle.view(writer), "{new}", edit rng) else continue
+  Circle(story).after_turns(seed, edits, (edit circle, writer, edit rng) => {
+    new = circle.fresh_text()
+    intent = random_intent(circle.view(writer), new, edit rng) else return
     text = circle.text(writer)
-    circle.act(writer, intent) catch _ { continue }
+    circle.act(writer, intent) catch _ { return }
     check(text, intent, circle.text(writer))
-    if rng.below(2) == 0 { circle.send(rng.below(3), rng.below(3)) }
-  }
-
-  circle
+  }, send_one_in: 2)
 }
 
 fn random_history(seed: Int, edits: Length) -> History {
-  var circle = random_session(seed, edits, (_, _, _) => {})
-  History.of(edit circle)
+  History.of(random_session(seed, edits, (_, _, _) => {}))
 }
 
 test "on my own copy, a cut removes that scene and changes no other" (seed: Int, edits: Length) {
@@ -133,7 +127,7 @@ test "a cut merges the same whether it's before or after all of the cowriters' e
   }
 
   var late = copy early
-  for _ in 0..edits { late.make(ann, :erase([])) }  // These change nothing but Ann's clock.
+  late.idle(ann, edits)
   cutting = Intent.cut_scene(each("s", "t", "w"))
   early.act(ann, cutting)
   late.act(ann, cutting)
@@ -145,20 +139,17 @@ test "once everyone has a cut, edits merge as if the scene had never been there"
   seed: Int,
   edits: Length,
 ) {
-  var cut = Circle(story), plain = Circle("ab|#t|#u|fg|h|#w|l")
+  var cut = Circle(story)
   for title in ["s", "v"] { cut.act(ann, :cut_scene(title)) }
   cut.sync()
-  expect improvised(edit cut, seed, edits) == improvised(edit plain, seed, edits)
+  expect improvised(cut, seed, edits) == improvised(Circle("ab|#t|#u|fg|h|#w|l"), seed, edits)
 }
 
 // Returns the merged text, and the writer of each edit that's overruled.
-fn improvised(edit circle: Circle, seed: Int, edits: Length) -> (Text, List<Size>) {
-  var rng = random.new(seed)
-  for _ in 0..edits {
-    writer = rng.below(3)
+fn improvised(start: Circle, seed: Int, edits: Length) -> (Text, List<Size>) {
+  var circle = start.after_turns(seed, edits, (edit circle, writer, edit rng) => {
     circle.make(writer, improvise.random_action(circle.view(writer), edit rng))
-    if rng.below(3) == 0 { circle.send(rng.below(3), rng.below(3)) }
-  }
+  })
 
   (circle.merged(), circle.rulings().map(((writer, _)) => writer))
 }
@@ -176,18 +167,20 @@ fn unmoving_intent(view: View, new: Str, side: Side, edit rng: random.Rng) -> In
 
 // Each paragraph that's written beside another has to end up on that side of it.
 fn expect_sides_kept(seed: Int, edits: Length, usual_side: Side) {
-  var rng = random.new(seed), circle = Circle("a|#s|b|c|#t|d|e"), pairs = List<(Text, Text)>()
-  for turn in 0..edits {
-    writer = rng.below(3)
-    new = Char.of(u32(0x4e00 + turn)) else panic("those are all characters")
-    intent = unmoving_intent(circle.view(writer), "{new}", usual_side, edit rng) else continue
-    circle.act(writer, intent) catch _ { continue }
-    if intent is :write(text, some(Spot { side, phrase })) and side == usual_side {
-      pairs.push(if side is :before { (text, phrase) } else { (phrase, text) })
-    }
-
-    if rng.below(2) == 0 { circle.send(rng.below(3), rng.below(3)) }
-  }
+  var pairs = List<(Text, Text)>()
+  var circle = Circle("a|#s|b|c|#t|d|e").after_turns(
+    seed,
+    edits,
+    (edit circle, writer, edit rng) => {
+      new = circle.fresh_text()
+      intent = unmoving_intent(circle.view(writer), new, usual_side, edit rng) else return
+      circle.act(writer, intent) catch _ { return }
+      if intent is :write(text, some(Spot { side, phrase })) and side == usual_side {
+        pairs.push(if side is :before { (text, phrase) } else { (phrase, text) })
+      }
+    },
+    send_one_in: 2,
+  )
 
   // This has the erased letters too.
   _ = circle.merged()
@@ -235,7 +228,7 @@ test "what I put among leftovers goes with my scene, whether a move of that is e
   }
 
   var late = copy early
-  for _ in 0..12 { late.make(cy, :erase([])) }  // These change nothing but Cy's clock.
+  late.idle(cy, 12)
   moving = each(Intent.move_scene("s", :after, "v"), Intent.move_scene("s", :before, "q"))
   early.act(cy, moving)
   late.act(cy, moving)
@@ -265,8 +258,7 @@ test "a scene that I add after cutting the last is below all that's left of that
 
   circle.act(ann, :cut_scene("t"))
 
-  // These change nothing but Ann's clock.
-  for _ in 0..rng.below(6) { circle.make(ann, :erase([])) }
+  circle.idle(ann, rng.below(6))
   circle.act(ann, :add_scene("z"))
   above = circle.merged().cut('z').0
   expect remains.all(each => above.contains(each))

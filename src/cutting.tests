@@ -112,7 +112,7 @@ test "leftovers that I use are the scene above's, even if the cut scene is moved
   circle.act(ann, intent)
   expect circle.text(ann) == text
 
-  for _ in 0..3 { circle.make(cy, :erase([])) }  // These change nothing but Cy's clock.
+  circle.idle(cy, 3)
   circle.act(cy, :move_scene("t", :after, "v"))
   expect circle.merged() == text
   expect circle.rulings().is_empty()
@@ -121,7 +121,7 @@ test "leftovers that I use are the scene above's, even if the cut scene is moved
 test "what I write after leftovers goes with the scene above, whichever edit is earlier" {
   var circle = with_leftovers()
   circle.act(ann, :write_in("Z", "s"))
-  for _ in 0..each(0, 3) { circle.make(cy, :erase([])) }
+  circle.idle(cy, each(0, 3))
   circle.act(cy, :move_scene("s", :after, "v"))
   expect circle.merged() == "#u|D|#v|#s|A|X|Y|Z"
 }
@@ -156,7 +156,7 @@ test "my move of the scene above neither takes the cut one's place along nor ove
 
 test "what I write before a leftover is above it, though the paragraph above has dropped below it" {
   var circle = one_first("A|#t|B", cutting, [:write("X", before("B"))])
-  for _ in 0..3 { circle.make(cy, :erase([])) }  // These change nothing but Cy's clock.
+  circle.idle(cy, 3)
   circle.act(cy, :write("Y", before("B")))
   circle.send(ann, cy)
   circle.send(bo, cy)

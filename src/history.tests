@@ -84,32 +84,26 @@ pub type Length = Int where 2 <= it <= 60
 // Three writers edit a very short chapter, so that their edits collide, and now and then one passes
 // its edits to another. At the end their copies are merged, and have to agree.
 pub fn History.random(seed: Int, edits: Length, text: Str = "a b|c d e|f|g h") -> History {
-  var rng = random.new(seed), circle = Circle(text)
-  for _ in 0..edits {
-    writer = rng.below(3)
-    action = random_action(circle.view(writer), edit rng)
-    expect circle.copies[writer].add(circle.copies[writer].next_edit(writer, action)) == :added
-    if rng.below(3) == 0 { circle.send(rng.below(3), rng.below(3)) }
-  }
+  session = Circle(text).after_turns(seed, edits, (edit circle, writer, edit rng) => {
+    circle.make(writer, random_action(circle.view(writer), edit rng))
+  })
 
-  History.of(edit circle)
+  History.of(session)
 }
 
 // As `History.random`, but the writers only move and write paragraphs, and have more room.
 pub fn History.rearranging(seed: Int, edits: Length) -> History {
-  var rng = random.new(seed), circle = Circle("a|b|c|d|e|f|g|h|i")
-  for _ in 0..edits {
-    writer = rng.below(3)
-    view = circle.view(writer)
-    first = rng.below(view.paragraphs.size - 1)
-    last = first + rng.below(2)
-    to = rng.below(view.paragraphs.size + 1)
-    is_move = rng.below(3) > 0 and not (first <= to <= last + 1)
-    circle.make(writer, if is_move { view.move(first, last, to) } else { view.write(to, "x") })
-    if rng.below(3) == 0 { circle.send(rng.below(3), rng.below(3)) }
-  }
+  session = Circle("a|b|c|d|e|f|g|h|i")
+    .after_turns(seed, edits, (edit circle, writer, edit rng) => {
+      view = circle.view(writer)
+      first = rng.below(view.paragraphs.size - 1)
+      last = first + rng.below(2)
+      to = rng.below(view.paragraphs.size + 1)
+      is_move = rng.below(3) > 0 and not (first <= to <= last + 1)
+      circle.make(writer, if is_move { view.move(first, last, to) } else { view.write(to, "x") })
+    })
 
-  History.of(edit circle)
+  History.of(session)
 }
 
 // As `History.random`, but the writers keep typing at one spot, splitting and moving, so that their
@@ -118,7 +112,7 @@ pub fn History.crowded(seed: Int, edits: Length) -> History {
   var rng = random.new(seed), circle = Circle("ab|c")
   for writer in 0..3 { circle.act(writer, :insert("xyz", after("a"))) }
   for _ in 0..edits {
-    if rng.below(2) == 0 { circle.send(rng.below(3), rng.below(3)) }
+    circle.perhaps_send(2, edit rng)
     writer = rng.below(3)
     view = circle.view(writer)
     first = rng.below(view.paragraphs.size)
@@ -132,14 +126,12 @@ pub fn History.crowded(seed: Int, edits: Length) -> History {
     }
   }
 
-  History.of(edit circle)
+  History.of(circle)
 }
 
 // As `History.random`, but the writers mostly split and join, and have few places to do it.
 pub fn History.rejoining(seed: Int, edits: Length) -> History {
-  var rng = random.new(seed), circle = Circle("abc|d")
-  for _ in 0..edits {
-    writer = rng.below(3)
+  session = Circle("abc|d").after_turns(seed, edits, (edit circle, writer, edit rng) => {
     view = circle.view(writer)
     paragraph = rng.below(view.paragraphs.size)
     cursor = Cursor { paragraph, letter: rng.below(view.paragraphs[paragraph].letters.size) }
@@ -148,13 +140,11 @@ pub fn History.rejoining(seed: Int, edits: Length) -> History {
       1 => view.insert(:before, cursor, "x")
       _ if cursor.letter > 0 => view.split(cursor)
       _ if paragraph < view.paragraphs.size - 1 => view.join(paragraph)
-      else => continue
+      else => return
     })
+  })
 
-    if rng.below(3) == 0 { circle.send(rng.below(3), rng.below(3)) }
-  }
-
-  History.of(edit circle)
+  History.of(session)
 }
 
 pub fn History.of_each_kind(seed: Int, edits: Length) -> History {
@@ -179,7 +169,7 @@ fn random_action(view: View, edit rng: random.Rng) -> Action {
   improvise.random_action(view, edit rng)
 }
 
-pub fn History.of(edit circle: Circle) -> History {
+pub fn History.of(take circle: Circle) -> History {
   _ = circle.merged()
   _ = circle.rulings()
 

@@ -1,5 +1,5 @@
 import random
-import ./circle { Circle, after, ann, before, either_way }
+import ./circle { Circle, after, ann, before, either_way, fresh_letter }
 import ./history { Length }
 import ./improvise
 
@@ -45,7 +45,7 @@ type Alphabet { zones: Map<Char, Zone> = Map() }
 fn Alphabet.word(edit self, zone: Zone, size: Int) -> Text {
   var word = ""
   for _ in 0..size {
-    char = Char.of(u32(0x4e00 + @zones.size)) else panic("those are all characters")
+    char = fresh_letter(@zones.size)
     @zones[char] = zone
     word.push_char(char)
   }
@@ -88,14 +88,12 @@ test "a phrase's replacements stay between the words typed on either side, throu
   seed: Int,
   edits: Length,
 ) {
-  var rng = random.new(seed), alphabet = Alphabet {}
-  var circle = Circle(Zone.all.map(zone => alphabet.word(zone, rng.between(1, 2))).join(""))
-  for _ in 0..edits {
-    writer = rng.below(3)
-    intent = random_intent(circle.text(writer), writer, edit alphabet, edit rng) else continue
+  var sizes = random.stream(seed, 1), alphabet = Alphabet {}
+  text = Zone.all.map(zone => alphabet.word(zone, sizes.between(1, 2))).join("")
+  var circle = Circle(text).after_turns(seed, edits, (edit circle, writer, edit rng) => {
+    intent = random_intent(circle.text(writer), writer, edit alphabet, edit rng) else return
     circle.act(writer, intent)
-    if rng.below(3) == 0 { circle.send(rng.below(3), rng.below(3)) }
-  }
+  })
 
   zones = circle.merged().char_list().filter_map(char => alphabet.zones.get(char))
   expect zones.map(zone => Int(zone)).is_sorted()

@@ -169,18 +169,15 @@ test "on a writer's own copy, an edit does just what a plain editor would" (
   seed: Int,
   edits: Length,
 ) {
-  var rng = random.new(seed), circle = Circle("ab|cde|f|gh")
-  for _ in 0..edits {
-    writer = rng.below(3)
+  var circle = Circle("ab|cde|f|gh").after_turns(seed, edits, (edit circle, writer, edit rng) => {
     view = circle.view(writer)
     var page = view.texts()
-    action = plain_edit(edit page, view, edit rng) else continue
+    action = plain_edit(edit page, view, edit rng) else return
     overruled = circle.copies[writer].chapter().overruled
-    expect circle.copies[writer].add(circle.copies[writer].next_edit(writer, action)) == :added
+    circle.make(writer, action)
     expect circle.view(writer).texts() == page
     expect circle.copies[writer].chapter().overruled == overruled
-    if rng.below(3) == 0 { circle.send(rng.below(3), rng.below(3)) }
-  }
+  })
 
   _ = circle.merged()
 }

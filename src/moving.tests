@@ -170,8 +170,8 @@ test "whatever has come between my selection's paragraphs goes with it" (seed: I
   var rng = random.new(seed), circle = Circle("c|A|B|d|e|f|g")
   for _ in 0..10 { rearrange(edit circle, rng.below(2), edit rng) }
 
-  // These put Bo's move last, and change nothing but his clock.
-  for _ in 0..10 { circle.make(bo, :erase([])) }
+  // This puts Bo's move last.
+  circle.idle(bo, 10)
   var unmoved = copy circle
   text = unmoved.merged()
   selection = text[text.find('A') else panic("lost")..(text.find('B') else panic("lost")) + 1]

@@ -65,16 +65,14 @@ test "each scene holds just what I put there, however a cowriter moves scenes me
   seed: Int,
   edits: Length,
 ) {
-  var rng = random.new(seed), circle = Circle(story)
-  var expected = contents(circle.view(bo))
-  for _ in 0..edits {
-    writer = rng.below(3)
+  var start = Circle(story), expected = contents(start.view(bo))
+  var circle = start.after_turns(seed, edits, (edit circle, writer, edit rng) => {
+    expect contents(circle.view(bo)) == expected
     circle.make(writer, draw(circle.view(writer), writer != bo, edit rng))
     if writer == bo { expected = contents(circle.view(bo)) }
-    if rng.below(3) == 0 { circle.send(rng.below(3), rng.below(3)) }
-    expect contents(circle.view(bo)) == expected
-  }
+  })
 
+  expect contents(circle.view(bo)) == expected
   _ = circle.merged()
   expect contents(circle.view(bo)) == expected
 }
@@ -83,15 +81,13 @@ test "a paragraph that I write at a scene's end is in it, whichever moves are ov
   seed: Int,
   edits: Length,
 ) {
-  var rng = random.new(seed), circle = Circle(story)
-  for _ in 0..edits {
-    writer = rng.below(3)
+  var circle = Circle(story).after_turns(seed, edits, (edit circle, writer, edit rng) => {
     action = improvise.random_action(circle.view(writer), edit rng)
     if action is :move(_, _) | :move_scene(_, _) { circle.make(writer, action) }
-  }
+  }, send_one_in: none)
 
-  // These put Bo's paragraph last, and change nothing but his clock.
-  for _ in 0..edits { circle.make(bo, :erase([])) }
+  // This puts Bo's paragraph last.
+  circle.idle(bo, edits)
   title = each("s", "t", "u")
   circle.act(bo, :write_in("X", title))
   circle.sync()
@@ -132,10 +128,10 @@ fn twin_intents(text: Str, writer: Size, new: Str, edit rng: random.Rng) -> (Int
 test "scenes merge just as the paragraphs that spell them do" (seed: Int, edits: Length) {
   var rng = random.new(seed)
   var scenes = Circle("a|b|c|#d|d|e|f|g|#h|h|i|j|k|#l|l|m"), paragraphs = Circle("abc|defg|hijk|lm")
-  for turn in 0..edits {
+  for _ in 0..edits {
     writer = rng.below(3)
-    new = Char.of(u32(0x4e00 + turn)) else panic("those are all characters")
-    (intent, twin) = twin_intents(paragraphs.text(writer), writer, "{new}", edit rng) else continue
+    new = scenes.fresh_text()
+    (intent, twin) = twin_intents(paragraphs.text(writer), writer, new, edit rng) else continue
     scenes.act(writer, intent)
     paragraphs.act(writer, twin)
     if rng.below(3) == 0 {

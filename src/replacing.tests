@@ -102,7 +102,7 @@ test "a split between two replacements stays below the words typed after the upp
   circle.sync()
   circle.act(ann, :insert("12", after("X")))
   circle.act(ann, :split(before("2")))
-  for _ in 0..each(0, 2) { circle.make(bo, :erase([])) }  // These change nothing but Bo's clock.
+  circle.idle(bo, each(0, 2))
   circle.act(bo, :split(before("Y")))
   expect circle.merged() == "aX1|2|Yd"
 }
@@ -111,15 +111,11 @@ test "among replaced and erased letters, an edit does on my own copy what it wou
   seed: Int,
   edits: Length,
 ) {
-  var rng = random.new(seed), circle = Circle(story)
-  for turn in 0..edits {
-    writer = rng.below(3)
-    paragraph = (rng.choice(circle.view(writer).texts()) else continue).char_list()
+  var circle = Circle(story).after_turns(seed, edits, (edit circle, writer, edit rng) => {
+    paragraph = (rng.choice(circle.view(writer).texts()) else return).char_list()
     at = rng.below(paragraph.size)
     phrase = paragraph[at..].first_items(rng.between(1, 3)).map(char => "{char}").join("")
-    new = [0x4e00, 0x5e00].first_items(rng.between(1, 2))
-      .map(base => "{Char.of(u32(base + turn)) else panic("those are all characters")}")
-      .join("")
+    new = circle.fresh_text(rng.between(1, 2))
     intent: Intent = match rng.below(10) {
       0 | 1 | 2 => :replace(phrase, new)
       3 | 4 => :insert(new, Spot { side: Side.all[rng.below(2)], phrase })
@@ -129,13 +125,12 @@ test "among replaced and erased letters, an edit does on my own copy what it wou
     }
 
     var fresh = Circle(circle.text(writer))
-    fresh.act(ann, intent) catch _ { continue }
+    fresh.act(ann, intent) catch _ { return }
     rulings = circle.copies[writer].chapter().rulings()
     circle.act(writer, intent)
     expect circle.text(writer) == fresh.text(ann)
     expect circle.copies[writer].chapter().rulings() == rulings
-    if rng.below(3) == 0 { circle.send(rng.below(3), rng.below(3)) }
-  }
+  })
 
   _ = circle.merged()
   expect circle.copies[ann].chapter().passages.all(passage => not passage.letters.is_empty())
