@@ -1,9 +1,9 @@
 // Random sessions, checked for what splits and joins do among other people's edits.
 import random
 import ./chapter { Chapter }
-import ./circle { Circle, ann, before, bo }
-import ./edits { Break, Edit, EditId, LetterId, Place, Side }
-import ./history { History, Length, Page, Turn, letters_shown }
+import ./testing/circle { Circle, ann, before, bo }
+import ./edits { Break, Edit, EditId, LetterId, Side }
+import ./testing/history { History, Length, Page, Turn, letters_shown }
 import ./view { Cursor }
 
 test "a split breaks one paragraph, and unseen words go with the letter that they were typed at" (
@@ -15,14 +15,14 @@ test "a split breaks one paragraph, and unseen words go with the letter that the
   var is_disputed = false
   for turn in history.turns {
     (previous, first) = turn.parted_letters() else continue
-    before = Page.of(turn.before)
-    opening = opening_of(history, turn, first, turn.change.id)
-    at = before.paragraph_of(opening)
-    whole = before.paragraphs[at]
+    was = Page.of(turn.before)
+    opening = history.opening_of(turn, first, turn.change.id)
+    at = was.paragraph_of(opening)
+    whole = was.paragraphs[at]
     tail = whole.filter(letter => is_in_tail(history, turn, whole, opening, letter))
     head = whole.filter(letter => not tail.has(letter))
 
-    var expected = copy before.paragraphs
+    var expected = copy was.paragraphs
     if not head.is_empty() { expected.replace_range(at, at + 1, [head, tail]) }
 
     // Contested words are only left out once an earlier split has parted some of them.
@@ -30,22 +30,6 @@ test "a split breaks one paragraph, and unseen words go with the letter that the
     expect Page.of(turn.after).without(left_out) == Page { paragraphs: expected }.without(left_out)
     if unsure.has(previous.typed_by) or unsure.has(first.typed_by) { is_disputed = true }
   }
-}
-
-// Returns the first letter of the words that were typed just before this one, by the edit `now`,
-// without the splitter's knowledge. If there are none, it's the letter itself.
-fn opening_of(history: History, split: Turn, letter: LetterId, now: EditId) -> LetterId {
-  var opening = letter
-  for Turn { change, .. } in reverse history.turns {
-    if change.action is :insert(place, _)
-        and place == Place { side: :before, letter }
-        and change.id.is_before(now) {
-      if split.change.seen.has(change.id) { break }
-      opening = LetterId { typed_by: change.id, index: 0 }
-    }
-  }
-
-  if opening == letter { letter } else { opening_of(history, split, opening, now) }
 }
 
 // Whether a split before `first` should put this letter in the second paragraph.
@@ -140,7 +124,7 @@ test "a split is reported just if the first standing join to close its break had
 
     closer = joins.first_where(((join, page)) => {
       split.change.id.is_before(join.id)
-        and not page.openings().has(opening_of(history, split, first, join.id))
+        and not page.openings().has(history.opening_of(split, first, join.id))
     })
 
     reasons = rulings.filter(ruling => ruling.id == split.change.id).map(ruling => ruling.reason)
@@ -195,14 +179,14 @@ test "a join moves no letter, and only closes breaks that its writer chose" (
   unsure = history.contested()
   for join in history.turns {
     if join.change.action is not :join(_) { continue }
-    before = Page.of(join.before)
-    after = Page.of(join.after)
-    expect after.letters() == before.letters()
-    expect after.openings().all(letter => before.openings().has(letter))
+    was = Page.of(join.before)
+    now = Page.of(join.after)
+    expect now.letters() == was.letters()
+    expect now.openings().all(letter => was.openings().has(letter))
 
-    for lower in before.openings().filter(letter => not after.openings().has(letter)) {
+    for lower in was.openings().filter(letter => not now.openings().has(letter)) {
       if is_split_beside(history, join, lower) { continue }
-      upper = before.letters()[before.position(lower) - 1]
+      upper = was.letters()[was.position(lower) - 1]
       expect [upper, lower].all(
         letter => is_among_joined(history, join, letter) or unsure.has(letter.typed_by)
       )

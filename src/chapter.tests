@@ -1,5 +1,5 @@
-import ./circle { Circle, after, ann, before, bo, cy, either_way, one_first }
-import ./history { History, Length }
+import ./testing/circle { Circle, after, ann, before, bo, cy, either_way, one_first }
+import ./testing/history { History, Length }
 import ./intents { Intent }
 
 test "two writers' words at one spot aren't interleaved" {

@@ -1,55 +1,17 @@
 // Random sessions in which scenes are cut, checked against the rules in NOTES.md.
 import random
-import ./circle { Circle, after, ann, before, bo, cy }
+import ./testing/circle { Circle, after, ann, before, bo, contents, cy }
 import ./edits { EditId, LetterId, Side }
-import ./history { History, Length, letters_shown }
+import ./testing/history { Length, letters_shown }
 import ./improvise
 import ./intents { Intent, Spot }
-import ./outlining { contents }
+import ./testing/cut_sessions {
+  history_with_cuts, intent_with_cuts, many_scenes, session_with_cuts,
+}
 import ./view { View }
 
-const story = "ab|#s|cd|e|#t|#u|fg|h|#v|ij|k|#w|l"
-
-// Each letter and title is a different character. The intent may be a mistake.
-fn random_intent(view: View, new: Str, edit rng: random.Rng) -> Intent? {
-  letters = view.texts().join("").char_list().map(char => "{char}")
-  letter = rng.choice(letters) else return :write(new, none)
-  title = rng.choice(view.titles()) else return :add_scene(new)
-  side = Side.all[rng.below(2)]
-  spot = Spot { side, phrase: try rng.choice(letters) }
-  match rng.below(16) {
-    0 | 1 => :cut_scene(title)
-    2 | 3 => :insert(new, spot)
-    4 => :write(new, spot)
-    5 => :write_in(new, title)
-    6 => :erase(letter)
-    7 => :split(spot)
-    8 => :join(letter)
-    9 => :move(letter, try letters.get((try letters.find(letter)) + rng.below(3)), spot)
-    10 => :move_in(letter, letter, title)
-    11 | 12 => :divide(new, letter)
-    13 => :add_scene(new)
-    else => :move_scene(title, side, try rng.choice(view.titles()))
-  }
-}
-
-// Calls `check` with each intent, and its writer's text before and after it.
-fn random_session(seed: Int, edits: Length, check: fn(Str, Intent, Str)) -> Circle {
-  Circle(story).after_turns(seed, edits, (edit circle, writer, edit rng) => {
-    new = circle.fresh_text()
-    intent = random_intent(circle.view(writer), new, edit rng) else return
-    text = circle.text(writer)
-    circle.act(writer, intent) catch _ { return }
-    check(text, intent, circle.text(writer))
-  }, send_one_in: 2)
-}
-
-fn random_history(seed: Int, edits: Length) -> History {
-  History.of(random_session(seed, edits, (_, _, _) => {}))
-}
-
 test "on my own copy, a cut removes that scene and changes no other" (seed: Int, edits: Length) {
-  _ = random_session(seed, edits, (was, intent, now) => {
+  _ = session_with_cuts(seed, edits, (was, intent, now) => {
     :cut_scene(title) = intent else return
     others = "|{was}".split_text("|#").filter(scene => scene.cut('|').0 != title)
     expect now == others.join("|#").trim_prefix("|")
@@ -60,7 +22,7 @@ test "on my own copy, an edit does what it would if nothing had ever been cut" (
   seed: Int,
   edits: Length,
 ) {
-  _ = random_session(seed, edits, (was, intent, now) => {
+  _ = session_with_cuts(seed, edits, (was, intent, now) => {
     var fresh = Circle(was)
     fresh.act(ann, intent) catch _ { panic("it wasn't a mistake on the writer's copy") }
     expect now == fresh.text(ann)
@@ -72,7 +34,7 @@ test "just the letters and headings that a writer saw go are gone, for good" (
   edits: Length,
 ) {
   var letters = Set<LetterId>(), headings = Set<EditId>()
-  for turn in random_history(seed, edits).turns {
+  for turn in history_with_cuts(seed, edits).turns {
     var own = copy turn.saw
     own.apply(turn.change)
     (was, now) = (Set.of(letters_shown(turn.saw)), Set.of(letters_shown(own)))
@@ -89,7 +51,7 @@ test "just the letters and headings that a writer saw go are gone, for good" (
 }
 
 test "cut headings stay in the outline's order, and out of joins" (seed: Int, edits: Length) {
-  for turn in random_history(seed, edits).turns {
+  for turn in history_with_cuts(seed, edits).turns {
     passages = turn.after.passages
     ids = passages.filter(passage => passage.title is not none).map(passage => passage.id())
     expect turn.after.outline[1..].map(scene => scene.id()) == ids
@@ -105,7 +67,7 @@ test "adding or moving a scene changes no scene's text, if its writer has seen t
   edits: Length,
 ) {
   var cuts = List<EditId>()
-  for turn in random_history(seed, edits).turns {
+  for turn in history_with_cuts(seed, edits).turns {
     if turn.change.action is :cut_scene(_, _) { cuts.push(turn.change.id) }
     if turn.change.action is :add_scene(_, _) | :move_scene(_, _)
         and cuts.all(cut => turn.change.seen.has(cut)) {
@@ -119,7 +81,7 @@ test "a cut merges the same whether it's before or after all of the cowriters' e
   seed: Int,
   edits: Length,
 ) {
-  var rng = random.new(seed), early = Circle(story)
+  var rng = random.new(seed), early = Circle(many_scenes)
   for _ in 0..edits {
     (writer, other) = if rng.below(2) == 0 { (bo, cy) } else { (cy, bo) }
     early.make(writer, improvise.random_action(early.view(writer), edit rng))
@@ -139,7 +101,7 @@ test "once everyone has a cut, edits merge as if the scene had never been there"
   seed: Int,
   edits: Length,
 ) {
-  var cut = Circle(story)
+  var cut = Circle(many_scenes)
   for title in ["s", "v"] { cut.act(ann, :cut_scene(title)) }
   cut.sync()
   expect improvised(cut, seed, edits) == improvised(Circle("ab|#t|#u|fg|h|#w|l"), seed, edits)
@@ -161,7 +123,7 @@ fn unmoving_intent(view: View, new: Str, side: Side, edit rng: random.Rng) -> In
     return :write(new, Spot { side, phrase: "{letter}" })
   }
 
-  intent = try random_intent(view, new, edit rng)
+  intent = try intent_with_cuts(view, new, edit rng)
   if intent is :move(_, _, _) | :move_in(_, _, _) | :move_scene(_, _, _) { none } else { intent }
 }
 

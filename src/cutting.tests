@@ -1,5 +1,5 @@
 // Examples of cutting a scene. In these texts, "#s" is a heading with the title "s".
-import ./circle { Circle, after, ann, before, bo, cy, either_way, one_first }
+import ./testing/circle { Circle, after, ann, before, bo, cy, either_way, one_first }
 import ./intents { Intent }
 
 const story = "#s|A|#t|B|C|#u|D|#v"

@@ -1,5 +1,5 @@
 // Examples of how headings and scenes merge. In these texts, "#s" is a heading with the title "s".
-import ./circle { Circle, after, ann, before, bo, cy, either_way, one_first }
+import ./testing/circle { Circle, after, ann, before, bo, cy, either_way, one_first }
 import ./intents { Intent }
 
 test "a heading goes above the phrase's paragraph, and phrases never match it" {

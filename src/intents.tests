@@ -1,6 +1,6 @@
 import random
-import ./circle { Circle, after, ann, before, either_way, fresh_letter }
-import ./history { Length }
+import ./testing/circle { Circle, after, ann, before, either_way, fresh_letter }
+import ./testing/history { Length }
 import ./improvise
 
 test "a phrase has to be in the chapter exactly once" {

@@ -2,9 +2,9 @@
 // what each writer saw, and know nothing of passages.
 import random
 import ./chapter { Chapter }
-import ./circle { Circle }
+import ./testing/circle { Circle }
 import ./edits { Action, Break, LetterId, Selection }
-import ./history { History, Length, Page, Turn }
+import ./testing/history { History, Length, Page, Turn }
 import ./view { Cursor, View }
 
 test "every letter that's typed and not erased is there exactly once" (seed: Int, edits: Length) {

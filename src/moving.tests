@@ -1,90 +1,9 @@
 // Random sessions, checked for what a move takes and where it lands among other people's edits.
 import random
-import ./circle { Circle, ann, bo }
-import ./edits { Destination, EditId, Gap, LetterId, PassageId, Selection }
-import ./history { History, Length, Page, Turn, letters_shown }
-
-// Returns what the writer saw in these passages and all that has been typed there since, in the
-// order that the edit meets them.
-fn with_typing(history: History, turn: Turn, passages: [PassageId]) -> List<LetterId> {
-  seen = turn.letters_in(passages)
-  Page.of(turn.before).letters().filter(letter => {
-    history.root(letter, turn.change.seen) is some(root) and seen.has(root)
-  })
-}
-
-// Whether a move names a letter, or one that the letter was typed onto.
-fn names(history: History, move: Turn, letter: LetterId) -> Bool {
-  move.change.action is :move(Selection { passages, .. }, _)
-    and history.root(letter, move.change.seen) is some(root)
-    and move.letters_in(passages).has(root)
-}
-
-// Returns the letters that earlier moves have taken elsewhere without this writer's knowledge.
-fn taken_unseen(history: History, turn: Turn) -> List<LetterId> {
-  rivals = history.turns.filter(other => {
-    other.change.id.is_before(turn.change.id)
-      and other.is_concurrent_with(turn)
-      and history.ruling_on(other) is none
-  })
-
-  Page.of(turn.before)
-    .letters()
-    .filter(letter => rivals.any(rival => names(history, rival, letter)))
-}
-
-// Returns where the first of these letters is on the page, and one past the last.
-fn span(page: Page, letters: [LetterId]) -> (Int, Int) {
-  positions = letters.map(letter => page.position(letter)).sorted()
-  (positions[0], positions[positions.size - 1] + 1)
-}
-
-// Returns the letters that are where they are because of a move that this writer hadn't seen. It
-// took them along, or else it took the side of a gap that they were put in afterwards.
-fn displaced(history: History, turn: Turn) -> Set<LetterId> {
-  var letters = Set<LetterId>()
-  for other in history.turns {
-    if other.change.id == turn.change.id { break }
-    if history.ruling_on(other) is not none { continue }
-    page = Page.of(other.after)
-    typed = page.letters().filter(letter => letter.typed_by == other.change.id)
-    (named, gap) = match other.change.action {
-      :move(Selection { passages, .. }, destination) =>
-        (with_typing(history, other, passages), destination.gap)
-      :write(destination, _, _) => (typed, destination.gap)
-      :insert(place, _) => {
-        if letters.has(place.letter) { letters.extend(typed) }
-        continue
-      }
-      :erase(_)
-        | :split(_)
-        | :join(_)
-        | :divide(_, _)
-        | :add_scene(_, _)
-        | :move_scene(_, _)
-        | :cut_scene(_, _) => continue
-    }
-
-    (start, end) = span(page, named)
-    follows = side_kept(history, other, gap) is some(side) and letters.has(side)
-    letters.retain(letter => not named.has(letter))
-    if follows or not turn.change.seen.has(other.change.id) {
-      letters.extend(page.letters()[start..end])
-    }
-  }
-
-  letters
-}
-
-// Returns a letter on the side that a gap stays with, unless that's the top or the end.
-fn side_kept(history: History, turn: Turn, gap: Gap) -> LetterId? {
-  taken = taken_unseen(history, turn)
-  upper = with_typing(history, turn, [try gap.above])
-  if upper.last_where(letter => not taken.has(letter)) is some(last) { return last }
-
-  lower = turn.letters_in([try gap.below])[0]
-  if taken.has(lower) { turn.letters_in([try gap.above]).last() } else { lower }
-}
+import ./testing/circle { Circle, ann, bo }
+import ./edits { Destination, LetterId, Selection }
+import ./testing/history { History, Length, Page, letters_shown }
+import ./testing/move_model { displaced, names, span, taken_unseen, with_typing }
 
 test "a move gathers its selection and the newcomers in it, and all the rest keeps its order" (
   seed: Int,
@@ -99,15 +18,14 @@ test "a move gathers its selection and the newcomers in it, and all the rest kee
   for turn in history.undisputed_turns() {
     :move(Selection { passages, .. }, _) = turn.change.action else continue
     if history.ruling_on(turn) is not none { continue }
-    before = Page.of(turn.before).letters()
-    after = Page.of(turn.after).letters()
+    was = Page.of(turn.before).letters()
+    now = Page.of(turn.after).letters()
     selection = with_typing(history, turn, passages)
     newcomers = displaced(history, turn)
 
     // Only a letter that the writer knew of, and that no unseen move has put there, parts a
     // selection.
-    stretches =
-      before.split_where(letter => not selection.has(letter) and not newcomers.has(letter))
+    stretches = was.split_where(letter => not selection.has(letter) and not newcomers.has(letter))
 
     var carried = List<LetterId>()
     for stretch in stretches {
@@ -117,8 +35,8 @@ test "a move gathers its selection and the newcomers in it, and all the rest kee
     }
 
     (start, end) = span(Page.of(turn.after), selection)
-    expect after[start..end] == carried
-    expect after[..start] + after[end..] == before.filter(letter => not carried.has(letter))
+    expect now[start..end] == carried
+    expect now[..start] + now[end..] == was.filter(letter => not carried.has(letter))
   }
 }
 
@@ -191,7 +109,7 @@ test "a move lands in its gap, which stays with the side that nobody has moved" 
   for turn in history.undisputed_turns() {
     :move(Selection { passages, .. }, Destination { gap, .. }) = turn.change.action else continue
     if history.ruling_on(turn) is not none { continue }
-    after = Page.of(turn.after).letters()
+    now = Page.of(turn.after).letters()
     (start, end) = span(Page.of(turn.after), with_typing(history, turn, passages))
     some(above) = gap.above else {
       expect start == 0
@@ -201,16 +119,16 @@ test "a move lands in its gap, which stays with the side that nobody has moved" 
     taken = taken_unseen(history, turn)
     upper = with_typing(history, turn, [above])
     if upper.last_where(letter => not taken.has(letter)) is some(last) {
-      expect after.get(start - 1) == last
+      expect now.get(start - 1) == last
     } else if gap.below is some(below) {
       lower = with_typing(history, turn, [below])
       if not lower.any(letter => taken.has(letter)) {
-        expect after.get(end) == lower[0]
+        expect now.get(end) == lower[0]
       } else if lower.all(letter => taken.has(letter)) {
-        expect start > 0 and upper.has(after[start - 1])
+        expect start > 0 and upper.has(now[start - 1])
       }
     } else {
-      expect end == after.size
+      expect end == now.size
     }
   }
 }
@@ -222,17 +140,17 @@ test "a move glues no paragraphs together, and only breaks one where it parts it
   history = History.random(seed, edits)
   for turn in history.undisputed_turns() {
     if turn.change.action is not :move(_, _) { continue }
-    before = Page.of(turn.before)
-    after = Page.of(turn.after)
+    was = Page.of(turn.before)
+    now = Page.of(turn.after)
     if history.ruling_on(turn) is not none {
-      expect after == before
+      expect now == was
       continue
     }
 
-    for at, letter in after.letters() {
-      was_after = before.letters().get(before.position(letter) - 1)
-      is_parted = after.letters().get(at - 1) != was_after
-      expect after.openings().has(letter) == (before.openings().has(letter) or is_parted)
+    for at, letter in now.letters() {
+      was_after = was.letters().get(was.position(letter) - 1)
+      is_parted = now.letters().get(at - 1) != was_after
+      expect now.openings().has(letter) == (was.openings().has(letter) or is_parted)
     }
   }
 }
@@ -256,12 +174,12 @@ test "a move is only overruled if it overlaps the winner, has its gap inside it,
       expect not taken.is_empty()
     } else {
       expect ruling.reason is :inside_itself
-      before = Page.of(turn.before)
-      (start, end) = span(before, selection)
+      was = Page.of(turn.before)
+      (start, end) = span(was, selection)
       upper = with_typing(history, turn, [gap.above else panic("the top is inside no selection")])
       newcomers = displaced(history, turn)
       expect upper.all(letter => newcomers.has(letter))
-      expect upper.any(letter => start < before.position(letter) < end)
+      expect upper.any(letter => start < was.position(letter) < end)
     }
   }
 }

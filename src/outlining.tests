@@ -1,30 +1,13 @@
 // Random sessions in chapters that have scenes, checked against rules 9 to 11 of NOTES.md.
 import random
-import ./circle { Circle, ann, before, bo }
+import ./testing/circle { Circle, ann, before, bo, contents }
 import ./edits { Action, EditId, Side }
-import ./history { History, Length }
+import ./testing/history { History, Length }
 import ./improvise
 import ./intents { Intent, Spot }
 import ./view { View }
 
 const story = "a b|#s|c d|e|f|#t|#u|g h|i|j"
-
-// Returns each scene's paragraphs by its title. The untitled scene's is "".
-pub fn contents(view: View) -> Map<Text, List<Text>> {
-  var scenes = Map<Text, List<Text>>(), title = ""
-  scenes[title] = []
-  for paragraph in view.paragraphs {
-    if paragraph.title is some(next) {
-      expect not scenes.has(next) and paragraph.letters.is_empty()
-      title = next
-      scenes[title] = []
-    } else {
-      scenes[title].push(paragraph.text())
-    }
-  }
-
-  scenes
-}
 
 test "every heading is there once, with its own title and no join, in the outline's order" (
   seed: Int,

@@ -1,8 +1,8 @@
 // A split at a replacement's start, checked against the same split made before the replacement.
 import random
-import ./circle { Circle, after, ann, before, bo, cy, either_way, one_first }
+import ./testing/circle { Circle, after, ann, before, bo, cy, either_way, one_first }
 import ./edits { Side }
-import ./history { Length }
+import ./testing/history { Length }
 import ./intents { Intent, Spot }
 
 const story = "ab|cdefgh|ij"

@@ -1,4 +1,4 @@
-import ./circle { Circle, after, ann, before, bo, cy }
+import ./testing/circle { Circle, after, ann, before, bo, cy }
 
 test "a repeated edit counts once, and an early one waits for its turn" {
   var circle = Circle("Rain.")

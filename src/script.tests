@@ -1,4 +1,4 @@
-import ./circle { after, before }
+import ./testing/circle { after, before }
 
 fn event_of(line: Str) -> Event { parse("writers Ann Zoë\n{line}").steps[0].event }
 

@@ -1,6 +1,6 @@
 // Splits and joins among erased letters, checked by what their writers saw on the page.
 import random
-import ./circle { Circle, after, ann, before, bo, either_way, one_first }
+import ./testing/circle { Circle, after, ann, before, bo, either_way, one_first }
 import ./edits { Side }
 import ./intents { Intent, Spot }
 

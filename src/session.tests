@@ -1,13 +1,5 @@
 import ./script
-
-const stormy = Faults { drop: 40, repeat: 40, crash: 30 }
-
-// Returns the output without its last line, which counts the faults.
-fn played(text: Str, faults: Faults = stormy, seed: Int = 1) -> Text {
-  var output = ""
-  play(script.parse(text), faults, seed, edit output)
-  output.cut_text("Messages: ").0
-}
+import ./testing/scripts { expect_copies, played }
 
 test "a script without waits has one outcome, whatever the faults" (faults: Faults, seed: Int) {
   text = """
@@ -43,30 +35,6 @@ test "each reason for overruling is explained" {
   expect played(opening + cycle).contains(
     `Bo's move of [C] through [D] (line 7), because another move put its destination inside it.`
   )
-}
-
-// Plays a script, by default with the command's own options, and expects this on every writer's
-// copy.
-fn expect_copies(
-  text: Str,
-  page: [Str],
-  rulings: [Str],
-  traffic: Str,
-  faults: Faults = Faults { drop: 20, repeat: 20, crash: 5 },
-  seed: Int = 1,
-) {
-  var body =
-    page.map(line => if line.starts_with("-- ") { "{line}\n\n" } else { "  {line}\n\n" }).join("")
-  if not rulings.is_empty() {
-    body.add(rulings.map(ruling => "Overruled: {ruling}\n").join("") + "\n")
-  }
-
-  story = script.parse(text)
-  var output = ""
-  play(story, faults, seed, edit output)
-  expect output
-    == story.names.map(name => "== {name}'s copy ==\n{body}").join("")
-      + "The copies agree. Overruled edits: {rulings.size}.\nMessages: {traffic}\n"
 }
 
 test "a split falls above all the words that a cowriter has typed before its letter" {

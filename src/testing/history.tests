@@ -1,11 +1,11 @@
 // Helpers for tests that check a random session edit by edit. They describe a chapter by its
 // letters and paragraph breaks, so that the checks needn't know of passages.
 import random
-import ./chapter { Chapter, Overruled }
+import ../chapter { Chapter, Overruled }
 import ./circle { Circle, after }
-import ./edits { Action, Break, Edit, EditId, LetterId, PassageId, Version }
-import ./improvise
-import ./view { Cursor, View }
+import ../edits { Action, Break, Edit, EditId, LetterId, PassageId, Place, Version }
+import ../improvise
+import ../view { Cursor, View }
 
 // A chapter's paragraphs. They include the erased letters, so that a check can always find a
 // letter. A join that's been parted at one of its breaks still hides its others here, so that each
@@ -204,6 +204,22 @@ pub fn History.anchor(self, letter: LetterId) -> LetterId? {
 // It's none for a letter of a paragraph that's new.
 pub fn History.root(self, letter: LetterId, seen: Version) -> LetterId? {
   if seen.has(letter.typed_by) { letter } else { @root(try @anchor(letter), seen) }
+}
+
+// Returns the first letter of the words that were typed just before this one, by the edit `now`,
+// without the splitter's knowledge. If there are none, it's the letter itself.
+pub fn History.opening_of(self, split: Turn, letter: LetterId, now: EditId) -> LetterId {
+  var opening = letter
+  for Turn { change, .. } in reverse @turns {
+    if change.action is :insert(place, _)
+        and place == Place { side: :before, letter }
+        and change.id.is_before(now) {
+      if split.change.seen.has(change.id) { break }
+      opening = LetterId { typed_by: change.id, index: 0 }
+    }
+  }
+
+  if opening == letter { letter } else { @opening_of(split, opening, now) }
 }
 
 // Returns the edits that typed at the very same spot as another at the same time, and those that

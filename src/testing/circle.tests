@@ -1,10 +1,10 @@
 // Helpers for tests in which writers edit their own replicas, with no network between them.
 import random { Rng }
-import ./chapter { Reason }
-import ./edits { Action }
-import ./intents { Intent, Spot, Words }
-import ./replica { Replica }
-import ./view { View }
+import ../chapter { Reason }
+import ../edits { Action }
+import ../intents { Intent, Spot, Words }
+import ../replica { Replica }
+import ../view { View }
 
 pub const ann = 0
 pub const bo = 1
@@ -37,6 +37,23 @@ pub fn Circle.text(edit self, writer: Size) -> Text {
   @view(writer).paragraphs
     .map(paragraph => if paragraph.title is some(title) { "#{title}" } else { paragraph.text() })
     .join("|")
+}
+
+// Returns each scene's paragraphs by its title. The untitled scene's is "".
+pub fn contents(view: View) -> Map<Text, List<Text>> {
+  var scenes = Map<Text, List<Text>>(), title = ""
+  scenes[title] = []
+  for paragraph in view.paragraphs {
+    if paragraph.title is some(next) {
+      expect not scenes.has(next) and paragraph.letters.is_empty()
+      title = next
+      scenes[title] = []
+    } else {
+      scenes[title].push(paragraph.text())
+    }
+  }
+
+  scenes
 }
 
 pub fn Circle.make(edit self, writer: Size, action: Action) {
