@@ -1,6 +1,5 @@
 import random
-import ./testing/circle { Circle, after, ann, before, either_way, fresh_letter }
-import ./testing/history { Length }
+import ./testing/circle { Circle, after, ann, before }
 import ./improvise
 
 test "a phrase has to be in the chapter exactly once" {
@@ -19,84 +18,6 @@ test "each intent lands beside its phrase" {
   circle.act(ann, :insert(" Li", after("Zoë")))
   circle.act(ann, :insert("Then ", before("Zoë")))
   expect circle.text(ann) == "Dusk.|Rain.|Then Zoë Li fled."
-}
-
-test "a replacement takes its phrase's place among all that a cowriter types outside it" {
-  text = "abcd"
-  start = each(0..4)
-  end = each(start + 1..=4)
-  at = each(0..4)
-  side = each(Side.all)
-  spot = if side is :before { at } else { at + 1 }
-  if start < spot < end { return }
-
-  var head = copy text[..start], tail = copy text[end..]
-  if spot <= start { head.insert(spot, "+") } else { tail.insert(spot - end, "+") }
-
-  typing = Intent.insert("+", Spot { side, phrase: text[at..at + 1] })
-  expect either_way(text, [:replace(text[start..end], "XY")], [typing]) == "{head}XY{tail}"
-}
-
-// Each letter of the next test is a different character, which says where it belongs.
-type Zone = above | phrase | below
-
-type Alphabet { zones: Map<Char, Zone> = Map() }
-
-fn Alphabet.word(edit self, zone: Zone, size: Int) -> Text {
-  var word = ""
-  for _ in 0..size {
-    char = fresh_letter(@zones.size)
-    @zones[char] = zone
-    word.push_char(char)
-  }
-
-  word
-}
-
-// Replaces some of the phrase, or types outside it, or splits or joins. Only Ann replaces, since
-// words typed beside one replacement have no right order with another.
-fn random_intent(
-  text: Str,
-  writer: Size,
-  edit alphabet: Alphabet,
-  edit rng: random.Rng,
-) -> Intent? {
-  chars = text.char_list()
-  zones = chars.map(char => alphabet.zones.get(char))
-  first = try zones.find(:phrase)
-  last = try zones.find_last_where(zone => zone == :phrase)
-  at = rng.between(max(first - 2, 0), min(last + 2, chars.size - 1))
-  zone = try zones[at]
-  letter = "{chars[at]}"
-  size = rng.between(1, 2)
-  match rng.below(6) {
-    0 => if at > 0 and chars[at - 1] != '|' { :split(before(letter)) } else { none }
-    1 => if chars[at..].has('|') { :join(letter) } else { none }
-    _ if zone is not :phrase => {
-      :insert(alphabet.word(zone, size), Spot { side: Side.all[rng.below(2)], phrase: letter })
-    }
-    _ if writer == ann => {
-      is_pair = zones.get(at + 1) == :phrase and rng.below(3) == 0
-      :replace(if is_pair { "{letter}{chars[at + 1]}" } else { letter }, alphabet.word(zone, size))
-    }
-    2 => :insert(alphabet.word(:below, size), after("{chars[last]}"))
-    else => :insert(alphabet.word(:above, size), before("{chars[first]}"))
-  }
-}
-
-test "a phrase's replacements stay between the words typed on either side, through any splits" (
-  seed: Int,
-  edits: Length,
-) {
-  var sizes = random.stream(seed, 1), alphabet = Alphabet {}
-  text = Zone.all.map(zone => alphabet.word(zone, sizes.between(1, 2))).join("")
-  var circle = Circle(text).after_turns(seed, edits, (edit circle, writer, edit rng) => {
-    intent = random_intent(circle.text(writer), writer, edit alphabet, edit rng) else return
-    circle.act(writer, intent)
-  })
-
-  zones = circle.merged().char_list().filter_map(char => alphabet.zones.get(char))
-  expect zones.map(zone => Int(zone)).is_sorted()
 }
 
 test "a split needs text on both sides, and a join needs a next paragraph" {

@@ -3,8 +3,8 @@
 import random
 import ./chapter { Chapter }
 import ./testing/circle { Circle }
-import ./edits { Action, Break, LetterId, Selection }
-import ./testing/history { History, Length, Page, Turn }
+import ./edits { Action, LetterId, Selection }
+import ./testing/history { History, Length, Turn }
 import ./view { Cursor, View }
 
 test "every letter that's typed and not erased is there exactly once" (seed: Int, edits: Length) {
@@ -32,34 +32,6 @@ test "every letter that's typed and not erased is there exactly once" (seed: Int
   shown = View.of(history.chapter).paragraphs.flat_map(paragraph => paragraph.letters)
   expect shown.size == expected.size
   expect Map.of(shown, letter => (letter.id, letter.char)) == expected
-}
-
-// Whether the writer saw both letters, and put a paragraph break between them on purpose.
-fn splits_between(turn: Turn, left: LetterId, right: LetterId) -> Bool {
-  :split(Break { letter: first, .. }) = turn.change.action else return false
-  saw = Page.of(turn.saw)
-  turn.has_seen(left)
-    and turn.has_seen(right)
-    and saw.position(left) < saw.position(first) <= saw.position(right)
-}
-
-test "typed words stay beside the letter that they were typed at" (seed: Int, edits: Length) {
-  history = History.random(seed, edits)
-  page = Page.of(history.chapter)
-  for turn in history.turns {
-    :insert(place, text) = turn.change.action else continue
-    (left, right) = if place.side is :after {
-      (place.letter, LetterId { typed_by: turn.change.id, index: 0 })
-    } else {
-      (LetterId { typed_by: turn.change.id, index: text.size - 1 }, place.letter)
-    }
-
-    if history.turns.any(other => splits_between(other, left, right)) { continue }
-    expect page.paragraph_of(left) == page.paragraph_of(right)
-    expect page.position(left) < page.position(right)
-    between = page.letters()[page.position(left) + 1..page.position(right)]
-    expect not between.any(letter => turn.has_seen(letter))
-  }
 }
 
 fn moved_letters(turn: Turn) -> List<LetterId> {

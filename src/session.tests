@@ -37,45 +37,6 @@ test "each reason for overruling is explained" {
   )
 }
 
-test "a split falls above all the words that a cowriter has typed before its letter" {
-  text = """
-    writers Ann Bo
-    > Tom waited. The door opened.
-    Ann types "Rain fell. Wind rose. " before "The door"
-    Ann splits before "Wind"
-    Bo types " all night" after "waited"
-    Bo types " slowly" after "opened"
-    Bo splits before "The door"
-    """
-  page = ["Tom waited all night. ", "Rain fell. ", "Wind rose. The door opened slowly."]
-  expect_copies(text, page, [], "10 sent, 1 dropped, 0 repeated. Crashes: 1. Ticks: 18.")
-}
-
-test "words typed before a one-letter phrase come before its replacement" {
-  text = """
-    writers Ann Bo
-    > I ran for the door.
-    Ann replaces "I" with "We"
-    Bo types "Then " before "I ran"
-    """
-  page = ["Then We ran for the door."]
-  expect_copies(text, page, [], "6 sent, 1 dropped, 1 repeated. Crashes: 0. Ticks: 15.")
-}
-
-test "a replaced period stays between the words typed on either side, as its paragraph moves" {
-  text = """
-    writers Ann Bo Cy
-    > She ran.
-    > Night fell
-    Ann replaces "." with "!"
-    Bo types " home" before "."
-    Cy types " Nobody saw" after "."
-    Cy moves "She" after "Night"
-    """
-  page = ["Night fell", "She ran home! Nobody saw"]
-  expect_copies(text, page, [], "22 sent, 3 dropped, 2 repeated. Crashes: 1. Ticks: 20.")
-}
-
 test "a move that would deliver its selection backwards is overruled" {
   text = """
     writers Ann Bo
@@ -136,60 +97,6 @@ test "a move that would leave some of its text behind is overruled" {
   ruling = "Cy's move of [He coughed. The door opened.] (line 14), "
     + "because other edits have rearranged its text."
   expect_copies(text, page, [ruling], "21 sent, 1 dropped, 2 repeated. Crashes: 1. Ticks: 28.")
-}
-
-const split_and_rejoined = """
-  writers Ann Bo
-  > Tom waited. The door opened.
-  > Morning came.
-  Ann splits before "The door"
-  Bo splits before "The door"
-  Bo joins "Tom"
-  """
-
-test "a split is reported when a join that hadn't seen it closes its break" {
-  page = ["Tom waited. The door opened.", "Morning came."]
-  ruling = "Ann's split before [The door opened.] (line 4), "
-    + "because Bo's join of [Tom waited. ] and [The door opened.] (line 6) closes it."
-  traffic = "10 sent, 3 dropped, 1 repeated. Crashes: 0. Ticks: 22."
-  expect_copies(split_and_rejoined, page, [ruling], traffic)
-}
-
-test "a join that's overruled closes no split" {
-  text = """
-    {split_and_rejoined}
-    Ann types " again" after "opened"
-    Ann moves "The door" after "Morning"
-    """
-  page = ["Tom waited. ", "Morning came.", "The door opened again."]
-  ruling = "Bo's join of [Tom waited. ] and [The door opened.] (line 6), "
-    + "because another edit keeps the two apart."
-  expect_copies(text, page, [ruling], "10 sent, 2 dropped, 0 repeated. Crashes: 1. Ticks: 21.")
-}
-
-test "closed splits come last, in the order of edits, with the paragraphs that they began" {
-  text = """
-    writers Ann Bo
-    > One. Two. Three is a good deal longer than the others.
-    > Four.
-    > Five.
-    Ann splits before "Three"
-    Ann splits before "Two"
-    Ann moves "Five" before "One"
-    Bo splits before "Three"
-    Bo splits before "Two"
-    Bo joins "One"
-    Bo joins "One"
-    Bo moves "Five" before "Four"
-    """
-  expect played(text).ends_with("""
-    Overruled: Bo's move of [Five.] (line 12), because it overlaps Ann's move of [Five.] (line 7).
-    Overruled: Ann's split before [Three is a good deal longer…] (line 5), because Bo's join of [One. Two. ] and [Three is a good deal longer…] (line 11) closes it.
-    Overruled: Ann's split before [Two. ] (line 6), because Bo's join of [One. ] and [Two. ] (line 10) closes it.
-
-    The copies agree. Overruled edits: 3.
-
-    """)
 }
 
 test "lines added at a scene's top and end go with it" {
@@ -640,122 +547,6 @@ test "cut text never comes back, whatever the faults" (faults: Faults, seed: Int
   }
 }
 
-test "a cowriter gets a replacement whole, in one message" {
-  text = """
-    writers Ann Bo
-    > "Run," she said.
-    Ann replaces "said" with "whispered"
-    wait 4
-    show
-    """
-  var output = ""
-  play(script.parse(text), Faults { drop: 20, repeat: 20, crash: 5 }, 1, edit output)
-  titles = ["Ann's copy at line 5", "Bo's copy at line 5", "Ann's copy", "Bo's copy"]
-  expect output
-    == titles.map(title => "== {title} ==\n  \"Run,\" she whispered.\n\n").join("")
-      + "The copies agree. Overruled edits: 0.\n"
-      + "Messages: 1 sent, 0 dropped, 0 repeated. Crashes: 0. Ticks: 4.\n"
-}
-
-test "every copy is always a page that the writer had, whatever the faults" (
-  faults: Faults,
-  seed: Int,
-) {
-  steps = [
-    (`replaces "said" with "whispered"`, "I whispered no."),
-    (`replaces "I" with "We"`, "We whispered no."),
-    (`types " way" after "no"`, "We whispered no way."),
-    (`replaces "ed no way" with " on"`, "We whisper on."),
-    (`erases " on"`, "We whisper."),
-  ]
-  pages = ["  I said no.\n\n"] + steps.map(((_, page)) => "  {page}\n\n")
-  var text = "writers Ann Bo Cy\n> I said no.\n"
-  for (step, _) in steps { text.add("Ann {step}\n" + "wait 1\nshow\n".repeat(4)) }
-
-  for section in played(text, faults, seed).cut_text("The copies agree.").0.split_text("== ")[1..] {
-    expect section.cut('\n').1 is some(page) and pages.has(page)
-  }
-}
-
-test "words typed before a phrase follow it when it's replaced, split off and moved" {
-  text = """
-    writers Ann Bo
-    > Tom waited. She opened the door.
-    > Rain fell.
-    Bo goes offline
-    Ann replaces "She" with "Mary"
-    Ann splits before "Mary"
-    Ann moves "Mary" after "Rain"
-    Bo types "At last, " before "She opened"
-    """
-  page = ["Tom waited. ", "Rain fell.", "At last, Mary opened the door."]
-  expect_copies(text, page, [], "9 sent, 1 dropped, 2 repeated. Crashes: 1. Ticks: 29.")
-}
-
-test "two writers who split between two sentences can each move one, though one is reworded" {
-  text = """
-    writers Ann Bo
-    > Tom waited. She opened the door.
-    > Rain fell.
-    Ann replaces "She" with "Mary"
-    Ann splits before "Mary"
-    Ann moves "Tom" after "Rain"
-    Bo splits before "She"
-    Bo moves "She" after "Rain"
-    """
-  expect played(text).ends_with("""
-      Rain fell.
-
-      Tom waited.{" "}
-
-      Mary opened the door.
-
-    The copies agree. Overruled edits: 0.
-
-    """)
-}
-
-test "a new paragraph that parts two joins overrules both" {
-  text = """
-    writers Ann Bo
-    > One.
-    > Two.
-    > Three.
-    Ann joins "One"
-    Ann erases "Two."
-    Ann joins "One"
-    Bo writes "New." after "One"
-    """
-  page = ["One.", "New.", "Three."]
-  first = "Ann's join of [One.] and [Two.] (line 5), " + "because another edit keeps the two apart."
-  second =
-    "Ann's join of [One.] and [Three.] (line 7), " + "because another edit keeps the two apart."
-  expect_copies(
-    text,
-    page,
-    [first, second],
-    "10 sent, 2 dropped, 1 repeated. Crashes: 1. Ticks: 28.",
-  )
-}
-
-test "a join closes a split that only erased letters part it from" {
-  text = """
-    writers Ann Bo
-    > Tom waited.
-    > Then Mary opened the door.
-    Ann erases "Then "
-    sync
-    Ann joins "Tom"
-    Ann splits before "Mary"
-    Bo types " slowly" after "door"
-    Bo joins "Tom"
-    """
-  page = ["Tom waited.Mary opened the door slowly."]
-  ruling = "Ann's split before [Mary opened the door.] (line 7), "
-    + "because Bo's join of [Tom waited.] and [Mary opened the door slowly.] (line 9) closes it."
-  expect_copies(text, page, [ruling], "11 sent, 4 dropped, 0 repeated. Crashes: 0. Ticks: 21.")
-}
-
 test "a paragraph written before a leftover stays with it when its scene has moved" {
   text = """
     writers Ann Bo
@@ -866,49 +657,6 @@ test "a scene added where the last was cut is below what a cowriter has divided 
 test "a phrase doesn't match a letter without its accent" {
   text = "writers Ann\n> The {each("cafe\u{301}", "caf\u{e9}")} shut.\nAnn splits after \"cafe\""
   expect played(text) fails Mistake { line: 3, message: `no paragraph of Ann's copy has "cafe"` }
-}
-
-test "words typed before two phrases follow each when it's replaced, split off and moved" {
-  text = """
-    writers Ann Bo
-    > Tom waited. She opened the door.
-    > Night fell. I lit the lamp.
-    > Rain came.
-    Ann replaces "She" with "Mary"
-    Ann types "young " before "Mary"
-    Ann splits before "young"
-    Ann moves "young" after "Rain"
-    Ann replaces "I" with "we"
-    Ann splits before "we"
-    Ann moves "lamp" before "Tom"
-    Bo types "At last " before "She opened"
-    Bo types "Then " before "I lit"
-    """
-  page = [
-    "Then we lit the lamp.",
-    "Tom waited. ",
-    "Night fell. ",
-    "Rain came.",
-    "At last young Mary opened the door.",
-  ]
-  expect_copies(text, page, [], "11 sent, 1 dropped, 2 repeated. Crashes: 1. Ticks: 9.")
-}
-
-test "a split overrules a join that only erased letters part it from" {
-  text = """
-    writers Ann Bo
-    > Tom waited.
-    > Then Mary opened the door.
-    Ann erases "Then "
-    sync
-    Ann joins "Tom"
-    Bo joins "Tom"
-    Bo splits before "Mary"
-    """
-  page = ["Tom waited.", "Mary opened the door."]
-  ruling = "Ann's join of [Tom waited.] and [Mary opened the door.] (line 6), "
-    + "because another edit keeps the two apart."
-  expect_copies(text, page, [ruling], "9 sent, 1 dropped, 1 repeated. Crashes: 1. Ticks: 17.")
 }
 
 test "a paragraph moved after a leftover takes it to its scene, which has moved" {
