@@ -5,9 +5,7 @@ import ./edits { EditId, LetterId, Side }
 import ./testing/history { Length, letters_shown }
 import ./improvise
 import ./intents { Intent, Spot }
-import ./testing/cut_sessions {
-  history_with_cuts, intent_with_cuts, many_scenes, session_with_cuts,
-}
+import ./testing/cut_sessions { history_with_cuts, many_scenes, session_with_cuts }
 import ./view { View }
 
 test "on my own copy, a cut removes that scene and changes no other" (seed: Int, edits: Length) {
@@ -114,57 +112,6 @@ fn improvised(start: Circle, seed: Int, edits: Length) -> (Text, List<Size>) {
   })
 
   (circle.merged(), circle.rulings().map(((writer, _)) => writer))
-}
-
-// Returns an edit that moves nothing. Most are of the kinds that make or use leftovers.
-fn unmoving_intent(view: View, new: Str, side: Side, edit rng: random.Rng) -> Intent? {
-  if rng.below(2) == 0 {
-    letter = try rng.choice(view.texts().join("").char_list())
-    return :write(new, Spot { side, phrase: "{letter}" })
-  }
-
-  intent = try intent_with_cuts(view, new, edit rng)
-  if intent is :move(_, _, _) | :move_in(_, _, _) | :move_scene(_, _, _) { none } else { intent }
-}
-
-// Each paragraph that's written beside another has to end up on that side of it.
-fn expect_sides_kept(seed: Int, edits: Length, usual_side: Side) {
-  var pairs = List<(Text, Text)>()
-  var circle = Circle("a|#s|b|c|#t|d|e").after_turns(
-    seed,
-    edits,
-    (edit circle, writer, edit rng) => {
-      new = circle.fresh_text()
-      intent = unmoving_intent(circle.view(writer), new, usual_side, edit rng) else return
-      circle.act(writer, intent) catch _ { return }
-      if intent is :write(text, some(Spot { side, phrase })) and side == usual_side {
-        pairs.push(if side is :before { (text, phrase) } else { (phrase, text) })
-      }
-    },
-    send_one_in: 2,
-  )
-
-  // This has the erased letters too.
-  _ = circle.merged()
-  chars = circle.copies[ann].chapter().passages
-    .flat_map(passage => passage.letters.map(letter => "{letter.char}"))
-  for (upper, lower) in pairs {
-    expect chars.find(upper) is some(at) and chars[at..].has(lower)
-  }
-}
-
-test "a paragraph that I write before another is above it, if nobody moves anything" (
-  seed: Int,
-  edits: Length,
-) {
-  expect_sides_kept(seed, edits, :before)
-}
-
-test "a paragraph that I write after another is below it, if nobody moves anything" (
-  seed: Int,
-  edits: Length,
-) {
-  expect_sides_kept(seed, edits, :after)
 }
 
 test "what I put among leftovers goes with my scene, whether a move of that is earlier or later" (

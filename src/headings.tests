@@ -48,19 +48,6 @@ test "a title that's taken by its turn gets the lowest free number" {
   expect circle.merged() == "#s (3)|A|#s (4)|#s (2)|B|#s|C"
 }
 
-test "a scene's top and end stay put when the paragraph beside them is moved" {
-  away: List<Intent> = [:move("B", "B", after("C"))]
-  write: List<Intent> = [:write("X", each(before("B"), after("B")))]
-  expect either_way("A|#s|B|#t|C", away, write) == "A|#s|X|#t|C|B"
-  expect either_way("B|#t|C", away, write) == "X|#t|C|B"
-}
-
-test "the end of a scene that's been divided is the end of its last piece" {
-  by_ann: List<Intent> = [:divide("n", "B"), :move("C", "C", after("D"))]
-  top = each("", "#s|")
-  expect either_way("{top}A|B|C|#t|D", by_ann, [:write("X", after("C"))]) == "{top}A|#n|B|X|#t|D|C"
-}
-
 test "a paragraph can be written or moved to the end of a scene, even an empty one" {
   var circle = Circle("A|B|#st|C|#u|#v")
   circle.act(ann, :write_in("X", "st"))
@@ -71,24 +58,6 @@ test "a paragraph can be written or moved to the end of a scene, even an empty o
 
   title = each("s", "St", "st ")
   expect circle.act(ann, :write_in("Z", title)) fails :unknown_title(_)
-}
-
-test "my text stays in its scene if the paragraph beside it never arrived there" {
-  by_bo: List<Intent> = [
-    :move_in("A", "B", "t"),
-    each(Intent.write_in("X", "t"), Intent.write("X", after("B"))),
-  ]
-  expect one_first("#s|A|B|#t|C|#u", [:move_in("A", "A", "u")], by_bo).merged()
-    == "#s|B|#t|C|X|#u|A"
-}
-
-test "a gap goes to another scene with the paragraphs on both of its sides" {
-  writing: List<Intent> = [
-    :write("X", after("A")),
-    :write("Y", after("X")),
-    :write("W", after("A")),
-  ]
-  expect either_way("#s|A|B|#t|C", [:move_in("A", "B", "t")], writing) == "#s|#t|C|A|W|X|Y|B"
 }
 
 test "a writer adds scenes and moves them, below the untitled one" {
@@ -172,9 +141,4 @@ test "a heading among paragraphs that move goes with them, and divides the scene
   (title, text) = each(("s", "#t|D|A|#n|B|E|#u|#s|C"), ("t", "#s|C|#u|#t|D|A|#n|B|E"))
   circle.act(cy, :move_scene(title, :after, "u"))
   expect circle.merged() == text
-}
-
-test "a scene's end doesn't follow my paragraph when a cowriter's move carries that out" {
-  by_bo: List<Intent> = [:write("N", after("A")), :erase("B"), :write_in("X", "s")]
-  expect one_first("#s|A|B|#t", [:move_in("A", "B", "t")], by_bo).merged() == "#s|X|#t|A|N"
 }

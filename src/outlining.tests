@@ -2,19 +2,17 @@
 import random
 import ./testing/circle { Circle, ann, before, bo, contents }
 import ./edits { Action, EditId, Side }
-import ./testing/history { History, Length }
+import ./testing/history { History, Length, few_scenes }
 import ./improvise
 import ./intents { Intent, Spot }
 import ./view { View }
-
-const story = "a b|#s|c d|e|f|#t|#u|g h|i|j"
 
 test "every heading is there once, with its own title and no join, in the outline's order" (
   seed: Int,
   edits: Length,
 ) {
   var headings = Set<EditId>()
-  for turn in History.random(seed, edits, story).turns {
+  for turn in History.random(seed, edits, few_scenes).turns {
     if turn.change.action is :divide(_, _) | :add_scene(_, _) { _ = headings.add(turn.change.id) }
     expect contents(View.of(turn.after)).size == headings.size + 1
 
@@ -30,7 +28,7 @@ test "every heading is there once, with its own title and no join, in the outlin
 }
 
 test "a scene move changes nothing that any scene holds" (seed: Int, edits: Length) {
-  for turn in History.random(seed, edits, story).turns {
+  for turn in History.random(seed, edits, few_scenes).turns {
     if turn.change.action is :move_scene(_, _) {
       expect contents(View.of(turn.after)) == contents(View.of(turn.before))
     }
@@ -48,7 +46,7 @@ test "each scene holds just what I put there, however a cowriter moves scenes me
   seed: Int,
   edits: Length,
 ) {
-  var start = Circle(story), expected = contents(start.view(bo))
+  var start = Circle(few_scenes), expected = contents(start.view(bo))
   var circle = start.after_turns(seed, edits, (edit circle, writer, edit rng) => {
     expect contents(circle.view(bo)) == expected
     circle.make(writer, draw(circle.view(writer), writer != bo, edit rng))
@@ -58,23 +56,6 @@ test "each scene holds just what I put there, however a cowriter moves scenes me
   expect contents(circle.view(bo)) == expected
   _ = circle.merged()
   expect contents(circle.view(bo)) == expected
-}
-
-test "a paragraph that I write at a scene's end is in it, whichever moves are overruled" (
-  seed: Int,
-  edits: Length,
-) {
-  var circle = Circle(story).after_turns(seed, edits, (edit circle, writer, edit rng) => {
-    action = improvise.random_action(circle.view(writer), edit rng)
-    if action is :move(_, _) | :move_scene(_, _) { circle.make(writer, action) }
-  }, send_one_in: none)
-
-  // This puts Bo's paragraph last.
-  circle.idle(bo, edits)
-  title = each("s", "t", "u")
-  circle.act(bo, :write_in("X", title))
-  circle.sync()
-  expect contents(circle.view(bo))[title].has("X")
 }
 
 // Spells each scene as one paragraph. In the next test, each of a scene's paragraphs is one letter,
@@ -133,11 +114,11 @@ fn losers(edit circle: Circle) -> List<(Size, Bool)> {
 }
 
 test "edits to scenes are improvised, but only on a copy that has a heading" {
-  text = each("a|b", story)
+  text = each("a|b", few_scenes)
   var rng = random.new(1), circle = Circle(text)
   view = circle.view(ann)
   actions = List.filled_by(500, _ => improvise.random_action(view, edit rng))
-  expect actions.any(action => action is :divide(_, _)) == (text == story)
-  expect actions.any(action => action is :add_scene(_, _)) == (text == story)
-  expect actions.any(action => action is :move_scene(_, _)) == (text == story)
+  expect actions.any(action => action is :divide(_, _)) == (text == few_scenes)
+  expect actions.any(action => action is :add_scene(_, _)) == (text == few_scenes)
+  expect actions.any(action => action is :move_scene(_, _)) == (text == few_scenes)
 }

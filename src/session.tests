@@ -37,68 +37,6 @@ test "each reason for overruling is explained" {
   )
 }
 
-test "a move that would deliver its selection backwards is overruled" {
-  text = """
-    writers Ann Bo
-    > Who is it?
-    > The lamp went out.
-    > A knock came.
-    > Rain fell.
-    > Morning.
-    Ann moves "lamp" after "Morning"
-    Bo moves "Who is" through "lamp" after "knock"
-    Bo moves "knock" through "Who is" after "Rain"
-    """
-  page = ["Who is it?", "A knock came.", "Rain fell.", "Morning.", "The lamp went out."]
-  overlap = "Bo's move of [Who is it?] through [The lamp went out.] (line 8), "
-    + "because it overlaps Ann's move of [The lamp went out.] (line 7)."
-  backwards = "Bo's move of [A knock came.] through [Who is it?] (line 9), "
-    + "because other edits have rearranged its text."
-  traffic = "10 sent, 3 dropped, 1 repeated. Crashes: 0. Ticks: 22."
-  expect_copies(text, page, [overlap, backwards], traffic)
-}
-
-test "a selection that has come apart but is still in order moves" {
-  text = """
-    writers Ann Bo
-    > A knock came.
-    > The lamp went out.
-    > Who is it?
-    > Rain fell.
-    > Morning.
-    Ann moves "lamp" before "knock"
-    Bo moves "lamp" after "Morning"
-    Bo moves "knock" through "Who is" after "Rain"
-    """
-  page = ["The lamp went out.", "Rain fell.", "A knock came.", "Who is it?", "Morning."]
-  overlap = "Bo's move of [The lamp went out.] (line 8), "
-    + "because it overlaps Ann's move of [The lamp went out.] (line 7)."
-  expect_copies(text, page, [overlap], "10 sent, 3 dropped, 1 repeated. Crashes: 0. Ticks: 22.")
-}
-
-test "a move that would leave some of its text behind is overruled" {
-  text = """
-    writers Ann Bo Cy
-    > Tom waited. The door opened.
-    > Morning came.
-    Ann goes offline
-    Ann types "He coughed. " after "waited. "
-    Bo types "Rain fell. Wind rose. " after "waited. "
-    sync
-    Bo goes offline
-    Ann goes online
-    sync
-    Bo splits before "Wind"
-    Cy splits before "Wind"
-    Cy splits before "He coughed"
-    Cy moves "door" after "Morning"
-    """
-  page = ["Tom waited. Rain fell. ", "He coughed. ", "Wind rose. The door opened.", "Morning came."]
-  ruling = "Cy's move of [He coughed. The door opened.] (line 14), "
-    + "because other edits have rearranged its text."
-  expect_copies(text, page, [ruling], "21 sent, 1 dropped, 2 repeated. Crashes: 1. Ticks: 28.")
-}
-
 test "lines added at a scene's top and end go with it" {
   text = """
     writers Ann Bo
@@ -680,41 +618,4 @@ test "a paragraph moved after a leftover takes it to its scene, which has moved"
     "-- Dawn --", "Morning came.", "-- Storm --", "The storm came.", "Gulls cried.", "Wind rose.",
   ]
   expect_copies(text, page, [], "22 sent, 1 dropped, 2 repeated. Crashes: 0. Ticks: 27.")
-}
-
-test "an answer follows its question when the paragraphs on both sides of it are moved" {
-  text = """
-    writers Ann Bo Cy
-    > Dusk fell.
-    > Who is there?
-    > Rain came.
-    > Tom waited.
-    > Morning came.
-    Ann moves "Who" after "Morning"
-    Bo moves "Rain" before "Dusk"
-    Cy writes "Only me." after "Who"
-    """
-  page = ["Rain came.", "Dusk fell.", "Tom waited.", "Morning came.", "Who is there?", "Only me."]
-  expect_copies(text, page, [], "15 sent, 1 dropped, 3 repeated. Crashes: 0. Ticks: 12.")
-}
-
-test "a move into a selection that has been moved into its own is reported" {
-  text = """
-    writers Ann Bo
-    > The storm reached the island at dusk.
-    > Mira climbed the stairs.
-    > Tom waited.
-    > Morning came.
-    Ann moves "Tom" through "Morning" after "storm"
-    Bo moves "storm" through "Mira" after "Tom"
-    """
-  page = [
-    "The storm reached the island at dusk.",
-    "Tom waited.",
-    "Morning came.",
-    "Mira climbed the stairs.",
-  ]
-  ruling = "Bo's move of [The storm reached the islan…] through [Mira climbed the stairs.] "
-    + "(line 7), because another move put its destination inside it."
-  expect_copies(text, page, [ruling], "6 sent, 1 dropped, 1 repeated. Crashes: 0. Ticks: 15.")
 }

@@ -81,6 +81,9 @@ pub data History { turns: List<Turn>, chapter: Chapter }
 
 pub type Length = Int where 2 <= it <= 60
 
+// A chapter with an untitled scene, an empty one and two others.
+pub const few_scenes = "a b|#s|c d|e|f|#t|#u|g h|i|j"
+
 // Three writers edit a very short chapter, so that their edits collide, and now and then one passes
 // its edits to another. At the end their copies are merged, and have to agree.
 pub fn History.random(seed: Int, edits: Length, text: Str = "a b|c d e|f|g h") -> History {

@@ -1,9 +1,85 @@
-// Random sessions, checked for what a move takes and where it lands among other people's edits.
+// What a move that stands takes along. gaps.tests has where it lands.
 import random
-import ./testing/circle { Circle, ann, bo }
-import ./edits { Destination, LetterId, Selection }
-import ./testing/history { History, Length, Page, letters_shown }
-import ./testing/move_model { displaced, names, span, taken_unseen, with_typing }
+import ../edits { LetterId, Selection }
+import ../intents { Intent }
+import ../testing/circle { Circle, after, ann, before, bo, either_way, one_first }
+import ../testing/history { History, Length, Page, letters_shown }
+import ../testing/move_model { displaced, names, span, with_typing }
+import ../testing/scripts { expect_copies }
+
+test "a writer moves one paragraph or several, up or down" {
+  var circle = Circle("A|B|C|D")
+  circle.act(ann, :move("A", "A", after("D")))
+  expect circle.text(ann) == "B|C|D|A"
+  circle.act(ann, :move("D", "A", before("B")))
+  circle.act(ann, :move("D", "A", after("B")))
+  expect circle.merged() == "B|D|A|C"
+  expect circle.rulings().is_empty()
+}
+
+test "a move takes every piece of a paragraph that a cowriter splits" {
+  splits: List<Intent> = [:split(before("D")), :split(before("C"))]
+  expect either_way("A|BCD|E", [:move("B", "B", after("E"))], splits) == "A|E|B|C|D"
+}
+
+test "a moved tail takes the pieces that a cowriter splits from it" {
+  moving: List<Intent> = [:split(before("B")), :move("B", "B", after("E"))]
+  expect either_way("ABC|E", moving, [:split(before("C"))]) == "A|E|B|C"
+  expect either_way("ABC|E", moving, [:split(before("B"))]) == "A|E|BC"
+}
+
+test "a paragraph that's written or moved into a selection goes with it, and one at its edge stays" {
+  moving: List<Intent> = [:move("B", "C", before("A"))]
+  expect either_way("A|B|C|D|E", moving, [:write("X", after("B"))]) == "B|X|C|A|D|E"
+  expect either_way("A|B|C|D|E", moving, [:move("E", "E", after("B"))]) == "B|E|C|A|D"
+  expect either_way("A|B|C|D|E", moving, [:write("X", after("C"))]) == "B|C|A|X|D|E"
+  expect either_way("A|B|C|D|E", moving, [:move("E", "E", after("C"))]) == "B|C|A|E|D"
+}
+
+test "a selection that's moved into mine goes with mine, even if I've added a paragraph to it" {
+  by_bo: List<Intent> = [:write("N", after("D")), :move("A", "B", after("C"))]
+  whole: List<Intent> = [:move("D", "E", after("A"))]
+  one_by_one: List<Intent> = [:move("D", "D", after("A")), :move("E", "E", after("D"))]
+  expect one_first("A|B|C|D|E", each(whole, one_by_one), by_bo).merged() == "C|A|D|N|E|B"
+  expect one_first("A|B|C|D|E", by_bo, whole).merged() == "C|A|D|N|E|B"
+
+  // Here the new paragraph comes first, and Ann's move carries it.
+  var circle = Circle("A|B|C|D|E")
+  circle.act(ann, :write("N", after("D")))
+  circle.act(bo, :move("D", "E", after("A")))
+  circle.act(ann, :move("A", "B", after("C")))
+  expect circle.merged() == "C|A|D|N|E|B"
+}
+
+test "a move that builds on an overruled one takes only the passages that it names" {
+  by_bo: List<Intent> = [:move("D", "E", after("A")), :move("A", "D", after("F"))]
+  var circle = one_first("A|B|C|D|E|F", [:move("E", "E", before("A"))], by_bo)
+  expect circle.merged() == "E|B|C|F|A|D"
+}
+
+test "a move that builds on an overruled one leaves a piece of another paragraph behind" {
+  by_ann: List<Intent> = [:split(before("C")), :move("B", "B", after("E"))]
+  by_bo: List<Intent> = [:move("B", "B", before("A")), :move("A", "D", after("E"))]
+  expect one_first("A|BC|D|E", by_ann, by_bo).merged() == "C|E|A|D|B"
+}
+
+test "a selection that has come apart but is still in order moves" {
+  text = """
+    writers Ann Bo
+    > A knock came.
+    > The lamp went out.
+    > Who is it?
+    > Rain fell.
+    > Morning.
+    Ann moves "lamp" before "knock"
+    Bo moves "lamp" after "Morning"
+    Bo moves "knock" through "Who is" after "Rain"
+    """
+  page = ["The lamp went out.", "Rain fell.", "A knock came.", "Who is it?", "Morning."]
+  overlap = "Bo's move of [The lamp went out.] (line 8), "
+    + "because it overlaps Ann's move of [The lamp went out.] (line 7)."
+  expect_copies(text, page, [overlap], "10 sent, 3 dropped, 1 repeated. Crashes: 0. Ticks: 22.")
+}
 
 test "a move gathers its selection and the newcomers in it, and all the rest keeps its order" (
   seed: Int,
@@ -101,38 +177,6 @@ test "whatever has come between my selection's paragraphs goes with it" (seed: I
   expect circle.merged().starts_with(selection)
 }
 
-test "a move lands in its gap, which stays with the side that nobody has moved" (
-  seed: Int,
-  edits: Length,
-) {
-  history = History.random(seed, edits)
-  for turn in history.undisputed_turns() {
-    :move(Selection { passages, .. }, Destination { gap, .. }) = turn.change.action else continue
-    if history.ruling_on(turn) is not none { continue }
-    now = Page.of(turn.after).letters()
-    (start, end) = span(Page.of(turn.after), with_typing(history, turn, passages))
-    some(above) = gap.above else {
-      expect start == 0
-      continue
-    }
-
-    taken = taken_unseen(history, turn)
-    upper = with_typing(history, turn, [above])
-    if upper.last_where(letter => not taken.has(letter)) is some(last) {
-      expect now.get(start - 1) == last
-    } else if gap.below is some(below) {
-      lower = with_typing(history, turn, [below])
-      if not lower.any(letter => taken.has(letter)) {
-        expect now.get(end) == lower[0]
-      } else if lower.all(letter => taken.has(letter)) {
-        expect start > 0 and upper.has(now[start - 1])
-      }
-    } else {
-      expect end == now.size
-    }
-  }
-}
-
 test "a move glues no paragraphs together, and only breaks one where it parts its letters" (
   seed: Int,
   edits: Length,
@@ -151,35 +195,6 @@ test "a move glues no paragraphs together, and only breaks one where it parts it
       was_after = was.letters().get(was.position(letter) - 1)
       is_parted = now.letters().get(at - 1) != was_after
       expect now.openings().has(letter) == (was.openings().has(letter) or is_parted)
-    }
-  }
-}
-
-test "a move is only overruled if it overlaps the winner, has its gap inside it, or is reordered" (
-  seed: Int,
-  edits: Length,
-) {
-  history = History.random(seed, edits)
-  for turn in history.undisputed_turns() {
-    :move(Selection { passages, .. }, Destination { gap, .. }) = turn.change.action else continue
-    ruling = history.ruling_on(turn) else continue
-    selection = with_typing(history, turn, passages)
-    taken = taken_unseen(history, turn)
-    if ruling.reason is :overlaps(id) {
-      winner = history.turns.first_where(other => other.change.id == id) else panic("no such edit")
-      expect selection.any(letter => taken.has(letter) and names(history, winner, letter))
-    } else if ruling.reason is :rearranged {
-      chosen = turn.chosen_in(passages)
-      expect selection.filter(letter => chosen.has(letter)) != chosen
-      expect not taken.is_empty()
-    } else {
-      expect ruling.reason is :inside_itself
-      was = Page.of(turn.before)
-      (start, end) = span(was, selection)
-      upper = with_typing(history, turn, [gap.above else panic("the top is inside no selection")])
-      newcomers = displaced(history, turn)
-      expect upper.all(letter => newcomers.has(letter))
-      expect upper.any(letter => start < was.position(letter) < end)
     }
   }
 }
