@@ -10,10 +10,36 @@ opening() {
   }'
 }
 
+# Gives each paragraph a scene of its own.
+opening_in_scenes() {
+  opening | awk '/^>/ { print "scene \"" NR - 1 "\"" } { print }'
+}
+
 # Prints the paragraphs and headings of one writer's final copy.
 copy_of() {
   awk -v title="== $1's copy ==" '/^==/ { is_wanted = ($0 == title) } is_wanted && /^(  |-- )/' out
 }
+
+# Plays the file `story` with these options, and expects every writer to end with the same copy.
+# That is left in the file `merged`, and the whole output in `out`.
+play() {
+  "$PROGRAM" story "$@" > out
+  copy_of Ann > merged
+  for writer in Bo Cy; do copy_of "$writer" | diff merged -; done
+}
+
+play_in_a_storm() {
+  play --drop 50 --repeat 50 --crash 20
+}
+
+# Expects the file `expected` as the merged copy, once this sed script has edited that, and nothing
+# to be overruled.
+expect_merged() {
+  sed "$1" merged | diff expected -
+  grep -q 'Overruled edits: 0\.' out
+}
+
+without_filler='s/ rain//g'
 
 # Ann reverses the paragraphs, while Bo types in each of them offline.
 {
@@ -28,10 +54,9 @@ copy_of() {
   }'
 } > story
 
-"$PROGRAM" story --drop 50 --repeat 50 --crash 20 > out
+play_in_a_storm
 opening | sed -n 's/^> (\([0-9]*\))/  (\1) note\1/p' | sort -t '(' -k 2 -n -r > expected
-for writer in Ann Bo Cy; do copy_of "$writer" | diff expected -; done
-grep -q 'Overruled edits: 0\.' out
+expect_merged ''
 
 # Everyone makes random edits, and Cy is offline for half of them.
 {
@@ -39,16 +64,9 @@ grep -q 'Overruled edits: 0\.' out
   printf '%s\n' 'improvise 250' 'Cy goes offline' 'improvise 500' 'Cy goes online' 'improvise 250'
 } > story
 
-"$PROGRAM" story > out
-copy_of Ann > expected
-[ "$(wc -w < expected)" -gt 10000 ]
-for writer in Bo Cy; do copy_of "$writer" | diff expected -; done
+play
+[ "$(wc -w < merged)" -gt 10000 ]
 grep -q "^Overruled: .*'s move of .* it overlaps " out
-
-# Gives each paragraph a scene of its own.
-opening_in_scenes() {
-  opening | awk '/^>/ { print "scene \"" NR - 1 "\"" } { print }'
-}
 
 # Ann reverses the scenes, while Bo adds a closing line to each of them offline.
 {
@@ -63,10 +81,9 @@ opening_in_scenes() {
   }'
 } > story
 
-"$PROGRAM" story --drop 50 --repeat 50 --crash 20 > out
+play_in_a_storm
 awk 'BEGIN { for (s = 200; s >= 1; s--) print "-- " s " --\n  (" s ")\n  end" s }' > expected
-for writer in Ann Bo Cy; do copy_of "$writer" | sed 's/ rain//g' | diff expected -; done
-grep -q 'Overruled edits: 0\.' out
+expect_merged "$without_filler"
 
 # Everyone makes random edits to those scenes.
 {
@@ -74,11 +91,9 @@ grep -q 'Overruled edits: 0\.' out
   printf '%s\n' 'Cy goes offline' 'improvise 500'
 } > story
 
-"$PROGRAM" story > out
-copy_of Ann > expected
-[ "$(grep -c '^-- ' expected)" -gt 200 ]
-[ -z "$(grep '^-- ' expected | sort | uniq -d)" ]
-for writer in Bo Cy; do copy_of "$writer" | diff expected -; done
+play
+[ "$(grep -c '^-- ' merged)" -gt 200 ]
+[ -z "$(grep '^-- ' merged | sort | uniq -d)" ]
 
 # Ann cuts every other scene, while Bo types in each of them offline.
 {
@@ -93,10 +108,9 @@ for writer in Bo Cy; do copy_of "$writer" | diff expected -; done
   }'
 } > story
 
-"$PROGRAM" story --drop 50 --repeat 50 --crash 20 > out
+play_in_a_storm
 awk 'BEGIN { for (s = 1; s < 200; s += 2) print "-- " s " --\n  (" s ")\n  note" s + 1 }' > expected
-for writer in Ann Bo Cy; do copy_of "$writer" | sed 's/ rain//g' | diff expected -; done
-grep -q 'Overruled edits: 0\.' out
+expect_merged "$without_filler"
 
 # Ann rewords the end of each paragraph and splits that off, while Bo types there offline.
 {
@@ -112,10 +126,9 @@ grep -q 'Overruled edits: 0\.' out
   }'
 } > story
 
-"$PROGRAM" story --drop 50 --repeat 50 --crash 20 > out
+play_in_a_storm
 awk 'BEGIN { for (p = 1; p <= 200; p++) print "  (" p ") \n  note [" p "] end" }' > expected
-for writer in Ann Bo Cy; do copy_of "$writer" | sed 's/ rain//g' | diff expected -; done
-grep -q 'Overruled edits: 0\.' out
+expect_merged "$without_filler"
 
 # Ann writes after the leftovers of every other scene, while Cy reverses the rest offline.
 {
@@ -132,9 +145,8 @@ grep -q 'Overruled edits: 0\.' out
   }'
 } > story
 
-"$PROGRAM" story > out
+play
 awk 'BEGIN {
   for (s = 200; s >= 2; s -= 2) print "-- " s - 1 " --\n  (" s - 1 ")\n  left" s ".\n  end" s
 }' > expected
-for writer in Ann Bo Cy; do copy_of "$writer" | sed 's/ rain//g' | diff expected -; done
-grep -q 'Overruled edits: 0\.' out
+expect_merged "$without_filler"
