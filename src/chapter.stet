@@ -66,7 +66,9 @@ fn Passage.unseen_moves(self, seen: Version) -> List<EditId> {
 fn Passage.is_new_to(self, seen: Version) -> Bool {
   claim result == is_newcomer(self, seen)
 
-  not seen.has(@written_by) or not @unseen_moves(seen).is_empty()
+  not seen.has(@written_by)
+    or @unseen_move(seen) is not none
+    or @brought_by.any(id => not seen.has(id))
 }
 
 // Why an edit was overruled.

@@ -156,9 +156,11 @@ pub fn View.of(take chapter: Chapter) -> View {
         == times_titled(chapter.passages[..at], title)
     }
 
-    letters = passage.letters
-      .filter(letter => not letter.is_erased)
-      .map(letter => VisibleLetter { id: letter.id, char: letter.char })
+    letters = passage.letters.filter_map(letter => {
+      if letter.is_erased { none } else { VisibleLetter { id: letter.id, char: letter.char } }
+    })
+
+    prove letters == visible_in([passage])
     if chapter.is_joined_above(passage)
         and passage.title is none
         and edit paragraphs.last() is some(paragraph)
