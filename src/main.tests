@@ -2,6 +2,7 @@
 import server/scenarios { CommandResult, run_command, start_command }
 
 const lighthouse: [u8] = embed "../examples/lighthouse.txt"
+const train: [u8] = embed "../examples/train.txt"
 const scenes: [u8] = embed "../examples/scenes.txt"
 
 fn with_tool(check: fn()) {
@@ -22,6 +23,21 @@ const merged = """
 
   Overruled: Bo's move of
   """
+
+test "the example in README.md prints what it shows" with scenarios {
+  with_tool(() => {
+    scenarios.write_file("story", train)
+    page = "  \"Run,\" she whispered.\n\n  The storm came at dusk.\n\n  The lamp went out.\n\n"
+      + "Overruled: Bo's move of [\"Run,\" she whispered.] (line 10), "
+      + "because it overlaps Ann's move of [\"Run,\" she said.] (line 8).\n\n"
+    expect run_command("story") == CommandResult {
+      exit_code: 0,
+      stdout: "== Ann's copy ==\n{page}== Bo's copy ==\n{page}"
+        + "The copies agree. Overruled edits: 1.\n"
+        + "Messages: 5 sent, 0 dropped, 2 repeated. Crashes: 0. Ticks: 13.\n",
+    }
+  })
+}
 
 test "the example's dialogue follows its scene, and the overlapping move is reported"
     with scenarios {
