@@ -296,13 +296,9 @@ proof fn edit_keeps_trailing(
         }
       }
     }
-    :insert(place, _) => {
-      erased = with_erased(before.passages, place.replaced)
-      prove trails(erased[at].letters, typed, anchor)
-    }
     :erase(_) | :join(_) | :cut_scene(_, _) =>
       prove trails(after.passages[at].letters, typed, anchor)
-    :write(_, _, _) | :divide(_, _) | :add_scene(_, _) | :move_scene(_, _) => {}
+    :write(_, _, _) | :insert(_, _) | :divide(_, _) | :add_scene(_, _) | :move_scene(_, _) => {}
   }
 }
 

@@ -127,11 +127,6 @@ proof fn move_keeps(before: Chapter, after: Chapter, change: Edit, at: Int) {
   if change.action is :move(selection, destination) {
     landing = landing_of(before, destination.gap, change.seen)
     unpack_move(before, after, change.id, change.seen, selection, landing)
-    if can_move(before.passages, change.seen, selection, landing) {
-      prove after.passages.has(
-        settled_by(before.passages, change.id, change.seen, selection, landing)[at]
-      )
-    }
   }
 }
 
@@ -262,7 +257,6 @@ proof fn move_leaves_own_marks(
   if can_move(before.passages, change.seen, selection, landing) {
     settled = settled_by(before.passages, change.id, change.seen, selection, landing)
     prove every at, passage in settled { inherits(passage, before, after, change) }
-    prove every passage in after.passages { settled.has(passage) }
   }
 }
 

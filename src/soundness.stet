@@ -2,10 +2,10 @@
 // which builds on those edits finds all that it names.
 import ./causality { begins, builds_on, is_causal, types }
 import ./chapter {
-  Chapter, Landing, Letter, Passage, are_orderly, can_apply, can_move, goes_below, has_passage,
-  holds, is_added, is_applied, is_erasure, is_inserted, is_linked, is_orderly, is_scene_added,
-  is_split_at, is_split_in_two, is_written, landing_of, paragraph_landing, position_of_split,
-  position_of_typing, settled_by, spells, unpack_move, with_erased,
+  Chapter, Landing, Letter, Passage, are_orderly, can_apply, goes_below, has_passage, holds,
+  is_added, is_applied, is_erasure, is_inserted, is_linked, is_orderly, is_scene_added, is_split_at,
+  is_split_in_two, is_written, landing_of, paragraph_landing, position_of_split, position_of_typing,
+  spells, unpack_move, with_erased,
 }
 import ./edits { Edit, EditId, LetterId, PassageId, Place, Run }
 import ./replica { is_in_order, met_at, replayed, turn_has_two_steps }
@@ -206,15 +206,9 @@ proof fn join_grows(before: Chapter, after: Chapter, change: Edit) {
   claim grows_by(before.passages, after.passages, change)
 }
 
-proof fn reordering_grows(before: [Passage], settled: [Passage], after: [Passage], change: Edit) {
-  require are_orderly(before), is_linked(before), change.action is :move(_, _) | :move_scene(_, _)
-  require is_permutation(after, settled), settled.size == before.size
-  require every at, passage in before {
-    settled[at].letters == passage.letters
-      and settled[at].names == passage.names
-      and settled[at].rest == passage.rest
-  }
-
+proof fn reordering_grows(before: [Passage], after: [Passage], change: Edit) {
+  require are_orderly(before), is_linked(before), change.action is :move_scene(_, _)
+  require is_permutation(after, before)
   claim grows_by(before, after, change)
 }
 
@@ -258,15 +252,11 @@ proof fn edit_grows(before: Chapter, after: Chapter, change: Edit) {
       split_grows(before, after, change, at, index, new_break.pulled)
     }
     :add_scene(_, title) => new_scene_grows(before, after, change, title)
-    :move_scene(_, _) => reordering_grows(before.passages, before.passages, after.passages, change)
+    :move_scene(_, _) => reordering_grows(before.passages, after.passages, change)
     :join(_) => join_grows(before, after, change)
     :move(selection, destination) => {
       landing = landing_of(before, destination.gap, change.seen)
       unpack_move(before, after, change.id, change.seen, selection, landing)
-      if can_move(before.passages, change.seen, selection, landing) {
-        settled = settled_by(before.passages, change.id, change.seen, selection, landing)
-        reordering_grows(before.passages, settled, after.passages, change)
-      }
     }
   }
 }

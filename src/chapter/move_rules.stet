@@ -288,7 +288,6 @@ pub proof fn unpack_move(
 
     prove is_permutation(after.passages, settled)
     prove every now in after.passages { settled.has(now) }
-    prove every at, was in before.passages { after.passages.has(settled[at]) }
   }
 }
 

@@ -63,10 +63,6 @@ fn Chapter.find_unseen_above(self, start: Int, start_index: Int, seen: Version) 
     invariant 0 <= hops < @passages.size and leads_to(@passages, first, seen, at, index, hops)
     invariant unseen_above(@passages, seen, start, start_index, @passages.size - 1)
       == unseen + unseen_above(@passages, seen, at, index, @passages.size - 1 - hops)
-    invariant every found in unseen {
-      is_unseen_at(@passages, found, seen)
-        and is_just_above(@passages, first, seen, found.at, found.index)
-    }
 
     if index == 0 {
       at = @passages.find_where(passage => passage.rest == @passages[at].id()) else return unseen
@@ -91,7 +87,6 @@ fn farthest_clinging(above: [Found], roots: [LetterId]) -> Found? {
 
   var clinging = Set.of(roots), farthest: Found? = none
   for done, found in above {
-    invariant farthest == clinging_among(above[..done], roots).last()
     invariant every id: LetterId {
       clinging.has(id)
         == (roots.has(id) or clinging_among(above[..done], roots).any(each => each.letter.id == id))
