@@ -142,27 +142,28 @@ edits and any faults of the simulated network:
 - **Your words stay in the passage of the letter that you typed them at,** through any moves, joins
   and splits. There are two exceptions: a writer who has seen them can split them off, and words typed
   before a replaced letter can stay with its replacement.
-- **Two simultaneous moves of one passage never both stand,** and one of them is reported.
+- **Two simultaneous paragraph moves that name one passage never both stand.** One is reported.
 - **A move of paragraphs takes all the text that you chose, or is reported,** apart from any that has
   been erased.
-- **No join removes your break in secret.** Your split is reported unless a writer who had seen it
-  closed it.
+- **No join removes your break in secret.** If a join closes it, your split is reported, unless a
+  writer who had seen the split closed it too.
 - **Moving a scene doesn't change what any scene holds,** as long as none has been cut.
 - **No heading is doubled, or lost unless it's cut, and no two share a title.**
 - **An edit that your device has accepted is never lost, and counts once.** When a sync ends, the
   devices that are online have the same edits.
 
-Each kind of edit is also proved to follow an exact rule for merging it, and the page is proved to
-show just what the edits made. But the proofs don't say that those rules put an edit where its writer
-meant it. That is only tested, by examples and by random sessions, and so are these:
+It's also proved that each edit changes only what its rule for merging allows, and that the page shows
+just what the edits made. But the proofs don't say that an edit lands where its writer meant. That's
+only tested, by examples and by random sessions, and so are these:
 
 - On your own copy, an edit does what it would in a plain editor, and a cut changes no other scene.
 - A replacement takes its phrase's place, and words typed beside the phrase follow it when it's split
   off and moved.
-- A split and a join meet correctly when erased letters lie between them.
+- A split falls at the right place among erased letters, and meets a join across them.
 - Moved text keeps its order, and takes along what cowriters have put among its paragraphs.
 - A new paragraph ends up on the side that you chose, and in the scene that you chose.
-- A scene move takes the scenes divided from it, and overlapping scene moves never both stand.
+- Scenes end up in the right order. A scene move takes the scenes divided from it, and overlapping
+  scene moves never both stand.
 - A cut's leftovers end up in the right scene, and a title that's taken gets the right number.
 - Messages get through in the end, so every sync finishes.
 - Scripts are read, phrases are found and reports are worded correctly, and `improvise` makes no
